@@ -1,0 +1,37 @@
+# Notes
+
+## Open questions about the spec
+Each has the answer that the app gives today.
+
+- **Who unfolds when last place is tied,** as it is in every first round? Whichever of those players set their dish latest in the round.
+- **Does a dish score if it's set straight onto a village,** and not copied there? Yes, and that point counts when last place is worked out.
+- **What does "can satisfy a village only once" limit?** Both things: a dish scores at most once, and a village is fed at most once.
+- **What if the blanket has no free square?** That can't happen, since it starts with at least two squares for each player.
+- **Is there a last round of dishes once the blanket can't open?** No. The last unfolding ends the game.
+- **What if the player who has to move never comes back?** Nobody may move for them, and there's no clock. The others can leave, or the host can call the picnic off.
+
+## Rules that must always hold
+
+### The game
+1. In each round, each player sets exactly one dish, on a free square of the blanket.
+2. Only the player in last place may unfold, and only after everyone has set their dish.
+3. Unfolding doubles the blanket across one edge, and never takes it outside the county.
+4. Unfolding copies every dish. A copy lands exactly as far beyond the fold as its original lies before it, and keeps its owner and its food.
+5. A dish never moves, and no square ever has two.
+6. A village is fed by a dish of the food that it wants, on its own square. It's fed only once, and gives one point to that dish's owner.
+7. Play ends when the blanket can't open further, and not before.
+
+### Who may do what
+8. Nobody makes a move for another person, and a move is never taken back.
+9. Only the host lays out the county, starts the picnic or calls it off.
+10. Once play has begun, the county and the seats are fixed, except that someone who leaves gives their own seat to the computer.
+11. A finished picnic keeps its true scores, and is never removed.
+12. Nobody speaks in another's name, or at a picnic that they aren't at.
+
+### Who may see what
+- **A visitor** sees the rules, and can make an account.
+- **Anyone who is signed in** can host a picnic. With an invitation's link, they see that picnic's name and who is coming, and can take a seat until it starts.
+- **A player** sees everything about their own picnics, and nothing about any other. Players see each other's names, and never their email addresses.
+- **Staff and admins** look after accounts. They see no more of a picnic than anyone else does.
+
+## Other rules
