@@ -1,0 +1,50 @@
+// The map that a game is played on.
+import random
+import ./grid { Area, Square }
+
+pub type Food = berries | cheese | pie | salad
+
+pub table CountySize | side: Int {
+  small              | 15
+  medium             | 21
+  large              | 27
+}
+
+pub fn CountySize.area(self) -> Area { Area { west: 0, north: 0, east: @side, south: @side } }
+
+// Each village is on a square of its own, and wants one food.
+pub data County { size: CountySize, villages: Map<Square, Food> }
+  where villages.all((square, _) => size.area().has(square))
+
+pub const min_players = 2
+pub const max_players = 6
+pub type PlayerCount = Int where min_players <= it <= max_players
+
+// Each round fills one square for each player, and then doubles those that are left. So a blanket
+// that starts with two squares for each player never runs out.
+pub fn CountySize.folded_blanket(self, player_count: PlayerCount) -> Area {
+  claim result.square_count() >= 2 * player_count
+  claim @area().covers(result) and result.has(Square { x: @side / 2, y: @side / 2 })
+
+  corner = @side / 2 - 1
+  match player_count {
+    2 => Area { west: corner, north: corner, east: corner + 3, south: corner + 2 }
+    3 | 4 => Area { west: corner, north: corner, east: corner + 3, south: corner + 3 }
+    else => Area { west: corner, north: corner, east: corner + 4, south: corner + 3 }
+  }
+}
+
+const squares_per_village = 6
+
+// A county dotted at random, with the middle left clear and each food wanted equally often.
+pub fn scattered(size: CountySize, seed: Int) -> County {
+  middle = size.folded_blanket(max_players)
+  var sites = size.area().squares().filter(square => not middle.has(square))
+  var rng = random.new(seed)
+  rng.shuffle(edit sites)
+
+  per_food = sites.size / squares_per_village / Food.all.size
+  var villages = Map<Square, Food>()
+  for i in 0..per_food * Food.all.size { villages[sites[i]] = Food.all[i % Food.all.size] }
+  County { size, villages }
+}
