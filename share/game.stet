@@ -1,0 +1,217 @@
+// The rules of play. Only this file can make or change a Game, so its claims hold for every game,
+// on the server and on the page.
+import ./county { County, Food, PlayerCount }
+import ./grid { Area, Edge, Square }
+
+// Players are known by their seats, which count from 0.
+pub data Dish { food: Food, owner: Int }
+
+pub type Move = place(square: Square, food: Food) | unfold(edge: Edge)
+pub type Turn = place(seat: Int) | unfold(seat: Int) | over
+
+pub type Refusal =
+  | game_over
+  | not_your_turn
+  | already_placed
+  | off_blanket
+  | square_taken
+  | dishes_missing
+  | not_last
+  | no_room
+
+pub type Game {
+  pub readonly county: County,
+  pub readonly player_count: PlayerCount,
+  pub readonly blanket: Area,
+  pub readonly dishes: Map<Square, Dish>,
+  pub readonly unfoldings: Size,
+  pub readonly waiting: List<Int>,  // Who has yet to set a dish in this round, in their order.
+}
+  claim @county.size.area().covers(@blanket)
+  claim every square, _ in @dishes { @blanket.has(square) }
+  // There's a free square for everyone who is waiting, and enough are left for the next round.
+  claim @dishes.size + @waiting.size + @player_count <= @blanket.square_count()
+
+pub fn Game.new(take county: County, player_count: PlayerCount) -> Game {
+  claim result.dishes.size == 0 and is_everyone(result.waiting, player_count)
+
+  blanket = county.size.folded_blanket(player_count)
+  Game {
+    county,
+    player_count,
+    blanket,
+    dishes: Map(),
+    unfoldings: 0,
+    waiting: turn_order(player_count, 0),
+  }
+}
+
+// ## Scores
+
+// The seat whose dish has fed the village on this square, if any has.
+pub fn Game.fed_by(self, square: Square) -> Int? {
+  claim match (@county.villages.get(square), @dishes.get(square)) {
+    (some(wanted), some(found)) if found.food == wanted => result == found.owner
+    else => result is none
+  }
+
+  dish = try @dishes.get(square)
+  if @county.villages.get(square) == dish.food { dish.owner } else { none }
+}
+
+// A score is counted from the villages, and never added to, so no village can score twice.
+pub fn Game.score(self, seat: Int) -> Int {
+  @county.villages.keys().count(square => @fed_by(square) == seat)
+}
+
+pub fn Game.scores(self) -> List<Int> { List.filled_by(@player_count, seat => @score(seat)) }
+
+// ## Whose turn it is
+
+// The lead passes to the next seat after each unfolding.
+fn turn_order(player_count: PlayerCount, unfoldings: Size) -> List<Int> {
+  claim is_everyone(result, player_count)
+
+  lead = unfoldings % player_count
+  List.filled_by(player_count, i => (lead + i) % player_count)
+}
+
+// A tie goes to whoever sets their dish latest in this round, since they have the least choice.
+pub fn Game.last_place(self) -> Int {
+  claim 0 <= result < @player_count
+  claim every seat in 0..@player_count { @score(result) <= @score(seat) }
+
+  turn_order(@player_count, @unfoldings).reversed().min_by(seat => @score(seat)) else never
+}
+
+pub fn Game.can_unfold(self, edge: Edge) -> Bool {
+  @county.size.area().covers(@blanket.unfolded(edge))
+}
+
+pub fn Game.open_edges(self) -> List<Edge> { Edge.all.filter(edge => @can_unfold(edge)) }
+
+pub fn Game.turn(self) -> Turn {
+  claim (result is :over)
+    == every edge: Edge { not @county.size.area().covers(@blanket.unfolded(edge)) }
+
+  if not Edge.all.any(edge => @can_unfold(edge)) { return :over }
+  if @waiting.first() is some(seat) { :place(seat) } else { :unfold(@last_place()) }
+}
+
+pub fn Game.seat_to_move(self) -> Int? {
+  match @turn() {
+    :place(seat) | :unfold(seat) => seat
+    :over => none
+  }
+}
+
+// ## Moves
+
+// Fails with a Refusal, and changes nothing, if the rules don't allow the move.
+pub fn Game.play(edit self, seat: Int, move: Move) {
+  match move {
+    :place(square, food) => @place(seat, square, food)
+    :unfold(edge) => @unfold(seat, edge)
+  }
+}
+
+fn Game.place(edit self, seat: Int, square: Square, food: Food) {
+  claim succeeds
+    == old (@turn() == :place(seat) and @blanket.has(square) and not @dishes.has(square))
+  claim if fails { identical(self, old self) }
+  claim if succeeds {
+    old @waiting == [seat] + @waiting and @dishes.get(square) == Dish { food, owner: seat }
+  }
+
+  claim every other: Square {
+    other == square or @dishes.get(other) == (old @dishes).get(other)
+  }
+
+  claim @blanket == old @blanket
+  claim keeps_villages_fed(old self, self)
+
+  if @turn() is :over { fail Refusal.game_over }
+  if not @waiting.has(seat) { fail Refusal.already_placed }
+  if @waiting[0] != seat { fail Refusal.not_your_turn }
+  if not @blanket.has(square) { fail Refusal.off_blanket }
+  if @dishes.has(square) { fail Refusal.square_taken }
+
+  @dishes[square] = Dish { food, owner: seat }
+  _ = @waiting.remove(0)
+}
+
+fn Game.unfold(edit self, seat: Int, edge: Edge) {
+  claim succeeds == old (@turn() == :unfold(seat) and @can_unfold(edge))
+  claim if fails { identical(self, old self) }
+
+  // Nobody unfolds while a dish is still to come, or while they're ahead of another player.
+  claim if succeeds {
+    (old @waiting).is_empty() and is_everyone(@waiting, @player_count)
+  }
+
+  claim if succeeds {
+    every other in 0..@player_count { (old self).score(seat) <= (old self).score(other) }
+  }
+
+  claim if succeeds { @blanket == (old @blanket).unfolded(edge) }
+  claim if succeeds { are_copied(old @dishes, @dishes, old @blanket, edge) }
+  claim keeps_villages_fed(old self, self)
+
+  if @turn() is :over { fail Refusal.game_over }
+  if not @waiting.is_empty() { fail Refusal.dishes_missing }
+  if @last_place() != seat { fail Refusal.not_last }
+  if not @can_unfold(edge) { fail Refusal.no_room }
+
+  @dishes = with_copies(@dishes, @blanket, edge)
+  @blanket = @blanket.unfolded(edge)
+  @unfoldings += 1
+  @waiting = turn_order(@player_count, @unfoldings)
+}
+
+fn with_copies(dishes: Map<Square, Dish>, blanket: Area, edge: Edge) -> Map<Square, Dish> {
+  proved require county.CountySize.large.area().covers(blanket)  // So no sum overflows.
+  proved require every square, _ in dishes { blanket.has(square) }
+  claim are_copied(dishes, result, blanket, edge)
+  claim every square, _ in result { blanket.unfolded(edge).has(square) }
+
+  var doubled = copy dishes
+  for square, dish in dishes {
+    invariant doubled.size == 2 * dishes.size - _rest.size()
+    invariant every filled, _ in doubled { blanket.unfolded(edge).has(filled) }
+    invariant every near, original in dishes {
+      landed = doubled.get(blanket.mirror(edge, near))
+      doubled.get(near) == original
+        and if _rest.has(near) { landed is none } else { landed == original }
+    }
+
+    doubled[blanket.mirror(edge, square)] = dish
+  }
+
+  doubled
+}
+
+// ## What the claims mean
+
+// Each seat is listed exactly once.
+spec fn is_everyone(seats: [Int], player_count: Int) -> Bool {
+  seats.size == player_count and every seat: Int { seats.has(seat) == (0 <= seat < player_count) }
+}
+
+// Every dish is where it was, an equal one is on its mirror square, and there are no others.
+spec fn are_copied(
+  before: Map<Square, Dish>,
+  after: Map<Square, Dish>,
+  blanket: Area,
+  edge: Edge,
+) -> Bool {
+  after.size == 2 * before.size and every square, dish in before {
+    after.get(square) == dish and after.get(blanket.mirror(edge, square)) == dish
+  }
+}
+
+// No village is taken from whoever fed it, or left hungry again.
+spec fn keeps_villages_fed(before: Game, after: Game) -> Bool {
+  every square: Square {
+    before.fed_by(square) is none or after.fed_by(square) == before.fed_by(square)
+  }
+}
