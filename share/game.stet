@@ -66,7 +66,7 @@ pub fn Game.score(self, seat: Int) -> Int {
 
 pub fn Game.scores(self) -> List<Int> { List.filled_by(@player_count, seat => @score(seat)) }
 
-// ## Whose turn it is
+// ## Whose turn it is, and what they can do
 
 // The lead passes to the next seat after each unfolding.
 fn turn_order(player_count: PlayerCount, unfoldings: Size) -> List<Int> {
@@ -82,6 +82,10 @@ pub fn Game.last_place(self) -> Int {
   claim every seat in 0..@player_count { @score(result) <= @score(seat) }
 
   turn_order(@player_count, @unfoldings).reversed().min_by(seat => @score(seat)) else never
+}
+
+pub fn Game.free_squares(self) -> List<Square> {
+  @blanket.squares().filter(square => not @dishes.has(square))
 }
 
 pub fn Game.can_unfold(self, edge: Edge) -> Bool {

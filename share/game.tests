@@ -80,8 +80,7 @@ test "the blanket may touch the county line, and play ends when no edge has room
 
 pub fn legal_moves(game: Game) -> List<Move> {
   if game.turn() is not :place(_) { return game.open_edges().map(edge => Move.unfold(edge)) }
-  free = game.blanket.squares().filter(square => not game.dishes.has(square))
-  free.flat_map(square => Food.all.map(food => Move.place(square, food)))
+  game.free_squares().flat_map(square => Food.all.map(food => Move.place(square, food)))
 }
 
 // ## A model that works as a real blanket does

@@ -1,0 +1,22 @@
+// A game is saved and sent as its moves alone. The blanket, the dishes and the scores come from
+// playing those again, so they can't disagree with the rules.
+import ./county { County, PlayerCount }
+import ./game { Game, Move }
+
+// The game after the player whose turn it is makes this move, or none if the rules refuse it.
+pub fn after(take game: Game, move: Move) -> Game? {
+  game.play(try game.seat_to_move(), move) catch _ { return none }
+  game
+}
+
+// The game after all these moves, or none if the rules refuse one.
+pub fn replay(county: County, player_count: PlayerCount, moves: [Move]) -> Game? {
+  var game = Game(county, player_count)
+  for move in moves { game = try after(game, move) }
+  game
+}
+
+// The points that each seat has won between two moments of a game.
+pub fn gains(earlier: Game, later: Game) -> List<Int> {
+  List.filled_by(later.player_count, seat => later.score(seat) - earlier.score(seat))
+}
