@@ -34,7 +34,7 @@ pub fn CountySize.folded_blanket(self, player_count: PlayerCount) -> Area {
   }
 }
 
-const squares_per_village = 6
+const squares_per_village = 4
 
 // A county dotted at random, with the middle left clear and each food wanted equally often.
 pub fn scattered(size: CountySize, seed: Int) -> County {

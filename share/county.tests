@@ -1,5 +1,5 @@
 test "a scattered county wants each food equally, and has a clear middle" (seed: Int) {
-  (size, per_food) = each((CountySize.small, 8), (CountySize.medium, 17), (CountySize.large, 29))
+  (size, per_food) = each((CountySize.small, 13), (CountySize.medium, 26), (CountySize.large, 44))
   villages = scattered(size, seed).villages
   for food in Food.all {
     expect villages.count((_, wanted) => wanted == food) == per_food
