@@ -16,6 +16,15 @@ pub fn CountySize.area(self) -> Area { Area { west: 0, north: 0, east: @side, so
 pub data County { size: CountySize, villages: Map<Square, Food> }
   where villages.all((square, _) => size.area().has(square))
 
+// The county with a village that wants this food on the square, or with the square cleared if
+// there's no food. Returns none if the square is outside the county.
+pub fn County.with_village(self, square: Square, wants: Food?) -> County? {
+  if not @size.area().has(square) { return none }
+  var villages = copy @villages
+  if wants is some(food) { villages[square] = food } else { _ = villages.swap_remove(square) }
+  County { size: @size, villages }
+}
+
 pub const min_players = 2
 pub const max_players = 6
 pub type PlayerCount = Int where min_players <= it <= max_players

@@ -1,10 +1,42 @@
-// Who may see and do what. Queries and mutations get their rows from these functions, and don't
-// test the user themselves.
-import server/backend { User }
-import ./picnic { Picnic }
-import ./state { State }
+// Who may see and do what. The picnics are private to State, so queries and mutations have to get
+// them from these functions, and don't test the user themselves.
+part of state
 
-// The picnics at which the user has a seat, with their ids.
-pub fn own_picnics(db: State, user: User) -> List<(Text, Picnic)> {
-  db.picnics.all_with_key(it => it.player, user.id).to_list()
+// A picnic at which the caller has a seat. Only this module can make one.
+pub check Seated {
+  pub readonly id: Text,
+  pub readonly picnic: Picnic,
+  pub readonly seat: Int,
+  pub readonly is_host: Bool,
+}
+
+// A stranger gets the same answer whether or not the picnic exists.
+pub fn State.seated(self, user_id: Str, id: Str) -> Seated {
+  claim if succeeds {
+    @picnics.row(id) is some(saved) and saved.players.get(result.seat) == Player.person(user_id)
+  }
+
+  if @picnics.get(id) is some(picnic) and picnic.seat_of(user_id) is some(seat) {
+    return Seated { id, picnic, seat, is_host: picnic.host_id == user_id }
+  }
+
+  fail calls.not_found("This picnic has been called off, or you don't have a seat at it.")
+}
+
+pub fn State.hosted(self, user_id: Str, id: Str) -> Picnic {
+  seated = @seated(user_id, id)
+  if not seated.is_host { fail calls.forbidden("Only the host can do that.") }
+  seated.picnic
+}
+
+// Every picnic at which the user has a seat, starting with the one that changed last.
+pub fn State.own_picnics(self, user_id: Str) -> List<Seated> {
+  ids = @picnics.all_with_key(it => it.player, user_id).keys()
+  ids.map(id => @seated(user_id, id)).sorted_by(seated => seated.picnic.changed_at).reversed()
+}
+
+// The picnic that an invitation is to, and its id.
+pub fn State.invited_to(self, code: Str) -> (Text, Picnic) {
+  @picnics.find(it => it.invitation, code)
+    else fail calls.not_found("This invitation no longer works. Ask the host for a new one.")
 }

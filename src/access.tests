@@ -1,18 +1,24 @@
 import server/access_test { Customer }
-import server/scenarios { anonymous }
+import server/scenarios { TestClient, anonymous }
 import server/two_worlds
 import ./account { joined, signed_in }
 import ./main { play }
 import ./people { invited }
+import ./picnics { test_county }
+import ../share/game { at }
+import ./hosting
+import ./guests
 
 // This fails if a user can see or change what's another's, or use what's only for staff. It finds
-// each export by itself, so keep it when you replace the example. If the app is meant to share
-// something, list that here.
+// each export by itself. What the app is meant to share is listed here.
 test "each route keeps users apart" with scenarios {
   set_time_limit(5m)
   access_test.run(play, set_up_users, [
     :shared("/_calls/account/join"),
     :shared("/_calls/reset/*"),
+    // An invitation works for whoever has it.
+    :shared_input("/_calls/guests/invitation", "code"),
+    :shared_input("/_calls/guests/accept", "code"),
   ])
 }
 
@@ -45,6 +51,7 @@ fn set_up_users(name: Str) -> Customer {
   expect signed_out.post("/_calls/sign_out", "").status() == 204
   ((clerk, _), (leaver, leaver_id)) =
     (invited("clerk-{name}", :staff), invited("left-{name}", :staff))
+  set_up_picnics(user, name)
   Customer {
     people: [user],
     staff: [copy admin, copy clerk],  // They may see every user's data.
@@ -52,4 +59,13 @@ fn set_up_users(name: Str) -> Customer {
     refused: [(signed_out, "/_calls/account/my_name"), (clerk, only_for_admins)],
     leavers: [(leaver, admin.new_call(Server.people.set_disabled(leaver_id, true)))],
   }
+}
+
+fn set_up_picnics(host: TestClient, name: Str) {
+  id = host.send(Server.hosting.create(test_county(), "{name}'s lunch"))
+  host.send(Server.hosting.lay_out(id, test_county()))
+  host.send(Server.hosting.set_village(id, at(1, 1), :pie))
+  code = host.send(Server.picnics.one(id)).invitation
+  _ = host.send(Server.guests.invitation(code))
+  _ = host.send(Server.guests.accept(code))
 }

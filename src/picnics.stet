@@ -1,23 +1,36 @@
-// Hosting a picnic, and reading the ones that the user is at.
-import server/backend { Tx, User }
-import ./access
-import ./picnic { Picnic, Title }
-import ./state { State }
+// What players see of their picnics.
+import server/backend { User }
+import ../share/county { County }
+import ./guests { Guest }
+import ./state { Seated, State }
 
-pub data Summary { key id: Text, title: Text }
-
-export mutation host(user: User, edit db: State, edit tx: Tx, title: Title) -> Text {
-  id = tx.new_id()
-  db.picnics.insert(id, Picnic {
-    title,
-    host_id: user.id,
-    players: [:person(user.id)],
-    changed_at: tx.now,
-  })
-
-  id
+pub data Details {
+  key id: Text,
+  title: Text,
+  invitation: Text,
+  county: County,
+  guests: List<Guest>,
+  my_seat: Int,
+  is_host: Bool,
+  changed_at: Moment,
 }
 
-export query mine(user: User, db: State) -> List<Summary> {
-  access.own_picnics(db, user).map(((id, picnic)) => Summary { id, title: picnic.title })
+fn Details.new(db: State, seated: Seated) -> Details {
+  picnic = seated.picnic
+  Details {
+    id: seated.id,
+    title: picnic.title,
+    invitation: picnic.invitation,
+    county: picnic.county,
+    guests: guests.list(db, picnic),
+    my_seat: seated.seat,
+    is_host: seated.is_host,
+    changed_at: picnic.changed_at,
+  }
+}
+
+export query one(user: User, db: State, id: Text) -> Details { Details(db, db.seated(user.id, id)) }
+
+export query mine(user: User, db: State) -> List<Details> {
+  db.own_picnics(user.id).map(seated => Details(db, seated))
 }

@@ -1,7 +1,29 @@
 import test_tabs { css }
-import server/scenarios
+import server/scenarios { TestClient }
+import ../share/game { small_game }
+import ./hosting
 import ./account { joined }
 import ./main { play }
+
+// A small county whose games are easy to work out by hand. With two players, the blanket starts
+// on columns 6 to 8 of rows 6 and 7, which the page calls G7 to I8.
+pub fn test_county() -> County {
+  small_game(2, [
+    (11, 6, :pie), (10, 7, :cheese), (6, 5, :pie), (11, 5, :pie), (7, 4, :salad), (9, 6, :berries),
+  ]).county
+}
+
+pub data Party { id: Text, ann: TestClient, bo: TestClient }
+
+// Ann hosts Sunday lunch, and Bo has taken the second seat.
+pub fn gathered() -> Party {
+  (ann, bo) = (joined("Ann"), joined("Bo"))
+  party = Party { id: ann.send(Server.hosting.create(test_county(), "Sunday lunch")), ann, bo }
+  _ = party.bo.send(Server.guests.accept(party.details().invitation))
+  party
+}
+
+pub fn Party.details(self) -> Details { @ann.send(Server.picnics.one(@id)) }
 
 test "a picnic is listed for its host, and not for a stranger" with scenarios, test_tabs {
   play(() => {

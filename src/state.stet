@@ -1,19 +1,24 @@
 // What the server saves, and the rules that it follows. Rows are held in memory, and each change is
 // synced to a log on disk before the reply is sent.
+part access
+
+import calls
 import server/members
 import server/saved_state
 import server/store
-import ./picnic { Picnic }
+import ./picnic { Picnic, Player }
+import ./picnic_rules
 import ./roles { Role }
 
 // A form shows the message that follows each `where`.
 pub type UserName = Text
   where not it.is_blank() and it.char_count() <= 100, "Enter a name of up to 100 characters."
 
-pub data PicnicIndexes { player: store.Index<Text> }
+pub data PicnicIndexes { player: store.Index<Text>, invitation: store.Index<Text> }
 
 pub PicnicIndexes is store.Indexes<Text, Picnic> {
   fn add_keys(edit self, _id: Text, picnic: Picnic) {
+    @invitation.add_unique(picnic.invitation)
     for player in picnic.players {
       if player is :person(user_id) { @player.add(user_id) }
     }
@@ -23,7 +28,7 @@ pub PicnicIndexes is store.Indexes<Text, Picnic> {
 pub type State {
   // By user id. Show these to others, and not email addresses.
   pub names: store.Table<Text, UserName> = store.Table(),
-  pub picnics: store.Table<Text, Picnic, store.InMemory, PicnicIndexes> = store.Table(),  // by id
+  picnics: store.Table<Text, Picnic, store.InMemory, PicnicIndexes> = store.Table(),  // by id
 }
 
 pub State is store.Tables
@@ -57,9 +62,23 @@ pub State is saved_state.Stored {
       only_own_name or tx.role >= Role.staff.rank(),
     )
 
-    hosts_themselves =
-      picnics.all_new_values(before.picnics, picnic => picnic.host_id, id => id == tx.user_id)
-    kept_hosts = tx.keeps_rule("nobody hosts a picnic in someone else's name", hosts_themselves)
-    proved require kept_hosts
+    kept_hosting = tx.keeps_rule(
+      "only the host arranges a picnic",
+      picnics.all_changes(
+        before.picnics,
+        (_, was, now) => picnic_rules.only_host_arranges(was, now, tx.user_id),
+      ),
+    )
+    proved require kept_hosting
   }
 }
+
+// ## Changing rows
+
+pub fn State.add_picnic(edit self, id: Str, take picnic: Picnic) { @picnics.insert(id, picnic) }
+
+pub fn State.save_picnic(edit self, tx: saved_state.Tx, id: Str, take picnic: Picnic) {
+  @picnics.put(id, Picnic { ..picnic, changed_at: tx.now })
+}
+
+pub fn State.remove_picnic(edit self, id: Str) { @picnics.remove(id) }

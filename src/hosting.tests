@@ -1,0 +1,48 @@
+import server/scenarios { anonymous }
+import ../share/game { at }
+import ./account { joined }
+import ./main { play }
+import ./picnics { gathered, test_county }
+
+with scenarios
+
+test "the host adds, changes and removes villages, but only inside the county" {
+  play(() => {
+    party = gathered()
+    party.ann.send(Server.hosting.set_village(party.id, at(14, 0), :salad))
+    party.ann.send(Server.hosting.set_village(party.id, at(11, 6), :cheese))
+    party.ann.send(Server.hosting.set_village(party.id, at(10, 7), none))
+    villages = party.details().county.villages
+    expect villages.get(at(14, 0)) == Food.salad and villages.get(at(11, 6)) == Food.cheese
+    expect villages.size == 6 and not villages.has(at(10, 7))
+
+    for outside in [at(15, 0), at(0, -1), at(1 << 40, 0)] {
+      expect party.ann.send(Server.hosting.set_village(party.id, outside, :pie)) fails e
+        and e.message == "That square is outside the county."
+    }
+  })
+}
+
+test "a guest, a stranger and a visitor are each refused what's for the host" {
+  play(() => {
+    (party, stranger) = (gathered(), joined("Mal"))
+    for call in [
+      Server.hosting.lay_out(party.id, test_county()),
+      Server.hosting.set_village(party.id, at(0, 0), :pie),
+      Server.hosting.call_off(party.id),
+    ] {
+      expect party.bo.send(call) fails e and e.message == "Only the host can do that."
+      expect stranger.send(call) fails e and e.kind is :not_found
+      expect anonymous().send(call) fails e and e.kind is :signed_out
+    }
+  })
+}
+
+test "a picnic that's called off is gone for everyone" {
+  play(() => {
+    party = gathered()
+    party.ann.send(Server.hosting.call_off(party.id))
+    expect party.bo.send(Server.picnics.mine()).is_empty()
+    expect party.details() fails e and e.message.contains("called off")
+  })
+}
