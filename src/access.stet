@@ -29,6 +29,13 @@ pub fn State.hosted(self, user_id: Str, id: Str) -> Picnic {
   seated.picnic
 }
 
+// A picnic that the user hosts, and hasn't started yet.
+pub fn State.being_arranged(self, user_id: Str, id: Str) -> Picnic {
+  picnic = @hosted(user_id, id)
+  if picnic.stage is not :gathering { fail calls.invalid("This picnic has already started.") }
+  picnic
+}
+
 // Every picnic at which the user has a seat, starting with the one that changed last.
 pub fn State.own_picnics(self, user_id: Str) -> List<Seated> {
   ids = @picnics.all_with_key(it => it.player, user_id).keys()

@@ -8,6 +8,7 @@ import ./picnics { test_county }
 import ../share/game { at }
 import ./hosting
 import ./guests
+import ./turns
 
 // This fails if a user can see or change what's another's, or use what's only for staff. It finds
 // each export by itself. What the app is meant to share is listed here.
@@ -68,4 +69,11 @@ fn set_up_picnics(host: TestClient, name: Str) {
   code = host.send(Server.picnics.one(id)).invitation
   _ = host.send(Server.guests.invitation(code))
   _ = host.send(Server.guests.accept(code))
+
+  // A second picnic is under way.
+  (friend, started) =
+    (joined("friend-{name}"), host.send(Server.hosting.create(test_county(), "{name}'s tea")))
+  _ = friend.send(Server.guests.accept(host.send(Server.picnics.one(started)).invitation))
+  host.send(Server.hosting.start(started))
+  host.send(Server.turns.make_move(started, 0, :place(at(6, 6), :pie)))
 }

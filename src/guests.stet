@@ -48,6 +48,7 @@ export mutation accept(edit db: State, edit tx: Tx, code: Text) -> Text {
 }
 
 fn why_closed(picnic: Picnic) -> Text? {
+  if picnic.stage is not :gathering { return "This picnic has already started." }
   if picnic.is_full() { return "Every seat at this picnic is taken." }
   none
 }

@@ -29,6 +29,7 @@ test "a guest, a stranger and a visitor are each refused what's for the host" {
     for call in [
       Server.hosting.lay_out(party.id, test_county()),
       Server.hosting.set_village(party.id, at(0, 0), :pie),
+      Server.hosting.start(party.id),
       Server.hosting.call_off(party.id),
     ] {
       expect party.bo.send(call) fails e and e.message == "Only the host can do that."
@@ -44,5 +45,16 @@ test "a picnic that's called off is gone for everyone" {
     party.ann.send(Server.hosting.call_off(party.id))
     expect party.bo.send(Server.picnics.mine()).is_empty()
     expect party.details() fails e and e.message.contains("called off")
+  })
+}
+
+test "a picnic needs a second player and a village before it starts" {
+  play(() => {
+    party = gathered()
+    alone = party.ann.send(Server.hosting.create(test_county(), "Just me"))
+    expect party.ann.send(Server.hosting.start(alone)) fails e and e.message.contains("two players")
+    party.ann.send(Server.hosting.lay_out(party.id, County { size: :small, villages: Map() }))
+    expect party.ann.send(Server.hosting.start(party.id)) fails e
+      and e.message.contains("nobody to feed")
   })
 }

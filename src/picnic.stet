@@ -1,10 +1,15 @@
 // A picnic, as the server saves it.
-import ../share/county { County, max_players }
+import ../share/county { County, PlayerCount, max_players }
+import ../share/game { Game, Move }
+import ../share/history
 
 pub type Title = Text
   where not it.is_blank() and it.char_count() <= 60, "Name your picnic, in up to 60 characters."
 
 pub type Player = person(user_id: Text) | computer(name: Text)
+
+// The final scores are kept so that listing old results doesn't mean replaying them.
+pub type Stage = gathering | playing | finished(scores: List<Int>)
 
 pub data Picnic {
   title: Title,
@@ -12,9 +17,25 @@ pub data Picnic {
   invitation: Text,  // Whoever has this code can take a seat.
   county: County,
   players: List<Player>,  // A player's position here is their seat.
+  stage: Stage = :gathering,
+  moves: List<Move> = [],
   changed_at: Moment,
 } where players.size <= max_players
 
 pub fn Picnic.seat_of(self, user_id: Str) -> Int? { @players.find(:person(user_id)) }
 
 pub fn Picnic.is_full(self) -> Bool { @players.size >= max_players }
+
+// The game as it stands, or none if it hasn't started.
+pub fn Picnic.game(self) -> Game? {
+  if @stage is :gathering { return none }
+  history.replay(@county, try PlayerCount.of(@players.size), @moves)
+}
+
+// The caller has to have checked that the move is allowed.
+pub fn Picnic.with_move(self, move: Move) -> Picnic {
+  var next = Picnic { ..self, moves: @moves + [move] }
+  played = next.game() else panic("the move was checked")
+  next.stage = if played.turn() is :over { :finished(played.scores()) } else { :playing }
+  next
+}

@@ -1,15 +1,65 @@
 // How a saved picnic may change. State.rules asks these about every change, whatever made it.
 // `before` is none for a picnic that's being added, and `after` for one that's being removed.
+import ../share/history
 import ./picnic { Picnic, Player }
 
 pub fn only_host_arranges(before: Picnic?, after: Picnic?, user_id: Str) -> Bool {
   was = before else return after is none or after?.host_id == user_id
   now = after else return was.host_id == user_id
   if now.host_id != was.host_id { return false }
-  was.host_id == user_id
-    or (now.county == was.county and others(was, user_id) == others(now, user_id))
+  if was.host_id == user_id or was.stage is not :gathering { return true }
+
+  // All that a guest can do before the start is to take a seat or give it up.
+  now.stage is :gathering
+    and now.county == was.county
+    and others(was, user_id) == others(now, user_id)
 }
 
 fn others(picnic: Picnic, user_id: Str) -> List<Player> {
   picnic.players.filter(player => player != :person(user_id))
+}
+
+// Someone who leaves during play gives their seat to the computer.
+pub fn setup_is_fixed_in_play(before: Picnic?, after: Picnic?, user_id: Str) -> Bool {
+  (some(was), some(now)) = (before, after) else return true
+  if was.stage is :gathering { return true }
+  now.stage is not :gathering
+    and now.county == was.county
+    and now.players.size == was.players.size
+    and every seat in 0..was.players.size {
+      now.players[seat] == was.players[seat]
+        or (was.players[seat] == :person(user_id) and now.players[seat] is :computer(_))
+    }
+}
+
+// A change adds at most one move, which is legal, and is made by the player whose turn it is.
+pub fn moves_are_made_in_turn(before: Picnic?, after: Picnic?, user_id: Str) -> Bool {
+  now = after else return true
+  was = before else return now.moves.is_empty()
+  if now.moves == was.moves { return true }
+
+  (some(game), some(move)) = (was.game(), now.moves.last()) else return false
+  seat = game.seat_to_move() else return false
+  now.moves == was.moves + [move]
+    and history.after(game, move) is not none
+    and was.players.get(seat) is some(player)
+    and moves_for(user_id, player)
+}
+
+// The server itself moves for the computer, and has no user id.
+fn moves_for(user_id: Str, player: Player) -> Bool {
+  match player {
+    :person(id) => user_id == id
+    :computer(_) => user_id.is_empty()
+  }
+}
+
+pub fn results_are_true_and_kept(before: Picnic?, after: Picnic?) -> Bool {
+  if before is some(was) and was.stage is :finished(_) {
+    return after is some(kept) and kept.stage == was.stage and kept.players == was.players
+  }
+
+  now = after else return true
+  :finished(scores) = now.stage else return true
+  now.game() is some(game) and game.turn() is :over and scores == game.scores()
 }

@@ -1,7 +1,9 @@
 // What players see of their picnics.
 import server/backend { User }
 import ../share/county { County }
+import ../share/game { Move }
 import ./guests { Guest }
+import ./picnic { Stage }
 import ./state { Seated, State }
 
 pub data Details {
@@ -10,6 +12,8 @@ pub data Details {
   invitation: Text,
   county: County,
   guests: List<Guest>,
+  stage: Stage,
+  moves: List<Move>,
   my_seat: Int,
   is_host: Bool,
   changed_at: Moment,
@@ -23,6 +27,8 @@ fn Details.new(db: State, seated: Seated) -> Details {
     invitation: picnic.invitation,
     county: picnic.county,
     guests: guests.list(db, picnic),
+    stage: picnic.stage,
+    moves: picnic.moves,
     my_seat: seated.seat,
     is_host: seated.is_host,
     changed_at: picnic.changed_at,

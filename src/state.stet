@@ -70,6 +70,33 @@ pub State is saved_state.Stored {
       ),
     )
     proved require kept_hosting
+
+    kept_setup = tx.keeps_rule(
+      "the county and the seats are fixed once play has begun",
+      picnics.all_changes(
+        before.picnics,
+        (_, was, now) => picnic_rules.setup_is_fixed_in_play(was, now, tx.user_id),
+      ),
+    )
+    proved require kept_setup
+
+    kept_turns = tx.keeps_rule(
+      "each move is legal, is made by the player whose turn it is, and is never taken back",
+      picnics.all_changes(
+        before.picnics,
+        (_, was, now) => picnic_rules.moves_are_made_in_turn(was, now, tx.user_id),
+      ),
+    )
+    proved require kept_turns
+
+    kept_results = tx.keeps_rule(
+      "a finished picnic keeps its true scores",
+      picnics.all_changes(
+        before.picnics,
+        (_, was, now) => picnic_rules.results_are_true_and_kept(was, now),
+      ),
+    )
+    proved require kept_results
   }
 }
 

@@ -2,6 +2,8 @@
 // would notice if a rule were weakened or removed.
 
 import ../share/county
+import ./turns { whole_game }
+import ./picnics
 
 fn is_allowed(
   user_id: Str,
@@ -60,4 +62,54 @@ test "a guest can give up their own seat, but can't take over as the host" {
   without_bo = Picnic { ..gathering(), players: [:person("ann")] }
   expect may_change("bo", gathering(), without_bo) and not may_change("cy", gathering(), without_bo)
   expect not may_change("bo", gathering(), Picnic { ..gathering(), host_id: "bo" })
+}
+
+// The test game after this many moves.
+fn after_moves(count: Int) -> Picnic {
+  Picnic {
+    ..gathering(),
+    county: picnics.test_county(),
+    stage: :playing,
+    moves: whole_game[..count].map(it => it.1),
+  }
+}
+
+test "the county and the seats are fixed once play has begun" {
+  was = after_moves(0)
+  bo_gone = Picnic { ..was, players: [:person("ann"), :computer("Mo")] }
+  expect may_change("bo", was, bo_gone)
+  expect not may_change(
+    "ann",
+    was,
+    each(
+      bo_gone,
+      Picnic { ..was, stage: :gathering },
+      Picnic { ..was, county: county.scattered(:small, 2) },
+      Picnic { ..was, players: was.players.reversed() },
+      Picnic { ..was, players: was.players + [:computer("Mo")] },
+    ),
+  )
+}
+
+test "each move is legal, is made by the player whose turn it is, and is never taken back" {
+  expect may_change("bo", after_moves(2), after_moves(3))
+  expect not may_change(each("ann", "cy", ""), after_moves(2), after_moves(3))
+  expect not may_change(each("ann", "bo"), after_moves(2), after_moves(each(1, 4)))
+  expect not may_change("ann", none, after_moves(1))
+
+  too_soon = Picnic { ..after_moves(1), moves: after_moves(1).moves + [:unfold(:east)] }
+  expect not may_change("bo", after_moves(1), too_soon)
+}
+
+test "a finished picnic keeps its true scores" {
+  finished = Picnic { ..after_moves(12), stage: :finished([3, 2]) }
+  rigged = Picnic { ..finished, stage: :finished([3, 4]) }
+  expect may_change("bo", after_moves(11), finished)
+  expect not may_change("bo", each(after_moves(11), finished), rigged)
+  expect not may_change("ann", after_moves(11), Picnic {
+    ..after_moves(11),
+    stage: :finished([3, 2]),
+  })
+
+  expect not may_change("ann", finished, none)
 }

@@ -1,0 +1,30 @@
+// Making a move.
+import calls
+import server/backend { Tx }
+import ../share/game { Move, Refusal }
+import ./state { State }
+
+// `moves_seen` is how many moves had been made when the player chose this one. Without it, a move
+// that was delayed, or sent from an old screen, could be played a round later than it was meant.
+export mutation make_move(edit db: State, edit tx: Tx, id: Text, moves_seen: Int, move: Move) {
+  seated = db.seated(tx.user_id, id)
+  if seated.picnic.stage is :finished(_) { fail calls.invalid(explain(:game_over)) }
+  var game = seated.picnic.game() else fail calls.invalid("The picnic hasn't started yet.")
+  if moves_seen != seated.picnic.moves.size {
+    fail calls.invalid("The game has moved on since you chose that. Have another look.")
+  }
+
+  game.play(seated.seat, move) catch refusal { fail calls.invalid(explain(refusal)) }
+  db.save_picnic(tx, id, seated.picnic.with_move(move))
+}
+
+table explain(refusal: Refusal) -> Str {
+  :game_over      => "The blanket can't open any further, so the game is over."
+  :not_your_turn  => "It isn't your turn to set a dish yet."
+  :already_placed => "You've already set your dish for this round."
+  :off_blanket    => "A dish has to go on the blanket."
+  :square_taken   => "There's already a dish on that square."
+  :dishes_missing => "The blanket stays as it is until everyone has set a dish."
+  :not_last       => "Only the player in last place may unfold."
+  :no_room        => "The blanket would cross the county line that way."
+}
