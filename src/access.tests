@@ -4,6 +4,7 @@ import server/two_worlds
 import ./account { joined, signed_in }
 import ./main { play }
 import ./people { invited }
+import ./picnic { Title }
 import ./picnics { test_county }
 import ../share/game { at }
 import ./hosting
@@ -62,18 +63,26 @@ fn set_up_users(name: Str) -> Customer {
   }
 }
 
-fn set_up_picnics(host: TestClient, name: Str) {
-  id = host.send(Server.hosting.create(test_county(), "{name}'s lunch"))
-  host.send(Server.hosting.lay_out(id, test_county()))
-  host.send(Server.hosting.set_village(id, at(1, 1), :pie))
-  code = host.send(Server.picnics.one(id)).invitation
-  _ = host.send(Server.guests.invitation(code))
-  _ = host.send(Server.guests.accept(code))
+// The user hosts a picnic that's gathering and one that's under way, and is a guest at a third.
+fn set_up_picnics(user: TestClient, name: Str) {
+  friend = joined("friend-{name}")
+  lunch = hosted_for(user, friend, "{name}'s lunch")
+  user.send(Server.hosting.lay_out(lunch, test_county()))
+  user.send(Server.hosting.set_village(lunch, at(1, 1), :pie))
+  user.send(
+    Server.guests.remove(lunch, calls.Seen.of(user.send(Server.picnics.one(lunch)).guests[1]))
+  )
 
-  // A second picnic is under way.
-  (friend, started) =
-    (joined("friend-{name}"), host.send(Server.hosting.create(test_county(), "{name}'s tea")))
-  _ = friend.send(Server.guests.accept(host.send(Server.picnics.one(started)).invitation))
-  host.send(Server.hosting.start(started))
-  host.send(Server.turns.make_move(started, 0, :place(at(6, 6), :pie)))
+  tea = hosted_for(user, friend, "{name}'s tea")
+  user.send(Server.hosting.start(tea))
+  user.send(Server.turns.make_move(tea, 0, :place(at(6, 6), :pie)))
+
+  _ = hosted_for(friend, user, "{name}'s supper")
+}
+
+fn hosted_for(host: TestClient, guest: TestClient, title: Title) -> Text {
+  id = host.send(Server.hosting.create(test_county(), title))
+  code = host.send(Server.picnics.one(id)).invitation
+  _ = guest.send(Server.guests.invitation(code))
+  guest.send(Server.guests.accept(code))
 }

@@ -1,5 +1,5 @@
 // Who is at a picnic, and how they come and go.
-import calls
+import calls { Seen }
 import server/backend { Tx, User }
 import ./account
 import ./picnic { Picnic, Player }
@@ -47,9 +47,49 @@ export mutation accept(edit db: State, edit tx: Tx, code: Text) -> Text {
   id
 }
 
+const computer_names: List<Text> = [
+  "Aunt Mabel", "The Vicar", "Farmer Giles", "Miss Pym", "Major Crumb",
+]
+
+export mutation add_computer(edit db: State, edit tx: Tx, id: Text) {
+  picnic = db.being_arranged(tx.user_id, id)
+  name = computer_names.first_where(it => not picnic.players.has(:computer(it)))
+    else fail calls.invalid(no_seats)
+  db.save_picnic(tx, id, joined_by(picnic, :computer(name)))
+}
+
+// Removing a person also changes the invitation, or they could come straight back.
+export mutation remove(edit db: State, edit tx: Tx, id: Text, seen: Seen<Guest>) {
+  var picnic = db.being_arranged(tx.user_id, id)
+  seat = seen.value.seat
+  guest = list(db, picnic).get(seat) else fail calls.invalid("That guest has already left.")
+  seen.check_unchanged(guest)
+  if guest.is_host { fail calls.invalid(host_stays) }
+  if picnic.players.remove(seat) is :person(_) { picnic.invitation = tx.new_id() }
+  db.save_picnic(tx, id, picnic)
+}
+
+// During play, the computer takes over the seat, so that the others can finish.
+export mutation leave(edit db: State, edit tx: Tx, id: Text) {
+  seated = db.seated(tx.user_id, id)
+  if seated.is_host { fail calls.invalid(host_stays) }
+  var picnic = seated.picnic
+  match picnic.stage {
+    :gathering => picnic.players = picnic.players.filter(player => player != :person(tx.user_id))
+    :playing =>
+      picnic.players[seated.seat] = :computer("{account.name_of(db, tx.user_id)}'s stand-in")
+    :finished(_) => fail calls.invalid("This picnic has already finished.")
+  }
+
+  db.save_picnic(tx, id, picnic)
+}
+
+const no_seats = "Every seat at this picnic is taken."
+const host_stays = "The host can't leave, but can call the picnic off."
+
 fn why_closed(picnic: Picnic) -> Text? {
   if picnic.stage is not :gathering { return "This picnic has already started." }
-  if picnic.is_full() { return "Every seat at this picnic is taken." }
+  if picnic.is_full() { return no_seats }
   none
 }
 

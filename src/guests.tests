@@ -1,8 +1,10 @@
 import tasks
-import server/scenarios
+import server/scenarios { kill, start, wait }
+import ../share/game { at }
 import ./account { joined }
 import ./main { play }
 import ./picnics { gathered }
+import ./turns { started }
 
 with scenarios
 
@@ -24,5 +26,57 @@ test "six people race for four seats, and exactly four get one" {
       expect replies.count(reply => reply.status() == 200) == 4
       expect replies.count(reply => reply.contains("Every seat at this picnic is taken.")) == 2
     })
+  })
+}
+
+test "a guest who is removed can't come back by the old invitation" {
+  play(() => {
+    party = gathered()
+    before = party.details()
+    party.ann.send(Server.guests.remove(party.id, Seen.of(before.guests[1])))
+    expect party.bo.send(Server.picnics.one(party.id)) fails e and e.kind is :not_found
+    expect party.bo.send(Server.guests.accept(before.invitation)) fails e
+      and e.message.contains("no longer works")
+  })
+}
+
+test "a host whose screen is behind doesn't remove whoever has that seat now" {
+  play(() => {
+    party = gathered()
+    bo_as_seen = Seen.of(party.details().guests[1])
+    party.ann.send(Server.guests.add_computer(party.id))
+    party.bo.send(Server.guests.leave(party.id))
+    expect party.ann.send(Server.guests.remove(party.id, bo_as_seen)) fails e
+      and e.code == "changed_elsewhere"
+    expect party.details().guests.map(guest => guest.name) == ["Ann", "Aunt Mabel"]
+  })
+}
+
+test "the host keeps their seat, and can't add a seventh player" {
+  play(() => {
+    party = gathered()
+    expect party.ann.send(Server.guests.leave(party.id)) fails e and e.message == host_stays
+    expect party.ann.send(
+      Server.guests.remove(party.id, Seen.of(party.details().guests[0]))
+    ) fails e and e.message == host_stays
+    for _ in 0..4 { party.ann.send(Server.guests.add_computer(party.id)) }
+    expect party.ann.send(Server.guests.add_computer(party.id)) fails e and e.message == no_seats
+  })
+}
+
+test "the computer plays for a guest who left, even after a restart, and never for anyone else" {
+  play(() => {
+    party = started()
+    party.bo.send(Server.guests.leave(party.id))
+    expect party.details().guests[1].name == "Bo's stand-in"
+    expect party.bo.send(Server.picnics.mine()).is_empty()
+
+    party.ann.send(Server.turns.make_move(party.id, 0, :place(at(6, 6), :pie)))
+    kill()
+    start([])
+    wait(1h)
+
+    // It has set a dish, unfolded and led the second round, and is waiting for Ann.
+    expect party.details().moves.size == 4
   })
 }

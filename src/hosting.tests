@@ -3,6 +3,7 @@ import ../share/game { at }
 import ./account { joined }
 import ./main { play }
 import ./picnics { gathered, test_county }
+import ./guests
 
 with scenarios
 
@@ -31,6 +32,8 @@ test "a guest, a stranger and a visitor are each refused what's for the host" {
       Server.hosting.set_village(party.id, at(0, 0), :pie),
       Server.hosting.start(party.id),
       Server.hosting.call_off(party.id),
+      Server.guests.add_computer(party.id),
+      Server.guests.remove(party.id, calls.Seen.of(party.details().guests[1])),
     ] {
       expect party.bo.send(call) fails e and e.message == "Only the host can do that."
       expect stranger.send(call) fails e and e.kind is :not_found

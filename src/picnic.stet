@@ -32,6 +32,10 @@ pub fn Picnic.game(self) -> Game? {
   history.replay(@county, try PlayerCount.of(@players.size), @moves)
 }
 
+pub fn Picnic.waits_for_computer(self) -> Bool {
+  @stage is :playing and @game()?.seat_to_move() is some(seat) and @players[seat] is :computer(_)
+}
+
 // The caller has to have checked that the move is allowed.
 pub fn Picnic.with_move(self, move: Move) -> Picnic {
   var next = Picnic { ..self, moves: @moves + [move] }

@@ -1,11 +1,15 @@
 // What the server saves, and the rules that it follows. Rows are held in memory, and each change is
 // synced to a log on disk before the reply is sent.
 part access
+part computer_turns
 
 import calls
+import server/jobs
 import server/members
 import server/saved_state
 import server/store
+import ../share/computer
+import ../share/history
 import ./picnic { Picnic, Player }
 import ./picnic_rules
 import ./roles { Role }
@@ -14,11 +18,16 @@ import ./roles { Role }
 pub type UserName = Text
   where not it.is_blank() and it.char_count() <= 100, "Enter a name of up to 100 characters."
 
-pub data PicnicIndexes { player: store.Index<Text>, invitation: store.Index<Text> }
+pub data PicnicIndexes {
+  player: store.Index<Text>,
+  invitation: store.Index<Text>,
+  computer_turn: store.Due,
+}
 
 pub PicnicIndexes is store.Indexes<Text, Picnic> {
   fn add_keys(edit self, _id: Text, picnic: Picnic) {
     @invitation.add_unique(picnic.invitation)
+    if picnic.waits_for_computer() { @computer_turn.add(picnic.changed_at + thinking_time) }
     for player in picnic.players {
       if player is :person(user_id) { @player.add(user_id) }
     }

@@ -1,0 +1,23 @@
+// The server makes the computer guests' moves.
+part of state
+
+// This is long enough for people to see each move, and for the blanket to finish opening.
+const thinking_time = 1500ms
+
+// Runs until the server stops. What's due is worked out from the rows, so a restart loses no turn.
+pub fn play_computer_turns() {
+  jobs.when_due(database, db => db.picnics.times(it => it.computer_turn), play_computer_turn)
+}
+
+fn play_computer_turn(edit db: State, edit tx: saved_state.Tx, id: Str) {
+  picnic = db.picnics.get(id) else panic("a row that's due is there")
+  game = picnic.game() else panic("only a game in play is due")
+  if not picnic.waits_for_computer() { panic("only a computer's turn is due") }
+
+  move = computer.choose_move(game) else panic("there's always a move")
+  if history.after(game, move) is none {
+    panic("the computer chose a move that's against the rules")
+  }
+
+  db.save_picnic(tx, id, picnic.with_move(move))
+}
