@@ -25,6 +25,7 @@ pub type Game {
   pub readonly blanket: Area,
   pub readonly dishes: Map<Square, Dish>,
   pub readonly unfoldings: Size,
+  pub readonly last_edge: Edge? = none,
   pub readonly waiting: List<Int>,  // Who has yet to set a dish in this round, in their order.
 }
   claim @county.size.area().covers(@blanket)
@@ -169,6 +170,7 @@ fn Game.unfold(edit self, seat: Int, edge: Edge) {
   @dishes = with_copies(@dishes, @blanket, edge)
   @blanket = @blanket.unfolded(edge)
   @unfoldings += 1
+  @last_edge = edge
   @waiting = turn_order(@player_count, @unfoldings)
 }
 

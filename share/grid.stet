@@ -63,6 +63,16 @@ pub fn Area.unfolded(self, edge: Edge) -> Area {
   }
 }
 
+// The area as it was before this edge was unfolded.
+pub fn Area.refolded(self, edge: Edge) -> Area {
+  match edge {
+    :north => Area { ..self, north: @north + @height() / 2 }
+    :east => Area { ..self, east: @east - @width() / 2 }
+    :south => Area { ..self, south: @south - @height() / 2 }
+    :west => Area { ..self, west: @west + @width() / 2 }
+  }
+}
+
 // Where a copy of what's on `square` lands when this edge is unfolded.
 pub fn Area.mirror(self, edge: Edge, square: Square) -> Square {
   claim @is_mirrored(edge, square, result)

@@ -20,3 +20,7 @@ test "an area lists its squares row by row" {
   expect blanket.squares().map(it => (it.x, it.y))
     == [(6, 4), (7, 4), (8, 4), (6, 5), (7, 5), (8, 5)]
 }
+
+test "refolding undoes an unfolding" (edge: Edge) {
+  expect blanket.unfolded(edge).refolded(edge) == blanket
+}

@@ -20,3 +20,8 @@ pub fn replay(county: County, player_count: PlayerCount, moves: [Move]) -> Game?
 pub fn gains(earlier: Game, later: Game) -> List<Int> {
   List.filled_by(later.player_count, seat => later.score(seat) - earlier.score(seat))
 }
+
+// The seats that have the highest score. A tie is a shared win.
+pub fn winners(scores: [Int]) -> List<Int> {
+  List.filled_by(scores.size, seat => seat).filter(seat => scores[seat] == scores.max())
+}

@@ -4,6 +4,7 @@ import ../share/game { small_game }
 import ./hosting
 import ./account { joined }
 import ./main { play }
+import ./turns
 
 // A small county whose games are easy to work out by hand. With two players, the blanket starts
 // on columns 6 to 8 of rows 6 and 7, which the page calls G7 to I8.
@@ -25,12 +26,17 @@ pub fn gathered() -> Party {
 
 pub fn Party.details(self) -> Details { @ann.send(Server.picnics.one(@id)) }
 
-test "a picnic is listed for its host, and not for a stranger" with scenarios, test_tabs {
+test "the first screen lists a player's own picnics, starting with those that wait for them"
+    with scenarios, test_tabs {
   play(() => {
-    tab = joined("Ann").open_tab("/")
-    tab.type("Name of the picnic", "Sunday lunch")
+    party = turns.started()
+    tab = party.ann.open_tab("/")
+    tab.type("Name of the picnic", "High tea")
     tab.click("Host a picnic")
-    expect tab.texts(css("li")) == ["Sunday lunch"]
-    expect joined("Bo").send(Server.picnics.mine()).is_empty()
+    tab.visit("/")
+    expect tab.texts(css(".picnic h2")) == ["Sunday lunch", "High tea"]
+    expect tab.texts(css(".picnic .status")) == ["Your turn to set a dish", "Gathering guests"]
+    expect party.bo.open_tab("/").texts(css(".picnic .status")) == ["Ann is setting a dish"]
+    expect joined("Cy").open_tab("/").has_text(css("main"), "The county is hungry.")
   })
 }

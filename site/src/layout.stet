@@ -1,4 +1,11 @@
 // What the screens share.
+import avatar { Avatar }
+import icons { Icon }
+import router
+import widgets/dialog
+import widgets/toasts
+import widgets/tooltips
+import ../../src/account
 import ./sign_in { SignInAgain }
 
 // Goes around every screen.
@@ -6,13 +13,46 @@ pub view Layout(children: view()) {
   <title>"The County Picnic Blanket"</title>
   if Server.session_ended { <SignInAgain/> }
 
-  // Put any header in here too. An invisible screen keeps its typing and its scroll position.
+  // An invisible screen keeps its typing and its scroll position.
   <div class.signed-out={Server.session_ended}>
-    <main class="flow narrow">children()</main>
+    children()
+    <dialog.ConfirmDialog/>
+    <toasts.ToastList/>
+    <tooltips.Tooltips/>
   </div>
 
   // The last title wins, and the screen's may be private.
   if Server.session_ended { <title>"Sign in again"</title> }
+}
+
+// Goes around the screens that need an account.
+pub view Shell(children: view()) in Layout {
+  live name = await Server.account.my_name()
+
+  task live { await Server.follow_changes() }
+
+  <div class="shell">
+    <header>
+      <Brand/>
+      <nav>
+        <a href="/" aria-current={if router.segments().is_empty() { "page" }}>
+          <Icon name={icons.sandwich}/>"Picnics"
+        </a>
+      </nav>
+      <div class="row">
+        <a href="/account" class="button ghost" aria-label="Your account"><Avatar name={@name}/></a>
+        <button class="ghost" on.click={Server.sign_out("/")}>"Sign out"</button>
+      </div>
+    </header>
+    children()
+  </div>
+}
+
+// Goes around the screens about accounts.
+pub view Narrow(children: view()) in Layout { <main class="flow narrow">children()</main> }
+
+view Brand() {
+  <a class="brand" href="/"><img src="/icon.svg" alt="" width="24" height="24"/>"County Picnic"</a>
 }
 
 // An input and its label. If what's typed is refused, Stet puts the reason after the label, inside

@@ -1,0 +1,34 @@
+// What the page calls squares, villages and groups of people.
+import ../../share/grid { Square }
+import ../../share/county
+
+pub fn column_name(x: Int) -> Text {
+  letters = "ABCDEFGHIJKLMNOPQRSTUVWXYZ"
+  letters[x % 26..x % 26 + 1].repeat(x / 26 + 1)
+}
+
+pub fn square_name(square: Square) -> Text { "{column_name(square.x)}{square.y + 1}" }
+
+const village_prefixes: List<Text> = [
+  "Little", "Great", "Upper", "Nether", "Much", "Long", "Old", "Chipping", "Market",
+]
+
+const village_roots: List<Text> = [
+  "Crum", "Nib", "Munch", "Peck", "Pickle", "Butter", "Scoff", "Tuck", "Kettle", "Gob", "Spoon",
+]
+
+const village_endings: List<Text> = ["ley", "ham", "ford", "wick", "bury", "ton", "worth", "field"]
+
+// A village is named after its square, so names needn't be saved. The multiplier shuffles them. It
+// shares no factor with the number of names, so no two squares get the same one.
+pub fn village_name(square: Square) -> Text {
+  number = (square.y * county.CountySize.large.side + square.x) * 355
+  prefix = village_prefixes[number % village_prefixes.size]
+  "{prefix} {village_roots[number % village_roots.size]}{village_endings[number % village_endings.size]}"
+}
+
+// Gives "Ann", "Ann and Bo" or "Ann, Bo and Cy".
+pub fn listed(names: [Text]) -> Text {
+  if names.size < 2 { return names.join("") }
+  "{names[..names.size - 1].join(", ")} and {names[names.size - 1]}"
+}
