@@ -49,6 +49,53 @@ h1, h2 { overflow-wrap: anywhere }
   box-shadow: inset 0 0 0 calc(var(--square) * .11) var(--seat);
 }
 
+/* A picnic has its map on the left, and everything else in a column beside it. */
+.picnic-screen {
+  display: grid;
+  grid-template: "map header" auto "map panel" auto "map talk" 1fr / minmax(0, max(26rem, 100dvh - var(--look-bars) - 4.5rem)) 23rem;
+  justify-content: center;
+  align-items: start;
+  gap: .75rem 1.75rem;
+  padding: 1rem 1.25rem;
+}
+
+.picnic-screen > header { grid-area: header; flex-wrap: nowrap }
+.picnic-screen .stack { --gap: .75rem }
+.picnic-screen .card { padding: 1rem }
+.map { container-type: inline-size; grid-area: map; position: sticky; top: calc(var(--look-bars) + 1rem) }
+.map .county { width: 100cqw }
+.map .zoomable-buttons { inset: calc(100% + .4rem) 0 auto auto }
+.panel { grid-area: panel }
+.panel button.primary { width: 100%; min-height: 2.6rem }
+
+@media (max-width: 52rem) {
+  .picnic-screen { grid-template: "header" "map" "panel" "talk" 1fr / minmax(0, 36rem); padding: .75rem }
+  .map { position: static }
+}
+
+.seats { display: grid; margin: 0; padding: 0 }
+.seats li { display: flex; align-items: center; gap: .6rem; min-width: 0; min-height: 2.1rem; margin: 0 }
+.seats .name { flex: 1; overflow: hidden; text-overflow: ellipsis; white-space: nowrap }
+
+.plate {
+  flex: none;
+  width: 1.3em;
+  height: 1.3em;
+  border: .27em solid var(--seat);
+  border-radius: var(--plate-shape);
+  background: white;
+}
+
+/* Large buttons, two to a row, each with a picture, a name and a note. */
+.choices { display: grid; grid-template-columns: 1fr 1fr; gap: .5rem }
+.choices button { justify-content: start; height: auto; padding: .45rem .6rem; text-align: start; white-space: normal }
+.choices [aria-pressed=true] { border-color: var(--primary); box-shadow: 0 0 0 1px var(--primary) }
+.choices b { display: block; text-transform: capitalize }
+.choices small { display: block; color: var(--muted-foreground); font-weight: normal; overflow-wrap: anywhere }
+.choices .picture { flex: none; width: 1.9rem; height: 1.9rem; background: var(--food) center / contain no-repeat }
+
+.gingham-top { padding-top: 4.25rem; background: url(/icon.svg) top left / 3rem repeat-x var(--card) }
+
 .sign-in { width: 100%; max-width: 24rem; margin-inline: auto }
 .signed-out { visibility: hidden }
 .sign-in-again { width: 26rem; border: 0; background: none; box-shadow: none }

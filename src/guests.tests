@@ -1,7 +1,8 @@
 import tasks
+import test_tabs { css, open_tab }
 import server/scenarios { kill, start, wait }
 import ../share/game { at }
-import ./account { joined }
+import ./account { join_by_form, joined }
 import ./main { play }
 import ./picnics { gathered }
 import ./turns { started }
@@ -78,5 +79,39 @@ test "the computer plays for a guest who left, even after a restart, and never f
 
     // It has set a dish, unfolded and led the second round, and is waiting for Ann.
     expect party.details().moves.size == 4
+  })
+}
+
+// ## Through the page
+
+test "a newcomer follows a copied invitation, makes an account, sits down and leaves"
+    with test_tabs {
+  play(() => {
+    party = gathered()
+    ann = party.ann.open_tab("/picnics/{party.id}")
+    ann.click("Add a computer guest")
+    ann.click("Copy invitation")
+    path: Text = "/invitations/{party.details().invitation}"
+    expect ann.copied() is some(link) and link.starts_with("http") and link.ends_with(path)
+
+    cy = open_tab(path)
+    join_by_form(cy, "Cy")
+    cy.click("Take a seat")
+    expect cy.texts(css(".name")) == ["Ann", "Bo", "Aunt Mabel (computer)", "Cy (you)"]
+    cy.click("Leave")
+    cy.click("Give up my seat")
+    expect cy.address() == "/"
+
+    wait(2s)
+    ann.click("Remove Bo")
+    ann.click("Remove")
+    expect ann.texts(css(".name")) == ["Ann (you)", "Aunt Mabel (computer)"]
+  })
+}
+
+test "an invitation that's opened too late says so" with test_tabs {
+  play(() => {
+    tab = joined("Cy").open_tab("/invitations/{started().details().invitation}")
+    expect tab.is_visible("This picnic has already started.") and not tab.is_visible("Take a seat")
   })
 }

@@ -1,4 +1,5 @@
-import server/scenarios { anonymous }
+import test_tabs { css }
+import server/scenarios { anonymous, becomes_true, wait }
 import ../share/game { at }
 import ./account { joined }
 import ./main { play }
@@ -59,5 +60,50 @@ test "a picnic needs a second player and a village before it starts" {
     party.ann.send(Server.hosting.lay_out(party.id, County { size: :small, villages: Map() }))
     expect party.ann.send(Server.hosting.start(party.id)) fails e
       and e.message.contains("nobody to feed")
+  })
+}
+
+// ## Through the page
+
+test "the host dots the map by clicks and keys, and a guest watches" with test_tabs {
+  play(() => {
+    party = gathered()
+    (ann, bo) = party.open_tabs()
+    ann.click("Clear the map")
+    ann.click("C2")
+    ann.click(css("button.food-pie"))
+    ann.click("A1")
+    ann.press("right")
+    ann.press("enter")
+    ann.click("A1")
+    expect ann.texts(css(".choices small"))
+      == ["1 village", "0 villages", "1 village", "0 villages"]
+
+    wait(2s)
+    expect bo.count(css(".village")) == 2
+    expect bo.attribute(css(".village.food-pie"), "aria-label") == "B1: Much Peckwick wants pie"
+    expect bo.count(css(".square")) == 0 and not bo.is_visible("Start the picnic")
+    expect ann.count(css(".square")) == 225 and ann.is_visible("Start the picnic")
+  })
+}
+
+test "choosing another size scatters a new county, which can be undone" with test_tabs {
+  play(() => {
+    party = gathered()
+    tab = party.ann.open_tab("/picnics/{party.id}")
+    tab.click("21 × 21")
+    expect tab.count(css(".village")) == 104
+    tab.click("Undo")
+    expect party.details().county == test_county()
+  })
+}
+
+test "a guest is told when the host calls the picnic off" with test_tabs {
+  play(() => {
+    (ann, bo) = gathered().open_tabs()
+    ann.click("Call off")
+    ann.click("Call it off")
+    expect ann.address() == "/"
+    expect becomes_true(5s, () => bo.has_text(css("h1"), "This picnic has been called off"))
   })
 }

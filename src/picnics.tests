@@ -1,4 +1,4 @@
-import test_tabs { css }
+import test_tabs { BrowserTab, css }
 import server/scenarios { TestClient }
 import ../share/game { small_game }
 import ./hosting
@@ -25,6 +25,11 @@ pub fn gathered() -> Party {
 }
 
 pub fn Party.details(self) -> Details { @ann.send(Server.picnics.one(@id)) }
+
+// Ann's screen and Bo's.
+pub fn Party.open_tabs(self) -> (BrowserTab, BrowserTab) {
+  (@ann.open_tab("/picnics/{@id}"), @bo.open_tab("/picnics/{@id}"))
+}
 
 test "the first screen lists a player's own picnics, starting with those that wait for them"
     with scenarios, test_tabs {

@@ -5,7 +5,9 @@ import site
 import ./layout { Layout }
 import ./account_screen
 import ./home_screen
+import ./invitation_screen
 import ./people_screen
+import ./picnic_screen
 import ./reset_screens
 import ./sign_in { SignInForm }
 

@@ -45,13 +45,20 @@
 .dish.on-village::after {
   content: "";
   position: absolute;
-  inset: -8% -8% 58% 58%;
+  inset: -4% -4% 64% 64%;
   z-index: 1;
-  background: url(../pictures/cottage.svg) center / contain no-repeat;
+  background: url(../pictures/missed.svg) center / contain no-repeat;
 }
 
 .dish.feeding { --plate: #ffec99 }
 .dish.feeding::after { inset: -18% -18% 54% 54%; background-image: url(../pictures/star.svg) }
+
+.legend { display: flex; gap: .9rem; height: 2.5rem; margin: 0; padding: .25rem 0 0 3.2%; color: var(--muted-foreground); font-size: .8rem }
+.legend li { display: flex; align-items: center; gap: .25rem; margin: 0 }
+.legend i { width: 1rem; height: 1rem; background-size: contain }
+.hungry { background-image: url(../pictures/cottage.svg) }
+.fed { background-image: url(../pictures/star.svg) }
+.missed { background-image: url(../pictures/missed.svg) }
 
 .north { transform-origin: bottom; --folded: rotateX(-180deg) }
 .east { transform-origin: left; --folded: rotateY(-180deg) }

@@ -1,8 +1,23 @@
 // The drawing of a county, with its villages, the blanket and the dishes.
+import extra/zoomable { Zoomable }
 import ../../share/county { Food }
 import ../../share/game { Dish, Game }
 import ../../share/grid { Area, Square }
 import ./words
+
+// The map as a picnic's screen shows it. On a phone, a large county's squares need the zoom.
+pub view ZoomableMap(game: Game, names: [Text], children: view()) {
+  <div class="map">
+    <Zoomable label="The county" most={4.0}>
+      <CountyMap game={game} names={names}>children()</CountyMap>
+    </Zoomable>
+    <ul class="legend" aria-hidden="true">
+      <li><i class="hungry"></i>"Hungry"</li>
+      <li><i class="fed"></i>"Fed"</li>
+      <li><i class="missed"></i>"Wrong food"</li>
+    </ul>
+  </div>
+}
 
 // `names` has each seat's name. The children are drawn over the map, and are placed on its squares
 // by the class `piece` and the variables --x and --y.
