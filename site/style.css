@@ -49,6 +49,17 @@ h1, h2 { overflow-wrap: anywhere }
   box-shadow: inset 0 0 0 calc(var(--square) * .11) var(--seat);
 }
 
+.dish.on-village::after {
+  content: "";
+  position: absolute;
+  inset: -4% -4% 64% 64%;
+  z-index: 1;
+  background: url(./pictures/missed.svg) center / contain no-repeat;
+}
+
+.dish.feeding { --plate: #ffec99 }
+.dish.feeding::after { inset: -18% -18% 54% 54%; background-image: url(./pictures/star.svg) }
+
 /* A picnic has its map on the left, and everything else in a column beside it. */
 .picnic-screen {
   display: grid;
@@ -63,9 +74,11 @@ h1, h2 { overflow-wrap: anywhere }
 .picnic-screen .stack { --gap: .75rem }
 .picnic-screen .card { padding: 1rem }
 .map { container-type: inline-size; grid-area: map; position: sticky; top: calc(var(--look-bars) + 1rem) }
-.map .county { width: 100cqw }
+.map .county { width: 100cqw; padding: 0 1.8cqw 1.8cqw 0 }
 .map .zoomable-buttons { inset: calc(100% + .4rem) 0 auto auto }
 .panel { grid-area: panel }
+.panel .my-turn { border-color: var(--primary); box-shadow: 0 0 0 1px var(--primary) }
+.turn h2 { font-size: 1.35rem }
 .panel button.primary { width: 100%; min-height: 2.6rem }
 
 @media (max-width: 52rem) {
@@ -76,6 +89,7 @@ h1, h2 { overflow-wrap: anywhere }
 .seats { display: grid; margin: 0; padding: 0 }
 .seats li { display: flex; align-items: center; gap: .6rem; min-width: 0; min-height: 2.1rem; margin: 0 }
 .seats .name { flex: 1; overflow: hidden; text-overflow: ellipsis; white-space: nowrap }
+.score { min-width: 2ch; font-size: 1.25rem; font-variant-numeric: tabular-nums; text-align: end }
 
 .plate {
   flex: none;

@@ -1,5 +1,6 @@
 import tasks
-import server/scenarios { TestClient, kill, start }
+import test_tabs { BrowserTab, css }
+import server/scenarios { TestClient, becomes_true, kill, start, wait }
 import ../share/game { at }
 import ./account { joined }
 import ./guests
@@ -130,5 +131,98 @@ test "an unfolding is saved once, even if the server crashes or its disk fails" 
     start([])
     play_until(party, 12)
     expect party.details().stage == :finished([3, 2])
+  })
+}
+
+// ## Through the page
+
+fn set_dish(tab: BrowserTab, food: Str, square: Str) {
+  wait(2s)
+  tab.click(square)
+  tab.click(css("button.food-{food}"))
+  tab.click("Set {food} on {square}")
+}
+
+// The column and row that the browser really draws a piece on.
+fn drawn_at(tab: BrowserTab, piece: Str) -> (Int, Int) {
+  (meadow, box) = (tab.bounding_box(css(".meadow")), tab.bounding_box(css(piece)))
+  column = (box.x + box.width / 2.0 - meadow.x) / meadow.width * 15.0
+  row = (box.y + box.height / 2.0 - meadow.y) / meadow.height * 15.0
+  (column.floor().to_int_clamped(-1, 15), row.floor().to_int_clamped(-1, 15))
+}
+
+test "two friends play a round, and each is offered only their own move" with test_tabs {
+  play(() => {
+    (ann, bo) = gathered().open_tabs()
+    ann.click("Start the picnic")
+    set_dish(ann, "pie", "G7")
+    expect ann.is_visible("Bo is setting a dish") and ann.count(css(".turn .primary")) == 0
+    set_dish(bo, "cheese", "H8")
+
+    wait(2s)
+    expect ann.is_visible("Bo is choosing an edge") and ann.count(css(".turn .primary")) == 0
+    expect bo.texts(css(".choices b")).map(it => it.lower_ascii())
+      == ["north", "south", "west", "east"]
+    expect bo.texts(css(".choices small"))
+      == ["Ann +1", "Nobody scores", "Nobody scores", "Ann +1, Bo +1"]
+    bo.click("Try east")
+    expect drawn_at(bo, ".expected.feeding.seat-0") == (11, 6)
+    bo.click("Unfold east")
+
+    wait(2s)
+    expect ann.texts(css(".score")) == ["1", "1"] and ann.is_visible("Round 2")
+    expect ann.count(css(".dish")) == 4 and ann.count(css(".village")) == 4
+    expect drawn_at(ann, ".dish.seat-0.food-pie:not(.feeding)") == (6, 6)
+    expect drawn_at(ann, ".dish.seat-0.food-pie.feeding") == (11, 6)
+    expect drawn_at(ann, ".dish.seat-1.food-cheese.feeding") == (10, 7)
+  })
+}
+
+test "picking a square shows the villages that its copies could feed" with test_tabs {
+  play(() => {
+    (ann, _) = started().open_tabs()
+    expect ann.is_disabled("Pick a square")
+    ann.click("G7")
+    expect ann.texts(css(".choices small"))
+      == ["0 in reach", "0 in reach", "3 in reach", "0 in reach"]
+    ann.click("I7")
+    expect drawn_at(ann, ".in-reach") == (9, 6) and drawn_at(ann, ".planned") == (8, 6)
+  })
+}
+
+test "a square that's picked while waiting is dropped if someone else takes it" with test_tabs {
+  play(() => {
+    party = started()
+    (_, bo) = party.open_tabs()
+    bo.click("G7")
+    play_until(party, 1)
+    expect becomes_true(2s, () => bo.is_visible("Your turn to set a dish"))
+    expect bo.is_disabled("Pick a square") and bo.count(css(".square")) == 5
+  })
+}
+
+test "a dish is set once, whatever the network does" with test_tabs {
+  play(() => {
+    party = started()
+    ann = party.ann.open_tab("/picnics/{party.id}")
+    ann.set_network(each(:lost_request(1), :lost_reply(1), :repeat(5s)))
+    set_dish(ann, "pie", "G7")
+    wait(45s)
+    expect party.details().moves.size == 1 and ann.is_visible("Bo is setting a dish")
+    expect not ann.has_text(css("body"), "The game has moved on")
+  })
+}
+
+test "the scoreboard marks last place during play, and then the winner" with test_tabs {
+  play(() => {
+    party = started()
+    play_until(party, 5)
+    (_, bo) = party.open_tabs()
+    expect bo.texts(css(".score")) == ["1", "2"] and bo.texts(css(".seat-0 ~ .badge")) == ["Last"]
+    expect bo.texts(css(".choices small"))[3] == "No room"
+    play_until(party, 12)
+    expect becomes_true(2s, () => bo.is_visible("Ann wins"))
+    expect bo.texts(css(".score")) == ["3", "2"] and bo.is_visible("5 of 6")
+    expect bo.texts(css(".seat-0 ~ .badge")) == ["Winner"] and bo.count(css(".seats .badge")) == 1
   })
 }

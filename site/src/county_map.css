@@ -42,17 +42,6 @@
   box-shadow: 0 0 0 1.5px #b5342b, 0 3px 8px rgb(30 50 10 / .35);
 }
 
-.dish.on-village::after {
-  content: "";
-  position: absolute;
-  inset: -4% -4% 64% 64%;
-  z-index: 1;
-  background: url(../pictures/missed.svg) center / contain no-repeat;
-}
-
-.dish.feeding { --plate: #ffec99 }
-.dish.feeding::after { inset: -18% -18% 54% 54%; background-image: url(../pictures/star.svg) }
-
 .legend { display: flex; gap: .9rem; height: 2.5rem; margin: 0; padding: .25rem 0 0 3.2%; color: var(--muted-foreground); font-size: .8rem }
 .legend li { display: flex; align-items: center; gap: .25rem; margin: 0 }
 .legend i { width: 1rem; height: 1rem; background-size: contain }

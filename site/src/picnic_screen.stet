@@ -6,6 +6,7 @@ import ../../src/hosting
 import ../../src/picnics
 import ./gathering { Gathering }
 import ./layout { Shell }
+import ./playing { Playing }
 
 view PicnicScreen(id: Text) at "/picnics/{id}" in Shell {
   live picnic = await Server.picnics.one(id)
@@ -18,7 +19,11 @@ view PicnicScreen(id: Text) at "/picnics/{id}" in Shell {
         if @picnic.is_host { <CallOffButton id={id}/> } else { <LeaveButton id={id}/> }
       }
     </header>
-    <Gathering picnic={@picnic}/>
+    if @picnic.stage is :gathering {
+      <Gathering picnic={@picnic}/>
+    } else {
+      <Playing picnic={@picnic}/>
+    }
   </main>
 }
 

@@ -32,3 +32,13 @@ pub fn listed(names: [Text]) -> Text {
   if names.size < 2 { return names.join("") }
   "{names[..names.size - 1].join(", ")} and {names[names.size - 1]}"
 }
+
+// Gives "Ann +2, Cy +1", from each seat's name and gain.
+pub fn points_won(names: [Text], gains: [Int]) -> Text {
+  var parts = List<Text>()
+  for seat, gain in gains {
+    if gain > 0 { parts.push("{names[seat]} +{gain}") }
+  }
+
+  if parts.is_empty() { "Nobody scores" } else { parts.join(", ") }
+}

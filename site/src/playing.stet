@@ -1,0 +1,78 @@
+// A picnic that has started.
+import ../../share/county { Food }
+import ../../share/game { Move }
+import ../../share/grid { Edge, Square }
+import ../../src/picnics { Details }
+import ../../src/turns
+import ./county_map { ZoomableMap }
+import ./placing { DishControls, DishHints }
+import ./progress
+import ./scoreboard { Scoreboard }
+import ./square_picker { SquarePicker }
+import ./unfolding { EdgeControls, EdgeHints }
+
+pub view Playing(picnic: Details) {
+  var food = Food.berries
+  var picked_square: Square? = none
+  var picked_edge: Edge? = none
+
+  live game = progress.current_game(picnic)
+  live names = progress.names(picnic)
+  live turn = @game.turn()
+  live is_my_turn = progress.is_my_turn(picnic, @game)
+
+  // People can try things out while they wait, so another player's move may rule out their choice.
+  live free_squares = @game.free_squares()
+  live square = @free_squares.first_where(it => it == @picked_square)
+  live edge = @game.open_edges().first_where(it => it == @picked_edge)
+
+  fn send(move: Move) {
+    await Server.turns.make_move(picnic.id, picnic.moves.size, move)
+    @picked_edge = none
+  }
+
+  if @is_my_turn { <title>"Your turn · {picnic.title}"</title> }
+  <ZoomableMap game={@game} names={@names}>
+    if @turn is :place(_) {
+      if @square is some(square) {
+        <DishHints game={@game} square={square} food={@food} seat={picnic.my_seat}/>
+      }
+      <SquarePicker squares={@free_squares} label="Free squares" on.pick={@picked_square = value}/>
+    } else if @turn is :unfold(_) {
+      <EdgeHints game={@game} chosen={@edge} on.pick={@picked_edge = value}/>
+    }
+  </ZoomableMap>
+  <div class="panel stack">
+    <section class="card stack turn" class.my-turn={@is_my_turn} tabindex="-1">
+      <hgroup role="status">
+        <p>
+          if @turn is :over {
+            "The blanket can't open any further"
+          } else {
+            "Round {@game.unfoldings + 1}"
+          }
+        </p>
+        <h2>{progress.headline(picnic, @game)}</h2>
+      </hgroup>
+      if @turn is :place(_) {
+        <DishControls
+          game={@game}
+          square={@square}
+          food={edit @food}
+          is_my_turn={@is_my_turn}
+          on.move={await send(value)}
+        />
+      } else if @turn is :unfold(_) {
+        <EdgeControls
+          game={@game}
+          names={@names}
+          chosen={@edge}
+          is_my_turn={@is_my_turn}
+          on.pick={@picked_edge = value}
+          on.move={await send(value)}
+        />
+      }
+    </section>
+    <Scoreboard picnic={picnic} game={@game}/>
+  </div>
+}
