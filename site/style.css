@@ -43,10 +43,10 @@ h1, h2 { overflow-wrap: anywhere }
 .dish::before {
   content: "";
   position: absolute;
-  inset: 6%;
+  inset: 13%;
   border-radius: var(--plate-shape);
   background: var(--food) center / 60% no-repeat var(--plate, white);
-  box-shadow: inset 0 0 0 calc(var(--square) * .11) var(--seat);
+  box-shadow: inset 0 0 0 calc(var(--square) * .085) var(--seat);
 }
 
 .dish.on-village::after {
@@ -57,7 +57,7 @@ h1, h2 { overflow-wrap: anywhere }
   background: url(./pictures/missed.svg) center / contain no-repeat;
 }
 
-.dish.feeding { --plate: #ffec99 }
+.dish.feeding::before { --plate: #ffec99; inset: 2% }
 .dish.feeding::after { inset: -18% -18% 54% 54%; background-image: url(./pictures/star.svg) }
 
 /* A picnic has its map on the left, and everything else in a column beside it. */
@@ -90,6 +90,9 @@ h1, h2 { overflow-wrap: anywhere }
 .seats li { display: flex; align-items: center; gap: .6rem; min-width: 0; min-height: 2.1rem; margin: 0 }
 .seats .name { flex: 1; overflow: hidden; text-overflow: ellipsis; white-space: nowrap }
 .score { min-width: 2ch; font-size: 1.25rem; font-variant-numeric: tabular-nums; text-align: end }
+
+.timeline { padding-top: .6rem; border-top: 1px solid var(--border); overflow-wrap: anywhere }
+.timeline input { width: 100% }
 
 .plate {
   flex: none;

@@ -226,3 +226,17 @@ test "the scoreboard marks last place during play, and then the winner" with tes
     expect bo.texts(css(".seat-0 ~ .badge")) == ["Winner"] and bo.count(css(".seats .badge")) == 1
   })
 }
+
+test "a player can look back at any move, but can't play from there" with test_tabs {
+  play(() => {
+    party = started()
+    play_until(party, 6)
+    ann = party.ann.open_tab("/picnics/{party.id}")
+    expect ann.is_visible("Ann unfolded north. Ann +2.") and ann.count(css(".dish")) == 12
+    ann.type("Look back through the moves", "4")
+    expect ann.is_visible("Bo set berries on J7. Bo +1.") and ann.count(css(".dish")) == 5
+    expect ann.texts(css(".score")) == ["1", "2"] and ann.count(css(".square")) == 0
+    ann.click("Back to the present")
+    expect ann.texts(css(".score")) == ["3", "2"] and ann.count(css(".square")) == 12
+  })
+}

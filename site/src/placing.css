@@ -1,11 +1,15 @@
 .landing::before {
   content: "";
   position: absolute;
-  inset: 66% 4% 4% 66%;
+  inset: 2%;
+  border: max(1.5px, var(--square) * .05) dashed var(--seat);
   border-radius: 50%;
-  background: var(--seat);
-  box-shadow: 0 0 0 1.5px white;
 }
 
-.in-reach::before { inset: -12%; border: calc(var(--square) * .09) solid var(--seat); background: rgb(255 214 0 / .25) }
-.planned { scale: 1.12; filter: drop-shadow(0 3px 3px rgb(0 0 0 / .5)) }
+.in-reach::before {
+  inset: -12%;
+  border: calc(var(--square) * .1) solid var(--seat);
+  box-shadow: 0 0 0 2px #ffe14d, 0 0 10px 3px #ffe14d;
+}
+
+.planned { z-index: 1; scale: 1.3; filter: drop-shadow(0 3px 3px rgb(0 0 0 / .5)); pointer-events: none }

@@ -15,7 +15,7 @@ pub view DishControls(
 ) {
   <p class="muted">
     if square is not none {
-      "Dots show where its copies could land, and rings are the villages they could feed."
+      "Its copies could land in the dashed rings. The glowing villages want this food."
     } else if is_my_turn {
       "Pick a free square of the blanket to see where its copies could land."
     } else {

@@ -9,17 +9,19 @@ import ./placing { DishControls, DishHints }
 import ./progress
 import ./scoreboard { Scoreboard }
 import ./square_picker { SquarePicker }
+import ./timeline { Timeline }
 import ./unfolding { EdgeControls, EdgeHints }
 
 pub view Playing(picnic: Details) {
   var food = Food.berries
   var picked_square: Square? = none
   var picked_edge: Edge? = none
+  var rewound_to: Int? = none
 
-  live game = progress.current_game(picnic)
+  live game = progress.game_after(picnic, @rewound_to else picnic.moves.size)
   live names = progress.names(picnic)
-  live turn = @game.turn()
-  live is_my_turn = progress.is_my_turn(picnic, @game)
+  live turn = if @rewound_to is none { some(@game.turn()) } else { none }
+  live is_my_turn = progress.is_my_turn(picnic, progress.current_game(picnic))
 
   // People can try things out while they wait, so another player's move may rule out their choice.
   live free_squares = @game.free_squares()
@@ -33,12 +35,12 @@ pub view Playing(picnic: Details) {
 
   if @is_my_turn { <title>"Your turn · {picnic.title}"</title> }
   <ZoomableMap game={@game} names={@names}>
-    if @turn is :place(_) {
+    if @turn is some(:place(_)) {
       if @square is some(square) {
         <DishHints game={@game} square={square} food={@food} seat={picnic.my_seat}/>
       }
       <SquarePicker squares={@free_squares} label="Free squares" on.pick={@picked_square = value}/>
-    } else if @turn is :unfold(_) {
+    } else if @turn is some(:unfold(_)) {
       <EdgeHints game={@game} chosen={@edge} on.pick={@picked_edge = value}/>
     }
   </ZoomableMap>
@@ -46,15 +48,20 @@ pub view Playing(picnic: Details) {
     <section class="card stack turn" class.my-turn={@is_my_turn} tabindex="-1">
       <hgroup role="status">
         <p>
-          if @turn is :over {
+          if @turn is some(:over) {
             "The blanket can't open any further"
           } else {
             "Round {@game.unfoldings + 1}"
           }
         </p>
-        <h2>{progress.headline(picnic, @game)}</h2>
+        <h2>
+          if @turn is none { "Looking back" } else { {progress.headline(picnic, @game)} }
+        </h2>
       </hgroup>
-      if @turn is :place(_) {
+      if @turn is none {
+        <button class="primary" on.click={@rewound_to = none}>"Back to the present"</button>
+      }
+      if @turn is some(:place(_)) {
         <DishControls
           game={@game}
           square={@square}
@@ -62,7 +69,7 @@ pub view Playing(picnic: Details) {
           is_my_turn={@is_my_turn}
           on.move={await send(value)}
         />
-      } else if @turn is :unfold(_) {
+      } else if @turn is some(:unfold(_)) {
         <EdgeControls
           game={@game}
           names={@names}
@@ -73,6 +80,10 @@ pub view Playing(picnic: Details) {
         />
       }
     </section>
-    <Scoreboard picnic={picnic} game={@game}/>
+    <Scoreboard picnic={picnic} game={@game}>
+      if not picnic.moves.is_empty() {
+        <Timeline picnic={picnic} rewound_to={edit @rewound_to}/>
+      }
+    </Scoreboard>
   </div>
 }

@@ -3,7 +3,7 @@ import ../../share/history
 import ../../src/picnics { Details }
 import ./guest_list { SeatName }
 
-pub view Scoreboard(picnic: Details, game: Game) {
+pub view Scoreboard(picnic: Details, game: Game, children: view()) {
   live scores = game.scores()
   live is_over = game.turn() is :over
   live last_place = game.last_place()
@@ -27,5 +27,6 @@ pub view Scoreboard(picnic: Details, game: Game) {
         </li>
       }
     </ul>
+    children()
   </section>
 }
