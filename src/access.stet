@@ -47,3 +47,10 @@ pub fn State.invited_to(self, code: Str) -> (Text, Picnic) {
   @picnics.find(it => it.invitation, code)
     else fail calls.not_found("This invitation no longer works. Ask the host for a new one.")
 }
+
+// What's been said at the caller's picnic, with each remark's id, starting with the newest.
+pub fn State.latest_remarks(self, seated: Seated, count: Size) -> List<(Text, Remark)> {
+  reader = private_rows.read_as(seated.id)
+  rows = @remarks.all().under(seated.id).reversed().limit(count).to_list()
+  rows.filter_map(((key, stored)) => some((copy key.1, copy try stored.read(reader))))
+}

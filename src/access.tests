@@ -1,15 +1,17 @@
 import server/access_test { Customer }
-import server/scenarios { TestClient, anonymous }
+import server/scenarios { Reply, TestClient, anonymous }
 import server/two_worlds
 import ./account { joined, signed_in }
 import ./main { play }
 import ./people { invited }
-import ./picnic { Title }
-import ./picnics { test_county }
+import ./picnic { RemarkText, Title }
+import ./picnics { Party, test_county }
+import ../share/county { Food }
 import ../share/game { at }
 import ./hosting
 import ./guests
 import ./turns
+import ./talk
 
 // This fails if a user can see or change what's another's, or use what's only for staff. It finds
 // each export by itself. What the app is meant to share is listed here.
@@ -25,8 +27,7 @@ test "each route keeps users apart" with scenarios {
 }
 
 // The test above lets a `:shared` route send anything. This one plays a scene twice, changing only
-// a secret, and fails if any route then sends an outsider something different. Copy it for each
-// thing that your app hides, such as a private title or a bid.
+// a secret, and fails if any route then sends an outsider something different.
 test "only staff can tell what a member's email address is" with scenarios {
   set_time_limit(5m)
   two_worlds.run(play, worlds => {
@@ -37,7 +38,41 @@ test "only staff can tell what a member's email address is" with scenarios {
       () => admin.post_call(Server.people.invite("Ann", "ann@example.com", :member)),
       () => admin.post_call(Server.people.invite("Ann", "amy@example.com", :member)),
     )
+    try_hosting(bo, admin)
+    try_hosting(admin, bo)
   })
+}
+
+// The outsiders are given the invitation too. That's meant to show them the title and the guests.
+test "neither a stranger nor an admin can tell what's played or said at a picnic" with scenarios {
+  set_time_limit(5m)
+  two_worlds.run(play, worlds => {
+    (party, stranger, admin) = (turns.started(), joined("mal"), signed_in("admin"))
+    _ = worlds.secretly_either(
+      owner: party.ann,
+      outsiders: [stranger, admin],
+      () => serve_and_say(party, :pie, "Marry me"),
+      () => serve_and_say(party, :salad, "I'm off!"),
+    )
+    try_hosting(stranger, admin)
+    try_hosting(admin, stranger)
+  })
+}
+
+fn serve_and_say(party: Party, food: Food, text: RemarkText) -> Reply {
+  party.ann.send(Server.turns.make_move(party.id, 0, :place(at(6, 6), food)))
+  party.ann.post_call(Server.talk.say(party.id, text))
+}
+
+// These are the calls for which two_worlds can't make up arguments that work.
+fn try_hosting(host: TestClient, guest: TestClient) {
+  id = hosted_for(host, guest, "Sunday lunch")
+  guest.send(Server.guests.leave(id))
+  for _ in 0..2 { host.send(Server.guests.add_computer(id)) }
+  host.send(Server.guests.remove(id, calls.Seen.of(host.send(Server.picnics.one(id)).guests[1])))
+  host.send(Server.hosting.lay_out(id, test_county()))
+  host.send(Server.hosting.start(id))
+  host.send(Server.turns.make_move(id, 0, :place(at(6, 6), :pie)))
 }
 
 // List what a lower role may use after `except`, so that a route that's added later is refused too.
@@ -74,6 +109,7 @@ fn set_up_picnics(user: TestClient, name: Str) {
   )
 
   tea = hosted_for(user, friend, "{name}'s tea")
+  user.send(Server.talk.say(tea, "{name} says hello"))
   user.send(Server.hosting.start(tea))
   user.send(Server.turns.make_move(tea, 0, :place(at(6, 6), :pie)))
 

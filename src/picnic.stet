@@ -6,6 +6,11 @@ import ../share/history
 pub type Title = Text
   where not it.is_blank() and it.char_count() <= 60, "Name your picnic, in up to 60 characters."
 
+pub type RemarkText = Text
+  where not it.is_blank() and it.char_count() <= 300, "Say something, in up to 300 characters."
+
+pub data Remark { speaker_id: Text, text: RemarkText }
+
 pub type Player = person(user_id: Text) | computer(name: Text)
 
 // The final scores are kept so that listing old results doesn't mean replaying them.

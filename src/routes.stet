@@ -9,6 +9,7 @@ import ./picnics
 import ./people
 import ./reset
 import ./state { database }
+import ./talk
 import ./turns
 
 // To keep one user from filling the server, add `calls_per_tenant` (`stet doc OVERLOAD`).
@@ -26,6 +27,7 @@ pub fn add(edit router: backend.Router) {
   picnics.add_routes(edit router)
   people.add_routes(edit router)
   reset.add_routes(edit router)
+  talk.add_routes(edit router)
   turns.add_routes(edit router)
   backend.add_sign_out(edit router, database)
   router.background(() => state.play_computer_turns())

@@ -6,11 +6,12 @@ part computer_turns
 import calls
 import server/jobs
 import server/members
+import server/private_rows { Private }
 import server/saved_state
 import server/store
 import ../share/computer
 import ../share/history
-import ./picnic { Picnic, Player }
+import ./picnic { Picnic, Player, Remark, RemarkText }
 import ./picnic_rules
 import ./roles { Role }
 
@@ -38,6 +39,9 @@ pub type State {
   // By user id. Show these to others, and not email addresses.
   pub names: store.Table<Text, UserName> = store.Table(),
   picnics: store.Table<Text, Picnic, store.InMemory, PicnicIndexes> = store.Table(),  // by id
+
+  // By the picnic's id and then the remark's. The picnic is their owner.
+  remarks: store.Table<(Text, Text), Private<Remark>> = store.Table(),
 }
 
 pub State is store.Tables
@@ -63,7 +67,7 @@ pub State is saved_state.Stored {
   // This runs after every change, whichever mutation, job or sign-up made it. If a rule is broken,
   // nothing is saved.
   fn rules(before: State, after: State, edit tx: saved_state.Tx) {
-    State { names, picnics } = after
+    State { names, picnics, remarks } = after
 
     only_own_name = names.all_changes(before.names, (member_id, _, _) => member_id == tx.user_id)
     tx.guard_rule(
@@ -106,6 +110,18 @@ pub State is saved_state.Stored {
       ),
     )
     proved require kept_results
+
+    speaks_for_themselves = remarks.all_changes(before.remarks, (key, was, now) => {
+      stored = now else return not picnics.has(key.0)
+      was is none
+        and stored.read(private_rows.read_as(key.0))?.speaker_id == tx.user_id
+        and picnics.get(key.0)?.seat_of(tx.user_id) is not none
+    })
+
+    tx.guard_rule(
+      "only a picnic's players speak at it, each in their own name",
+      speaks_for_themselves,
+    )
   }
 }
 
@@ -117,4 +133,12 @@ pub fn State.save_picnic(edit self, tx: saved_state.Tx, id: Str, take picnic: Pi
   @picnics.put(id, Picnic { ..picnic, changed_at: tx.now })
 }
 
-pub fn State.remove_picnic(edit self, id: Str) { @picnics.remove(id) }
+pub fn State.remove_picnic(edit self, id: Str) {
+  @picnics.remove(id)
+  for key in @remarks.all().under(id).keys() { @remarks.remove(key) }
+}
+
+pub fn State.add_remark(edit self, edit tx: saved_state.Tx, seated: Seated, text: RemarkText) {
+  remark = Private(seated.id, Remark { speaker_id: tx.user_id, text })
+  @remarks.insert((seated.id, tx.new_id()), remark)
+}

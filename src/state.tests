@@ -113,3 +113,14 @@ test "a finished picnic keeps its true scores" {
 
   expect not may_change("ann", finished, none)
 }
+
+fn may_say(user_id: Str, speaker_id: Str) -> Bool {
+  var before = State {}
+  before.picnics.put("1", gathering())
+  remark = Private("1", Remark { speaker_id, text: "Hello" })
+  is_allowed(user_id, before: before, current => current.remarks.put(("1", "a"), remark))
+}
+
+test "only a picnic's players speak at it, each in their own name" {
+  expect may_say("bo", "bo") and not may_say("ann", "bo") and not may_say("cy", "cy")
+}

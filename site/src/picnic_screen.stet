@@ -7,6 +7,7 @@ import ../../src/picnics
 import ./gathering { Gathering }
 import ./layout { Shell }
 import ./playing { Playing }
+import ./small_talk { SmallTalk }
 
 view PicnicScreen(id: Text) at "/picnics/{id}" in Shell {
   live picnic = await Server.picnics.one(id)
@@ -24,6 +25,7 @@ view PicnicScreen(id: Text) at "/picnics/{id}" in Shell {
     } else {
       <Playing picnic={@picnic}/>
     }
+    <SmallTalk id={id}/>
   </main>
 }
 

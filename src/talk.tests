@@ -1,0 +1,49 @@
+import test_tabs { css }
+import server/scenarios { becomes_true }
+import ./account { joined, signed_in }
+import ./guests
+import ./hosting
+import ./main { play }
+import ./picnics { gathered }
+
+with scenarios
+
+test "players see what each other has said, in order" with test_tabs {
+  play(() => {
+    party = gathered()
+    (ann, bo) = party.open_tabs()
+    party.bo.send(Server.talk.say(party.id, "I brought cheese"))
+    ann.type("Say something", " ")
+    ann.click("Send")
+    expect ann.is_visible("Say something, in up to 300 characters.")
+    ann.type("Say something", "Mind the ants")
+    ann.click("Send")
+    expect becomes_true(
+      2s,
+      () => bo.texts(css(".lines p")) == ["Bo: I brought cheese", "Ann: Mind the ants"],
+    )
+    party.ann.send(Server.hosting.call_off(party.id))
+  })
+}
+
+test "a picnic shows its own latest hundred lines" {
+  play(() => {
+    party = gathered()
+    other = party.ann.send(Server.hosting.create(picnics.test_county(), "Tea"))
+    for number in 1..=101 { party.ann.send(Server.talk.say(party.id, "{number}")) }
+    party.ann.send(Server.talk.say(other, "Elsewhere"))
+    lines = party.bo.send(Server.talk.recent(party.id))
+    expect lines.size == 100 and lines[0].text == "2" and lines[99].text == "101"
+  })
+}
+
+test "a stranger, an admin and a guest who has left can neither listen nor speak" {
+  play(() => {
+    party = gathered()
+    party.bo.send(Server.guests.leave(party.id))
+    for outsider in [joined("Mal"), signed_in("admin"), party.bo] {
+      expect outsider.send(Server.talk.recent(party.id)) fails e and e.kind is :not_found
+      expect outsider.send(Server.talk.say(party.id, "Boo")) fails e and e.kind is :not_found
+    }
+  })
+}
