@@ -48,6 +48,12 @@ pub fn State.invited_to(self, code: Str) -> (Text, Picnic) {
     else fail calls.not_found("This invitation no longer works. Ask the host for a new one.")
 }
 
+// The invitation to this picnic's rematch, if it has one.
+pub fn State.rematch_code(self, seated: Seated) -> Text? {
+  (_, rematch) = try @picnics.find(it => it.rematch_of, seated.id)
+  rematch.invitation
+}
+
 // What's been said at the caller's picnic, with each remark's id, starting with the newest.
 pub fn State.latest_remarks(self, seated: Seated, count: Size) -> List<(Text, Remark)> {
   reader = private_rows.read_as(seated.id)

@@ -66,11 +66,13 @@ fn serve_and_say(party: Party, food: Food, text: RemarkText) -> Reply {
 
 // These are the calls for which two_worlds can't make up arguments that work.
 fn try_hosting(host: TestClient, guest: TestClient) {
+  finish_and_play_again(host, guest, "Sunday lunch")
   id = hosted_for(host, guest, "Sunday lunch")
   guest.send(Server.guests.leave(id))
   for _ in 0..2 { host.send(Server.guests.add_computer(id)) }
   host.send(Server.guests.remove(id, calls.Seen.of(host.send(Server.picnics.one(id)).guests[1])))
   host.send(Server.hosting.lay_out(id, test_county()))
+  host.send(Server.hosting.set_village(id, at(1, 1), :pie))
   host.send(Server.hosting.start(id))
   host.send(Server.turns.make_move(id, 0, :place(at(6, 6), :pie)))
 }
@@ -98,7 +100,7 @@ fn set_up_users(name: Str) -> Customer {
   }
 }
 
-// The user hosts a picnic that's gathering and one that's under way, and is a guest at a third.
+// The user hosts a picnic at each stage, and is a guest at another.
 fn set_up_picnics(user: TestClient, name: Str) {
   friend = joined("friend-{name}")
   lunch = hosted_for(user, friend, "{name}'s lunch")
@@ -114,6 +116,14 @@ fn set_up_picnics(user: TestClient, name: Str) {
   user.send(Server.turns.make_move(tea, 0, :place(at(6, 6), :pie)))
 
   _ = hosted_for(friend, user, "{name}'s supper")
+  finish_and_play_again(user, friend, "{name}'s brunch")
+}
+
+fn finish_and_play_again(host: TestClient, guest: TestClient, title: Title) {
+  id = hosted_for(host, guest, title)
+  host.send(Server.hosting.start(id))
+  turns.play_until(Party { id, ann: host, bo: guest }, turns.whole_game.size)
+  _ = host.send(Server.hosting.play_again(id))
 }
 
 fn hosted_for(host: TestClient, guest: TestClient, title: Title) -> Text {

@@ -37,8 +37,12 @@ export query invitation(user: User, db: State, code: Text) -> Invitation {
   Invitation { title: picnic.title, guests: list(db, picnic), welcome }
 }
 
-// Returns the picnic's id. Accepting twice, as from two tabs, takes one seat.
 export mutation accept(edit db: State, edit tx: Tx, code: Text) -> Text {
+  take_seat(edit db, tx, code)
+}
+
+// Returns the picnic's id. Accepting twice, as from two tabs, takes one seat.
+pub fn take_seat(edit db: State, tx: Tx, code: Str) -> Text {
   (id, picnic) = db.invited_to(code)
   if picnic.seat_of(tx.user_id) is none {
     db.save_picnic(tx, id, joined_by(picnic, :person(tx.user_id)))
@@ -51,6 +55,11 @@ const computer_names: List<Text> = [
   "Aunt Mabel", "The Vicar", "Farmer Giles", "Miss Pym", "Major Crumb",
 ]
 
+// A stand-in for someone who left doesn't count.
+pub fn is_computer_guest(player: Player) -> Bool {
+  player is :computer(name) and computer_names.has(name)
+}
+
 export mutation add_computer(edit db: State, edit tx: Tx, id: Text) {
   picnic = db.being_arranged(tx.user_id, id)
   name = computer_names.first_where(it => not picnic.players.has(:computer(it)))
@@ -58,14 +67,18 @@ export mutation add_computer(edit db: State, edit tx: Tx, id: Text) {
   db.save_picnic(tx, id, joined_by(picnic, :computer(name)))
 }
 
-// Removing a person also changes the invitation, or they could come straight back.
+// Removing a person also closes the ways in that they know, or they could come straight back.
 export mutation remove(edit db: State, edit tx: Tx, id: Text, seen: Seen<Guest>) {
   var picnic = db.being_arranged(tx.user_id, id)
   seat = seen.value.seat
   guest = list(db, picnic).get(seat) else fail calls.invalid("That guest has already left.")
   seen.check_unchanged(guest)
   if guest.is_host { fail calls.invalid(host_stays) }
-  if picnic.players.remove(seat) is :person(_) { picnic.invitation = tx.new_id() }
+  if picnic.players.remove(seat) is :person(_) {
+    picnic.invitation = tx.new_id()
+    picnic.rematch_of = none
+  }
+
   db.save_picnic(tx, id, picnic)
 }
 

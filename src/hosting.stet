@@ -1,15 +1,45 @@
 // What a host does.
 import calls
 import server/backend { Tx }
-import ../share/county { County, Food, min_players }
+import ../share/county { County, Food, min_players, scattered }
 import ../share/grid { Square }
+import ./guests
 import ./picnic { Picnic, Title }
 import ./state { State }
 
+// The first screen draws every unfinished picnic.
+const max_unfinished = 20
+
 export mutation create(edit db: State, edit tx: Tx, county: County, title: Title) -> Text {
-  id = tx.new_id()
+  picnic = new_picnic(db, edit tx, title, county)
+  db.add_picnic(edit tx, picnic)
+}
+
+// The first player who asks hosts the rematch, with the same computer guests. Each of the others
+// gets a seat only when they ask too, so that nobody who has gone home holds it up.
+export mutation play_again(edit db: State, edit tx: Tx, id: Text) -> Text {
+  seated = db.seated(tx.user_id, id)
+  last = seated.picnic
+  if last.stage is not :finished(_) { fail calls.invalid("Finish this picnic first.") }
+  if db.rematch_code(seated) is some(code) { return guests.take_seat(edit db, tx, code) }
+
+  var picnic = new_picnic(db, edit tx, last.title, scattered(last.county.size, tx.now.ms()))
+  picnic.players.append(last.players.filter(player => guests.is_computer_guest(player)))
+  picnic.rematch_of = id
+  db.add_picnic(edit tx, picnic)
+}
+
+fn new_picnic(db: State, edit tx: Tx, title: Title, county: County) -> Picnic {
+  hosted =
+    db.own_picnics(tx.user_id).count(it => it.is_host and it.picnic.stage is not :finished(_))
+  if hosted >= max_unfinished {
+    fail calls.invalid(
+      "You're hosting {max_unfinished} picnics already. Finish one, or call one off."
+    )
+  }
+
   invitation = tx.new_id()
-  picnic = Picnic {
+  Picnic {
     title,
     host_id: tx.user_id,
     invitation,
@@ -17,9 +47,6 @@ export mutation create(edit db: State, edit tx: Tx, county: County, title: Title
     players: [:person(tx.user_id)],
     changed_at: tx.now,
   }
-
-  db.add_picnic(id, picnic)
-  id
 }
 
 // Replaces the whole map.

@@ -1,9 +1,11 @@
+import tasks
 import test_tabs { css }
 import server/scenarios { anonymous, becomes_true, wait }
 import ../share/game { at }
 import ./account { joined }
 import ./main { play }
 import ./picnics { gathered, test_county }
+import ./turns { play_until, started }
 import ./guests
 
 with scenarios
@@ -63,6 +65,48 @@ test "a picnic needs a second player and a village before it starts" {
   })
 }
 
+test "nobody hosts more than twenty unfinished picnics" {
+  play(() => {
+    party = started()
+    another = Server.hosting.create(test_county(), "Another")
+    for _ in 0..19 { _ = party.ann.send(another) }
+    expect party.ann.send(another) fails e and e.message.contains("hosting 20 picnics already")
+    play_until(party, 12)
+    _ = party.ann.send(another)
+  })
+}
+
+test "two players who ask for a rematch at once get the same one, but not before the end" {
+  play(() => {
+    party = started()
+    again = Server.hosting.play_again(party.id)
+    expect party.bo.send(again) fails e and e.message == "Finish this picnic first."
+    play_until(party, 12)
+    expect joined("Mal").send(again) fails e and e.kind is :not_found
+    simulate(only: [], () => {
+      ids = tasks.map_index(2, i => if i == 0 {
+        party.ann.send(again)
+      } else {
+        party.bo.send(again)
+      })
+
+      expect ids[0] == ids[1] and party.bo.send(Server.picnics.one(ids[0])).guests.size == 2
+    })
+  })
+}
+
+test "a guest who is removed from a rematch can't come back by asking again" {
+  play(() => {
+    party = started()
+    play_until(party, 12)
+    again = Server.hosting.play_again(party.id)
+    (id, _) = (party.ann.send(again), party.bo.send(again))
+    bo = copy party.ann.send(Server.picnics.one(id)).guests[1]
+    party.ann.send(Server.guests.remove(id, calls.Seen.of(bo)))
+    expect party.bo.send(again) != id
+  })
+}
+
 // ## Through the page
 
 test "the host dots the map by clicks and keys, and a guest watches" with test_tabs {
@@ -105,5 +149,18 @@ test "a guest is told when the host calls the picnic off" with test_tabs {
     ann.click("Call it off")
     expect ann.address() == "/"
     expect becomes_true(5s, () => bo.has_text(css("h1"), "This picnic has been called off"))
+  })
+}
+
+test "one player starts a rematch, and the other is offered a seat" with test_tabs {
+  play(() => {
+    party = started()
+    play_until(party, 12)
+    (ann, bo) = party.open_tabs()
+    bo.click("Play again")
+    expect bo.texts(css(".name")) == ["Bo (you)"]
+    wait(2s)
+    ann.click("Join the rematch")
+    expect ann.texts(css(".name")) == ["Bo", "Ann (you)"]
   })
 }

@@ -24,6 +24,7 @@ pub data Picnic {
   players: List<Player>,  // A player's position here is their seat.
   stage: Stage = :gathering,
   moves: List<Move> = [],
+  rematch_of: Text? = none,  // The players of the picnic with this id can take a seat too.
   changed_at: Moment,
 } where players.size <= max_players
 

@@ -16,6 +16,7 @@ pub data Details {
   moves: List<Move>,
   my_seat: Int,
   is_host: Bool,
+  has_rematch: Bool,
   changed_at: Moment,
 }
 
@@ -31,6 +32,7 @@ fn Details.new(db: State, seated: Seated) -> Details {
     moves: picnic.moves,
     my_seat: seated.seat,
     is_host: seated.is_host,
+    has_rematch: db.rematch_code(seated) is not none,
     changed_at: picnic.changed_at,
   }
 }

@@ -22,12 +22,14 @@ pub type UserName = Text
 pub data PicnicIndexes {
   player: store.Index<Text>,
   invitation: store.Index<Text>,
+  rematch_of: store.Index<Text>,
   computer_turn: store.Due,
 }
 
 pub PicnicIndexes is store.Indexes<Text, Picnic> {
   fn add_keys(edit self, _id: Text, picnic: Picnic) {
     @invitation.add_unique(picnic.invitation)
+    if picnic.rematch_of is some(id) { @rematch_of.add_unique(id) }
     if picnic.waits_for_computer() { @computer_turn.add(picnic.changed_at + thinking_time) }
     for player in picnic.players {
       if player is :person(user_id) { @player.add(user_id) }
@@ -127,7 +129,12 @@ pub State is saved_state.Stored {
 
 // ## Changing rows
 
-pub fn State.add_picnic(edit self, id: Str, take picnic: Picnic) { @picnics.insert(id, picnic) }
+// Returns its id.
+pub fn State.add_picnic(edit self, edit tx: saved_state.Tx, take picnic: Picnic) -> Text {
+  id = tx.new_id()
+  @picnics.insert(id, picnic)
+  id
+}
 
 pub fn State.save_picnic(edit self, tx: saved_state.Tx, id: Str, take picnic: Picnic) {
   @picnics.put(id, Picnic { ..picnic, changed_at: tx.now })

@@ -1,5 +1,6 @@
 // One picnic, from gathering its guests to its result.
 import router
+import tab
 import widgets/dialog
 import ../../src/guests
 import ../../src/hosting
@@ -11,6 +12,16 @@ import ./small_talk { SmallTalk }
 
 view PicnicScreen(id: Text) at "/picnics/{id}" in Shell {
   live picnic = await Server.picnics.one(id)
+
+  // A hidden tab doesn't follow changes, but its title should still say when it's your turn.
+  task watch_while_hidden {
+    run while not tab.visible and @picnic.stage is not :finished(_)
+
+    loop {
+      await sleep(10s)
+      Server.refresh()
+    }
+  }
 
   <title>{@picnic.title}</title>
   <main class="picnic-screen">

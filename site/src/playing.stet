@@ -1,7 +1,9 @@
 // A picnic that has started.
+import router
 import ../../share/county { Food }
-import ../../share/game { Move }
+import ../../share/game { Game, Move }
 import ../../share/grid { Edge, Square }
+import ../../src/hosting
 import ../../src/picnics { Details }
 import ../../src/turns
 import ./county_map { ZoomableMap }
@@ -46,22 +48,10 @@ pub view Playing(picnic: Details) {
   </ZoomableMap>
   <div class="panel stack">
     <section class="card stack turn" class.my-turn={@is_my_turn} tabindex="-1">
-      <hgroup role="status">
-        <p>
-          if @turn is some(:over) {
-            "The blanket can't open any further"
-          } else {
-            "Round {@game.unfoldings + 1}"
-          }
-        </p>
-        <h2>
-          if @turn is none { "Looking back" } else { {progress.headline(picnic, @game)} }
-        </h2>
-      </hgroup>
+      <Headline picnic={picnic} game={@game} is_rewound={@turn is none}/>
       if @turn is none {
         <button class="primary" on.click={@rewound_to = none}>"Back to the present"</button>
-      }
-      if @turn is some(:place(_)) {
+      } else if @turn is some(:place(_)) {
         <DishControls
           game={@game}
           square={@square}
@@ -78,6 +68,8 @@ pub view Playing(picnic: Details) {
           on.pick={@picked_edge = value}
           on.move={await send(value)}
         />
+      } else {
+        <RematchButton picnic={picnic}/>
       }
     </section>
     <Scoreboard picnic={picnic} game={@game}>
@@ -86,4 +78,31 @@ pub view Playing(picnic: Details) {
       }
     </Scoreboard>
   </div>
+}
+
+view Headline(picnic: Details, game: Game, is_rewound: Bool) {
+  <hgroup role="status">
+    <p>
+      if game.turn() is :over {
+        "The blanket can't open any further"
+      } else {
+        "Round {game.unfoldings + 1}"
+      }
+    </p>
+    <h2>
+      if is_rewound { "Looking back" } else { {progress.headline(picnic, game)} }
+    </h2>
+  </hgroup>
+}
+
+view RematchButton(picnic: Details) {
+  <button
+    class="primary"
+    on.click={
+      id = await Server.hosting.play_again(picnic.id)
+      router.push("/picnics/{id}")
+    }
+  >
+    if picnic.has_rematch { "Join the rematch" } else { "Play again" }
+  </button>
 }
