@@ -90,9 +90,10 @@ fn set_up_users(name: Str) -> Customer {
   expect signed_out.post("/_calls/sign_out", "").status() == 204
   ((clerk, _), (leaver, leaver_id)) =
     (invited("clerk-{name}", :staff), invited("left-{name}", :staff))
-  set_up_picnics(user, name)
+  friend = joined("friend-{name}")
+  set_up_picnics(user, friend, name)
   Customer {
-    people: [user],
+    people: [user, friend],
     staff: [copy admin, copy clerk],  // They may see every user's data.
     staff_only: ["/_calls/people/*"],
     refused: [(signed_out, "/_calls/account/my_name"), (clerk, only_for_admins)],
@@ -101,8 +102,7 @@ fn set_up_users(name: Str) -> Customer {
 }
 
 // The user hosts a picnic at each stage, and is a guest at another.
-fn set_up_picnics(user: TestClient, name: Str) {
-  friend = joined("friend-{name}")
+fn set_up_picnics(user: TestClient, friend: TestClient, name: Str) {
   lunch = hosted_for(user, friend, "{name}'s lunch")
   user.send(Server.hosting.lay_out(lunch, test_county()))
   user.send(Server.hosting.set_village(lunch, at(1, 1), :pie))
