@@ -39,6 +39,13 @@ fn Details.new(db: State, seated: Seated) -> Details {
 
 export query one(user: User, db: State, id: Text) -> Details { Details(db, db.seated(user.id, id)) }
 
+const recent_results = 3
+
+// The user's unfinished picnics, and then the last few that have finished.
 export query mine(user: User, db: State) -> List<Details> {
-  db.own_picnics(user.id).map(seated => Details(db, seated))
+  all = db.own_picnics(user.id)
+  unfinished = all.filter(seated => seated.picnic.stage is not :finished(_))
+  var finished = all.filter(seated => seated.picnic.stage is :finished(_))
+  finished.truncate(recent_results)
+  (unfinished + finished).map(seated => Details(db, seated))
 }

@@ -8,6 +8,7 @@ import ./hosting
 import ./picnics
 import ./people
 import ./reset
+import ./results
 import ./state { database }
 import ./talk
 import ./turns
@@ -27,6 +28,7 @@ pub fn add(edit router: backend.Router) {
   picnics.add_routes(edit router)
   people.add_routes(edit router)
   reset.add_routes(edit router)
+  results.add_routes(edit router)
   talk.add_routes(edit router)
   turns.add_routes(edit router)
   backend.add_sign_out(edit router, database)

@@ -9,6 +9,7 @@ import ./invitation_screen
 import ./people_screen
 import ./picnic_screen
 import ./reset_screens
+import ./results_screen
 import ./sign_in { SignInForm }
 
 // The page's settings, which an ordinary app leaves as they are.

@@ -35,8 +35,9 @@ pub view Shell(children: view()) in Layout {
     <header>
       <Brand/>
       <nav>
-        <a href="/" aria-current={if router.segments().is_empty() { "page" }}>
-          <Icon name={icons.sandwich}/>"Picnics"
+        <a href="/" aria-current={current_if("")}><Icon name={icons.sandwich}/>"Picnics"</a>
+        <a href="/results" aria-current={current_if("results")}>
+          <Icon name={icons.trophy}/>"Results"
         </a>
       </nav>
       <div class="row">
@@ -46,6 +47,10 @@ pub view Shell(children: view()) in Layout {
     </header>
     children()
   </div>
+}
+
+fn current_if(section: Str) -> Literal? {
+  if (router.segments().first() else "") == section { "page" } else { none }
 }
 
 // Goes around the screens about accounts.
