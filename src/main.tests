@@ -1,6 +1,7 @@
 // Scenes run the real main on a simulated network, disk and clock.
+import test_tabs { css, open_tab }
 import server/scenarios
-import ./account { joined }  // so that stet eval has it
+import ./account { joined }
 
 // Starts the server and runs a scene. Put any settings that the server needs here, as in "LIMIT=5".
 pub fn play(scene: fn()) {
@@ -13,4 +14,16 @@ pub fn play(scene: fn()) {
   ]
 
   scenarios.run(main, settings: settings, scene)
+}
+
+test "a visitor and a player can both step through the example game" with scenarios, test_tabs {
+  play(() => {
+    tab = if each(true, false) { open_tab("/") } else { joined("Ann").open_tab("/rules") }
+
+    // Three dishes are added, and then all of them are doubled.
+    for dish_count in [21, 42, 45, 90, 0, 3, 6] {
+      expect tab.count(css(".dish")) == dish_count
+      tab.click(css(".demo button"))
+    }
+  })
 }

@@ -39,6 +39,9 @@ pub view Shell(children: view()) in Layout {
         <a href="/results" aria-current={current_if("results")}>
           <Icon name={icons.trophy}/>"Results"
         </a>
+        <a href="/rules" aria-current={current_if("rules")}>
+          <Icon name={icons.book_open}/>"How to play"
+        </a>
       </nav>
       <div class="row">
         <a href="/account" class="button ghost" aria-label="Your account"><Avatar name={@name}/></a>
