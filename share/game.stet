@@ -62,6 +62,10 @@ pub fn Game.fed_by(self, square: Square) -> Int? {
 
 // A score is counted from the villages, and never added to, so no village can score twice.
 pub fn Game.score(self, seat: Int) -> Int {
+  claim result == @county.villages.keys().count(square => {
+    @county.villages.get(square) is some(food) and @dishes.get(square) == Dish { food, owner: seat }
+  })
+
   @county.villages.keys().count(square => @fed_by(square) == seat)
 }
 
@@ -114,6 +118,9 @@ pub fn Game.seat_to_move(self) -> Int? {
 
 // Fails with a Refusal, and changes nothing, if the rules don't allow the move.
 pub fn Game.play(edit self, seat: Int, move: Move) {
+  claim identical(@county, old @county) and @player_count == old @player_count
+  claim if succeeds { (old self).seat_to_move() == seat }
+
   match move {
     :place(square, food) => @place(seat, square, food)
     :unfold(edge) => @unfold(seat, edge)

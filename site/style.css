@@ -84,6 +84,9 @@ h1, h2 { overflow-wrap: anywhere }
 @media (max-width: 52rem) {
   .picnic-screen { grid-template: "header" "map" "panel" "talk" 1fr / minmax(0, 36rem); padding: .75rem }
   .map { position: static }
+
+  /* The advice goes last, so that the map and the buttons fit on the screen together. */
+  .turn > p { order: 1 }
 }
 
 .seats { display: grid; margin: 0; padding: 0 }
@@ -92,7 +95,8 @@ h1, h2 { overflow-wrap: anywhere }
 .score { min-width: 2ch; font-size: 1.25rem; font-variant-numeric: tabular-nums; text-align: end }
 
 .timeline { padding-top: .6rem; border-top: 1px solid var(--border); overflow-wrap: anywhere }
-.timeline input { width: 100% }
+.timeline label { display: flex; align-items: center; gap: .75rem; font-size: .85rem; white-space: nowrap }
+.timeline input { flex: 1 }
 
 .plate {
   flex: none;

@@ -1,8 +1,8 @@
 import tasks
-import test_tabs { BrowserTab, css }
+import test_tabs { BrowserTab, css, open_blank_tab }
 import server/scenarios { TestClient, becomes_true, kill, start, wait }
 import ../share/game { at }
-import ./account { joined }
+import ./account { joined, sign_in_by_form }
 import ./guests
 import ./hosting
 import ./main { play }
@@ -233,10 +233,44 @@ test "a player can look back at any move, but can't play from there" with test_t
     play_until(party, 6)
     ann = party.ann.open_tab("/picnics/{party.id}")
     expect ann.is_visible("Ann unfolded north. Ann +2.") and ann.count(css(".dish")) == 12
-    ann.type("Look back through the moves", "4")
+    ann.type("Look back", "4")
     expect ann.is_visible("Bo set berries on J7. Bo +1.") and ann.count(css(".dish")) == 5
     expect ann.texts(css(".score")) == ["1", "2"] and ann.count(css(".square")) == 0
     ann.click("Back to the present")
     expect ann.texts(css(".score")) == ["3", "2"] and ann.count(css(".square")) == 12
+  })
+}
+
+test "on a phone, long names fit, and a square can be tapped while zoomed in" with test_tabs {
+  play(() => {
+    party = gathered()
+    _ = joined("Bartholomew".repeat(5)).send(Server.guests.accept(party.details().invitation))
+    party.ann.send(Server.hosting.start(party.id))
+    send_move(party, party.ann, :place(at(7, 6), :salad))
+    bo = open_blank_tab()
+    bo.resize(360, 740)
+    bo.add_touch_screen()
+    bo.visit("/picnics/{party.id}")
+    sign_in_by_form(bo, "Bo", "a-password")
+    bo.click("Zoom in")
+    wait(1s)
+    bo.tap("H8")
+    bo.click("Set berries on H8")
+    expect bo.has_text(css(".turn h2"), "Bartholomew is setting a dish")
+    expect not bo.overflows_horizontally(css("html"))
+    bo.visit("/")
+    expect not bo.overflows_horizontally(css("html"))
+  })
+}
+
+test "a hidden tab's title says when it's your turn" with test_tabs {
+  play(() => {
+    party = started()
+    bo = party.bo.open_tab("/picnics/{party.id}")
+    bo.hide()
+    expect bo.title() == "Sunday lunch"
+    wait(1m)
+    play_until(party, 1)
+    expect becomes_true(15s, () => bo.title() == "Your turn · Sunday lunch")
   })
 }

@@ -24,7 +24,7 @@
 }
 
 @media (prefers-color-scheme: dark) {
-  .meadow { --grass: #56804a; --mown: #5d8850 }
+  .meadow { --grass: #7aa562; --mown: #83ad6b }
 }
 
 .village {

@@ -59,7 +59,9 @@ view PicnicCard(picnic: Details) {
       <h2><a href="/picnics/{picnic.id}">{picnic.title}</a></h2>
       <p class="status" class.primary={@is_my_turn}>{progress.headline(picnic, @game)}</p>
       <small class="muted">{words.listed(@names)}</small>
-      <small class="muted"><RelativeTime at={picnic.changed_at} is_past={true}/></small>
+      <small class="muted">
+        "Last change: " <RelativeTime at={picnic.changed_at} is_past={true}/>
+      </small>
     </div>
   </li>
 }

@@ -3,6 +3,7 @@
 .welcome { padding-top: 3rem; background-color: transparent }
 .welcome h1 { font-size: clamp(2rem, 4vw, 2.6rem); line-height: 1.1 }
 .welcome :global(.sign-in) { margin-inline: 0 }
+.welcome h2 { margin-bottom: 1rem; font-family: var(--font-heading); font-size: 1.6rem }
 .lead { color: var(--muted-foreground); font-size: 1.15rem }
 
 .rules {

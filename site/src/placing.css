@@ -4,6 +4,7 @@
   inset: 2%;
   border: max(1.5px, var(--square) * .05) dashed var(--seat);
   border-radius: 50%;
+  box-shadow: 0 0 0 1px rgb(255 255 255 / .7);
 }
 
 .in-reach::before {

@@ -30,9 +30,14 @@ pub view Playing(picnic: Details) {
   live square = @free_squares.first_where(it => it == @picked_square)
   live edge = @game.open_edges().first_where(it => it == @picked_edge)
 
+  task forget_edge {
+    restart on @game.unfoldings
+
+    @picked_edge = none
+  }
+
   fn send(move: Move) {
     await Server.turns.make_move(picnic.id, picnic.moves.size, move)
-    @picked_edge = none
   }
 
   if @is_my_turn { <title>"Your turn · {picnic.title}"</title> }

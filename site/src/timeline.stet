@@ -11,14 +11,16 @@ pub view Timeline(picnic: Details, edit rewound_to: Int?) {
 
   <div class="timeline">
     <p class="muted" role="status">{caption(picnic, @position)}</p>
-    <input
-      type="range"
-      aria-label="Look back through the moves"
-      min="0"
-      max={@move_count}
-      value={@position}
-      on.input={@rewound_to = if value < @move_count { some(value) } else { none }}
-    />
+    <label>
+      "Look back"
+      <input
+        type="range"
+        min="0"
+        max={@move_count}
+        value={@position}
+        on.input={@rewound_to = if value < @move_count { some(value) } else { none }}
+      />
+    </label>
   </div>
 }
 
