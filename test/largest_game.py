@@ -1,0 +1,92 @@
+#!/usr/bin/env python3
+"""Plays the largest game through the built server: six people, and a village on every square."""
+import json
+import os
+import re
+import subprocess
+import time
+import urllib.error
+import urllib.request
+import uuid
+from pathlib import Path
+
+SIDE = 27
+PLAYERS = 6
+LOG = Path("server.log")
+
+
+class Player:
+    def __init__(self, name):
+        self.cookie = ""
+        form = {"name": name, "email": f"{name}@example.com", "password": "a-long-password"}
+        logged = len(LOG.read_text())
+        self.call("account/join", **form, code=None)
+        self.call("account/join", **form, code=wait_for_log(r"mail:   (\w+-\w+-\w+)\n", logged))
+
+    def call(self, export, **arguments):
+        headers = {
+            "content-type": "application/json",
+            "cookie": self.cookie,
+            "idempotency-key": uuid.uuid4().hex,
+        }
+        address = f"{os.environ['URL']}/_calls/{export}"
+        request = urllib.request.Request(address, json.dumps(arguments).encode(), headers)
+        try:
+            reply = urllib.request.urlopen(request, timeout=30)
+        except urllib.error.HTTPError as refusal:
+            raise SystemExit(f"{export} was refused: {refusal.read().decode()}")
+        if cookies := reply.headers.get_all("set-cookie"):
+            self.cookie = "; ".join(cookie.split(";")[0] for cookie in cookies)
+        return json.loads(reply.read() or "null")
+
+
+def wait_for_log(pattern, start=0):
+    for _ in range(600):
+        if found := re.search(pattern, LOG.read_text()[start:]):
+            return found.group(1)
+        time.sleep(0.05)
+    raise SystemExit(f"The server never logged {pattern}:\n{LOG.read_text()[start:]}")
+
+
+def play():
+    players = [Player(f"player{seat}") for seat in range(PLAYERS)]
+    host = players[0]
+    villages = [[{"x": x, "y": y}, "pie"] for x in range(SIDE) for y in range(SIDE)]
+    county = {"size": "large", "villages": villages}
+    picnic = host.call("hosting/create", title="Feast", county=county)
+    code = host.call("picnics/one", id=picnic)["invitation"]
+    for guest in players[1:]:
+        guest.call("guests/accept", code=code)
+    host.call("hosting/start", id=picnic)
+
+    # Each fold is an edge, and the grid line that it lies on by then.
+    folds = [("east", 16), ("west", 12), ("north", 12), ("north", 9), ("south", 15)]
+    free = [(x, y) for x in range(12, 16) for y in range(12, 15)]
+    moves = []
+    for lead, (edge, line) in enumerate(folds):
+        order = players[lead:] + players[:lead]
+        for player in order:
+            x, y = free.pop()
+            moves.append((player, {"place": [{"x": x, "y": y}, "pie"]}))
+
+        # Every dish scores, so everyone is level, and whoever went last unfolds.
+        moves.append((order[-1], {"unfold": edge}))
+        is_sideways = edge in ("east", "west")
+        free += [(2 * line - 1 - x, y) if is_sideways else (x, 2 * line - 1 - y) for x, y in free]
+
+    for seen, (player, move) in enumerate(moves):
+        player.call("turns/make_move", id=picnic, moves_seen=seen, move=move)
+
+    stage = host.call("picnics/one", id=picnic)["stage"]
+    assert stage == {"finished": [32 + 16 + 8 + 4 + 2] * PLAYERS}, stage
+
+
+with LOG.open("w") as log:
+    settings = {**os.environ, "SMTP": "log"}
+    server = subprocess.Popen([os.environ["PROGRAM"]], env=settings, stdout=log, stderr=log)
+try:
+    wait_for_log(r"ready (\d+)")
+    play()
+finally:
+    server.terminate()
+    server.wait()
