@@ -3,7 +3,7 @@
 ## Open questions about the spec
 Each has the answer that the app gives today.
 
-- **Who unfolds when last place is tied,** as it is in every first round? Whichever of those players set their dish latest in the round.
+- **Who unfolds when last place is tied,** as it usually is in the first round? Whichever of those players set their dish latest in the round.
 - **Does a dish score if it's set straight onto a village,** and not copied there? Yes, and that point counts when last place is worked out.
 - **What does "can satisfy a village only once" limit?** Both things: a dish scores at most once, and a village is fed at most once.
 - **What if the blanket has no free square?** That can't happen, since it starts with at least two squares for each player.
@@ -35,3 +35,19 @@ Each has the answer that the app gives today.
 - **Staff and admins** look after accounts. They see no more of a picnic than anyone else does.
 
 ## Other rules
+- Players set their dishes in seat order. The host leads the first round, and the lead passes on by one seat each round.
+- There are four foods, and a player may set any of them in any round.
+- A county is 15, 21 or 27 squares across. Scattering puts a village on about one square in four, and leaves the middle clear, but the host may put one anywhere.
+- The blanket starts as 3 by 2 for two players, 3 by 3 for three or four, and 4 by 3 for five or six.
+- A picnic needs two players and one village to start. The host always plays, and can't leave.
+- A dish of the wrong food covers a village for good.
+- A tie for first place is a win for each of those players.
+- A move is refused if any other has been made since its screen was drawn.
+- A computer guest moves a second and a half after its turn comes.
+- Someone who leaves can no longer see that picnic, and gets no result from it. What they said stays.
+- Any player can pass on the invitation. Removing a person changes it, so the old link stops working for everyone.
+- A picnic that's called off is deleted with its chat, and has no result.
+- The first player to ask for a rematch hosts it, on a new map with the same computer guests. The others get a seat when they ask too, unless someone has been removed from it, after which they need its invitation.
+- Nobody can host more than 20 unfinished picnics.
+- The chat shows its latest 100 lines, each of up to 300 characters.
+- The first screen shows the last three finished picnics, and Results has them all.
