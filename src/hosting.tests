@@ -1,11 +1,13 @@
 import tasks
 import test_tabs { css }
 import server/scenarios { anonymous, becomes_true, wait }
+import ../share/computer
 import ../share/game { at }
+import ../share/history
 import ./account { joined }
 import ./main { play }
 import ./picnics { gathered, test_county }
-import ./turns { play_until, started }
+import ./turns { play_until, send_move, started }
 import ./guests
 
 with scenarios
@@ -92,6 +94,24 @@ test "two players who ask for a rematch at once get the same one, but not before
 
       expect ids[0] == ids[1] and party.bo.send(Server.picnics.one(ids[0])).guests.size == 2
     })
+  })
+}
+
+test "a rematch keeps the computer guests, but not a stand-in for someone who left" {
+  play(() => {
+    party = gathered()
+    party.ann.send(Server.guests.add_computer(party.id))
+    party.ann.send(Server.hosting.start(party.id))
+    party.bo.send(Server.guests.leave(party.id))
+    loop {
+      game = history.replay(test_county(), 3, party.details().moves) else panic("an illegal move")
+      send_move(party, party.ann, computer.choose_move(game) else break)
+      wait(10s)
+    }
+
+    rematch =
+      party.ann.send(Server.picnics.one(party.ann.send(Server.hosting.play_again(party.id))))
+    expect rematch.guests.map(guest => guest.name) == ["Ann", "Aunt Mabel"]
   })
 }
 

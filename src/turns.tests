@@ -165,6 +165,7 @@ test "two friends play a round, and each is offered only their own move" with te
       == ["north", "south", "west", "east"]
     expect bo.texts(css(".choices small"))
       == ["Ann +1", "Nobody scores", "Nobody scores", "Ann +1, Bo +1"]
+    expect drawn_at(bo, ".flap.east").0 == 10 and drawn_at(bo, ".flap.west").0 == 4
     bo.click("Try east")
     expect drawn_at(bo, ".expected.feeding.seat-0") == (11, 6)
     bo.click("Unfold east")
@@ -175,6 +176,9 @@ test "two friends play a round, and each is offered only their own move" with te
     expect drawn_at(ann, ".dish.seat-0.food-pie:not(.feeding)") == (6, 6)
     expect drawn_at(ann, ".dish.seat-0.food-pie.feeding") == (11, 6)
     expect drawn_at(ann, ".dish.seat-1.food-cheese.feeding") == (10, 7)
+    expect drawn_at(ann, ".village.food-salad") == (7, 4)
+    expect ann.attribute(css(".food-cheese.feeding"), "aria-label") is some(label)
+      and label.starts_with("K8: Bo's cheese fed")
   })
 }
 
@@ -185,6 +189,9 @@ test "picking a square shows the villages that its copies could feed" with test_
     ann.click("G7")
     expect ann.texts(css(".choices small"))
       == ["0 in reach", "0 in reach", "3 in reach", "0 in reach"]
+
+    // The blanket can reach five copies of itself across the county, and seven down it.
+    expect ann.count(css(".landing")) == 35
     ann.click("I7")
     expect drawn_at(ann, ".in-reach") == (9, 6) and drawn_at(ann, ".planned") == (8, 6)
   })
