@@ -118,8 +118,17 @@ pub fn Game.seat_to_move(self) -> Int? {
 
 // Fails with a Refusal, and changes nothing, if the rules don't allow the move.
 pub fn Game.play(edit self, seat: Int, move: Move) {
+  claim succeeds == (old self).allows(seat, move)
+  claim if fails { identical(self, old self) } else { @follows(old self, seat, move) }
   claim identical(@county, old @county) and @player_count == old @player_count
   claim if succeeds { (old self).seat_to_move() == seat }
+  claim keeps_villages_fed(old self, self)
+
+  // Nobody unfolds while a dish is still to come, or while they're ahead of another player.
+  claim if succeeds and move is :unfold(_) {
+    (old @waiting).is_empty()
+      and every other in 0..@player_count { (old self).score(seat) <= (old self).score(other) }
+  }
 
   match move {
     :place(square, food) => @place(seat, square, food)
@@ -128,20 +137,6 @@ pub fn Game.play(edit self, seat: Int, move: Move) {
 }
 
 fn Game.place(edit self, seat: Int, square: Square, food: Food) {
-  claim succeeds
-    == old (@turn() == :place(seat) and @blanket.has(square) and not @dishes.has(square))
-  claim if fails { identical(self, old self) }
-  claim if succeeds {
-    old @waiting == [seat] + @waiting and @dishes.get(square) == Dish { food, owner: seat }
-  }
-
-  claim every other: Square {
-    other == square or @dishes.get(other) == (old @dishes).get(other)
-  }
-
-  claim @blanket == old @blanket
-  claim keeps_villages_fed(old self, self)
-
   if @turn() is :over { fail Refusal.game_over }
   if not @waiting.has(seat) { fail Refusal.already_placed }
   if @waiting[0] != seat { fail Refusal.not_your_turn }
@@ -153,22 +148,6 @@ fn Game.place(edit self, seat: Int, square: Square, food: Food) {
 }
 
 fn Game.unfold(edit self, seat: Int, edge: Edge) {
-  claim succeeds == old (@turn() == :unfold(seat) and @can_unfold(edge))
-  claim if fails { identical(self, old self) }
-
-  // Nobody unfolds while a dish is still to come, or while they're ahead of another player.
-  claim if succeeds {
-    (old @waiting).is_empty() and is_everyone(@waiting, @player_count)
-  }
-
-  claim if succeeds {
-    every other in 0..@player_count { (old self).score(seat) <= (old self).score(other) }
-  }
-
-  claim if succeeds { @blanket == (old @blanket).unfolded(edge) }
-  claim if succeeds { are_copied(old @dishes, @dishes, old @blanket, edge) }
-  claim keeps_villages_fed(old self, self)
-
   if @turn() is :over { fail Refusal.game_over }
   if not @waiting.is_empty() { fail Refusal.dishes_missing }
   if @last_place() != seat { fail Refusal.not_last }
@@ -204,6 +183,45 @@ fn with_copies(dishes: Map<Square, Dish>, blanket: Area, edge: Edge) -> Map<Squa
 }
 
 // ## What the claims mean
+
+// Whether the rules let this seat make this move now.
+pub spec fn Game.allows(self, seat: Int, move: Move) -> Bool {
+  match move {
+    :place(square, _) =>
+      @turn() == :place(seat) and @blanket.has(square) and not @dishes.has(square)
+    :unfold(edge) =>
+      @turn() == :unfold(seat) and @county.size.area().covers(@blanket.unfolded(edge))
+  }
+}
+
+// Whether this game is what the seat's move makes of `before`.
+pub spec fn Game.follows(self, before: Game, seat: Int, move: Move) -> Bool {
+  identical(@county, before.county) and @player_count == before.player_count and match move {
+    :place(square, food) => is_dish_set(before, self, square, Dish { food, owner: seat })
+    :unfold(edge) => is_unfolded(before, self, edge)
+  }
+}
+
+// The dish is on its square, its owner has had their turn, and nothing else has changed.
+spec fn is_dish_set(before: Game, after: Game, square: Square, dish: Dish) -> Bool {
+  after.dishes.get(square) == dish
+    and (every other: Square {
+      other == square or after.dishes.get(other) == before.dishes.get(other)
+    })
+    and before.waiting == [dish.owner] + after.waiting
+    and after.blanket == before.blanket
+    and after.unfoldings == before.unfoldings
+    and after.last_edge == before.last_edge
+}
+
+// The blanket and its dishes have doubled across the edge, and a new round has begun.
+spec fn is_unfolded(before: Game, after: Game, edge: Edge) -> Bool {
+  after.blanket == before.blanket.unfolded(edge)
+    and are_copied(before.dishes, after.dishes, before.blanket, edge)
+    and is_everyone(after.waiting, after.player_count)
+    and after.unfoldings == before.unfoldings + 1
+    and after.last_edge == edge
+}
 
 // Each seat is listed exactly once.
 spec fn is_everyone(seats: [Int], player_count: Int) -> Bool {
