@@ -30,11 +30,18 @@ pub type Game {
 }
   claim @county.size.area().covers(@blanket)
   claim every square, _ in @dishes { @blanket.has(square) }
+  // Every dish is a player's, so each village that's fed counts in someone's score.
+  claim every _, dish in @dishes { 0 <= dish.owner < @player_count }
   // There's a free square for everyone who is waiting, and enough are left for the next round.
   claim @dishes.size + @waiting.size + @player_count <= @blanket.square_count()
+  // Those who are waiting are the last in this round's order.
+  claim @waiting.size <= @player_count
+  claim every i, seat in @waiting {
+    seat == seat_in_round(@player_count, @unfoldings, @player_count - @waiting.size + i)
+  }
 
 pub fn Game.new(take county: County, player_count: PlayerCount) -> Game {
-  claim result.dishes.size == 0 and is_everyone(result.waiting, player_count)
+  claim result.is_start(old county, player_count)
 
   blanket = county.size.folded_blanket(player_count)
   Game {
@@ -69,13 +76,18 @@ pub fn Game.score(self, seat: Int) -> Int {
   @county.villages.keys().count(square => @fed_by(square) == seat)
 }
 
-pub fn Game.scores(self) -> List<Int> { List.filled_by(@player_count, seat => @score(seat)) }
+pub fn Game.scores(self) -> List<Int> {
+  claim result.size == @player_count and every seat, points in result { points == @score(seat) }
+
+  List.filled_by(@player_count, seat => @score(seat))
+}
 
 // ## Whose turn it is, and what they can do
 
 // The lead passes to the next seat after each unfolding.
 fn turn_order(player_count: PlayerCount, unfoldings: Size) -> List<Int> {
   claim is_everyone(result, player_count)
+  claim every position, seat in result { seat == seat_in_round(player_count, unfoldings, position) }
 
   lead = unfoldings % player_count
   List.filled_by(player_count, i => (lead + i) % player_count)
@@ -85,6 +97,14 @@ fn turn_order(player_count: PlayerCount, unfoldings: Size) -> List<Int> {
 pub fn Game.last_place(self) -> Int {
   claim 0 <= result < @player_count
   claim every seat in 0..@player_count { @score(result) <= @score(seat) }
+
+  // Everyone who sets their dish after that player has more points.
+  claim any position in 0..@player_count {
+    result == seat_in_round(@player_count, @unfoldings, position)
+      and every later in position + 1..@player_count {
+        @score(seat_in_round(@player_count, @unfoldings, later)) > @score(result)
+      }
+  }
 
   turn_order(@player_count, @unfoldings).reversed().min_by(seat => @score(seat)) else never
 }
@@ -102,12 +122,20 @@ pub fn Game.open_edges(self) -> List<Edge> { Edge.all.filter(edge => @can_unfold
 pub fn Game.turn(self) -> Turn {
   claim (result is :over)
     == every edge: Edge { not @county.size.area().covers(@blanket.unfolded(edge)) }
+  claim if result is :place(seat) { @waiting.first() == seat }
+  claim if result is :unfold(seat) { @waiting.is_empty() and seat == @last_place() }
 
   if not Edge.all.any(edge => @can_unfold(edge)) { return :over }
   if @waiting.first() is some(seat) { :place(seat) } else { :unfold(@last_place()) }
 }
 
 pub fn Game.seat_to_move(self) -> Int? {
+  claim match result {
+    some(seat) =>
+      0 <= seat < @player_count and (@turn() == :place(seat) or @turn() == :unfold(seat))
+    none => @turn() is :over
+  }
+
   match @turn() {
     :place(seat) | :unfold(seat) => seat
     :over => none
@@ -165,11 +193,13 @@ fn with_copies(dishes: Map<Square, Dish>, blanket: Area, edge: Edge) -> Map<Squa
   proved require every square, _ in dishes { blanket.has(square) }
   claim are_copied(dishes, result, blanket, edge)
   claim every square, _ in result { blanket.unfolded(edge).has(square) }
+  claim every _, dish in result { dishes.values().has(dish) }
 
   var doubled = copy dishes
   for square, dish in dishes {
     invariant doubled.size == 2 * dishes.size - _rest.size()
     invariant every filled, _ in doubled { blanket.unfolded(edge).has(filled) }
+    invariant every _, found in doubled { dishes.values().has(found) }
     invariant every near, original in dishes {
       landed = doubled.get(blanket.mirror(edge, near))
       doubled.get(near) == original
@@ -183,6 +213,22 @@ fn with_copies(dishes: Map<Square, Dish>, blanket: Area, edge: Edge) -> Map<Squa
 }
 
 // ## What the claims mean
+
+// The seat that sets its dish at this position in this round, counting both from 0.
+spec fn seat_in_round(player_count: PlayerCount, round: Int, position: Int) -> Int {
+  (round + position) % player_count
+}
+
+// Whether this is the game before its first move.
+pub spec fn Game.is_start(self, county: County, player_count: PlayerCount) -> Bool {
+  identical(@county, county)
+    and @player_count == player_count
+    and @blanket == county.size.folded_blanket(player_count)
+    and @dishes.size == 0
+    and @unfoldings == 0
+    and @last_edge is none
+    and is_everyone(@waiting, player_count)
+}
 
 // Whether the rules let this seat make this move now.
 pub spec fn Game.allows(self, seat: Int, move: Move) -> Bool {

@@ -23,5 +23,10 @@ pub fn gains(earlier: Game, later: Game) -> List<Int> {
 
 // The seats that have the highest score. A tie is a shared win.
 pub fn winners(scores: [Int]) -> List<Int> {
+  claim every seat: Int {
+    result.has(seat)
+      == (0 <= seat < scores.size and every other in scores { other <= scores[seat] })
+  }
+
   List.filled_by(scores.size, seat => seat).filter(seat => scores[seat] == scores.max())
 }
