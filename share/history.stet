@@ -5,15 +5,33 @@ import ./game { Game, Move }
 
 // The game after the player whose turn it is makes this move, or none if the rules refuse it.
 pub fn after(take game: Game, move: Move) -> Game? {
+  claim match (old game).seat_to_move() {
+    some(seat) if (old game).allows(seat, move) =>
+      result is some(next) and next.follows(old game, seat, move)
+    else => result is none
+  }
+
   game.play(try game.seat_to_move(), move) catch _ { return none }
   game
 }
 
 // The game after all these moves, or none if the rules refuse one.
 pub fn replay(county: County, player_count: PlayerCount, moves: [Move]) -> Game? {
+  claim identical(result, position(county, player_count, moves))
+
   var game = Game(county, player_count)
   for move in moves { game = try after(game, move) }
   game
+}
+
+// A game begins at the start, and each move carries on from the position before it.
+pub spec fn position(county: County, player_count: PlayerCount, moves: [Move]) -> Game? {
+  claim if result is some(game) {
+    identical(game.county, county) and game.player_count == player_count
+  }
+
+  last = moves.last() else return Game(county, player_count)
+  after(try position(county, player_count, moves[..moves.size - 1]), last)
 }
 
 // The points that each seat has won between two moments of a game.
