@@ -29,6 +29,8 @@ pub type Game {
   pub readonly waiting: List<Int>,  // Who has yet to set a dish in this round, in their order.
 }
   claim @county.size.area().covers(@blanket)
+  claim @blanket.west < @blanket.east and @blanket.north < @blanket.south
+  claim @unfoldings < @blanket.width() + @blanket.height()  // So no game goes on for ever.
   claim every square, _ in @dishes { @blanket.has(square) }
   // Every dish is a player's, so each village that's fed counts in someone's score.
   claim every _, dish in @dishes { 0 <= dish.owner < @player_count }
@@ -151,6 +153,7 @@ pub fn Game.play(edit self, seat: Int, move: Move) {
   claim identical(@county, old @county) and @player_count == old @player_count
   claim if succeeds { (old self).seat_to_move() == seat }
   claim keeps_villages_fed(old self, self)
+  claim never panics
 
   // Nobody unfolds while a dish is still to come, or while they're ahead of another player.
   claim if succeeds and move is :unfold(_) {

@@ -18,6 +18,7 @@ pub fn after(take game: Game, move: Move) -> Game? {
 // The game after all these moves, or none if the rules refuse one.
 pub fn replay(county: County, player_count: PlayerCount, moves: [Move]) -> Game? {
   claim identical(result, position(county, player_count, moves))
+  claim never panics
 
   var game = Game(county, player_count)
   for move in moves { game = try after(game, move) }

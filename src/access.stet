@@ -10,6 +10,14 @@ pub check Seated {
   pub readonly is_host: Bool,
 }
 
+// For claims, which can't show it to anyone.
+pub spec fn State.saved_picnic(self, id: Str) -> Picnic? { @picnics.row(id) }
+
+// Whether every picnic apart from this one is as it was.
+pub spec fn State.changes_only(self, before: State, id: Str) -> Bool {
+  @picnics.differs_only_at(before.picnics, id)
+}
+
 // A stranger gets the same answer whether or not the picnic exists.
 pub fn State.seated(self, user_id: Str, id: Str) -> Seated {
   claim if succeeds {

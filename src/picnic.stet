@@ -28,12 +28,25 @@ pub data Picnic {
   changed_at: Moment,
 } where players.size <= max_players
 
-pub fn Picnic.seat_of(self, user_id: Str) -> Int? { @players.find(:person(user_id)) }
+pub fn Picnic.seat_of(self, user_id: Str) -> Int? {
+  claim match result {
+    some(seat) => @players.get(seat) == Player.person(user_id)
+    none => not @players.has(:person(user_id))
+  }
+
+  @players.find(:person(user_id))
+}
 
 pub fn Picnic.is_full(self) -> Bool { @players.size >= max_players }
 
 // The game as it stands, or none if it hasn't started.
 pub fn Picnic.game(self) -> Game? {
+  claim if @stage is not :gathering and PlayerCount.of(@players.size) is some(count) {
+    identical(result, history.position(@county, count, @moves))
+  } else {
+    result is none
+  }
+
   if @stage is :gathering { return none }
   history.replay(@county, try PlayerCount.of(@players.size), @moves)
 }
@@ -42,9 +55,15 @@ pub fn Picnic.waits_for_computer(self) -> Bool {
   @stage is :playing and @game()?.seat_to_move() is some(seat) and @players[seat] is :computer(_)
 }
 
-// The caller has to have checked that the move is allowed.
 pub fn Picnic.with_move(self, move: Move) -> Picnic {
+  proved require @game() is some(game) and history.after(game, move) is not none
+  claim identical(result, Picnic { ..self, moves: result.moves, stage: result.stage })
+  claim result.moves == @moves + [move]
+  claim @game() is some(game) and identical(result.game(), history.after(game, move))
+  claim never panics
+
   var next = Picnic { ..self, moves: @moves + [move] }
+  prove next.moves[..@moves.size] == @moves
   played = next.game() else panic("the move was checked")
   next.stage = if played.turn() is :over { :finished(played.scores()) } else { :playing }
   next

@@ -7,6 +7,28 @@ import ./state { State }
 // `moves_seen` is how many moves had been made when the player chose this one. Without it, a move
 // that was delayed, or sent from an old screen, could be played a round later than it was meant.
 export mutation make_move(edit db: State, edit tx: Tx, id: Text, moves_seen: Int, move: Move) {
+  // A move is accepted exactly when it's from an up-to-date screen, and the rules allow it.
+  claim succeeds
+    == ((old db).saved_picnic(id) is some(was)
+      and was.moves.size == moves_seen
+      and was.seat_of(tx.user_id) is some(seat)
+      and was.stage is :playing
+      and was.game() is some(position)
+      and position.allows(seat, move))
+
+  // The move that's saved is the one that was sent, and a replay makes it for the sender's seat.
+  claim if succeeds {
+    (old db).saved_picnic(id) is some(was)
+      and db.saved_picnic(id) is some(now)
+      and now.moves == was.moves + [move]
+      and now.players == was.players
+      and (was.game(), was.seat_of(tx.user_id), now.game())
+        is (some(before), some(seat), some(after))
+      and after.follows(before, seat, move)
+  }
+
+  claim db.changes_only(old db, id)
+
   seated = db.seated(tx.user_id, id)
   if seated.picnic.stage is :finished(_) { fail calls.invalid(explain(:game_over)) }
   var game = seated.picnic.game() else fail calls.invalid("The picnic hasn't started yet.")
