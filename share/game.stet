@@ -44,6 +44,7 @@ pub type Game {
 
 pub fn Game.new(take county: County, player_count: PlayerCount) -> Game {
   claim result.is_start(old county, player_count)
+  claim result.turn() == :place(0)
 
   blanket = county.size.folded_blanket(player_count)
   Game {

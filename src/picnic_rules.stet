@@ -1,7 +1,30 @@
-// How a saved picnic may change. State.rules asks these about every change, whatever made it.
-// `before` is none for a picnic that's being added, and `after` for one that's being removed.
+// The rules for a saved picnic. src/state.stet asks these about every change, whatever made it.
+import ../share/county { min_players }
 import ../share/history
 import ./picnic { Picnic, Player }
+
+// ## What's true of every picnic
+
+pub fn host_is_seated(picnic: Picnic) -> Bool { picnic.players.has(:person(picnic.host_id)) }
+
+pub fn nobody_sits_twice(picnic: Picnic) -> Bool {
+  picnic.players.all(player => player is :computer(_) or picnic.players.count(it => it == player) == 1)
+}
+
+pub fn has_enough_to_play(picnic: Picnic) -> Bool {
+  picnic.stage is :gathering or (picnic.players.size >= min_players and picnic.county.villages.size > 0)
+}
+
+pub fn stage_fits_game(picnic: Picnic) -> Bool {
+  match picnic.stage {
+    :gathering => picnic.moves.is_empty()
+    :playing => picnic.game() is some(game) and game.turn() is not :over
+    :finished(scores) => picnic.game() is some(game) and game.turn() is :over and scores == game.scores()
+  }
+}
+
+// ## How a picnic may change
+// `before` is none for a picnic that's being added, and `after` for one that's being removed.
 
 pub fn only_host_arranges(before: Picnic?, after: Picnic?, user_id: Str) -> Bool {
   was = before else return after is none or after?.host_id == user_id
@@ -60,6 +83,5 @@ pub fn results_are_true_and_kept(before: Picnic?, after: Picnic?) -> Bool {
   }
 
   now = after else return true
-  :finished(scores) = now.stage else return true
-  now.game() is some(game) and game.turn() is :over and scores == game.scores()
+  now.stage is not :finished(_) or stage_fits_game(now)
 }

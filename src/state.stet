@@ -125,6 +125,40 @@ pub State is saved_state.Stored {
       speaks_for_themselves,
     )
   }
+
+  // This runs after every change too. A new build also runs it on all the rows, and doesn't start
+  // if one fails, as when a saved game no longer replays to its result.
+  fn invariants(before: State, after: State, edit checks: saved_state.Checks) {
+    kept_host =
+      checks.keeps_rule("the host has a seat", all_keep(before, after, picnic_rules.host_is_seated))
+    proved require kept_host
+
+    kept_seats = checks.keeps_rule(
+      "nobody has two seats",
+      all_keep(before, after, picnic_rules.nobody_sits_twice),
+    )
+    proved require kept_seats
+
+    kept_enough = checks.keeps_rule(
+      "a picnic that has started has two players and a village",
+      all_keep(before, after, picnic_rules.has_enough_to_play),
+    )
+    proved require kept_enough
+
+    kept_stage = checks.keeps_rule(
+      "a picnic is in play until its game is over, and then finished",
+      all_keep(before, after, picnic_rules.stage_fits_game),
+    )
+    proved require kept_stage
+  }
+}
+
+// Whether this is true of each new picnic, and is still true of each one that it was true of.
+fn all_keep(before: State, after: State, holds: fn(Picnic) -> Bool) -> Bool {
+  after.picnics.all_changes(before.picnics, (_, was, now) => {
+    picnic = now else return true
+    holds(picnic) or (was is some(earlier) and not holds(earlier))
+  })
 }
 
 // ## Changing rows

@@ -1,27 +1,32 @@
-// These tests break each rule in `State.rules` on purpose. The mutations never do, so nothing else
-// would notice if a rule were weakened or removed.
+// These tests break each of State's rules and invariants on purpose. The mutations never do, so
+// nothing else would notice if one were weakened or removed.
 
 import ../share/county
+import ../share/game { at, small_game }
 import ./turns { whole_game }
 import ./picnics
 
-fn is_allowed(
+const allowed = "It's allowed."
+
+// The name of the first rule that the edit breaks, or else `allowed`. A test names the rule that it
+// expects, since another may refuse the same edit.
+fn verdict(
   user_id: Str,
   role: Int = 0,
   before: State = State {},
   make_edit: fn(edit State),
-) -> Bool {
+) -> Text {
   var after = copy before, tx = saved_state.fake_tx(user_id, Moment.epoch(), role)
   make_edit(edit after)
   saved_state.run_rules(before, after, edit tx)
-  tx.broken_rule is none
+  if tx.broken_rule is some(rule) { "{rule}" } else { allowed }
 }
 
-// Whether the user may turn one picnic into another. None stands for no picnic.
-fn may_change(user_id: Str, was: Picnic?, now: Picnic?) -> Bool {
+// The verdict when the user turns one picnic into another. None stands for no picnic.
+fn changing(user_id: Str, was: Picnic?, now: Picnic?) -> Text {
   var before = State {}
   if was is some(picnic) { before.picnics.put("1", picnic) }
-  is_allowed(user_id, before: before, current => {
+  verdict(user_id, before: before, current => {
     if now is some(picnic) { current.picnics.put("1", picnic) } else { current.picnics.remove("1") }
   })
 }
@@ -39,10 +44,12 @@ fn gathering() -> Picnic {
 }
 
 test "only staff can set someone else's name" {
-  expect is_allowed("ann", current => current.names.put("ann", "Ann"))
-  expect not is_allowed("bo", current => current.names.put("ann", "Ann"))
-  expect is_allowed("bo", Role.staff.rank(), current => current.names.put("ann", "Ann"))
+  expect verdict("ann", current => current.names.put("ann", "Ann")) == allowed
+  expect verdict("bo", current => current.names.put("ann", "Ann")).starts_with("only staff")
+  expect verdict("bo", Role.staff.rank(), current => current.names.put("ann", "Ann")) == allowed
 }
+
+const hosting_rule = "only the host arranges a picnic"
 
 test "only the host arranges a picnic" {
   (was, now): (Picnic?, Picnic?) = each(
@@ -54,14 +61,15 @@ test "only the host arranges a picnic" {
       Picnic { ..gathering(), players: [:person("ann"), :person("bo"), :computer("Mo")] },
     ),
   )
-  expect may_change("ann", was, now)
-  expect not may_change(each("bo", "cy", ""), was, now)
+  expect changing("ann", was, now) == allowed
+  expect changing(each("bo", "cy", ""), was, now) == hosting_rule
 }
 
 test "a guest can give up their own seat, but can't take over as the host" {
   without_bo = Picnic { ..gathering(), players: [:person("ann")] }
-  expect may_change("bo", gathering(), without_bo) and not may_change("cy", gathering(), without_bo)
-  expect not may_change("bo", gathering(), Picnic { ..gathering(), host_id: "bo" })
+  expect changing("bo", gathering(), without_bo) == allowed
+  expect changing("cy", gathering(), without_bo) == hosting_rule
+  expect changing("bo", gathering(), Picnic { ..gathering(), host_id: "bo" }) == hosting_rule
 }
 
 // The test game after this many moves.
@@ -74,53 +82,104 @@ fn after_moves(count: Int) -> Picnic {
   }
 }
 
+fn finished() -> Picnic { Picnic { ..after_moves(12), stage: :finished([3, 2]) } }
+
 test "the county and the seats are fixed once play has begun" {
   was = after_moves(0)
   bo_gone = Picnic { ..was, players: [:person("ann"), :computer("Mo")] }
-  expect may_change("bo", was, bo_gone)
-  expect not may_change(
-    "ann",
-    was,
-    each(
-      bo_gone,
-      Picnic { ..was, stage: :gathering },
-      Picnic { ..was, county: county.scattered(:small, 2) },
-      Picnic { ..was, players: was.players.reversed() },
-      Picnic { ..was, players: was.players + [:computer("Mo")] },
-    ),
+  expect changing("bo", was, bo_gone) == allowed
+  now = each(
+    bo_gone,
+    Picnic { ..was, stage: :gathering },
+    Picnic { ..was, county: county.scattered(:small, 2) },
+    Picnic { ..was, players: was.players.reversed() },
+    Picnic { ..was, players: was.players + [:computer("Mo")] },
   )
+  expect changing("ann", was, now).starts_with("the county and the seats")
+
+  handed_on = Picnic { ..was, players: [:person("ann"), :person("cy")] }
+  expect changing("bo", was, handed_on).starts_with("the county and the seats")
 }
 
+const turns_rule =
+  "each move is legal, is made by the player whose turn it is, and is never taken back"
+
 test "each move is legal, is made by the player whose turn it is, and is never taken back" {
-  expect may_change("bo", after_moves(2), after_moves(3))
-  expect not may_change(each("ann", "cy", ""), after_moves(2), after_moves(3))
-  expect not may_change(each("ann", "bo"), after_moves(2), after_moves(each(1, 4)))
-  expect not may_change("ann", none, after_moves(1))
+  expect changing("bo", after_moves(2), after_moves(3)) == allowed
+  expect changing(each("ann", "cy", ""), after_moves(2), after_moves(3)) == turns_rule
+  expect changing(each("ann", "bo"), after_moves(2), after_moves(each(1, 4))) == turns_rule
+  expect changing("ann", none, after_moves(1)) == turns_rule
 
   too_soon = Picnic { ..after_moves(1), moves: after_moves(1).moves + [:unfold(:east)] }
-  expect not may_change("bo", after_moves(1), too_soon)
+  expect changing("bo", after_moves(1), too_soon) == turns_rule
+
+  var rewritten = after_moves(2)
+  rewritten.moves[0] = :place(at(6, 6), :salad)
+  expect changing("bo", after_moves(1), rewritten) == turns_rule
+}
+
+test "only the server moves for a computer guest" {
+  was = Picnic { ..after_moves(1), players: [:person("ann"), :computer("Mo")] }
+  now = Picnic { ..was, moves: after_moves(2).moves }
+  expect changing("", was, now) == allowed
+  expect changing(each("ann", "cy"), was, now) == turns_rule
 }
 
 test "a finished picnic keeps its true scores" {
-  finished = Picnic { ..after_moves(12), stage: :finished([3, 2]) }
-  rigged = Picnic { ..finished, stage: :finished([3, 4]) }
-  expect may_change("bo", after_moves(11), finished)
-  expect not may_change("bo", each(after_moves(11), finished), rigged)
-  expect not may_change("ann", after_moves(11), Picnic {
-    ..after_moves(11),
-    stage: :finished([3, 2]),
-  })
-
-  expect not may_change("ann", finished, none)
+  expect changing("bo", after_moves(11), finished()) == allowed
+  rigged = Picnic { ..finished(), stage: :finished([3, 4]) }
+  (user_id, was, now): (Text, Picnic, Picnic?) = each(
+    ("bo", after_moves(11), rigged),
+    ("bo", finished(), rigged),
+    ("bo", finished(), after_moves(12)),
+    ("bo", finished(), Picnic { ..finished(), players: [:person("ann"), :computer("Mo")] }),
+    ("ann", after_moves(11), Picnic { ..after_moves(11), stage: :finished([3, 2]) }),
+    ("ann", finished(), none),
+  )
+  expect changing(user_id, was, now) == "a finished picnic keeps its true scores"
 }
 
 fn may_say(user_id: Str, speaker_id: Str) -> Bool {
   var before = State {}
   before.picnics.put("1", gathering())
   remark = Private("1", Remark { speaker_id, text: "Hello" })
-  is_allowed(user_id, before: before, current => current.remarks.put(("1", "a"), remark))
+  verdict(user_id, before: before, current => current.remarks.put(("1", "a"), remark)) == allowed
 }
 
 test "only a picnic's players speak at it, each in their own name" {
   expect may_say("bo", "bo") and not may_say("ann", "bo") and not may_say("cy", "cy")
+}
+
+// ## Invariants
+
+test "the host has a seat" {
+  without_ann = Picnic { ..gathering(), players: [:person("bo")] }
+  expect changing("ann", each(none, some(gathering())), without_ann) == "the host has a seat"
+  ann_gone = Picnic { ..after_moves(0), players: [:computer("Mo"), :person("bo")] }
+  expect changing("ann", after_moves(0), ann_gone) == "the host has a seat"
+}
+
+test "nobody has two seats, though two stand-ins may have the same name" {
+  doubled = Picnic { ..gathering(), players: gathering().players + [:person(each("ann", "bo"))] }
+  expect changing("ann", each(none, some(gathering())), doubled) == "nobody has two seats"
+
+  stand_in = Player.computer("Bo's stand-in")
+  was = Picnic { ..after_moves(0), players: [:person("ann"), :person("bo"), stand_in] }
+  expect changing("bo", was, Picnic { ..was, players: [:person("ann"), stand_in, stand_in] })
+    == allowed
+}
+
+test "a picnic that has started has two players and a village" {
+  expect changing("ann", gathering(), Picnic { ..gathering(), stage: :playing }) == allowed
+  was = each(
+    Picnic { ..gathering(), players: [:person("ann")] },
+    Picnic { ..gathering(), county: small_game(2).county },
+  )
+  expect changing("ann", was, Picnic { ..was, stage: :playing })
+    .ends_with("two players and a village")
+}
+
+test "a picnic has no moves before it starts, and doesn't stay in play after its last" {
+  expect changing("bo", after_moves(11), after_moves(12)).starts_with("a picnic is in play until")
+  expect not picnic_rules.stage_fits_game(Picnic { ..after_moves(1), stage: :gathering })
 }
