@@ -30,16 +30,24 @@ pub fn only_host_arranges(before: Picnic?, after: Picnic?, user_id: Str) -> Bool
   was = before else return after is none or after?.host_id == user_id
   now = after else return was.host_id == user_id
   if now.host_id != was.host_id { return false }
-  if was.host_id == user_id or was.stage is not :gathering { return true }
+  if was.host_id == user_id { return true }
 
-  // All that a guest can do before the start is to take a seat or give it up.
-  now.stage is :gathering
-    and now.county == was.county
-    and others(was, user_id) == others(now, user_id)
+  // The invitation and the link to an earlier picnic decide who else can take a seat.
+  if now.title != was.title or now.invitation != was.invitation or now.rematch_of != was.rematch_of {
+    return false
+  }
+
+  // After the start, `setup_is_fixed_in_play` covers the county and the seats.
+  was.stage is not :gathering
+    or (now.stage is :gathering
+      and now.county == was.county
+      and only_comes_or_goes(:person(user_id), was.players, now.players))
 }
 
-fn others(picnic: Picnic, user_id: Str) -> List<Player> {
-  picnic.players.filter(player => player != :person(user_id))
+// All that a guest can do before the start is to take the next seat, or give up their own.
+fn only_comes_or_goes(guest: Player, before: [Player], after: [Player]) -> Bool {
+  if after == before { return true }
+  if before.has(guest) { after == before.filter(it => it != guest) } else { after == before + [guest] }
 }
 
 // Someone who leaves during play gives their seat to the computer.

@@ -55,6 +55,8 @@ test "only the host arranges a picnic" {
   (was, now): (Picnic?, Picnic?) = each(
     (none, gathering()),
     (gathering(), none),
+    (after_moves(1), none),
+    (gathering(), Picnic { ..gathering(), stage: :playing }),
     (gathering(), Picnic { ..gathering(), county: county.scattered(:small, 2) }),
     (
       gathering(),
@@ -70,6 +72,31 @@ test "a guest can give up their own seat, but can't take over as the host" {
   expect changing("bo", gathering(), without_bo) == allowed
   expect changing("cy", gathering(), without_bo) == hosting_rule
   expect changing("bo", gathering(), Picnic { ..gathering(), host_id: "bo" }) == hosting_rule
+}
+
+test "a guest can take the next seat, but not a second one or a better one" {
+  (ann, bo, cy) = (Player.person("ann"), Player.person("bo"), Player.person("cy"))
+  expect changing("cy", gathering(), Picnic { ..gathering(), players: [ann, bo, cy] }) == allowed
+  (user_id, players): (Text, List<Player>) = each(
+    ("cy", [ann, bo, cy, cy]),
+    ("cy", [cy, ann, bo]),
+    ("cy", [ann, cy]),
+    ("bo", [ann, bo, bo]),
+    ("bo", [ann, bo, cy]),
+    ("bo", [bo, ann]),
+  )
+  expect changing(user_id, gathering(), Picnic { ..gathering(), players }) == hosting_rule
+}
+
+test "only the host changes the title or the ways in, at any stage" {
+  was = each(gathering(), after_moves(1), finished())
+  now = each(
+    Picnic { ..was, title: "Bo's lunch" },
+    Picnic { ..was, invitation: "another" },
+    Picnic { ..was, rematch_of: "2" },
+  )
+  expect changing("ann", was, now) == allowed
+  expect changing(each("bo", "cy", ""), was, now) == hosting_rule
 }
 
 // The test game after this many moves.
