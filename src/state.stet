@@ -120,10 +120,20 @@ pub State is saved_state.Stored {
         and picnics.get(key.0)?.seat_of(tx.user_id) is not none
     })
 
-    tx.guard_rule(
+    kept_talk = tx.keeps_rule(
       "only a picnic's players speak at it, each in their own name",
       speaks_for_themselves,
     )
+    proved require kept_talk
+
+    kept_clearing = tx.keeps_rule(
+      "a picnic that's called off leaves no chat behind",
+      picnics.all_changes(
+        before.picnics,
+        (id, _, now) => now is not none or remarks.count_under(id) == 0,
+      ),
+    )
+    proved require kept_clearing
   }
 
   // This runs after every change too. A new build also runs it on all the rows, and doesn't start
@@ -176,7 +186,7 @@ pub fn State.save_picnic(edit self, tx: saved_state.Tx, id: Str, take picnic: Pi
 
 pub fn State.remove_picnic(edit self, id: Str) {
   @picnics.remove(id)
-  for key in @remarks.all().under(id).keys() { @remarks.remove(key) }
+  _ = @remarks.remove_range(:under(id))
 }
 
 pub fn State.add_remark(edit self, edit tx: saved_state.Tx, seated: Seated, text: RemarkText) {

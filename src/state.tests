@@ -177,6 +177,20 @@ test "only a picnic's players speak at it, each in their own name" {
   expect may_say("bo", "bo") and not may_say("ann", "bo") and not may_say("cy", "cy")
 }
 
+test "what's been said is never edited, and is deleted just when its picnic is" {
+  var before = State {}
+  before.picnics.put("1", gathering())
+  before.remarks.put(("1", "a"), Private("1", Remark { speaker_id: "ann", text: "Hello" }))
+  expect verdict("ann", before: before, current => current.remove_picnic("1")) == allowed
+
+  edited = Private("1", Remark { speaker_id: "ann", text: "Goodbye" })
+  editing = verdict("ann", before: before, current => current.remarks.put(("1", "a"), edited))
+  unsaying = verdict("ann", before: before, current => { current.remarks.remove(("1", "a")) })
+  expect editing.starts_with("only a picnic's players speak") and unsaying == editing
+  expect verdict("ann", before: before, current => { current.picnics.remove("1") })
+    == "a picnic that's called off leaves no chat behind"
+}
+
 // ## Invariants
 
 test "the host has a seat" {
