@@ -13,6 +13,10 @@ pub check Seated {
 // For claims, which can't show it to anyone.
 pub spec fn State.saved_picnic(self, id: Str) -> Picnic? { @picnics.row(id) }
 
+pub spec fn State.has_seat(self, user_id: Str, id: Str) -> Bool {
+  @picnics.row(id) is some(saved) and saved.players.has(:person(user_id))
+}
+
 // Whether every picnic apart from this one is as it was.
 pub spec fn State.changes_only(self, before: State, id: Str) -> Bool {
   @picnics.differs_only_at(before.picnics, id)
@@ -20,6 +24,11 @@ pub spec fn State.changes_only(self, before: State, id: Str) -> Bool {
 
 // A stranger gets the same answer whether or not the picnic exists.
 pub fn State.seated(self, user_id: Str, id: Str) -> Seated {
+  claim succeeds == @has_seat(user_id, id)
+  claim if succeeds {
+    result.id == id and identical(@picnics.row(id), some(result.picnic))
+  }
+
   claim if succeeds {
     @picnics.row(id) is some(saved) and saved.players.get(result.seat) == Player.person(user_id)
   }
@@ -46,12 +55,22 @@ pub fn State.being_arranged(self, user_id: Str, id: Str) -> Picnic {
 
 // Every picnic at which the user has a seat, starting with the one that changed last.
 pub fn State.own_picnics(self, user_id: Str) -> List<Seated> {
+  claim if succeeds {
+    every own in result {
+      @has_seat(user_id, own.id) and identical(@picnics.row(own.id), some(own.picnic))
+    }
+  }
+
   ids = @picnics.all_with_key(it => it.player, user_id).keys()
   ids.map(id => @seated(user_id, id)).sorted_by(seated => seated.picnic.changed_at).reversed()
 }
 
 // The picnic that an invitation is to, and its id.
 pub fn State.invited_to(self, code: Str) -> (Text, Picnic) {
+  claim if succeeds {
+    identical(@picnics.row(result.0), some(result.1)) and result.1.invitation == code
+  }
+
   @picnics.find(it => it.invitation, code)
     else fail calls.not_found("This invitation no longer works. Ask the host for a new one.")
 }

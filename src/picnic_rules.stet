@@ -8,18 +8,22 @@ import ./picnic { Picnic, Player }
 pub fn host_is_seated(picnic: Picnic) -> Bool { picnic.players.has(:person(picnic.host_id)) }
 
 pub fn nobody_sits_twice(picnic: Picnic) -> Bool {
-  picnic.players.all(player => player is :computer(_) or picnic.players.count(it => it == player) == 1)
+  picnic.players.all(
+    player => player is :computer(_) or picnic.players.count(it => it == player) == 1
+  )
 }
 
 pub fn has_enough_to_play(picnic: Picnic) -> Bool {
-  picnic.stage is :gathering or (picnic.players.size >= min_players and picnic.county.villages.size > 0)
+  picnic.stage is :gathering
+    or (picnic.players.size >= min_players and picnic.county.villages.size > 0)
 }
 
 pub fn stage_fits_game(picnic: Picnic) -> Bool {
   match picnic.stage {
     :gathering => picnic.moves.is_empty()
     :playing => picnic.game() is some(game) and game.turn() is not :over
-    :finished(scores) => picnic.game() is some(game) and game.turn() is :over and scores == game.scores()
+    :finished(scores) =>
+      picnic.game() is some(game) and game.turn() is :over and scores == game.scores()
   }
 }
 
@@ -33,7 +37,9 @@ pub fn only_host_arranges(before: Picnic?, after: Picnic?, user_id: Str) -> Bool
   if was.host_id == user_id { return true }
 
   // The invitation and the link to an earlier picnic decide who else can take a seat.
-  if now.title != was.title or now.invitation != was.invitation or now.rematch_of != was.rematch_of {
+  if now.title != was.title
+      or now.invitation != was.invitation
+      or now.rematch_of != was.rematch_of {
     return false
   }
 
@@ -47,7 +53,11 @@ pub fn only_host_arranges(before: Picnic?, after: Picnic?, user_id: Str) -> Bool
 // All that a guest can do before the start is to take the next seat, or give up their own.
 fn only_comes_or_goes(guest: Player, before: [Player], after: [Player]) -> Bool {
   if after == before { return true }
-  if before.has(guest) { after == before.filter(it => it != guest) } else { after == before + [guest] }
+  if before.has(guest) {
+    after == before.filter(it => it != guest)
+  } else {
+    after == before + [guest]
+  }
 }
 
 // Someone who leaves during play gives their seat to the computer.

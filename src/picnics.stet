@@ -3,7 +3,7 @@ import server/backend { User }
 import ../share/county { County }
 import ../share/game { Move }
 import ./guests { Guest }
-import ./picnic { Stage }
+import ./picnic { Player, Stage }
 import ./state { Seated, State }
 
 pub data Details {
@@ -37,12 +37,30 @@ fn Details.new(db: State, seated: Seated) -> Details {
   }
 }
 
-export query one(user: User, db: State, id: Text) -> Details { Details(db, db.seated(user.id, id)) }
+export query one(user: User, db: State, id: Text) -> Details {
+  claim succeeds == db.has_seat(user.id, id)
+
+  // The page works out the position from these.
+  claim if succeeds {
+    db.saved_picnic(id) is some(saved)
+      and identical(result.county, saved.county)
+      and result.moves == saved.moves
+      and result.stage == saved.stage
+      and result.guests.size == saved.players.size
+      and saved.players.get(result.my_seat) == Player.person(user.id)
+  }
+
+  Details(db, db.seated(user.id, id))
+}
 
 const recent_results = 3
 
 // The user's unfinished picnics, and then the last few that have finished.
 export query mine(user: User, db: State) -> List<Details> {
+  claim if succeeds {
+    every shown in result { db.has_seat(user.id, shown.id) }
+  }
+
   all = db.own_picnics(user.id)
   unfinished = all.filter(seated => seated.picnic.stage is not :finished(_))
   var finished = all.filter(seated => seated.picnic.stage is :finished(_))

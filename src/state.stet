@@ -28,6 +28,10 @@ pub data PicnicIndexes {
 
 pub PicnicIndexes is store.Indexes<Text, Picnic> {
   fn add_keys(edit self, _id: Text, picnic: Picnic) {
+    claim every code: Text {
+      @invitation.has(code) == ((old @invitation).has(code) or code == picnic.invitation)
+    }
+
     @invitation.add_unique(picnic.invitation)
     if picnic.rematch_of is some(id) { @rematch_of.add_unique(id) }
     if picnic.waits_for_computer() { @computer_turn.add(picnic.changed_at + thinking_time) }

@@ -1,0 +1,84 @@
+// Proves that a stranger can learn nothing about a picnic from its id. Nothing calls this code.
+import calls { Seen }
+import error
+import server/backend { Tx, User }
+import ../share/county { County, Food }
+import ../share/game { Move }
+import ../share/grid { Square }
+import ./guests { Guest }
+import ./hosting
+import ./picnic { RemarkText }
+import ./picnics
+import ./state { State }
+import ./talk
+import ./turns
+
+// Each export that takes a picnic's id, with its other arguments. Add a case for each new one.
+pub type Request =
+  | look
+  | listen
+  | say(text: RemarkText)
+  | make_move(moves_seen: Int, move: Move)
+  | leave
+  | play_again
+  | lay_out(county: County)
+  | set_village(square: Square, wants: Food?)
+  | add_computer
+  | remove(seen: Seen<Guest>)
+  | start
+  | call_off
+
+// Whatever their role, someone with no seat is refused. They're refused in just the same way on any
+// other server where they have none, such as one where the picnic doesn't exist.
+pub fn stranger_learns_nothing(
+  db: State,
+  other_db: State,
+  edit tx: Tx,
+  user: User,
+  id: Text,
+  request: Request,
+) -> ProofOnly<Bool> fails nothing {
+  claim result
+
+  here = refusal(copy db, edit tx, user, id, request)
+  elsewhere = refusal(copy other_db, edit tx, user, id, request)
+  proof_only(
+    if tx.user_id == user.id
+        and not db.has_seat(user.id, id)
+        and not other_db.has_seat(user.id, id) {
+      here is not none and identical(here, elsewhere)
+    }
+  )
+}
+
+type Refusal = by_app(calls.CallError) | by_library(error.Error)
+
+// Returns none if the request is accepted.
+fn refusal(take db: State, edit tx: Tx, user: User, id: Text, request: Request) -> Refusal? {
+  // allow(lost-edit): only the answer matters.
+  send(edit db, edit tx, user, id, request) catch failure {
+    return match failure {
+      calls.CallError(reason) => Refusal.by_app(reason)
+      error.Error(reason) => Refusal.by_library(reason)
+    }
+  }
+
+  none
+}
+
+fn send(edit db: State, edit tx: Tx, user: User, id: Text, request: Request) {
+  match request {
+    :look => _ = picnics.one(user, db, id)
+    :listen => _ = talk.recent(user, db, id)
+    :say(text) => talk.say(edit db, edit tx, id, text)
+    :make_move(moves_seen, move) => turns.make_move(edit db, edit tx, id, moves_seen, move)
+    :leave => guests.leave(edit db, edit tx, id)
+    :play_again => _ = hosting.play_again(edit db, edit tx, id)
+    :lay_out(county) => hosting.lay_out(edit db, edit tx, id, county)
+    :set_village(square, wants) => hosting.set_village(edit db, edit tx, id, square, wants)
+    :add_computer => guests.add_computer(edit db, edit tx, id)
+    :remove(seen) => guests.remove(edit db, edit tx, id, seen)
+    :start => hosting.start(edit db, edit tx, id)
+    :call_off => hosting.call_off(edit db, edit tx, id)
+  }
+}
