@@ -17,6 +17,12 @@ pub spec fn State.has_seat(self, user_id: Str, id: Str) -> Bool {
   @picnics.row(id) is some(saved) and saved.players.has(:person(user_id))
 }
 
+// The picnic with this id, if the user is its host.
+pub spec fn State.saved_for_host(self, user_id: Str, id: Str) -> Picnic? {
+  saved = try @picnics.row(id)
+  if saved.host_id == user_id and @has_seat(user_id, id) { saved } else { none }
+}
+
 // Whether every picnic apart from this one is as it was.
 pub spec fn State.changes_only(self, before: State, id: Str) -> Bool {
   @picnics.differs_only_at(before.picnics, id)

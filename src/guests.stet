@@ -3,6 +3,7 @@ import calls { Seen }
 import server/backend { Tx, User }
 import ./account
 import ./picnic { Picnic, Player }
+import ./picnic_rules
 import ./state { State }
 
 pub data Guest { key seat: Int, name: Text, is_host: Bool, is_computer: Bool }
@@ -38,6 +39,12 @@ export query invitation(user: User, db: State, code: Text) -> Invitation {
 }
 
 export mutation accept(edit db: State, edit tx: Tx, code: Text) -> Text {
+  claim if succeeds {
+    (old db).saved_picnic(result)?.invitation == code and db.has_seat(tx.user_id, result)
+  }
+
+  claim if succeeds { db.changes_only(old db, result) }
+
   take_seat(edit db, tx, code)
 }
 
@@ -84,6 +91,19 @@ export mutation remove(edit db: State, edit tx: Tx, id: Text, seen: Seen<Guest>)
 
 // During play, the computer takes over the seat, so that the others can finish.
 export mutation leave(edit db: State, edit tx: Tx, id: Text) {
+  claim succeeds
+    == ((old db).has_seat(tx.user_id, id)
+      and (old db).saved_picnic(id) is some(was)
+      and was.host_id != tx.user_id
+      and was.stage is not :finished(_))
+
+  // State.invariants keeps this condition true of every saved picnic.
+  claim if succeeds
+      and (old db).saved_picnic(id) is some(was)
+      and picnic_rules.nobody_sits_twice(was) {
+    not db.has_seat(tx.user_id, id)
+  }
+
   seated = db.seated(tx.user_id, id)
   if seated.is_host { fail calls.invalid(host_stays) }
   var picnic = seated.picnic

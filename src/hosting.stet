@@ -63,6 +63,21 @@ export mutation set_village(edit db: State, edit tx: Tx, id: Text, square: Squar
 }
 
 export mutation start(edit db: State, edit tx: Tx, id: Text) {
+  claim succeeds
+    == ((old db).saved_for_host(tx.user_id, id) is some(was)
+      and was.stage is :gathering
+      and was.players.size >= 2
+      and was.county.villages.size >= 1)
+
+  // Play begins with the guests and the county that the host arranged.
+  claim if succeeds {
+    (old db).saved_picnic(id) is some(was)
+      and identical(
+        db.saved_picnic(id),
+        some(Picnic { ..was, stage: :playing, changed_at: tx.now }),
+      )
+  }
+
   picnic = db.being_arranged(tx.user_id, id)
   if picnic.players.size < min_players {
     fail calls.invalid("A picnic needs at least two players. Invite someone first.")
@@ -76,6 +91,11 @@ export mutation start(edit db: State, edit tx: Tx, id: Text) {
 }
 
 export mutation call_off(edit db: State, edit tx: Tx, id: Text) {
+  claim succeeds
+    == ((old db).saved_for_host(tx.user_id, id) is some(was) and was.stage is not :finished(_))
+  claim if succeeds { db.saved_picnic(id) is none }
+  claim db.changes_only(old db, id)
+
   if db.hosted(tx.user_id, id).stage is :finished(_) {
     fail calls.invalid("This picnic has finished, so its result stands.")
   }
