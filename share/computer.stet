@@ -7,6 +7,12 @@ import ./history
 
 // Returns none once the game is over.
 pub fn choose_move(game: Game) -> Move? {
+  // This also shows that no game gets stuck, since whoever has to move could make this move.
+  claim match game.seat_to_move() {
+    some(seat) => result is some(move) and game.allows(seat, move)
+    none => result is none
+  }
+
   match game.turn() {
     :place(_) => best_dish(game)
     :unfold(seat) => Move.unfold(try game.open_edges().max_by(edge => advantage(game, seat, edge)))

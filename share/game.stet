@@ -113,6 +113,18 @@ pub fn Game.last_place(self) -> Int {
 }
 
 pub fn Game.free_squares(self) -> List<Square> {
+  claim every square: Square {
+    result.has(square) == (@blanket.has(square) and not @dishes.has(square))
+  }
+
+  claim not result.is_empty()
+
+  // If every square had a dish, there would be as many dishes as squares.
+  spec squares = @blanket.squares()
+  prove if every square in squares { @dishes.has(square) } { squares.size <= @dishes.size } by {
+    pigeonhole(squares, square => square, @dishes.keys())
+  }
+
   @blanket.squares().filter(square => not @dishes.has(square))
 }
 

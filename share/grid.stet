@@ -28,9 +28,22 @@ pub fn Area.covers(self, other: Area) -> Bool {
 
 // The squares come row by row, as text is read.
 pub fn Area.squares(self) -> List<Square> {
+  claim every square: Square { result.has(square) == @has(square) }
+  claim result.all_distinct(square => square)
+  claim if @west <= @east and @north <= @south {
+    result.size == (@east - @west) * (@south - @north)
+  }
+
   var squares = List<Square>()
   for y in @north..@south {
-    for x in @west..@east { squares.push(Square { x, y }) }
+    invariant squares.all_distinct(square => square) and every listed in squares { listed.y < y }
+
+    for x in @west..@east {
+      invariant squares.all_distinct(square => square)
+      invariant every listed in squares { listed.y < y or (listed.y == y and listed.x < x) }
+
+      squares.push(Square { x, y })
+    }
   }
 
   squares

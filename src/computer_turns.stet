@@ -10,6 +10,13 @@ pub fn play_computer_turns() {
 }
 
 fn play_computer_turn(edit db: State, edit tx: saved_state.Tx, id: Str) {
+  // What's saved is the computer's own choice.
+  claim (old db).saved_picnic(id) is some(was)
+    and was.game() is some(position)
+    and computer.choose_move(position) is some(choice)
+    and db.saved_picnic(id) is some(now)
+    and now.moves == was.moves + [choice]
+
   picnic = db.picnics.get(id) else panic("a row that's due is there")
   game = picnic.game() else panic("only a game in play is due")
   if not picnic.waits_for_computer() { panic("only a computer's turn is due") }
