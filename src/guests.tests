@@ -3,6 +3,8 @@ import test_tabs { css, open_tab }
 import server/scenarios { kill, start, wait }
 import ../share/game { at }
 import ./account { join_by_form, joined }
+import ./hosting
+import ./picnic { Stage }
 import ./main { play }
 import ./picnics { gathered }
 import ./turns { started }
@@ -26,6 +28,31 @@ test "six people race for four seats, and exactly four get one" {
       replies = tasks.map_index(friends.size, i => friends[i].post_call(Server.guests.accept(code)))
       expect replies.count(reply => reply.status() == 200) == 4
       expect replies.count(reply => reply.contains("Every seat at this picnic is taken.")) == 2
+    })
+  })
+}
+
+test "a start that races an arrival and a departure has just the players who were told so" {
+  play(() => {
+    (party, cy) = (gathered(), joined("Cy"))
+    code = party.details().invitation
+    simulate(only: [], () => {
+      statuses = tasks.map_index(3, i => match i {
+        0 => party.ann.post_call(Server.hosting.start(party.id)).status()
+        1 => party.bo.post_call(Server.guests.leave(party.id)).status()
+        else => cy.post_call(Server.guests.accept(code)).status()
+      })
+
+      expect statuses.all(status => status < 500) and statuses[1] == 200
+      (has_started, is_cy_in, now) = (statuses[0] == 200, statuses[2] == 200, party.details())
+      names = now.guests.map(guest => guest.name)
+      expect now.stage == if has_started { Stage.playing } else { Stage.gathering }
+      expect match (has_started, is_cy_in) {
+        (true, true) => names == ["Ann", "Cy"] or names == ["Ann", "Bo's stand-in", "Cy"]
+        (true, false) => names == ["Ann", "Bo's stand-in"]
+        (false, true) => names == ["Ann", "Cy"]
+        (false, false) => false
+      }
     })
   })
 }

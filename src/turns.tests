@@ -117,6 +117,29 @@ test "of several moves that are sent at once, just one is played" {
   })
 }
 
+test "if the host calls it off as the last move is sent, just one of those happens" {
+  play(() => {
+    party = started()
+    play_until(party, 11)
+    simulate(only: [], () => {
+      replies = tasks.map_index(2, i => if i == 0 {
+        party.ann.post_call(Server.hosting.call_off(party.id))
+      } else {
+        party.bo.post_call(Server.turns.make_move(party.id, 11, :unfold(:south)))
+      })
+
+      stages = party.bo.send(Server.picnics.mine()).map(picnic => picnic.stage)
+      if replies[1].status() == 200 {
+        expect replies[0].contains("its result stands") and stages == [:finished([3, 2])]
+      } else {
+        expect replies[0].status() == 200
+          and replies[1].contains("called off")
+          and stages.is_empty()
+      }
+    })
+  })
+}
+
 test "an unfolding is saved once, even if the server crashes or its disk fails" {
   play(() => {
     party = started()
