@@ -7,6 +7,7 @@ import ./hosting
 import ./picnic { Stage }
 import ./main { play }
 import ./picnics { gathered }
+import ./talk
 import ./turns { started }
 
 with scenarios
@@ -106,6 +107,107 @@ test "the computer plays for a guest who left, even after a restart, and never f
 
     // It has set a dish, unfolded and led the second round, and is waiting for Ann.
     expect party.details().moves.size == 4
+  })
+}
+
+// ## A model of the guest list
+
+type Friend = bo | cy
+
+type Step =
+  | accept(Friend)
+  | use_first_link(Friend)
+  | leave(Friend)
+  | say(Friend)
+  | add_computer
+  | remove_second
+  | start_play
+  | crash
+
+type Steps = List<Step> where it.size <= 16
+
+data Model {
+  seats: List<Text> = ["Ann", "Bo"],
+  speakers: List<Text> = [],
+  has_started: Bool = false,
+  first_link_works: Bool = true,
+}
+
+table Friend.shown(self) -> Text {
+  :bo => "Bo"
+  :cy => "Cy"
+}
+
+// Returns false if the step is refused.
+fn Model.apply(edit self, step: Step) -> Bool {
+  match step {
+    :accept(friend) => return @seats.has(friend.shown()) or @sit(friend.shown())
+    :use_first_link(friend) => return @first_link_works and @apply(:accept(friend))
+    :add_computer => return @sit("computer")
+    :leave(friend) => {
+      seat = @seats.find(friend.shown()) else return false
+      if @has_started { @seats[seat] = "computer" } else { _ = @seats.remove(seat) }
+    }
+    :say(friend) => {
+      if not @seats.has(friend.shown()) { return false }
+      @speakers.push(friend.shown())
+    }
+    :remove_second | :start_play if @has_started or @seats.size < 2 => return false
+    :remove_second => if @seats.remove(1) != "computer" { @first_link_works = false }
+    :start_play => @has_started = true
+    :crash => {}
+  }
+
+  true
+}
+
+fn Model.sit(edit self, name: Str) -> Bool {
+  if @has_started or @seats.size == 6 { return false }
+  @seats.push(name)
+  true
+}
+
+test "who is seated, and who can see and speak, agree with the model" (steps: Steps) {
+  set_time_limit(120s)
+  play(() => {
+    party = gathered()
+    friends = [party.bo, joined("Cy")]
+    first_link = party.details().invitation
+    var model = Model {}
+    for step in steps {
+      before = party.details()
+      reply = match step {
+        :accept(friend) => friends[Int(friend)].post_call(Server.guests.accept(before.invitation))
+        :use_first_link(friend) => friends[Int(friend)].post_call(Server.guests.accept(first_link))
+        :leave(friend) => friends[Int(friend)].post_call(Server.guests.leave(party.id))
+        :say(friend) => friends[Int(friend)].post_call(Server.talk.say(party.id, "Hello"))
+        :add_computer => party.ann.post_call(Server.guests.add_computer(party.id))
+        :remove_second => {
+          second = before.guests.get(1)
+            else Guest { seat: 1, name: "Bo", is_host: false, is_computer: false }
+          party.ann.post_call(Server.guests.remove(party.id, Seen.of(second)))
+        }
+        :start_play => party.ann.post_call(Server.hosting.start(party.id))
+        :crash => {
+          kill()
+          start([])
+          party.ann.post_call(Server.picnics.one(party.id))
+        }
+      }
+
+      is_accepted = model.apply(step)
+      expect if is_accepted { reply.status() == 200 } else { 400 <= reply.status() < 500 }
+      now = party.details()
+      expect now.guests.map(guest => if guest.is_computer { Text("computer") } else { guest.name })
+        == model.seats
+      expect (now.stage is :playing) == model.has_started
+      expect party.ann.send(Server.talk.recent(party.id)).map(line => line.speaker)
+        == model.speakers
+      for friend in Friend.all {
+        seen = friends[Int(friend)].send(Server.picnics.mine())
+        expect seen.size <= 1 and seen.first()?.my_seat == model.seats.find(friend.shown())
+      }
+    }
   })
 }
 
