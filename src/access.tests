@@ -1,7 +1,7 @@
 import server/access_test { Customer }
-import server/scenarios { Reply, TestClient, anonymous }
+import server/scenarios { Reply, TestClient, anonymous, as_user }
 import server/two_worlds
-import ./account { joined, signed_in }
+import ./account { join_with_address, joined, signed_in }
 import ./main { play }
 import ./people { invited }
 import ./picnic { RemarkText, Title }
@@ -40,6 +40,27 @@ test "only staff can tell what a member's email address is" with scenarios {
     )
     try_hosting(bo, admin)
     try_hosting(admin, bo)
+  })
+}
+
+test "playing and talking with someone doesn't give away their email address" with scenarios {
+  set_time_limit(5m)
+
+  // Bo's tries include Ann's mailed code and her password, which are meant to work at these two.
+  // account.tests shows that they tell nothing to someone who has neither.
+  ways_in: [Str] = ["POST /_calls/account/join", "POST /_calls/account/sign_in"]
+  two_worlds.run(play, except: ways_in, worlds => {
+    (admin, bo) = (signed_in("admin"), joined("bo"))
+    ann = as_user("Ann").with_login(
+      worlds.secretly_either(
+        owner: admin,
+        outsiders: [bo],
+        () => join_with_address("Ann", "ann"),
+        () => join_with_address("Ann", "amy"),
+      )
+    )
+    set_up_picnics(ann, bo, "Ann")
+    try_hosting(bo, ann)
   })
 }
 
