@@ -10,8 +10,13 @@ test "a scattered county wants each food equally, and has a clear middle" (seed:
 
 test "another seed gives another county" { expect scattered(:small, 1) != scattered(:small, 2) }
 
-test "more players start with a larger blanket" {
+// Saved games are replayed from these, so changing one would break them.
+test "the blanket starts near the middle, and is larger for more players" {
+  (size, side, corner) =
+    each((CountySize.small, 15, 6), (CountySize.medium, 21, 9), (CountySize.large, 27, 12))
   (players, width, height) = each((2, 3, 2), (3, 3, 3), (4, 3, 3), (5, 4, 3), (6, 4, 3))
-  blanket = CountySize.small.folded_blanket(players)
-  expect (blanket.west, blanket.north, blanket.width(), blanket.height()) == (6, 6, width, height)
+  blanket = size.folded_blanket(players)
+  expect size.area() == Area { west: 0, north: 0, east: side, south: side }
+  expect (blanket.west, blanket.north, blanket.width(), blanket.height())
+    == (corner, corner, width, height)
 }

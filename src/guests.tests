@@ -110,6 +110,19 @@ test "the computer plays for a guest who left, even after a restart, and never f
   })
 }
 
+test "a computer guest moves a second and a half after its turn comes" {
+  play(() => {
+    party = started()
+    party.bo.send(Server.guests.leave(party.id))
+    wait(1m)
+    party.ann.send(Server.turns.make_move(party.id, 0, :place(at(6, 6), :pie)))
+    wait(1200ms)
+    expect party.details().moves.size == 1
+    wait(600ms)
+    expect party.details().moves.size == 2
+  })
+}
+
 // ## A model of the guest list
 
 type Friend = bo | cy

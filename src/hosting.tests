@@ -9,6 +9,7 @@ import ./main { play }
 import ./picnics { gathered, test_county }
 import ./turns { play_until, send_move, started }
 import ./guests
+import ./results
 
 with scenarios
 
@@ -26,6 +27,18 @@ test "the host adds, changes and removes villages, but only inside the county" {
       expect party.ann.send(Server.hosting.set_village(party.id, outside, :pie)) fails e
         and e.message == "That square is outside the county."
     }
+  })
+}
+
+test "a hand-made request can't put a village outside the county" {
+  play(() => {
+    party = gathered()
+    (x, status) = each((14, 200), (15, 400), (-1, 400))
+    county = `{"size":"small","villages":[[{"x":X,"y":0},"pie"]]}`.replace("X", "{x}")
+    reply = party.ann.with_header("idempotency-key", "k1")
+      .post("/_calls/hosting/lay_out", "\{\"id\":\"{party.id}\",\"county\":{county}\}")
+    expect reply.status() == status
+    expect (party.details().county == test_county()) == (status != 200)
   })
 }
 
@@ -112,6 +125,8 @@ test "a rematch keeps the computer guests, but not a stand-in for someone who le
     rematch =
       party.ann.send(Server.picnics.one(party.ann.send(Server.hosting.play_again(party.id))))
     expect rematch.guests.map(guest => guest.name) == ["Ann", "Aunt Mabel"]
+    expect party.ann.send(Server.results.mine()).outings.size == 1
+    expect party.bo.send(Server.results.mine()).outings.is_empty()
   })
 }
 
