@@ -143,8 +143,10 @@ pub State is saved_state.Stored {
   // This runs after every change too. A new build also runs it on all the rows, and doesn't start
   // if one fails, as when a saved game no longer replays to its result.
   fn invariants(before: State, after: State, edit checks: saved_state.Checks) {
-    kept_host =
-      checks.keeps_rule("the host has a seat", all_keep(before, after, picnic_rules.host_is_seated))
+    kept_host = checks.keeps_rule(
+      "the host has the first seat",
+      all_keep(before, after, picnic_rules.host_sits_first),
+    )
     proved require kept_host
 
     kept_seats = checks.keeps_rule(

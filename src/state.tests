@@ -193,11 +193,12 @@ test "what's been said is never edited, and is deleted just when its picnic is" 
 
 // ## Invariants
 
-test "the host has a seat" {
-  without_ann = Picnic { ..gathering(), players: [:person("bo")] }
-  expect changing("ann", each(none, some(gathering())), without_ann) == "the host has a seat"
+test "the host has the first seat" {
+  players: List<Player> = each([:person("bo")], gathering().players.reversed())
+  moved = Picnic { ..gathering(), players }
+  expect changing("ann", each(none, some(gathering())), moved) == "the host has the first seat"
   ann_gone = Picnic { ..after_moves(0), players: [:computer("Mo"), :person("bo")] }
-  expect changing("ann", after_moves(0), ann_gone) == "the host has a seat"
+  expect changing("ann", after_moves(0), ann_gone) == "the host has the first seat"
 }
 
 test "nobody has two seats, though two stand-ins may have the same name" {
