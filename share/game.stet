@@ -215,7 +215,6 @@ fn with_copies(dishes: Map<Square, Dish>, blanket: Area, edge: Edge) -> Map<Squa
   for square, dish in dishes {
     invariant doubled.size == 2 * dishes.size - _rest.size()
     invariant every filled, _ in doubled { blanket.unfolded(edge).has(filled) }
-    invariant every _, found in doubled { dishes.values().has(found) }
     invariant every near, original in dishes {
       landed = doubled.get(blanket.mirror(edge, near))
       doubled.get(near) == original

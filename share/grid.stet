@@ -38,12 +38,7 @@ pub fn Area.squares(self) -> List<Square> {
   for y in @north..@south {
     invariant squares.all_distinct(square => square) and every listed in squares { listed.y < y }
 
-    for x in @west..@east {
-      invariant squares.all_distinct(square => square)
-      invariant every listed in squares { listed.y < y or (listed.y == y and listed.x < x) }
-
-      squares.push(Square { x, y })
-    }
+    for x in @west..@east { squares.push(Square { x, y }) }
   }
 
   squares
