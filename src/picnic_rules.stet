@@ -5,7 +5,9 @@ import ./picnic { Picnic, Player }
 
 // ## What's true of every picnic
 
-pub fn host_sits_first(picnic: Picnic) -> Bool { picnic.players.first() == Player.person(picnic.host_id) }
+pub fn host_sits_first(picnic: Picnic) -> Bool {
+  picnic.players.first() == Player.person(picnic.host_id)
+}
 
 pub fn nobody_sits_twice(picnic: Picnic) -> Bool {
   picnic.players.all(
