@@ -23,10 +23,11 @@ Each has the answer that the app gives today.
 
 ### Who may do what
 8. Nobody makes a move for another person, and a move is never taken back.
-9. Only the host lays out the county, starts the picnic or calls it off.
+9. Only the host lays out the county, changes the title or the invitation, starts the picnic or calls it off. Before the start, a guest can only take the next seat or give up their own.
 10. Once play has begun, the county and the seats are fixed, except that someone who leaves gives their own seat to the computer.
-11. A finished picnic keeps its true scores, and is never removed.
+11. A picnic is finished as soon as its game is over. It then keeps its true scores, and is never removed.
 12. Nobody speaks in another's name, or at a picnic that they aren't at.
+13. The host has the first seat, and nobody has two. A picnic that has started has at least two players and a village.
 
 ### Who may see what
 - **A visitor** sees the rules, and can make an account.
@@ -39,7 +40,7 @@ Each has the answer that the app gives today.
 - There are four foods, and a player may set any of them in any round.
 - A county is 15, 21 or 27 squares across. Scattering puts a village on about one square in four, and leaves the middle clear, but the host may put one anywhere.
 - The blanket starts as 3 by 2 for two players, 3 by 3 for three or four, and 4 by 3 for five or six.
-- A picnic needs two players and one village to start. The host always plays, and can't leave.
+- The host always plays, and can't leave.
 - A dish of the wrong food covers a village for good.
 - A tie for first place is a win for each of those players.
 - A move is refused if any other has been made since its screen was drawn.

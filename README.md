@@ -12,38 +12,59 @@ It needs Node 22.15 or later. Some tests need Chromium, and one script needs Pyt
 
 ## Where things are
 - share/ is the game, which both the server and the page use. Start at share/game.stet.
-- src/ is the server. src/picnic_rules.stet says how a saved picnic may change, and src/access.stet who may see what.
+- src/ is the server. src/picnic_rules.stet says what a saved picnic may be and how it may change, and src/access.stet who may see what.
 - site/ is the page, which starts in site/src/app.stet.
 - NOTES.md has the rules, and the choices that were made where SPEC.md is silent.
 
-A game is saved as its moves, and replayed to find the position. So a change to the rules of play, the county sizes or the starting blankets has to keep old games replaying as they did.
+A game is saved as its moves, and replayed to find the position. So a change to the rules of play, the county sizes or the starting blankets has to keep old games replaying as they did. A build with such a change replays them when it first starts, and won't serve if a move is no longer legal or a result comes out differently.
 
 ## What's proved
 About the game, for every county and every move:
-- A dish is accepted exactly when it's that player's turn and the square is a free one on the blanket. Each player sets one before anyone can unfold.
-- Whoever unfolds has no more points than any other player.
+- A dish is accepted exactly when it's that player's turn and the square is a free one on the blanket. It goes on that square as theirs, and no other square changes.
+- Each player sets one dish before anyone can unfold. They go in seat order, and the lead passes on by one seat each round.
+- An unfolding is accepted exactly when all the dishes are set, the edge has room, and that player is in last place. A tie goes to whoever set their dish latest.
 - Unfolding doubles the blanket and leaves every dish where it was. Each gets one copy, with the same owner and food, as far beyond the fold as it lies before it.
-- A player's score is the number of villages that have their dish of the right food, so none counts twice. No move takes a village from whoever fed it.
-- The blanket never leaves the county, and always has more squares than its dishes and those still to be set in the round.
-- The game is over exactly when no edge has room.
+- A refused move changes nothing, and no move can crash the game.
+- A player's score is the number of villages that have their dish of the right food, so none counts twice. No move takes a village from whoever fed it. The winners are those whom nobody outscored.
+- The blanket never leaves the county, and the game is over exactly when no edge has room. Until then there's always a legal move, and any move that the computer chooses is legal.
+- A replay begins with an empty blanket, and makes each move by these rules, for the player whose turn it was. It fails exactly when one of them is refused.
 
-About the server, for every mutation and job:
-- A saved move is a legal one, made by the person whose turn it was, or by the server for a computer guest. Moves are never changed or taken back.
-- Only the host changes the county, seats or removes others, starts a picnic or calls it off.
-- Once play has begun the county and seats are fixed, except that a player can give their own seat to the computer.
-- A picnic is only marked finished when its game is over, with that game's scores, and it then keeps them.
+About saved picnics, for every mutation and job:
+- A saved move is a legal one, made by the person whose turn it was. For a computer guest, it's made by a change that has no signed-in user. Moves are never changed or taken back.
+- Only the host changes the county, the title or the invitation, seats or removes others, starts a picnic or calls it off. Before the start, a guest can only take the next seat or give up their own.
+- The host has the first seat, and nobody has two. A picnic that has started has at least two players and a village.
+- Once play has begun the county and seats are fixed, except that a guest can give their own seat to the computer.
+- A picnic is marked finished exactly when its game is over, with that game's scores. It then keeps them, and can't be called off.
+- Only a picnic's players speak at it, each in their own name. What they've said is never edited, and is deleted just when the picnic is.
 
-The server's proofs take the position from replaying the saved moves, and that replay is only tested. They also don't show that a fair request is accepted, or that the move that's saved is the one that was sent, which are tested.
+About requests:
+- A move is accepted exactly when the picnic is in play, the sender's screen is up to date, and the rules allow it for their seat. The move that's saved is the one that was sent, and no other picnic changes.
+- The host isn't refused when starting a picnic that has two players and a village, or calling off an unfinished one. Nor is a guest who leaves one, and they then have no seat.
+- Accepting an invitation only gives a seat at the picnic that has that invitation now.
+- A player who opens a picnic is sent its saved county, moves and stage, and their own seat. The first screen lists only picnics at which they have a seat.
+- Someone with no seat, even an admin, is refused by each of the twelve calls that take a picnic's id, just as if it didn't exist.
 
-## What's checked on every call
-- The computer's choice of move is checked before it's saved.
-- Only a picnic's players speak at it, each in their own name.
+### Where the proofs stop
+- They trust Stet's store, and that sign-in names the right user. They end at what a query returns, so they don't cover what the page draws or sends.
+- They're about calls that return. Playing a move, replaying a game and adding a move to a picnic are also proved not to panic, but the rest of a request isn't, and nor is the computer's search.
+- They cover this build's changes. That an older picnic has sound seats and the right stage is checked, as below.
+- A starting blanket is proved to cover the county's middle square, and to have two squares for each player. Its exact shape and the counties' sizes are only tested.
+- The twelve calls are listed by hand in src/privacy.stet, so a new one isn't covered until it's added. That proof says nothing of how long a refusal takes, or of what an invitation or the results show.
+
+## What's checked at run time
+- The rules about saved picnics are checked again before each change is saved.
+- Picnics that were saved under other rules are checked when the server starts, for their seats, their stage and their scores.
+- Only staff set someone else's name.
+- A request is refused if a village is outside its county, or a name, a title or a remark is blank or too long. No picnic is saved with more than six seats.
 
 ## What's only tested
-- Turn order, the tie for last place, the winners, the hints, the computer's play and the results. Whole random games are compared with a model that turns rows of cloth over.
-- Who can see what. Picnics and their chat are private to one module, and tests call every route as a stranger and as an admin.
-- Races, out-of-date screens, lost replies, crashes and restarts.
+- The hints, how well the computer plays and that it moves on time, rematches, the limit on unfinished picnics, and the results screen.
+- That a good invitation works and a replaced one doesn't, that a player may speak, that the host's edits are saved as sent, and that the first screen leaves no picnic out.
+- The rest of who can see what. Tests call the routes as a stranger, an admin and a fellow player, and fail if a reply depends on another picnic's moves or chat, or on someone's email address.
+- Races, lost replies, crashes and restarts.
 - Everything that the page shows.
+
+Whole random games are also compared with a model that turns rows of cloth over, and random comings and goings with a plain guest list.
 
 ## Stet's page parts
 The page uses the starter's look, data_table, zoomable, dialog, toasts, tooltips, relative_time, avatar and icons. The map's arrow keys are written by hand, since widgets/list_keys moves along one axis and widgets/shortcuts is for commands. The scoreboard is a plain list and not a data_table, since it's also the map's key and stays in seat order.
