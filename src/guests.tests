@@ -1,8 +1,8 @@
 import tasks
 import test_tabs { css, open_tab }
-import server/scenarios { kill, start, wait }
+import server/scenarios { TestClient, as_user, kill, start, wait }
 import ../share/game { at }
-import ./account { join_by_form, joined }
+import ./account { join_by_form, join_with_address, joined }
 import ./hosting
 import ./picnic { Stage }
 import ./main { play }
@@ -78,6 +78,25 @@ test "a host whose screen is behind doesn't remove whoever has that seat now" {
     expect party.ann.send(Server.guests.remove(party.id, bo_as_seen)) fails e
       and e.code == "changed_elsewhere"
     expect party.details().guests.map(guest => guest.name) == ["Ann", "Aunt Mabel"]
+  })
+}
+
+// Another person who is also called Bo.
+fn namesake(mailbox: Str) -> TestClient {
+  as_user(mailbox).with_login(join_with_address("Bo", mailbox))
+}
+
+test "the host doesn't remove a namesake who moves up while they're being asked to confirm"
+    with test_tabs {
+  play(() => {
+    (party, other_bo) = (gathered(), namesake("bo2"))
+    ann = party.ann.open_tab("/picnics/{party.id}")
+    ann.click("Remove Bo")
+    _ = other_bo.send(Server.guests.accept(party.details().invitation))
+    party.bo.send(Server.guests.leave(party.id))
+    wait(2s)
+    ann.click("Remove")
+    expect other_bo.send(Server.picnics.mine()).size == 1
   })
 }
 
