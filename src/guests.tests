@@ -1,12 +1,13 @@
 import tasks
 import test_tabs { css, open_tab }
+import server/saved_state
 import server/scenarios { TestClient, as_user, kill, start, wait }
 import ../share/game { at }
 import ./account { join_by_form, join_with_address, joined }
 import ./hosting
 import ./picnic { Stage }
 import ./main { play }
-import ./picnics { gathered }
+import ./picnics { gathered, test_county }
 import ./talk
 import ./turns { started }
 
@@ -98,6 +99,39 @@ test "the host doesn't remove a namesake who moves up while they're being asked 
     ann.click("Remove")
     expect other_bo.send(Server.picnics.mine()).size == 1
   })
+}
+
+// Each of these comes if they're away, and goes if they're seated.
+type Visits = List<Namesake> where it.size <= 6
+type Namesake = first | second | third
+
+test "a removal unseats the person who was shown, or nobody" (visits: Visits) {
+  var db = state.empty_state(), host = saved_state.fake_tx("ann", Moment.epoch())
+  id = hosting.create(edit db, edit host, test_county(), "Lunch")
+  code = db.hosted("ann", id).invitation
+  for visitor in Namesake.all { db.names.put(visitor.name, "Bo") }
+  for visitor in [Namesake.first, Namesake.second] { come_or_go(edit db, id, code, visitor) }
+  (seat, shown) = each((1, Player.person("first")), (2, Player.person("second")))
+  seen = Seen.of(list(db, db.hosted("ann", id))[seat])
+
+  for visitor in visits { come_or_go(edit db, id, code, visitor) }
+  before = db.hosted("ann", id).players
+  if before.get(seat) == shown {
+    remove(edit db, edit host, id, seen)
+    expect db.hosted("ann", id).players == before.filter(player => player != shown)
+  } else {
+    expect remove(edit db, edit host, id, seen) fails _
+    expect db.hosted("ann", id).players == before
+  }
+}
+
+fn come_or_go(edit db: State, id: Text, code: Text, visitor: Namesake) {
+  var tx = saved_state.fake_tx(visitor.name, Moment.epoch())
+  if db.hosted("ann", id).seat_of(visitor.name) is none {
+    _ = accept(edit db, edit tx, code)
+  } else {
+    leave(edit db, edit tx, id)
+  }
 }
 
 test "the host keeps their seat, and can't add a seventh player" {

@@ -6,6 +6,9 @@ import ../share/game { at, small_game }
 import ./turns { whole_game }
 import ./picnics
 
+// For tests that call exports directly, with no server.
+pub fn empty_state() -> State { State {} }
+
 const allowed = "It's allowed."
 
 // The name of the first rule that the edit breaks, or else `allowed`. A test names the rule that it
