@@ -40,6 +40,7 @@ About saved picnics, for every mutation and job:
 About requests:
 - A move is accepted exactly when the picnic is in play, the sender's screen is up to date, and the rules allow it for their seat. The move that's saved is the one that was sent, and no other picnic changes.
 - The host isn't refused when starting a picnic that has two players and a village, or calling off an unfinished one. Nor is a guest who leaves one, and they then have no seat.
+- Removing a guest unseats no person but the one whom the host was shown, even if another has their name.
 - Accepting an invitation only gives a seat at the picnic that has that invitation now.
 - A player who opens a picnic is sent its saved county, moves and stage, and their own seat. The first screen lists only picnics at which they have a seat.
 - Someone with no seat, even an admin, is refused by each of the twelve calls that take a picnic's id, just as if it didn't exist.

@@ -6,17 +6,19 @@ import ./picnic { Picnic, Player }
 import ./picnic_rules
 import ./state { State }
 
-pub data Guest { key seat: Int, name: Text, is_host: Bool, is_computer: Bool }
+// People can share a name, and seats move up when someone leaves, so only `user_id` says who it is.
+pub data Guest { key seat: Int, user_id: Text?, name: Text, is_host: Bool, is_computer: Bool }
 
 pub fn list(db: State, picnic: Picnic) -> List<Guest> {
   List.filled_by(picnic.players.size, seat => match picnic.players[seat] {
     :person(id) => Guest {
       seat,
+      user_id: id,
       name: account.name_of(db, id),
       is_host: id == picnic.host_id,
       is_computer: false,
     }
-    :computer(name) => Guest { seat, name, is_host: false, is_computer: true }
+    :computer(name) => Guest { seat, user_id: none, name, is_host: false, is_computer: true }
   })
 }
 
@@ -76,6 +78,13 @@ export mutation add_computer(edit db: State, edit tx: Tx, id: Text) {
 
 // Removing a person also closes the ways in that they know, or they could come straight back.
 export mutation remove(edit db: State, edit tx: Tx, id: Text, seen: Seen<Guest>) {
+  // No person loses their seat but the one whom the host was looking at.
+  claim if succeeds {
+    (old db).saved_picnic(id) is some(was) and every player in was.players {
+      if player is :person(user_id) and seen.value.user_id != user_id { db.has_seat(user_id, id) }
+    }
+  }
+
   var picnic = db.being_arranged(tx.user_id, id)
   seat = seen.value.seat
   guest = list(db, picnic).get(seat) else fail calls.invalid("That guest has already left.")

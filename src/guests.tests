@@ -250,7 +250,7 @@ test "who is seated, and who can see and speak, agree with the model" (steps: St
         :add_computer => party.ann.post_call(Server.guests.add_computer(party.id))
         :remove_second => {
           second = before.guests.get(1)
-            else Guest { seat: 1, name: "Bo", is_host: false, is_computer: false }
+            else Guest { seat: 1, user_id: none, name: "Bo", is_host: false, is_computer: false }
           party.ann.post_call(Server.guests.remove(party.id, Seen.of(second)))
         }
         :start_play => party.ann.post_call(Server.hosting.start(party.id))
