@@ -1,5 +1,5 @@
 import test_tabs { css }
-import server/scenarios { becomes_true }
+import server/scenarios { becomes_true, stored_rows }
 import ./account { joined, signed_in }
 import ./guests
 import ./hosting
@@ -34,6 +34,14 @@ test "a picnic shows its own latest hundred lines" {
     party.ann.send(Server.talk.say(other, "Elsewhere"))
     lines = party.bo.send(Server.talk.recent(party.id))
     expect lines.size == 100 and lines[0].text == "2" and lines[99].text == "101"
+  })
+}
+
+test "a guest can't fill the server with lines that nobody will be shown" {
+  play(() => {
+    party = gathered()
+    for number in 1..=120 { party.bo.send(Server.talk.say(party.id, "{number}")) }
+    expect stored_rows("remarks").size == party.ann.send(Server.talk.recent(party.id)).size
   })
 }
 
