@@ -9,6 +9,9 @@ pub type Title = Text
 pub type RemarkText = Text
   where not it.is_blank() and it.char_count() <= 300, "Say something, in up to 300 characters."
 
+// How many lines of chat a picnic has at once.
+pub const max_remarks = 100
+
 pub data Remark { speaker_id: Text, text: RemarkText }
 
 pub type Player = person(user_id: Text) | computer(name: Text)

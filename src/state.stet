@@ -11,7 +11,7 @@ import server/saved_state
 import server/store
 import ../share/computer
 import ../share/history
-import ./picnic { Picnic, Player, Remark, RemarkText }
+import ./picnic { Picnic, Player, Remark, RemarkText, max_remarks }
 import ./picnic_rules
 import ./roles { Role }
 
@@ -129,6 +129,15 @@ pub State is saved_state.Stored {
       speaks_for_themselves,
     )
     proved require kept_talk
+
+    // A chat that was saved before there was a limit may already be over it.
+    kept_short = tx.keeps_rule(
+      "a chat doesn't grow past its limit",
+      remarks.all_changes(before.remarks, (key, _, _) => {
+        remarks.count_under(key.0) <= max(max_remarks, before.remarks.count_under(key.0))
+      }),
+    )
+    proved require kept_short
 
     kept_clearing = tx.keeps_rule(
       "a picnic that's called off leaves no chat behind",

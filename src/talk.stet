@@ -1,18 +1,16 @@
 // What the players at a picnic say to each other.
 import server/backend { Tx, User }
 import ./account
-import ./picnic { RemarkText }
+import ./picnic { RemarkText, max_remarks }
 import ./state { State }
 
 // `seat` is none if the speaker has left.
 pub data Line { key id: Text, speaker: Text, seat: Int?, text: Text }
 
-const lines_shown = 100
-
 // The latest lines, starting with the oldest.
 export query recent(user: User, db: State, id: Text) -> List<Line> {
   seated = db.seated(user.id, id)
-  db.latest_remarks(seated, lines_shown).reversed().map(((remark_id, remark)) => Line {
+  db.latest_remarks(seated, max_remarks).reversed().map(((remark_id, remark)) => Line {
     id: remark_id,
     speaker: account.name_of(db, remark.speaker_id),
     seat: seated.picnic.seat_of(remark.speaker_id),
