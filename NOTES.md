@@ -50,5 +50,5 @@ Each has the answer that the app gives today.
 - A picnic that's called off is deleted with its chat, and has no result.
 - The first player to ask for a rematch hosts it, on a new map with the same computer guests. The others get a seat when they ask too, unless someone has been removed from it, after which they need its invitation.
 - Nobody can host more than 20 unfinished picnics.
-- The chat shows its latest 100 lines, each of up to 300 characters.
+- The chat keeps its latest 100 lines, each of up to 300 characters. Older ones are deleted.
 - The first screen shows the last three finished picnics, and Results has them all.

@@ -118,7 +118,7 @@ pub State is saved_state.Stored {
     proved require kept_results
 
     speaks_for_themselves = remarks.all_changes(before.remarks, (key, was, now) => {
-      stored = now else return not picnics.has(key.0)
+      stored = now else return true
       was is none
         and stored.read(private_rows.read_as(key.0))?.speaker_id == tx.user_id
         and picnics.get(key.0)?.seat_of(tx.user_id) is not none
@@ -129,6 +129,21 @@ pub State is saved_state.Stored {
       speaks_for_themselves,
     )
     proved require kept_talk
+
+    kept_lines = tx.keeps_rule(
+      "while its picnic lasts, a line is only deleted from a full chat",
+      remarks.all_changes(before.remarks, (key, _, now) => {
+        now is not none or not picnics.has(key.0) or remarks.count_under(key.0) >= max_remarks
+      }),
+    )
+    proved require kept_lines
+
+    tx.guard_rule(
+      "a chat loses its oldest lines first",
+      remarks.all_changes(before.remarks, (key, _, now) => {
+        now is not none or remarks.all().under(key.0).before(key).count() == 0
+      }),
+    )
 
     // A chat that was saved before there was a limit may already be over it.
     kept_short = tx.keeps_rule(
@@ -204,7 +219,10 @@ pub fn State.remove_picnic(edit self, id: Str) {
   _ = @remarks.remove_range(:under(id))
 }
 
+// In a full chat, the new line takes the place of the oldest.
 pub fn State.add_remark(edit self, edit tx: saved_state.Tx, seated: Seated, text: RemarkText) {
+  lines = @remarks.keys_in(:under(seated.id))
   remark = Private(seated.id, Remark { speaker_id: tx.user_id, text })
   @remarks.insert((seated.id, tx.new_id()), remark)
+  if lines.size >= max_remarks { @remarks.remove(lines[0]) }
 }

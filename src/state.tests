@@ -180,7 +180,9 @@ test "only a picnic's players speak at it, each in their own name" {
   expect may_say("bo", "bo") and not may_say("ann", "bo") and not may_say("cy", "cy")
 }
 
-test "what's been said is never edited, and is deleted just when its picnic is" {
+const deleting_rule = "while its picnic lasts, a line is only deleted from a full chat"
+
+test "what's been said is never edited, and is deleted with its picnic" {
   var before = State {}
   before.picnics.put("1", gathering())
   before.remarks.put(("1", "a"), Private("1", Remark { speaker_id: "ann", text: "Hello" }))
@@ -189,9 +191,29 @@ test "what's been said is never edited, and is deleted just when its picnic is" 
   edited = Private("1", Remark { speaker_id: "ann", text: "Goodbye" })
   editing = verdict("ann", before: before, current => current.remarks.put(("1", "a"), edited))
   unsaying = verdict("ann", before: before, current => { current.remarks.remove(("1", "a")) })
-  expect editing.starts_with("only a picnic's players speak") and unsaying == editing
+  expect editing.starts_with("only a picnic's players speak") and unsaying == deleting_rule
   expect verdict("ann", before: before, current => { current.picnics.remove("1") })
     == "a picnic that's called off leaves no chat behind"
+}
+
+test "a full chat makes room by dropping its oldest line, and no other" {
+  hello = Private("1", Remark { speaker_id: "ann", text: "Hello" })
+  var before = State {}
+  before.picnics.put("1", gathering())
+
+  // The longer chat was saved before there was a limit.
+  size = each(100, 150)
+  for number in 0..size { before.remarks.put(("1", number.zero_pad(3)), hello) }
+  (dropped, expected): (List<Text>, Text) = each(
+    (["000"], allowed),
+    ([], "a chat doesn't grow past its limit"),
+    (["001"], "a chat loses its oldest lines first"),
+    (["000", "001"], if size == 100 { deleting_rule } else { allowed }),
+  )
+  expect expected == verdict("ann", before: before, current => {
+    for id in dropped { current.remarks.remove(("1", id)) }
+    current.remarks.put(("1", "new"), hello)
+  })
 }
 
 // ## Invariants
