@@ -1,9 +1,14 @@
+import tasks
 import test_tabs { BrowserTab, css }
+import server/backend
+import server/saved_state
 import server/scenarios { TestClient }
+import ../share/county { Food }
 import ../share/game { small_game }
 import ./hosting
 import ./account { joined }
 import ./main { play }
+import ./picnic { Picnic }
 import ./turns
 
 // A small county whose games are easy to work out by hand. With two players, the blanket starts
@@ -44,4 +49,37 @@ test "the first screen lists a player's own picnics, starting with those that wa
     expect party.bo.open_tab("/").texts(css(".picnic .status")) == ["Ann is setting a dish"]
     expect joined("Cy").open_tab("/").has_text(css("main"), "The county is hungry.")
   })
+}
+
+// ## A player who has finished many picnics
+
+// Ann and Bo have finished this many, in a county with a village on every square. Each is about
+// 90 KB, so 3,000 of them are more than the 256 MB that a request may use. The games themselves are
+// left out, since no list replays one.
+fn with_history(count: Int) -> State {
+  squares = county.CountySize.large.area().squares()
+  finished = Picnic {
+    title: "Feast",
+    host_id: "ann",
+    invitation: "",
+    county: County { size: :large, villages: Map.of(squares, square => (square, Food.pie)) },
+    players: [:person("ann"), :person("bo")],
+    stage: :finished([1, 0]),
+    changed_at: Moment.epoch(),
+  }
+
+  var db = state.empty_state(), tx = saved_state.fake_tx("ann", Moment.epoch())
+  for number in 0..count {
+    _ = db.add_picnic(edit tx, Picnic { ..finished, invitation: "{number}" })
+  }
+
+  db
+}
+
+// A hundredth of a request's memory, to go with a tenth as many picnics.
+const small_request = tasks.Limits { memory: (256 << 20) / 100 }
+
+test "a player who has finished many picnics can still open their first screen" {
+  db = with_history(300)
+  expect tasks.isolated(limits: small_request, () => mine(backend.fake_user("ann"), db).size) == 3
 }
