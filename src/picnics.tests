@@ -9,6 +9,8 @@ import ./hosting
 import ./account { joined }
 import ./main { play }
 import ./picnic { Picnic }
+import ./privacy { Request }
+import ./results
 import ./turns
 
 // A small county whose games are easy to work out by hand. With two players, the blanket starts
@@ -53,9 +55,9 @@ test "the first screen lists a player's own picnics, starting with those that wa
 
 // ## A player who has finished many picnics
 
-// Ann and Bo have finished this many, in a county with a village on every square. Each is about
-// 90 KB, so 3,000 of them are more than the 256 MB that a request may use. The games themselves are
-// left out, since no list replays one.
+// Ann and Bo have finished this many, in a county with a village on every square. Each takes
+// about 50 KB, so a request couldn't hold more than a few thousand. The moves are left out, since
+// no list replays a finished game.
 fn with_history(count: Int) -> State {
   squares = county.CountySize.large.area().squares()
   finished = Picnic {
@@ -82,4 +84,24 @@ const small_request = tasks.Limits { memory: (256 << 20) / 100 }
 test "a player who has finished many picnics can still open their first screen" {
   db = with_history(300)
   expect tasks.isolated(limits: small_request, () => mine(backend.fake_user("ann"), db).size) == 3
+}
+
+type AnyCall = first_screen | results | host | about_one(Request)
+
+test "no call needs the memory to hold a player's finished picnics" (call: AnyCall) {
+  // A limited task can only edit a State of its own. So this has room for the history, but not for
+  // a second copy of it.
+  tasks.isolated(limits: tasks.Limits { memory: 300 * 75_000 }, () => {
+    var db = with_history(300), tx = saved_state.fake_tx("ann", Moment.epoch() + 1h)
+    ann = backend.fake_user("ann")
+    match call {
+      :first_screen => _ = mine(ann, db)
+      :results => expect results.mine(ann, db).outings.size == 300
+      :host => _ = hosting.create(edit db, edit tx, test_county(), "Another")
+      :about_one(request) => {
+        (id, _) = db.invited_to("0")
+        privacy.send(edit db, edit tx, ann, id, request) catch _ {}
+      }
+    }
+  })
 }

@@ -66,7 +66,7 @@ fn refusal(take db: State, edit tx: Tx, user: User, id: Text, request: Request) 
   none
 }
 
-fn send(edit db: State, edit tx: Tx, user: User, id: Text, request: Request) {
+pub fn send(edit db: State, edit tx: Tx, user: User, id: Text, request: Request) {
   match request {
     :look => _ = picnics.one(user, db, id)
     :listen => _ = talk.recent(user, db, id)
