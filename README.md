@@ -63,6 +63,7 @@ About requests:
 - The hints, how well the computer plays and that it moves on time, rematches, the limit on unfinished picnics, and the results screen.
 - That a good invitation works and a replaced one doesn't, that a player may speak, that the host's edits are saved as sent, and that the first screen leaves no picnic out.
 - The rest of who can see what. Tests call the routes as a stranger, an admin and a fellow player, and fail if a reply depends on another picnic's moves or chat, or on someone's email address.
+- That a long history of finished picnics doesn't use up a request's memory.
 - Races, lost replies, crashes and restarts.
 - Everything that the page shows.
 

@@ -59,16 +59,53 @@ pub fn State.being_arranged(self, user_id: Str, id: Str) -> Picnic {
   picnic
 }
 
-// Every picnic at which the user has a seat, starting with the one that changed last.
-pub fn State.own_picnics(self, user_id: Str) -> List<Seated> {
+pub fn State.hosting_count(self, user_id: Str) -> Int {
+  @picnics.count_by(it => it.hosting, user_id)
+}
+
+// The user's unfinished picnics, and then this many that have finished. Each group starts with the
+// one that changed last.
+pub fn State.own_picnics(self, user_id: Str, finished_count: Size) -> List<Seated> {
   claim if succeeds {
     every own in result {
       @has_seat(user_id, own.id) and identical(@picnics.row(own.id), some(own.picnic))
     }
   }
 
-  ids = @picnics.all_with_key(it => it.player, user_id).keys()
-  ids.map(id => @seated(user_id, id)).sorted_by(seated => seated.picnic.changed_at).reversed()
+  unfinished = @picnics.all_with_key(it => it.unfinished, user_id).keys()
+  finished =
+    @picnics.all_by(it => it.finished).under(user_id).reversed().limit(finished_count).keys()
+  (unfinished + finished)
+    .map(id => @seated(user_id, id))
+    .sorted_by(seated => (seated.picnic.stage is not :finished(_), seated.picnic.changed_at))
+    .reversed()
+}
+
+// How a picnic ended. It leaves out the county and the moves, as a player may have thousands.
+pub data Ending {
+  id: Text,
+  title: Text,
+  ended_at: Moment,
+  players: List<Player>,
+  scores: List<Int>,
+  seat: Int,
+}
+
+// One for each picnic that the user has finished, starting with the latest.
+pub fn State.own_endings(self, user_id: Str) -> List<Ending> {
+  @picnics.all_by(it => it.finished).under(user_id).reversed().map(row => {
+    picnic = row.value()
+    (:finished(scores), some(seat)) = (picnic.stage, picnic.seat_of(user_id))
+      else panic("the index has only the user's finished picnics")
+    Ending {
+      id: row.key(),
+      title: picnic.title,
+      ended_at: picnic.changed_at,
+      players: picnic.players,
+      scores,
+      seat,
+    }
+  })
 }
 
 // The picnic that an invitation is to, and its id.

@@ -30,9 +30,7 @@ export mutation play_again(edit db: State, edit tx: Tx, id: Text) -> Text {
 }
 
 fn new_picnic(db: State, edit tx: Tx, title: Title, county: County) -> Picnic {
-  hosted =
-    db.own_picnics(tx.user_id).count(it => it.is_host and it.picnic.stage is not :finished(_))
-  if hosted >= max_unfinished {
+  if db.hosting_count(tx.user_id) >= max_unfinished {
     fail calls.invalid(
       "You're hosting {max_unfinished} picnics already. Finish one, or call one off."
     )

@@ -88,6 +88,7 @@ test "nobody hosts more than twenty unfinished picnics" {
     expect party.ann.send(another) fails e and e.message.contains("hosting 20 picnics already")
     play_until(party, 12)
     _ = party.ann.send(another)
+    expect party.ann.send(another) fails e and e.message.contains("hosting 20 picnics already")
   })
 }
 
@@ -125,7 +126,10 @@ test "a rematch keeps the computer guests, but not a stand-in for someone who le
     rematch =
       party.ann.send(Server.picnics.one(party.ann.send(Server.hosting.play_again(party.id))))
     expect rematch.guests.map(guest => guest.name) == ["Ann", "Aunt Mabel"]
-    expect party.ann.send(Server.results.mine()).outings.size == 1
+    record = party.ann.send(Server.results.mine())
+    expect record.outings.size == 1
+    expect record.rivals.map(rival => rival.name)
+      == ["Bo's stand-in (computer)", "Aunt Mabel (computer)"]
     expect party.bo.send(Server.results.mine()).outings.is_empty()
   })
 }

@@ -61,9 +61,5 @@ export query mine(user: User, db: State) -> List<Details> {
     every shown in result { db.has_seat(user.id, shown.id) }
   }
 
-  all = db.own_picnics(user.id)
-  unfinished = all.filter(seated => seated.picnic.stage is not :finished(_))
-  var finished = all.filter(seated => seated.picnic.stage is :finished(_))
-  finished.truncate(recent_results)
-  (unfinished + finished).map(seated => Details(db, seated))
+  db.own_picnics(user.id, recent_results).map(seated => Details(db, seated))
 }

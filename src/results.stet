@@ -1,9 +1,9 @@
 // How a player's finished picnics went.
 import fields
 import server/backend { User }
-import ./guests
+import ./account
 import ./picnic { Player }
-import ./state { Seated, State }
+import ./state { Ending, State }
 
 // Players who tie share the higher place.
 pub data Outing { key id: Text, title: Text, ended_at: Moment, place: Int, players: Int, fed: Int }
@@ -17,33 +17,35 @@ pub Rival is fields.Fields
 pub data Results { outings: List<Outing>, rivals: List<Rival> }
 
 export query mine(user: User, db: State) -> Results {
-  picnics = db.own_picnics(user.id)
-  Results { outings: picnics.filter_map(seated => outing(seated)), rivals: rivals(db, picnics) }
+  endings = db.own_endings(user.id)
+  Results { outings: endings.map(ending => outing(ending)), rivals: rivals(db, endings) }
 }
 
-fn outing(seated: Seated) -> Outing? {
-  :finished(scores) = seated.picnic.stage else return none
-  fed = scores[seated.seat]
+fn outing(ending: Ending) -> Outing {
+  fed = ending.scores[ending.seat]
   Outing {
-    id: seated.id,
-    title: seated.picnic.title,
-    ended_at: seated.picnic.changed_at,
-    place: 1 + scores.count(score => score > fed),
-    players: scores.size,
+    id: ending.id,
+    title: ending.title,
+    ended_at: ending.ended_at,
+    place: 1 + ending.scores.count(score => score > fed),
+    players: ending.scores.size,
     fed,
   }
 }
 
-fn rivals(db: State, picnics: [Seated]) -> List<Rival> {
+fn rivals(db: State, endings: [Ending]) -> List<Rival> {
   var found = Map<Player, Rival>()
-  for seated in picnics {
-    :finished(scores) = seated.picnic.stage else continue
-    for guest in guests.list(db, seated.picnic) {
-      if guest.seat == seated.seat { continue }
-      name: Text = if guest.is_computer { "{guest.name} (computer)" } else { guest.name }
+  for ending in endings {
+    for seat, player in ending.players {
+      if seat == ending.seat { continue }
+      name: Text = match player {
+        :person(user_id) => account.name_of(db, user_id)
+        :computer(called) => "{called} (computer)"
+      }
+
       newcomer = Rival { id: found.size, name }
-      edit rival = found.get_or_insert(seated.picnic.players[guest.seat], newcomer)
-      lead = scores[seated.seat] - scores[guest.seat]
+      edit rival = found.get_or_insert(player, newcomer)
+      lead = ending.scores[ending.seat] - ending.scores[seat]
       if lead > 0 {
         rival.ahead += 1
       } else if lead == 0 {

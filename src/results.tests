@@ -6,6 +6,7 @@ import ./main { play }
 import ./picnic { Title }
 import ./picnics { Party, test_county }
 import ./turns { play_until, started, whole_game }
+import ./guests
 
 // Plays the test game again, with more villages that want cheese at x = 1. Bo's cheese lands there
 // at y = 8 and y = 11 in the last unfolding, so those change the result and none of the turns.

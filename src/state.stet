@@ -20,7 +20,9 @@ pub type UserName = Text
   where not it.is_blank() and it.char_count() <= 100, "Enter a name of up to 100 characters."
 
 pub data PicnicIndexes {
-  player: store.Index<Text>,
+  unfinished: store.Index<Text>,          // by player
+  finished: store.Index<(Text, Moment)>,  // by player, and then by when it ended
+  hosting: store.Index<Text>,             // by host, while it's unfinished
   invitation: store.Index<Text>,
   rematch_of: store.Index<Text>,
   computer_turn: store.Due,
@@ -35,8 +37,16 @@ pub PicnicIndexes is store.Indexes<Text, Picnic> {
     @invitation.add_unique(picnic.invitation)
     if picnic.rematch_of is some(id) { @rematch_of.add_unique(id) }
     if picnic.waits_for_computer() { @computer_turn.add(picnic.changed_at + thinking_time) }
+
+    is_finished = picnic.stage is :finished(_)
+    if not is_finished { @hosting.add(picnic.host_id) }
     for player in picnic.players {
-      if player is :person(user_id) { @player.add(user_id) }
+      :person(user_id) = player else continue
+      if is_finished {
+        @finished.add((user_id, picnic.changed_at))
+      } else {
+        @unfinished.add(user_id)
+      }
     }
   }
 }
