@@ -151,15 +151,18 @@ pub State is saved_state.Stored {
     tx.guard_rule(
       "a chat loses its oldest lines first",
       remarks.all_changes(before.remarks, (key, _, now) => {
-        now is not none or remarks.all().under(key.0).before(key).count() == 0
+        now is not none
+          or not picnics.has(key.0)
+          or remarks.all().under(key.0).before(key).count() == 0
       }),
     )
 
     // A chat that was saved before there was a limit may already be over it.
     kept_short = tx.keeps_rule(
       "a chat doesn't grow past its limit",
-      remarks.all_changes(before.remarks, (key, _, _) => {
-        remarks.count_under(key.0) <= max(max_remarks, before.remarks.count_under(key.0))
+      remarks.all_changes(before.remarks, (key, _, now) => {
+        now is none
+          or remarks.count_under(key.0) <= max(max_remarks, before.remarks.count_under(key.0))
       }),
     )
     proved require kept_short
