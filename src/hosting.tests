@@ -203,3 +203,14 @@ test "one player starts a rematch, and the other is offered a seat" with test_ta
     expect ann.texts(css(".name")) == ["Bo", "Ann (you)"]
   })
 }
+
+test "a player isn't asked to join a rematch that has started without them" with test_tabs {
+  play(() => {
+    party = started()
+    play_until(party, 12)
+    rematch = party.ann.send(Server.hosting.play_again(party.id))
+    party.ann.send(Server.guests.add_computer(rematch))
+    party.ann.send(Server.hosting.start(rematch))
+    expect not party.bo.open_tab("/picnics/{party.id}").is_visible("Join the rematch")
+  })
+}
