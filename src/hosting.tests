@@ -214,3 +214,37 @@ test "a player isn't asked to join a rematch that has started without them" with
     expect not party.bo.open_tab("/picnics/{party.id}").is_visible("Join the rematch")
   })
 }
+
+type RematchStep = bo_asks | bo_leaves | fill_up | remove_last | start_play | call_off
+type RematchSteps = List<RematchStep> where it.size <= 4
+
+test "whatever becomes of a rematch, its button is offered exactly when it would work" (
+  steps: RematchSteps,
+) with test_tabs {
+  set_time_limit(120s)
+  play(() => {
+    party = started()
+    play_until(party, 12)
+    (ann, bo, again) = (copy party.ann, copy party.bo, Server.hosting.play_again(party.id))
+    id = ann.send(again)
+    ann.send(Server.guests.add_computer(id))
+
+    // Some of these are refused, which leaves the rematch as it was.
+    for step in steps {
+      match step {
+        :bo_asks => _ = bo.post_call(again)
+        :bo_leaves => _ = bo.post_call(Server.guests.leave(id))
+        :fill_up => for _ in 0..4 { _ = ann.post_call(Server.guests.add_computer(id)) }
+        :remove_last => {
+          seated = ann.send(Server.picnics.one(id)).guests catch _ { continue }
+          _ = ann.post_call(Server.guests.remove(id, calls.Seen.of(seated[seated.size - 1])))
+        }
+        :start_play => _ = ann.post_call(Server.hosting.start(id))
+        :call_off => _ = ann.post_call(Server.hosting.call_off(id))
+      }
+    }
+
+    is_offered = bo.open_tab("/picnics/{party.id}").count(css(".turn button")) == 1
+    expect bo.post_call(again).status() == if is_offered { 200 } else { 400 }
+  })
+}
