@@ -48,7 +48,7 @@ Each has the answer that the app gives today.
 - Someone who leaves can no longer see that picnic, and gets no result from it. What they said stays.
 - Any player can pass on the invitation. Removing a person changes it, so the old link stops working for everyone.
 - A picnic that's called off is deleted with its chat, and has no result.
-- The first player to ask for a rematch hosts it, on a new map with the same computer guests. The others get a seat when they ask too, unless someone has been removed from it, after which they need its invitation.
+- The first player to ask for a rematch hosts it, on a new map with the same computer guests. The others get a seat when they ask too, until it's full or has started. If someone has been removed from it, they need its invitation.
 - Nobody can host more than 20 unfinished picnics.
 - The chat keeps its latest 100 lines, each of up to 300 characters. Older ones are deleted.
 - The first screen shows the last three finished picnics, and Results has them all.

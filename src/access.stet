@@ -118,10 +118,9 @@ pub fn State.invited_to(self, code: Str) -> (Text, Picnic) {
     else fail calls.not_found("This invitation no longer works. Ask the host for a new one.")
 }
 
-// The invitation to this picnic's rematch, if it has one.
-pub fn State.rematch_code(self, seated: Seated) -> Text? {
-  (_, rematch) = try @picnics.find(it => it.rematch_of, seated.id)
-  rematch.invitation
+// This picnic's rematch and its id, if it has one. The caller counts as invited to it.
+pub fn State.rematch(self, seated: Seated) -> (Text, Picnic)? {
+  @picnics.find(it => it.rematch_of, seated.id)
 }
 
 // What's been said at the caller's picnic, with each remark's id, starting with the newest.

@@ -25,19 +25,20 @@ pub fn list(db: State, picnic: Picnic) -> List<Guest> {
 // Whether the user can take up an invitation. They only learn the picnic's id once they have.
 pub type Welcome = open | seated(id: Text) | closed(reason: Text)
 
+pub fn welcome(user_id: Str, id: Str, picnic: Picnic) -> Welcome {
+  if picnic.seat_of(user_id) is not none { return :seated(id) }
+  if why_closed(picnic) is some(reason) { :closed(reason) } else { :open }
+}
+
 pub data Invitation { title: Text, guests: List<Guest>, welcome: Welcome }
 
 export query invitation(user: User, db: State, code: Text) -> Invitation {
   (id, picnic) = db.invited_to(code)
-  welcome: Welcome = if picnic.seat_of(user.id) is not none {
-    :seated(id)
-  } else if why_closed(picnic) is some(reason) {
-    :closed(reason)
-  } else {
-    :open
+  Invitation {
+    title: picnic.title,
+    guests: list(db, picnic),
+    welcome: welcome(user.id, id, picnic),
   }
-
-  Invitation { title: picnic.title, guests: list(db, picnic), welcome }
 }
 
 export mutation accept(edit db: State, edit tx: Tx, code: Text) -> Text {

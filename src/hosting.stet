@@ -21,7 +21,7 @@ export mutation play_again(edit db: State, edit tx: Tx, id: Text) -> Text {
   seated = db.seated(tx.user_id, id)
   last = seated.picnic
   if last.stage is not :finished(_) { fail calls.invalid("Finish this picnic first.") }
-  if db.rematch_code(seated) is some(code) { return guests.take_seat(edit db, tx, code) }
+  if db.rematch(seated) is some((_, next)) { return guests.take_seat(edit db, tx, next.invitation) }
 
   var picnic = new_picnic(db, edit tx, last.title, scattered(last.county.size, tx.now.ms()))
   picnic.players.append(last.players.filter(player => guests.is_computer_guest(player)))

@@ -2,7 +2,7 @@
 import server/backend { User }
 import ../share/county { County }
 import ../share/game { Move }
-import ./guests { Guest }
+import ./guests { Guest, Welcome }
 import ./picnic { Player, Stage }
 import ./state { Seated, State }
 
@@ -16,11 +16,11 @@ pub data Details {
   moves: List<Move>,
   my_seat: Int,
   is_host: Bool,
-  has_rematch: Bool,
+  rematch: Welcome?,
   changed_at: Moment,
 }
 
-fn Details.new(db: State, seated: Seated) -> Details {
+fn Details.new(user: User, db: State, seated: Seated) -> Details {
   picnic = seated.picnic
   Details {
     id: seated.id,
@@ -32,7 +32,7 @@ fn Details.new(db: State, seated: Seated) -> Details {
     moves: picnic.moves,
     my_seat: seated.seat,
     is_host: seated.is_host,
-    has_rematch: db.rematch_code(seated) is not none,
+    rematch: db.rematch(seated).map(((id, next)) => guests.welcome(user.id, id, next)),
     changed_at: picnic.changed_at,
   }
 }
@@ -50,7 +50,7 @@ export query one(user: User, db: State, id: Text) -> Details {
       and saved.players.get(result.my_seat) == Player.person(user.id)
   }
 
-  Details(db, db.seated(user.id, id))
+  Details(user, db, db.seated(user.id, id))
 }
 
 const recent_results = 3
@@ -61,5 +61,5 @@ export query mine(user: User, db: State) -> List<Details> {
     every shown in result { db.has_seat(user.id, shown.id) }
   }
 
-  db.own_picnics(user.id, recent_results).map(seated => Details(db, seated))
+  db.own_picnics(user.id, recent_results).map(seated => Details(user, db, seated))
 }

@@ -73,6 +73,8 @@ pub view Playing(picnic: Details) {
           on.pick={@picked_edge = value}
           on.move={await send(value)}
         />
+      } else if picnic.rematch is some(:closed(_)) {
+        <p class="muted">"The rematch is full, or has started without you."</p>
       } else {
         <RematchButton picnic={picnic}/>
       }
@@ -108,6 +110,6 @@ view RematchButton(picnic: Details) {
       router.push("/picnics/{id}")
     }
   >
-    if picnic.has_rematch { "Join the rematch" } else { "Play again" }
+    if picnic.rematch is none { "Play again" } else { "Join the rematch" }
   </button>
 }
