@@ -181,6 +181,17 @@ test "choosing another size scatters a new county, which can be undone" with tes
   })
 }
 
+test "a host who tries two sizes can get back the map that they made" with test_tabs {
+  play(() => {
+    party = gathered()
+    tab = party.ann.open_tab("/picnics/{party.id}")
+    tab.click("21 × 21")
+    tab.click("27 × 27")
+    tab.click("Undo")
+    expect party.details().county == test_county()
+  })
+}
+
 test "a guest is told when the host calls the picnic off" with test_tabs {
   play(() => {
     (ann, bo) = gathered().open_tabs()
