@@ -192,6 +192,36 @@ test "a host who tries two sizes can get back the map that they made" with test_
   })
 }
 
+type MapStep = scatter | clear | resize | dot | undo | pause
+type MapSteps = List<MapStep> where it.size <= 5
+
+test "Undo brings back the map as the host last made it or let it stand" (steps: MapSteps)
+    with test_tabs {
+  set_time_limit(120s)
+  play(() => {
+    party = gathered()
+    tab = party.ann.open_tab("/picnics/{party.id}")
+    var kept = test_county()
+    for step in steps {
+      match step {
+        :scatter => tab.click("Scatter again")
+        :clear => tab.click("Clear the map")
+        :resize =>
+          tab.click(if party.details().county.size is :small { "21 × 21" } else { "15 × 15" })
+        :dot => tab.click("A1")
+        :pause => wait(1m)
+        :undo => if tab.is_visible("Undo") { tab.click("Undo") }
+      }
+
+      if step is :dot | :undo | :pause { kept = party.details().county }
+    }
+
+    tab.click("Scatter again")
+    tab.click("Undo")
+    expect party.details().county == kept
+  })
+}
+
 test "a guest is told when the host calls the picnic off" with test_tabs {
   play(() => {
     (ann, bo) = gathered().open_tabs()
