@@ -13,11 +13,13 @@ import ./square_picker { SquarePicker }
 
 pub view Gathering(picnic: Details) {
   var food = Food.berries
+  var undo_to: County? = none  // The host's own map, while they're trying others in its place.
   live game = progress.current_game(picnic)
   live squares = picnic.county.size.area().squares()
 
   fn toggle_village(square: Square) {
     wants = if picnic.county.villages.get(square) == @food { none } else { some(@food) }
+    @undo_to = none
     Server.hosting.set_village(picnic.id, square, wants)
   }
 
@@ -33,7 +35,12 @@ pub view Gathering(picnic: Details) {
   <div class="panel stack">
     <GuestList picnic={picnic}/>
     if picnic.is_host {
-      <CountyTools id={picnic.id} current={picnic.county} food={edit @food}/>
+      <CountyTools
+        id={picnic.id}
+        current={picnic.county}
+        food={edit @food}
+        undo_to={edit @undo_to}
+      />
       <button class="primary" on.click={await Server.hosting.start(picnic.id)}>
         "Start the picnic"
       </button>
@@ -45,14 +52,17 @@ pub view Gathering(picnic: Details) {
   </div>
 }
 
-view CountyTools(id: Str, current: County, edit food: Food) {
+view CountyTools(id: Str, current: County, edit food: Food, edit undo_to: County?) {
   // Replacing the map could wipe out a lot of clicking, so it can be undone.
   action replace_map(next: County, notice: Text) {
     restart if running
 
-    previous = copy current
+    previous = copy (@undo_to else current)
+    @undo_to = previous
     await Server.hosting.lay_out(id, next)
-    if await toasts.show_with_button(notice, "Undo") { await Server.hosting.lay_out(id, previous) }
+    is_undone = await toasts.show_with_button(notice, "Undo")
+    @undo_to = none
+    if is_undone { await Server.hosting.lay_out(id, previous) }
   }
 
   fn scatter(size: CountySize) {
