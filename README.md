@@ -26,7 +26,7 @@ About the game, for every county and every move:
 - Unfolding doubles the blanket and leaves every dish where it was. Each gets one copy, with the same owner and food, as far beyond the fold as it lies before it.
 - A refused move changes nothing, and no move can crash the game.
 - A player's score is the number of villages that have their dish of the right food, so none counts twice. No move takes a village from whoever fed it. The winners are those whom nobody outscored.
-- The blanket never leaves the county, and the game is over exactly when no edge has room. Until then there's always a legal move, and any move that the computer chooses is legal.
+- The blanket never leaves the county, and the game is over exactly when every unfolding would put a square outside it. Until then there's always a legal move, and any move that the computer chooses is legal.
 - A replay begins with an empty blanket, and makes each move by these rules, for the player whose turn it was. It fails exactly when one of them is refused.
 
 About saved picnics, for every mutation and job:

@@ -116,6 +116,15 @@ fn Cloth.play(edit self, seat: Int, move: Move) {
   }
 }
 
+fn Cloth.has_room(self, edge: Edge, side: Int) -> Bool {
+  var opened = copy self
+  opened.play(0, :unfold(edge))
+  opened.west >= 0
+    and opened.north >= 0
+    and opened.west + opened.rows[0].size <= side
+    and opened.north + opened.rows.size <= side
+}
+
 fn Cloth.dishes(self) -> Map<Square, Dish> {
   var dishes = Map<Square, Dish>()
   for y, row in @rows {
@@ -143,5 +152,6 @@ test "whole games agree with the model" (size: CountySize, players: PlayerCount,
     game.play(seat, move)
     cloth.play(seat, move)
     expect game.dishes == cloth.dishes() and game.scores() == cloth.points
+    expect game.open_edges() == Edge.all.filter(edge => cloth.has_room(edge, size.side))
   }
 }

@@ -23,6 +23,16 @@ pub fn Area.covers(self, other: Area) -> Bool {
     }
   }
 
+  // It's only false if a square would stick out, so a blanket may touch the county line.
+  claim if not result and other.west < other.east and other.north < other.south {
+    any square in [
+      Square { x: other.west, y: other.north },
+      Square { x: other.east - 1, y: other.south - 1 },
+    ] {
+      other.has(square) and not @has(square)
+    }
+  }
+
   @west <= other.west and other.east <= @east and @north <= other.north and other.south <= @south
 }
 
