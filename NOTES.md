@@ -23,7 +23,7 @@ Each has the answer that the app gives today.
 
 ### Who may do what
 8. Nobody makes a move for another person, and a move is never taken back.
-9. Only the host lays out the county, changes the title or the invitation, starts the picnic or calls it off. Before the start, a guest can only take the next seat or give up their own.
+9. Only the host lays out the county, changes the title or the invitation, starts the picnic or calls it off. Before the start, a guest can only take the next seat or give up their own. Nobody seats another person.
 10. Once play has begun, the county and the seats are fixed, except that someone who leaves gives their own seat to the computer.
 11. A picnic is finished as soon as its game is over. It then keeps its true scores, and is never removed.
 12. Nobody speaks in another's name, or at a picnic that they aren't at.

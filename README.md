@@ -31,7 +31,8 @@ About the game, for every county and every move:
 
 About saved picnics, for every mutation and job:
 - A saved move is a legal one, made by the person whose turn it was. For a computer guest, it's made by a change that has no signed-in user. Moves are never changed or taken back.
-- Only the host changes the county, the title or the invitation, seats or removes others, starts a picnic or calls it off. Before the start, a guest can only take the next seat or give up their own.
+- Only the host changes the county, the title or the invitation, seats computer guests, removes others, starts a picnic or calls it off. Before the start, a guest can only take the next seat or give up their own.
+- A person only gets a seat by taking it themselves.
 - The host has the first seat, and nobody has two. A picnic that has started has at least two players and a village.
 - Once play has begun the county and seats are fixed, except that a guest can give their own seat to the computer.
 - A picnic is marked finished exactly when its game is over, with that game's scores. It then keeps them, and can't be called off.

@@ -62,6 +62,17 @@ fn only_comes_or_goes(guest: Player, before: [Player], after: [Player]) -> Bool 
   }
 }
 
+// Not even the host can seat another person, who would have a game and a result that they never
+// asked for.
+pub fn people_seat_themselves(before: Picnic?, after: Picnic?, user_id: Str) -> Bool {
+  now = after else return true
+  now.players.all(player => {
+    player is :computer(_)
+      or player == :person(user_id)
+      or (before is some(was) and was.players.has(player))
+  })
+}
+
 // Someone who leaves during play gives their seat to the computer.
 pub fn setup_is_fixed_in_play(before: Picnic?, after: Picnic?, user_id: Str) -> Bool {
   (some(was), some(now)) = (before, after) else return true

@@ -127,6 +127,15 @@ pub State is saved_state.Stored {
     )
     proved require kept_results
 
+    kept_consent = tx.keeps_rule(
+      "a person only gets a seat by taking it",
+      picnics.all_changes(
+        before.picnics,
+        (_, was, now) => picnic_rules.people_seat_themselves(was, now, tx.user_id),
+      ),
+    )
+    proved require kept_consent
+
     speaks_for_themselves = remarks.all_changes(before.remarks, (key, was, now) => {
       stored = now else return true
       was is none

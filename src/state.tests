@@ -46,6 +46,8 @@ fn gathering() -> Picnic {
   }
 }
 
+fn alone() -> Picnic { Picnic { ..gathering(), players: [:person("ann")] } }
+
 test "only staff can set someone else's name" {
   expect verdict("ann", current => current.names.put("ann", "Ann")) == allowed
   expect verdict("bo", current => current.names.put("ann", "Ann")).starts_with("only staff")
@@ -56,7 +58,7 @@ const hosting_rule = "only the host arranges a picnic"
 
 test "only the host arranges a picnic" {
   (was, now): (Picnic?, Picnic?) = each(
-    (none, gathering()),
+    (none, alone()),
     (gathering(), none),
     (after_moves(1), none),
     (gathering(), Picnic { ..gathering(), stage: :playing }),
@@ -89,6 +91,12 @@ test "a guest can take the next seat, but not a second one or a better one" {
     ("bo", [bo, ann]),
   )
   expect changing(user_id, gathering(), Picnic { ..gathering(), players }) == hosting_rule
+}
+
+test "a person only gets a seat by taking it" {
+  expect changing("bo", alone(), gathering()) == allowed
+  expect changing("ann", each(none, some(alone())), gathering())
+    == "a person only gets a seat by taking it"
 }
 
 test "only the host changes the title or the ways in, at any stage" {
@@ -221,14 +229,18 @@ test "a full chat makes room by dropping its oldest line, and no other" {
 test "the host has the first seat" {
   players: List<Player> = each([:person("bo")], gathering().players.reversed())
   moved = Picnic { ..gathering(), players }
-  expect changing("ann", each(none, some(gathering())), moved) == "the host has the first seat"
+  expect changing("ann", gathering(), moved) == "the host has the first seat"
+  behind_mo = Picnic { ..gathering(), players: [:computer("Mo"), :person("ann")] }
+  expect changing("ann", none, behind_mo) == "the host has the first seat"
   ann_gone = Picnic { ..after_moves(0), players: [:computer("Mo"), :person("bo")] }
   expect changing("ann", after_moves(0), ann_gone) == "the host has the first seat"
 }
 
 test "nobody has two seats, though two stand-ins may have the same name" {
   doubled = Picnic { ..gathering(), players: gathering().players + [:person(each("ann", "bo"))] }
-  expect changing("ann", each(none, some(gathering())), doubled) == "nobody has two seats"
+  expect changing("ann", gathering(), doubled) == "nobody has two seats"
+  ann_twice = Picnic { ..gathering(), players: [:person("ann"), :person("ann")] }
+  expect changing("ann", none, ann_twice) == "nobody has two seats"
 
   stand_in = Player.computer("Bo's stand-in")
   was = Picnic { ..after_moves(0), players: [:person("ann"), :person("bo"), stand_in] }
