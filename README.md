@@ -51,7 +51,7 @@ About requests:
 - They're about calls that return. Playing a move, replaying a game and adding a move to a picnic are also proved not to panic, but the rest of a request isn't, and nor is the computer's search.
 - They cover this build's changes. That an older picnic has sound seats and the right stage is checked, as below.
 - A starting blanket is proved to cover the county's middle square, and to have two squares for each player. Its exact shape and the counties' sizes are only tested.
-- The twelve calls are listed by hand in src/privacy.stet, so a new one isn't covered until it's added. That proof says nothing of how long a refusal takes, or of what an invitation or the results show.
+- The twelve calls are listed by hand in src/privacy.stet, so a new one isn't covered until it's added. An export that gets a picnic by its id won't compile until it's listed in src/main.stet, which is the reminder. That proof says nothing of how long a refusal takes, or of what an invitation or the results show.
 
 ## What's checked at run time
 - The rules about saved picnics are checked again before each change is saved.

@@ -12,13 +12,36 @@ import server/earlier_pages
 import server/http
 import server/private_rows
 import server/saved_state
+import ./guests
+import ./hosting
 import ./people
+import ./picnics
 import ./privacy
 import ./routes
 import ./state { database }
+import ./talk
+import ./turns
 
 // Apart from the rules, only a function that asks for a seat can look inside a saved remark.
 claim never uses private_rows.read_as except [state.State.latest_remarks, state.State.rules]
+
+// Only these can get a picnic from its id. Before you add an export here, add it to
+// privacy.Request, which proves that it tells a stranger nothing.
+claim never uses state.State.seated except [
+  picnics.one,
+  talk.recent,
+  talk.say,
+  turns.make_move,
+  guests.leave,
+  guests.add_computer,
+  guests.remove,
+  hosting.play_again,
+  hosting.lay_out,
+  hosting.set_village,
+  hosting.start,
+  hosting.call_off,
+  state.State.own_picnics,
+]
 
 fn main() {
   system.private_file_modes()  // so that this machine's other users can't read what it saves
