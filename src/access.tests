@@ -1,7 +1,7 @@
 import server/access_test { Customer }
-import server/scenarios { Reply, TestClient, anonymous, as_user }
+import server/scenarios { Reply, TestClient, anonymous, as_user, checkpoint }
 import server/two_worlds
-import ./account { join_with_address, joined, signed_in }
+import ./account { join_with_address, joined, mailed_code, signed_in }
 import ./main { play }
 import ./people { invited }
 import ./picnic { RemarkText, Title }
@@ -10,6 +10,7 @@ import ../share/county { Food }
 import ../share/game { at }
 import ./hosting
 import ./guests
+import ./reset
 import ./turns
 import ./talk
 
@@ -61,6 +62,7 @@ test "playing and talking with someone doesn't give away their email address" wi
     )
     set_up_picnics(ann, bo, "Ann")
     try_hosting(bo, ann)
+    try_resetting(bo, "cy")
   })
 }
 
@@ -77,6 +79,8 @@ test "neither a stranger nor an admin can tell what's played or said at a picnic
     )
     try_hosting(stranger, admin)
     try_hosting(admin, stranger)
+    try_resetting(stranger, "cy")
+    try_resetting(admin, "di")
   })
 }
 
@@ -96,6 +100,14 @@ fn try_hosting(host: TestClient, guest: TestClient) {
   host.send(Server.hosting.set_village(id, at(1, 1), :pie))
   host.send(Server.hosting.start(id))
   host.send(Server.turns.make_move(id, 0, :place(at(6, 6), :pie)))
+}
+
+// A link signs its member out, so the outsider uses one for a spare account.
+fn try_resetting(outsider: TestClient, spare: Str) {
+  _ = joined(spare)
+  since = checkpoint()
+  outsider.send(Server.reset.send_link("{spare}@example.com"))
+  outsider.send(Server.reset.set_password(mailed_code(spare, since), "another-password"))
 }
 
 // List what a lower role may use after `except`, so that a route that's added later is refused too.
