@@ -3,12 +3,15 @@
 ## Open questions about the spec
 Each has the answer that the app gives today.
 
-- **Who unfolds when last place is tied,** as it usually is in the first round? Whichever of those players set their dish latest in the round.
+- **Who unfolds when last place is tied,** as it usually is in the first round? Whichever of those players set their dish latest in the round. Another answer should only apply to new picnics: moves are saved without their player, so old games would credit some unfoldings to someone else.
 - **Does a dish score if it's set straight onto a village,** and not copied there? Yes, and that point counts when last place is worked out.
 - **What does "can satisfy a village only once" limit?** Both things: a dish scores at most once, and a village is fed at most once.
 - **What if the blanket has no free square?** That can't happen, since it starts with at least two squares for each player.
 - **Is there a last round of dishes once the blanket can't open?** No. The last unfolding ends the game.
 - **What if the player who has to move never comes back?** Nobody may move for them, and there's no clock. The others can leave, or the host can call the picnic off.
+- **How much may one account store?** There's no limit on finished picnics, which are kept for good, in memory. A script with two accounts can add about 20 a second, at up to 65 KB each besides their chat, until the server refuses everyone's saves. The alternatives are a daily limit on hosting, or letting old picnics expire.
+- **May two players have the same name?** Yes, and a name may even be invisible. Only the plates tell them apart, so in the chat a guest can pass for another. The alternative is to refuse a seat to a namesake, or to number them.
+- **Can the host stop a link that has got out?** Only by removing a person. Someone who leaves first keeps a link that works, and can come back and read the chat until the picnic starts. The alternative is a button for a new link.
 
 ## Rules that must always hold
 

@@ -16,7 +16,7 @@ It needs Node 22.15 or later. Some tests need Chromium, and one script needs Pyt
 - site/ is the page, which starts in site/src/app.stet.
 - NOTES.md has the rules, and the choices that were made where SPEC.md is silent.
 
-A game is saved as its moves, and replayed to find the position. So a change to the rules of play, the county sizes or the starting blankets has to keep old games replaying as they did. A build with such a change replays them when it first starts, and won't serve if a move is no longer legal or a result comes out differently.
+A game is saved as its moves, and replayed to find the position. So a change to the rules of play, the county sizes or the starting blankets has to keep old games replaying as they did. A build with such a change replays them when it first starts, and won't serve if a move is no longer legal or a result comes out differently. That's all that it checks: it wouldn't notice a move that's now credited to another player, or different scores in a game that's still in play.
 
 ## What's proved
 About the game, for every county and every move:
@@ -48,7 +48,7 @@ About requests:
 
 ### Where the proofs stop
 - They trust Stet's store, and that sign-in names the right user. They end at what a query returns, so they don't cover what the page draws or sends.
-- They're about calls that return. Playing a move, replaying a game and adding a move to a picnic are also proved not to panic, but the rest of a request isn't, and nor is the computer's search.
+- They're about calls that return, and so not one that's stopped for its time or memory, or by a full server. Playing a move, replaying a game and adding a move to a picnic are also proved not to panic, but the rest of a request isn't, and nor is the computer's search.
 - They cover this build's changes. That an older picnic has sound seats and the right stage is checked, as below.
 - A starting blanket is proved to cover the county's middle square, and to have two squares for each player. Its exact shape and the counties' sizes are only tested.
 - The twelve calls are listed by hand in src/privacy.stet, so a new one isn't covered until it's added. An export that gets a picnic by its id won't compile until it's listed in src/main.stet, which is the reminder. That proof says nothing of how long a refusal takes, or of what an invitation or the results show.
