@@ -1,12 +1,12 @@
 import tasks
 import test_tabs { css }
-import server/scenarios { anonymous, becomes_true, wait }
+import server/scenarios { anonymous, becomes_true, kill, wait }
 import ../share/computer
 import ../share/game { at }
 import ../share/history
 import ./account { joined }
 import ./main { play }
-import ./picnics { gathered, test_county }
+import ./picnics { Party, gathered, test_county }
 import ./turns { play_until, send_move, started }
 import ./guests
 import ./results
@@ -143,6 +143,78 @@ test "a guest who is removed from a rematch can't come back by asking again" {
     bo = copy party.ann.send(Server.picnics.one(id)).guests[1]
     party.ann.send(Server.guests.remove(id, calls.Seen.of(bo)))
     expect party.bo.send(again) != id
+  })
+}
+
+// ## The daily limit
+
+// Ann hosts another picnic, and Bo takes a seat at it.
+fn gathered_again(earlier: Party) -> Party {
+  party = Party { ..earlier, id: earlier.ann.send(Server.hosting.create(test_county(), "Again")) }
+  _ = party.bo.send(Server.guests.accept(party.details().invitation))
+  party
+}
+
+fn play_through(party: Party) {
+  party.ann.send(Server.hosting.start(party.id))
+  play_until(party, 12)
+}
+
+// Ann and Bo finish this many, one a minute. Returns the first.
+fn finish_many(count: Int) -> Party {
+  first = gathered()
+  for number in 0..count {
+    play_through(if number == 0 { first } else { gathered_again(first) })
+    wait(1m)
+  }
+
+  first
+}
+
+const enough_for_today =
+  "You've hosted 50 or more picnics that finished in the last 24 hours. You can host again later."
+
+test "someone who has hosted fifty picnics in a day is told to wait, but can still be a guest"
+    with test_tabs {
+  set_time_limit(120s)
+  play(() => {
+    first = finish_many(50)
+    (ann, again) = (copy first.ann, Server.hosting.play_again(first.id))
+    another = Server.hosting.create(test_county(), "One more")
+    for call in [another, again] {
+      expect ann.send(call) fails e and e.message == enough_for_today
+    }
+
+    tab = ann.open_tab("/")
+    tab.type("Name of the picnic", "One more")
+    tab.click("Host a picnic")
+    expect tab.is_visible(enough_for_today)
+    tab.close()
+    rematch_tab = ann.open_tab("/picnics/{first.id}")
+    rematch_tab.click("Play again")
+    expect rematch_tab.has_text(css("body"), enough_for_today)
+    rematch_tab.close()
+
+    rematch = first.bo.send(again)
+    expect ann.send(again) == rematch and ann.send(Server.picnics.one(rematch)).my_seat == 1
+
+    kill()
+    scenarios.start([])
+    wait(first.details().changed_at + 24h - 10s - Clock.now())
+    expect ann.send(another) fails e and e.message == enough_for_today
+    wait(20s)
+    _ = ann.send(another)
+    expect ann.send(Server.results.mine()).outings.size == 50
+  })
+}
+
+test "the daily limit doesn't stop the picnics that a host already has" {
+  set_time_limit(120s)
+  play(() => {
+    first = finish_many(49)
+    for party in [gathered_again(first), gathered_again(first)] { play_through(party) }
+    expect first.ann.send(Server.results.mine()).outings.size == 51
+    expect gathered_again(first) fails e and e.message == enough_for_today
   })
 }
 
