@@ -12,6 +12,10 @@ pub type RemarkText = Text
 // How many lines of chat a picnic has at once.
 pub const max_remarks = 100
 
+// Finished picnics are kept for good, so whoever has hosted this many that finished in the last 24
+// hours can't host another.
+pub const max_hosted_per_day = 50
+
 pub data Remark { speaker_id: Text, text: RemarkText }
 
 pub type Player = person(user_id: Text) | computer(name: Text)

@@ -11,7 +11,7 @@ import server/saved_state
 import server/store
 import ../share/computer
 import ../share/history
-import ./picnic { Picnic, Player, Remark, RemarkText, max_remarks }
+import ./picnic { Picnic, Player, Remark, RemarkText, max_hosted_per_day, max_remarks }
 import ./picnic_rules
 import ./roles { Role }
 
@@ -23,6 +23,7 @@ pub data PicnicIndexes {
   unfinished: store.Index<Text>,          // by player
   finished: store.Index<(Text, Moment)>,  // by player, and then by when it ended
   hosting: store.Index<Text>,             // by host, while it's unfinished
+  hosted: store.Index<(Text, Moment)>,    // by host, and then by when it ended
   invitation: store.Index<Text>,
   rematch_of: store.Index<Text>,
   computer_turn: store.Due,
@@ -39,7 +40,12 @@ pub PicnicIndexes is store.Indexes<Text, Picnic> {
     if picnic.waits_for_computer() { @computer_turn.add(picnic.changed_at + thinking_time) }
 
     is_finished = picnic.stage is :finished(_)
-    if not is_finished { @hosting.add(picnic.host_id) }
+    if is_finished {
+      @hosted.add((picnic.host_id, picnic.changed_at))
+    } else {
+      @hosting.add(picnic.host_id)
+    }
+
     for player in picnic.players {
       :person(user_id) = player else continue
       if is_finished {
@@ -135,6 +141,15 @@ pub State is saved_state.Stored {
       ),
     )
     proved require kept_consent
+
+    kept_pace = tx.keeps_rule(
+      "a host who has reached the daily limit adds no picnic",
+      picnics.all_changes(before.picnics, (_, was, now) => {
+        (none, some(added)) = (was, now) else return true
+        before.hosted_in_last_day(added.host_id, tx.now) < max_hosted_per_day
+      }),
+    )
+    proved require kept_pace
 
     speaks_for_themselves = remarks.all_changes(before.remarks, (key, was, now) => {
       stored = now else return true

@@ -177,6 +177,54 @@ test "a finished picnic keeps its true scores" {
   expect changing(user_id, was, now) == "a finished picnic keeps its true scores"
 }
 
+test "a host who has reached the daily limit adds no picnic, but can finish one" {
+  var before = State {}
+  count = each(49, 50, 51)
+  for number in 0..count {
+    before.picnics.put("old {number}", Picnic { ..finished(), invitation: "{number}" })
+  }
+
+  expect verdict("ann", before: before, current => current.picnics.put("1", alone()))
+    == if count < 50 { allowed } else { "a host who has reached the daily limit adds no picnic" }
+
+  bos_own = Picnic { ..alone(), host_id: "bo", players: [:person("bo")] }
+  expect verdict("bo", before: before, current => current.picnics.put("1", bos_own)) == allowed
+
+  before.picnics.put("1", after_moves(11))
+  expect verdict("bo", before: before, current => current.picnics.put("1", finished())) == allowed
+}
+
+// A picnic last changed this many half days ago, give or take a millisecond. If that's negative,
+// the clock has been set back.
+data Past { is_anns: Bool, is_finished: Bool, half_days: HalfDays, ms: Nudge }
+type HalfDays = Int where -1 <= it <= 3
+type Nudge = Int where -1 <= it <= 1
+
+test "the daily limit counts just what the user hosted that finished in the last 24 hours" (
+  pasts: List<Past>,
+) {
+  now = Moment.epoch() + 1000h
+  var db = State {}, expected = 0
+  for number, past in pasts {
+    age = 12h * past.half_days + 1ms * past.ms
+    if past.is_anns and past.is_finished and age < 24h { expected += 1 }
+
+    // Ann plays at them all, and the other host's id begins with hers.
+    ids: List<Text> = if past.is_anns { ["ann", "anna"] } else { ["anna", "ann"] }
+    picnic = Picnic {
+      ..if past.is_finished { finished() } else { gathering() },
+      host_id: ids[0],
+      players: ids.map(id => Player.person(id)),
+      invitation: "{number}",
+      changed_at: now - age,
+    }
+
+    db.picnics.put("{number}", picnic)
+  }
+
+  expect db.hosted_in_last_day("ann", now) == expected
+}
+
 fn may_say(user_id: Str, speaker_id: Str) -> Bool {
   var before = State {}
   before.picnics.put("1", gathering())
