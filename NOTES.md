@@ -9,7 +9,6 @@ Each has the answer that the app gives today.
 - **What if the blanket has no free square?** That can't happen, since it starts with at least two squares for each player.
 - **Is there a last round of dishes once the blanket can't open?** No. The last unfolding ends the game.
 - **What if the player who has to move never comes back?** Nobody may move for them, and there's no clock. The others can leave, or the host can call the picnic off.
-- **How much may one account store?** There's no limit on finished picnics, which are kept for good, in memory. A script with two accounts can add about 20 a second, at up to 65 KB each besides their chat, until the server refuses everyone's saves. The alternatives are a daily limit on hosting, or letting old picnics expire.
 - **May two players have the same name?** Yes, and a name may even be invisible. Only the plates tell them apart, so in the chat a guest can pass for another. The alternative is to refuse a seat to a namesake, or to number them.
 - **Can the host stop a link that has got out?** Only by removing a person. Someone who leaves first keeps a link that works, and can come back and read the chat until the picnic starts. The alternative is a button for a new link.
 
@@ -31,6 +30,7 @@ Each has the answer that the app gives today.
 11. A picnic is finished as soon as its game is over. It then keeps its true scores, and is never removed.
 12. Nobody speaks in another's name, or at a picnic that they aren't at.
 13. The host has the first seat, and nobody has two. A picnic that has started has at least two players and a village.
+14. Someone who hosted 50 or more picnics that finished in the last 24 hours can't host another, by rematch or otherwise. That never stops them starting or finishing one that they have, or joining someone else's.
 
 ### Who may see what
 - **A visitor** sees the rules, and can make an account.

@@ -33,6 +33,7 @@ About saved picnics, for every mutation and job:
 - A saved move is a legal one, made by the person whose turn it was. For a computer guest, it's made by a change that has no signed-in user. Moves are never changed or taken back.
 - Only the host changes the county, the title or the invitation, seats computer guests, removes others, starts a picnic or calls it off. Before the start, a guest can only take the next seat or give up their own.
 - A person only gets a seat by taking it themselves.
+- No picnic is added for a host who has reached the daily limit. Counting their last 24 hours' picnics is only tested.
 - The host has the first seat, and nobody has two. A picnic that has started has at least two players and a village.
 - Once play has begun the county and seats are fixed, except that a guest can give their own seat to the computer.
 - A picnic is marked finished exactly when its game is over, with that game's scores. It then keeps them, and can't be called off.
@@ -40,6 +41,7 @@ About saved picnics, for every mutation and job:
 
 About requests:
 - A move is accepted exactly when the picnic is in play, the sender's screen is up to date, and the rules allow it for their seat. The move that's saved is the one that was sent, and no other picnic changes.
+- A new picnic is only refused for the daily limit, or the limit on unfinished ones.
 - The host isn't refused when starting a picnic that has two players and a village, or calling off an unfinished one. Nor is a guest who leaves one, and they then have no seat.
 - Removing a guest unseats no person but the one whom the host was shown, even if another has their name.
 - Accepting an invitation only gives a seat at the picnic that has that invitation now.
@@ -75,6 +77,8 @@ The page uses the starter's look, data_table, zoomable, dialog, toasts, tooltips
 
 ## Accounts
 Anyone can join, with a code that's mailed to them, unless share/joining.stet says otherwise. No admin is needed to play. Staff can invite and disable members, and admins give roles, and can demote or disable each other.
+
+Each account has a daily limit. One that hosted 50 or more picnics that finished in the last 24 hours can't host another, but can still play those it has, and join other people's. Finished picnics never expire, and are kept in memory. The limit is for each account and not for the server, so someone with many accounts can add that many for each.
 
 ## Putting it online
 For a hosting service, run `stet release --verify --target x86_64-linux-gnu` and then `stet deploy docker`, which adds a Dockerfile and out/backup. Ship everything in out/, and give it these settings. `stet doc DEPLOY BACKUPS` has the rest.

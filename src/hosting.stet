@@ -4,13 +4,17 @@ import server/backend { Tx }
 import ../share/county { County, Food, min_players, scattered }
 import ../share/grid { Square }
 import ./guests
-import ./picnic { Picnic, Title }
+import ./picnic { Picnic, Title, max_hosted_per_day }
 import ./state { State }
 
 // The first screen draws every unfinished picnic.
 const max_unfinished = 20
 
 export mutation create(edit db: State, edit tx: Tx, county: County, title: Title) -> Text {
+  claim succeeds
+    == ((old db).hosting_count(tx.user_id) < max_unfinished
+      and (old db).hosted_in_last_day(tx.user_id, tx.now) < max_hosted_per_day)
+
   picnic = new_picnic(db, edit tx, title, county)
   db.add_picnic(edit tx, picnic)
 }
@@ -30,6 +34,13 @@ export mutation play_again(edit db: State, edit tx: Tx, id: Text) -> Text {
 }
 
 fn new_picnic(db: State, edit tx: Tx, title: Title, county: County) -> Picnic {
+  if db.hosted_in_last_day(tx.user_id, tx.now) >= max_hosted_per_day {
+    fail calls.invalid(
+      "You've hosted {max_hosted_per_day} or more picnics that finished in the last 24 hours. "
+        + "You can host again later."
+    )
+  }
+
   if db.hosting_count(tx.user_id) >= max_unfinished {
     fail calls.invalid(
       "You're hosting {max_unfinished} picnics already. Finish one, or call one off."

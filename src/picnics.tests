@@ -86,18 +86,22 @@ test "a player who has finished many picnics can still open their first screen" 
   expect tasks.isolated(limits: small_request, () => mine(backend.fake_user("ann"), db).size) == 3
 }
 
-type AnyCall = first_screen | results | host | about_one(Request)
+type AnyCall = first_screen | results | host | host_too_soon | about_one(Request)
 
 test "no call needs the memory to hold a player's finished picnics" (call: AnyCall) {
   // A limited task can only edit a State of its own. So this has room for the history, but not for
   // a second copy of it.
   tasks.isolated(limits: tasks.Limits { memory: 300 * 75_000 }, () => {
-    var db = with_history(300), tx = saved_state.fake_tx("ann", Moment.epoch() + 1h)
+    var db = with_history(300), tx = saved_state.fake_tx("ann", Moment.epoch() + 25h)
     ann = backend.fake_user("ann")
     match call {
       :first_screen => _ = mine(ann, db)
       :results => expect results.mine(ann, db).outings.size == 300
       :host => _ = hosting.create(edit db, edit tx, test_county(), "Another")
+      :host_too_soon => {
+        var sooner = saved_state.fake_tx("ann", Moment.epoch() + 1h)
+        expect hosting.create(edit db, edit sooner, test_county(), "Another") fails _
+      }
       :about_one(request) => {
         (id, _) = db.invited_to("0")
         privacy.send(edit db, edit tx, ann, id, request) catch _ {}
