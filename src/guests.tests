@@ -7,7 +7,7 @@ import ./account { join_by_form, join_with_address, joined }
 import ./hosting
 import ./picnic { Stage }
 import ./main { play }
-import ./picnics { gathered, test_county }
+import ./picnics { Party, gathered, test_county }
 import ./talk
 import ./turns { started }
 
@@ -82,15 +82,15 @@ test "a host whose screen is behind doesn't remove whoever has that seat now" {
   })
 }
 
-// Another person who is also called Bo.
-fn namesake(mailbox: Str) -> TestClient {
-  as_user(mailbox).with_login(join_with_address("Bo", mailbox))
+// Someone whose name may be another person's too.
+pub fn namesake(name: Str, mailbox: Str) -> TestClient {
+  as_user(mailbox).with_login(join_with_address(name, mailbox))
 }
 
 test "the host doesn't remove a namesake who moves up while they're being asked to confirm"
     with test_tabs {
   play(() => {
-    (party, other_bo) = (gathered(), namesake("bo2"))
+    (party, other_bo) = (gathered(), namesake("Bo", "bo2"))
     ann = party.ann.open_tab("/picnics/{party.id}")
     ann.click("Remove Bo")
     _ = other_bo.send(Server.guests.accept(party.details().invitation))
@@ -308,5 +308,60 @@ test "an invitation that's opened too late says so" with test_tabs {
   play(() => {
     tab = joined("Cy").open_tab("/invitations/{started().details().invitation}")
     expect tab.is_visible("This picnic has already started.") and not tab.is_visible("Take a seat")
+  })
+}
+
+// Ann hosts, and people with these names take the next seats.
+pub fn gathered_with(names: [Str]) -> (Party, List<TestClient>) {
+  ann = joined("Ann")
+  id = ann.send(Server.hosting.create(test_county(), "Sunday lunch"))
+  friends = List.filled_by(names.size, i => namesake(names[i], "guest{i}"))
+  party = Party { id, ann, bo: friends[0] }
+  for friend in friends {
+    _ = friend.send(Server.guests.accept(party.details().invitation))
+  }
+
+  (party, friends)
+}
+
+test "namesakes are numbered wherever the picnic or its invitation names them" with test_tabs {
+  play(() => {
+    (party, _) = gathered_with(["Ann", "Ann (2)", "Ann"])
+    cy = joined("Cy").open_tab("/invitations/{party.details().invitation}")
+    expect cy.texts(css(".name")) == ["Ann", "Ann (3)", "Ann (2)", "Ann (4)"]
+
+    ann = party.ann.open_tab("/picnics/{party.id}")
+    expect ann.texts(css(".name")) == ["Ann (you)", "Ann (3)", "Ann (2)", "Ann (4)"]
+    expect ann.is_visible("Remove Ann (4)")
+    ann.click("Start the picnic")
+    party.ann.send(Server.turns.make_move(party.id, 0, :place(at(6, 6), :pie)))
+    wait(2s)
+    expect ann.texts(css(".name")) == ["Ann (you)", "Ann (3)", "Ann (2)", "Ann (4)"]
+    expect ann.is_visible("Ann (3) is setting a dish")
+    ann.visit("/")
+    expect ann.is_visible("Ann, Ann (3), Ann (2) and Ann (4)")
+  })
+}
+
+test "computer guests and stand-ins are numbered like anyone else" {
+  play(() => {
+    (party, friends) = gathered_with(["Aunt Mabel", "Bo", "Bo"])
+    party.ann.send(Server.guests.add_computer(party.id))
+    party.ann.send(Server.hosting.start(party.id))
+    for bo in friends[1..] { bo.send(Server.guests.leave(party.id)) }
+    expect party.details().guests.map(guest => guest.name)
+      == ["Ann", "Aunt Mabel", "Bo's stand-in", "Bo's stand-in (2)", "Aunt Mabel (2)"]
+  })
+}
+
+test "a long name's number isn't cut off" with test_tabs {
+  play(() => {
+    long_name = "Bartholomew".repeat(9)
+    tab = gathered_with([long_name, long_name]).0.ann.open_tab("/")
+    tab.resize(360, 740)
+    tab.click("Sunday lunch")
+    second = css(".seats li:last-child .name")
+    expect tab.texts(second) == ["{long_name} (2)"] and not tab.overflows_horizontally(second)
+    expect not tab.overflows_horizontally(css("html"))
   })
 }

@@ -55,3 +55,14 @@ test "a stranger, an admin and a guest who has left can neither listen nor speak
     }
   })
 }
+
+test "a guest can't pass for the host by having her name, even after leaving" with test_tabs {
+  play(() => {
+    (party, _) = guests.gathered_with(["Ann"])
+    party.bo.send(Server.talk.say(party.id, "hello"))
+    tab = party.ann.open_tab("/picnics/{party.id}")
+    expect tab.texts(css(".lines p")) == ["Ann (2): hello"]
+    party.bo.send(Server.guests.leave(party.id))
+    expect becomes_true(2s, () => tab.texts(css(".lines p")) == ["Ann (left): hello"])
+  })
+}
