@@ -9,7 +9,15 @@ import ./state { State }
 // People can share a name, and seats move up when someone leaves, so only `user_id` says who it is.
 pub data Guest { key seat: Int, user_id: Text?, name: Text, is_host: Bool, is_computer: Bool }
 
+pub spec fn names_differ(guests: [Guest]) -> Bool {
+  every later in 0..guests.size {
+    every earlier in 0..later { guests[earlier].name != guests[later].name }
+  }
+}
+
 pub fn list(db: State, picnic: Picnic) -> List<Guest> {
+  claim names_differ(result)
+
   List.filled_by(picnic.players.size, seat => match picnic.players[seat] {
     :person(id) => Guest {
       seat,
@@ -33,6 +41,8 @@ pub fn welcome(user_id: Str, id: Str, picnic: Picnic) -> Welcome {
 pub data Invitation { title: Text, guests: List<Guest>, welcome: Welcome }
 
 export query invitation(user: User, db: State, code: Text) -> Invitation {
+  claim if succeeds { names_differ(result.guests) }
+
   (id, picnic) = db.invited_to(code)
   Invitation {
     title: picnic.title,

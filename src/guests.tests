@@ -1,5 +1,6 @@
 import tasks
 import test_tabs { css, open_tab }
+import server/backend
 import server/saved_state
 import server/scenarios { TestClient, as_user, kill, start, wait }
 import ../share/game { at }
@@ -176,6 +177,50 @@ test "a computer guest moves a second and a half after its turn comes" {
   })
 }
 
+// ## Names
+
+// These can clash with each other, and with the numbered names that they lead to.
+table Alias     | text: Str {
+  ann           | "Ann"
+  lower_case    | "ann"
+  second        | "Ann (2)"
+  third         | "Ann (3)"
+  second_second | "Ann (2) (2)"
+}
+
+data Sitter { alias: Alias, is_computer: Bool }
+type Sitters = List<Sitter> where it.size <= 5
+
+test "each seat has its own name, or the lowest number that nobody has, in the chat too" (
+  sitters: Sitters,
+) {
+  var db = state.empty_state(), host = saved_state.fake_tx("ann", Moment.epoch())
+  db.names.put("ann", "Ann")
+  id = hosting.create(edit db, edit host, test_county(), "Lunch")
+  var picnic = db.hosted("ann", id), given: List<Text> = ["Ann"]
+  for number, sitter in sitters {
+    (user_id, name): (Text, Text) = ("{number}", sitter.alias.text)
+    db.names.put(user_id, name)
+    picnic.players.push(if sitter.is_computer { :computer(name) } else { :person(user_id) })
+    given.push(name)
+  }
+
+  db.save_picnic(host, id, picnic)
+  shown = picnics.one(backend.fake_user("ann"), db, id).guests.map(guest => guest.name)
+  expect shown.size == given.size
+  for seat, name in given {
+    numbered = List.filled_by(10, i => Text("{name} ({i + 2})"))
+    lowest_free = numbered.first_where(it => not given.has(it) and not shown[..seat].has(it))
+    expect some(shown[seat]) == if given[..seat].has(name) { lowest_free } else { some(name) }
+
+    :person(user_id) = picnic.players[seat] else continue
+    var speaker = saved_state.fake_tx(user_id, Moment.epoch())
+    talk.say(edit db, edit speaker, id, "{seat}")
+    lines = talk.recent(backend.fake_user("ann"), db, id)
+    expect lines.first_where(line => line.text == "{seat}")?.speaker == shown[seat]
+  }
+}
+
 // ## A model of the guest list
 
 type Friend = bo | cy
@@ -268,7 +313,12 @@ test "who is seated, and who can see and speak, agree with the model" (steps: St
         == model.seats
       expect (now.stage is :playing) == model.has_started
       expect party.ann.send(Server.talk.recent(party.id)).map(line => line.speaker)
-        == model.speakers
+        == model.speakers.map(name => if model.seats.has(name) {
+          name
+        } else {
+          Text("{name} (left)")
+        })
+
       for friend in Friend.all {
         seen = friends[Int(friend)].send(Server.picnics.mine())
         expect seen.size <= 1 and seen.first()?.my_seat == model.seats.find(friend.shown())

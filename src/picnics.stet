@@ -50,6 +50,8 @@ export query one(user: User, db: State, id: Text) -> Details {
       and saved.players.get(result.my_seat) == Player.person(user.id)
   }
 
+  claim if succeeds { guests.names_differ(result.guests) }
+
   Details(user, db, db.seated(user.id, id))
 }
 
@@ -58,7 +60,7 @@ const recent_results = 3
 // The user's unfinished picnics, and then the last few that have finished.
 export query mine(user: User, db: State) -> List<Details> {
   claim if succeeds {
-    every shown in result { db.has_seat(user.id, shown.id) }
+    every shown in result { db.has_seat(user.id, shown.id) and guests.names_differ(shown.guests) }
   }
 
   db.own_picnics(user.id, recent_results).map(seated => Details(user, db, seated))
