@@ -46,6 +46,7 @@ About requests:
 - Removing a guest unseats no person but the one whom the host was shown, even if another has their name.
 - Accepting an invitation only gives a seat at the picnic that has that invitation now.
 - A player who opens a picnic is sent its saved county, moves and stage, and their own seat. The first screen lists only picnics at which they have a seat.
+- No two seats have the same name in a picnic, an invitation or the first screen's list, as they're sent. Which number a namesake gets, and the names in the chat, are only tested.
 - Someone with no seat, even an admin, is refused by each of the twelve calls that take a picnic's id, just as if it didn't exist.
 
 ### Where the proofs stop
@@ -77,6 +78,8 @@ The page uses the starter's look, data_table, zoomable, dialog, toasts, tooltips
 
 ## Accounts
 Anyone can join, with a code that's mailed to them, unless share/joining.stet says otherwise. No admin is needed to play. Staff can invite and disable members, and admins give roles, and can demote or disable each other.
+
+People may share a name, and at a picnic the later ones are numbered, as in "Ann (2)". Only identical names are: look-alike and invisible ones aren't caught. Nor is a name that copies one of the page's labels, such as "Ann (left)" or "Aunt Mabel (computer)".
 
 Each account has a daily limit. One that hosted 50 or more picnics that finished in the last 24 hours can't host another, but can still play those it has, and join other people's. Finished picnics never expire, and are kept in memory. The limit is for each account and not for the server, so someone with many accounts can add that many for each.
 

@@ -91,7 +91,8 @@ h1, h2 { overflow-wrap: anywhere }
 
 .seats { display: grid; margin: 0; padding: 0 }
 .seats li { display: flex; align-items: center; gap: .6rem; min-width: 0; min-height: 2.1rem; margin: 0 }
-.seats .name { flex: 1; overflow: hidden; text-overflow: ellipsis; white-space: nowrap }
+/* A long name wraps, since its end may be the number that tells it from a namesake's. */
+.seats .name { flex: 1; overflow-wrap: anywhere }
 .score { min-width: 2ch; font-size: 1.25rem; font-variant-numeric: tabular-nums; text-align: end }
 
 .timeline { padding-top: .6rem; border-top: 1px solid var(--border); overflow-wrap: anywhere }

@@ -2,11 +2,12 @@
 import calls { Seen }
 import server/backend { Tx, User }
 import ./account
+import ./namesakes
 import ./picnic { Picnic, Player }
 import ./picnic_rules
 import ./state { State }
 
-// People can share a name, and seats move up when someone leaves, so only `user_id` says who it is.
+// Seats and namesakes' numbers move up when someone leaves, so only `user_id` says who it is.
 pub data Guest { key seat: Int, user_id: Text?, name: Text, is_host: Bool, is_computer: Bool }
 
 pub spec fn names_differ(guests: [Guest]) -> Bool {
@@ -18,16 +19,31 @@ pub spec fn names_differ(guests: [Guest]) -> Bool {
 pub fn list(db: State, picnic: Picnic) -> List<Guest> {
   claim names_differ(result)
 
+  names = seat_names(db, picnic)
   List.filled_by(picnic.players.size, seat => match picnic.players[seat] {
     :person(id) => Guest {
       seat,
       user_id: id,
-      name: account.name_of(db, id),
+      name: names[seat],
       is_host: id == picnic.host_id,
       is_computer: false,
     }
-    :computer(name) => Guest { seat, user_id: none, name, is_host: false, is_computer: true }
+    :computer(_) => Guest {
+      seat,
+      user_id: none,
+      name: names[seat],
+      is_host: false,
+      is_computer: true,
+    }
   })
+}
+
+// What each seat is called, wherever it's shown.
+pub fn seat_names(db: State, picnic: Picnic) -> List<Text> {
+  namesakes.numbered(picnic.players.map(player => match player {
+    :person(id) => account.name_of(db, id)
+    :computer(name) => name
+  }))
 }
 
 // Whether the user can take up an invitation. They only learn the picnic's id once they have.

@@ -214,10 +214,10 @@ test "each seat has its own name, or the lowest number that nobody has, in the c
     expect some(shown[seat]) == if given[..seat].has(name) { lowest_free } else { some(name) }
 
     :person(user_id) = picnic.players[seat] else continue
-    var speaker = saved_state.fake_tx(user_id, Moment.epoch())
-    talk.say(edit db, edit speaker, id, "{seat}")
-    lines = talk.recent(backend.fake_user("ann"), db, id)
-    expect lines.first_where(line => line.text == "{seat}")?.speaker == shown[seat]
+    var after = copy db, speaker = saved_state.fake_tx(user_id, Moment.epoch())
+    talk.say(edit after, edit speaker, id, "Hello")
+    expect talk.recent(backend.fake_user("ann"), after, id).map(line => line.speaker)
+      == [shown[seat]]
   }
 }
 

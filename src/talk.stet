@@ -1,6 +1,7 @@
 // What the players at a picnic say to each other.
 import server/backend { Tx, User }
 import ./account
+import ./guests
 import ./picnic { RemarkText, max_remarks }
 import ./state { State }
 
@@ -10,11 +11,15 @@ pub data Line { key id: Text, speaker: Text, seat: Int?, text: Text }
 // The latest lines, starting with the oldest.
 export query recent(user: User, db: State, id: Text) -> List<Line> {
   seated = db.seated(user.id, id)
-  db.latest_remarks(seated, max_remarks).reversed().map(((remark_id, remark)) => Line {
-    id: remark_id,
-    speaker: account.name_of(db, remark.speaker_id),
-    seat: seated.picnic.seat_of(remark.speaker_id),
-    text: remark.text,
+  names = guests.seat_names(db, seated.picnic)
+  db.latest_remarks(seated, max_remarks).reversed().map(((remark_id, remark)) => {
+    seat = seated.picnic.seat_of(remark.speaker_id)
+    speaker: Text = match seat {
+      some(at) => names[at]
+      none => "{account.name_of(db, remark.speaker_id)} (left)"
+    }
+
+    Line { id: remark_id, speaker, seat, text: remark.text }
   })
 }
 
