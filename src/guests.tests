@@ -354,6 +354,36 @@ test "a newcomer follows a copied invitation, makes an account, sits down and le
   })
 }
 
+test "the host stops a link that has got out, and everyone keeps their seat" with test_tabs {
+  play(() => {
+    (party, cy, di) = (gathered(), joined("Cy"), joined("Di"))
+    old_code = party.details().invitation
+    _ = cy.send(Server.guests.accept(old_code))
+    party.bo.send(Server.guests.leave(party.id))
+    bo_tab = party.bo.open_tab("/invitations/{old_code}")
+    (ann_tab, cy_tab) =
+      (party.ann.open_tab("/picnics/{party.id}"), cy.open_tab("/picnics/{party.id}"))
+    ann_tab.click("New link")
+
+    wait(2s)
+    expect bo_tab.has_text(css("h1"), "This invitation no longer works.")
+    expect party.bo.send(Server.guests.accept(old_code)) fails e and e.kind is :not_found
+    new_code = party.details().invitation
+    expect cy_tab.value("Invitation link").ends_with("/invitations/{new_code}")
+    expect not cy_tab.is_visible("New link")
+    _ = di.send(Server.guests.accept(new_code))
+    expect party.details().guests.map(guest => guest.name) == ["Ann", "Cy", "Di"]
+
+    // The button stays when the seats are full, and goes at the start.
+    for _ in 0..3 { party.ann.send(Server.guests.add_computer(party.id)) }
+    wait(2s)
+    ann_tab.click("New link")
+    expect party.details().invitation != new_code and party.details().guests.size == 6
+    ann_tab.click("Start the picnic")
+    expect not ann_tab.is_visible("New link")
+  })
+}
+
 test "an invitation that's opened too late says so" with test_tabs {
   play(() => {
     tab = joined("Cy").open_tab("/invitations/{started().details().invitation}")
