@@ -232,6 +232,7 @@ type Step =
   | say(Friend)
   | add_computer
   | remove_second
+  | new_link
   | start_play
   | crash
 
@@ -241,7 +242,7 @@ data Model {
   seats: List<Text> = ["Ann", "Bo"],
   speakers: List<Text> = [],
   has_started: Bool = false,
-  first_link_works: Bool = true,
+  link_changes: Int = 0,
 }
 
 table Friend.shown(self) -> Text {
@@ -253,7 +254,7 @@ table Friend.shown(self) -> Text {
 fn Model.apply(edit self, step: Step) -> Bool {
   match step {
     :accept(friend) => return @seats.has(friend.shown()) or @sit(friend.shown())
-    :use_first_link(friend) => return @first_link_works and @apply(:accept(friend))
+    :use_first_link(friend) => return @link_changes == 0 and @apply(:accept(friend))
     :add_computer => return @sit("computer")
     :leave(friend) => {
       seat = @seats.find(friend.shown()) else return false
@@ -264,7 +265,9 @@ fn Model.apply(edit self, step: Step) -> Bool {
       @speakers.push(friend.shown())
     }
     :remove_second | :start_play if @has_started or @seats.size < 2 => return false
-    :remove_second => if @seats.remove(1) != "computer" { @first_link_works = false }
+    :remove_second => if @seats.remove(1) != "computer" { @link_changes += 1 }
+    :new_link if @has_started => return false
+    :new_link => @link_changes += 1
     :start_play => @has_started = true
     :crash => {}
   }
@@ -284,7 +287,7 @@ test "who is seated, and who can see and speak, agree with the model" (steps: St
     party = gathered()
     friends = [party.bo, joined("Cy")]
     first_link = party.details().invitation
-    var model = Model {}
+    var model = Model {}, old_links = List<Text>()
     for step in steps {
       before = party.details()
       reply = match step {
@@ -298,6 +301,8 @@ test "who is seated, and who can see and speak, agree with the model" (steps: St
             else Guest { seat: 1, user_id: none, name: "Bo", is_host: false, is_computer: false }
           party.ann.post_call(Server.guests.remove(party.id, Seen.of(second)))
         }
+        :new_link => party.ann.with_header("idempotency-key", "k{model.link_changes}")
+          .post("/_calls/guests/new_link", "\{\"id\":\"{party.id}\"\}")
         :start_play => party.ann.post_call(Server.hosting.start(party.id))
         :crash => {
           kill()
@@ -322,6 +327,14 @@ test "who is seated, and who can see and speak, agree with the model" (steps: St
       for friend in Friend.all {
         seen = friends[Int(friend)].send(Server.picnics.mine())
         expect seen.size <= 1 and seen.first()?.my_seat == model.seats.find(friend.shown())
+      }
+
+      // A link that has been changed never works again.
+      if now.invitation != before.invitation { old_links.push(before.invitation) }
+      expect old_links.size == model.link_changes
+      for code in old_links {
+        expect party.bo.send(Server.guests.invitation(code)) fails e and e.kind is :not_found
+        expect party.bo.send(Server.guests.accept(code)) fails e and e.kind is :not_found
       }
     }
   })
