@@ -9,7 +9,6 @@ Each has the answer that the app gives today.
 - **What if the blanket has no free square?** That can't happen, since it starts with at least two squares for each player.
 - **Is there a last round of dishes once the blanket can't open?** No. The last unfolding ends the game.
 - **What if the player who has to move never comes back?** Nobody may move for them, and there's no clock. The others can leave, or the host can call the picnic off.
-- **Can the host stop a link that has got out?** Only by removing a person. Someone who leaves first keeps a link that works, and can come back and read the chat until the picnic starts. The alternative is a button for a new link.
 
 ## Rules that must always hold
 
@@ -30,7 +29,8 @@ Each has the answer that the app gives today.
 12. Nobody speaks in another's name, or at a picnic that they aren't at.
 13. The host has the first seat, and nobody has two. A picnic that has started has at least two players and a village.
 14. No two seats at a picnic show the same name.
-15. Someone who hosted 50 or more picnics that finished in the last 24 hours can't host another, by rematch or otherwise. That never stops them starting or finishing one that they have, or joining someone else's.
+15. Once the link is changed, the old one shows nothing and seats nobody.
+16. Someone who hosted 50 or more picnics that finished in the last 24 hours can't host another, by rematch or otherwise. That never stops them starting or finishing one that they have, or joining someone else's.
 
 ### Who may see what
 - **A visitor** sees the rules, and can make an account.
@@ -52,9 +52,9 @@ Each has the answer that the app gives today.
 - Someone who leaves can no longer see that picnic, and gets no result from it. What they said stays, with "(left)" after their name unless they come back.
 - Of the seats that have the same name, computer guests included, the earliest keeps it. Each later one gets the lowest number, from 2, that gives a name nobody there has, as in "Ann (2)".
 - The numbers follow who is seated now, so they can change when someone comes or goes. Someone who has gone has none, in the chat or in their stand-in's name. Results lists rivals from many picnics, and doesn't number them.
-- Any player can pass on the invitation. Removing a person changes it, so the old link stops working for everyone.
+- Any player can pass on the invitation. Until the start, the host can change it with "New link", even when the seats are full, and everyone keeps their seat. Removing a person changes it too, but leaving doesn't.
 - A picnic that's called off is deleted with its chat, and has no result.
-- The first player to ask for a rematch hosts it, on a new map with the same computer guests. The others get a seat when they ask too, until it's full or has started. If someone has been removed from it, they need its invitation.
+- The first player to ask for a rematch hosts it, on a new map with the same computer guests. The others get a seat when they ask too, until it's full or has started. Once its link has been changed, they need that link, and asking again starts another rematch.
 - Nobody can host more than 20 unfinished picnics.
 - The chat keeps its latest 100 lines, each of up to 300 characters. Older ones are deleted.
 - The first screen shows the last three finished picnics, and Results has them all.

@@ -44,17 +44,18 @@ About requests:
 - A new picnic is only refused for the daily limit, or the limit on unfinished ones.
 - The host isn't refused when starting a picnic that has two players and a village, or calling off an unfinished one. Nor is a guest who leaves one, and they then have no seat.
 - Removing a guest unseats no person but the one whom the host was shown, even if another has their name.
-- Accepting an invitation only gives a seat at the picnic that has that invitation now.
+- An invitation only shows, or gives a seat at, the picnic that has that invitation now.
+- Asking for a new link is accepted exactly when it's the host, before the start. Everyone keeps their seat, and the picnic is no longer open as a rematch. That the link really is a different one is only tested.
 - A player who opens a picnic is sent its saved county, moves and stage, and their own seat. The first screen lists only picnics at which they have a seat.
 - No two seats have the same name in a picnic, an invitation or the first screen's list, as they're sent. Which number a namesake gets, and the names in the chat, are only tested.
-- Someone with no seat, even an admin, is refused by each of the twelve calls that take a picnic's id, just as if it didn't exist.
+- Someone with no seat, even an admin, is refused by each of the thirteen calls that take a picnic's id, just as if it didn't exist.
 
 ### Where the proofs stop
 - They trust Stet's store, and that sign-in names the right user. They end at what a query returns, so they don't cover what the page draws or sends.
 - They're about calls that return, and so not one that's stopped for its time or memory, or by a full server. Playing a move, replaying a game and adding a move to a picnic are also proved not to panic, but the rest of a request isn't, and nor is the computer's search.
 - They cover this build's changes. That an older picnic has sound seats and the right stage is checked, as below.
 - A starting blanket is proved to cover the county's middle square, and to have two squares for each player. Its exact shape and the counties' sizes are only tested.
-- The twelve calls are listed by hand in src/privacy.stet, so a new one isn't covered until it's added. An export that gets a picnic by its id won't compile until it's listed in src/main.stet, which is the reminder. That proof says nothing of how long a refusal takes, or of what an invitation or the results show.
+- The thirteen calls are listed by hand in src/privacy.stet, so a new one isn't covered until it's added. An export that gets a picnic by its id won't compile until it's listed in src/main.stet, which is the reminder. That proof says nothing of how long a refusal takes, or of what an invitation or the results show.
 
 ## What's checked at run time
 - The rules about saved picnics are checked again before each change is saved.

@@ -94,6 +94,7 @@ fn try_hosting(host: TestClient, guest: TestClient) {
   finish_and_play_again(host, guest, "Sunday lunch")
   id = hosted_for(host, guest, "Sunday lunch")
   guest.send(Server.guests.leave(id))
+  host.send(Server.guests.new_link(id))
   for _ in 0..2 { host.send(Server.guests.add_computer(id)) }
   host.send(Server.guests.remove(id, calls.Seen.of(host.send(Server.picnics.one(id)).guests[1])))
   host.send(Server.hosting.lay_out(id, test_county()))
@@ -137,6 +138,7 @@ fn set_up_users(name: Str) -> Customer {
 // The user hosts a picnic at each stage, and is a guest at another.
 fn set_up_picnics(user: TestClient, friend: TestClient, name: Str) {
   lunch = hosted_for(user, friend, "{name}'s lunch")
+  user.send(Server.guests.new_link(lunch))
   user.send(Server.hosting.lay_out(lunch, test_county()))
   user.send(Server.hosting.set_village(lunch, at(1, 1), :pie))
   user.send(

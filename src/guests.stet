@@ -57,6 +57,14 @@ pub fn welcome(user_id: Str, id: Str, picnic: Picnic) -> Welcome {
 pub data Invitation { title: Text, guests: List<Guest>, welcome: Welcome }
 
 export query invitation(user: User, db: State, code: Text) -> Invitation {
+  claim if succeeds {
+    any id: Text {
+      db.saved_picnic(id) is some(saved)
+        and saved.invitation == code
+        and saved.title == result.title
+    }
+  }
+
   claim if succeeds { names_differ(result.guests) }
 
   (id, picnic) = db.invited_to(code)
@@ -117,12 +125,36 @@ export mutation remove(edit db: State, edit tx: Tx, id: Text, seen: Seen<Guest>)
   guest = list(db, picnic).get(seat) else fail calls.invalid("That guest has already left.")
   seen.check_unchanged(guest)
   if guest.is_host { fail calls.invalid(host_stays) }
-  if picnic.players.remove(seat) is :person(_) {
-    picnic.invitation = tx.new_id()
-    picnic.rematch_of = none
+  if picnic.players.remove(seat) is :person(_) { close_ways_in(edit picnic, edit tx) }
+  db.save_picnic(tx, id, picnic)
+}
+
+// For when the link has got out.
+export mutation new_link(edit db: State, edit tx: Tx, id: Text) {
+  claim succeeds
+    == ((old db).saved_for_host(tx.user_id, id) is some(was) and was.stage is :gathering)
+
+  // Only the ways in change, so everyone keeps their seat.
+  claim if succeeds {
+    (old db).saved_picnic(id) is some(was)
+      and db.saved_picnic(id) is some(now)
+      and identical(now, Picnic {
+        ..was,
+        invitation: now.invitation,
+        rematch_of: none,
+        changed_at: tx.now,
+      })
   }
 
+  var picnic = db.being_arranged(tx.user_id, id)
+  close_ways_in(edit picnic, edit tx)
   db.save_picnic(tx, id, picnic)
+}
+
+// From now on, it takes the new link to get a seat, even at a rematch.
+fn close_ways_in(edit picnic: Picnic, edit tx: Tx) {
+  picnic.invitation = tx.new_id()
+  picnic.rematch_of = none
 }
 
 // During play, the computer takes over the seat, so that the others can finish.

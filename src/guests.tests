@@ -71,6 +71,24 @@ test "a guest who is removed can't come back by the old invitation" {
   })
 }
 
+test "someone who accepts as the link is changed has a seat exactly if they were told so" {
+  play(() => {
+    (party, cy) = (gathered(), joined("Cy"))
+    code = party.details().invitation
+    simulate(only: [], () => {
+      statuses = tasks.map_index(2, i => if i == 0 {
+        party.ann.post_call(Server.guests.new_link(party.id)).status()
+      } else {
+        cy.post_call(Server.guests.accept(code)).status()
+      })
+
+      now = party.details()
+      expect now.invitation != code
+      expect (statuses, now.guests.size) is ([200, 200], 3) | ([200, 404], 2)
+    })
+  })
+}
+
 test "a host whose screen is behind doesn't remove whoever has that seat now" {
   play(() => {
     party = gathered()
@@ -301,8 +319,7 @@ test "who is seated, and who can see and speak, agree with the model" (steps: St
             else Guest { seat: 1, user_id: none, name: "Bo", is_host: false, is_computer: false }
           party.ann.post_call(Server.guests.remove(party.id, Seen.of(second)))
         }
-        :new_link => party.ann.with_header("idempotency-key", "k{model.link_changes}")
-          .post("/_calls/guests/new_link", "\{\"id\":\"{party.id}\"\}")
+        :new_link => party.ann.post_call(Server.guests.new_link(party.id))
         :start_play => party.ann.post_call(Server.hosting.start(party.id))
         :crash => {
           kill()

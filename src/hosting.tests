@@ -51,6 +51,7 @@ test "a guest, a stranger and a visitor are each refused what's for the host" {
       Server.hosting.start(party.id),
       Server.hosting.call_off(party.id),
       Server.guests.add_computer(party.id),
+      Server.guests.new_link(party.id),
       Server.guests.remove(party.id, calls.Seen.of(party.details().guests[1])),
     ] {
       expect party.bo.send(call) fails e and e.message == "Only the host can do that."
@@ -143,6 +144,19 @@ test "a guest who is removed from a rematch can't come back by asking again" {
     bo = copy party.ann.send(Server.picnics.one(id)).guests[1]
     party.ann.send(Server.guests.remove(id, calls.Seen.of(bo)))
     expect party.bo.send(again) != id
+  })
+}
+
+test "after a new link, a player needs it to get into the rematch" {
+  play(() => {
+    party = started()
+    play_until(party, 12)
+    again = Server.hosting.play_again(party.id)
+    id = party.ann.send(again)
+    party.ann.send(Server.guests.new_link(id))
+    expect party.bo.send(again) != id
+    code = party.ann.send(Server.picnics.one(id)).invitation
+    expect party.bo.send(Server.guests.accept(code)) == id
   })
 }
 
@@ -328,7 +342,7 @@ test "a player isn't asked to join a rematch that has started without them" with
   })
 }
 
-type RematchStep = bo_asks | bo_leaves | fill_up | remove_last | start_play | call_off
+type RematchStep = bo_asks | bo_leaves | fill_up | remove_last | new_link | start_play | call_off
 type RematchSteps = List<RematchStep> where it.size <= 4
 
 test "whatever becomes of a rematch, its button is offered exactly when it would work" (
@@ -352,6 +366,7 @@ test "whatever becomes of a rematch, its button is offered exactly when it would
           seated = ann.send(Server.picnics.one(id)).guests catch _ { continue }
           _ = ann.post_call(Server.guests.remove(id, calls.Seen.of(seated[seated.size - 1])))
         }
+        :new_link => _ = ann.post_call(Server.guests.new_link(id))
         :start_play => _ = ann.post_call(Server.hosting.start(id))
         :call_off => _ = ann.post_call(Server.hosting.call_off(id))
       }

@@ -35,6 +35,7 @@ claim never uses state.State.seated except [
   guests.leave,
   guests.add_computer,
   guests.remove,
+  guests.new_link,
   hosting.play_again,
   hosting.lay_out,
   hosting.set_village,

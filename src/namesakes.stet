@@ -10,7 +10,9 @@ pub fn numbered(names: [Text]) -> List<Text> {
   for seat, name in names {
     invariant shown.size == seat
     invariant every i in 0..seat { not shown[..i].has(shown[i]) }
-    invariant every i in 0..seat { if names[..i].has(names[i]) { not names.has(shown[i]) } else { shown[i] == names[i] } }
+    invariant every i in 0..seat {
+      if names[..i].has(names[i]) { not names.has(shown[i]) } else { shown[i] == names[i] }
+    }
 
     if not names[..seat].has(name) {
       shown.push(name)
@@ -18,7 +20,10 @@ pub fn numbered(names: [Text]) -> List<Text> {
     }
 
     var number = 2
-    while names.has(with_number(name, number)) or shown.has(with_number(name, number)) { number += 1 }
+    while names.has(with_number(name, number)) or shown.has(with_number(name, number)) {
+      number += 1
+    }
+
     shown.push(with_number(name, number))
   }
 

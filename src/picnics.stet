@@ -60,7 +60,9 @@ const recent_results = 3
 // The user's unfinished picnics, and then the last few that have finished.
 export query mine(user: User, db: State) -> List<Details> {
   claim if succeeds {
-    every shown in result { db.has_seat(user.id, shown.id) and guests.names_differ(shown.guests) }
+    every shown in result {
+      db.has_seat(user.id, shown.id) and guests.names_differ(shown.guests)
+    }
   }
 
   db.own_picnics(user.id, recent_results).map(seated => Details(user, db, seated))

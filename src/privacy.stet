@@ -25,6 +25,7 @@ pub type Request =
   | set_village(square: Square, wants: Food?)
   | add_computer
   | remove(seen: Seen<Guest>)
+  | new_link
   | start
   | call_off
 
@@ -78,6 +79,7 @@ pub fn send(edit db: State, edit tx: Tx, user: User, id: Text, request: Request)
     :set_village(square, wants) => hosting.set_village(edit db, edit tx, id, square, wants)
     :add_computer => guests.add_computer(edit db, edit tx, id)
     :remove(seen) => guests.remove(edit db, edit tx, id, seen)
+    :new_link => guests.new_link(edit db, edit tx, id)
     :start => hosting.start(edit db, edit tx, id)
     :call_off => hosting.call_off(edit db, edit tx, id)
   }

@@ -77,7 +77,7 @@ test "each move that breaks a rule is refused, with the reason" {
   })
 }
 
-test "once play has begun, nobody can join or change the county" {
+test "once play has begun, nobody can join, or change the county or the link" {
   play(() => {
     party = started()
     expect joined("Cy").send(Server.guests.accept(party.details().invitation)) fails e
@@ -86,6 +86,7 @@ test "once play has begun, nobody can join or change the county" {
       Server.hosting.lay_out(party.id, test_county()),
       Server.hosting.set_village(party.id, at(0, 0), :pie),
       Server.hosting.start(party.id),
+      Server.guests.new_link(party.id),
     ] {
       expect party.ann.send(call) fails e and e.message == "This picnic has already started."
     }

@@ -9,6 +9,8 @@ import ../../src/guests { Guest }
 import ../../src/picnics { Details }
 
 pub view GuestList(picnic: Details) {
+  live has_room = picnic.guests.size < max_players
+
   <section class="card stack">
     <h2>"Guests " <small class="muted">"{picnic.guests.size} of {max_players} seats"</small></h2>
     <ul class="seats" tabindex="-1">
@@ -23,13 +25,16 @@ pub view GuestList(picnic: Details) {
         </li>
       }
     </ul>
-    if picnic.guests.size < max_players {
-      <InvitationLink code={picnic.invitation}/>
-      if picnic.is_host {
-        <button on.click={await Server.guests.add_computer(picnic.id)}>
-          <Icon name={icons.bot}/>"Add a computer guest"
-        </button>
-      }
+    if @has_room { <InvitationLink code={picnic.invitation}/> }
+    if picnic.is_host {
+      <div class="row">
+        if @has_room {
+          <button on.click={await Server.guests.add_computer(picnic.id)}>
+            <Icon name={icons.bot}/>"Add a computer guest"
+          </button>
+        }
+        <NewLinkButton id={picnic.id}/>
+      </div>
     }
   </section>
 }
@@ -59,6 +64,17 @@ view RemoveButton(id: Str, guest: Guest) {
     }
   >
     <Icon name={icons.x}/>
+  </button>
+}
+
+view NewLinkButton(id: Str) {
+  <button
+    on.click={
+      await Server.guests.new_link(id)
+      toasts.show("The old link no longer works. Everyone keeps their seat.", kind: :success)
+    }
+  >
+    <Icon name={icons.refresh_cw}/>"New link"
   </button>
 }
 
