@@ -1,5 +1,5 @@
 import tasks
-import test_tabs { css }
+import test_tabs { BrowserTab, css }
 import server/scenarios { anonymous, becomes_true, kill, wait }
 import ../share/computer
 import ../share/game { at }
@@ -275,6 +275,37 @@ test "a host who tries two sizes can get back the map that they made" with test_
     tab.click("27 × 27")
     tab.click("Undo")
     expect party.details().county == test_county()
+  })
+}
+
+fn click_slowly(tab: BrowserTab, target: Str) {
+  tab.set_network(:late_request(2s))
+  tab.click(target)
+}
+
+test "on a slow network, a second click takes the village away again" with test_tabs {
+  play(() => {
+    party = gathered()
+    tab = party.ann.open_tab("/picnics/{party.id}")
+    click_slowly(tab, "A1")
+    click_slowly(tab, "A1")
+    wait(10s)
+    expect party.details().county == test_county() and tab.count(css(".village")) == 6
+  })
+}
+
+test "on a slow network, Undo brings back a village that was still being sent" with test_tabs {
+  play(() => {
+    party = gathered()
+    tab = party.ann.open_tab("/picnics/{party.id}")
+    click_slowly(tab, "A1")
+    click_slowly(tab, "Clear the map")
+    expect becomes_true(10s, () => tab.is_visible("Undo"))
+    wait(each(0s, 5s))
+    click_slowly(tab, "Undo")
+    wait(10s)
+    expect party.details().county == test_county().with_village(at(0, 0), :berries)
+    expect tab.count(css(".village")) == 7
   })
 }
 
