@@ -2,6 +2,7 @@ import tasks
 import test_tabs { BrowserTab, css }
 import server/scenarios { anonymous, becomes_true, kill, wait }
 import ../share/computer
+import ../share/county { CountySize }
 import ../share/game { at }
 import ../share/history
 import ./account { joined }
@@ -336,6 +337,57 @@ test "Undo brings back the map as the host last made it or let it stand" (steps:
     tab.click("Scatter again")
     tab.click("Undo")
     expect party.details().county == kept
+  })
+}
+
+type Lag = prompt | late_request | late_reply
+type SlowSteps = List<(MapStep, Lag)> where it.size <= 12
+
+// What doesn't depend on a scattering's luck. It never puts a village on the middle square.
+fn outline(county: County) -> (CountySize, Int, Food?) {
+  middle = county.size.side / 2
+  (county.size, county.villages.size, county.villages.get(at(middle, middle)))
+}
+
+test "whatever the host presses, the map ends as it would on a fast network" (steps: SlowSteps)
+    with test_tabs {
+  set_time_limit(120s)
+  play(() => {
+    fast = gathered()
+    slow = Party {
+      id: fast.bo.send(Server.hosting.create(test_county(), "Slow")),
+      ann: fast.bo,
+      bo: fast.ann,
+    }
+
+    (fast_tab, slow_tab) =
+      (fast.ann.open_tab("/picnics/{fast.id}"), slow.ann.open_tab("/picnics/{slow.id}"))
+    for (step, lag) in steps {
+      is_small = fast.details().county.size is :small
+      target: Str = match step {
+        :scatter => "Scatter again"
+        :clear => "Clear the map"
+        :resize => if is_small { "21 × 21" } else { "15 × 15" }
+        :dot => if is_small { "H8" } else { "K11" }
+        :undo if fast_tab.is_visible("Undo") => "Undo"
+        :undo | :pause => {
+          wait(3s)
+          continue
+        }
+      }
+
+      match lag {
+        :prompt => {}
+        :late_request => slow_tab.set_network(:late_request(2s), optional: true)
+        :late_reply => slow_tab.set_network(:late_reply(2s), optional: true)
+      }
+
+      for tab in [fast_tab, slow_tab] { tab.click(target) }
+      expect slow_tab.count(css(".village")) == fast_tab.count(css(".village"))
+    }
+
+    wait(1m)
+    expect outline(slow.details().county) == outline(fast.details().county)
   })
 }
 
