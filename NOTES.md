@@ -42,6 +42,7 @@ Each has the answer that the app gives today.
 - Players set their dishes in seat order. The host leads the first round, and the lead passes on by one seat each round.
 - There are four foods, and a player may set any of them in any round.
 - A county is 15, 21 or 27 squares across. Scattering puts a village on about one square in four, and leaves the middle clear, but the host may put one anywhere.
+- The host sees each change to the map at once, and the map ends the same on a slow network as on a fast one. A change that can't be saved is taken off again, with a notice.
 - Replacing the map can be undone for ten seconds. After several replacements in a row, Undo goes back to the map from before the first.
 - The blanket starts as 3 by 2 for two players, 3 by 3 for three or four, and 4 by 3 for five or six.
 - The host always plays, and can't leave.

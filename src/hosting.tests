@@ -1,6 +1,6 @@
 import tasks
 import test_tabs { BrowserTab, css }
-import server/scenarios { anonymous, becomes_true, kill, wait }
+import server/scenarios { anonymous, becomes_true, consistently, kill, wait }
 import ../share/computer
 import ../share/county { CountySize }
 import ../share/game { at }
@@ -303,10 +303,35 @@ test "on a slow network, Undo brings back a village that was still being sent" w
     click_slowly(tab, "Clear the map")
     expect becomes_true(10s, () => tab.is_visible("Undo"))
     wait(each(0s, 5s))
-    click_slowly(tab, "Undo")
+    tab.click("Undo")
     wait(10s)
     expect party.details().county == test_county().with_village(at(0, 0), :berries)
     expect tab.count(css(".village")) == 7
+  })
+}
+
+test "on a slow network, a village stays on the map while the next ones are being sent"
+    with test_tabs {
+  play(() => {
+    party = gathered()
+    tab = party.ann.open_tab("/picnics/{party.id}")
+    for square in ["A1", "B1"] { click_slowly(tab, square) }
+    expect consistently(3s, () => tab.count(css(".village")) == 8)
+    click_slowly(tab, "A1")
+    expect consistently(5s, () => tab.count(css(".village")) == 7)
+    expect party.details().county == test_county().with_village(at(1, 0), :berries)
+  })
+}
+
+test "a village that couldn't be saved comes off the map again" with test_tabs {
+  play(() => {
+    party = gathered()
+    tab = party.ann.open_tab("/picnics/{party.id}")
+    tab.set_network(:offline)
+    tab.click("A1")
+    expect tab.count(css(".village")) == 7
+    wait(1m)
+    expect tab.count(css(".village")) == 6 and party.details().county == test_county()
   })
 }
 

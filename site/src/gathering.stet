@@ -14,11 +14,28 @@ import ./square_picker { SquarePicker }
 pub view Gathering(picnic: Details) {
   var food = Food.berries
   var undo_to: County? = none  // The host's own map, while they're trying others in its place.
-  live game = progress.current_game(picnic)
-  live squares = picnic.county.size.area().squares()
+
+  // The map is drawn and edited as it will be once the host's changes have arrived, so that what a
+  // click does never depends on how fast the network is. A change that fails drops out by itself.
+  live new_map = Server.hosting.lay_out.pending.last_where(call => call.args.id == picnic.id)
+  live current = {
+    var map = copy (@new_map?.args.county else picnic.county)
+    for call in Server.hosting.set_village.pending {
+      is_replaced = @new_map is some(later) and call.number < later.number
+      if call.args.id != picnic.id or is_replaced { continue }
+
+      // The server refuses a square that's outside the county too.
+      if map.with_village(call.args.square, call.args.wants) is some(next) { map = next }
+    }
+
+    map
+  }
+
+  live game = progress.current_game(Details { ..picnic, county: @current })
+  live squares = @current.size.area().squares()
 
   fn toggle_village(square: Square) {
-    wants = if picnic.county.villages.get(square) == @food { none } else { some(@food) }
+    wants = if @current.villages.get(square) == @food { none } else { some(@food) }
     @undo_to = none
     Server.hosting.set_village(picnic.id, square, wants)
   }
@@ -35,12 +52,7 @@ pub view Gathering(picnic: Details) {
   <div class="panel stack">
     <GuestList picnic={picnic}/>
     if picnic.is_host {
-      <CountyTools
-        id={picnic.id}
-        current={picnic.county}
-        food={edit @food}
-        undo_to={edit @undo_to}
-      />
+      <CountyTools id={picnic.id} current={@current} food={edit @food} undo_to={edit @undo_to}/>
       <button class="primary" on.click={await Server.hosting.start(picnic.id)}>
         "Start the picnic"
       </button>
@@ -59,10 +71,10 @@ view CountyTools(id: Str, current: County, edit food: Food, edit undo_to: County
 
     previous = copy (@undo_to else current)
     @undo_to = previous
-    await Server.hosting.lay_out(id, next)
+    Server.hosting.lay_out(id, next)
     is_undone = await toasts.show_with_button(notice, "Undo")
     @undo_to = none
-    if is_undone { await Server.hosting.lay_out(id, previous) }
+    if is_undone { Server.hosting.lay_out(id, previous) }
   }
 
   fn scatter(size: CountySize) {
