@@ -26,7 +26,7 @@ Each has the answer that the app gives today.
 9. Only the host lays out the county, changes the title or the invitation, starts the picnic or calls it off. Before the start, a guest can only take the next seat or give up their own. Nobody seats another person.
 10. Once play has begun, the county and the seats are fixed, except that someone who leaves gives their own seat to the computer.
 11. A picnic is finished as soon as its game is over. It then keeps its true scores, and is never removed.
-12. Nobody speaks in another's name, or at a picnic that they aren't at.
+12. Nobody speaks in another's name, or at a picnic that they aren't at. No line of chat that players can read is deleted while its picnic lasts.
 13. The host has the first seat, and nobody has two. A picnic that has started has at least two players and a village.
 14. No two seats at a picnic show the same name.
 15. Once the link is changed, the old one shows nothing and seats nobody.

@@ -37,7 +37,7 @@ About saved picnics, for every mutation and job:
 - The host has the first seat, and nobody has two. A picnic that has started has at least two players and a village.
 - Once play has begun the county and seats are fixed, except that a guest can give their own seat to the computer.
 - A picnic is marked finished exactly when its game is over, with that game's scores. It then keeps them, and can't be called off.
-- Only a picnic's players speak at it, each in their own name. What they've said is never edited, and is deleted with the picnic. Until then a chat doesn't grow past 100 lines, and no deletion leaves it with fewer.
+- Only a picnic's players speak at it, each in their own name. What they've said is never edited, and is deleted with the picnic. Until then a chat doesn't grow past 100 lines, and a line is only deleted if at least 100 newer ones remain, so none that players can read is lost.
 
 About requests:
 - A move is accepted exactly when the picnic is in play, the sender's screen is up to date, and the rules allow it for their seat. The move that's saved is the one that was sent, and no other picnic changes.
@@ -61,7 +61,7 @@ About requests:
 - The rules about saved picnics are checked again before each change is saved.
 - Picnics that were saved under other rules are checked when the server starts, for their seats, their stage and their scores.
 - Only staff set someone else's name.
-- A full chat loses its oldest line first.
+- A full chat's new line sorts after the one that it replaces. Lines are ordered by Stet's ids, which are trusted to go up.
 - A request is refused if a village is outside its county, or a name, a title or a remark is blank or too long. No picnic is saved with more than six seats.
 
 ## What's only tested

@@ -172,14 +172,16 @@ pub State is saved_state.Stored {
     )
     proved require kept_lines
 
-    tx.guard_rule(
+    // With the rule above, a line is only deleted if it leaves a whole chat of newer ones.
+    kept_latest = tx.keeps_rule(
       "a chat loses its oldest lines first",
       remarks.all_changes(before.remarks, (key, _, now) => {
         now is not none
           or not picnics.has(key.0)
-          or remarks.all().under(key.0).before(key).count() == 0
+          or remarks.all().under(key.0).limit(1).keys().all(oldest_kept => key < oldest_kept)
       }),
     )
+    proved require kept_latest
 
     // A chat that was saved before there was a limit may already be over it.
     kept_short = tx.keeps_rule(
@@ -260,6 +262,11 @@ pub fn State.remove_picnic(edit self, id: Str) {
 pub fn State.add_remark(edit self, edit tx: saved_state.Tx, seated: Seated, text: RemarkText) {
   lines = @remarks.keys_in(:under(seated.id))
   remark = Private(seated.id, Remark { speaker_id: tx.user_id, text })
-  @remarks.insert((seated.id, tx.new_id()), remark)
-  if lines.size >= max_remarks { @remarks.remove(lines[0]) }
+  key = (seated.id, tx.new_id())
+  @remarks.insert(key, remark)
+  if lines.size >= max_remarks {
+    // The store promises this, but doesn't tell the prover.
+    if key < lines[0] { panic("a new id sorts after earlier ones") }
+    @remarks.remove(lines[0])
+  }
 }

@@ -30,10 +30,14 @@ test "a picnic shows its own latest hundred lines" {
   play(() => {
     party = gathered()
     other = party.ann.send(Server.hosting.create(picnics.test_county(), "Tea"))
-    for number in 1..=101 { party.ann.send(Server.talk.say(party.id, "{number}")) }
+    for number in 1..=101 {
+      speaker = if number % 2 == 1 { party.ann } else { party.bo }
+      speaker.send(Server.talk.say(party.id, "{number}"))
+    }
+
     party.ann.send(Server.talk.say(other, "Elsewhere"))
     lines = party.bo.send(Server.talk.recent(party.id))
-    expect lines.size == 100 and lines[0].text == "2" and lines[99].text == "101"
+    expect lines.map(line => line.text) == List.filled_by(100, i => Text("{i + 2}"))
   })
 }
 
