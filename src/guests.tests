@@ -4,13 +4,15 @@ import server/backend
 import server/saved_state
 import server/scenarios { TestClient, as_user, kill, start, wait }
 import ../share/game { at }
-import ./account { join_by_form, join_with_address, joined }
+import ./account { join_by_form, join_with_address, joined, signed_in }
 import ./hosting
 import ./picnic { Stage }
 import ./main { play }
 import ./picnics { Party, gathered, test_county }
 import ./talk
 import ./turns { started }
+import ./results
+import ./people
 
 with scenarios
 
@@ -117,6 +119,52 @@ test "the host doesn't remove a namesake who moves up while they're being asked 
     wait(2s)
     ann.click("Remove")
     expect other_bo.send(Server.picnics.mine()).size == 1
+  })
+}
+
+// Everything that someone is sent about a picnic, by its queries and on its screens.
+fn sent_to(viewer: TestClient, id: Text, code: Text) -> Text {
+  var sent = ""
+  for reply in [
+    viewer.post_call(Server.picnics.one(id)),
+    viewer.post_call(Server.picnics.mine()),
+    viewer.post_call(Server.guests.invitation(code)),
+    viewer.post_call(Server.talk.recent(id)),
+    viewer.post_call(Server.results.mine()),
+  ] {
+    sent.add(reply.body)
+  }
+
+  for path in ["/", "/picnics/{id}", "/invitations/{code}"] { sent.add(viewer.get(path).body) }
+  sent
+}
+
+test "only the host is sent another person's account id, and only before the start" {
+  play(() => {
+    (party, cy) = (gathered(), joined("Cy"))
+    party.ann.send(Server.talk.say(party.id, "Hello"))
+    people = signed_in("admin").send(Server.people.list())
+    stage = each("gathering", "playing", "finished")
+    if stage != "gathering" { party.ann.send(Server.hosting.start(party.id)) }
+    if stage == "finished" { turns.play_until(party, 12) }
+
+    for (name, viewer) in [("Ann", party.ann), ("Bo", party.bo), ("Cy", cy)] {
+      sent = sent_to(viewer, party.id, party.details().invitation)
+      known = people.filter(person => person.name != name and sent.contains(person.id))
+      expected: List<Text> = if name == "Ann" and stage == "gathering" { ["Bo"] } else { [] }
+      expect sent.contains("Sunday lunch") and known.map(person => person.name) == expected
+    }
+  })
+}
+
+test "the host removes just the one of two namesakes whom she was shown" with test_tabs {
+  play(() => {
+    (party, bos) = gathered_with(["Bo", "Bo"])
+    (shown, seat_counts) = each(("Bo", [0, 1]), ("Bo (2)", [1, 0]))
+    ann = party.ann.open_tab("/picnics/{party.id}")
+    ann.click("Remove {shown}")
+    ann.click("Remove")
+    expect bos.map(bo => bo.send(Server.picnics.mine()).size) == seat_counts
   })
 }
 
