@@ -84,6 +84,30 @@ test "neither a stranger nor an admin can tell what's played or said at a picnic
   })
 }
 
+test "neither a guest nor anyone with the link can tell which account another guest has"
+    with scenarios {
+  set_time_limit(5m)
+  two_worlds.run(play, worlds => {
+    (party, cy) = (picnics.gathered(), joined("cy"))
+    (one_di, other_di) = (guests.namesake("Di", "di1"), guests.namesake("Di", "di2"))
+    code = party.details().invitation
+    _ = worlds.secretly_either(
+      owner: party.ann,
+      outsiders: [party.bo, cy],
+      () => sit_and_say(one_di, code),
+      () => sit_and_say(other_di, code),
+    )
+    try_hosting(party.bo, cy)
+    try_hosting(cy, party.bo)
+    try_resetting(party.bo, "ed")
+    try_resetting(cy, "flo")
+  })
+}
+
+fn sit_and_say(guest: TestClient, code: Text) -> Reply {
+  guest.post_call(Server.talk.say(guest.send(Server.guests.accept(code)), "Hello"))
+}
+
 fn serve_and_say(party: Party, food: Food, text: RemarkText) -> Reply {
   party.ann.send(Server.turns.make_move(party.id, 0, :place(at(6, 6), food)))
   party.ann.post_call(Server.talk.say(party.id, text))

@@ -16,6 +16,13 @@ pub spec fn names_differ(guests: [Guest]) -> Bool {
   }
 }
 
+// Whether any account id in this list is going to the picnic's host, before the start.
+pub spec fn keeps_ids_private(guests: [Guest], picnic: Picnic, sent_to: Str) -> Bool {
+  every guest in guests {
+    guest.user_id is none or (sent_to == picnic.host_id and picnic.stage is :gathering)
+  }
+}
+
 pub fn list(db: State, picnic: Picnic) -> List<Guest> {
   claim names_differ(result)
 
@@ -62,6 +69,7 @@ export query invitation(user: User, db: State, code: Text) -> Invitation {
       db.saved_picnic(id) is some(saved)
         and saved.invitation == code
         and saved.title == result.title
+        and keeps_ids_private(result.guests, saved, user.id)
     }
   }
 

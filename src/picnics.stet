@@ -51,6 +51,9 @@ export query one(user: User, db: State, id: Text) -> Details {
   }
 
   claim if succeeds { guests.names_differ(result.guests) }
+  claim if succeeds {
+    db.saved_picnic(id) is some(saved) and guests.keeps_ids_private(result.guests, saved, user.id)
+  }
 
   Details(user, db, db.seated(user.id, id))
 }
@@ -62,6 +65,12 @@ export query mine(user: User, db: State) -> List<Details> {
   claim if succeeds {
     every shown in result {
       db.has_seat(user.id, shown.id) and guests.names_differ(shown.guests)
+    }
+  }
+
+  claim if succeeds {
+    every shown in result {
+      db.saved_picnic(shown.id) is some(saved) and guests.keeps_ids_private(shown.guests, saved, user.id)
     }
   }
 
