@@ -35,8 +35,8 @@ Each has the answer that the app gives today.
 ### Who may see what
 - **A visitor** sees the rules, and can make an account.
 - **Anyone who is signed in** can host a picnic. With an invitation's link, they see that picnic's name and who is coming, and can take a seat until it starts.
-- **A player** sees everything about their own picnics, and nothing about any other. Players see each other's names, and never their email addresses.
-- **Staff and admins** look after accounts. They see no more of a picnic than anyone else does.
+- **A player** sees everything about their own picnics, and nothing about any other. Players see each other's names, and never their email addresses. Nobody is sent another person's account id, except the host before the start, for removals.
+- **Staff and admins** look after accounts, so their list of people has each one's address and id. They see no more of a picnic than anyone else does.
 
 ## Other rules
 - Players set their dishes in seat order. The host leads the first round, and the lead passes on by one seat each round.

@@ -48,6 +48,7 @@ About requests:
 - Asking for a new link is accepted exactly when it's the host, before the start. Everyone keeps their seat, and the picnic is no longer open as a rematch. That the link really is a different one is only tested.
 - A player who opens a picnic is sent its saved county, moves and stage, and their own seat. The first screen lists only picnics at which they have a seat.
 - No two seats have the same name in a picnic, an invitation or the first screen's list, as they're sent. Which number a namesake gets, and the names in the chat, are only tested.
+- Those three guest lists have account ids only for the host, and only before the start. That no other reply has a player's id is only tested.
 - Someone with no seat, even an admin, is refused by each of the thirteen calls that take a picnic's id, just as if it didn't exist.
 
 ### Where the proofs stop
@@ -67,7 +68,7 @@ About requests:
 ## What's only tested
 - The hints, how well the computer plays and that it moves on time, rematches, the limit on unfinished picnics, and the results screen.
 - That a good invitation works and a replaced one doesn't, that a player may speak, that the host's edits are saved as sent, and that the first screen leaves no picnic out.
-- The rest of who can see what. Tests call the routes as a stranger, an admin and a fellow player, and fail if a reply depends on another picnic's moves or chat, or on someone's email address.
+- The rest of who can see what. Tests call the routes as a stranger, an admin and a fellow player, and fail if a reply depends on another picnic's moves or chat, on someone's email address, or on which account a guest has.
 - That a long history of finished picnics doesn't use up a request's memory.
 - Races, lost replies, crashes and restarts.
 - Everything that the page shows.

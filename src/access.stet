@@ -59,6 +59,11 @@ pub fn State.being_arranged(self, user_id: Str, id: Str) -> Picnic {
   picnic
 }
 
+// The host needs the guests' account ids to say whom to remove, and nobody else needs them.
+pub fn may_see_account_ids(user_id: Str, picnic: Picnic) -> Bool {
+  picnic.host_id == user_id and picnic.stage is :gathering
+}
+
 pub fn State.hosting_count(self, user_id: Str) -> Int {
   @picnics.count_by(it => it.hosting, user_id)
 }

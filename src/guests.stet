@@ -8,6 +8,7 @@ import ./picnic_rules
 import ./state { State }
 
 // Seats and namesakes' numbers move up when someone leaves, so only `user_id` says who it is.
+// It's none unless this is sent to the host before the start.
 pub data Guest { key seat: Int, user_id: Text?, name: Text, is_host: Bool, is_computer: Bool }
 
 pub spec fn names_differ(guests: [Guest]) -> Bool {
@@ -16,21 +17,22 @@ pub spec fn names_differ(guests: [Guest]) -> Bool {
   }
 }
 
-// Whether any account id in this list is going to the picnic's host, before the start.
+// Whether this list has no account ids, or is going to the picnic's host before the start.
 pub spec fn keeps_ids_private(guests: [Guest], picnic: Picnic, sent_to: Str) -> Bool {
   every guest in guests {
     guest.user_id is none or (sent_to == picnic.host_id and picnic.stage is :gathering)
   }
 }
 
-pub fn list(db: State, picnic: Picnic) -> List<Guest> {
+pub fn list(db: State, picnic: Picnic, sent_to: Str) -> List<Guest> {
   claim names_differ(result)
+  claim keeps_ids_private(result, picnic, sent_to)
 
   names = seat_names(db, picnic)
   List.filled_by(picnic.players.size, seat => match picnic.players[seat] {
     :person(id) => Guest {
       seat,
-      user_id: id,
+      user_id: if state.may_see_account_ids(sent_to, picnic) { id } else { none },
       name: names[seat],
       is_host: id == picnic.host_id,
       is_computer: false,
@@ -78,7 +80,7 @@ export query invitation(user: User, db: State, code: Text) -> Invitation {
   (id, picnic) = db.invited_to(code)
   Invitation {
     title: picnic.title,
-    guests: list(db, picnic),
+    guests: list(db, picnic, user.id),
     welcome: welcome(user.id, id, picnic),
   }
 }
@@ -130,7 +132,8 @@ export mutation remove(edit db: State, edit tx: Tx, id: Text, seen: Seen<Guest>)
 
   var picnic = db.being_arranged(tx.user_id, id)
   seat = seen.value.seat
-  guest = list(db, picnic).get(seat) else fail calls.invalid("That guest has already left.")
+  guest =
+    list(db, picnic, tx.user_id).get(seat) else fail calls.invalid("That guest has already left.")
   seen.check_unchanged(guest)
   if guest.is_host { fail calls.invalid(host_stays) }
   if picnic.players.remove(seat) is :person(_) { close_ways_in(edit picnic, edit tx) }

@@ -179,7 +179,7 @@ test "a removal unseats the person who was shown, or nobody" (visits: Visits) {
   for visitor in Namesake.all { db.names.put(visitor.name, "Bo") }
   for visitor in [Namesake.first, Namesake.second] { come_or_go(edit db, id, code, visitor) }
   (seat, shown) = each((1, Player.person("first")), (2, Player.person("second")))
-  seen = Seen.of(list(db, db.hosted("ann", id))[seat])
+  seen = Seen.of(list(db, db.hosted("ann", id), "ann")[seat])
 
   for visitor in visits { come_or_go(edit db, id, code, visitor) }
   before = db.hosted("ann", id).players

@@ -27,7 +27,7 @@ fn Details.new(user: User, db: State, seated: Seated) -> Details {
     title: picnic.title,
     invitation: picnic.invitation,
     county: picnic.county,
-    guests: guests.list(db, picnic),
+    guests: guests.list(db, picnic, user.id),
     stage: picnic.stage,
     moves: picnic.moves,
     my_seat: seated.seat,
@@ -70,7 +70,8 @@ export query mine(user: User, db: State) -> List<Details> {
 
   claim if succeeds {
     every shown in result {
-      db.saved_picnic(shown.id) is some(saved) and guests.keeps_ids_private(shown.guests, saved, user.id)
+      db.saved_picnic(shown.id) is some(saved)
+        and guests.keeps_ids_private(shown.guests, saved, user.id)
     }
   }
 
