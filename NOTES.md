@@ -3,34 +3,31 @@
 ## Open questions about the spec
 Each has the answer that the app gives today.
 
-- **Who unfolds when last place is tied,** as it usually is in the first round? Whichever of those players set their dish latest in the round. Another answer should only apply to new picnics: moves are saved without their player, so old games would credit some unfoldings to someone else.
-- **Does a dish score if it's set straight onto a village,** and not copied there? Yes, and that point counts when last place is worked out.
-- **What does "can satisfy a village only once" limit?** Both things: a dish scores at most once, and a village is fed at most once.
-- **What if the blanket has no free square?** That can't happen, since it starts with at least two squares for each player.
-- **Is there a last round of dishes once the blanket can't open?** No. The last unfolding ends the game.
-- **What if the player who has to move never comes back?** Nobody may move for them, and there's no clock. The others can leave, or the host can call the picnic off.
+- **Does "send no one another person's id" cover staff?** No, it's taken to be about picnics. The People screen still sends staff and admins each member's id, which they need to disable an account or change its role.
 
 ## Rules that must always hold
 
 ### The game
-1. In each round, each player sets exactly one dish, on a free square of the blanket.
+1. In each round, each player sets exactly one dish, on a free square of the blanket. There's always one, since the blanket starts with at least two squares for each player.
 2. Only the player in last place may unfold, and only after everyone has set their dish.
-3. Unfolding doubles the blanket across one edge, and never takes it outside the county.
-4. Unfolding copies every dish. A copy lands exactly as far beyond the fold as its original lies before it, and keeps its owner and its food.
-5. A dish never moves, and no square ever has two.
-6. A village is fed by a dish of the food that it wants, on its own square. It's fed only once, and gives one point to that dish's owner.
-7. Play ends when the blanket can't open further, and not before.
+3. If last place is tied, it's whichever of those players set their dish latest in the round. **A change to this rule should only apply to new picnics:** moves are saved without their player, so old games would credit some unfoldings to someone else.
+4. Unfolding doubles the blanket across one edge, and never takes it outside the county.
+5. Unfolding copies every dish. A copy lands exactly as far beyond the fold as its original lies before it, and keeps its owner and its food.
+6. A dish never moves, and no square ever has two.
+7. A village is fed by a dish of the food that it wants, on its own square. It's fed only once, and gives one point to that dish's owner, so a dish scores at most once too.
+8. A dish that's set straight onto a village scores as a copy does, and that point counts when last place is worked out.
+9. Play ends when the blanket can't open further, and not before. The last unfolding ends the game, with no more dishes.
 
 ### Who may do what
-8. Nobody makes a move for another person, and a move is never taken back.
-9. Only the host lays out the county, changes the title or the invitation, starts the picnic or calls it off. Before the start, a guest can only take the next seat or give up their own. Nobody seats another person.
-10. Once play has begun, the county and the seats are fixed, except that someone who leaves gives their own seat to the computer.
-11. A picnic is finished as soon as its game is over. It then keeps its true scores, and is never removed.
-12. Nobody speaks in another's name, or at a picnic that they aren't at. No line of chat that players can read is deleted while its picnic lasts.
-13. The host has the first seat, and nobody has two. A picnic that has started has at least two players and a village.
-14. No two seats at a picnic show the same name.
-15. Once the link is changed, the old one shows nothing and seats nobody.
-16. Someone who hosted 50 or more picnics that finished in the last 24 hours can't host another, by rematch or otherwise. That never stops them starting or finishing one that they have, or joining someone else's.
+10. Nobody makes a move for another person, and a move is never taken back. There's no clock, so if the player who has to move never comes back, the others can leave, or the host can call the picnic off.
+11. Only the host lays out the county, changes the title or the invitation, starts the picnic or calls it off. Before the start, a guest can only take the next seat or give up their own. Nobody seats another person.
+12. Once play has begun, the county and the seats are fixed, except that someone who leaves gives their own seat to the computer.
+13. A picnic is finished as soon as its game is over. It then keeps its true scores, and is never removed.
+14. Nobody speaks in another's name, or at a picnic that they aren't at. No line of chat that players can read is deleted while its picnic lasts.
+15. The host has the first seat, and nobody has two. A picnic that has started has at least two players and a village.
+16. No two seats at a picnic show the same name.
+17. Once the link is changed, the old one shows nothing and seats nobody.
+18. Someone who hosted 50 or more picnics that finished in the last 24 hours can't host another, by rematch or otherwise. That never stops them starting or finishing one that they have, or joining someone else's.
 
 ### Who may see what
 - **A visitor** sees the rules, and can make an account.
