@@ -41,10 +41,10 @@ About saved picnics, for every mutation and job:
 
 About requests:
 - A move is accepted exactly when the picnic is in play, the sender's screen is up to date, and the rules allow it for their seat. The move that's saved is the one that was sent, and no other picnic changes.
-- A new picnic is only refused for the daily limit, or the limit on unfinished ones.
+- Hosting a picnic, other than a rematch, is only refused for the daily limit or the limit on unfinished ones. Neither limit stops a start or a move.
 - The host isn't refused when starting a picnic that has two players and a village, or calling off an unfinished one. Nor is a guest who leaves one, and they then have no seat.
 - Removing a guest unseats no person but the one whom the host was shown, even if another has their name.
-- An invitation only shows, or gives a seat at, the picnic that has that invitation now.
+- Accepting an invitation only gives a seat at the picnic that has that invitation now, and one that no picnic has shows nothing.
 - Asking for a new link is accepted exactly when it's the host, before the start. Everyone keeps their seat, and the picnic is no longer open as a rematch. That the link really is a different one is only tested.
 - A player who opens a picnic is sent its saved county, moves and stage, and their own seat. The first screen lists only picnics at which they have a seat.
 - No two seats have the same name in a picnic, an invitation or the first screen's list, as they're sent. Which number a namesake gets, and the names in the chat, are only tested.
@@ -71,7 +71,7 @@ About requests:
 - The rest of who can see what. Tests call the routes as a stranger, an admin and a fellow player, and fail if a reply depends on another picnic's moves or chat, on someone's email address, or on which account a guest has.
 - That a long history of finished picnics doesn't use up a request's memory.
 - Races, lost replies, crashes and restarts.
-- Everything that the page shows.
+- Everything that the page shows, and that the map ends the same on a slow network as on a fast one.
 
 Whole random games are also compared with a model that turns rows of cloth over, and random comings and goings with a plain guest list.
 
