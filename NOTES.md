@@ -3,11 +3,14 @@
 ## Open questions about the spec
 Each has the answer that the app gives today.
 
-- **Does "send no one another person's id" cover staff?** No, it's taken to be about picnics. The People screen still sends staff and admins each member's id, which they need to disable an account or change its role.
+- **Must a match's later map differ from the earlier ones?** No. It's a fair shuffle, so a map with only a few villages can come out the same by chance, and one with a single food always does.
+- **Does "who made them" mean the seat, or the person?** Both. If Bo leaves after game 1, looking back at it credits his moves to "Bo (left)", while his stand-in has his points in the table. A game that he leaves partway through names the stand-in throughout, as a single game does.
 
 ## Rules that must always hold
 
 ### The game
+These hold in every game of a match too.
+
 1. In each round, each player sets exactly one dish, on a free square of the blanket. There's always one, since the blanket starts with at least two squares for each player.
 2. Only the player in last place may unfold, and only after everyone has set their dish.
 3. If last place is tied, it's whichever of those players set their dish latest in the round. **A change to this rule should only apply to new picnics:** moves are saved without their player, so old games would credit some unfoldings to someone else.
@@ -20,23 +23,31 @@ Each has the answer that the app gives today.
 
 ### Who may do what
 10. Nobody makes a move for another person, and a move is never taken back. There's no clock, so if the player who has to move never comes back, the others can leave, or the host can call the picnic off.
-11. Only the host lays out the county, changes the title or the invitation, starts the picnic or calls it off. Before the start, a guest can only take the next seat or give up their own. Nobody seats another person.
-12. Once play has begun, the county and the seats are fixed, except that someone who leaves gives their own seat to the computer.
-13. A picnic is finished as soon as its game is over. It then keeps its true scores, and is never removed.
+11. Only the host lays out the county, changes the title or the invitation, chooses one game or a match, starts the picnic or calls it off. Before the start, a guest can only take the next seat or give up their own. Nobody seats another person.
+12. Once play has begun, the county, the seats and the choice of one game or a match are fixed. The only exceptions are that someone who leaves gives their own seat to the computer, and that a match's foods are shuffled between games.
+13. A picnic is finished as soon as its last game is over. It then keeps its true scores, and is never removed.
 14. Nobody speaks in another's name, or at a picnic that they aren't at. No line of chat that players can read is deleted while its picnic lasts.
 15. The host has the first seat, and nobody has two. A picnic that has started has at least two players and a village.
 16. No two seats at a picnic show the same name.
 17. Once the link is changed, the old one shows nothing and seats nobody.
-18. Someone who hosted 50 or more picnics that finished in the last 24 hours can't host another, by rematch or otherwise. That never stops them starting or finishing one that they have, or joining someone else's.
+18. Someone who hosted 50 or more picnics that finished in the last 24 hours can't host another, by rematch or otherwise. A finished match counts as its number of games. That never stops them starting or finishing one that they have, or joining someone else's.
+
+### A match
+19. A match has one game for each seat, computers included. The first seat leads game 1, the second game 2, and so on. So in a finished match every seat has led exactly one game.
+20. Every game starts with the empty, folded blanket and no points. Last place goes by that game's scores alone, and its own order of play.
+21. Game 1 uses the host's map. Each later game has villages on the same squares, and as many that want each food.
+22. Once a game is over, no move is accepted until a seated person presses "Next game". A computer never does. Two presses begin one game, and a move or a press from an earlier game's screen changes nothing.
+23. While a picnic lasts, a game that's over keeps its map, its moves, who made them and its scores.
+24. A seat's total is the sum of its true scores. The higher total ranks first, and then more games won, where a shared win counts for each. Seats that are still level share the higher place.
 
 ### Who may see what
 - **A visitor** sees the rules, and can make an account.
-- **Anyone who is signed in** can host a picnic. With an invitation's link, they see that picnic's name and who is coming, and can take a seat until it starts.
-- **A player** sees everything about their own picnics, and nothing about any other. Players see each other's names, and never their email addresses. Nobody is sent another person's account id, except the host before the start, for removals.
-- **Staff and admins** look after accounts, so their list of people has each one's address and id. They see no more of a picnic than anyone else does.
+- **Anyone who is signed in** can host a picnic. With an invitation's link, they see that picnic's name, who is coming and whether it's a match, and can take a seat until it starts.
+- **A player** sees everything about their own picnics, and nothing about any other. Nobody is sent a game's map before it begins. Players see each other's names, and never their email addresses. Nobody is sent another person's account id, except the host before the start, for removals.
+- **Staff and admins** look after accounts, so the People screen has each one's address and id. They see no more of a picnic than anyone else does.
 
 ## Other rules
-- Players set their dishes in seat order. The host leads the first round, and the lead passes on by one seat each round.
+- Players set their dishes in seat order. The host leads the first round of a single game, and the lead passes on by one seat each round.
 - There are four foods, and a player may set any of them in any round.
 - A county is 15, 21 or 27 squares across. Scattering puts a village on about one square in four, and leaves the middle clear, but the host may put one anywhere.
 - The host sees each change to the map at once, and the map ends the same on a slow network as on a fast one. A change that can't be saved is taken off again, with a notice.
@@ -46,13 +57,17 @@ Each has the answer that the app gives today.
 - A dish of the wrong food covers a village for good.
 - A tie for first place is a win for each of those players.
 - A move is refused if any other has been made since its screen was drawn.
+- A new picnic is one game, unless it's a match's rematch. Its host can change that until the start.
+- A match's table includes the points of the game in play, but a game only counts as won once it's over. It lists the seats by place, and stays in the present while a player looks back.
+- A press of "Next game" that comes after someone else's gets no error.
+- Results lists a match once, with its place and its total. It counts once in Picnics, in Wins and against each rival. "Best score" is the best single game, in a match or not.
 - A computer guest moves a second and a half after its turn comes.
-- Someone who leaves can no longer see that picnic, and gets no result from it. What they said stays, with "(left)" after their name unless they come back.
+- Someone who leaves can no longer see that picnic, and gets no result from it. In a match, their stand-in keeps their points and plays the remaining games. What they said stays, with "(left)" after their name unless they come back.
 - Of the seats that have the same name, computer guests included, the earliest keeps it. Each later one gets the lowest number, from 2, that gives a name nobody there has, as in "Ann (2)".
 - The numbers follow who is seated now, so they can change when someone comes or goes. Someone who has gone has none, in the chat or in their stand-in's name. Results lists rivals from many picnics, and doesn't number them.
 - Any player can pass on the invitation. Until the start, the host can change it with "New link", even when the seats are full, and everyone keeps their seat. Removing a person changes it too, but leaving doesn't.
-- A picnic that's called off is deleted with its chat, and has no result.
+- A picnic that's called off is deleted with its chat and all its games, and has no result. The host can do that between games too.
 - The first player to ask for a rematch hosts it, on a new map with the same computer guests. The others get a seat when they ask too, until it's full or has started. Once its link has been changed, they need that link, and asking again starts another rematch.
-- Nobody can host more than 20 unfinished picnics.
+- Nobody can host more than 20 unfinished picnics. A match counts as one.
 - The chat keeps its latest 100 lines, each of up to 300 characters. Older ones are deleted.
 - The first screen shows the last three finished picnics, and Results has them all.
