@@ -1,10 +1,14 @@
 // These tests break each of State's rules and invariants on purpose. The mutations never do, so
 // nothing else would notice if one were weakened or removed.
 
+import bytes
+import codec
+import server/backend
 import ../share/county
 import ../share/game { at, small_game }
 import ./turns { whole_game }
 import ./picnics
+import ./results
 
 // For tests that call exports directly, with no server.
 pub fn empty_state() -> State { State {} }
@@ -309,4 +313,41 @@ test "a picnic that has started has two players and a village" {
 test "a picnic has no moves before it starts, and doesn't stay in play after its last" {
   expect changing("bo", after_moves(11), after_moves(12)).starts_with("a picnic is in play until")
   expect not picnic_rules.stage_fits_game(Picnic { ..after_moves(1), stage: :gathering })
+}
+
+// ## Picnics that were saved before there were matches
+
+// These are the rows that the last build without matches wrote, for the whole test game and for its
+// first four moves.
+const old_finished_row =
+  "iQcHNAd3EmwtyDGZXmB1c3gIm2LBF2FDYW5uwRdhQmJvbMIq+oKLrfiyBgbA9ZTCKvqCi634sgcHwKQnwfrLwG9y"
+    + "wir6gout+LIJBsBBdsIq+oKLrfiyCAfAjPXB+svA60nCKvqCi634sgYEwIz1wir6gout+LIJBMCM9cH6y8BHo8Iq"
+    + "+oKLrfiyAATA9ZTCKvqCi634sgAHwPWUwfrLwF0jwULbQgMCRUx1bmNoAOBEY29kZUNhbm6CJ/n8+myCi634sgsG"
+    + "wPWUgout+LIKB8CkJ4KLrfiyBgXA9ZSCi634sgsFwPWUgout+LIHBMCM9YKLrfiyCQbAQXbASFY="
+
+const old_mid_round_row =
+  "iQcHNAd3EmwtyDGZXmB1c3gIm2LBF2FDYW5uwRdhQmJvZMIq+oKLrfiyBgbA9ZTCKvqCi634sgcHwKQnwfrLwG9y"
+    + "wir6gout+LIJBsBBdsDaKUVMdW5jaADgRW90aGVyQ2FuboIn+fz6bIKLrfiyCwbA9ZSCi634sgoHwKQngout+LIG"
+    + "BcD1lIKLrfiyCwXA9ZSCi634sgcEwIz1gout+LIJBsBBdsBIVg=="
+
+fn read_old_row(row: Str) -> Picnic {
+  bytes.read_row<Picnic>(codec.from_base64(row) else panic("it's base64"))
+    else panic("an old row can't be read")
+}
+
+test "older picnics open as single games, with the same map, scores, turn and result" {
+  var db = State {}
+  db.picnics.put("over", read_old_row(old_finished_row))
+  db.picnics.put("mid-round", read_old_row(old_mid_round_row))
+
+  (id, saved, scores, to_move): (Text, Picnic, List<Int>, Int?) = each(
+    ("over", finished(), [3, 2], none),
+    ("mid-round", Picnic { ..after_moves(4), invitation: "other" }, [1, 2], 0),
+  )
+  picnic = db.seated("bo", id).picnic
+  expect picnic == saved and picnic.county == picnics.test_county()
+  expect picnic.game() is some(game) and game.scores() == scores and game.seat_to_move() == to_move
+
+  expect results.mine(backend.fake_user("bo"), db).outings is [line]
+    and (line.title, line.place, line.players, line.fed) == ("Lunch", 2, 2, 2)
 }
