@@ -22,12 +22,14 @@ pub type Refusal =
 pub type Game {
   pub readonly county: County,
   pub readonly player_count: PlayerCount,
+  pub readonly lead: Size,  // The seat that sets the game's first dish.
   pub readonly blanket: Area,
   pub readonly dishes: Map<Square, Dish>,
   pub readonly unfoldings: Size,
   pub readonly last_edge: Edge? = none,
   pub readonly waiting: List<Int>,  // Who has yet to set a dish in this round, in their order.
 }
+  claim @lead < @player_count
   claim @county.size.area().covers(@blanket)
   claim @blanket.west < @blanket.east and @blanket.north < @blanket.south
   claim @unfoldings < @blanket.width() + @blanket.height()  // So no game goes on for ever.
@@ -39,21 +41,23 @@ pub type Game {
   // Those who are waiting are the last in this round's order.
   claim @waiting.size <= @player_count
   claim every i, seat in @waiting {
-    seat == seat_in_round(@player_count, @unfoldings, @player_count - @waiting.size + i)
+    seat == seat_in_round(@player_count, @lead, @unfoldings, @player_count - @waiting.size + i)
   }
 
-pub fn Game.new(take county: County, player_count: PlayerCount) -> Game {
-  claim result.is_start(old county, player_count)
-  claim result.turn() == :place(0)
+pub fn Game.new(take county: County, player_count: PlayerCount, lead: Size = 0) -> Game {
+  proved require lead < player_count
+  claim result.is_start(old county, player_count, lead)
+  claim result.turn() == :place(lead)
 
   blanket = county.size.folded_blanket(player_count)
   Game {
     county,
     player_count,
+    lead,
     blanket,
     dishes: Map(),
     unfoldings: 0,
-    waiting: turn_order(player_count, 0),
+    waiting: turn_order(player_count, lead, 0),
   }
 }
 
@@ -88,12 +92,14 @@ pub fn Game.scores(self) -> List<Int> {
 // ## Whose turn it is, and what they can do
 
 // The lead passes to the next seat after each unfolding.
-fn turn_order(player_count: PlayerCount, unfoldings: Size) -> List<Int> {
+fn turn_order(player_count: PlayerCount, lead: Size, unfoldings: Size) -> List<Int> {
   claim is_everyone(result, player_count)
-  claim every position, seat in result { seat == seat_in_round(player_count, unfoldings, position) }
+  claim every position, seat in result {
+    seat == seat_in_round(player_count, lead, unfoldings, position)
+  }
 
-  lead = unfoldings % player_count
-  List.filled_by(player_count, i => (lead + i) % player_count)
+  first = (lead + unfoldings) % player_count
+  List.filled_by(player_count, i => (first + i) % player_count)
 }
 
 // A tie goes to whoever sets their dish latest in this round, since they have the least choice.
@@ -103,13 +109,13 @@ pub fn Game.last_place(self) -> Int {
 
   // Everyone who sets their dish after that player has more points.
   claim any position in 0..@player_count {
-    result == seat_in_round(@player_count, @unfoldings, position)
+    result == seat_in_round(@player_count, @lead, @unfoldings, position)
       and every later in position + 1..@player_count {
-        @score(seat_in_round(@player_count, @unfoldings, later)) > @score(result)
+        @score(seat_in_round(@player_count, @lead, @unfoldings, later)) > @score(result)
       }
   }
 
-  turn_order(@player_count, @unfoldings).reversed().min_by(seat => @score(seat)) else never
+  turn_order(@player_count, @lead, @unfoldings).reversed().min_by(seat => @score(seat)) else never
 }
 
 pub fn Game.free_squares(self) -> List<Square> {
@@ -163,7 +169,9 @@ pub fn Game.seat_to_move(self) -> Int? {
 pub fn Game.play(edit self, seat: Int, move: Move) {
   claim succeeds == (old self).allows(seat, move)
   claim if fails { identical(self, old self) } else { @follows(old self, seat, move) }
-  claim identical(@county, old @county) and @player_count == old @player_count
+  claim identical(@county, old @county)
+    and @player_count == old @player_count
+    and @lead == old @lead
   claim if succeeds { (old self).seat_to_move() == seat }
   claim keeps_villages_fed(old self, self)
   claim never panics
@@ -201,7 +209,7 @@ fn Game.unfold(edit self, seat: Int, edge: Edge) {
   @blanket = @blanket.unfolded(edge)
   @unfoldings += 1
   @last_edge = edge
-  @waiting = turn_order(@player_count, @unfoldings)
+  @waiting = turn_order(@player_count, @lead, @unfoldings)
 }
 
 fn with_copies(dishes: Map<Square, Dish>, blanket: Area, edge: Edge) -> Map<Square, Dish> {
@@ -230,14 +238,15 @@ fn with_copies(dishes: Map<Square, Dish>, blanket: Area, edge: Edge) -> Map<Squa
 // ## What the claims mean
 
 // The seat that sets its dish at this position in this round, counting both from 0.
-spec fn seat_in_round(player_count: PlayerCount, round: Int, position: Int) -> Int {
-  (round + position) % player_count
+spec fn seat_in_round(player_count: PlayerCount, lead: Int, round: Int, position: Int) -> Int {
+  (lead + round + position) % player_count
 }
 
 // Whether this is the game before its first move.
-pub spec fn Game.is_start(self, county: County, player_count: PlayerCount) -> Bool {
+pub spec fn Game.is_start(self, county: County, player_count: PlayerCount, lead: Int) -> Bool {
   identical(@county, county)
     and @player_count == player_count
+    and @lead == lead
     and @blanket == county.size.folded_blanket(player_count)
     and @dishes.size == 0
     and @unfoldings == 0
@@ -257,10 +266,13 @@ pub spec fn Game.allows(self, seat: Int, move: Move) -> Bool {
 
 // Whether this game is what the seat's move makes of `before`.
 pub spec fn Game.follows(self, before: Game, seat: Int, move: Move) -> Bool {
-  identical(@county, before.county) and @player_count == before.player_count and match move {
-    :place(square, food) => is_dish_set(before, self, square, Dish { food, owner: seat })
-    :unfold(edge) => is_unfolded(before, self, edge)
-  }
+  identical(@county, before.county)
+    and @player_count == before.player_count
+    and @lead == before.lead
+    and match move {
+      :place(square, food) => is_dish_set(before, self, square, Dish { food, owner: seat })
+      :unfold(edge) => is_unfolded(before, self, edge)
+    }
 }
 
 // The dish is on its square, its owner has had their turn, and nothing else has changed.

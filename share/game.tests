@@ -59,6 +59,17 @@ test "the lead passes on each round, and a tie for last goes to whoever set a di
   expect turns[8..] == [:place(2), :place(0), :place(1), :unfold(1)]
 }
 
+test "whoever leads the game, the lead passes on from them, and ties go by that order" {
+  var game = Game(small_game(3).county, 3, lead: 2), turns = List<Turn>()
+  for _ in 0..8 {
+    turns.push(game.turn())
+    game.play(game.seat_to_move() else panic("it has four rounds"), legal_moves(game)[0])
+  }
+
+  expect turns[..4] == [:place(2), :place(0), :place(1), :unfold(1)]
+  expect turns[4..] == [:place(0), :place(1), :place(2), :unfold(2)]
+}
+
 test "the blanket may touch the county line, and play ends when no edge has room" {
   var game = small_game(2)
   for edge in [Edge.west, Edge.east, Edge.north, Edge.north] {
@@ -137,7 +148,9 @@ fn Cloth.dishes(self) -> Map<Square, Dish> {
 }
 
 test "whole games agree with the model" (size: CountySize, players: PlayerCount, seed: Int) {
-  var game = Game(county.scattered(size, seed), players), rng = random.new(seed)
+  var rng = random.new(seed)
+  lead = rng.below(players)
+  var game = Game(county.scattered(size, seed), players, lead: lead)
   var cloth = Cloth {
     west: game.blanket.west,
     north: game.blanket.north,
@@ -146,9 +159,20 @@ test "whole games agree with the model" (size: CountySize, players: PlayerCount,
     points: List.filled(players, 0),
   }
 
+  // The players wait in line, and whoever is at its front goes to the back after each round.
+  var line = List.filled_by(players, it => it), dishes_set = 0
+  for _ in 0..lead { line = line[1..] + line[..1] }
+
   while game.seat_to_move() is some(seat) {
     move = rng.choice(legal_moves(game)) else panic("the player has no move")
-    if move is :unfold(_) { expect cloth.points[seat] == cloth.points.min() }
+    if move is :unfold(_) {
+      expect line.last_where(it => cloth.points[it] == cloth.points.min()) == seat
+      (line, dishes_set) = (line[1..] + line[..1], 0)
+    } else {
+      expect line[dishes_set] == seat
+      dishes_set += 1
+    }
+
     game.play(seat, move)
     cloth.play(seat, move)
     expect game.dishes == cloth.dishes() and game.scores() == cloth.points

@@ -15,24 +15,32 @@ pub fn after(take game: Game, move: Move) -> Game? {
   game
 }
 
-// The game after all these moves, or none if the rules refuse one.
-pub fn replay(county: County, player_count: PlayerCount, moves: [Move]) -> Game? {
-  claim identical(result, position(county, player_count, moves))
+// The game after all these moves, or none if the rules refuse one or the lead isn't a seat. Moves
+// don't say who made them, so it takes the right lead to credit them to the right seats.
+pub fn replay(county: County, player_count: PlayerCount, lead: Size, moves: [Move]) -> Game? {
+  claim identical(result, position(county, player_count, lead, moves))
   claim never panics
 
-  var game = Game(county, player_count)
+  if lead >= player_count { return none }
+  var game = Game(county, player_count, lead: lead)
   for move in moves { game = try after(game, move) }
   game
 }
 
 // A game begins at the start, and each move carries on from the position before it.
-pub spec fn position(county: County, player_count: PlayerCount, moves: [Move]) -> Game? {
+pub spec fn position(
+  county: County,
+  player_count: PlayerCount,
+  lead: Size,
+  moves: [Move],
+) -> Game? {
   claim if result is some(game) {
-    identical(game.county, county) and game.player_count == player_count
+    identical(game.county, county) and game.player_count == player_count and game.lead == lead
   }
 
-  last = moves.last() else return Game(county, player_count)
-  after(try position(county, player_count, moves[..moves.size - 1]), last)
+  if lead >= player_count { return none }
+  last = moves.last() else return Game(county, player_count, lead: lead)
+  after(try position(county, player_count, lead, moves[..moves.size - 1]), last)
 }
 
 // The points that each seat has won between two moments of a game.

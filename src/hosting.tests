@@ -120,7 +120,8 @@ test "a rematch keeps the computer guests, but not a stand-in for someone who le
     party.ann.send(Server.hosting.start(party.id))
     party.bo.send(Server.guests.leave(party.id))
     loop {
-      game = history.replay(test_county(), 3, party.details().moves) else panic("an illegal move")
+      game =
+        history.replay(test_county(), 3, 0, party.details().moves) else panic("an illegal move")
       send_move(party, party.ann, computer.choose_move(game) else break)
       wait(10s)
     }

@@ -49,13 +49,13 @@ pub fn Picnic.is_full(self) -> Bool { @players.size >= max_players }
 // The game as it stands, or none if it hasn't started.
 pub fn Picnic.game(self) -> Game? {
   claim if @stage is not :gathering and PlayerCount.of(@players.size) is some(count) {
-    identical(result, history.position(@county, count, @moves))
+    identical(result, history.position(@county, count, 0, @moves))
   } else {
     result is none
   }
 
   if @stage is :gathering { return none }
-  history.replay(@county, try PlayerCount.of(@players.size), @moves)
+  history.replay(@county, try PlayerCount.of(@players.size), 0, @moves)
 }
 
 pub fn Picnic.waits_for_computer(self) -> Bool {
