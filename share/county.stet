@@ -25,6 +25,32 @@ pub fn County.with_village(self, square: Square, wants: Food?) -> County? {
   County { size: @size, villages }
 }
 
+// The county with its foods shuffled among its villages.
+pub fn County.shuffled(self, seed: Int) -> County {
+  claim result.is_rearrangement_of(self)
+
+  var foods = @villages.values(), rng = random.new(seed)
+  rng.shuffle(edit foods)
+
+  var villages = Map<Square, Food>()
+  for i, square in @villages.keys() {
+    invariant villages.keys() == @villages.keys()[..i] and villages.values() == foods[..i]
+
+    villages[square] = foods[i]
+  }
+
+  County { size: @size, villages }
+}
+
+// Whether the two have villages on the same squares, and as many that want each food.
+pub fn County.is_rearrangement_of(self, other: County) -> Bool {
+  @size == other.size
+    and @villages.keys() == other.villages.keys()
+    and Food.all.all(food => @count_wanting(food) == other.count_wanting(food))
+}
+
+fn County.count_wanting(self, food: Food) -> Int { @villages.values().count(it => it == food) }
+
 pub const min_players = 2
 pub const max_players = 6
 pub type PlayerCount = Int where min_players <= it <= max_players

@@ -20,3 +20,29 @@ test "the blanket starts near the middle, and is larger for more players" {
   expect (blanket.west, blanket.north, blanket.width(), blanket.height())
     == (corner, corner, width, height)
 }
+
+test "a shuffle keeps the squares and the count of each food" (wants: List<(u8, Food)>, seed: Int) {
+  squares = CountySize.large.area().squares()
+  county = County { size: :large, villages: Map.of(wants, ((at, food)) => (squares[at], food)) }
+  shuffled = county.shuffled(seed)
+  expect shuffled.size == county.size and shuffled.villages.size == county.villages.size
+  expect county.villages.all((square, _) => shuffled.villages.has(square))
+  for food in Food.all {
+    expect shuffled.villages.count((_, it) => it == food)
+      == county.villages.count((_, it) => it == food)
+  }
+}
+
+test "a shuffle can give any arrangement, and favours none" {
+  county = County {
+    size: :small,
+    villages: Map.of([0, 1, 2], x => (Square { x, y: 0 }, Food.all[x])),
+  }
+
+  var counts = Map<List<Food>, Int>()
+  for seed in 0..6000 {
+    counts.get_or_insert(county.shuffled(seed).villages.values(), 0) += 1
+  }
+
+  expect counts.size == 6 and counts.all((_, count) => 900 < count < 1100)
+}
