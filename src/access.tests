@@ -121,6 +121,7 @@ fn try_hosting(host: TestClient, guest: TestClient) {
   host.send(Server.guests.new_link(id))
   for _ in 0..2 { host.send(Server.guests.add_computer(id)) }
   host.send(Server.guests.remove(id, calls.Seen.of(host.send(Server.picnics.one(id)).guests[1])))
+  host.send(Server.hosting.set_match(id, true))
   host.send(Server.hosting.lay_out(id, test_county()))
   host.send(Server.hosting.set_village(id, at(1, 1), :pie))
   host.send(Server.hosting.start(id))
@@ -163,6 +164,7 @@ fn set_up_users(name: Str) -> Customer {
 fn set_up_picnics(user: TestClient, friend: TestClient, name: Str) {
   lunch = hosted_for(user, friend, "{name}'s lunch")
   user.send(Server.guests.new_link(lunch))
+  user.send(Server.hosting.set_match(lunch, true))
   user.send(Server.hosting.lay_out(lunch, test_county()))
   user.send(Server.hosting.set_village(lunch, at(1, 1), :pie))
   user.send(

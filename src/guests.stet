@@ -63,7 +63,7 @@ pub fn welcome(user_id: Str, id: Str, picnic: Picnic) -> Welcome {
   if why_closed(picnic) is some(reason) { :closed(reason) } else { :open }
 }
 
-pub data Invitation { title: Text, guests: List<Guest>, welcome: Welcome }
+pub data Invitation { title: Text, is_match: Bool, guests: List<Guest>, welcome: Welcome }
 
 export query invitation(user: User, db: State, code: Text) -> Invitation {
   claim if succeeds {
@@ -71,6 +71,7 @@ export query invitation(user: User, db: State, code: Text) -> Invitation {
       db.saved_picnic(id) is some(saved)
         and saved.invitation == code
         and saved.title == result.title
+        and saved.is_match == result.is_match
         and keeps_ids_private(result.guests, saved, user.id)
     }
   }
@@ -80,6 +81,7 @@ export query invitation(user: User, db: State, code: Text) -> Invitation {
   (id, picnic) = db.invited_to(code)
   Invitation {
     title: picnic.title,
+    is_match: picnic.is_match,
     guests: list(db, picnic, user.id),
     welcome: welcome(user.id, id, picnic),
   }

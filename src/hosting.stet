@@ -29,6 +29,7 @@ export mutation play_again(edit db: State, edit tx: Tx, id: Text) -> Text {
 
   var picnic = new_picnic(db, edit tx, last.title, scattered(last.county.size, tx.now.ms()))
   picnic.players.append(last.players.filter(player => guests.is_computer_guest(player)))
+  picnic.is_match = last.is_match
   picnic.rematch_of = id
   db.add_picnic(edit tx, picnic)
 }
@@ -56,6 +57,18 @@ fn new_picnic(db: State, edit tx: Tx, title: Title, county: County) -> Picnic {
     players: [:person(tx.user_id)],
     changed_at: tx.now,
   }
+}
+
+// Chooses between one game and a match.
+export mutation set_match(edit db: State, edit tx: Tx, id: Text, is_match: Bool) {
+  claim succeeds
+    == ((old db).saved_for_host(tx.user_id, id) is some(was) and was.stage is :gathering)
+  claim if succeeds {
+    (old db).saved_picnic(id) is some(was)
+      and identical(db.saved_picnic(id), some(Picnic { ..was, is_match, changed_at: tx.now }))
+  }
+
+  db.save_picnic(tx, id, Picnic { ..db.being_arranged(tx.user_id, id), is_match })
 }
 
 // Replaces the whole map.

@@ -49,6 +49,7 @@ test "a guest, a stranger and a visitor are each refused what's for the host" {
     for call in [
       Server.hosting.lay_out(party.id, test_county()),
       Server.hosting.set_village(party.id, at(0, 0), :pie),
+      Server.hosting.set_match(party.id, true),
       Server.hosting.start(party.id),
       Server.hosting.call_off(party.id),
       Server.guests.add_computer(party.id),
@@ -255,6 +256,36 @@ test "the host dots the map by clicks and keys, and a guest watches" with test_t
     expect bo.attribute(css(".village.food-pie"), "aria-label") == "B1: Much Peckwick wants pie"
     expect bo.count(css(".square")) == 0 and not bo.is_visible("Start the picnic")
     expect ann.count(css(".square")) == 225 and ann.is_visible("Start the picnic")
+  })
+}
+
+test "the host chooses one game or a match, and a guest and the invitation show which"
+    with test_tabs {
+  play(() => {
+    party = gathered()
+    (ann, bo) = party.open_tabs()
+    cy = joined("Cy").open_tab("/invitations/{party.details().invitation}")
+    expect not party.details().is_match
+    for choice in ["One game", "Match", "One game"] {
+      if ann.attribute(css("button", text: choice), "aria-pressed") != "true" { ann.click(choice) }
+      wait(2s)
+      expect party.details().is_match == (choice == "Match")
+      for tab in [ann, bo, cy] { expect tab.texts(css(".match-note b")) == ["{choice}."] }
+    }
+
+    expect bo.count(css(".segmented")) == 0
+  })
+}
+
+test "on a slow network, a match that's chosen just before the start is still played"
+    with test_tabs {
+  play(() => {
+    party = gathered()
+    tab = party.ann.open_tab("/picnics/{party.id}")
+    click_slowly(tab, "Match")
+    tab.click("Start the picnic")
+    wait(10s)
+    expect party.details().is_match and party.details().stage is :playing
   })
 }
 

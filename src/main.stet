@@ -37,6 +37,7 @@ claim never uses state.State.seated except [
   guests.remove,
   guests.new_link,
   hosting.play_again,
+  hosting.set_match,
   hosting.lay_out,
   hosting.set_village,
   hosting.start,

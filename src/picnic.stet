@@ -29,6 +29,7 @@ pub data Picnic {
   invitation: Text,  // Whoever has this code can take a seat.
   county: County,
   players: List<Player>,  // A player's position here is their seat.
+  is_match: Bool = false,
   stage: Stage = :gathering,
   moves: List<Move> = [],
   rematch_of: Text? = none,  // The players of the picnic with this id can take a seat too.

@@ -37,6 +37,7 @@ pub fn only_host_arranges(before: Picnic?, after: Picnic?, user_id: Str) -> Bool
   now = after else return was.host_id == user_id
   if now.host_id != was.host_id { return false }
   if was.host_id == user_id { return true }
+  if now.is_match != was.is_match { return false }
 
   // The invitation and the link to an earlier picnic decide who else can take a seat.
   if now.title != was.title
@@ -78,6 +79,7 @@ pub fn setup_is_fixed_in_play(before: Picnic?, after: Picnic?, user_id: Str) -> 
   (some(was), some(now)) = (before, after) else return true
   if was.stage is :gathering { return true }
   now.stage is not :gathering
+    and now.is_match == was.is_match
     and now.county == was.county
     and now.players.size == was.players.size
     and every seat in 0..was.players.size {

@@ -12,6 +12,7 @@ pub data Details {
   invitation: Text,
   county: County,
   guests: List<Guest>,
+  is_match: Bool,
   stage: Stage,
   moves: List<Move>,
   my_seat: Int,
@@ -28,6 +29,7 @@ fn Details.new(user: User, db: State, seated: Seated) -> Details {
     invitation: picnic.invitation,
     county: picnic.county,
     guests: guests.list(db, picnic, user.id),
+    is_match: picnic.is_match,
     stage: picnic.stage,
     moves: picnic.moves,
     my_seat: seated.seat,
@@ -45,6 +47,7 @@ export query one(user: User, db: State, id: Text) -> Details {
     db.saved_picnic(id) is some(saved)
       and identical(result.county, saved.county)
       and result.moves == saved.moves
+      and result.is_match == saved.is_match
       and result.stage == saved.stage
       and result.guests.size == saved.players.size
       and saved.players.get(result.my_seat) == Player.person(user.id)

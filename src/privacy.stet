@@ -21,6 +21,7 @@ pub type Request =
   | make_move(moves_seen: Int, move: Move)
   | leave
   | play_again
+  | set_match(is_match: Bool)
   | lay_out(county: County)
   | set_village(square: Square, wants: Food?)
   | add_computer
@@ -75,6 +76,7 @@ pub fn send(edit db: State, edit tx: Tx, user: User, id: Text, request: Request)
     :make_move(moves_seen, move) => turns.make_move(edit db, edit tx, id, moves_seen, move)
     :leave => guests.leave(edit db, edit tx, id)
     :play_again => _ = hosting.play_again(edit db, edit tx, id)
+    :set_match(is_match) => hosting.set_match(edit db, edit tx, id, is_match)
     :lay_out(county) => hosting.lay_out(edit db, edit tx, id, county)
     :set_village(square, wants) => hosting.set_village(edit db, edit tx, id, square, wants)
     :add_computer => guests.add_computer(edit db, edit tx, id)

@@ -66,6 +66,7 @@ test "only the host arranges a picnic" {
     (gathering(), none),
     (after_moves(1), none),
     (gathering(), Picnic { ..gathering(), stage: :playing }),
+    (gathering(), Picnic { ..gathering(), is_match: true }),
     (gathering(), Picnic { ..gathering(), county: county.scattered(:small, 2) }),
     (
       gathering(),
@@ -133,6 +134,7 @@ test "the county and the seats are fixed once play has begun" {
   now = each(
     bo_gone,
     Picnic { ..was, stage: :gathering },
+    Picnic { ..was, is_match: true },
     Picnic { ..was, county: county.scattered(:small, 2) },
     Picnic { ..was, players: was.players.reversed() },
     Picnic { ..was, players: was.players + [:computer("Mo")] },
@@ -345,7 +347,7 @@ test "older picnics open as single games, with the same map, scores, turn and re
     ("mid-round", Picnic { ..after_moves(4), invitation: "other" }, [1, 2], 0),
   )
   picnic = db.seated("bo", id).picnic
-  expect picnic == saved and picnic.county == picnics.test_county()
+  expect picnic == saved and not picnic.is_match and picnic.county == picnics.test_county()
   expect picnic.game() is some(game) and game.scores() == scores and game.seat_to_move() == to_move
 
   expect results.mine(backend.fake_user("bo"), db).outings is [line]

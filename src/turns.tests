@@ -85,6 +85,7 @@ test "once play has begun, nobody can join, or change the county or the link" {
     for call in [
       Server.hosting.lay_out(party.id, test_county()),
       Server.hosting.set_village(party.id, at(0, 0), :pie),
+      Server.hosting.set_match(party.id, true),
       Server.hosting.start(party.id),
       Server.guests.new_link(party.id),
     ] {

@@ -8,6 +8,7 @@ import ../../src/picnics { Details }
 import ./county_map { ZoomableMap }
 import ./food_choice { FoodChoice }
 import ./guest_list { GuestList }
+import ./match_choice { MatchChoice }
 import ./progress
 import ./square_picker { SquarePicker }
 
@@ -51,6 +52,7 @@ pub view Gathering(picnic: Details) {
   </ZoomableMap>
   <div class="panel stack">
     <GuestList picnic={picnic}/>
+    <MatchChoice picnic={picnic}/>
     if picnic.is_host {
       <CountyTools id={picnic.id} current={@current} food={edit @food} undo_to={edit @undo_to}/>
       <button class="primary" on.click={await Server.hosting.start(picnic.id)}>

@@ -3,6 +3,7 @@ import router
 import ../../src/guests
 import ./guest_list { SeatName }
 import ./layout { Shell }
+import ./match_choice { MatchNote }
 
 view InvitationScreen(code: Text) at "/invitations/{code}" in Shell {
   live invitation = await Server.guests.invitation(code)
@@ -14,6 +15,7 @@ view InvitationScreen(code: Text) at "/invitations/{code}" in Shell {
         <p>"You're invited to"</p>
         <h1>{@invitation.title}</h1>
       </hgroup>
+      <MatchNote is_match={@invitation.is_match}/>
       <ul class="seats">
         for guest in @invitation.guests {
           <li>
