@@ -10,6 +10,7 @@ import ../share/county { Food }
 import ../share/game { at }
 import ./hosting
 import ./guests
+import ./matches
 import ./reset
 import ./turns
 import ./talk
@@ -126,6 +127,7 @@ fn try_hosting(host: TestClient, guest: TestClient) {
   host.send(Server.hosting.set_village(id, at(1, 1), :pie))
   host.send(Server.hosting.start(id))
   host.send(Server.turns.make_move(id, 0, :place(at(6, 6), :pie)))
+  reach_second_game(host, guest, "Sunday lunch")
 }
 
 // A link signs its member out, so the outsider uses one for a spare account.
@@ -178,6 +180,15 @@ fn set_up_picnics(user: TestClient, friend: TestClient, name: Str) {
 
   _ = hosted_for(friend, user, "{name}'s supper")
   finish_and_play_again(user, friend, "{name}'s brunch")
+  reach_second_game(user, friend, "{name}'s match")
+}
+
+fn reach_second_game(host: TestClient, guest: TestClient, title: Title) {
+  id = hosted_for(host, guest, title)
+  host.send(Server.hosting.set_match(id, true))
+  host.send(Server.hosting.start(id))
+  turns.play_until(Party { id, ann: host, bo: guest }, turns.whole_game.size)
+  host.send(Server.matches.next_game(id, 0))
 }
 
 fn finish_and_play_again(host: TestClient, guest: TestClient, title: Title) {

@@ -190,7 +190,7 @@ export mutation leave(edit db: State, edit tx: Tx, id: Text) {
   var picnic = seated.picnic
   match picnic.stage {
     :gathering => picnic.players = picnic.players.filter(player => player != :person(tx.user_id))
-    :playing =>
+    :playing | :between_games(_) =>
       picnic.players[seated.seat] = :computer("{account.name_of(db, tx.user_id)}'s stand-in")
     :finished(_) => fail calls.invalid("This picnic has already finished.")
   }

@@ -14,6 +14,7 @@ import server/private_rows
 import server/saved_state
 import ./guests
 import ./hosting
+import ./matches
 import ./people
 import ./picnics
 import ./privacy
@@ -32,6 +33,7 @@ claim never uses state.State.seated except [
   talk.recent,
   talk.say,
   turns.make_move,
+  matches.next_game,
   guests.leave,
   guests.add_computer,
   guests.remove,

@@ -20,9 +20,19 @@ pub data Remark { speaker_id: Text, text: RemarkText }
 
 pub type Player = person(user_id: Text) | computer(name: Text)
 
-// The final scores are kept so that listing old results doesn't mean replaying them.
-pub type Stage = gathering | playing | finished(scores: List<Int>)
+// The scores are those of the game that has just ended. They're kept so that listing old results
+// doesn't mean replaying them.
+pub type Stage =
+  | gathering
+  | playing
+  | between_games(scores: List<Int>)
+  | finished(scores: List<Int>)
 
+// A game that's over, with whoever was seated when it ended.
+pub data PastGame { county: County, moves: List<Move>, players: List<Player>, scores: List<Int> }
+
+// `county` and `moves` are those of the latest game. A later game's map isn't made until it begins,
+// so there's none to give away.
 pub data Picnic {
   title: Title,
   host_id: Text,
@@ -32,6 +42,8 @@ pub data Picnic {
   is_match: Bool = false,
   stage: Stage = :gathering,
   moves: List<Move> = [],
+  earlier_games: List<PastGame> = [],
+  seated_at_game_end: List<Player> = [],  // For between games, when someone may leave.
   rematch_of: Text? = none,  // The players of the picnic with this id can take a seat too.
   changed_at: Moment,
 } where players.size <= max_players
@@ -47,16 +59,56 @@ pub fn Picnic.seat_of(self, user_id: Str) -> Int? {
 
 pub fn Picnic.is_full(self) -> Bool { @players.size >= max_players }
 
-// The game as it stands, or none if it hasn't started.
+pub fn Picnic.game_count(self) -> Int {
+  if @is_match { @players.size } else { 1 }
+}
+
+// Which game is the latest, counting from 0. It's also the seat that leads that game.
+pub fn Picnic.game_index(self) -> Size { @earlier_games.size }
+
+pub fn Picnic.is_at_last_game(self) -> Bool { @game_index() + 1 == @game_count() }
+
+pub fn Picnic.hosts_county(self) -> read County {
+  if @earlier_games.is_empty() { @county } else { @earlier_games[0].county }
+}
+
+// The latest game, if it's over.
+pub fn Picnic.ended_game(self) -> PastGame? {
+  match @stage {
+    :gathering | :playing => none
+    :between_games(scores) => PastGame {
+      county: @county,
+      moves: @moves,
+      players: @seated_at_game_end,
+      scores,
+    }
+    :finished(scores) => PastGame { county: @county, moves: @moves, players: @players, scores }
+  }
+}
+
+pub fn Picnic.games_over(self) -> List<PastGame> {
+  if @ended_game() is some(ended) { @earlier_games + [ended] } else { @earlier_games }
+}
+
+// The seats' scores in each game that's over. This copies no map, as a player may have thousands.
+pub fn Picnic.final_scores(self) -> List<List<Int>> {
+  claim result == @games_over().map(past => past.scores)
+
+  var all = @earlier_games.map(past => past.scores)
+  if @stage is :between_games(scores) | :finished(scores) { all.push(scores) }
+  all
+}
+
+// The latest game as it stands, or none if it hasn't started.
 pub fn Picnic.game(self) -> Game? {
   claim if @stage is not :gathering and PlayerCount.of(@players.size) is some(count) {
-    identical(result, history.position(@county, count, 0, @moves))
+    identical(result, history.position(@county, count, @game_index(), @moves))
   } else {
     result is none
   }
 
   if @stage is :gathering { return none }
-  history.replay(@county, try PlayerCount.of(@players.size), 0, @moves)
+  history.replay(@county, try PlayerCount.of(@players.size), @game_index(), @moves)
 }
 
 pub fn Picnic.waits_for_computer(self) -> Bool {
@@ -65,7 +117,13 @@ pub fn Picnic.waits_for_computer(self) -> Bool {
 
 pub fn Picnic.with_move(self, move: Move) -> Picnic {
   proved require @game() is some(game) and history.after(game, move) is not none
-  claim identical(result, Picnic { ..self, moves: result.moves, stage: result.stage })
+  claim identical(result, Picnic {
+    ..self,
+    moves: result.moves,
+    stage: result.stage,
+    seated_at_game_end: result.seated_at_game_end,
+  })
+
   claim result.moves == @moves + [move]
   claim @game() is some(game) and identical(result.game(), history.after(game, move))
   claim never panics
@@ -73,6 +131,27 @@ pub fn Picnic.with_move(self, move: Move) -> Picnic {
   var next = Picnic { ..self, moves: @moves + [move] }
   prove next.moves[..@moves.size] == @moves
   played = next.game() else panic("the move was checked")
-  next.stage = if played.turn() is :over { :finished(played.scores()) } else { :playing }
+  if played.turn() is not :over {
+    next.stage = :playing
+  } else if @is_at_last_game() {
+    next.stage = :finished(played.scores())
+  } else {
+    next.stage = :between_games(played.scores())
+    next.seated_at_game_end = @players
+  }
+
   next
+}
+
+pub fn Picnic.with_next_game(self, seed: Int) -> Picnic {
+  proved require @stage is :between_games(_)
+
+  Picnic {
+    ..self,
+    earlier_games: @games_over(),
+    county: @hosts_county().shuffled(seed),
+    moves: [],
+    stage: :playing,
+    seated_at_game_end: [],
+  }
 }

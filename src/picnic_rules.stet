@@ -1,7 +1,7 @@
 // The rules for a saved picnic. src/state.stet asks these about every change, whatever made it.
-import ../share/county { min_players }
+import ../share/county { PlayerCount, min_players }
 import ../share/history
-import ./picnic { Picnic, Player }
+import ./picnic { PastGame, Picnic, Player }
 
 // ## What's true of every picnic
 
@@ -22,11 +22,33 @@ pub fn has_enough_to_play(picnic: Picnic) -> Bool {
 
 pub fn stage_fits_game(picnic: Picnic) -> Bool {
   match picnic.stage {
-    :gathering => picnic.moves.is_empty()
-    :playing => picnic.game() is some(game) and game.turn() is not :over
+    :gathering => picnic.moves.is_empty() and picnic.earlier_games.is_empty()
+    :playing => picnic.game_index() < picnic.game_count()
+      and picnic.game() is some(game)
+      and game.turn() is not :over
+    :between_games(scores) =>
+      picnic.game_index() + 1 < picnic.game_count() and ended_with(picnic, scores)
     :finished(scores) =>
-      picnic.game() is some(game) and game.turn() is :over and scores == game.scores()
+      picnic.game_index() + 1 == picnic.game_count() and ended_with(picnic, scores)
   }
+}
+
+fn ended_with(picnic: Picnic, scores: [Int]) -> Bool {
+  picnic.game() is some(game) and game.turn() is :over and scores == game.scores()
+}
+
+// The stage fits the latest game, and each earlier one was played out with its own seat leading.
+pub fn games_are_true(picnic: Picnic) -> Bool {
+  stage_fits_game(picnic) and every lead in 0..picnic.earlier_games.size {
+    replays_to_its_scores(picnic.earlier_games[lead], picnic.players.size, lead)
+  }
+}
+
+fn replays_to_its_scores(past: PastGame, seat_count: Int, lead: Size) -> Bool {
+  PlayerCount.of(seat_count) is some(count)
+    and history.replay(past.county, count, lead, past.moves) is some(game)
+    and game.turn() is :over
+    and past.scores == game.scores()
 }
 
 // ## How a picnic may change
@@ -74,13 +96,14 @@ pub fn people_seat_themselves(before: Picnic?, after: Picnic?, user_id: Str) -> 
   })
 }
 
-// Someone who leaves during play gives their seat to the computer.
+// Someone who leaves during play gives their seat to the computer. `players_begin_each_game` covers
+// the county of a new game.
 pub fn setup_is_fixed_in_play(before: Picnic?, after: Picnic?, user_id: Str) -> Bool {
   (some(was), some(now)) = (before, after) else return true
   if was.stage is :gathering { return true }
   now.stage is not :gathering
     and now.is_match == was.is_match
-    and now.county == was.county
+    and (now.county == was.county or now.game_index() != was.game_index())
     and now.players.size == was.players.size
     and every seat in 0..was.players.size {
       now.players[seat] == was.players[seat]
@@ -92,6 +115,7 @@ pub fn setup_is_fixed_in_play(before: Picnic?, after: Picnic?, user_id: Str) -> 
 pub fn moves_are_made_in_turn(before: Picnic?, after: Picnic?, user_id: Str) -> Bool {
   now = after else return true
   was = before else return now.moves.is_empty()
+  if now.game_index() != was.game_index() { return now.moves.is_empty() }
   if now.moves == was.moves { return true }
 
   (some(game), some(move)) = (was.game(), now.moves.last()) else return false
@@ -108,6 +132,27 @@ fn moves_for(user_id: Str, player: Player) -> Bool {
     :person(id) => user_id == id
     :computer(_) => user_id.is_empty()
   }
+}
+
+// Only a seated person begins a match's next game, once the last is over, on the host's own
+// squares.
+pub fn players_begin_each_game(before: Picnic?, after: Picnic?, user_id: Str) -> Bool {
+  now = after else return true
+  was = before else return now.game_index() == 0
+  now.game_index() == was.game_index()
+    or (now.game_index() == was.game_index() + 1
+      and was.stage is :between_games(_)
+      and was.players.has(:person(user_id))
+      and now.county.is_rearrangement_of(was.hosts_county()))
+}
+
+// The games that are over stay as they were, and one that ends is credited to whoever is seated.
+pub fn games_that_are_over_are_kept(before: Picnic?, after: Picnic?) -> Bool {
+  (some(was), some(now)) = (before, after) else return true
+  now.games_over() == was.games_over()
+    or (now.ended_game() is some(ended)
+      and ended.players == was.players
+      and now.games_over() == was.games_over() + [ended])
 }
 
 pub fn results_are_true_and_kept(before: Picnic?, after: Picnic?) -> Bool {

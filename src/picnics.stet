@@ -6,6 +6,10 @@ import ./guests { Guest, Welcome }
 import ./picnic { Player, Stage }
 import ./state { Seated, State }
 
+// What the page needs to replay one game of a picnic.
+pub data Replay { county: County, moves: List<Move> }
+
+// `county` and `moves` are those of the latest game.
 pub data Details {
   key id: Text,
   title: Text,
@@ -15,6 +19,8 @@ pub data Details {
   is_match: Bool,
   stage: Stage,
   moves: List<Move>,
+  earlier_games: List<Replay>,
+  final_scores: List<List<Int>>,  // For each game that's over.
   my_seat: Int,
   is_host: Bool,
   rematch: Welcome?,
@@ -32,6 +38,11 @@ fn Details.new(user: User, db: State, seated: Seated) -> Details {
     is_match: picnic.is_match,
     stage: picnic.stage,
     moves: picnic.moves,
+    earlier_games: picnic.earlier_games.map(past => Replay {
+      county: past.county,
+      moves: past.moves,
+    }),
+    final_scores: picnic.final_scores(),
     my_seat: seated.seat,
     is_host: seated.is_host,
     rematch: db.rematch(seated).map(((id, next)) => guests.welcome(user.id, id, next)),
@@ -51,6 +62,16 @@ export query one(user: User, db: State, id: Text) -> Details {
       and result.stage == saved.stage
       and result.guests.size == saved.players.size
       and saved.players.get(result.my_seat) == Player.person(user.id)
+  }
+
+  claim if succeeds {
+    db.saved_picnic(id) is some(saved)
+      and result.final_scores == saved.games_over().map(past => past.scores)
+      and result.earlier_games.size == saved.earlier_games.size
+      and every i, past in saved.earlier_games {
+        identical(result.earlier_games[i].county, past.county)
+          and result.earlier_games[i].moves == past.moves
+      }
   }
 
   claim if succeeds { guests.names_differ(result.guests) }

@@ -7,6 +7,7 @@ import ../share/game { Move }
 import ../share/grid { Square }
 import ./guests { Guest }
 import ./hosting
+import ./matches
 import ./picnic { RemarkText }
 import ./picnics
 import ./state { State }
@@ -18,7 +19,8 @@ pub type Request =
   | look
   | listen
   | say(text: RemarkText)
-  | make_move(moves_seen: Int, move: Move)
+  | make_move(moves_seen: Int, move: Move, game_seen: Int)
+  | next_game(game_seen: Int)
   | leave
   | play_again
   | set_match(is_match: Bool)
@@ -73,7 +75,9 @@ pub fn send(edit db: State, edit tx: Tx, user: User, id: Text, request: Request)
     :look => _ = picnics.one(user, db, id)
     :listen => _ = talk.recent(user, db, id)
     :say(text) => talk.say(edit db, edit tx, id, text)
-    :make_move(moves_seen, move) => turns.make_move(edit db, edit tx, id, moves_seen, move)
+    :make_move(moves_seen, move, game_seen) =>
+      turns.make_move(edit db, edit tx, id, moves_seen, move, game_seen: game_seen)
+    :next_game(game_seen) => matches.next_game(edit db, edit tx, id, game_seen)
     :leave => guests.leave(edit db, edit tx, id)
     :play_again => _ = hosting.play_again(edit db, edit tx, id)
     :set_match(is_match) => hosting.set_match(edit db, edit tx, id, is_match)

@@ -5,6 +5,7 @@ import ./account
 import ./account_mail
 import ./guests
 import ./hosting
+import ./matches
 import ./picnics
 import ./people
 import ./reset
@@ -24,6 +25,7 @@ pub fn add(edit router: backend.Router) {
   account.add_routes(edit router)
   guests.add_routes(edit router)
   hosting.add_routes(edit router)
+  matches.add_routes(edit router)
   picnics.add_routes(edit router)
   people.add_routes(edit router)
   reset.add_routes(edit router)

@@ -133,6 +133,24 @@ pub State is saved_state.Stored {
     )
     proved require kept_results
 
+    kept_order = tx.keeps_rule(
+      "a seated person begins the next game, after the last, with the host's foods shuffled",
+      picnics.all_changes(
+        before.picnics,
+        (_, was, now) => picnic_rules.players_begin_each_game(was, now, tx.user_id),
+      ),
+    )
+    proved require kept_order
+
+    kept_games = tx.keeps_rule(
+      "a game that's over keeps its map, its moves, who made them and its scores",
+      picnics.all_changes(
+        before.picnics,
+        (_, was, now) => picnic_rules.games_that_are_over_are_kept(was, now),
+      ),
+    )
+    proved require kept_games
+
     kept_consent = tx.keeps_rule(
       "a person only gets a seat by taking it",
       picnics.all_changes(
@@ -225,8 +243,8 @@ pub State is saved_state.Stored {
     proved require kept_enough
 
     kept_stage = checks.keeps_rule(
-      "a picnic is in play until its game is over, and then finished",
-      all_keep(before, after, picnic_rules.stage_fits_game),
+      "a picnic is in play until its last game is over, and each game has its true scores",
+      all_keep(before, after, picnic_rules.games_are_true),
     )
     proved require kept_stage
   }

@@ -183,6 +183,55 @@ test "a finished picnic keeps its true scores" {
   expect changing(user_id, was, now) == "a finished picnic keeps its true scores"
 }
 
+// The test game is over, and was the first of a match.
+fn between_games() -> Picnic {
+  Picnic { ..after_moves(11), is_match: true }.with_move(whole_game[11].1)
+}
+
+fn second_game() -> Picnic { between_games().with_next_game(1) }
+
+const next_game_rule =
+  "a seated person begins the next game, after the last, with the host's foods shuffled"
+
+test "a seated person begins the next game, after the last, with the host's foods shuffled" {
+  (was, now) = (between_games(), second_game())
+  expect changing(each("ann", "bo"), was, now) == allowed
+  expect changing(each("cy", ""), was, now) == next_game_rule
+  expect changing("ann", Picnic { ..after_moves(11), is_match: true }, now) == next_game_rule
+
+  food = now.county.villages.get(at(11, 6))
+  other_map = each(
+    now.county.with_village(
+      at(11, 6),
+      if food == county.Food.pie { county.Food.salad } else { county.Food.pie },
+    ),
+    now.county.with_village(at(11, 6), none)?.with_village(at(0, 0), food),
+    some(county.County { size: :large, villages: now.county.villages }),
+  )
+  expect changing("ann", was, Picnic { ..now, county: other_map else never }) == next_game_rule
+  expect changing("bo", was, now.with_move(whole_game[0].1)) == turns_rule
+}
+
+test "a game that's over keeps its map, its moves, who made them and its scores" {
+  rule = "a game that's over keeps its map, its moves, who made them and its scores"
+  bo_gone: List<Player> = [:person("ann"), :computer("Mo")]
+  was = each(between_games(), second_game())
+  expect changing("bo", was, Picnic { ..was, players: bo_gone }) == allowed
+
+  var now = second_game()
+  edit past = now.earlier_games[0]
+  match each("map", "moves", "players", "scores") {
+    "map" => past.county = second_game().county
+    "moves" => past.moves[9] = :place(at(0, 4), :salad)
+    "players" => past.players = bo_gone
+    else => past.scores = [3, 4]
+  }
+
+  expect changing("bo", was, now) == rule
+  miscredited = Picnic { ..between_games(), seated_at_game_end: bo_gone }
+  expect changing("bo", Picnic { ..after_moves(11), is_match: true }, miscredited) == rule
+}
+
 test "a host who has reached the daily limit adds no picnic, but can finish one" {
   var before = State {}
   count = each(49, 50, 51)
@@ -315,6 +364,27 @@ test "a picnic that has started has two players and a village" {
 test "a picnic has no moves before it starts, and doesn't stay in play after its last" {
   expect changing("bo", after_moves(11), after_moves(12)).starts_with("a picnic is in play until")
   expect not picnic_rules.stage_fits_game(Picnic { ..after_moves(1), stage: :gathering })
+}
+
+test "a match finishes with its last game and no other, and each game has its true scores" {
+  expect picnic_rules.games_are_true(each(between_games(), second_game()))
+  var rigged = second_game(), cut_short = second_game()
+  rigged.earlier_games[0].scores = [2, 3]
+  _ = cut_short.earlier_games[0].moves.pop()
+  expect not picnic_rules.games_are_true(
+    each(
+      rigged,
+      cut_short,
+      Picnic { ..finished(), is_match: true },
+      Picnic { ..between_games(), is_match: false },
+      Picnic { ..second_game(), is_match: false },
+      Picnic { ..second_game(), stage: :gathering },
+    )
+  )
+
+  wrong_scores = Picnic { ..between_games(), stage: :between_games([3, 4]) }
+  expect changing("bo", Picnic { ..after_moves(11), is_match: true }, wrong_scores)
+    .ends_with("each game has its true scores")
 }
 
 // ## Picnics that were saved before there were matches

@@ -4,12 +4,21 @@ import server/backend { Tx }
 import ../share/game { Move, Refusal }
 import ./state { State }
 
-// `moves_seen` is how many moves had been made when the player chose this one. Without it, a move
-// that was delayed, or sent from an old screen, could be played a round later than it was meant.
-export mutation make_move(edit db: State, edit tx: Tx, id: Text, moves_seen: Int, move: Move) {
+// `moves_seen` is how many moves had been made when the player chose this one, and `game_seen` is
+// which game that was in, counting from 0. Without them, a move that was delayed, or sent from an
+// old screen, could be played a round or a game later than it was meant.
+export mutation make_move(
+  edit db: State,
+  edit tx: Tx,
+  id: Text,
+  moves_seen: Int,
+  move: Move,
+  game_seen: Int = 0,
+) {
   // A move is accepted exactly when it's from an up-to-date screen, and the rules allow it.
   claim succeeds
     == ((old db).saved_picnic(id) is some(was)
+      and was.game_index() == game_seen
       and was.moves.size == moves_seen
       and was.seat_of(tx.user_id) is some(seat)
       and was.stage is :playing
@@ -22,6 +31,7 @@ export mutation make_move(edit db: State, edit tx: Tx, id: Text, moves_seen: Int
       and db.saved_picnic(id) is some(now)
       and now.moves == was.moves + [move]
       and now.players == was.players
+      and now.game_index() == was.game_index()
       and (was.game(), was.seat_of(tx.user_id), now.game())
         is (some(before), some(seat), some(after))
       and after.follows(before, seat, move)
@@ -30,9 +40,12 @@ export mutation make_move(edit db: State, edit tx: Tx, id: Text, moves_seen: Int
   claim db.changes_only(old db, id)
 
   seated = db.seated(tx.user_id, id)
-  if seated.picnic.stage is :finished(_) { fail calls.invalid(explain(:game_over)) }
+  if seated.picnic.stage is :between_games(_) | :finished(_) {
+    fail calls.invalid(explain(:game_over))
+  }
+
   var game = seated.picnic.game() else fail calls.invalid("The picnic hasn't started yet.")
-  if moves_seen != seated.picnic.moves.size {
+  if game_seen != seated.picnic.game_index() or moves_seen != seated.picnic.moves.size {
     fail calls.invalid("The game has moved on since you chose that. Have another look.")
   }
 

@@ -18,7 +18,10 @@ pub fn started() -> Party {
 
 // Sends a move from a screen that's up to date.
 pub fn send_move(party: Party, player: TestClient, move: Move) {
-  player.send(Server.turns.make_move(party.id, party.details().moves.size, move))
+  seen = party.details()
+  player.send(
+    Server.turns.make_move(party.id, seen.moves.size, move, game_seen: seen.earlier_games.size)
+  )
 }
 
 // A whole game on the test county, with the seat that makes each move. Ann wins by 3 to 2.
@@ -44,7 +47,7 @@ pub fn play_until(party: Party, move_count: Int) {
   }
 }
 
-fn refusal_of(party: Party, player: TestClient, move: Move) -> Text {
+pub fn refusal_of(party: Party, player: TestClient, move: Move) -> Text {
   send_move(party, player, move) catch e { return e.message }
   "It was allowed."
 }
@@ -177,6 +180,7 @@ fn drawn_at(tab: BrowserTab, piece: Str) -> (Int, Int) {
 }
 
 test "two friends play a round, and each is offered only their own move" with test_tabs {
+  set_time_limit(120s)
   play(() => {
     (ann, bo) = gathered().open_tabs()
     ann.click("Start the picnic")

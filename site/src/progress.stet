@@ -10,7 +10,7 @@ pub fn names(picnic: Details) -> List<Text> { picnic.guests.map(guest => copy gu
 // A host who is still alone is shown the blanket for two.
 pub fn game_after(picnic: Details, move_count: Int) -> Game {
   player_count = PlayerCount.of(picnic.guests.size) else min_players
-  history.replay(picnic.county, player_count, 0, picnic.moves[..move_count])
+  history.replay(picnic.county, player_count, picnic.earlier_games.size, picnic.moves[..move_count])
     else panic("the server saves only legal moves")
 }
 

@@ -1,0 +1,229 @@
+import tasks
+import server/scenarios { TestClient, kill, start, wait }
+import ../share/county { County, CountySize, Food, PlayerCount }
+import ../share/game { Game, Move, at, small_game }
+import ../share/history
+import ./account { joined }
+import ./guests
+import ./hosting
+import ./main { play }
+import ./picnics { Details, Party }
+import ./results
+import ./turns { refusal_of, send_move }
+
+with scenarios
+
+// Its villages are on G7, H7 and I7, which are all on the folded blanket.
+pub fn pie_map() -> County {
+  small_game(2, [(6, 6, :pie), (7, 6, :pie), (8, 6, :pie)]).county
+}
+
+// `people` is in seat order.
+pub data Match { party: Party, people: List<TestClient> }
+
+// The first of these people hosts, and any computer guests sit after the last.
+pub fn started_match(names: [Text], county: County = pie_map(), computers: Int = 0) -> Match {
+  people = names.map(name => joined(name))
+  id = people[0].send(Server.hosting.create(county, "Pie day"))
+  party = Party { id, ann: people[0], bo: people[1] }
+  for guest in people[1..] {
+    _ = guest.send(Server.guests.accept(party.details().invitation))
+  }
+
+  for _ in 0..computers { party.ann.send(Server.guests.add_computer(id)) }
+  party.ann.send(Server.hosting.set_match(id, true))
+  party.ann.send(Server.hosting.start(id))
+  Match { party, people }
+}
+
+pub fn Match.details(self) -> Details { @party.details() }
+
+fn Match.game(self) -> Game {
+  seen = @details()
+  history.replay(seen.county, PlayerCount(seen.guests.size), seen.earlier_games.size, seen.moves)
+    else panic("an illegal move")
+}
+
+pub fn Match.press_next(self, seat: Int = 0) {
+  @people[seat].send(Server.matches.next_game(@party.id, @details().earlier_games.size))
+}
+
+// On the pie map, the move that brings the player nearer to their points, and no further.
+pub fn move_towards(game: Game, points: [Int]) -> Move {
+  :place(seat) = game.turn() else return :unfold(game.open_edges()[0])
+  is_short = game.score(seat) < points[seat]
+  square = game.free_squares().first_where(it => game.county.villages.has(it) == is_short)
+    else panic("those points can't be had")
+  :place(square, if is_short { Food.pie } else { Food.salad })
+}
+
+// Plays the rest of the latest game.
+pub fn Match.play_out(self, points: [Int]) {
+  loop {
+    game = @game()
+    seat = game.seat_to_move() else return
+    if @details().guests[seat].is_computer {
+      wait(2s)
+    } else {
+      send_move(@party, @people[seat], move_towards(game, points))
+    }
+  }
+}
+
+// The leader sets pie on G7 and the other on H7. The other then unfolds, and sets pie on I7.
+fn play_three_pies(played: Match, leader: TestClient, other: TestClient) {
+  send_move(played.party, leader, :place(at(6, 6), :pie))
+  send_move(played.party, other, :place(at(7, 6), :pie))
+  expect refusal_of(played.party, leader, :unfold(:east)).contains("in last place")
+  send_move(played.party, other, :unfold(:east))
+  send_move(played.party, other, :place(at(8, 6), :pie))
+  played.play_out([0, 0])
+}
+
+test "each of two players leads a game, and the picnic finishes with the second" {
+  play(() => {
+    played = started_match(["Ann", "Bo"])
+    Party { id, ann, bo } = played.party
+    expect played.press_next() fails e and e.message == "Finish this game first."
+    play_three_pies(played, ann, bo)
+    expect played.details().stage == :between_games([1, 2])
+    expect ann.send(Server.results.mine()).outings.is_empty()
+    expect ann.send(Server.hosting.play_again(id)) fails e and e.message.contains("Finish this")
+    for player in [ann, bo] {
+      expect refusal_of(played.party, player, :place(at(7, 7), :pie)).contains("the game is over")
+    }
+
+    played.press_next()
+    expect played.game().dishes.size == 0 and played.game().scores() == [0, 0]
+    expect refusal_of(played.party, ann, :place(at(6, 6), :pie)).contains("isn't your turn")
+    play_three_pies(played, bo, ann)
+    expect played.details().stage == :finished([2, 1])
+    expect played.details().final_scores == [[1, 2], [2, 1]]
+    expect played.press_next() fails e and e.message == "This picnic has no more games."
+    expect ann.send(Server.hosting.call_off(id)) fails e and e.message.contains("result stands")
+  })
+}
+
+test "last place goes by this game's scores, and not by the table" {
+  play(() => {
+    played = started_match(["Ann", "Bo"])
+    party = played.party
+    played.play_out([3, 0])
+    played.press_next(seat: 1)
+    expect played.details().final_scores == [[3, 0]]
+    send_move(party, party.bo, :place(at(6, 6), :pie))
+    send_move(party, party.ann, :place(at(6, 7), :salad))
+    expect refusal_of(party, party.bo, :unfold(:east)).contains("in last place")
+    send_move(party, party.ann, :unfold(:east))
+  })
+}
+
+// Ten villages each of pie, cheese and salad, along the top two rows.
+pub fn thirty_villages() -> County {
+  foods: List<Food> = [:pie, :cheese, :salad]
+  squares = CountySize.small.area().squares()[..30]
+  County { size: :small, villages: Map.of(squares, square => (square, foods[square.x % 3])) }
+}
+
+test "a later game has the host's foods shuffled, and both maps outlast a restart" {
+  play(() => {
+    played = started_match(["Ann", "Bo"], county: thirty_villages())
+    played.play_out([0, 0])
+    first = played.details()
+    played.press_next()
+    send_move(played.party, played.party.bo, :place(at(6, 6), :pie))
+
+    second = played.details()
+    expect first.county == thirty_villages() and second.county != first.county
+    expect second.county.villages.keys() == first.county.villages.keys()
+    for food in [Food.pie, Food.cheese, Food.salad] {
+      expect second.county.villages.count((_, it) => it == food) == 10
+    }
+
+    kill()
+    start([])
+    expect played.details() == second
+    expect second.earlier_games.map(it => (it.county, it.moves)) == [(first.county, first.moves)]
+  })
+}
+
+test "two presses begin one game, and a press or a move from an earlier game changes nothing" {
+  play(() => {
+    played = started_match(["Ann", "Bo", "Cy"])
+    (id, bo, cy) = (copy played.party.id, copy played.people[1], copy played.people[2])
+    press = Server.matches.next_game(id, 0)
+    played.play_out([2, 1, 0])
+    mal = joined("Mal")
+    (refused, missing) = (mal.post_call(press), mal.post_call(Server.matches.next_game("none", 0)))
+    expect refused.status() == 404 and refused.body == missing.body
+    expect cy.send(Server.matches.next_game(id, 1)) fails e and e.message.contains("Finish this")
+
+    simulate(only: [], () => {
+      statuses = tasks.map_index(2, seat => played.people[seat].post_call(press).status())
+      expect statuses == [200, 200]
+    })
+
+    begun = played.details()
+    expect begun.earlier_games.size == 1 and begun.stage is :playing
+    expect bo.send(Server.turns.make_move(id, 0, :place(at(6, 6), :pie), game_seen: 0)) fails e
+      and e.message.contains("The game has moved on")
+    expect played.details() == begun
+
+    played.play_out([2, 1, 0])
+    over = played.details()
+    wait(1m)
+    cy.send(press)
+    expect played.details() == over and over.stage is :between_games(_)
+  })
+}
+
+test "a game begins once, even if the server crashes or its disk fails" {
+  play(() => {
+    played = started_match(["Ann", "Bo", "Cy"])
+    played.play_out([2, 1, 0])
+    press = Server.matches.next_game(played.party.id, 0)
+    _ = simulate(() => played.party.bo.post_call(press))
+    played.party.ann.send(press)
+    expect played.details().earlier_games.size == 1 and played.details().stage is :playing
+  })
+}
+
+test "computers wait between games, a stand-in plays on, and the rematch is a match" {
+  play(() => {
+    played = started_match(["Ann", "Bo"], computers: 1)
+    Party { id, ann, bo } = played.party
+    played.play_out([0, 2, 0])
+    bo.send(Server.guests.leave(id))
+    expect bo.send(Server.matches.next_game(id, 0)) fails e and e.kind is :not_found
+
+    for lead in [1, 2] {
+      wait(1h)
+      expect played.details().stage is :between_games(_)
+      played.press_next()
+      wait(2s)
+      expect played.game().dishes.values().map(dish => dish.owner) == [lead]
+      played.play_out([0, 0, 0])
+    }
+
+    expect played.details().stage is :finished(_) and played.details().final_scores[0][1] == 2
+    expect ann.send(Server.results.mine()).outings.size == 1
+    expect bo.send(Server.results.mine()).outings.is_empty()
+
+    rematch = Party { ..played.party, id: ann.send(Server.hosting.play_again(id)) }
+    expect rematch.details().is_match and rematch.details().earlier_games.is_empty()
+    ann.send(Server.hosting.set_match(rematch.id, false))
+    expect not rematch.details().is_match
+  })
+}
+
+test "calling off a match between games deletes them all" {
+  play(() => {
+    played = started_match(["Ann", "Bo"])
+    played.play_out([3, 0])
+    played.party.ann.send(Server.hosting.call_off(played.party.id))
+    for player in played.people {
+      expect player.send(Server.picnics.mine()).is_empty()
+      expect player.send(Server.results.mine()).outings.is_empty()
+    }
+  })
+}
