@@ -68,9 +68,15 @@ pub fn State.hosting_count(self, user_id: Str) -> Int {
   @picnics.count_by(it => it.hosting, user_id)
 }
 
-// How many picnics that the user hosted have finished in the last 24 hours.
+// How many picnics that the user hosted have finished in the last 24 hours, where a match counts as
+// its number of games.
 pub fn State.hosted_in_last_day(self, user_id: Str, now: Moment) -> Int {
-  @picnics.all_by(it => it.hosted).under(user_id).after((user_id, now - 24h)).count()
+  @picnics
+    .all_by(it => it.hosted)
+    .under(user_id)
+    .after((user_id, now - 24h))
+    .map(row => row.value().game_count())
+    .sum()
 }
 
 // The user's unfinished picnics, and then this many that have finished. Each group starts with the

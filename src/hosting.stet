@@ -37,8 +37,8 @@ export mutation play_again(edit db: State, edit tx: Tx, id: Text) -> Text {
 fn new_picnic(db: State, edit tx: Tx, title: Title, county: County) -> Picnic {
   if db.hosted_in_last_day(tx.user_id, tx.now) >= max_hosted_per_day {
     fail calls.invalid(
-      "You've hosted {max_hosted_per_day} or more picnics that finished in the last 24 hours. "
-        + "You can host again later."
+      "You've hosted {max_hosted_per_day} or more picnics that finished in the last 24 hours, "
+        + "counting each game of a match. You can host again later."
     )
   }
 

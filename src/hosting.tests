@@ -7,6 +7,7 @@ import ../share/game { at }
 import ../share/history
 import ./account { joined }
 import ./main { play }
+import ./matches
 import ./picnics { Party, gathered, test_county }
 import ./turns { play_until, send_move, started }
 import ./guests
@@ -188,8 +189,8 @@ fn finish_many(count: Int) -> Party {
   first
 }
 
-const enough_for_today =
-  "You've hosted 50 or more picnics that finished in the last 24 hours. You can host again later."
+const enough_for_today = "You've hosted 50 or more picnics that finished in the last 24 hours, "
+  + "counting each game of a match. You can host again later."
 
 test "someone who has hosted fifty picnics in a day is told to wait, but can still be a guest"
     with test_tabs {
@@ -232,6 +233,40 @@ test "the daily limit doesn't stop the picnics that a host already has" {
     for party in [gathered_again(first), gathered_again(first)] { play_through(party) }
     expect first.ann.send(Server.results.mine()).outings.size == 51
     expect gathered_again(first) fails e and e.message == enough_for_today
+  })
+}
+
+test "a finished match counts as its number of games, and one that's begun can be finished" {
+  set_time_limit(120s)
+  play(() => {
+    (singles, seats, can_host) = each((46, 3, true), (47, 3, false), (49, 6, false))
+    first = finish_many(singles)
+    others = ["Cy", "Di", "Ed", "Flo"][..seats - 2].map(name => joined(name))
+    played = matches.started_by([first.ann, first.bo] + others)
+    another = Server.hosting.create(test_county(), "One more")
+    for game in 0..seats {
+      if game > 0 {
+        _ = first.ann.send(another)
+        played.press_next()
+      }
+
+      played.play_out(List.filled(seats, 0))
+    }
+
+    expect played.details().stage is :finished(_)
+    reply = first.ann.post_call(another)
+    expect if can_host { reply.status() == 200 } else { reply.contains(enough_for_today) }
+  })
+}
+
+test "a match counts as one unfinished picnic" {
+  play(() => {
+    played = matches.started_match(["Ann", "Bo", "Cy"])
+    played.play_out([0, 0, 0])
+    if each(false, true) { played.press_next() }
+    another = Server.hosting.create(test_county(), "Another")
+    for _ in 0..19 { _ = played.party.ann.send(another) }
+    expect played.party.ann.send(another) fails e and e.message.contains("hosting 20 picnics")
   })
 }
 

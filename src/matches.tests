@@ -23,7 +23,10 @@ pub data Match { party: Party, people: List<TestClient> }
 
 // The first of these people hosts, and any computer guests sit after the last.
 pub fn started_match(names: [Text], county: County = pie_map(), computers: Int = 0) -> Match {
-  people = names.map(name => joined(name))
+  started_by(names.map(name => joined(name)), county: county, computers: computers)
+}
+
+pub fn started_by(people: [TestClient], county: County = pie_map(), computers: Int = 0) -> Match {
   id = people[0].send(Server.hosting.create(county, "Pie day"))
   party = Party { id, ann: people[0], bo: people[1] }
   for guest in people[1..] {

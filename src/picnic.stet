@@ -13,7 +13,7 @@ pub type RemarkText = Text
 pub const max_remarks = 100
 
 // Finished picnics are kept for good, so whoever has hosted this many that finished in the last 24
-// hours can't host another.
+// hours can't host another. A match counts as its number of games.
 pub const max_hosted_per_day = 50
 
 pub data Remark { speaker_id: Text, text: RemarkText }

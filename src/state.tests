@@ -4,7 +4,7 @@
 import bytes
 import codec
 import server/backend
-import ../share/county
+import ../share/county { County, Food }
 import ../share/game { at, small_game }
 import ./turns { whole_game }
 import ./picnics
@@ -201,12 +201,9 @@ test "a seated person begins the next game, after the last, with the host's food
 
   food = now.county.villages.get(at(11, 6))
   other_map = each(
-    now.county.with_village(
-      at(11, 6),
-      if food == county.Food.pie { county.Food.salad } else { county.Food.pie },
-    ),
+    now.county.with_village(at(11, 6), if food == Food.pie { Food.salad } else { Food.pie }),
     now.county.with_village(at(11, 6), none)?.with_village(at(0, 0), food),
-    some(county.County { size: :large, villages: now.county.villages }),
+    some(County { size: :large, villages: now.county.villages }),
   )
   expect changing("ann", was, Picnic { ..now, county: other_map else never }) == next_game_rule
   expect changing("bo", was, now.with_move(whole_game[0].1)) == turns_rule
@@ -251,7 +248,7 @@ test "a host who has reached the daily limit adds no picnic, but can finish one"
 
 // A picnic last changed this many half days ago, give or take a millisecond. If that's negative,
 // the clock has been set back.
-data Past { is_anns: Bool, is_finished: Bool, half_days: HalfDays, ms: Nudge }
+data Past { is_anns: Bool, is_finished: Bool, is_match: Bool, half_days: HalfDays, ms: Nudge }
 type HalfDays = Int where -1 <= it <= 3
 type Nudge = Int where -1 <= it <= 1
 
@@ -262,7 +259,9 @@ test "the daily limit counts just what the user hosted that finished in the last
   var db = State {}, expected = 0
   for number, past in pasts {
     age = 12h * past.half_days + 1ms * past.ms
-    if past.is_anns and past.is_finished and age < 24h { expected += 1 }
+    if past.is_anns and past.is_finished and age < 24h {
+      expected += if past.is_match { 2 } else { 1 }
+    }
 
     // Ann plays at them all, and the other host's id begins with hers.
     ids: List<Text> = if past.is_anns { ["ann", "anna"] } else { ["anna", "ann"] }
@@ -270,6 +269,7 @@ test "the daily limit counts just what the user hosted that finished in the last
       ..if past.is_finished { finished() } else { gathering() },
       host_id: ids[0],
       players: ids.map(id => Player.person(id)),
+      is_match: past.is_match,
       invitation: "{number}",
       changed_at: now - age,
     }
