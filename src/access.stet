@@ -103,7 +103,8 @@ pub data Ending {
   title: Text,
   ended_at: Moment,
   players: List<Player>,
-  scores: List<Int>,
+  is_match: Bool,
+  games: List<List<Int>>,  // The seats' scores in each.
   seat: Int,
 }
 
@@ -111,14 +112,15 @@ pub data Ending {
 pub fn State.own_endings(self, user_id: Str) -> List<Ending> {
   @picnics.all_by(it => it.finished).under(user_id).reversed().map(row => {
     picnic = row.value()
-    (:finished(scores), some(seat)) = (picnic.stage, picnic.seat_of(user_id))
+    (:finished(_), some(seat)) = (picnic.stage, picnic.seat_of(user_id))
       else panic("the index has only the user's finished picnics")
     Ending {
       id: row.key(),
       title: picnic.title,
       ended_at: picnic.changed_at,
       players: picnic.players,
-      scores,
+      is_match: picnic.is_match,
+      games: picnic.final_scores(),
       seat,
     }
   })

@@ -73,6 +73,16 @@ pub fn Match.play_out(self, points: [Int]) {
   }
 }
 
+// Plays these games from the start of the match, and stops as the last of them ends.
+pub fn Match.play_games(self, games: [List<Int>]) {
+  for i, points in games {
+    if i > 0 { @press_next() }
+    @play_out(points)
+  }
+
+  expect @details().final_scores == games
+}
+
 // The leader sets pie on G7 and the other on H7. The other then unfolds, and sets pie on I7.
 fn play_three_pies(played: Match, leader: TestClient, other: TestClient) {
   send_move(played.party, leader, :place(at(6, 6), :pie))

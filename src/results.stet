@@ -1,12 +1,22 @@
 // How a player's finished picnics went.
 import fields
 import server/backend { User }
+import ../share/standings { Standing }
 import ./account
 import ./picnic { Player }
 import ./state { Ending, State }
 
-// Players who tie share the higher place.
-pub data Outing { key id: Text, title: Text, ended_at: Moment, place: Int, players: Int, fed: Int }
+// Players who tie share the higher place. `fed` is the total, and `best` the best single game.
+pub data Outing {
+  key id: Text,
+  title: Text,
+  is_match: Bool,
+  ended_at: Moment,
+  place: Int,
+  players: Int,
+  fed: Int,
+  best: Int,
+}
 
 // How often the user finished ahead of someone, level with them and behind them.
 pub data Rival { key id: Int, name: Text, ahead: Int = 0, level: Int = 0, behind: Int = 0 }
@@ -21,21 +31,30 @@ export query mine(user: User, db: State) -> Results {
   Results { outings: endings.map(ending => outing(ending)), rivals: rivals(db, endings) }
 }
 
+fn final_table(ending: Ending) -> List<Standing> {
+  standings.tally(ending.players.size, ending.games, ending.games.size)
+}
+
 fn outing(ending: Ending) -> Outing {
-  fed = ending.scores[ending.seat]
+  claim result.fed == ending.games.sum(scores => scores[ending.seat])
+
+  final = final_table(ending)
   Outing {
     id: ending.id,
     title: ending.title,
+    is_match: ending.is_match,
     ended_at: ending.ended_at,
-    place: 1 + ending.scores.count(score => score > fed),
-    players: ending.scores.size,
-    fed,
+    place: standings.places(final)[ending.seat],
+    players: ending.players.size,
+    fed: final[ending.seat].total,
+    best: ending.games.map(scores => scores[ending.seat]).max() else panic("it had a game"),
   }
 }
 
 fn rivals(db: State, endings: [Ending]) -> List<Rival> {
   var found = Map<Player, Rival>()
   for ending in endings {
+    places = standings.places(final_table(ending))
     for seat, player in ending.players {
       if seat == ending.seat { continue }
       name: Text = match player {
@@ -45,7 +64,7 @@ fn rivals(db: State, endings: [Ending]) -> List<Rival> {
 
       newcomer = Rival { id: found.size, name }
       edit rival = found.get_or_insert(player, newcomer)
-      lead = ending.scores[ending.seat] - ending.scores[seat]
+      lead = places[seat] - places[ending.seat]
       if lead > 0 {
         rival.ahead += 1
       } else if lead == 0 {

@@ -3,6 +3,7 @@ import server/scenarios { wait }
 import ../share/game { at }
 import ./hosting
 import ./main { play }
+import ./matches
 import ./picnic { Title }
 import ./picnics { Party, test_county }
 import ./turns { play_until, started, whole_game }
@@ -36,6 +37,7 @@ test "the results add up a player's wins, ties and losses, and leave out what's 
     bo = party.bo.open_tab("/results")
     expect bo.texts(css(".stats dd")) == ["4", "2", "11", "4"]
     expect bo.texts(css(".outings .row-link")) == ["Tie", "Win", "Second loss", "Loss"]
+    expect bo.count(css(".outings .badge")) == 0
     expect bo.texts(css(".outings td:nth-child(3)")) == ["1 of 2", "1 of 2", "2 of 2", "2 of 2"]
     expect bo.texts(css(".outings td:nth-child(4)")) == ["3", "4", "2", "2"]
     expect bo.texts(css(".rivals tbody tr > *")) == ["Ann", "1", "1", "2"]
@@ -44,5 +46,37 @@ test "the results add up a player's wins, ties and losses, and leave out what's 
     bo.visit("/")
     expect bo.texts(css(".picnic .status"))
       == ["Ann is setting a dish", "Ann and Bo share the win", "Bo wins", "Ann wins"]
+  })
+}
+
+test "a match is listed once, with its place and its total, and the best score is one game's"
+    with scenarios, test_tabs {
+  play(() => {
+    played = matches.started_match(["Ann", "Bo", "Cy"])
+    played.play_games([[2, 1, 0], [2, 1, 0], [0, 2, 1]])
+    (seat, stats, place, rivals): (Int, List<Text>, Text, List<Text>) = each(
+      (0, ["1", "1", "4", "2"], "1 of 3", ["Bo", "1", "0", "0", "Cy", "1", "0", "0"]),
+      (1, ["1", "0", "4", "2"], "2 of 3", ["Ann", "0", "0", "1", "Cy", "1", "0", "0"]),
+      (2, ["1", "0", "1", "1"], "3 of 3", ["Ann", "0", "0", "1", "Bo", "0", "0", "1"]),
+    )
+    tab = played.people[seat].open_tab("/results")
+    expect tab.texts(css(".stats dd")) == stats
+    expect tab.texts(css(".outings .row-link")) == ["Pie day"]
+    expect tab.texts(css(".outings .badge")) == ["Match"]
+    expect tab.texts(css(".outings td:nth-child(3)")) == [place]
+    expect tab.texts(css(".outings td:nth-child(4)")) == [stats[2]]
+    expect tab.texts(css(".rivals tbody tr > *")) == rivals
+  })
+}
+
+test "players who are level in a match each have a win" with scenarios {
+  play(() => {
+    played = matches.started_match(["Ann", "Bo"])
+    played.play_games([[1, 2], [2, 1]])
+    for player in played.people {
+      record = player.send(Server.results.mine())
+      expect record.outings.map(it => (it.place, it.fed, it.best)) == [(1, 3, 2)]
+      expect record.rivals.map(it => (it.ahead, it.level, it.behind)) == [(0, 1, 0)]
+    }
   })
 }

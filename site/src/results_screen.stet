@@ -11,7 +11,7 @@ view ResultsScreen() at "/results" in Shell {
   <title>"Your results"</title>
   <main class="flow">
     <h1>"Your results"</h1>
-    if @outings.map(outing => outing.fed).max() is some(best) {
+    if @outings.map(outing => outing.best).max() is some(best) {
       <dl class="stats">
         <div><dt>"Picnics"</dt><dd>"{@outings.size}"</dd></div>
         <div><dt>"Wins"</dt><dd>"{@outings.count(outing => outing.place == 1)}"</dd></div>
@@ -40,7 +40,10 @@ view Outings(outings: List<Outing>) {
     <data_table.Table table={@table} label="Finished picnics">
       view cell(outing, field) {
         match field {
-          "title" => <a class="row-link" href="/picnics/{outing.id}">{outing.title}</a>
+          "title" => {
+            <a class="row-link" href="/picnics/{outing.id}">{outing.title}</a>
+            if outing.is_match { " " <span class="badge">"Match"</span> }
+          }
           "ended_at" => "{locale.date_time(outing.ended_at)}"
           "place" => "{outing.place} of {outing.players}"
           else => "{@table.cell_text(outing, field)}"
