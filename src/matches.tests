@@ -1,4 +1,5 @@
 import tasks
+import test_tabs { css }
 import server/scenarios { TestClient, kill, start, wait }
 import ../share/county { County, CountySize, Food, PlayerCount }
 import ../share/game { Game, Move, at, small_game }
@@ -9,7 +10,7 @@ import ./hosting
 import ./main { play }
 import ./picnics { Details, Party }
 import ./results
-import ./turns { refusal_of, send_move }
+import ./turns { refusal_of, send_move, set_dish }
 
 with scenarios
 
@@ -239,4 +240,74 @@ test "calling off a match between games deletes them all" {
       expect player.send(Server.results.mine()).outings.is_empty()
     }
   })
+}
+
+// ## Through the page
+
+test "two friends are taken through a match, and told who has won each game and the whole"
+    with test_tabs {
+  set_time_limit(120s)
+  play(() => {
+    played = started_match(["Ann", "Bo"])
+    (ann, bo) = played.party.open_tabs()
+    home = played.party.ann.open_tab("/")
+    expect ann.is_visible("Game 1 of 2") and not ann.is_visible("Next game")
+    ann.click("I8")
+    played.play_out([1, 2])
+    wait(2s)
+    for tab in [ann, bo, home] {
+      expect tab.is_visible("Game 1 of 2") and tab.is_visible("Bo wins game 1")
+    }
+
+    expect ann.count(css(".dish")) == played.game().dishes.size and ann.count(css(".square")) == 0
+    expect ann.texts(css(".seats .seat-1 ~ .badge")) == ["Won this game"]
+    expect ann.is_visible("Next game") and not ann.is_visible("Play again")
+    bo.click("Next game")
+    wait(2s)
+    for tab in [ann, bo, home] { expect tab.is_visible("Game 2 of 2") }
+    expect ann.is_visible("Bo is setting a dish") and ann.texts(css(".score")) == ["0", "0"]
+    expect ann.count(css(".dish")) == 0
+
+    set_dish(bo, "pie", "G7")
+    (points, outcome): (List<Int>, Text) =
+      each(([2, 1], "Ann and Bo share the win in the match"), ([1, 1], "Bo wins the match"))
+    played.play_out(points)
+    wait(2s)
+    for tab in [ann, bo, home] { expect tab.is_visible(outcome) }
+    expect ann.is_visible("Play again") and not ann.is_visible("Next game")
+  })
+}
+
+test "a press that's held up until the next game is over doesn't begin another" with test_tabs {
+  play(() => {
+    played = started_match(["Ann", "Bo", "Cy"])
+    played.play_out([2, 1, 0])
+    cy = played.people[2].open_tab("/picnics/{played.party.id}")
+    cy.set_network(:late_request(8s))
+    cy.click("Next game")
+    played.press_next()
+    played.play_out([2, 1, 0])
+    wait(1m)
+    expect played.details().earlier_games.size == 1
+    expect cy.is_visible("Ann wins game 2") and cy.is_enabled("Next game")
+  })
+}
+
+test "nothing that a player is sent during a game has the next one's map" with test_tabs {
+  play(() => {
+    played = started_match(["Ann", "Bo"], county: thirty_villages())
+    tab = played.party.bo.open_tab("/picnics/{played.party.id}")
+    played.play_out([0, 0])
+    for path in ["/", "/results", "/picnics/{played.party.id}"] { tab.visit(path) }
+    sent = tab.received_text()
+
+    tab.click("Next game")
+    next_map = as_sent(played.details().county)
+    expect sent.contains(as_sent(thirty_villages())) and not sent.contains(next_map)
+    expect tab.received_text().contains(next_map)
+  })
+}
+
+fn as_sent(county: County) -> Text {
+  county.villages.map((at, food) => "[\{\"x\":{at.x},\"y\":{at.y}\},\"{food.name}\"]").join(",")
 }

@@ -164,7 +164,7 @@ test "an unfolding is saved once, even if the server crashes or its disk fails" 
 
 // ## Through the page
 
-fn set_dish(tab: BrowserTab, food: Str, square: Str) {
+pub fn set_dish(tab: BrowserTab, food: Str, square: Str) {
   wait(2s)
   tab.click(square)
   tab.click(css("button.food-{food}"))

@@ -57,6 +57,15 @@ view PicnicCard(picnic: Details) {
     <div class="thumbnail" aria-hidden="true"><CountyMap game={@game} names={@names}/></div>
     <div class="about">
       <h2><a href="/picnics/{picnic.id}">{picnic.title}</a></h2>
+      if picnic.is_match {
+        <small class="game-title">
+          if picnic.stage is :gathering {
+            "Match"
+          } else {
+            {progress.game_title(picnic, @game.lead)}
+          }
+        </small>
+      }
       <p class="status" class.primary={@is_my_turn}>{progress.headline(picnic, @game)}</p>
       <small class="muted">{words.listed(@names)}</small>
       <small class="muted">

@@ -4,6 +4,7 @@ import ../../share/county { Food }
 import ../../share/game { Game, Move }
 import ../../share/grid { Edge, Square }
 import ../../src/hosting
+import ../../src/matches
 import ../../src/picnics { Details }
 import ../../src/turns
 import ./county_map { ZoomableMap }
@@ -20,6 +21,7 @@ pub view Playing(picnic: Details) {
   var picked_edge: Edge? = none
   var rewound_to: Int? = none
 
+  live latest_index = progress.latest_index(picnic)
   live game = progress.game_after(picnic, @rewound_to else picnic.moves.size)
   live names = progress.names(picnic)
   live turn = if @rewound_to is none { some(@game.turn()) } else { none }
@@ -36,8 +38,14 @@ pub view Playing(picnic: Details) {
     @picked_edge = none
   }
 
+  task forget_square {
+    restart on @latest_index
+
+    @picked_square = none
+  }
+
   fn send(move: Move) {
-    await Server.turns.make_move(picnic.id, picnic.moves.size, move)
+    await Server.turns.make_move(picnic.id, picnic.moves.size, move, game_seen: @latest_index)
   }
 
   if @is_my_turn { <title>"Your turn · {picnic.title}"</title> }
@@ -73,6 +81,13 @@ pub view Playing(picnic: Details) {
           on.pick={@picked_edge = value}
           on.move={await send(value)}
         />
+      } else if picnic.stage is :between_games(_) {
+        <button class="primary" on.click={await Server.matches.next_game(picnic.id, @latest_index)}>
+          "Next game"
+        </button>
+        <p class="muted">
+          "{@names[@latest_index + 1]} leads it, with the foods shuffled. Anyone can begin it, for everyone."
+        </p>
       } else if picnic.rematch is some(:closed(_)) {
         <p class="muted">"The rematch is full, or has started without you."</p>
       } else {
@@ -90,6 +105,9 @@ pub view Playing(picnic: Details) {
 view Headline(picnic: Details, game: Game, is_rewound: Bool) {
   <hgroup role="status">
     <p>
+      if picnic.is_match {
+        <b class="game-title">{progress.game_title(picnic, game.lead)}</b>" · "
+      }
       if game.turn() is :over {
         "The blanket can't open any further"
       } else {

@@ -17,7 +17,9 @@ pub view Scoreboard(picnic: Details, game: Game, children: view()) {
         <li>
           <SeatName guest={guest} is_me={guest.seat == picnic.my_seat}/>
           if @is_over and history.winners(@scores).has(guest.seat) {
-            <span class="badge success">"Winner"</span>
+            <span class="badge success">
+              if picnic.is_match { "Won this game" } else { "Winner" }
+            </span>
           } else if not @is_over and guest.seat == @last_place {
             <span class="badge warning" data-tip="As things stand, this player unfolds.">
               "Last"

@@ -33,6 +33,19 @@ pub fn listed(names: [Text]) -> Text {
   "{names[..names.size - 1].join(", ")} and {names[names.size - 1]}"
 }
 
+// Gives "Ann wins" or "Ann and Bo share the win". With a prize, it gives "Ann wins game 2" or
+// "Ann and Bo share the win in game 2".
+pub fn victory(winners: [Text], prize: Str? = none) -> Text {
+  ending: Text = match (winners.size, prize) {
+    (1, none) => "wins"
+    (1, some(what)) => "wins {what}"
+    (_, none) => "share the win"
+    (_, some(what)) => "share the win in {what}"
+  }
+
+  "{listed(winners)} {ending}"
+}
+
 // Gives "Ann +2, Cy +1", from each seat's name and gain.
 pub fn points_won(names: [Text], gains: [Int]) -> Text {
   var parts = List<Text>()
