@@ -55,6 +55,17 @@ pub fn seat_names(db: State, picnic: Picnic) -> List<Text> {
   }))
 }
 
+// What to call the players of a game that's over. Whoever has left since still made its moves.
+pub fn past_names(db: State, picnic: Picnic, players: [Player]) -> List<Text> {
+  names = seat_names(db, picnic)
+  namesakes.numbered(List.filled_by(players.size, seat => match players[seat] {
+    :person(id) if picnic.seat_of(id) is none => leavers_name(db, id)
+    else => copy names[seat]
+  }))
+}
+
+pub fn leavers_name(db: State, user_id: Str) -> Text { "{account.name_of(db, user_id)} (left)" }
+
 // Whether the user can take up an invitation. They only learn the picnic's id once they have.
 pub type Welcome = open | seated(id: Text) | closed(reason: Text)
 

@@ -1,5 +1,5 @@
 import tasks
-import test_tabs { css }
+import test_tabs { BrowserTab, css }
 import server/scenarios { TestClient, kill, start, wait }
 import ../share/county { County, CountySize, Food, PlayerCount }
 import ../share/game { Game, Move, at, small_game }
@@ -290,6 +290,63 @@ test "a press that's held up until the next game is over doesn't begin another" 
     wait(1m)
     expect played.details().earlier_games.size == 1
     expect cy.is_visible("Ann wins game 2") and cy.is_enabled("Next game")
+  })
+}
+
+test "a player can look back through any game, whose moves stay with whoever made them"
+    with test_tabs {
+  set_time_limit(120s)
+  play(() => {
+    played = started_match(["Ann", "Bo", "Cy"])
+    played.play_games([[2, 1, 0], [0, 2, 1]])
+    played.party.bo.send(Server.guests.leave(played.party.id))
+    tab = played.party.ann.open_tab("/picnics/{played.party.id}")
+    expect tab.is_visible("Bo (left) wins game 2")
+
+    played.press_next()
+    wait(2s)
+    expect tab.texts(css("[role=tab]")) == ["Game 1", "Game 2", "Game 3"]
+    for (game, scores, first_move) in [
+      (1, "2 1 0", "Ann set pie on G7. Ann +1."),
+      (2, "0 2 1", "Bo (left) set pie on G7. Bo (left) +1."),
+    ] {
+      tab.click("Game {game}")
+      expect tab.is_visible("Game {game} of 3") and tab.is_visible("Looking back")
+      expect tab.texts(css(".score")).join(" ") == scores and tab.count(css(".square")) == 0
+      tab.type("Look back", "1")
+      expect tab.is_visible(first_move) and tab.count(css(".dish")) == 1
+    }
+
+    tab.click("Back to the present")
+    expect tab.is_visible("Game 3 of 3") and tab.is_visible("Cy is setting a dish")
+    expect tab.texts(css(".seats .name")) == ["Ann (you)", "Bo's stand-in (computer)", "Cy"]
+  })
+}
+
+test "after a restart, looking back at the first game shows the host's map" with test_tabs {
+  play(() => {
+    played = started_match(["Ann", "Bo"], county: thirty_villages())
+    played.play_out([0, 0])
+    tab = played.party.bo.open_tab("/picnics/{played.party.id}")
+    tab.type("Look back", "0")
+    played.press_next()
+    wait(2s)
+    expect tab.is_visible("Game 1 of 2") and tab.is_visible("Looking back")
+
+    kill()
+    start([])
+    tab.reload()
+    expect shows_map(tab, played.details().county) and not shows_map(tab, thirty_villages())
+    tab.click("Game 1")
+    tab.type("Look back", "0")
+    expect shows_map(tab, thirty_villages())
+  })
+}
+
+fn shows_map(tab: BrowserTab, county: County) -> Bool {
+  county.villages.all((at, food) => {
+    square = "{Char(u8('A') + u8(at.x))}{at.y + 1}"
+    tab.count(css(".village.food-{food.name}[aria-label^='{square}:']")) == 1
   })
 }
 

@@ -21,6 +21,7 @@ pub data Details {
   moves: List<Move>,
   earlier_games: List<Replay>,
   final_scores: List<List<Int>>,  // For each game that's over.
+  final_names: List<List<Text>>,  // Who played each of those.
   my_seat: Int,
   is_host: Bool,
   rematch: Welcome?,
@@ -43,6 +44,7 @@ fn Details.new(user: User, db: State, seated: Seated) -> Details {
       moves: past.moves,
     }),
     final_scores: picnic.final_scores(),
+    final_names: picnic.games_over().map(past => guests.past_names(db, picnic, past.players)),
     my_seat: seated.seat,
     is_host: seated.is_host,
     rematch: db.rematch(seated).map(((id, next)) => guests.welcome(user.id, id, next)),

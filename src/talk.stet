@@ -1,6 +1,5 @@
 // What the players at a picnic say to each other.
 import server/backend { Tx, User }
-import ./account
 import ./guests
 import ./picnic { RemarkText, max_remarks }
 import ./state { State }
@@ -16,7 +15,7 @@ export query recent(user: User, db: State, id: Text) -> List<Line> {
     seat = seated.picnic.seat_of(remark.speaker_id)
     speaker: Text = match seat {
       some(at) => names[at]
-      none => "{account.name_of(db, remark.speaker_id)} (left)"
+      none => guests.leavers_name(db, remark.speaker_id)
     }
 
     Line { id: remark_id, speaker, seat, text: remark.text }

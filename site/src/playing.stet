@@ -9,7 +9,7 @@ import ../../src/picnics { Details }
 import ../../src/turns
 import ./county_map { ZoomableMap }
 import ./placing { DishControls, DishHints }
-import ./progress
+import ./progress { Bookmark }
 import ./scoreboard { Scoreboard }
 import ./square_picker { SquarePicker }
 import ./timeline { Timeline }
@@ -19,11 +19,12 @@ pub view Playing(picnic: Details) {
   var food = Food.berries
   var picked_square: Square? = none
   var picked_edge: Edge? = none
-  var rewound_to: Int? = none
+  var rewound_to: Bookmark? = none
 
   live latest_index = progress.latest_index(picnic)
-  live game = progress.game_after(picnic, @rewound_to else picnic.moves.size)
-  live names = progress.names(picnic)
+  live shown = @rewound_to else progress.present(picnic)
+  live game = progress.game_at(picnic, @shown)
+  live names = progress.names_in(picnic, @shown.game_index)
   live turn = if @rewound_to is none { some(@game.turn()) } else { none }
   live is_my_turn = progress.is_my_turn(picnic, progress.current_game(picnic))
 
@@ -86,7 +87,7 @@ pub view Playing(picnic: Details) {
           "Next game"
         </button>
         <p class="muted">
-          "{@names[@latest_index + 1]} leads it, with the foods shuffled. Anyone can begin it, for everyone."
+          "{picnic.guests[@latest_index + 1].name} leads it, with the foods shuffled. Anyone can begin it, for everyone."
         </p>
       } else if picnic.rematch is some(:closed(_)) {
         <p class="muted">"The rematch is full, or has started without you."</p>
@@ -95,7 +96,7 @@ pub view Playing(picnic: Details) {
       }
     </section>
     <Scoreboard picnic={picnic} game={@game}>
-      if not picnic.moves.is_empty() {
+      if @latest_index > 0 or not picnic.moves.is_empty() {
         <Timeline picnic={picnic} rewound_to={edit @rewound_to}/>
       }
     </Scoreboard>

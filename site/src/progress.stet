@@ -1,6 +1,6 @@
 // How far a picnic has got, worked out from what the server sends.
 import ../../share/county { PlayerCount, min_players }
-import ../../share/game { Game }
+import ../../share/game { Game, Move }
 import ../../share/history
 import ../../share/standings
 import ../../src/picnics { Details }
@@ -16,14 +16,34 @@ pub fn game_title(picnic: Details, index: Size) -> Text {
   "Game {index + 1} of {picnic.guests.size}"
 }
 
+// Who has made this game's moves.
+pub fn names_in(picnic: Details, index: Size) -> List<Text> {
+  picnic.final_names.get(index) else names(picnic)
+}
+
+pub fn moves_in(picnic: Details, index: Size) -> [Move] {
+  if index == latest_index(picnic) { picnic.moves } else { picnic.earlier_games[index].moves }
+}
+
+// A moment in one of a picnic's games.
+pub data Bookmark { game_index: Size, move_count: Int }
+
+pub fn end_of(picnic: Details, game_index: Size) -> Bookmark {
+  Bookmark { game_index, move_count: moves_in(picnic, game_index).size }
+}
+
+pub fn present(picnic: Details) -> Bookmark { end_of(picnic, latest_index(picnic)) }
+
 // A host who is still alone is shown the blanket for two.
-pub fn game_after(picnic: Details, move_count: Int) -> Game {
+pub fn game_at(picnic: Details, at: Bookmark) -> Game {
+  index = at.game_index
+  county = if index == latest_index(picnic) { picnic.county } else { picnic.earlier_games[index].county }
   player_count = PlayerCount.of(picnic.guests.size) else min_players
-  history.replay(picnic.county, player_count, latest_index(picnic), picnic.moves[..move_count])
+  history.replay(county, player_count, index, moves_in(picnic, index)[..at.move_count])
     else panic("the server saves only legal moves")
 }
 
-pub fn current_game(picnic: Details) -> Game { game_after(picnic, picnic.moves.size) }
+pub fn current_game(picnic: Details) -> Game { game_at(picnic, present(picnic)) }
 
 pub fn is_my_turn(picnic: Details, game: Game) -> Bool {
   picnic.stage is :playing and game.seat_to_move() == picnic.my_seat
@@ -50,7 +70,8 @@ fn outcome(picnic: Details, game: Game) -> Text {
     (history.winners(game.scores()), "game {latest_index(picnic) + 1}")
   }
 
-  words.victory(winners.map(seat => copy picnic.guests[seat].name), prize: prize)
+  players = names_in(picnic, latest_index(picnic))
+  words.victory(winners.map(seat => copy players[seat]), prize: prize)
 }
 
 fn match_winners(picnic: Details) -> List<Int> {
