@@ -97,6 +97,8 @@ h1, h2 { overflow-wrap: anywhere }
 
 .timeline { padding-top: .6rem; border-top: 1px solid var(--border); overflow-wrap: anywhere }
 .timeline label { display: flex; align-items: center; gap: .75rem; font-size: .85rem; white-space: nowrap }
+.timeline [role=tablist] { flex-wrap: wrap; gap: 0 .6rem; margin: -.4rem 0 .5rem }
+.timeline [role=tab] { font-size: .8rem }
 .timeline input { flex: 1 }
 
 .plate {

@@ -278,6 +278,64 @@ test "two friends are taken through a match, and told who has won each game and 
   })
 }
 
+fn table_rows(tab: BrowserTab) -> List<Text> {
+  width = tab.count(css(".match-table thead th"))
+  tab.texts(css(".match-table tbody tr > *")).chunks(width).map(cells => cells.join(" "))
+}
+
+test "the table has each game's scores, and ranks by the total and then by games won"
+    with test_tabs {
+  set_time_limit(120s)
+  play(() => {
+    played = started_match(["Ann", "Bo", "Cy"])
+    tab = played.people[2].open_tab("/picnics/{played.party.id}")
+    expect table_rows(tab) == ["1 Ann 0 0 0", "1 Bo 0 0 0", "1 Cy 0 0 0"]
+    played.play_games([[2, 1, 0], [2, 1, 0]])
+    wait(2s)
+    expect table_rows(tab) == ["1 Ann 2 2 4 2", "2 Bo 1 1 2 0", "3 Cy 0 0 0 0"]
+
+    // Cy is ahead in this game, but hasn't won it. Looking back leaves the table as it is.
+    played.press_next()
+    send_move(played.party, played.people[2], :place(at(6, 6), :pie))
+    wait(2s)
+    tab.click("Game 1")
+    expect table_rows(tab) == ["1 Ann 2 2 0 4 2", "2 Bo 1 1 0 2 0", "3 Cy 0 0 1 1 0"]
+    tab.click("Game 3")
+
+    played.play_out([0, 2, 1])
+    wait(2s)
+    expect tab.texts(css(".match-table thead th"))
+      == ["#", "Player", "G1", "G2", "G3", "Total", "Won"]
+    expect table_rows(tab) == ["1 Ann 2 2 0 4 2", "2 Bo 1 1 2 4 1", "3 Cy 0 0 1 1 0"]
+    expect tab.is_visible("Ann wins the match")
+  })
+}
+
+test "a stand-in keeps the leaver's points in the table" with test_tabs {
+  play(() => {
+    played = started_match(["Ann", "Bo", "Cy"])
+    played.play_out([0, 2, 1])
+    played.party.bo.send(Server.guests.leave(played.party.id))
+    expect table_rows(played.party.ann.open_tab("/picnics/{played.party.id}"))
+      == ["1 Bo's stand-in 2 2 1", "2 Cy 1 1 0", "3 Ann 0 0 0"]
+  })
+}
+
+test "all six games of the largest match fit on a phone" with test_tabs {
+  set_time_limit(120s)
+  play(() => {
+    played = started_match(["Ann", "Bartholomew".repeat(5), "Cy", "Di", "Ed", "Flo"])
+    played.play_games(List.filled(6, [1, 1, 1, 0, 0, 0]))
+    tab = played.party.ann.open_tab("/picnics/{played.party.id}")
+    tab.resize(390, 800)
+    (card, rows) =
+      (tab.bounding_box(css(".match-table")), tab.bounding_box(css(".match-table table")))
+    expect rows.x + rows.width < card.x + card.width
+    expect not tab.overflows_horizontally(css("[role=tablist]"))
+    expect not tab.overflows_horizontally(css("html"))
+  })
+}
+
 test "a press that's held up until the next game is over doesn't begin another" with test_tabs {
   play(() => {
     played = started_match(["Ann", "Bo", "Cy"])

@@ -260,6 +260,7 @@ test "the scoreboard marks last place during play, and then the winner" with tes
     expect becomes_true(2s, () => bo.is_visible("Ann wins"))
     expect bo.texts(css(".score")) == ["3", "2"] and bo.is_visible("5 of 6")
     expect bo.texts(css(".seat-0 ~ .badge")) == ["Winner"] and bo.count(css(".seats .badge")) == 1
+    expect bo.count(css(".match-table, .game-title, [role=tab]")) == 0
   })
 }
 

@@ -8,6 +8,7 @@ import ../../src/matches
 import ../../src/picnics { Details }
 import ../../src/turns
 import ./county_map { ZoomableMap }
+import ./match_table { MatchTable }
 import ./placing { DishControls, DishHints }
 import ./progress { Bookmark }
 import ./scoreboard { Scoreboard }
@@ -100,6 +101,7 @@ pub view Playing(picnic: Details) {
         <Timeline picnic={picnic} rewound_to={edit @rewound_to}/>
       }
     </Scoreboard>
+    if picnic.is_match { <MatchTable picnic={picnic}/> }
   </div>
 }
 

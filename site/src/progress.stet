@@ -37,7 +37,12 @@ pub fn present(picnic: Details) -> Bookmark { end_of(picnic, latest_index(picnic
 // A host who is still alone is shown the blanket for two.
 pub fn game_at(picnic: Details, at: Bookmark) -> Game {
   index = at.game_index
-  county = if index == latest_index(picnic) { picnic.county } else { picnic.earlier_games[index].county }
+  county = if index == latest_index(picnic) {
+    picnic.county
+  } else {
+    picnic.earlier_games[index].county
+  }
+
   player_count = PlayerCount.of(picnic.guests.size) else min_players
   history.replay(county, player_count, index, moves_in(picnic, index)[..at.move_count])
     else panic("the server saves only legal moves")

@@ -11,7 +11,9 @@ pub view Timeline(picnic: Details, edit rewound_to: Bookmark?) {
   live present = progress.present(picnic)
   live shown = @rewound_to else @present
 
-  fn go_to(at: Bookmark) { @rewound_to = if at == @present { none } else { some(at) } }
+  fn go_to(at: Bookmark) {
+    @rewound_to = if at == @present { none } else { some(at) }
+  }
 
   <div class="timeline">
     if @present.game_index == 0 {
