@@ -20,6 +20,8 @@ test "a visitor and a player can both step through the example game" with scenar
   play(() => {
     tab = if each(true, false) { open_tab("/") } else { joined("Ann").open_tab("/rules") }
 
+    expect tab.has_text(css(".rules"), "a match, which has a game for each seat")
+
     // Three dishes are added, and then all of them are doubled.
     for dish_count in [21, 42, 45, 90, 0, 3, 6] {
       expect tab.count(css(".dish")) == dish_count

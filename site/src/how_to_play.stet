@@ -67,5 +67,13 @@ view Rules() {
       <b>"Run out of room"</b>
       "Play ends when the blanket can't open without leaving the county. Whoever has fed the most villages wins, and a tie is shared."
     </li>
+    <li>
+      <b>"Play a match"</b>
+      "The host can choose a match, which has a game for each seat, so everyone leads one. When a game is over, anyone can press “Next game”. It starts with an empty blanket and no points, and the host's foods shuffled among the same villages."
+    </li>
+    <li>
+      <b>"Top the table"</b>
+      "The highest total wins a match, and then the most games won, counting shared wins. Players who are still level share the place. The table never decides who unfolds: only that game's scores do."
+    </li>
   </ol>
 }
