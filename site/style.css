@@ -87,6 +87,16 @@ h1, h2 { overflow-wrap: anywhere }
 
   /* The advice goes last, so that the map and the buttons fit on the screen together. */
   .turn > p { order: 1 }
+
+  /* At 390 by 800, this keeps the button that sets a dish above the bottom bar, whatever the title. */
+  .picnic-screen { row-gap: .5rem; padding-top: .5rem }
+  .picnic-screen h1 { display: -webkit-box; overflow: hidden; font-size: 1.2rem; line-height: 1.2; -webkit-box-orient: vertical; -webkit-line-clamp: 2 }
+  .picnic-screen .turn { --gap: .5rem; padding-block: .6rem }
+  .turn hgroup p { margin: 0 }
+  .turn h2 { font-size: 1.2rem }
+  .turn .foods { grid-template-columns: repeat(4, 1fr); gap: .35rem }
+  .turn .foods button { flex-direction: column; gap: .1rem; padding: .3rem 0; font-size: .9rem; line-height: 1.2; text-align: center }
+  .turn .foods .picture { width: 1.6rem; height: 1.6rem }
 }
 
 .seats { display: grid; margin: 0; padding: 0 }

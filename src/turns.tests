@@ -1,11 +1,13 @@
 import tasks
 import test_tabs { BrowserTab, css, open_blank_tab }
 import server/scenarios { TestClient, becomes_true, kill, start, wait }
+import ../share/county
 import ../share/game { at }
 import ./account { joined, sign_in_by_form }
 import ./guests
 import ./hosting
 import ./main { play }
+import ./picnic { Title }
 import ./picnics { Party, gathered, test_county }
 
 with scenarios
@@ -298,6 +300,38 @@ test "on a phone, long names fit, and a square can be tapped while zoomed in" wi
     bo.visit("/")
     expect not bo.overflows_horizontally(css("html"))
   })
+}
+
+test "at 390 by 800, the button that sets a dish is clear of the bottom bar" with test_tabs {
+  set_time_limit(120s)
+  play(() => {
+    (title, is_match): (Title, Bool) = each(
+      ("Lunch", false),
+      ("Lunch", true),
+      ("The Much Peckton Women's Institute Midsummer Picnic and Fete", true),
+      (Title("W".repeat(60)), true),
+    )
+    ann = joined("Ann")
+    id = ann.send(Server.hosting.create(county.scattered(:large, 1), title))
+    ann.send(Server.guests.add_computer(id))
+    ann.send(Server.hosting.set_match(id, is_match))
+    ann.send(Server.hosting.start(id))
+
+    tab = open_blank_tab()
+    tab.resize(390, 800)
+    tab.add_touch_screen()
+    tab.visit("/picnics/{id}")
+    sign_in_by_form(tab, "Ann", "a-password")
+    expect is_above_bar(tab, "Pick a square")
+    tab.tap("M13")
+    expect is_above_bar(tab, "Set berries on M13")
+  })
+}
+
+// The page is at its top if all of its title shows.
+fn is_above_bar(tab: BrowserTab, target: Str) -> Bool {
+  (button, bar) = (tab.bounding_box(target), tab.bounding_box(css("nav")))
+  tab.bounding_box(css("h1")).y > 50.0 and bar.y > 700.0 and button.y + button.height < bar.y
 }
 
 test "a hidden tab's title says when it's your turn" with test_tabs {
