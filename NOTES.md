@@ -70,5 +70,6 @@ These hold in every game of a match too.
 - The first player to ask for a rematch hosts it, on a new map with the same computer guests. The others get a seat when they ask too, until it's full or has started. Once its link has been changed, they need that link, and asking again starts another rematch.
 - Nobody can host more than 20 unfinished picnics. A match counts as one.
 - The chat keeps its latest 100 lines, each of up to 300 characters. Older ones are deleted.
+- In an edge's preview, a copy that would score has a white plate and a "+1". Only a village that has been fed has a gold plate and a star.
 - On a phone, a picnic's screen shows at most two lines of its title, to leave room for the buttons.
 - The first screen shows the last three finished picnics, and Results has them all.

@@ -198,7 +198,7 @@ test "two friends play a round, and each is offered only their own move" with te
       == ["Ann +1", "Nobody scores", "Nobody scores", "Ann +1, Bo +1"]
     expect drawn_at(bo, ".flap.east").0 == 10 and drawn_at(bo, ".flap.west").0 == 4
     bo.click("Try east")
-    expect drawn_at(bo, ".expected.feeding.seat-0") == (11, 6)
+    expect drawn_at(bo, ".would-score.seat-0") == (11, 6)
     bo.click("Unfold east")
 
     wait(2s)
@@ -210,6 +210,21 @@ test "two friends play a round, and each is offered only their own move" with te
     expect drawn_at(ann, ".village.food-salad") == (7, 4)
     expect ann.attribute(css(".food-cheese.feeding"), "aria-label") is some(label)
       and label.starts_with("K8: Bo's cheese fed")
+  })
+}
+
+test "a copy that would score doesn't look like a village that's already fed" with test_tabs {
+  play(() => {
+    party = started()
+    play_until(party, 5)
+    ann = party.ann.open_tab("/picnics/{party.id}")
+    ann.click("Try north")
+
+    // Ann's pies would feed G6 and L6, and three other villages have been fed.
+    expect ann.count(css(".would-score")) == 2 and ann.count(css(".would-score.seat-0")) == 2
+    expect ann.count(css(".feeding")) == 3
+    ann.click("Unfold north")
+    expect ann.count(css(".would-score")) == 0 and ann.count(css(".feeding")) == 5
   })
 }
 

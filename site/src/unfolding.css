@@ -25,4 +25,7 @@
 .west .tab { left: 0 }
 
 .expected { pointer-events: none }
-.expected:not(.feeding) { opacity: .75 }
+.expected:not(.would-score) { opacity: .75 }
+
+/* A gold plate and a star are only for a village that has been fed. */
+.dish.would-score::after { inset: -18% -18% 54% 54%; background-image: url(../pictures/plus_one.svg) }

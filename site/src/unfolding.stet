@@ -68,7 +68,7 @@ pub view EdgeHints(game: Game, chosen: Edge?, on.pick: Edge) {
       <span
         class="piece dish expected seat-{dish.owner} food-{dish.food.name}"
         class.on-village={game.county.villages.has(square)}
-        class.feeding={later.fed_by(square) is not none}
+        class.would-score={later.fed_by(square) is not none}
         style.--x={square.x}
         style.--y={square.y}
       ></span>
