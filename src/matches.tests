@@ -1,8 +1,11 @@
+import random
 import tasks
 import test_tabs { BrowserTab, css }
+import server/backend
+import server/saved_state
 import server/scenarios { TestClient, kill, start, wait }
 import ../share/county { County, CountySize, Food, PlayerCount }
-import ../share/game { Game, Move, at, small_game }
+import ../share/game { Game, Move, at, legal_moves, small_game }
 import ../share/history
 import ./account { joined }
 import ./guests
@@ -10,6 +13,7 @@ import ./hosting
 import ./main { play }
 import ./picnics { Details, Party }
 import ./results
+import ./state
 import ./turns { refusal_of, send_move, set_dish }
 
 with scenarios
@@ -240,6 +244,70 @@ test "calling off a match between games deletes them all" {
       expect player.send(Server.results.mine()).outings.is_empty()
     }
   })
+}
+
+// ## Whole matches, against a score sheet that's kept as they're played
+
+test "whoever presses whenever, each seat leads one game, and the results add up" (
+  seats: PlayerCount,
+  seed: Int,
+) {
+  set_time_limit(120s)
+  var db = state.empty_state(), rng = random.new(seed)
+  var senders = List.filled_by(seats, seat => saved_state.fake_tx("{seat}", Moment.epoch()))
+  host = backend.fake_user("0")
+  id = hosting.create(edit db, edit senders[0], county.scattered(:small, seed), "Match")
+  code = picnics.one(host, db, id).invitation
+  for edit sender in senders { _ = guests.accept(edit db, edit sender, code) }
+  hosting.set_match(edit db, edit senders[0], id, true)
+  hosting.start(edit db, edit senders[0], id)
+
+  var sheet = List<List<Int>>(), played = List<picnics.Replay>()
+  for lead in 0..seats {
+    map = picnics.one(host, db, id).county
+    var game = Game(map, seats, lead: lead), moves = List<Move>()
+    while game.seat_to_move() is some(seat) {
+      move = rng.choice(legal_moves(game)) else panic("the player has no move")
+
+      // Someone's screen may be at any game, but only an up-to-date one changes anything.
+      (other, game_seen, before) = (rng.below(seats), rng.below(seats), picnics.one(host, db, id))
+      next_game(edit db, edit senders[other], id, game_seen) catch _ {}
+      if other != seat or game_seen != lead {
+        expect turns.make_move(
+          edit db,
+          edit senders[other],
+          id,
+          moves.size,
+          move,
+          game_seen: game_seen,
+        ) fails _
+      }
+
+      expect picnics.one(host, db, id) == before
+      turns.make_move(edit db, edit senders[seat], id, moves.size, move, game_seen: lead)
+      game.play(seat, move)
+      moves.push(move)
+    }
+
+    sheet.push(game.scores())
+    seen = picnics.one(host, db, id)
+    expect seen.final_scores == sheet and seen.earlier_games == played
+    expect (seen.stage is :finished(_)) == (lead == seats - 1)
+    played.push(picnics.Replay { county: map, moves })
+    if lead < seats - 1 { next_game(edit db, edit senders[rng.below(seats)], id, lead) }
+  }
+
+  // A total outweighs any number of wins.
+  merits = List.filled_by(seats, seat => {
+    sheet.sum(scores => 10 * scores[seat] + if scores[seat] == scores.max() { 1 } else { 0 })
+  })
+
+  for seat, merit in merits {
+    expect results.mine(backend.fake_user("{seat}"), db).outings is [line]
+      and line.fed == merit / 10
+      and line.place - 1 == merits.sorted().reversed().find(merit)
+      and line.best == sheet.map(scores => scores[seat]).max()
+  }
 }
 
 // ## Through the page

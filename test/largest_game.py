@@ -1,5 +1,6 @@
 #!/usr/bin/env python3
-"""Plays the largest game through the built server: six people, and a village on every square."""
+"""Plays the largest game and the largest match through the built server: six people, and a village
+on every square."""
 import json
 import os
 import re
@@ -48,8 +49,7 @@ def wait_for_log(pattern, start=0):
     raise SystemExit(f"The server never logged {pattern}:\n{LOG.read_text()[start:]}")
 
 
-def play():
-    players = [Player(f"player{seat}") for seat in range(PLAYERS)]
+def start(players, is_match):
     host = players[0]
     villages = [[{"x": x, "y": y}, "pie"] for x in range(SIDE) for y in range(SIDE)]
     county = {"size": "large", "villages": villages}
@@ -57,13 +57,18 @@ def play():
     code = host.call("picnics/one", id=picnic)["invitation"]
     for guest in players[1:]:
         guest.call("guests/accept", code=code)
+    host.call("hosting/set_match", id=picnic, is_match=is_match)
     host.call("hosting/start", id=picnic)
+    return picnic
 
+
+def play_game(players, picnic, game):
     # Each fold is an edge, and the grid line that it lies on by then.
     folds = [("east", 16), ("west", 12), ("north", 12), ("north", 9), ("south", 15)]
     free = [(x, y) for x in range(12, 16) for y in range(12, 15)]
     moves = []
-    for lead, (edge, line) in enumerate(folds):
+    for number, (edge, line) in enumerate(folds):
+        lead = (game + number) % PLAYERS
         order = players[lead:] + players[:lead]
         for player in order:
             x, y = free.pop()
@@ -75,10 +80,25 @@ def play():
         free += [(2 * line - 1 - x, y) if is_sideways else (x, 2 * line - 1 - y) for x, y in free]
 
     for seen, (player, move) in enumerate(moves):
-        player.call("turns/make_move", id=picnic, moves_seen=seen, move=move)
+        player.call("turns/make_move", id=picnic, moves_seen=seen, move=move, game_seen=game)
 
-    stage = host.call("picnics/one", id=picnic)["stage"]
-    assert stage == {"finished": [32 + 16 + 8 + 4 + 2] * PLAYERS}, stage
+
+def play():
+    players = [Player(f"player{seat}") for seat in range(PLAYERS)]
+    host = players[0]
+    score = 32 + 16 + 8 + 4 + 2
+    for game_count in (1, PLAYERS):
+        picnic = start(players, is_match=game_count > 1)
+        for game in range(game_count):
+            if game > 0:
+                players[game].call("matches/next_game", id=picnic, game_seen=game - 1)
+            play_game(players, picnic, game)
+
+        stage = host.call("picnics/one", id=picnic)["stage"]
+        assert stage == {"finished": [score] * PLAYERS}, stage
+
+    lines = [(it["place"], it["fed"], it["best"]) for it in host.call("results/mine")["outings"]]
+    assert lines == [(1, score * PLAYERS, score), (1, score, score)], lines
 
 
 with LOG.open("w") as log:
