@@ -48,12 +48,12 @@ pub fn Match.details(self) -> Details { @party.details() }
 
 fn Match.game(self) -> Game {
   seen = @details()
-  history.replay(seen.county, PlayerCount(seen.guests.size), seen.earlier_games.size, seen.moves)
+  history.replay(seen.county, PlayerCount(seen.guests.size), seen.game_index, seen.moves)
     else panic("an illegal move")
 }
 
 pub fn Match.press_next(self, seat: Int = 0) {
-  @people[seat].send(Server.matches.next_game(@party.id, @details().earlier_games.size))
+  @people[seat].send(Server.matches.next_game(@party.id, @details().game_index))
 }
 
 // On the pie map, the move that brings the player nearer to their points, and no further.
@@ -162,6 +162,9 @@ test "a later game has the host's foods shuffled, and both maps outlast a restar
     start([])
     expect played.details() == second
     expect second.earlier_games.map(it => (it.county, it.moves)) == [(first.county, first.moves)]
+    expect played.party.bo.send(Server.picnics.mine()) is [listed]
+      and listed.county == second.county
+      and listed.earlier_games.is_empty()
   })
 }
 
@@ -182,7 +185,7 @@ test "two presses begin one game, and a press or a move from an earlier game cha
     })
 
     begun = played.details()
-    expect begun.earlier_games.size == 1 and begun.stage is :playing
+    expect begun.game_index == 1 and begun.stage is :playing
     expect bo.send(Server.turns.make_move(id, 0, :place(at(6, 6), :pie), game_seen: 0)) fails e
       and e.message.contains("The game has moved on")
     expect played.details() == begun
@@ -202,7 +205,7 @@ test "a game begins once, even if the server crashes or its disk fails" {
     press = Server.matches.next_game(played.party.id, 0)
     _ = simulate(() => played.party.bo.post_call(press))
     played.party.ann.send(press)
-    expect played.details().earlier_games.size == 1 and played.details().stage is :playing
+    expect played.details().game_index == 1 and played.details().stage is :playing
   })
 }
 
@@ -414,7 +417,7 @@ test "a press that's held up until the next game is over doesn't begin another" 
     played.press_next()
     played.play_out([2, 1, 0])
     wait(1m)
-    expect played.details().earlier_games.size == 1
+    expect played.details().game_index == 1
     expect cy.is_visible("Ann wins game 2") and cy.is_enabled("Next game")
   })
 }

@@ -19,7 +19,8 @@ pub data Details {
   is_match: Bool,
   stage: Stage,
   moves: List<Move>,
-  earlier_games: List<Replay>,
+  game_index: Size,  // Which game that is, counting from 0. It's also the seat that leads it.
+  earlier_games: List<Replay>,  // The first screen doesn't look back, so it isn't sent these.
   final_scores: List<List<Int>>,  // For each game that's over.
   final_names: List<List<Text>>,  // Who played each of those.
   my_seat: Int,
@@ -39,10 +40,8 @@ fn Details.new(user: User, db: State, seated: Seated) -> Details {
     is_match: picnic.is_match,
     stage: picnic.stage,
     moves: picnic.moves,
-    earlier_games: picnic.earlier_games.map(past => Replay {
-      county: past.county,
-      moves: past.moves,
-    }),
+    game_index: picnic.game_index(),
+    earlier_games: [],
     final_scores: picnic.final_scores(),
     final_names: picnic.games_over().map(past => guests.past_names(db, picnic, past.players)),
     my_seat: seated.seat,
@@ -61,6 +60,7 @@ export query one(user: User, db: State, id: Text) -> Details {
       and identical(result.county, saved.county)
       and result.moves == saved.moves
       and result.is_match == saved.is_match
+      and result.game_index == saved.game_index()
       and result.stage == saved.stage
       and result.guests.size == saved.players.size
       and saved.players.get(result.my_seat) == Player.person(user.id)
@@ -81,7 +81,10 @@ export query one(user: User, db: State, id: Text) -> Details {
     db.saved_picnic(id) is some(saved) and guests.keeps_ids_private(result.guests, saved, user.id)
   }
 
-  Details(user, db, db.seated(user.id, id))
+  seated = db.seated(user.id, id)
+  earlier_games =
+    seated.picnic.earlier_games.map(past => Replay { county: past.county, moves: past.moves })
+  Details { ..Details(user, db, seated), earlier_games }
 }
 
 const recent_results = 3

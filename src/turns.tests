@@ -21,9 +21,7 @@ pub fn started() -> Party {
 // Sends a move from a screen that's up to date.
 pub fn send_move(party: Party, player: TestClient, move: Move) {
   seen = party.details()
-  player.send(
-    Server.turns.make_move(party.id, seen.moves.size, move, game_seen: seen.earlier_games.size)
-  )
+  player.send(Server.turns.make_move(party.id, seen.moves.size, move, game_seen: seen.game_index))
 }
 
 // A whole game on the test county, with the seat that makes each move. Ann wins by 3 to 2.

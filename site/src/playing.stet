@@ -22,7 +22,6 @@ pub view Playing(picnic: Details) {
   var picked_edge: Edge? = none
   var rewound_to: Bookmark? = none
 
-  live latest_index = progress.latest_index(picnic)
   live shown = @rewound_to else progress.present(picnic)
   live game = progress.game_at(picnic, @shown)
   live names = progress.names_in(picnic, @shown.game_index)
@@ -41,13 +40,13 @@ pub view Playing(picnic: Details) {
   }
 
   task forget_square {
-    restart on @latest_index
+    restart on picnic.game_index
 
     @picked_square = none
   }
 
   fn send(move: Move) {
-    await Server.turns.make_move(picnic.id, picnic.moves.size, move, game_seen: @latest_index)
+    await Server.turns.make_move(picnic.id, picnic.moves.size, move, game_seen: picnic.game_index)
   }
 
   if @is_my_turn { <title>"Your turn · {picnic.title}"</title> }
@@ -84,11 +83,14 @@ pub view Playing(picnic: Details) {
           on.move={await send(value)}
         />
       } else if picnic.stage is :between_games(_) {
-        <button class="primary" on.click={await Server.matches.next_game(picnic.id, @latest_index)}>
+        <button
+          class="primary"
+          on.click={await Server.matches.next_game(picnic.id, picnic.game_index)}
+        >
           "Next game"
         </button>
         <p class="muted">
-          "{picnic.guests[@latest_index + 1].name} leads it, with the foods shuffled. Anyone can begin it, for everyone."
+          "{picnic.guests[picnic.game_index + 1].name} leads it, with the foods shuffled. Anyone can begin it, for everyone."
         </p>
       } else if picnic.rematch is some(:closed(_)) {
         <p class="muted">"The rematch is full, or has started without you."</p>
@@ -97,7 +99,7 @@ pub view Playing(picnic: Details) {
       }
     </section>
     <Scoreboard picnic={picnic} game={@game}>
-      if @latest_index > 0 or not picnic.moves.is_empty() {
+      if picnic.game_index > 0 or not picnic.moves.is_empty() {
         <Timeline picnic={picnic} rewound_to={edit @rewound_to}/>
       }
     </Scoreboard>

@@ -8,9 +8,6 @@ import ./words
 
 pub fn names(picnic: Details) -> List<Text> { picnic.guests.map(guest => copy guest.name) }
 
-// Which game is the latest, counting from 0. It's also the seat that leads that game.
-pub fn latest_index(picnic: Details) -> Size { picnic.earlier_games.size }
-
 // Gives "Game 2 of 3".
 pub fn game_title(picnic: Details, index: Size) -> Text {
   "Game {index + 1} of {picnic.guests.size}"
@@ -22,7 +19,7 @@ pub fn names_in(picnic: Details, index: Size) -> List<Text> {
 }
 
 pub fn moves_in(picnic: Details, index: Size) -> [Move] {
-  if index == latest_index(picnic) { picnic.moves } else { picnic.earlier_games[index].moves }
+  if index == picnic.game_index { picnic.moves } else { picnic.earlier_games[index].moves }
 }
 
 // A moment in one of a picnic's games.
@@ -32,12 +29,12 @@ pub fn end_of(picnic: Details, game_index: Size) -> Bookmark {
   Bookmark { game_index, move_count: moves_in(picnic, game_index).size }
 }
 
-pub fn present(picnic: Details) -> Bookmark { end_of(picnic, latest_index(picnic)) }
+pub fn present(picnic: Details) -> Bookmark { end_of(picnic, picnic.game_index) }
 
 // A host who is still alone is shown the blanket for two.
 pub fn game_at(picnic: Details, at: Bookmark) -> Game {
   index = at.game_index
-  county = if index == latest_index(picnic) {
+  county = if index == picnic.game_index {
     picnic.county
   } else {
     picnic.earlier_games[index].county
@@ -72,10 +69,10 @@ fn outcome(picnic: Details, game: Game) -> Text {
   } else if picnic.stage is :finished(_) {
     (match_winners(picnic), "the match")
   } else {
-    (history.winners(game.scores()), "game {latest_index(picnic) + 1}")
+    (history.winners(game.scores()), "game {picnic.game_index + 1}")
   }
 
-  players = names_in(picnic, latest_index(picnic))
+  players = names_in(picnic, picnic.game_index)
   words.victory(winners.map(seat => copy players[seat]), prize: prize)
 }
 
