@@ -74,9 +74,8 @@ pub fn State.hosted_in_last_day(self, user_id: Str, now: Moment) -> Int {
   @picnics
     .all_by(it => it.hosted)
     .under(user_id)
-    .after((user_id, now - 24h))
-    .map(row => row.value().game_count())
-    .sum()
+    .after((user_id, now - 24h, Int.max_value()))
+    .count()
 }
 
 // The user's unfinished picnics, and then this many that have finished. Each group starts with the
@@ -110,6 +109,12 @@ pub data Ending {
 
 // One for each picnic that the user has finished, starting with the latest.
 pub fn State.own_endings(self, user_id: Str) -> List<Ending> {
+  claim every ending in result {
+    @picnics.row(ending.id) is some(saved)
+      and saved.seat_of(user_id) == ending.seat
+      and saved.final_scores() == ending.games
+  }
+
   @picnics.all_by(it => it.finished).under(user_id).reversed().map(row => {
     picnic = row.value()
     (:finished(_), some(seat)) = (picnic.stage, picnic.seat_of(user_id))

@@ -198,6 +198,7 @@ export mutation leave(edit db: State, edit tx: Tx, id: Text) {
 
   seated = db.seated(tx.user_id, id)
   if seated.is_host { fail calls.invalid(host_stays) }
+  spec before = seated.picnic
   var picnic = seated.picnic
   match picnic.stage {
     :gathering => picnic.players = picnic.players.filter(player => player != :person(tx.user_id))
@@ -206,6 +207,7 @@ export mutation leave(edit db: State, edit tx: Tx, id: Text) {
     :finished(_) => fail calls.invalid("This picnic has already finished.")
   }
 
+  prove if picnic_rules.nobody_sits_twice(before) { picnic_rules.nobody_sits_twice(picnic) }
   db.save_picnic(tx, id, picnic)
 }
 

@@ -68,10 +68,6 @@ pub fn Picnic.game_index(self) -> Size { @earlier_games.size }
 
 pub fn Picnic.is_at_last_game(self) -> Bool { @game_index() + 1 == @game_count() }
 
-pub fn Picnic.hosts_county(self) -> read County {
-  if @earlier_games.is_empty() { @county } else { @earlier_games[0].county }
-}
-
 // The latest game, if it's over.
 pub fn Picnic.ended_game(self) -> PastGame? {
   match @stage {
@@ -149,7 +145,7 @@ pub fn Picnic.with_next_game(self, seed: Int) -> Picnic {
   Picnic {
     ..self,
     earlier_games: @games_over(),
-    county: @hosts_county().shuffled(seed),
+    county: @county.shuffled(seed),
     moves: [],
     stage: :playing,
     seated_at_game_end: [],

@@ -51,6 +51,20 @@ fn replays_to_its_scores(past: PastGame, seat_count: Int, lead: Size) -> Bool {
     and past.scores == game.scores()
 }
 
+// A finished match has as many games as seats, each seat sets the first dish in its own, and the
+// scores that are kept are those that the games were played to.
+pub proof fn each_seat_leads_one_game(picnic: Picnic, count: PlayerCount) {
+  require games_are_true(picnic) and picnic.players.size == count
+  require picnic.is_match and picnic.stage is :finished(_)
+  claim picnic.games_over().size == count
+  claim every seat, past in picnic.games_over() {
+    history.position(past.county, count, seat, [])?.seat_to_move() == seat
+      and history.position(past.county, count, seat, past.moves) is some(game)
+      and game.turn() is :over
+      and past.scores == game.scores()
+  }
+}
+
 // ## How a picnic may change
 // `before` is none for a picnic that's being added, and `after` for one that's being removed.
 
@@ -143,7 +157,7 @@ pub fn players_begin_each_game(before: Picnic?, after: Picnic?, user_id: Str) ->
     or (now.game_index() == was.game_index() + 1
       and was.stage is :between_games(_)
       and was.players.has(:person(user_id))
-      and now.county.is_rearrangement_of(was.hosts_county()))
+      and now.county.is_rearrangement_of(was.county))
 }
 
 // The games that are over stay as they were, and one that ends is credited to whoever is seated.

@@ -27,6 +27,15 @@ pub Rival is fields.Fields
 pub data Results { outings: List<Outing>, rivals: List<Rival> }
 
 export query mine(user: User, db: State) -> Results {
+  // A total is the sum of the user's own saved scores.
+  claim if succeeds {
+    every line in result.outings {
+      db.saved_picnic(line.id) is some(saved)
+        and saved.seat_of(user.id) is some(seat)
+        and line.fed == saved.final_scores().sum(scores => scores[seat])
+    }
+  }
+
   endings = db.own_endings(user.id)
   Results { outings: endings.map(ending => outing(ending)), rivals: rivals(db, endings) }
 }

@@ -20,10 +20,10 @@ pub type UserName = Text
   where not it.is_blank() and it.char_count() <= 100, "Enter a name of up to 100 characters."
 
 pub data PicnicIndexes {
-  unfinished: store.Index<Text>,          // by player
-  finished: store.Index<(Text, Moment)>,  // by player, and then by when it ended
-  hosting: store.Index<Text>,             // by host, while it's unfinished
-  hosted: store.Index<(Text, Moment)>,    // by host, and then by when it ended
+  unfinished: store.Index<Text>,             // by player
+  finished: store.Index<(Text, Moment)>,     // by player, and then by when it ended
+  hosting: store.Index<Text>,                // by host, while it's unfinished
+  hosted: store.Index<(Text, Moment, Int)>,  // by host, by when it ended, and for each game
   invitation: store.Index<Text>,
   rematch_of: store.Index<Text>,
   computer_turn: store.Due,
@@ -41,7 +41,7 @@ pub PicnicIndexes is store.Indexes<Text, Picnic> {
 
     is_finished = picnic.stage is :finished(_)
     if is_finished {
-      @hosted.add((picnic.host_id, picnic.changed_at))
+      for game in 0..picnic.game_count() { @hosted.add((picnic.host_id, picnic.changed_at, game)) }
     } else {
       @hosting.add(picnic.host_id)
     }
