@@ -2,6 +2,8 @@
 
 A placement game for two to six friends, as a web app written in Stet. The host dots a county with villages that each want one food. Every round, each player sets a dish on a tiny blanket, and whoever is in last place unfolds it, which mirrors every dish across the fold. Dishes that land on a village that wants them score.
 
+A picnic is one game or a match. A match has a game for each seat, so everyone leads one, with the foods shuffled between games and a table of totals.
+
 Friends join by a link, and computer guests can fill any seats. The page shows where a dish's copies could land and what each edge would score, and has a chat, a replay, rematches and your record against each rival.
 
     stet run --watch    # serves it at http://127.0.0.1:8081, and prints the code that you need to join
@@ -16,12 +18,12 @@ It needs Node 22.15 or later. Some tests need Chromium, and one script needs Pyt
 - site/ is the page, which starts in site/src/app.stet.
 - NOTES.md has the rules, and the choices that were made where SPEC.md is silent.
 
-A game is saved as its moves, and replayed to find the position. So a change to the rules of play, the county sizes or the starting blankets has to keep old games replaying as they did. A build with such a change replays them when it first starts, and won't serve if a move is no longer legal or a result comes out differently. That's all that it checks: it wouldn't notice a move that's now credited to another player, or different scores in a game that's still in play.
+A game is saved as its moves, and replayed to find the position. Its place in its match says which seat led it. So a change to the rules of play, the county sizes or the starting blankets has to keep old games replaying as they did. A build with such a change replays them when it first starts, and won't serve if a move is no longer legal or a result comes out differently. That's all that it checks: it wouldn't notice a move that's now credited to another player, or different scores in a game that's still in play.
 
 ## What's proved
 About the game, for every county and every move:
 - A dish is accepted exactly when it's that player's turn and the square is a free one on the blanket. It goes on that square as theirs, and no other square changes.
-- Each player sets one dish before anyone can unfold. They go in seat order, and the lead passes on by one seat each round.
+- Each player sets one dish before anyone can unfold. They go in seat order, from whichever seat leads the game, and the lead passes on by one seat each round.
 - An unfolding is accepted exactly when all the dishes are set, the edge has room, and that player is in last place. A tie goes to whoever set their dish latest.
 - Unfolding doubles the blanket and leaves every dish where it was. Each gets one copy, with the same owner and food, as far beyond the fold as it lies before it.
 - A refused move changes nothing, and no move can crash the game.
@@ -31,32 +33,41 @@ About the game, for every county and every move:
 
 About saved picnics, for every mutation and job:
 - A saved move is a legal one, made by the person whose turn it was. For a computer guest, it's made by a change that has no signed-in user. Moves are never changed or taken back.
-- Only the host changes the county, the title or the invitation, seats computer guests, removes others, starts a picnic or calls it off. Before the start, a guest can only take the next seat or give up their own.
+- Only the host changes the county, the title or the invitation, chooses one game or a match, seats computer guests, removes others, starts a picnic or calls it off. Before the start, a guest can only take the next seat or give up their own.
 - A person only gets a seat by taking it themselves.
-- No picnic is added for a host who has reached the daily limit. Counting their last 24 hours' picnics is only tested.
+- No picnic is added for a host who has reached the daily limit. Counting their last 24 hours' picnics, and a match as its games, is only tested.
 - The host has the first seat, and nobody has two. A picnic that has started has at least two players and a village.
-- Once play has begun the county and seats are fixed, except that a guest can give their own seat to the computer.
-- A picnic is marked finished exactly when its game is over, with that game's scores. It then keeps them, and can't be called off.
+- Once play has begun the seats and the choice of a match are fixed, except that a guest can give their own seat to the computer. The county only changes as a match's next game begins.
+- A picnic is marked finished exactly when its last game is over, with that game's scores. It then keeps them, and can't be called off.
 - Only a picnic's players speak at it, each in their own name. What they've said is never edited, and is deleted with the picnic. Until then a chat doesn't grow past 100 lines, and a line is only deleted if at least 100 newer ones remain, so none that players can read is lost.
 
+About matches, whose games keep all the rules above:
+- A finished match has one game for each seat, in which that seat set the first dish. Each game's saved scores are those that its moves give.
+- Only a seated person begins the next game, and only once the last is over. It has no moves yet, its villages are on the same squares, and as many want each food. That the shuffle is fair is only tested.
+- While a picnic lasts, a game that's over keeps its map, its moves, its scores and who had each seat when it ended.
+- A seat's total is the sum of its scores, and it has won each game that's over in which nobody outscored it. Its place is one more than the number of seats that have a higher total, or the same total and more wins. So nobody is first if another has a higher total.
+- Each total in someone's Results is the sum of their own seat's saved scores. The rest of Results, and the table that the page draws, are only tested.
+
 About requests:
-- A move is accepted exactly when the picnic is in play, the sender's screen is up to date, and the rules allow it for their seat. The move that's saved is the one that was sent, and no other picnic changes.
+- A move is accepted exactly when the picnic is in play, the sender's screen is at the same game and move, and the rules allow it for their seat. The move that's saved is the one that was sent, and no other picnic changes.
+- "Next game" begins a game exactly when it's pressed by a seated person, on the screen of the game that has just ended, and that wasn't the last. Any other press leaves the picnic as it was.
+- Choosing one game or a match is accepted exactly when it's the host, before the start.
 - Hosting a picnic, other than a rematch, is only refused for the daily limit or the limit on unfinished ones. Neither limit stops a start or a move.
 - The host isn't refused when starting a picnic that has two players and a village, or calling off an unfinished one. Nor is a guest who leaves one, and they then have no seat.
 - Removing a guest unseats no person but the one whom the host was shown, even if another has their name.
 - Accepting an invitation only gives a seat at the picnic that has that invitation now, and one that no picnic has shows nothing.
 - Asking for a new link is accepted exactly when it's the host, before the start. Everyone keeps their seat, and the picnic is no longer open as a rematch. That the link really is a different one is only tested.
-- A player who opens a picnic is sent its saved county, moves and stage, and their own seat. The first screen lists only picnics at which they have a seat.
-- No two seats have the same name in a picnic, an invitation or the first screen's list, as they're sent. Which number a namesake gets, and the names in the chat, are only tested.
+- A player who opens a picnic is sent its saved stage, each game's county and moves, the final scores so far, and their own seat. The first screen lists only picnics at which they have a seat.
+- No two seats have the same name in a picnic, an invitation or the first screen's list, as they're sent. Which number a namesake gets, and the names in the chat and in a game that's over, are only tested.
 - Those three guest lists have account ids only for the host, and only before the start. That no other reply has a player's id is only tested.
-- Someone with no seat, even an admin, is refused by each of the thirteen calls that take a picnic's id, just as if it didn't exist.
+- Someone with no seat, even an admin, is refused by each of the fifteen calls that take a picnic's id, just as if it didn't exist.
 
 ### Where the proofs stop
 - They trust Stet's store, and that sign-in names the right user. They end at what a query returns, so they don't cover what the page draws or sends.
 - They're about calls that return, and so not one that's stopped for its time or memory, or by a full server. Playing a move, replaying a game and adding a move to a picnic are also proved not to panic, but the rest of a request isn't, and nor is the computer's search.
 - They cover this build's changes. That an older picnic has sound seats and the right stage is checked, as below.
 - A starting blanket is proved to cover the county's middle square, and to have two squares for each player. Its exact shape and the counties' sizes are only tested.
-- The thirteen calls are listed by hand in src/privacy.stet, so a new one isn't covered until it's added. An export that gets a picnic by its id won't compile until it's listed in src/main.stet, which is the reminder. That proof says nothing of how long a refusal takes, or of what an invitation or the results show.
+- The fifteen calls are listed by hand in src/privacy.stet, so a new one isn't covered until it's added. An export that gets a picnic by its id won't compile until it's listed in src/main.stet, which is the reminder. That proof says nothing of how long a refusal takes, or of what an invitation or the results show.
 
 ## What's checked at run time
 - The rules about saved picnics are checked again before each change is saved.
@@ -69,24 +80,25 @@ About requests:
 - The hints, how well the computer plays and that it moves on time, rematches, the limit on unfinished picnics, and the results screen.
 - That a good invitation works and a replaced one doesn't, that a player may speak, that the host's edits are saved as sent, and that the first screen leaves no picnic out.
 - The rest of who can see what. Tests call the routes as a stranger, an admin and a fellow player, and fail if a reply depends on another picnic's moves or chat, on someone's email address, or on which account a guest has.
+- That nobody is sent a game's map before it begins. It isn't drawn until then, by a seed from the system's random numbers.
 - That a long history of finished picnics doesn't use up a request's memory.
 - Races, lost replies, crashes and restarts.
 - Everything that the page shows, and that the map ends the same on a slow network as on a fast one.
 
-Whole random games are also compared with a model that turns rows of cloth over, and random comings and goings with a plain guest list.
+Whole random games are also compared with a model that turns rows of cloth over, random matches with a score sheet, and random comings and goings with a plain guest list.
 
 ## Stet's page parts
-The page uses the starter's look, data_table, zoomable, dialog, toasts, tooltips, relative_time, avatar and icons. The map's arrow keys are written by hand, since widgets/list_keys moves along one axis and widgets/shortcuts is for commands. The scoreboard is a plain list and not a data_table, since it's also the map's key and stays in seat order.
+The page uses the starter's look, data_table, zoomable, dialog, tabs, toasts, tooltips, relative_time, avatar and icons. The map's arrow keys are written by hand, since widgets/list_keys moves along one axis and widgets/shortcuts is for commands. The scoreboard is a plain list and not a data_table, since it's also the map's key and stays in seat order.
 
 ## Accounts
 Anyone can join, with a code that's mailed to them, unless share/joining.stet says otherwise. No admin is needed to play. Staff can invite and disable members, and admins give roles, and can demote or disable each other.
 
 People may share a name, and at a picnic the later ones are numbered, as in "Ann (2)". Only identical names are: look-alike and invisible ones aren't caught. Nor is a name that copies one of the page's labels, such as "Ann (left)" or "Aunt Mabel (computer)".
 
-Each account has a daily limit. One that hosted 50 or more picnics that finished in the last 24 hours can't host another, but can still play those it has, and join other people's. Finished picnics never expire, and are kept in memory. The limit is for each account and not for the server, so someone with many accounts can add that many for each.
+Each account has a daily limit. One that hosted 50 or more picnics that finished in the last 24 hours can't host another, but can still play those it has, and join other people's. A match counts as its number of games. Finished picnics never expire, and are kept in memory. The limit is for each account and not for the server, so someone with many accounts can add that many for each.
 
 ## Putting it online
-For a hosting service, run `stet release --verify --target x86_64-linux-gnu` and then `stet deploy docker`, which adds a Dockerfile and out/backup. Ship everything in out/, and give it these settings. `stet doc DEPLOY BACKUPS` has the rest.
+For a hosting service, run `stet release --verify --target x86_64-linux-gnu` and then `stet deploy docker`, which adds a Dockerfile and out/backup. Ship everything in out/, and give it these settings. `stet doc DEPLOY BACKUPS` has the rest. A release from before there were matches can't read what this one saves, so take a backup before you upgrade from one.
 - HOST=0.0.0.0 serves other machines, and PORT is 8080 by default. HOSTS lists the names that people call it by, separated by commas, such as notes.example.com or a router's nas.lan or nas.fritz.box. The server refuses any other, apart from an address or a local name such as localhost.
 - STET_BEHIND_PROXY=https says that a proxy in front of it handles TLS. With no proxy, as on a local network, set it to `none`. Passwords and cookies then travel unencrypted.
 - DATA is the folder that it saves in, which has to be on a disk that lasts. After the first start, set DATA_THERE=1, so that it won't start empty if that disk is missing. Back it up with `out/backup --from FOLDER --to NEW_FOLDER`, and never with cp.
