@@ -346,6 +346,18 @@ test "a host who tries two sizes can get back the map that they made" with test_
   })
 }
 
+// A notice stays for as long as the pointer is on it, so it mustn't come up over its own button.
+test "Undo is no longer offered a while after the map is cleared" with test_tabs {
+  play(() => {
+    party = gathered()
+    tab = party.ann.open_tab("/picnics/{party.id}")
+    tab.click("Clear the map")
+    expect tab.is_visible("Undo")
+    wait(1m)
+    expect not tab.is_visible("Undo")
+  })
+}
+
 fn click_slowly(tab: BrowserTab, target: Str) {
   tab.set_network(:late_request(2s))
   tab.click(target)

@@ -52,9 +52,11 @@ pub view Gathering(picnic: Details) {
   </ZoomableMap>
   <div class="panel stack">
     <GuestList picnic={picnic}/>
-    <MatchChoice picnic={picnic}/>
     if picnic.is_host {
       <CountyTools id={picnic.id} current={@current} food={edit @food} undo_to={edit @undo_to}/>
+    }
+    <MatchChoice picnic={picnic}/>
+    if picnic.is_host {
       <button class="primary" on.click={await Server.hosting.start(picnic.id)}>
         "Start the picnic"
       </button>
