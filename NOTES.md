@@ -3,8 +3,7 @@
 ## Open questions about the spec
 Each has the answer that the app gives today.
 
-- **Must a match's later map differ from the earlier ones?** No. It's a fair shuffle, so a map with only a few villages can come out the same by chance, and one with a single food always does.
-- **Does "who made them" mean the seat, or the person?** Both. If Bo leaves after game 1, looking back at it credits his moves to "Bo (left)", while his stand-in has his points in the table. A game that he leaves partway through names the stand-in throughout, as a single game does.
+- **Should a picnic be deleted once every person at it has removed it?** No. The ticket only takes it out of a player's own Results, and rules 13 and 18 need it to stay. So it's still stored, with its chat, though nobody can open it.
 
 ## Rules that must always hold
 
@@ -25,12 +24,12 @@ These hold in every game of a match too.
 10. Nobody makes a move for another person, and a move is never taken back. There's no clock, so if the player who has to move never comes back, the others can leave, or the host can call the picnic off.
 11. Only the host lays out the county, changes the title or the invitation, chooses one game or a match, starts the picnic or calls it off. Before the start, a guest can only take the next seat or give up their own. Nobody seats another person.
 12. Once play has begun, the county, the seats and the choice of one game or a match are fixed. The only exceptions are that someone who leaves gives their own seat to the computer, and that a match's foods are shuffled between games.
-13. A picnic is finished as soon as its last game is over. It then keeps its true scores, and is never removed.
+13. A picnic is finished as soon as its last game is over. It then keeps its true scores, and is never deleted, whoever removes it from their Results.
 14. Nobody speaks in another's name, or at a picnic that they aren't at. No line of chat that players can read is deleted while its picnic lasts.
 15. The host has the first seat, and nobody has two. A picnic that has started has at least two players and a village.
 16. No two seats at a picnic show the same name.
 17. Once the link is changed, the old one shows nothing and seats nobody.
-18. Someone who hosted 50 or more picnics that finished in the last 24 hours can't host another, by rematch or otherwise. A finished match counts as its number of games. That never stops them starting or finishing one that they have, or joining someone else's.
+18. Someone who hosted 50 or more picnics that finished in the last 24 hours can't host another, by rematch or otherwise. A finished match counts as its number of games, and a picnic that they've removed from their Results still counts. That never stops them starting or finishing one that they have, or joining someone else's.
 
 ### A match
 19. A match has one game for each seat, computers included. The first seat leads game 1, the second game 2, and so on. So in a finished match every seat has led exactly one game.
@@ -40,10 +39,16 @@ These hold in every game of a match too.
 23. While a picnic lasts, a game that's over keeps its map, its moves, who made them and its scores.
 24. A seat's total is the sum of its true scores. The higher total ranks first, and then more games won, where a shared win counts for each. Seats that are still level share the higher place.
 
+### Results
+25. Nothing leaves someone's Results unless they remove it. So removing a picnic changes nothing for its other players, even if the host does it.
+26. Someone's totals and their rivals' records come from exactly the picnics that their Results lists.
+27. A picnic that someone has removed never comes back to their Results or their first screen.
+28. Only a finished picnic can be removed, by someone who has a seat at it. A match goes whole. Removing it again changes nothing, and gets no error.
+
 ### Who may see what
 - **A visitor** sees the rules, and can make an account.
 - **Anyone who is signed in** can host a picnic. With an invitation's link, they see that picnic's name, who is coming and whether it's a match, and can take a seat until it starts.
-- **A player** sees everything about their own picnics, and nothing about any other. Nobody is sent a game's map before it begins. Players see each other's names, and never their email addresses. Nobody is sent another person's account id, except the host before the start, for removals.
+- **A player** sees everything about their own picnics, and nothing about any other. At the address of one that they've removed, they're told just what they would be if it had been called off. Nobody is sent a game's map before it begins. Players see each other's names, and never their email addresses. Nobody is sent another person's account id, except the host before the start, for removals.
 - **Staff and admins** look after accounts, so the People screen has each one's address and id. They see no more of a picnic than anyone else does.
 
 ## Other rules
@@ -58,9 +63,14 @@ These hold in every game of a match too.
 - A tie for first place is a win for each of those players.
 - A move is refused if any other has been made since its screen was drawn.
 - A new picnic is one game, unless it's a match's rematch. Its host can change that until the start.
+- A match's later map is a fair shuffle, so it needn't differ from the earlier ones. One with only a few villages can come out the same by chance, and one with a single food always does.
+- If Bo leaves after game 1, looking back at it credits his moves to "Bo (left)", while his stand-in has his points in the table. A game that he leaves partway through names the stand-in throughout, as a single game does.
 - A match's table includes the points of the game in play, but a game only counts as won once it's over. It lists the seats by place, and stays in the present while a player looks back.
+- Between games, a line above "Next game" says who is first in the table, with their total. It goes by the table's places and names, so games won break a tie, and a stand-in can be first.
 - A press of "Next game" that comes after someone else's gets no error.
 - Results lists a match once, with its place and its total. It counts once in Picnics, in Wins and against each rival. "Best score" is the best single game, in a match or not.
+- "Remove" in Results names the picnic and asks first. Its rematch carries on as it was.
+- Someone who has removed a picnic is told so by its invitation, and by the picnic that it's a rematch of. Neither lets them back in, and that earlier picnic has no second rematch.
 - A computer guest moves a second and a half after its turn comes.
 - Someone who leaves can no longer see that picnic, and gets no result from it. In a match, their stand-in keeps their points and plays the remaining games. What they said stays, with "(left)" after their name unless they come back.
 - Of the seats that have the same name, computer guests included, the earliest keeps it. Each later one gets the lowest number, from 2, that gives a name nobody there has, as in "Ann (2)".
@@ -72,4 +82,4 @@ These hold in every game of a match too.
 - The chat keeps its latest 100 lines, each of up to 300 characters. Older ones are deleted.
 - In an edge's preview, a copy that would score has a white plate and a "+1". Only a village that has been fed has a gold plate and a star.
 - On a phone, a picnic's screen shows at most two lines of its title, to leave room for the buttons.
-- The first screen shows the last three finished picnics, and Results has them all.
+- The first screen shows the last three finished picnics that the player hasn't removed, and Results has all of those.
