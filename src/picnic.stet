@@ -45,6 +45,7 @@ pub data Picnic {
   earlier_games: List<PastGame> = [],
   seated_at_game_end: List<Player> = [],  // For between games, when someone may leave.
   rematch_of: Text? = none,  // The players of the picnic with this id can take a seat too.
+  removed_by: List<Text> = [],  // The ids of those who have removed it from their own Results.
   changed_at: Moment,
 } where players.size <= max_players
 
@@ -55,6 +56,12 @@ pub fn Picnic.seat_of(self, user_id: Str) -> Int? {
   }
 
   @players.find(:person(user_id))
+}
+
+// Whether the user played in it to the end, and has since removed it from their Results. They keep
+// their seat, so that it stays as it was for everyone else.
+pub fn Picnic.is_removed_by(self, user_id: Str) -> Bool {
+  @stage is :finished(_) and @players.has(:person(user_id)) and @removed_by.has(user_id)
 }
 
 pub fn Picnic.is_full(self) -> Bool { @players.size >= max_players }

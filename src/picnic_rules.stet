@@ -177,3 +177,18 @@ pub fn results_are_true_and_kept(before: Picnic?, after: Picnic?) -> Bool {
   now = after else return true
   now.stage is not :finished(_) or stage_fits_game(now)
 }
+
+// A player adds only their own name, once the picnic has finished, and no name is ever taken off.
+// Nothing else changes with it, not even the time by which it's listed and counted.
+pub fn players_remove_only_their_own_results(
+  before: Picnic?,
+  after: Picnic?,
+  user_id: Str,
+) -> Bool {
+  now = after else return true
+  was = before else return now.removed_by.is_empty()
+  now.removed_by == was.removed_by
+    or (was.stage is :finished(_)
+      and was.players.has(:person(user_id))
+      and now == Picnic { ..was, removed_by: was.removed_by + [user_id] })
+}

@@ -21,7 +21,7 @@ pub type UserName = Text
 
 pub data PicnicIndexes {
   unfinished: store.Index<Text>,             // by player
-  finished: store.Index<(Text, Moment)>,     // by player, and then by when it ended
+  finished: store.Index<(Text, Moment)>,     // by player, unless they've removed it, and its end
   hosting: store.Index<Text>,                // by host, while it's unfinished
   hosted: store.Index<(Text, Moment, Int)>,  // by host, by when it ended, and for each game
   invitation: store.Index<Text>,
@@ -48,10 +48,10 @@ pub PicnicIndexes is store.Indexes<Text, Picnic> {
 
     for player in picnic.players {
       :person(user_id) = player else continue
-      if is_finished {
-        @finished.add((user_id, picnic.changed_at))
-      } else {
+      if not is_finished {
         @unfinished.add(user_id)
+      } else if not picnic.is_removed_by(user_id) {
+        @finished.add((user_id, picnic.changed_at))
       }
     }
   }
@@ -132,6 +132,15 @@ pub State is saved_state.Stored {
       ),
     )
     proved require kept_results
+
+    kept_removals = tx.keeps_rule(
+      "a player removes a finished picnic from their own Results alone, and for good",
+      picnics.all_changes(
+        before.picnics,
+        (_, was, now) => picnic_rules.players_remove_only_their_own_results(was, now, tx.user_id),
+      ),
+    )
+    proved require kept_removals
 
     kept_order = tx.keeps_rule(
       "a seated person begins the next game, after the last, with the host's foods shuffled",

@@ -183,6 +183,26 @@ test "a finished picnic keeps its true scores" {
   expect changing(user_id, was, now) == "a finished picnic keeps its true scores"
 }
 
+test "a player removes a finished picnic from their own Results alone, and for good" {
+  (by_ann, by_bo) =
+    (Picnic { ..finished(), removed_by: ["ann"] }, Picnic { ..finished(), removed_by: ["bo"] })
+  expect changing("ann", finished(), by_ann) == allowed
+  expect changing("bo", by_ann, Picnic { ..finished(), removed_by: ["ann", "bo"] }) == allowed
+
+  unfinished = each(gathering(), after_moves(1), between_games())
+  (user_id, was, now): (Text, Picnic?, Picnic) = each(
+    ("ann", finished(), by_bo),
+    ("", finished(), by_bo),
+    ("cy", finished(), Picnic { ..finished(), removed_by: ["cy"] }),
+    ("ann", by_ann, finished()),
+    ("bo", by_ann, by_bo),
+    ("ann", finished(), Picnic { ..by_ann, changed_at: Moment.epoch() + 1h }),
+    ("ann", unfinished, Picnic { ..unfinished, removed_by: ["ann"] }),
+    ("ann", none, Picnic { ..alone(), removed_by: ["ann"] }),
+  )
+  expect changing(user_id, was, now).starts_with("a player removes a finished picnic")
+}
+
 // The test game is over, and was the first of a match.
 fn between_games() -> Picnic {
   Picnic { ..after_moves(11), is_match: true }.with_move(whole_game[11].1)
@@ -248,7 +268,15 @@ test "a host who has reached the daily limit adds no picnic, but can finish one"
 
 // A picnic last changed this many half days ago, give or take a millisecond. If that's negative,
 // the clock has been set back.
-data Past { is_anns: Bool, is_finished: Bool, is_match: Bool, half_days: HalfDays, ms: Nudge }
+data Past {
+  is_anns: Bool,
+  is_finished: Bool,
+  is_match: Bool,
+  is_removed: Bool,
+  half_days: HalfDays,
+  ms: Nudge,
+}
+
 type HalfDays = Int where -1 <= it <= 3
 type Nudge = Int where -1 <= it <= 1
 
@@ -270,6 +298,7 @@ test "the daily limit counts just what the user hosted that finished in the last
       host_id: ids[0],
       players: ids.map(id => Player.person(id)),
       is_match: past.is_match,
+      removed_by: if past.is_finished and past.is_removed { ids } else { [] },
       invitation: "{number}",
       changed_at: now - age,
     }
