@@ -17,6 +17,16 @@ pub spec fn State.has_seat(self, user_id: Str, id: Str) -> Bool {
   @picnics.row(id) is some(saved) and saved.players.has(:person(user_id))
 }
 
+pub fn State.has_removed(self, user_id: Str, id: Str) -> Bool {
+  claim result == (@picnics.row(id) is some(saved) and saved.is_removed_by(user_id))
+
+  @picnics.get(id) is some(picnic) and picnic.is_removed_by(user_id)
+}
+
+pub spec fn State.may_open(self, user_id: Str, id: Str) -> Bool {
+  @has_seat(user_id, id) and not @has_removed(user_id, id)
+}
+
 // The picnic with this id, if the user is its host.
 pub spec fn State.saved_for_host(self, user_id: Str, id: Str) -> Picnic? {
   saved = try @picnics.row(id)
@@ -28,9 +38,10 @@ pub spec fn State.changes_only(self, before: State, id: Str) -> Bool {
   @picnics.differs_only_at(before.picnics, id)
 }
 
-// A stranger gets the same answer whether or not the picnic exists.
+// A stranger gets the same answer whether or not the picnic exists. So does a player who has
+// removed it.
 pub fn State.seated(self, user_id: Str, id: Str) -> Seated {
-  claim succeeds == @has_seat(user_id, id)
+  claim succeeds == @may_open(user_id, id)
   claim if succeeds {
     result.id == id and identical(@picnics.row(id), some(result.picnic))
   }
@@ -39,7 +50,9 @@ pub fn State.seated(self, user_id: Str, id: Str) -> Seated {
     @picnics.row(id) is some(saved) and saved.players.get(result.seat) == Player.person(user_id)
   }
 
-  if @picnics.get(id) is some(picnic) and picnic.seat_of(user_id) is some(seat) {
+  if @picnics.get(id) is some(picnic)
+      and picnic.seat_of(user_id) is some(seat)
+      and not picnic.is_removed_by(user_id) {
     return Seated { id, picnic, seat, is_host: picnic.host_id == user_id }
   }
 
@@ -83,7 +96,7 @@ pub fn State.hosted_in_last_day(self, user_id: Str, now: Moment) -> Int {
 pub fn State.own_picnics(self, user_id: Str, finished_count: Size) -> List<Seated> {
   claim if succeeds {
     every own in result {
-      @has_seat(user_id, own.id) and identical(@picnics.row(own.id), some(own.picnic))
+      @may_open(user_id, own.id) and identical(@picnics.row(own.id), some(own.picnic))
     }
   }
 
@@ -107,11 +120,12 @@ pub data Ending {
   seat: Int,
 }
 
-// One for each picnic that the user has finished, starting with the latest.
+// One for each picnic that the user has finished and hasn't removed, starting with the latest.
 pub fn State.own_endings(self, user_id: Str) -> List<Ending> {
   claim every ending in result {
     @picnics.row(ending.id) is some(saved)
       and saved.seat_of(user_id) == ending.seat
+      and not saved.is_removed_by(user_id)
       and saved.final_scores() == ending.games
   }
 
@@ -119,6 +133,7 @@ pub fn State.own_endings(self, user_id: Str) -> List<Ending> {
     picnic = row.value()
     (:finished(_), some(seat)) = (picnic.stage, picnic.seat_of(user_id))
       else panic("the index has only the user's finished picnics")
+    if picnic.is_removed_by(user_id) { panic("the index leaves out what the user has removed") }
     Ending {
       id: row.key(),
       title: picnic.title,

@@ -14,6 +14,7 @@ import ./matches
 import ./reset
 import ./turns
 import ./talk
+import ./results
 
 // This fails if a user can see or change what's another's, or use what's only for staff. It finds
 // each export by itself. What the app is meant to share is listed here.
@@ -196,6 +197,7 @@ fn finish_and_play_again(host: TestClient, guest: TestClient, title: Title) {
   host.send(Server.hosting.start(id))
   turns.play_until(Party { id, ann: host, bo: guest }, turns.whole_game.size)
   _ = host.send(Server.hosting.play_again(id))
+  guest.send(Server.results.remove(id))
 }
 
 fn hosted_for(host: TestClient, guest: TestClient, title: Title) -> Text {

@@ -226,6 +226,23 @@ test "someone who has hosted fifty picnics in a day is told to wait, but can sti
   })
 }
 
+test "removing picnics from Results doesn't get a host round the daily limit, or prolong it" {
+  set_time_limit(120s)
+  play(() => {
+    first = finish_many(50)
+    (ann, ended_at) = (copy first.ann, first.details().changed_at)
+    for line in ann.send(Server.results.mine()).outings {
+      for player in [ann, first.bo] { player.send(Server.results.remove(line.id)) }
+    }
+
+    another = Server.hosting.create(test_county(), "One more")
+    wait(ended_at + 24h - 10s - Clock.now())
+    expect ann.send(another) fails e and e.message == enough_for_today
+    wait(20s)
+    _ = ann.send(another)
+  })
+}
+
 test "the daily limit doesn't stop the picnics that a host already has" {
   set_time_limit(120s)
   play(() => {

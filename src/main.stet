@@ -18,6 +18,7 @@ import ./matches
 import ./people
 import ./picnics
 import ./privacy
+import ./results
 import ./routes
 import ./state { database }
 import ./talk
@@ -44,6 +45,7 @@ claim never uses state.State.seated except [
   hosting.set_village,
   hosting.start,
   hosting.call_off,
+  results.remove,
   state.State.own_picnics,
 ]
 

@@ -52,7 +52,7 @@ fn Details.new(user: User, db: State, seated: Seated) -> Details {
 }
 
 export query one(user: User, db: State, id: Text) -> Details {
-  claim succeeds == db.has_seat(user.id, id)
+  claim succeeds == db.may_open(user.id, id)
 
   // The page works out the position from these.
   claim if succeeds {
@@ -89,11 +89,11 @@ export query one(user: User, db: State, id: Text) -> Details {
 
 const recent_results = 3
 
-// The user's unfinished picnics, and then the last few that have finished.
+// The user's unfinished picnics, and then the last few finished ones that remain.
 export query mine(user: User, db: State) -> List<Details> {
   claim if succeeds {
     every shown in result {
-      db.has_seat(user.id, shown.id) and guests.names_differ(shown.guests)
+      db.may_open(user.id, shown.id) and guests.names_differ(shown.guests)
     }
   }
 

@@ -10,6 +10,7 @@ import ./hosting
 import ./matches
 import ./picnic { RemarkText }
 import ./picnics
+import ./results
 import ./state { State }
 import ./talk
 import ./turns
@@ -31,9 +32,11 @@ pub type Request =
   | new_link
   | start
   | call_off
+  | remove_result
 
 // Whatever their role, someone with no seat is refused. They're refused in just the same way on any
-// other server where they have none, such as one where the picnic doesn't exist.
+// other server where they have none, such as one where the picnic doesn't exist or was called off.
+// That goes for a player who has removed it too, except that they may remove it again.
 pub fn stranger_learns_nothing(
   db: State,
   other_db: State,
@@ -48,7 +51,8 @@ pub fn stranger_learns_nothing(
   elsewhere = refusal(copy other_db, edit tx, user, id, request)
   proof_only(
     if tx.user_id == user.id
-        and not db.has_seat(user.id, id)
+        and (not db.has_seat(user.id, id)
+          or (db.has_removed(user.id, id) and request is not :remove_result))
         and not other_db.has_seat(user.id, id) {
       here is not none and identical(here, elsewhere)
     }
@@ -88,5 +92,6 @@ pub fn send(edit db: State, edit tx: Tx, user: User, id: Text, request: Request)
     :new_link => guests.new_link(edit db, edit tx, id)
     :start => hosting.start(edit db, edit tx, id)
     :call_off => hosting.call_off(edit db, edit tx, id)
+    :remove_result => results.remove(edit db, edit tx, id)
   }
 }

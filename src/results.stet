@@ -1,6 +1,7 @@
 // How a player's finished picnics went.
+import calls
 import fields
-import server/backend { User }
+import server/backend { Tx, User }
 import ../share/standings { Standing }
 import ./account
 import ./picnic { Player }
@@ -36,8 +37,31 @@ export query mine(user: User, db: State) -> Results {
     }
   }
 
+  claim if succeeds {
+    every line in result.outings { not db.has_removed(user.id, line.id) }
+  }
+
   endings = db.own_endings(user.id)
   Results { outings: endings.map(ending => outing(ending)), rivals: rivals(db, endings) }
+}
+
+// Takes a picnic out of the caller's own Results. If it's out already, they have what they asked
+// for, so that's no error.
+export mutation remove(edit db: State, edit tx: Tx, id: Text) {
+  claim succeeds
+    == ((old db).has_seat(tx.user_id, id)
+      and (old db).saved_picnic(id)?.stage is some(:finished(_)))
+  claim if succeeds { db.has_removed(tx.user_id, id) }
+  claim if fails or (old db).has_removed(tx.user_id, id) {
+    identical(db.saved_picnic(id), (old db).saved_picnic(id))
+  }
+
+  claim db.changes_only(old db, id)
+
+  if db.has_removed(tx.user_id, id) { return }
+  seated = db.seated(tx.user_id, id)
+  if seated.picnic.stage is not :finished(_) { fail calls.invalid("Finish this picnic first.") }
+  db.remove_from_results(tx, seated)
 }
 
 fn final_table(ending: Ending) -> List<Standing> {

@@ -1,12 +1,16 @@
+import tasks
 import test_tabs { css }
-import server/scenarios { wait }
-import ../share/game { at }
+import server/scenarios { TestClient, kill, start, wait }
+import ../share/county { County, CountySize, Food }
+import ../share/game { at, small_game }
+import ./account { joined, signed_in }
 import ./hosting
 import ./main { play }
-import ./matches
+import ./matches { Match }
 import ./picnic { Title }
 import ./picnics { Party, test_county }
-import ./turns { play_until, started, whole_game }
+import ./talk
+import ./turns { play_until, send_move, started, whole_game }
 import ./guests
 
 // Plays the test game again, with more villages that want cheese at x = 1. Bo's cheese lands there
@@ -78,5 +82,143 @@ test "players who are level in a match each have a win" with scenarios {
       expect record.outings.map(it => (it.place, it.fed, it.best)) == [(1, 3, 2)]
       expect record.rivals.map(it => (it.ahead, it.level, it.behind)) == [(0, 1, 0)]
     }
+  })
+}
+
+// ## Removing a picnic
+
+fn pie_on_g7() -> County { small_game(2, [(6, 6, :pie)]).county }
+
+// The only person here is the host.
+fn alone_at(ann: TestClient, id: Text) -> Match {
+  Match { party: Party { id, ann, bo: ann }, people: [ann] }
+}
+
+fn against_mabel(ann: TestClient, title: Title, county: County, is_match: Bool = false) -> Match {
+  id = ann.send(Server.hosting.create(county, title))
+  ann.send(Server.guests.add_computer(id))
+  ann.send(Server.hosting.set_match(id, is_match))
+  ann.send(Server.hosting.start(id))
+  alone_at(ann, id)
+}
+
+// Ann, and the ids of the three picnics that she has finished against Aunt Mabel.
+data Week { ann: TestClient, trial: Text, monday: Text, tuesday: Text }
+
+fn three_finished() -> Week {
+  ann = joined("Ann")
+  pies = Map.of(CountySize.small.area().squares(), square => (square, Food.pie))
+  trial = against_mabel(ann, "Trial", County { size: :small, villages: pies })
+  trial.play_games([[30, 30]])
+  monday = against_mabel(ann, "Monday", pie_on_g7())
+  monday.play_games([[1, 0]])
+  tuesday = against_mabel(ann, "Tuesday", pie_on_g7())
+  send_move(tuesday.party, ann, :place(at(6, 7), :salad))
+  tuesday.play_games([[0, 1]])
+  Week { ann, trial: trial.party.id, monday: monday.party.id, tuesday: tuesday.party.id }
+}
+
+fn titles_in_results(player: TestClient) -> List<Text> {
+  player.send(Server.results.mine()).outings.map(line => line.title)
+}
+
+test "an unfinished picnic can't be removed, and carries on" with scenarios {
+  play(() => {
+    ann = three_finished().ann
+    before = ann.send(Server.results.mine())
+    gathering = alone_at(ann, ann.send(Server.hosting.create(pie_on_g7(), "Gathering")))
+    in_play = against_mabel(ann, "In play", pie_on_g7())
+    between_games = against_mabel(ann, "Between games", pie_on_g7(), is_match: true)
+    between_games.play_out([1, 0])
+    for unfinished in [gathering, in_play, between_games] {
+      shown = unfinished.details()
+      expect ann.send(Server.results.remove(shown.id)) fails e
+        and e.message == "Finish this picnic first."
+      expect unfinished.details() == shown
+    }
+
+    expect ann.send(Server.results.mine()) == before
+    ann.send(Server.guests.add_computer(gathering.party.id))
+    ann.send(Server.hosting.start(gathering.party.id))
+    between_games.press_next()
+    for unfinished in [gathering, in_play, between_games] { unfinished.play_out([0, 0]) }
+    expect titles_in_results(ann)[..3] == ["Between games", "In play", "Gathering"]
+  })
+}
+
+test "someone with no seat, even an admin, is refused as if the picnic didn't exist"
+    with scenarios {
+  play(() => {
+    Week { ann, monday, .. } = three_finished()
+    before = ann.send(Server.results.mine())
+    for cy in [joined("Cy"), signed_in("admin")] {
+      refused = cy.post_call(Server.results.remove(monday))
+      missing = cy.post_call(Server.results.remove("none"))
+      expect refused.status() == 404 and missing.status() == 404 and refused.body == missing.body
+    }
+
+    expect ann.send(Server.results.mine()) == before
+  })
+}
+
+test "a picnic that one player removes is called off for them, and as it was for the other"
+    with scenarios {
+  play(() => {
+    party = started()
+    (remover, other) = each((party.ann, party.bo), (party.bo, party.ann))
+    remover.send(Server.talk.say(party.id, "Good luck"))
+    play_until(party, whole_game.size)
+    wait(1h)
+    before = all_shown_to(other, party.id)
+    remover.send(Server.results.remove(party.id))
+    expect all_shown_to(other, party.id) == before
+
+    called_off = remover.send(Server.hosting.create(test_county(), "Called off"))
+    remover.send(Server.hosting.call_off(called_off))
+    expect all_shown_to(remover, party.id) == all_shown_to(remover, called_off)
+    expect remover.send(Server.talk.say(party.id, "Hello")) fails e and e.kind is :not_found
+    expect remover.send(Server.hosting.play_again(party.id)) fails e and e.kind is :not_found
+    expect titles_in_results(remover).is_empty() and remover.send(Server.picnics.mine()).is_empty()
+  })
+}
+
+fn all_shown_to(player: TestClient, id: Text) -> List<Text> {
+  [
+    player.post_call(Server.results.mine()).body,
+    player.post_call(Server.picnics.mine()).body,
+    player.post_call(Server.picnics.one(id)).body,
+    player.post_call(Server.talk.recent(id)).body,
+  ]
+}
+
+test "two players who each remove a picnic twice, all at once, both lose it for good"
+    with scenarios {
+  play(() => {
+    party = started()
+    play_until(party, whole_game.size)
+    (players, call) = ([party.ann, party.bo], Server.results.remove(party.id))
+    simulate(only: [], () => {
+      expect tasks.map_index(4, i => players[i % 2].post_call(call).status())
+        == [200, 200, 200, 200]
+    })
+
+    kill()
+    start([])
+    for player in players { expect titles_in_results(player).is_empty() }
+  })
+}
+
+test "a removal is saved whole or not at all, even if the server crashes or its disk fails"
+    with scenarios {
+  play(() => {
+    party = started()
+    play_until(party, whole_game.size)
+    before = all_shown_to(party.bo, party.id)
+    reply = simulate(() => party.ann.post_call(Server.results.remove(party.id)))
+    record = party.ann.send(Server.results.mine())
+    expect record.outings.is_empty() or reply.end != :status(200)
+    expect record.rivals.size == record.outings.size
+    expect party.ann.send(Server.picnics.mine()).size == record.outings.size
+    expect all_shown_to(party.bo, party.id) == before
   })
 }

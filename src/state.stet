@@ -285,6 +285,12 @@ pub fn State.remove_picnic(edit self, id: Str) {
   _ = @remarks.remove_range(:under(id))
 }
 
+// This leaves `changed_at` alone, as the other players' lists and the daily limit go by it.
+pub fn State.remove_from_results(edit self, tx: saved_state.Tx, seated: Seated) {
+  was = seated.picnic
+  @picnics.put(seated.id, Picnic { ..was, removed_by: was.removed_by + [tx.user_id] })
+}
+
 // In a full chat, the new line takes the place of the oldest.
 pub fn State.add_remark(edit self, edit tx: saved_state.Tx, seated: Seated, text: RemarkText) {
   lines = @remarks.keys_in(:under(seated.id))

@@ -452,3 +452,13 @@ test "older picnics open as single games, with the same map, scores, turn and re
   expect results.mine(backend.fake_user("bo"), db).outings is [line]
     and (line.title, line.place, line.players, line.fed) == ("Lunch", 2, 2, 2)
 }
+
+test "an older picnic can be removed from one player's Results" {
+  var before = State {}, tx = saved_state.fake_tx("bo", Moment.epoch() + 1h)
+  before.picnics.put("over", read_old_row(old_finished_row))
+  var db = copy before
+  results.remove(edit db, edit tx, "over")
+  saved_state.run_rules(before, db, edit tx)
+  expect tx.broken_rule is none
+  expect db.own_endings("bo").is_empty() and db.own_endings("ann") == before.own_endings("ann")
+}
