@@ -67,9 +67,10 @@ pub fn past_names(db: State, picnic: Picnic, players: [Player]) -> List<Text> {
 pub fn leavers_name(db: State, user_id: Str) -> Text { "{account.name_of(db, user_id)} (left)" }
 
 // Whether the user can take up an invitation. They only learn the picnic's id once they have.
-pub type Welcome = open | seated(id: Text) | closed(reason: Text)
+pub type Welcome = open | seated(id: Text) | closed(reason: Text) | removed
 
 pub fn welcome(user_id: Str, id: Str, picnic: Picnic) -> Welcome {
+  if picnic.is_removed_by(user_id) { return :removed }
   if picnic.seat_of(user_id) is not none { return :seated(id) }
   if why_closed(picnic) is some(reason) { :closed(reason) } else { :open }
 }
@@ -100,7 +101,7 @@ export query invitation(user: User, db: State, code: Text) -> Invitation {
 
 export mutation accept(edit db: State, edit tx: Tx, code: Text) -> Text {
   claim if succeeds {
-    (old db).saved_picnic(result)?.invitation == code and db.has_seat(tx.user_id, result)
+    (old db).saved_picnic(result)?.invitation == code and db.may_open(tx.user_id, result)
   }
 
   claim if succeeds { db.changes_only(old db, result) }
@@ -111,6 +112,10 @@ export mutation accept(edit db: State, edit tx: Tx, code: Text) -> Text {
 // Returns the picnic's id. Accepting twice, as from two tabs, takes one seat.
 pub fn take_seat(edit db: State, tx: Tx, code: Str) -> Text {
   (id, picnic) = db.invited_to(code)
+  if picnic.is_removed_by(tx.user_id) {
+    fail calls.invalid("You've removed that picnic from your Results.")
+  }
+
   if picnic.seat_of(tx.user_id) is none {
     db.save_picnic(tx, id, joined_by(picnic, :person(tx.user_id)))
   }

@@ -222,3 +222,67 @@ test "a removal is saved whole or not at all, even if the server crashes or its 
     expect all_shown_to(party.bo, party.id) == before
   })
 }
+
+test "the rematch of a removed picnic carries on, and is listed once it has finished"
+    with scenarios, test_tabs {
+  play(() => {
+    Week { ann, monday, .. } = three_finished()
+    tab = ann.open_tab("/picnics/{monday}")
+    tab.click("Play again")
+    rematch = alone_at(ann, tab.address().strip_prefix("/picnics/") else panic("it's a picnic"))
+    before = rematch.details()
+    ann.send(Server.results.remove(monday))
+    expect rematch.details() == before
+
+    tab.visit("/")
+    expect tab.texts(css(".picnic h2")) == ["Monday", "Tuesday", "Trial"]
+    expect tab.texts(css(".picnic .status"))[0] == "Gathering guests"
+    expect tab.has_text(css(".picnic:first-child"), "Ann and Aunt Mabel")
+    tab.close()
+
+    ann.send(Server.hosting.start(before.id))
+    rematch.play_out([0, 0])
+    expect titles_in_results(ann) == ["Monday", "Tuesday", "Trial"]
+    expect ann.send(Server.results.mine()).outings[0].id == before.id
+  })
+}
+
+test "a guest can still join the rematch of a picnic that its host has removed" with scenarios {
+  play(() => {
+    party = started()
+    play_until(party, whole_game.size)
+    rematch = party.ann.send(Server.hosting.play_again(party.id))
+    party.ann.send(Server.results.remove(party.id))
+    expect party.bo.send(Server.hosting.play_again(party.id)) == rematch
+  })
+}
+
+test "neither its invitation nor the picnic before it leads back into a removed rematch"
+    with scenarios, test_tabs {
+  play(() => {
+    party = started()
+    play_until(party, whole_game.size)
+    (ann, bo, again) = (copy party.ann, copy party.bo, Server.hosting.play_again(party.id))
+    rematch = Party { ..party, id: ann.send(again) }
+    _ = bo.send(again)
+    ann.send(Server.hosting.lay_out(rematch.id, test_county()))
+    ann.send(Server.hosting.start(rematch.id))
+    play_until(rematch, whole_game.size)
+    code = rematch.details().invitation
+    bo.send(Server.results.remove(rematch.id))
+
+    tab = bo.open_tab("/invitations/{code}")
+    expect tab.is_visible("You've removed this picnic from your Results.")
+    expect not tab.is_visible("Go to your seat") and not tab.is_visible("Take a seat")
+    tab.visit("/picnics/{party.id}")
+    expect tab.is_visible("You've removed the rematch from your Results.")
+    expect tab.count(css(".turn button")) == 0
+    for call in [again, Server.guests.accept(code)] {
+      expect bo.send(call) fails e and e.message == "You've removed that picnic from your Results."
+      expect ann.send(call) == rematch.id
+    }
+
+    expect bo.send(Server.results.mine()).outings.map(line => line.id) == [party.id]
+    expect bo.send(Server.picnics.mine()).map(shown => shown.id) == [party.id]
+  })
+}

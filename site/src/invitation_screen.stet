@@ -36,6 +36,7 @@ view InvitationScreen(code: Text) at "/invitations/{code}" in Shell {
         </button>
         :seated(id) => <a class="button primary" href="/picnics/{id}">"Go to your seat"</a>
         :closed(reason) => <p class="alert warning">{reason}</p>
+        :removed => <p class="alert">"You've removed this picnic from your Results."</p>
       }
     </div>
   </main>

@@ -94,6 +94,8 @@ pub view Playing(picnic: Details) {
         </p>
       } else if picnic.rematch is some(:closed(_)) {
         <p class="muted">"The rematch is full, or has started without you."</p>
+      } else if picnic.rematch is some(:removed) {
+        <p class="muted">"You've removed the rematch from your Results."</p>
       } else {
         <RematchButton picnic={picnic}/>
       }
