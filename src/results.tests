@@ -1,9 +1,9 @@
 import tasks
-import test_tabs { css }
+import test_tabs { BrowserTab, css, open_blank_tab }
 import server/scenarios { TestClient, kill, start, wait }
 import ../share/county { County, CountySize, Food }
 import ../share/game { at, small_game }
-import ./account { joined, signed_in }
+import ./account { joined, sign_in_by_form, signed_in }
 import ./hosting
 import ./main { play }
 import ./matches { Match }
@@ -284,5 +284,160 @@ test "neither its invitation nor the picnic before it leads back into a removed 
 
     expect bo.send(Server.results.mine()).outings.map(line => line.id) == [party.id]
     expect bo.send(Server.picnics.mine()).map(shown => shown.id) == [party.id]
+  })
+}
+
+// ## Removing one through the page
+
+// The totals, the picnics and the rivals.
+fn read_results(tab: BrowserTab) -> List<Text> {
+  [".stats dd", ".outings .row-link", ".rivals tbody tr > *"].map(
+    it => tab.texts(css(it)).join(" ")
+  )
+}
+
+const at_the_start: List<Text> = [
+  "3 2 31 30",
+  "Tuesday Monday Trial",
+  "Aunt Mabel (computer) 1 1 1",
+]
+
+fn remove_on_page(tab: BrowserTab, title: Str) {
+  tab.click("Remove {title}")
+  tab.click("Remove it")
+}
+
+test "Remove asks first, and then the totals and the rivals leave that picnic out for good"
+    with scenarios, test_tabs {
+  play(() => {
+    Week { ann, trial, .. } = three_finished()
+    tab = ann.open_tab("/results")
+    expect read_results(tab) == at_the_start
+    tab.click("Remove Trial")
+    expect tab.is_visible("Remove “Trial” from your results?")
+    tab.click("Cancel")
+    expect read_results(tab) == at_the_start and titles_in_results(ann).size == 3
+
+    remove_on_page(tab, "Trial")
+    without_trial: List<Text> = ["2 1 1 1", "Tuesday Monday", "Aunt Mabel (computer) 1 0 1"]
+    expect read_results(tab) == without_trial
+
+    kill()
+    start([])
+    tab.reload()
+    expect read_results(tab) == without_trial
+    tab.visit("/picnics/{trial}")
+    expect tab.texts(css("h1"))
+      == ["This picnic has been called off, or you don't have a seat at it."]
+  })
+}
+
+test "a match is removed whole, and the first screen has the last three that remain"
+    with scenarios, test_tabs {
+  play(() => {
+    ann = three_finished().ann
+    against_mabel(ann, "Wednesday", pie_on_g7(), is_match: true).play_games([[1, 0], [0, 1]])
+    (tab, home) = (ann.open_tab("/results"), ann.open_tab("/"))
+    expect read_results(tab)[0] == "4 3 32 30"
+    expect home.texts(css(".picnic h2")) == ["Wednesday", "Tuesday", "Monday"]
+
+    remove_on_page(tab, "Wednesday")
+    expect read_results(tab) == at_the_start
+    wait(2s)
+    expect home.texts(css(".picnic h2")) == ["Tuesday", "Monday", "Trial"]
+  })
+}
+
+test "once they're all removed, there are no results, rivals or finished picnics"
+    with scenarios, test_tabs {
+  play(() => {
+    tab = three_finished().ann.open_tab("/results")
+    for title in ["Monday", "Trial", "Tuesday"] { remove_on_page(tab, title) }
+    expect tab.is_visible("Finish a picnic, and it will be remembered here.")
+    expect read_results(tab) == ["", "", ""] and not tab.is_visible("Rivals")
+    tab.visit("/")
+    expect tab.count(css(".picnic")) == 0
+  })
+}
+
+test "removing a picnic from two tabs removes just that one, with no error"
+    with scenarios, test_tabs {
+  play(() => {
+    ann = three_finished().ann
+    tabs = [ann.open_tab("/results"), ann.open_tab("/results")]
+    for tab in tabs { tab.click("Remove Tuesday") }
+
+    for tab in tabs {
+      tab.set_network(:late_request(2s))
+      tab.click("Remove it")
+    }
+
+    wait(5s)
+    for tab in tabs {
+      expect read_results(tab) == ["2 2 31 30", "Monday Trial", "Aunt Mabel (computer) 1 1 0"]
+      expect tab.screen() == ann.open_tab("/results").screen()
+    }
+  })
+}
+
+test "a question is withdrawn if another tab removes that picnic first" with scenarios, test_tabs {
+  play(() => {
+    ann = three_finished().ann
+    (slow, quick) = (ann.open_tab("/results"), ann.open_tab("/results"))
+    slow.click("Remove Tuesday")
+    remove_on_page(quick, "Tuesday")
+    wait(5s)
+    expect read_results(slow) == ["2 2 31 30", "Monday Trial", "Aunt Mabel (computer) 1 1 0"]
+    expect not slow.is_visible("Remove it")
+    expect slow.has_text(css("body"), "This page changed before you could answer")
+  })
+}
+
+test "the picnic that was asked about is the one removed, even if the lines have moved"
+    with scenarios, test_tabs {
+  play(() => {
+    Week { ann, tuesday, .. } = three_finished()
+    tab = ann.open_tab("/results")
+    tab.click("Remove Monday")
+    ann.send(Server.results.remove(tuesday))
+    wait(5s)
+    tab.click("Remove it")
+    expect read_results(tab) == ["1 1 30 30", "Trial", "Aunt Mabel (computer) 0 1 0"]
+  })
+}
+
+test "on a phone, a tap on Remove asks about that picnic, and doesn't open it"
+    with scenarios, test_tabs {
+  set_time_limit(120s)
+  play(() => {
+    title = Title("W".repeat(60))
+    against_mabel(three_finished().ann, title, pie_on_g7(), is_match: true)
+      .play_games([[1, 0], [0, 1]])
+    tab = open_blank_tab()
+    tab.resize(390, 800)
+    tab.add_touch_screen()
+    tab.visit("/results")
+    sign_in_by_form(tab, "Ann", "a-password")
+    button = tab.bounding_box("Remove {title}")
+    expect button.x + button.width < 390.0 and button.height >= 24.0
+    expect not tab.overflows_horizontally(css("html"))
+
+    tab.tap("Remove {title}")
+    expect tab.address() == "/results" and not tab.overflows_horizontally(css("dialog"))
+    tab.tap("Remove it")
+    expect read_results(tab) == at_the_start
+  })
+}
+
+test "removing the only line on the last page goes back to the page before"
+    with scenarios, test_tabs {
+  set_time_limit(120s)
+  play(() => {
+    party = started()
+    for number in 0..26 { play_another(party, "Picnic {number}", []) }
+    tab = party.bo.open_tab("/results")
+    tab.click("Next page")
+    remove_on_page(tab, "Picnic 0")
+    expect tab.count(css(".outings .row-link")) == 25 and tab.texts(css(".stats dd"))[0] == "25"
   })
 }

@@ -1,6 +1,7 @@
 // A player's finished picnics, and their record against each rival.
 import locale
 import extra/data_table
+import widgets/dialog
 import ../../src/results { Outing, Rival }
 import ./layout { Shell }
 
@@ -32,10 +33,11 @@ view Outings(outings: List<Outing>) {
     data_table.column("ended_at", "Finished"),
     data_table.column("place", "Place"),
     data_table.column("fed", "Villages fed"),
+    data_table.actions_column("Remove", width: 96),
   ]
   live table = data_table.table(outings, outing => outing.id, @columns, default_sort: "-ended_at")
 
-  <section class="outings">
+  <section class="outings" tabindex="-1">
     <h2>"Picnics"</h2>
     <data_table.Table table={@table} label="Finished picnics">
       view cell(outing, field) {
@@ -46,12 +48,35 @@ view Outings(outings: List<Outing>) {
           }
           "ended_at" => "{locale.date_time(outing.ended_at)}"
           "place" => "{outing.place} of {outing.players}"
+          "actions" => <RemoveButton outing={outing}/>
           else => "{@table.cell_text(outing, field)}"
         }
       }
     </data_table.Table>
     if outings.size > 10 { <data_table.Footer table={@table}/> }
   </section>
+}
+
+// A rematch has the same title as the picnic before it, so the question gives the time too.
+view RemoveButton(outing: Outing) {
+  <button
+    class="small"
+    aria-label="Remove {outing.title}"
+    on.click={
+      detail = "It finished on {locale.date_time(outing.ended_at)}. You won't be able to open it "
+        + "again, or get it back. Anyone else who played keeps it."
+      if await dialog.confirm(
+        "Remove “{outing.title}” from your results?",
+        detail: detail,
+        accept: "Remove it",
+        is_destructive: true,
+      ) {
+        await Server.results.remove(outing.id)
+      }
+    }
+  >
+    "Remove"
+  </button>
 }
 
 view Rivals(rivals: List<Rival>) {
