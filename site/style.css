@@ -79,6 +79,7 @@ h1, h2 { overflow-wrap: anywhere }
 .panel { grid-area: panel }
 .panel .my-turn { border-color: var(--primary); box-shadow: 0 0 0 1px var(--primary) }
 .turn h2 { font-size: 1.35rem }
+.turn > p { overflow-wrap: anywhere }
 .panel button.primary { width: 100%; min-height: 2.6rem }
 
 @media (max-width: 52rem) {
@@ -86,7 +87,7 @@ h1, h2 { overflow-wrap: anywhere }
   .map { position: static }
 
   /* The advice goes last, so that the map and the buttons fit on the screen together. */
-  .turn > p { order: 1 }
+  .turn > p:not(.first-place) { order: 1 }
 
   /* At 390 by 800, this keeps the button that sets a dish above the bottom bar, whatever the title. */
   .picnic-screen { row-gap: .5rem; padding-top: .5rem }
@@ -97,6 +98,11 @@ h1, h2 { overflow-wrap: anywhere }
   .turn .foods { grid-template-columns: repeat(4, 1fr); gap: .35rem }
   .turn .foods button { flex-direction: column; gap: .1rem; padding: .3rem 0; font-size: .9rem; line-height: 1.2; text-align: center }
   .turn .foods .picture { width: 1.6rem; height: 1.6rem }
+
+  /* A tie names its players twice, and "Next game" has to stay above the bar too. */
+  .turn:has(.first-place) hgroup p { font-size: .8rem }
+  .turn:has(.first-place) h2 { font-size: 1.05rem }
+  .first-place { font-size: .9rem; line-height: 1.3 }
 }
 
 .seats { display: grid; margin: 0; padding: 0 }

@@ -1,20 +1,21 @@
 import random
 import tasks
-import test_tabs { BrowserTab, css }
+import test_tabs { BrowserTab, css, open_blank_tab }
 import server/backend
 import server/saved_state
 import server/scenarios { TestClient, kill, start, wait }
 import ../share/county { County, CountySize, Food, PlayerCount }
 import ../share/game { Game, Move, at, legal_moves, small_game }
 import ../share/history
-import ./account { joined }
+import ./account { joined, sign_in_by_form }
 import ./guests
 import ./hosting
 import ./main { play }
+import ./picnic { Title }
 import ./picnics { Details, Party }
 import ./results
 import ./state
-import ./turns { refusal_of, send_move, set_dish }
+import ./turns { is_above_bar, refusal_of, send_move, set_dish }
 
 with scenarios
 
@@ -31,8 +32,13 @@ pub fn started_match(names: [Text], county: County = pie_map(), computers: Int =
   started_by(names.map(name => joined(name)), county: county, computers: computers)
 }
 
-pub fn started_by(people: [TestClient], county: County = pie_map(), computers: Int = 0) -> Match {
-  id = people[0].send(Server.hosting.create(county, "Pie day"))
+pub fn started_by(
+  people: [TestClient],
+  county: County = pie_map(),
+  computers: Int = 0,
+  title: Title = "Pie day",
+) -> Match {
+  id = people[0].send(Server.hosting.create(county, title))
   party = Party { id, ann: people[0], bo: people[1] }
   for guest in people[1..] {
     _ = guest.send(Server.guests.accept(party.details().invitation))
@@ -387,8 +393,67 @@ test "a stand-in keeps the leaver's points in the table" with test_tabs {
     played = started_match(["Ann", "Bo", "Cy"])
     played.play_out([0, 2, 1])
     played.party.bo.send(Server.guests.leave(played.party.id))
-    expect table_rows(played.party.ann.open_tab("/picnics/{played.party.id}"))
-      == ["1 Bo's stand-in 2 2 1", "2 Cy 1 1 0", "3 Ann 0 0 0"]
+    tab = played.party.ann.open_tab("/picnics/{played.party.id}")
+    expect table_rows(tab) == ["1 Bo's stand-in 2 2 1", "2 Cy 1 1 0", "3 Ann 0 0 0"]
+    expect tab.is_visible("Bo's stand-in is first, with 2")
+  })
+}
+
+test "between games, every player reads who is first in the table" with test_tabs {
+  set_time_limit(120s)
+  play(() => {
+    (games, line): (List<List<Int>>, Text) = each(
+      ([[2, 1, 0]], "Ann is first, with 2"),
+      ([[1, 1, 0]], "Ann and Bo share first place, with 1"),
+      ([[0, 0, 0]], "Ann, Bo and Cy share first place, with 0"),
+      ([[0, 3, 0], [0, 1, 2]], "Bo is first, with 4"),  // Cy won the latest game.
+      ([[0, 1, 2], [0, 1, 0]], "Bo and Cy share first place, with 2"),
+    )
+    played = started_match(["Ann", "Bo", "Cy"])
+    played.play_games(games)
+    tabs = played.people.map(player => player.open_tab("/picnics/{played.party.id}"))
+    for tab in tabs { expect tab.texts(css(".first-place")) == [line] }
+
+    played.press_next()
+    wait(2s)
+    for tab in tabs { expect tab.count(css(".first-place")) == 0 }
+  })
+}
+
+test "games won decide who is first between level totals" with test_tabs {
+  set_time_limit(120s)
+  play(() => {
+    played = started_match(["Ann", "Bo", "Cy", "Di"])
+    played.play_games([[2, 0, 0, 0], [0, 1, 0, 0], [0, 1, 0, 0]])
+    tab = played.party.ann.open_tab("/picnics/{played.party.id}")
+    expect tab.texts(css(".first-place")) == ["Bo is first, with 2"]
+  })
+}
+
+test "at 390 by 800, who is first is above Next game, and both are clear of the bottom bar"
+    with test_tabs {
+  set_time_limit(120s)
+  play(() => {
+    long_title = Title("W".repeat(60))
+    six: List<Text> = ["Ann", "Bartholomew", "Christabel", "Dorothea", "Ebenezer", "Florence"]
+    (title, names, points): (Title, List<Text>, List<Int>) = each(
+      ("Pie day", ["Ann", "Bo", "Cy"], [2, 1, 0]),
+      (long_title, ["Ann", "Bo", "Cy"], [1, 1, 0]),
+      (long_title, ["Ann", "Bartholomew".repeat(5), "Cy"], [0, 3, 0]),
+      (long_title, six, [0, 0, 0, 0, 0, 0]),
+    )
+    played = started_by(names.map(name => joined(name)), title: title)
+    played.play_games([points])
+
+    tab = open_blank_tab()
+    tab.resize(390, 800)
+    tab.add_touch_screen()
+    tab.visit("/picnics/{played.party.id}")
+    sign_in_by_form(tab, "Ann", "a-password")
+    line = tab.bounding_box(css(".first-place"))
+    expect line.y + line.height <= tab.bounding_box("Next game").y
+    expect is_above_bar(tab, "Next game") and not tab.overflows_horizontally(css("html"))
+    tab.resize(1280, 720)
   })
 }
 

@@ -342,7 +342,7 @@ test "at 390 by 800, the button that sets a dish is clear of the bottom bar" wit
 }
 
 // The page is at its top if all of its title shows.
-fn is_above_bar(tab: BrowserTab, target: Str) -> Bool {
+pub fn is_above_bar(tab: BrowserTab, target: Str) -> Bool {
   (button, bar) = (tab.bounding_box(target), tab.bounding_box(css("nav")))
   tab.bounding_box(css("h1")).y > 50.0 and bar.y > 700.0 and button.y + button.height < bar.y
 }

@@ -4,6 +4,7 @@ import extra/data_table
 import ../../share/standings
 import ../../src/picnics { Details }
 import ./progress
+import ./words
 
 data Line { seat: Int, place: Int, name: Text, total: Int, games_won: Int }
 
@@ -30,6 +31,15 @@ pub view MatchTable(picnic: Details) {
       }
     </data_table.Table>
   </section>
+}
+
+// The top of the table, for where the table itself may be out of view.
+pub view FirstPlace(picnic: Details) {
+  live first = ranked(picnic, scores_so_far(picnic)).filter(line => line.place == 1)
+
+  <p class="first-place">
+    {words.first_place(@first.map(line => copy line.name), @first[0].total)}
+  </p>
 }
 
 fn scores_so_far(picnic: Details) -> List<List<Int>> {

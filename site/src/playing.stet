@@ -8,7 +8,7 @@ import ../../src/matches
 import ../../src/picnics { Details }
 import ../../src/turns
 import ./county_map { ZoomableMap }
-import ./match_table { MatchTable }
+import ./match_table { FirstPlace, MatchTable }
 import ./placing { DishControls, DishHints }
 import ./progress { Bookmark }
 import ./scoreboard { Scoreboard }
@@ -83,6 +83,7 @@ pub view Playing(picnic: Details) {
           on.move={await send(value)}
         />
       } else if picnic.stage is :between_games(_) {
+        <FirstPlace picnic={picnic}/>
         <button
           class="primary"
           on.click={await Server.matches.next_game(picnic.id, picnic.game_index)}

@@ -46,6 +46,11 @@ pub fn victory(winners: [Text], prize: Str? = none) -> Text {
   "{listed(winners)} {ending}"
 }
 
+// Gives "Ann is first, with 2" or "Ann and Bo share first place, with 1".
+pub fn first_place(leaders: [Text], total: Int) -> Text {
+  "{listed(leaders)} {if leaders.size == 1 { "is first" } else { "share first place" }}, with {total}"
+}
+
 // Gives "Ann +2, Cy +1", from each seat's name and gain.
 pub fn points_won(names: [Text], gains: [Int]) -> Text {
   var parts = List<Text>()
