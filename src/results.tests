@@ -1,5 +1,8 @@
+import random
 import tasks
 import test_tabs { BrowserTab, css, open_blank_tab }
+import server/backend
+import server/saved_state
 import server/scenarios { TestClient, kill, start, wait }
 import ../share/county { County, CountySize, Food }
 import ../share/game { at, small_game }
@@ -7,7 +10,7 @@ import ./account { joined, sign_in_by_form, signed_in }
 import ./hosting
 import ./main { play }
 import ./matches { Match }
-import ./picnic { Title }
+import ./picnic { Picnic, Title }
 import ./picnics { Party, test_county }
 import ./talk
 import ./turns { play_until, send_move, started, whole_game }
@@ -285,6 +288,73 @@ test "neither its invitation nor the picnic before it leads back into a removed 
     expect bo.send(Server.results.mine()).outings.map(line => line.id) == [party.id]
     expect bo.send(Server.picnics.mine()).map(shown => shown.id) == [party.id]
   })
+}
+
+// ## Random removals, against a diary that each person keeps and crosses out
+
+// How one picnic went for its writer. `leads` has how far they were ahead of each rival.
+data Entry { id: Text, fed: Int, leads: List<(Text, Int)> }
+
+const diarists: List<Text> = ["Ann", "Bo", "Cy"]
+
+test "whoever removes whatever, everyone's Results are what's left in their diary" (seed: Int) {
+  var db = state.empty_state(), rng = random.new(seed)
+  var ids: List<Text> = ["none"], diaries = List.filled(diarists.size, List<Entry>())
+  for name in diarists { db.names.put(name, name) }
+
+  for minute in 0..30 {
+    now = Moment.epoch() + 1m * minute
+    who = rng.below(diarists.size)
+    var tx = saved_state.fake_tx(diarists[who], now)
+    if rng.below(3) > 0 {
+      id = rng.choice(ids) else panic("the list is never empty")
+      remove(edit db, edit tx, id) catch _ {}
+      diaries[who].retain(entry => entry.id != id)
+    } else {
+      others = diarists.filter(name => name != diarists[who])[..rng.below(3)]
+      players = ([diarists[who]] + others).map(name => Player.person(name)) + [:computer("Mo")]
+      names = [diarists[who]] + others + ["Mo (computer)"]
+      scores = List.filled_by(players.size, _ => rng.below(3))
+      id = db.add_picnic(edit tx, Picnic {
+        title: "Lunch",
+        host_id: diarists[who],
+        invitation: "{minute}",
+        county: test_county(),
+        players,
+        stage: :finished(scores),
+        changed_at: now,
+      })
+
+      ids.push(id)
+      for seat, name in names {
+        writer = diarists.find(name) else continue
+        leads = List.filled_by(names.size, at => (copy names[at], scores[seat] - scores[at]))
+        diaries[writer].insert(0, Entry {
+          id,
+          fed: scores[seat],
+          leads: leads.filter(it => it.0 != name),
+        })
+      }
+    }
+
+    for writer, diary in diaries { expect_to_match(db, diarists[writer], diary) }
+  }
+}
+
+fn expect_to_match(db: State, user_id: Str, diary: [Entry]) {
+  user = backend.fake_user(user_id)
+  record = mine(user, db)
+  expect record.outings.map(line => (line.id, line.fed)) == diary.map(it => (it.id, it.fed))
+  expect picnics.mine(user, db).map(it => it.id) == diary[..min(3, diary.size)].map(it => it.id)
+
+  leads = diary.flat_map(entry => entry.leads)
+  expect record.rivals.map(it => it.name).sorted()
+    == Set.of(leads.map(it => it.0)).into_list().sorted()
+  for rival in record.rivals {
+    against = leads.filter(it => it.0 == rival.name).map(it => it.1)
+    expect (rival.ahead, rival.level, rival.behind)
+      == (against.count(it => it > 0), against.count(it => it == 0), against.count(it => it < 0))
+  }
 }
 
 // ## Removing one through the page

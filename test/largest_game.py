@@ -1,6 +1,6 @@
 #!/usr/bin/env python3
 """Plays the largest game and the largest match through the built server: six people, and a village
-on every square."""
+on every square. Then each player removes the match from their Results."""
 import json
 import os
 import re
@@ -99,6 +99,14 @@ def play():
 
     lines = [(it["place"], it["fed"], it["best"]) for it in host.call("results/mine")["outings"]]
     assert lines == [(1, score * PLAYERS, score), (1, score, score)], lines
+
+    for player in players:
+        assert len(player.call("results/mine")["outings"]) == 2
+        player.call("results/remove", id=picnic)
+        left = player.call("results/mine")
+        assert [it["fed"] for it in left["outings"]] == [score], left
+        assert [it["level"] for it in left["rivals"]] == [1] * (PLAYERS - 1), left
+        assert [it["is_match"] for it in player.call("picnics/mine")] == [False]
 
 
 with LOG.open("w") as log:
