@@ -64,6 +64,10 @@ pub fn Picnic.is_removed_by(self, user_id: Str) -> Bool {
   @stage is :finished(_) and @players.has(:person(user_id)) and @removed_by.has(user_id)
 }
 
+pub spec fn Picnic.is_in_results_of(self, user_id: Str) -> Bool {
+  @stage is :finished(_) and @players.has(:person(user_id)) and not @removed_by.has(user_id)
+}
+
 pub fn Picnic.is_full(self) -> Bool { @players.size >= max_players }
 
 pub fn Picnic.game_count(self) -> Int {

@@ -192,3 +192,15 @@ pub fn players_remove_only_their_own_results(
       and was.players.has(:person(user_id))
       and now == Picnic { ..was, removed_by: was.removed_by + [user_id] })
 }
+
+// Whatever change the rules let through, nobody loses a result to someone else, or gets back one
+// that they removed.
+pub proof fn results_only_go_by_choice(was: Picnic, after: Picnic?, user_id: Str, player_id: Str) {
+  require results_are_true_and_kept(was, after)
+  require players_remove_only_their_own_results(was, after, user_id)
+  claim if was.is_in_results_of(player_id) and player_id != user_id {
+    after is some(now) and now.is_in_results_of(player_id)
+  }
+
+  claim if was.is_removed_by(player_id) { after is some(now) and now.is_removed_by(player_id) }
+}

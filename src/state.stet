@@ -35,6 +35,12 @@ pub PicnicIndexes is store.Indexes<Text, Picnic> {
       @invitation.has(code) == ((old @invitation).has(code) or code == picnic.invitation)
     }
 
+    claim every user_id: Text, at: Moment {
+      @finished.has((user_id, at))
+        == ((old @finished).has((user_id, at))
+          or (picnic.is_in_results_of(user_id) and at == picnic.changed_at))
+    }
+
     @invitation.add_unique(picnic.invitation)
     if picnic.rematch_of is some(id) { @rematch_of.add_unique(id) }
     if picnic.waits_for_computer() { @computer_turn.add(picnic.changed_at + thinking_time) }
