@@ -4,7 +4,7 @@ A placement game for two to six friends, as a web app written in Stet. The host 
 
 A picnic is one game or a match. A match has a game for each seat, so everyone leads one, with the foods shuffled between games and a table of totals.
 
-Friends join by a link, and computer guests can fill any seats. The page shows where a dish's copies could land and what each edge would score, and has a chat, a replay, rematches and your record against each rival.
+Friends join by a link, and computer guests can fill any seats. The page shows where a dish's copies could land and what each edge would score, and has a chat, a replay, rematches and your record against each rival. You can remove a finished picnic from your own Results, and its other players keep it.
 
     stet run --watch    # serves it at http://127.0.0.1:8081, and prints the code that you need to join
     stet test           # add --scripts to try the built server too
@@ -39,6 +39,7 @@ About saved picnics, for every mutation and job:
 - The host has the first seat, and nobody has two. A picnic that has started has at least two players and a village.
 - Once play has begun the seats and the choice of a match are fixed, except that a guest can give their own seat to the computer. The county only changes as a match's next game begins.
 - A picnic is marked finished exactly when its last game is over, with that game's scores. It then keeps them, and can't be called off.
+- Only a player can mark a finished picnic as removed, and only for themselves. The mark is never taken off, and nothing else about the picnic changes with it, so its other players keep their results.
 - Only a picnic's players speak at it, each in their own name. What they've said is never edited, and is deleted with the picnic. Until then a chat doesn't grow past 100 lines, and a line is only deleted if at least 100 newer ones remain, so none that players can read is lost.
 
 About matches, whose games keep all the rules above:
@@ -46,7 +47,7 @@ About matches, whose games keep all the rules above:
 - Only a seated person begins the next game, and only once the last is over. It has no moves yet, its villages are on the same squares, and as many want each food. That the shuffle is fair is only tested.
 - While a picnic lasts, a game that's over keeps its map, its moves, its scores and who had each seat when it ended.
 - A seat's total is the sum of its scores, and it has won each game that's over in which nobody outscored it. Its place is one more than the number of seats that have a higher total, or the same total and more wins. So nobody is first if another has a higher total.
-- Each total in someone's Results is the sum of their own seat's saved scores. The rest of Results, and the table that the page draws, are only tested.
+- Each total in someone's Results is the sum of their own seat's saved scores. The places, the best score and the rivals in Results, and the table that the page draws, are only tested.
 
 About requests:
 - A move is accepted exactly when the picnic is in play, the sender's screen is at the same game and move, and the rules allow it for their seat. The move that's saved is the one that was sent, and no other picnic changes.
@@ -55,29 +56,33 @@ About requests:
 - Hosting a picnic, other than a rematch, is only refused for the daily limit or the limit on unfinished ones. Neither limit stops a start or a move.
 - The host isn't refused when starting a picnic that has two players and a village, or calling off an unfinished one. Nor is a guest who leaves one, and they then have no seat.
 - Removing a guest unseats no person but the one whom the host was shown, even if another has their name.
+- Removing a picnic from Results is accepted exactly when it has finished and the sender has a seat at it. A refusal or a second removal leaves it as it was, and no other picnic changes.
+- A picnic that someone has removed isn't on their first screen, and no invitation lets them back in. A picnic is filed under someone's Results exactly when it has finished, they have a seat and they haven't removed it. Reading them all back from there is only tested.
 - Accepting an invitation only gives a seat at the picnic that has that invitation now, and one that no picnic has shows nothing.
 - Asking for a new link is accepted exactly when it's the host, before the start. Everyone keeps their seat, and the picnic is no longer open as a rematch. That the link really is a different one is only tested.
 - A player who opens a picnic is sent its saved stage, each game's county and moves, the final scores so far, and their own seat. The first screen lists only picnics at which they have a seat.
 - No two seats have the same name in a picnic, an invitation or the first screen's list, as they're sent. Which number a namesake gets, and the names in the chat and in a game that's over, are only tested.
 - Those three guest lists have account ids only for the host, and only before the start. That no other reply has a player's id is only tested.
-- Someone with no seat, even an admin, is refused by each of the fifteen calls that take a picnic's id, just as if it didn't exist.
+- Someone with no seat, even an admin, is refused by each of the sixteen calls that take a picnic's id, just as if it didn't exist. So is someone who has removed it, except that they can remove it again.
 
 ### Where the proofs stop
 - They trust Stet's store, and that sign-in names the right user. They end at what a query returns, so they don't cover what the page draws or sends.
 - They're about calls that return, and so not one that's stopped for its time or memory, or by a full server. Playing a move, replaying a game and adding a move to a picnic are also proved not to panic, but the rest of a request isn't, and nor is the computer's search.
 - They cover this build's changes. That an older picnic has sound seats and the right stage is checked, as below.
 - A starting blanket is proved to cover the county's middle square, and to have two squares for each player. Its exact shape and the counties' sizes are only tested.
-- The fifteen calls are listed by hand in src/privacy.stet, so a new one isn't covered until it's added. An export that gets a picnic by its id won't compile until it's listed in src/main.stet, which is the reminder. That proof says nothing of how long a refusal takes, or of what an invitation or the results show.
+- The sixteen calls are listed by hand in src/privacy.stet, so a new one isn't covered until it's added. An export that gets a picnic by its id won't compile until it's listed in src/main.stet, which is the reminder. That proof says nothing of how long a refusal takes, or of what an invitation or the results show.
 
 ## What's checked at run time
 - The rules about saved picnics are checked again before each change is saved.
 - Picnics that were saved under other rules are checked when the server starts, for their seats, their stage and their scores.
+- Results has no picnic that its reader has removed. That's checked for each line, on every call.
 - Only staff set someone else's name.
 - A full chat's new line sorts after the one that it replaces. Lines are ordered by Stet's ids, which are trusted to go up.
 - A request is refused if a village is outside its county, or a name, a title or a remark is blank or too long. No picnic is saved with more than six seats.
 
 ## What's only tested
 - The hints, how well the computer plays and that it moves on time, rematches, the limit on unfinished picnics, and the results screen.
+- That the totals and the rivals' records come from exactly the picnics that Results lists, and that a removed picnic still counts towards the daily limit.
 - That a good invitation works and a replaced one doesn't, that a player may speak, that the host's edits are saved as sent, and that the first screen leaves no picnic out.
 - The rest of who can see what. Tests call the routes as a stranger, an admin and a fellow player, and fail if a reply depends on another picnic's moves or chat, on someone's email address, or on which account a guest has.
 - That nobody is sent a game's map before it begins. It isn't drawn until then, by a seed from the system's random numbers.
@@ -85,7 +90,7 @@ About requests:
 - Races, lost replies, crashes and restarts.
 - Everything that the page shows, and that the map ends the same on a slow network as on a fast one.
 
-Whole random games are also compared with a model that turns rows of cloth over, random matches with a score sheet, and random comings and goings with a plain guest list.
+Whole random games are also compared with a model that turns rows of cloth over, random matches with a score sheet, random removals with each person's diary, and random comings and goings with a plain guest list.
 
 ## Stet's page parts
 The page uses the starter's look, data_table, zoomable, dialog, tabs, toasts, tooltips, relative_time, avatar and icons. The map's arrow keys are written by hand, since widgets/list_keys moves along one axis and widgets/shortcuts is for commands. The scoreboard is a plain list and not a data_table, since it's also the map's key and stays in seat order.
@@ -95,10 +100,10 @@ Anyone can join, with a code that's mailed to them, unless share/joining.stet sa
 
 People may share a name, and at a picnic the later ones are numbered, as in "Ann (2)". Only identical names are: look-alike and invisible ones aren't caught. Nor is a name that copies one of the page's labels, such as "Ann (left)" or "Aunt Mabel (computer)".
 
-Each account has a daily limit. One that hosted 50 or more picnics that finished in the last 24 hours can't host another, but can still play those it has, and join other people's. A match counts as its number of games. Finished picnics never expire, and are kept in memory. The limit is for each account and not for the server, so someone with many accounts can add that many for each.
+Each account has a daily limit. One that hosted 50 or more picnics that finished in the last 24 hours can't host another, but can still play those it has, and join other people's. A match counts as its number of games. Finished picnics never expire, and are kept in memory. Removing one from Results doesn't delete it, and it still counts. The limit is for each account and not for the server, so someone with many accounts can add that many for each.
 
 ## Putting it online
-For a hosting service, run `stet release --verify --target x86_64-linux-gnu` and then `stet deploy docker`, which adds a Dockerfile and out/backup. Ship everything in out/, and give it these settings. `stet doc DEPLOY BACKUPS` has the rest. A release from before there were matches can't read what this one saves, so take a backup before you upgrade from one.
+For a hosting service, run `stet release --verify --target x86_64-linux-gnu` and then `stet deploy docker`, which adds a Dockerfile and out/backup. Ship everything in out/, and give it these settings. `stet doc DEPLOY BACKUPS` has the rest. A release from before picnics could be removed from Results won't start on what this one saves, so take a backup before you upgrade from one.
 - HOST=0.0.0.0 serves other machines, and PORT is 8080 by default. HOSTS lists the names that people call it by, separated by commas, such as notes.example.com or a router's nas.lan or nas.fritz.box. The server refuses any other, apart from an address or a local name such as localhost.
 - STET_BEHIND_PROXY=https says that a proxy in front of it handles TLS. With no proxy, as on a local network, set it to `none`. Passwords and cookies then travel unencrypted.
 - DATA is the folder that it saves in, which has to be on a disk that lasts. After the first start, set DATA_THERE=1, so that it won't start empty if that disk is missing. Back it up with `out/backup --from FOLDER --to NEW_FOLDER`, and never with cp.
