@@ -24,49 +24,54 @@ A game is saved as its moves, and replayed to find the position. Its place in it
 About the game, for every county and every move:
 - A dish is accepted exactly when it's that player's turn and the square is a free one on the blanket. It goes on that square as theirs, and no other square changes.
 - Each player sets one dish before anyone can unfold. They go in seat order, from whichever seat leads the game, and the lead passes on by one seat each round.
-- An unfolding is accepted exactly when all the dishes are set, the edge has room, and that player is in last place. A tie goes to whoever set their dish latest.
+- An unfolding is accepted exactly when all the dishes are set, the edge has room, and that player is in last place. If last place is tied, it's whichever of those players set their dish latest.
 - Unfolding doubles the blanket and leaves every dish where it was. Each gets one copy, with the same owner and food, as far beyond the fold as it lies before it.
 - A refused move changes nothing, and no move can crash the game.
 - A player's score is the number of villages that have their dish of the right food, so none counts twice. No move takes a village from whoever fed it. The winners are those whom nobody outscored.
 - The blanket never leaves the county, and the game is over exactly when every unfolding would put a square outside it. Until then there's always a legal move, and any move that the computer chooses is legal.
 - A replay begins with an empty blanket, and makes each move by these rules, for the player whose turn it was. It fails exactly when one of them is refused.
 
-About saved picnics, for every mutation and job:
-- A saved move is a legal one, made by the person whose turn it was. For a computer guest, it's made by a change that has no signed-in user. Moves are never changed or taken back.
+About saved picnics, whatever changes them:
+- A saved move is a legal one, made by the person whose turn it was. No signed-in user can move for a computer guest. Moves are never changed or taken back.
 - Only the host changes the county, the title or the invitation, chooses one game or a match, seats computer guests, removes others, starts a picnic or calls it off. Before the start, a guest can only take the next seat or give up their own.
-- A person only gets a seat by taking it themselves.
-- No picnic is added for a host who has reached the daily limit. Counting their last 24 hours' picnics, and a match as its games, is only tested.
+- A person only gets a seat by taking it themselves. Who may join a rematch is only tested.
+- A host who has reached the daily limit can't add a picnic. Counting their picnics towards that limit is only tested.
 - The host has the first seat, and nobody has two. A picnic that has started has at least two players and a village.
 - Once play has begun the seats and the choice of a match are fixed, except that a guest can give their own seat to the computer. The county only changes as a match's next game begins.
 - A picnic is marked finished exactly when its last game is over, with that game's scores. It then keeps them, and can't be called off.
-- Only a player can mark a finished picnic as removed, and only for themselves. The mark is never taken off, and nothing else about the picnic changes with it, so its other players keep their results.
-- Only a picnic's players speak at it, each in their own name. What they've said is never edited, and is deleted with the picnic. Until then a chat doesn't grow past 100 lines, and a line is only deleted if at least 100 newer ones remain, so none that players can read is lost.
+- Only a picnic's players speak at it. Each line is saved as its speaker's, and is never edited.
+- A chat doesn't grow past 100 lines, and never loses one of its latest 100 until the picnic is called off. Then it's all deleted.
 
 About matches, whose games keep all the rules above:
 - A finished match has one game for each seat, in which that seat set the first dish. Each game's saved scores are those that its moves give.
 - Only a seated person begins the next game, and only once the last is over. It has no moves yet, its villages are on the same squares, and as many want each food. That the shuffle is fair is only tested.
 - While a picnic lasts, a game that's over keeps its map, its moves, its scores and who had each seat when it ended.
 - A seat's total is the sum of its scores, and it has won each game that's over in which nobody outscored it. Its place is one more than the number of seats that have a higher total, or the same total and more wins. So nobody is first if another has a higher total.
-- Each total in someone's Results is the sum of their own seat's saved scores. The places, the best score and the rivals in Results, and the table that the page draws, are only tested.
+
+About Results:
+- You can remove a picnic exactly when it has finished and you have a seat at it. A refusal or a second removal changes nothing.
+- Nobody can remove one for you, and a removal is never undone. It changes nothing else about that picnic or any other, so the other players keep their results.
+- A picnic that you've removed isn't on your first screen, and no invitation lets you back in.
+- A picnic is saved as one of your Results exactly when it has finished, you have a seat and you haven't removed it. That Results then lists them all is only tested.
+- On each line, "Villages fed" is the sum of your saved scores at that picnic. The places, the four totals at the top and the rivals' records are only tested.
 
 About requests:
 - A move is accepted exactly when the picnic is in play, the sender's screen is at the same game and move, and the rules allow it for their seat. The move that's saved is the one that was sent, and no other picnic changes.
 - "Next game" begins a game exactly when it's pressed by a seated person, on the screen of the game that has just ended, and that wasn't the last. Any other press leaves the picnic as it was.
 - Choosing one game or a match is accepted exactly when it's the host, before the start.
-- Hosting a picnic, other than a rematch, is only refused for the daily limit or the limit on unfinished ones. Neither limit stops a start or a move.
-- The host isn't refused when starting a picnic that has two players and a village, or calling off an unfinished one. Nor is a guest who leaves one, and they then have no seat.
-- Removing a guest unseats no person but the one whom the host was shown, even if another has their name.
-- Removing a picnic from Results is accepted exactly when it has finished and the sender has a seat at it. A refusal or a second removal leaves it as it was, and no other picnic changes.
-- A picnic that someone has removed isn't on their first screen, and no invitation lets them back in. A picnic is filed under someone's Results exactly when it has finished, they have a seat and they haven't removed it. Reading them all back from there is only tested.
-- Accepting an invitation only gives a seat at the picnic that has that invitation now, and one that no picnic has shows nothing.
-- Asking for a new link is accepted exactly when it's the host, before the start. Everyone keeps their seat, and the picnic is no longer open as a rematch. That the link really is a different one is only tested.
+- Hosting a picnic with a valid title and county, other than a rematch, is only refused for the daily limit or the limit on unfinished ones. Neither limit stops a start or a move.
+- The host can always start a picnic that has two players and a village, or call off an unfinished one. A guest can always leave an unfinished one, and then has no seat.
+- Removing a guest unseats no person but the one whom the host was shown, even if another has their name. That this guest does go, and that the link changes, are only tested.
+- An invitation only gives a seat at the picnic whose current link it is. Any other link shows nothing.
+- Asking for a new link is accepted exactly when it's the host, before the start. Everyone keeps their seat. If it's a rematch, it's no longer tied to the picnic before it. That the link really is a different one is only tested.
 - A player who opens a picnic is sent its saved stage, each game's county and moves, the final scores so far, and their own seat. The first screen lists only picnics at which they have a seat.
-- No two seats have the same name in a picnic, an invitation or the first screen's list, as they're sent. Which number a namesake gets, and the names in the chat and in a game that's over, are only tested.
-- Those three guest lists have account ids only for the host, and only before the start. That no other reply has a player's id is only tested.
+- In the guest lists of a picnic, an invitation and the first screen, no two seats have exactly the same name. Two can still look the same, as when one ends in a space. That the right name goes with each seat, each line of chat and each game that's over is only tested.
+- Only the host is sent account ids in those lists, and only before the start. That no other reply has a player's id is only tested.
 - Someone with no seat, even an admin, is refused by each of the sixteen calls that take a picnic's id, just as if it didn't exist. So is someone who has removed it, except that they can remove it again.
 
 ### Where the proofs stop
-- They trust Stet's store, and that sign-in names the right user. They end at what a query returns, so they don't cover what the page draws or sends.
+- They trust Stet's store, and that sign-in names the right user. They end at what a query returns, so they don't cover what the page draws or sends, such as a match's table.
+- The rules about saved picnics and Results say who may make a change, and mostly not which request makes it. So nobody else can remove your result, but it isn't proved that "Remove" is the only request of yours that does.
 - They're about calls that return, and so not one that's stopped for its time or memory, or by a full server. Playing a move, replaying a game and adding a move to a picnic are also proved not to panic, but the rest of a request isn't, and nor is the computer's search.
 - They cover this build's changes. That an older picnic has sound seats and the right stage is checked, as below.
 - A starting blanket is proved to cover the county's middle square, and to have two squares for each player. Its exact shape and the counties' sizes are only tested.
