@@ -25,3 +25,28 @@ README.md or NOTES.md names each of these, and I saw each happen.
 ### Noticed, and not counted as bugs
 - On a phone that's held sideways (844 wide), a 59-character title puts "Remove" out of view, until the table is scrolled across.
 - With 300 ms of delay, 80 quick clicks on the map held up "Start the picnic" for 17 seconds. None was lost.
+
+## 2027-01-08, second review, at 68d01c5
+No new bug. The code is as it was for the review above, so this one looked where that didn't.
+
+### What I tried
+- **Accounts:** joining with a wrong code, a weak password or an address that's taken or invited, staff acting on an admin's invitation, disabling a player and resetting a password in mid-game, and two accounts in one browser.
+- **Mail:** a relay that's busy, hangs or refuses one address, and a kill with a code still to send.
+- **Upgrades:** data from four earlier builds, back to the first, opened by this one with a tab left open. The picnics, chat and Results were the same, and play carried on. Each earlier build then refused the newer data, as README.md says.
+- **The hints, against a model of my own:** the rings, "in reach" and each edge's points in 39 rounds, on every county with each starting blanket. All agreed.
+- **The page, in Chromium:** a dish set by keyboard, a match by touch, dragging a zoomed map, the slider while moves arrive, typing in the chat on a slow network, Back with a question open, Undo after the start, sorting Results and odd addresses.
+- **Size:** 4,500 picnics in one player's Results, 100 on one first screen, and 1,100 accounts. The slowest thing was drawing that first screen, in 2.5 seconds.
+- **The clock:** in a scene, a full chat kept its order when the clock was set back an hour, with and without a restart.
+- **Not tried:** the Dockerfile and backups, since this copy of Stet can't run `stet deploy docker`.
+
+### For the owner to decide
+README.md or NOTES.md names each of these, and I saw each happen.
+1. **A host who is losing can wipe out the result for everyone.** With one move left in a match's third and last game, the host called it off. The two games that were over went too, and the guest's Results stayed empty. Should games that are over still count?
+2. **One absent guest costs the others their picnic.** Cy's account was disabled on her turn, so she could neither move nor leave. The others were only told "Cy is setting a dish", and the host couldn't remove her. They can only leave or call it off, with no result. Should the host be able to give such a seat to the computer?
+3. **A guest can still pass for the host.** "Ann" with an invisible space, and "Аnn" with a Cyrillic А, both sit beside the host Ann with no number. In the chat, only the small plate tells them apart. A person called "Aunt Mabel (computer)" reads just as the computer guest does. Should such names be numbered too?
+4. **One mailbox is enough to get round the daily limit.** Addresses such as one+1@ and one+2@ gave me 100 accounts, which finished 4,500 picnics in 30 seconds. One account's 50 picnics, with full maps and chats, took about 14 MB of memory, and they never expire. Should the server have a limit of its own?
+
+### Noticed, and not counted as bugs
+- If the mouse rests on a dish, its tooltip covers the square below, and the first click there only closes the tooltip.
+- If Bo wins game 1 and then leaves, its scoreboard gives "Won this game" to "Bo's stand-in (computer)", while that game's headline and moves say "Bo (left)".
+- If the mail relay hangs, that person's code isn't tried again for five minutes. Other people's still go out.
