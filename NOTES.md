@@ -1,9 +1,7 @@
 # Notes
 
 ## Open questions about the spec
-Each has the answer that the app gives today.
-
-- **Should a picnic be deleted once every person at it has removed it?** No. The ticket only takes it out of a player's own Results, and rules 13 and 18 need it to stay. So it's still stored, with its chat, though nobody can open it.
+None.
 
 ## Rules that must always hold
 
@@ -21,10 +19,10 @@ These hold in every game of a match too.
 9. Play ends when the blanket can't open further, and not before. The last unfolding ends the game, with no more dishes.
 
 ### Who may do what
-10. Nobody makes a move for another person, and a move is never taken back. There's no clock, so if the player who has to move never comes back, the others can leave, or the host can call the picnic off.
+10. Nobody makes a move for another person, and a move is never taken back. Nothing happens by itself, however long a turn waits. Once play has begun, a person only loses their seat if they leave, or if the host gives it to the computer after their turn has waited ten minutes. The host's seat is never given away.
 11. Only the host lays out the county, changes the title or the invitation, chooses one game or a match, starts the picnic or calls it off. Before the start, a guest can only take the next seat or give up their own. Nobody seats another person.
-12. Once play has begun, the county, the seats and the choice of one game or a match are fixed. The only exceptions are that someone who leaves gives their own seat to the computer, and that a match's foods are shuffled between games.
-13. A picnic is finished as soon as its last game is over. It then keeps its true scores, and is never deleted, whoever removes it from their Results.
+12. Once play has begun, the county, the seats and the choice of one game or a match are fixed. The only exceptions are that a guest's seat goes to the computer as rule 10 says, and that a match's foods are shuffled between games.
+13. A picnic is finished as soon as its last game is over. It then keeps its true scores, and is never deleted, even if every player removes it from their Results.
 14. Nobody speaks in another's name, or at a picnic that they aren't at. No line of chat that players can read is deleted while its picnic lasts.
 15. The host has the first seat, and nobody has two. A picnic that has started has at least two players and a village.
 16. No two seats at a picnic show the same name.
@@ -72,7 +70,9 @@ These hold in every game of a match too.
 - "Remove" in Results names the picnic and asks first. Its rematch carries on as it was.
 - Someone who has removed a picnic is told so by its invitation, and by the picnic that it's a rematch of. Neither lets them back in, and that earlier picnic has no second rematch.
 - A computer guest moves a second and a half after its turn comes.
-- Someone who leaves can no longer see that picnic, and gets no result from it. In a match, their stand-in keeps their points and plays the remaining games. What they said stays, with "(left)" after their name unless they come back.
+- Once a guest's turn has waited ten minutes by the server's clock, the host is offered "Give Cy's seat to the computer", with no reload. It asks first, and the effect is exactly as if Cy had left. It's refused if, by then, it isn't Cy's turn or that turn hasn't waited ten minutes.
+- That wait starts afresh with each turn, even if it's the same player's, and when anyone leaves or has their seat given away. Chat and restarts don't affect it. Between games it's nobody's turn.
+- Someone who leaves can no longer see that picnic, and gets no result from it. It's their stand-in's, in the others' Rivals too. In a match, their stand-in keeps their points and plays the remaining games. What they said stays, with "(left)" after their name unless they come back.
 - Of the seats that have the same name, computer guests included, the earliest keeps it. Each later one gets the lowest number, from 2, that gives a name nobody there has, as in "Ann (2)".
 - The numbers follow who is seated now, so they can change when someone comes or goes. Someone who has gone has none, in the chat or in their stand-in's name. Results lists rivals from many picnics, and doesn't number them.
 - Any player can pass on the invitation. Until the start, the host can change it with "New link", even when the seats are full, and everyone keeps their seat. Removing a person changes it too, but leaving doesn't.
