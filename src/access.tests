@@ -1,6 +1,7 @@
 import server/access_test { Customer }
-import server/scenarios { Reply, TestClient, anonymous, as_user, checkpoint }
+import server/scenarios { Reply, TestClient, anonymous, as_user, checkpoint, wait }
 import server/two_worlds
+import ./absences
 import ./account { join_with_address, joined, mailed_code, signed_in }
 import ./main { play }
 import ./people { invited }
@@ -19,7 +20,7 @@ import ./results
 // This fails if a user can see or change what's another's, or use what's only for staff. It finds
 // each export by itself. What the app is meant to share is listed here.
 test "each route keeps users apart" with scenarios {
-  set_time_limit(5m)
+  set_time_limit(20m)
   access_test.run(play, set_up_users, [
     :shared("/_calls/account/join"),
     :shared("/_calls/reset/*"),
@@ -32,7 +33,7 @@ test "each route keeps users apart" with scenarios {
 // The test above lets a `:shared` route send anything. This one plays a scene twice, changing only
 // a secret, and fails if any route then sends an outsider something different.
 test "only staff can tell what a member's email address is" with scenarios {
-  set_time_limit(5m)
+  set_time_limit(20m)
   two_worlds.run(play, worlds => {
     (admin, (bo, _)) = (signed_in("admin"), invited("bo"))
     _ = worlds.secretly_either(
@@ -47,7 +48,7 @@ test "only staff can tell what a member's email address is" with scenarios {
 }
 
 test "playing and talking with someone doesn't give away their email address" with scenarios {
-  set_time_limit(5m)
+  set_time_limit(20m)
 
   // Bo's tries include Ann's mailed code and her password, which are meant to work at these two.
   // account.tests shows that they tell nothing to someone who has neither.
@@ -70,7 +71,7 @@ test "playing and talking with someone doesn't give away their email address" wi
 
 // The outsiders are given the invitation too. That's meant to show them the title and the guests.
 test "neither a stranger nor an admin can tell what's played or said at a picnic" with scenarios {
-  set_time_limit(5m)
+  set_time_limit(20m)
   two_worlds.run(play, worlds => {
     (party, stranger, admin) = (turns.started(), joined("mal"), signed_in("admin"))
     _ = worlds.secretly_either(
@@ -88,7 +89,7 @@ test "neither a stranger nor an admin can tell what's played or said at a picnic
 
 test "neither a guest nor anyone with the link can tell which account another guest has"
     with scenarios {
-  set_time_limit(5m)
+  set_time_limit(20m)
   two_worlds.run(play, worlds => {
     (party, cy) = (picnics.gathered(), joined("cy"))
     (one_di, other_di) = (guests.namesake("Di", "di1"), guests.namesake("Di", "di2"))
@@ -129,6 +130,7 @@ fn try_hosting(host: TestClient, guest: TestClient) {
   host.send(Server.hosting.start(id))
   host.send(Server.turns.make_move(id, 0, :place(at(6, 6), :pie)))
   reach_second_game(host, guest, "Sunday lunch")
+  outwait(host, guest, "Sunday lunch")
 }
 
 // A link signs its member out, so the outsider uses one for a spare account.
@@ -182,6 +184,15 @@ fn set_up_picnics(user: TestClient, friend: TestClient, name: Str) {
   _ = hosted_for(friend, user, "{name}'s supper")
   finish_and_play_again(user, friend, "{name}'s brunch")
   reach_second_game(user, friend, "{name}'s match")
+  outwait(user, friend, "{name}'s elevenses")
+}
+
+fn outwait(host: TestClient, guest: TestClient, title: Title) {
+  id = hosted_for(host, guest, title)
+  host.send(Server.hosting.start(id))
+  host.send(Server.turns.make_move(id, 0, :place(at(6, 6), :pie)))
+  wait(10m)
+  host.send(Server.absences.give_seat(id, 1))
 }
 
 fn reach_second_game(host: TestClient, guest: TestClient, title: Title) {

@@ -207,13 +207,16 @@ export mutation leave(edit db: State, edit tx: Tx, id: Text) {
   var picnic = seated.picnic
   match picnic.stage {
     :gathering => picnic.players = picnic.players.filter(player => player != :person(tx.user_id))
-    :playing | :between_games(_) =>
-      picnic.players[seated.seat] = :computer("{account.name_of(db, tx.user_id)}'s stand-in")
+    :playing | :between_games(_) => picnic.players[seated.seat] = stand_in_for(db, tx.user_id)
     :finished(_) => fail calls.invalid("This picnic has already finished.")
   }
 
   prove if picnic_rules.nobody_sits_twice(before) { picnic_rules.nobody_sits_twice(picnic) }
   db.save_picnic(tx, id, picnic)
+}
+
+pub fn stand_in_for(db: State, user_id: Str) -> Player {
+  :computer("{account.name_of(db, user_id)}'s stand-in")
 }
 
 const no_seats = "Every seat at this picnic is taken."

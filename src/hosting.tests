@@ -12,6 +12,7 @@ import ./picnics { Party, gathered, test_county }
 import ./turns { play_until, send_move, started }
 import ./guests
 import ./results
+import ./absences
 
 with scenarios
 
@@ -55,6 +56,7 @@ test "a guest, a stranger and a visitor are each refused what's for the host" {
       Server.hosting.call_off(party.id),
       Server.guests.add_computer(party.id),
       Server.guests.new_link(party.id),
+      Server.absences.give_seat(party.id, 1),
       Server.guests.remove(party.id, calls.Seen.of(party.details().guests[1])),
     ] {
       expect party.bo.send(call) fails e and e.message == "Only the host can do that."

@@ -12,6 +12,7 @@ import server/earlier_pages
 import server/http
 import server/private_rows
 import server/saved_state
+import ./absences
 import ./guests
 import ./hosting
 import ./matches
@@ -39,6 +40,7 @@ claim never uses state.State.seated except [
   guests.add_computer,
   guests.remove,
   guests.new_link,
+  absences.give_seat,
   hosting.play_again,
   hosting.set_match,
   hosting.lay_out,

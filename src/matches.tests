@@ -37,6 +37,7 @@ pub fn started_by(
   county: County = pie_map(),
   computers: Int = 0,
   title: Title = "Pie day",
+  is_match: Bool = true,
 ) -> Match {
   id = people[0].send(Server.hosting.create(county, title))
   party = Party { id, ann: people[0], bo: people[1] }
@@ -45,7 +46,7 @@ pub fn started_by(
   }
 
   for _ in 0..computers { party.ann.send(Server.guests.add_computer(id)) }
-  party.ann.send(Server.hosting.set_match(id, true))
+  party.ann.send(Server.hosting.set_match(id, is_match))
   party.ann.send(Server.hosting.start(id))
   Match { party, people }
 }

@@ -16,6 +16,9 @@ pub const max_remarks = 100
 // hours can't host another. A match counts as its number of games.
 pub const max_hosted_per_day = 50
 
+// Once a guest's turn has waited this long, the host may give their seat to the computer.
+const patience = 10m
+
 pub data Remark { speaker_id: Text, text: RemarkText }
 
 pub type Player = person(user_id: Text) | computer(name: Text)
@@ -46,7 +49,7 @@ pub data Picnic {
   seated_at_game_end: List<Player> = [],  // For between games, when someone may leave.
   rematch_of: Text? = none,  // The players of the picnic with this id can take a seat too.
   removed_by: List<Text> = [],  // The ids of those who have removed it from their own Results.
-  changed_at: Moment,
+  changed_at: Moment,  // During play, this is when the wait for the current turn began.
 } where players.size <= max_players
 
 pub fn Picnic.seat_of(self, user_id: Str) -> Int? {
@@ -121,6 +124,16 @@ pub fn Picnic.game(self) -> Game? {
 pub fn Picnic.waits_for_computer(self) -> Bool {
   @stage is :playing and @game()?.seat_to_move() is some(seat) and @players[seat] is :computer(_)
 }
+
+// The seat and the id of the person whose turn it is, unless that's the host.
+pub fn Picnic.awaited_guest(self) -> (Int, Text)? {
+  if @stage is not :playing { return none }
+  seat = try @game()?.seat_to_move()
+  if @players[seat] is :person(id) and id != @host_id { (seat, id) } else { none }
+}
+
+// How much longer the current turn has to wait before its seat can be given away.
+pub fn Picnic.wait_left(self, now: Moment) -> Duration { max(patience - (now - @changed_at), 0s) }
 
 pub fn Picnic.with_move(self, move: Move) -> Picnic {
   proved require @game() is some(game) and history.after(game, move) is not none

@@ -110,9 +110,9 @@ pub fn people_seat_themselves(before: Picnic?, after: Picnic?, user_id: Str) -> 
   })
 }
 
-// Someone who leaves during play gives their seat to the computer. `players_begin_each_game` covers
-// the county of a new game.
-pub fn setup_is_fixed_in_play(before: Picnic?, after: Picnic?, user_id: Str) -> Bool {
+// During play, a seat can only go to the computer. `players_begin_each_game` covers the county of a
+// new game.
+pub fn setup_is_fixed_in_play(before: Picnic?, after: Picnic?, user_id: Str, at: Moment) -> Bool {
   (some(was), some(now)) = (before, after) else return true
   if was.stage is :gathering { return true }
   now.stage is not :gathering
@@ -121,8 +121,25 @@ pub fn setup_is_fixed_in_play(before: Picnic?, after: Picnic?, user_id: Str) -> 
     and now.players.size == was.players.size
     and every seat in 0..was.players.size {
       now.players[seat] == was.players[seat]
-        or (was.players[seat] == :person(user_id) and now.players[seat] is :computer(_))
+        or (now.players[seat] is :computer(_) and may_give_up(was, seat, user_id, at))
     }
+}
+
+// A seat is given up by whoever has it, or by the host once its turn has waited ten minutes.
+// `host_sits_first` keeps the host in theirs.
+fn may_give_up(picnic: Picnic, seat: Int, user_id: Str, at: Moment) -> Bool {
+  picnic.players[seat] == :person(user_id)
+    or (user_id == picnic.host_id
+      and picnic.players[seat] is :person(_)
+      and picnic.game()?.seat_to_move() == seat
+      and at - picnic.changed_at >= 10m)
+}
+
+// The wait starts afresh with each turn and whenever a seat is given up, and at no other time.
+pub fn waits_are_timed_truly(before: Picnic?, after: Picnic?, at: Moment) -> Bool {
+  (some(was), some(now)) = (before, after) else return true
+  is_same_wait = was.stage is :playing and now.moves == was.moves and now.players == was.players
+  now.stage is not :playing or now.changed_at == if is_same_wait { was.changed_at } else { at }
 }
 
 // A change adds at most one move, which is legal, and is made by the player whose turn it is.

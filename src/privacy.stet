@@ -5,6 +5,7 @@ import server/backend { Tx, User }
 import ../share/county { County, Food }
 import ../share/game { Move }
 import ../share/grid { Square }
+import ./absences
 import ./guests { Guest }
 import ./hosting
 import ./matches
@@ -30,6 +31,7 @@ pub type Request =
   | add_computer
   | remove(seen: Seen<Guest>)
   | new_link
+  | give_seat(seat: Int)
   | start
   | call_off
   | remove_result
@@ -90,6 +92,7 @@ pub fn send(edit db: State, edit tx: Tx, user: User, id: Text, request: Request)
     :add_computer => guests.add_computer(edit db, edit tx, id)
     :remove(seen) => guests.remove(edit db, edit tx, id, seen)
     :new_link => guests.new_link(edit db, edit tx, id)
+    :give_seat(seat) => absences.give_seat(edit db, edit tx, id, seat)
     :start => hosting.start(edit db, edit tx, id)
     :call_off => hosting.call_off(edit db, edit tx, id)
     :remove_result => results.remove(edit db, edit tx, id)

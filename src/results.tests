@@ -90,7 +90,7 @@ test "players who are level in a match each have a win" with scenarios {
 
 // ## Removing a picnic
 
-fn pie_on_g7() -> County { small_game(2, [(6, 6, :pie)]).county }
+pub fn pie_on_g7() -> County { small_game(2, [(6, 6, :pie)]).county }
 
 // The only person here is the host.
 fn alone_at(ann: TestClient, id: Text) -> Match {

@@ -116,10 +116,19 @@ pub State is saved_state.Stored {
       "the county and the seats are fixed once play has begun",
       picnics.all_changes(
         before.picnics,
-        (_, was, now) => picnic_rules.setup_is_fixed_in_play(was, now, tx.user_id),
+        (_, was, now) => picnic_rules.setup_is_fixed_in_play(was, now, tx.user_id, tx.now),
       ),
     )
     proved require kept_setup
+
+    kept_waits = tx.keeps_rule(
+      "the wait starts afresh with each turn and each departure, and at no other time",
+      picnics.all_changes(
+        before.picnics,
+        (_, was, now) => picnic_rules.waits_are_timed_truly(was, now, tx.now),
+      ),
+    )
+    proved require kept_waits
 
     kept_turns = tx.keeps_rule(
       "each move is legal, is made by the player whose turn it is, and is never taken back",

@@ -145,6 +145,44 @@ test "the county and the seats are fixed once play has begun" {
   expect changing("bo", was, handed_on).starts_with("the county and the seats")
 }
 
+test "the host gives away no seat but that of a guest whose turn has waited ten minutes" {
+  (ann, bo, cy) = (Player.person("ann"), Player.person("bo"), Player.person("cy"))
+  bos_turn = Picnic { ..after_moves(1), players: [ann, bo, cy], changed_at: Moment.epoch() - 10m }
+  expect giving_away("ann", bos_turn, 1) == allowed
+  (user_id, was, seat): (Text, Picnic, Int) = each(
+    ("ann", Picnic { ..bos_turn, changed_at: bos_turn.changed_at + 1ms }, 1),
+    ("ann", bos_turn, 2),
+    ("ann", Picnic { ..bos_turn, players: [ann, :computer("Aunt Mabel"), cy] }, 1),
+    ("ann", Picnic { ..between_games(), changed_at: bos_turn.changed_at }, 1),
+    ("cy", bos_turn, 1),
+    ("", bos_turn, 1),
+  )
+  expect giving_away(user_id, was, seat).starts_with("the county and the seats")
+  expect giving_away("ann", Picnic { ..bos_turn, moves: [] }, 0) == "the host has the first seat"
+}
+
+fn giving_away(user_id: Str, was: Picnic, seat: Int) -> Text {
+  var now = Picnic { ..was, changed_at: Moment.epoch() }
+  now.players[seat] = :computer("Mo")
+  changing(user_id, was, now)
+}
+
+test "the wait starts afresh with each turn and each departure, and at no other time" {
+  (earlier, present) = (Moment.epoch() - 5m, Moment.epoch())
+  bo_gone = Picnic { ..after_moves(1), players: [:person("ann"), :computer("Mo")] }
+  (user_id, was, now, begins): (Text, Picnic, Picnic, Moment) = each(
+    ("ann", Picnic { ..after_moves(0), stage: :gathering }, after_moves(0), present),
+    ("bo", after_moves(1), after_moves(2), present),
+    ("bo", after_moves(1), bo_gone, present),
+    ("bo", between_games(), second_game(), present),
+    ("ann", after_moves(1), Picnic { ..after_moves(1), title: "Tea" }, earlier),
+  )
+  saved = each(earlier - 5m, earlier, present)
+  found =
+    changing(user_id, Picnic { ..was, changed_at: earlier }, Picnic { ..now, changed_at: saved })
+  expect if saved == begins { found == allowed } else { found.starts_with("the wait starts") }
+}
+
 const turns_rule =
   "each move is legal, is made by the player whose turn it is, and is never taken back"
 
