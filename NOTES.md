@@ -70,7 +70,7 @@ These hold in every game of a match too.
 - "Remove" in Results names the picnic and asks first. Its rematch carries on as it was.
 - Someone who has removed a picnic is told so by its invitation, and by the picnic that it's a rematch of. Neither lets them back in, and that earlier picnic has no second rematch.
 - A computer guest moves a second and a half after its turn comes.
-- Once a guest's turn has waited ten minutes by the server's clock, the host is offered "Give Cy's seat to the computer", with no reload. It asks first, and the effect is exactly as if Cy had left. It's refused if, by then, it isn't Cy's turn or that turn hasn't waited ten minutes.
+- Once a guest's turn has waited ten minutes by the server's clock, the host is offered "Give Cy's seat to the computer", within about two seconds and with no reload. It asks first, and the effect is exactly as if Cy had left. It's refused if, by then, it isn't Cy's turn or that turn hasn't waited ten minutes.
 - That wait starts afresh with each turn, even if it's the same player's, and when anyone leaves or has their seat given away. Chat and restarts don't affect it. Between games it's nobody's turn.
 - Someone who leaves can no longer see that picnic, and gets no result from it. It's their stand-in's, in the others' Rivals too. In a match, their stand-in keeps their points and plays the remaining games. What they said stays, with "(left)" after their name unless they come back.
 - Of the seats that have the same name, computer guests included, the earliest keeps it. Each later one gets the lowest number, from 2, that gives a name nobody there has, as in "Ann (2)".

@@ -1,19 +1,29 @@
 // What the host can do about a guest who has gone away on their turn.
 import calls
-import server/backend { Tx }
+import server/backend { Now, Tx, User }
 import ./guests
 import ./picnic { Picnic }
 import ./state { State }
 
+// The seat that the host may give away now, if there is one. A page asks again every two seconds
+// for a query that takes `now`, so this is kept apart from the picnic's details, which are large.
+export query overdue_seat(user: User, db: State, now: Now, id: Text) -> Int? {
+  claim succeeds == (db.may_open(user.id, id) and db.saved_for_host(user.id, id) is not none)
+  claim if succeeds {
+    db.saved_picnic(id) is some(saved)
+      and every seat: Int { (result == seat) == is_overdue(saved, seat, now) }
+  }
+
+  picnic = db.hosted(user.id, id)
+  if not picnic.has_waited_long(now) { return none }
+  (seat, _) = try picnic.awaited_guest()
+  seat
+}
+
 // The seat goes to the computer just as if its guest had left.
 export mutation give_seat(edit db: State, edit tx: Tx, id: Text, seat: Int) {
   claim succeeds
-    == ((old db).saved_for_host(tx.user_id, id) is some(was)
-      and was.stage is :playing
-      and was.game()?.seat_to_move() == seat
-      and was.players[seat] is :person(guest_id)
-      and guest_id != was.host_id
-      and tx.now - was.changed_at >= 10m)
+    == ((old db).saved_for_host(tx.user_id, id) is some(was) and is_overdue(was, seat, tx.now))
 
   // The computer has that seat, everyone else keeps theirs, and the game is as it was.
   claim if succeeds {
@@ -34,7 +44,7 @@ export mutation give_seat(edit db: State, edit tx: Tx, id: Text, seat: Int) {
   var picnic = db.hosted(tx.user_id, id)
   (awaited, guest_id) = picnic.awaited_guest() else fail calls.invalid(not_their_turn)
   if awaited != seat { fail calls.invalid(not_their_turn) }
-  if picnic.wait_left(tx.now) > 0s {
+  if not picnic.has_waited_long(tx.now) {
     fail calls.invalid("Their turn hasn't waited ten minutes, so they keep their seat.")
   }
 
@@ -43,3 +53,12 @@ export mutation give_seat(edit db: State, edit tx: Tx, id: Text, seat: Int) {
 }
 
 const not_their_turn = "You can only give away the seat of the guest whose turn it is."
+
+// Whether this is a guest's seat, and their turn has waited ten minutes.
+spec fn is_overdue(picnic: Picnic, seat: Int, now: Moment) -> Bool {
+  picnic.stage is :playing
+    and picnic.game()?.seat_to_move() == seat
+    and picnic.players[seat] is :person(guest_id)
+    and guest_id != picnic.host_id
+    and now - picnic.changed_at >= 10m
+}

@@ -1,10 +1,10 @@
 import random
 import tasks
-import server/backend
+import test_tabs { BrowserTab, css }
 import server/saved_state
 import server/scenarios { kill, start, wait }
-import ../share/county { County, PlayerCount }
-import ../share/game { at, legal_moves, small_game }
+import ../share/county { PlayerCount }
+import ../share/game { Move, at, legal_moves }
 import ./account { joined }
 import ./hosting
 import ./main { play }
@@ -172,4 +172,141 @@ test "whoever asks whenever, a seat goes just when its turn has waited, and as i
 
     expect db.hosted("0", id).players.map(player => player is :person(_)) == is_here
   }
+}
+
+// ## Through the page
+
+const give_cys_seat = "Give Cy's seat to the computer"
+
+// A page asks every two seconds whether the time is up.
+const lag = 2100ms
+
+fn offers(tab: BrowserTab) -> List<Text> { tab.texts(css(".give-seat")) }
+
+fn Match.open_tab(self, seat: Int) -> BrowserTab { @people[seat].open_tab("/picnics/{@party.id}") }
+
+test "the host is offered an absent guest's seat after ten minutes, and the others finish"
+    with test_tabs {
+  set_time_limit(120s)
+  play(() => {
+    played = waiting_for_cy()
+    (ann, bo, cy) = (played.open_tab(0), played.open_tab(1), played.open_tab(2))
+    wait(9m)
+    expect offers(ann).is_empty()
+    kill()
+    start([])
+    wait(1m + lag)
+    expect offers(ann) == [give_cys_seat] and offers(bo).is_empty() and offers(cy).is_empty()
+
+    before = played.details()
+    ann.click(give_cys_seat)
+    expect ann.is_visible("Give Cy's seat to the computer?")
+    ann.click("Cancel")
+    expect played.details() == before
+
+    ann.click(give_cys_seat)
+    ann.click("Give it away")
+    expect ann.texts(css(".name")) == ["Ann (you)", "Bo", "Cy's stand-in (computer)"]
+    expect offers(ann).is_empty()
+    wait(2s)
+    expect ann.count(css(".dish.seat-2")) == 1
+    expect cy.texts(css("h1"))
+      == ["This picnic has been called off, or you don't have a seat at it."]
+
+    played.play_games([[1, 0, 0]])
+    expect played.people.map(player => player.send(Server.results.mine()).outings.size) == [1, 1, 0]
+  })
+}
+
+test "a guest who moves while the host is being asked keeps their seat for ten more minutes"
+    with test_tabs {
+  set_time_limit(120s)
+  play(() => {
+    played = waiting_for_cy()
+    wait(10m)
+    ann = played.open_tab(0)
+    ann.click(give_cys_seat)
+    send_move(played.party, played.people[2], :place(at(8, 6), :salad))
+    due = played.details().changed_at + 10m
+    wait(2s)
+    ann.click("Give it away")
+    expect ann.has_text(css("body"), too_soon) and ann.is_visible("Cy is choosing an edge")
+    expect seat_names(played) == ["Ann", "Bo", "Cy"]
+
+    for (time, offered) in [(due - 1s, false), (due + lag, true)] {
+      wait(time - Clock.now())
+      expect ann.is_visible(give_cys_seat) == offered
+      expect played.party.ann.send(Server.absences.give_seat(played.party.id, 1)) fails e
+        and e.message == not_their_turn
+    }
+  })
+}
+
+test "a question about one guest never gives away the seat of the next" with test_tabs {
+  set_time_limit(120s)
+  play(() => {
+    played = waiting_for_cy()
+    wait(10m)
+    ann = played.open_tab(0)
+    ann.click(give_cys_seat)
+    for move in [Move.place(at(8, 6), :salad), Move.unfold(:east)] {
+      send_move(played.party, played.people[2], move)
+    }
+
+    wait(11m)
+    ann.click("Give it away")
+    expect seat_names(played) == ["Ann", "Bo", "Cy"] and ann.has_text(css("body"), not_their_turn)
+    expect offers(ann) == ["Give Bo's seat to the computer"]
+  })
+}
+
+test "in a match, nobody is waited for between games, and the host's seat is never given away"
+    with test_tabs {
+  set_time_limit(120s)
+  play(() => {
+    played = matches.started_match(["Ann", "Bo", "Cy"], county: results.pie_on_g7())
+    id = played.party.id
+    played.play_games([[0, 1, 0]])
+    wait(1h)
+    ann = played.open_tab(0)
+    expect offers(ann).is_empty()
+    expect played.party.ann.send(Server.absences.give_seat(id, each(1, 2))) fails _
+
+    played.press_next(seat: 2)
+    wait(10m - 1s)
+    expect offers(ann).is_empty()
+    wait(1s + lag)
+    ann.click("Give Bo's seat to the computer")
+    ann.click("Give it away")
+    expect matches.table_rows(ann)[0] == "1 Bo's stand-in 1 0 1 1"
+    ann.click("Game 1")
+    ann.type("Look back", "2")
+    expect ann.is_visible("Bo (left) set pie on G7. Bo (left) +1.")
+    ann.close()
+
+    wait(2s)
+    send_move(played.party, played.people[2], :place(at(8, 7), :salad))
+    wait(1h)
+    tab = played.open_tab(0)
+    expect tab.is_visible("Your turn to set a dish") and offers(tab).is_empty()
+    for player in played.people { expect player.send(Server.absences.give_seat(id, 0)) fails _ }
+    expect seat_names(played) == ["Ann", "Bo's stand-in", "Cy"]
+  })
+}
+
+test "on a phone, the offer fits even the longest name" with test_tabs {
+  set_time_limit(120s)
+  play(() => {
+    name = "W".repeat(100)
+    (party, _) = guests.gathered_with([name])
+    party.ann.send(Server.hosting.start(party.id))
+    send_move(party, party.ann, :place(at(6, 6), :pie))
+    wait(10m)
+    tab = party.ann.open_tab("/picnics/{party.id}")
+    tab.resize(360, 740)
+    expect not tab.overflows_horizontally(css(".give-seat"))
+    expect not tab.overflows_horizontally(css("html"))
+    tab.click("Give {name}'s seat to the computer")
+    expect not tab.overflows_horizontally(css("dialog"))
+  })
 }

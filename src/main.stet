@@ -40,6 +40,7 @@ claim never uses state.State.seated except [
   guests.add_computer,
   guests.remove,
   guests.new_link,
+  absences.overdue_seat,
   absences.give_seat,
   hosting.play_again,
   hosting.set_match,

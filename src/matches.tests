@@ -356,7 +356,7 @@ test "two friends are taken through a match, and told who has won each game and 
   })
 }
 
-fn table_rows(tab: BrowserTab) -> List<Text> {
+pub fn table_rows(tab: BrowserTab) -> List<Text> {
   width = tab.count(css(".match-table thead th"))
   tab.texts(css(".match-table tbody tr > *")).chunks(width).map(cells => cells.join(" "))
 }

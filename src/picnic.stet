@@ -132,8 +132,7 @@ pub fn Picnic.awaited_guest(self) -> (Int, Text)? {
   if @players[seat] is :person(id) and id != @host_id { (seat, id) } else { none }
 }
 
-// How much longer the current turn has to wait before its seat can be given away.
-pub fn Picnic.wait_left(self, now: Moment) -> Duration { max(patience - (now - @changed_at), 0s) }
+pub fn Picnic.has_waited_long(self, now: Moment) -> Bool { now - @changed_at >= patience }
 
 pub fn Picnic.with_move(self, move: Move) -> Picnic {
   proved require @game() is some(game) and history.after(game, move) is not none

@@ -31,6 +31,7 @@ pub type Request =
   | add_computer
   | remove(seen: Seen<Guest>)
   | new_link
+  | overdue_seat
   | give_seat(seat: Int)
   | start
   | call_off
@@ -92,6 +93,7 @@ pub fn send(edit db: State, edit tx: Tx, user: User, id: Text, request: Request)
     :add_computer => guests.add_computer(edit db, edit tx, id)
     :remove(seen) => guests.remove(edit db, edit tx, id, seen)
     :new_link => guests.new_link(edit db, edit tx, id)
+    :overdue_seat => _ = absences.overdue_seat(user, db, tx.now, id)
     :give_seat(seat) => absences.give_seat(edit db, edit tx, id, seat)
     :start => hosting.start(edit db, edit tx, id)
     :call_off => hosting.call_off(edit db, edit tx, id)

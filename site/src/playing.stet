@@ -7,6 +7,7 @@ import ../../src/hosting
 import ../../src/matches
 import ../../src/picnics { Details }
 import ../../src/turns
+import ./absent_guest { GiveSeatButton }
 import ./county_map { ZoomableMap }
 import ./match_table { FirstPlace, MatchTable }
 import ./placing { DishControls, DishHints }
@@ -100,6 +101,7 @@ pub view Playing(picnic: Details) {
       } else {
         <RematchButton picnic={picnic}/>
       }
+      if picnic.is_host and picnic.stage is not :finished(_) { <GiveSeatButton picnic={picnic}/> }
     </section>
     <Scoreboard picnic={picnic} game={@game}>
       if picnic.game_index > 0 or not picnic.moves.is_empty() {
