@@ -1,13 +1,13 @@
 import tasks
 import test_tabs { BrowserTab, css }
-import server/scenarios { anonymous, becomes_true, consistently, kill, wait }
+import server/scenarios { TestClient, anonymous, becomes_true, consistently, kill, wait }
 import ../share/computer
 import ../share/county { CountySize }
 import ../share/game { at }
 import ../share/history
 import ./account { joined }
 import ./main { play }
-import ./matches
+import ./matches { Match }
 import ./picnics { Party, gathered, test_county }
 import ./turns { play_until, send_move, started }
 import ./guests
@@ -580,5 +580,91 @@ test "whatever becomes of a rematch, its button is offered exactly when it would
 
     is_offered = bo.open_tab("/picnics/{party.id}").count(css(".turn button")) == 1
     expect bo.post_call(again).status() == if is_offered { 200 } else { 400 }
+  })
+}
+
+// ## A rematch whose link has changed
+
+const ask_for_link = "Ask the rematch's host for its link."
+
+// Ann, Bo and Cy finish a picnic, and this many of them ask to play again, starting with Ann.
+// Returns that picnic and its rematch.
+fn rematch_for(count: Int) -> (Match, Match) {
+  people = ["Ann", "Bo", "Cy"].map(name => joined(name))
+  first = matches.started_by(people, county: results.pie_on_g7(), is_match: false)
+  first.play_games([[1, 0, 0]])
+  ids = people[..count].map(player => player.send(Server.hosting.play_again(first.party.id)))
+  (first, Match { party: Party { ..first.party, id: ids[0] }, people })
+}
+
+fn expect_led_to_rematch(player: TestClient, first: Match, rematch: Match) {
+  tab = player.open_tab("/picnics/{first.party.id}")
+  tab.click("Join the rematch")
+  expect tab.address() == "/picnics/{rematch.party.id}"
+  tab.close()
+}
+
+// The earlier picnic says this in place of its button, and asking anyway changes nothing.
+fn expect_kept_out(player: TestClient, first: Match, notice: Str, refusal: Str) {
+  tab = player.open_tab("/picnics/{first.party.id}")
+  expect tab.is_visible(notice) and tab.count(css(".turn button")) == 0
+  tab.close()
+  expect player.send(Server.hosting.play_again(first.party.id)) fails e and e.message == refusal
+  expect player.send(Server.picnics.mine()).map(shown => shown.id) == [first.party.id]
+}
+
+test "after a new link, the earlier picnic leads those with a seat to the same rematch"
+    with test_tabs {
+  set_time_limit(120s)
+  play(() => {
+    (first, rematch) = rematch_for(2)
+    rematch.party.ann.send(Server.guests.new_link(rematch.party.id))
+    for player in first.people[..2] { expect_led_to_rematch(player, first, rematch) }
+
+    cy = first.people[2]
+    expect_kept_out(cy, first, ask_for_link, ask_for_link)
+    code = rematch.details().invitation
+    expect not cy.post_call(Server.picnics.one(first.party.id)).contains(code)
+    _ = cy.send(Server.guests.accept(code))
+    expect_led_to_rematch(cy, first, rematch)
+  })
+}
+
+test "a rematch that a guest was removed from is the only one, until it's called off"
+    with test_tabs {
+  set_time_limit(120s)
+  play(() => {
+    (first, rematch) = rematch_for(3)
+    (Party { id, ann, bo }, cy) = (copy rematch.party, copy rematch.people[2])
+    ann.send(Server.guests.remove(id, calls.Seen.of(rematch.details().guests[2])))
+    expect_kept_out(cy, first, ask_for_link, ask_for_link)
+    expect_led_to_rematch(bo, first, rematch)
+
+    too_late = "The rematch is full, or has started without you."
+    match each("call off", "fill", "finish") {
+      "call off" => {
+        ann.send(Server.hosting.call_off(id))
+        for player in first.people {
+          expect player.open_tab("/picnics/{first.party.id}").is_visible("Play again")
+        }
+      }
+      "fill" => {
+        for _ in 0..4 { ann.send(Server.guests.add_computer(id)) }
+        expect_kept_out(cy, first, too_late, "Every seat at this picnic is taken.")
+      }
+      else => {
+        ann.send(Server.hosting.lay_out(id, results.pie_on_g7()))
+        ann.send(Server.hosting.start(id))
+        expect_kept_out(cy, first, too_late, "This picnic has already started.")
+        rematch.play_games([[1, 0]])
+        bo.send(Server.results.remove(id))
+        expect_kept_out(
+          bo,
+          first,
+          "You've removed the rematch from your Results.",
+          "You've removed that picnic from your Results.",
+        )
+      }
+    }
   })
 }
