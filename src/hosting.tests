@@ -1,5 +1,8 @@
+import random
 import tasks
 import test_tabs { BrowserTab, css }
+import server/backend
+import server/saved_state
 import server/scenarios { TestClient, anonymous, becomes_true, consistently, kill, wait }
 import ../share/computer
 import ../share/county { CountySize }
@@ -667,4 +670,88 @@ test "a rematch that a guest was removed from is the only one, until it's called
       }
     }
   })
+}
+
+// The one rematch, as its host would note it down. The host is the first of `seats`.
+data Table { id: Text, seats: List<Text>, has_new_link: Bool = false, has_started: Bool = false }
+
+test "whoever does whatever, there's one rematch, and a changed link keeps out the unseated" (
+  seed: Int,
+) {
+  people: List<Text> = ["ann", "bo", "cy"]
+  var db = state.empty_state(), rng = random.new(seed), noted: Table? = none
+  var founder = saved_state.fake_tx("ann", Moment.epoch())
+  first = db.add_picnic(edit founder, Picnic {
+    title: "Lunch",
+    host_id: "ann",
+    invitation: "first",
+    county: test_county(),
+    players: people.map(name => picnic.Player.person(name)),
+    stage: :finished([1, 0, 0]),
+    changed_at: Moment.epoch(),
+  })
+
+  for minute in 1..40 {
+    (who, now) = (rng.choice(people) else never, Moment.epoch() + 1m * minute)
+    var tx = saved_state.fake_tx(who, now)
+    var table = copy (noted else {
+      noted = Table { id: play_again(edit db, edit tx, first), seats: [who] }
+      continue
+    })
+
+    var host = saved_state.fake_tx(table.seats[0], now)
+    (id, saved) = (copy table.id, db.hosted(table.seats[0], table.id))
+    seat = table.seats.find(who)
+    match rng.below(12) {
+      0 => {
+        call_off(edit db, edit host, id)
+        noted = none
+        continue
+      }
+      1 if not table.has_started => {
+        guests.new_link(edit db, edit host, id)
+        table.has_new_link = true
+      }
+      2 | 3 if not table.has_started and seat is some(at) and at > 0 => {
+        seen = calls.Seen.of(guests.list(db, saved, table.seats[0])[at])
+        guests.remove(edit db, edit host, id, seen)
+        _ = table.seats.remove(at)
+        table.has_new_link = true
+      }
+      4 | 5 if seat is some(at) and at > 0 => {
+        guests.leave(edit db, edit tx, id)
+        _ = table.seats.remove(at)
+      }
+      6 | 7 if not table.has_started and seat is none => {
+        _ = guests.accept(edit db, edit tx, saved.invitation)
+        table.seats.push(who)
+      }
+      8 if not table.has_started and table.seats.size > 1 => {
+        start(edit db, edit host, id)
+        table.has_started = true
+      }
+      _ if seat is none and (table.has_new_link or table.has_started) => {
+        expect play_again(edit db, edit tx, first) fails _
+      }
+      else => {
+        expect play_again(edit db, edit tx, first) == id
+        if seat is none { table.seats.push(who) }
+      }
+    }
+
+    for name in people {
+      user = backend.fake_user(name)
+      offer = picnics.one(user, db, first).rematch
+      if table.seats.has(name) {
+        expect offer == guests.Welcome.seated(id)
+        expect picnics.mine(user, db).map(it => it.id) == [id, first]
+      } else {
+        expect offer is some(:open | :closed(_))
+        expect (offer is some(:closed(_))) == (table.has_new_link or table.has_started)
+        expect picnics.mine(user, db).map(it => it.id) == [first]
+      }
+    }
+
+    noted = table
+  }
 }

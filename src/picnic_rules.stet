@@ -110,6 +110,13 @@ pub fn people_seat_themselves(before: Picnic?, after: Picnic?, user_id: Str) -> 
   })
 }
 
+// A picnic's rematch is found by `rematch_of`, which no two picnics share. So as long as that never
+// changes, there's no second rematch until the first is called off.
+pub fn a_rematch_stays_one(before: Picnic?, after: Picnic?) -> Bool {
+  (some(was), some(now)) = (before, after) else return true
+  now.rematch_of == was.rematch_of
+}
+
 // During play, a seat can only go to the computer. `players_begin_each_game` covers the county of a
 // new game.
 pub fn setup_is_fixed_in_play(before: Picnic?, after: Picnic?, user_id: Str, at: Moment) -> Bool {

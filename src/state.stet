@@ -184,6 +184,15 @@ pub State is saved_state.Stored {
     )
     proved require kept_consent
 
+    kept_rematch = tx.keeps_rule(
+      "a rematch stays tied to the picnic before it",
+      picnics.all_changes(
+        before.picnics,
+        (_, was, now) => picnic_rules.a_rematch_stays_one(was, now),
+      ),
+    )
+    proved require kept_rematch
+
     kept_pace = tx.keeps_rule(
       "a host who has reached the daily limit adds no picnic",
       picnics.all_changes(before.picnics, (_, was, now) => {

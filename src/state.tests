@@ -109,9 +109,16 @@ test "only the host changes the title or the ways in, at any stage" {
   now = each(
     Picnic { ..was, title: "Bo's lunch" },
     Picnic { ..was, invitation: "another" },
-    Picnic { ..was, rematch_of: "2" },
   )
   expect changing("ann", was, now) == allowed
+  expect changing(each("bo", "cy", ""), was, now) == hosting_rule
+}
+
+test "a rematch stays tied to the picnic before it, and no other picnic becomes one" {
+  picnic = each(gathering(), after_moves(1), finished())
+  (from, to): (Text?, Text?) = each(("2", none), ("2", "3"), (none, "2"))
+  (was, now) = (Picnic { ..picnic, rematch_of: from }, Picnic { ..picnic, rematch_of: to })
+  expect changing("ann", was, now) == "a rematch stays tied to the picnic before it"
   expect changing(each("bo", "cy", ""), was, now) == hosting_rule
 }
 
