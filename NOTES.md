@@ -26,7 +26,7 @@ These hold in every game of a match too.
 14. Nobody speaks in another's name, or at a picnic that they aren't at. No line of chat that players can read is deleted while its picnic lasts.
 15. The host has the first seat, and nobody has two. A picnic that has started has at least two players and a village.
 16. No two seats at a picnic show the same name.
-17. Once the link is changed, the old one shows nothing and seats nobody.
+17. Once the link is changed, the old one shows nothing and seats nobody. Anyone who has no seat then needs the new one, even at a rematch. Whatever happens to its link, a picnic has one rematch, unless that's called off.
 18. Someone who hosted 50 or more picnics that finished in the last 24 hours can't host another, by rematch or otherwise. A finished match counts as its number of games, and a picnic that they've removed from their Results still counts. That never stops them starting or finishing one that they have, or joining someone else's.
 
 ### A match
@@ -77,7 +77,8 @@ These hold in every game of a match too.
 - The numbers follow who is seated now, so they can change when someone comes or goes. Someone who has gone has none, in the chat or in their stand-in's name. Results lists rivals from many picnics, and doesn't number them.
 - Any player can pass on the invitation. Until the start, the host can change it with "New link", even when the seats are full, and everyone keeps their seat. Removing a person changes it too, but leaving doesn't.
 - A picnic that's called off is deleted with its chat and all its games, and has no result. The host can do that between games too.
-- The first player to ask for a rematch hosts it, on a new map with the same computer guests. The others get a seat when they ask too, until it's full or has started. Once its link has been changed, they need that link, and asking again starts another rematch.
+- The first player to ask for a rematch hosts it, on a new map with the same computer guests. The others get a seat when they ask too, until it's full or has started. Once its link has been changed, the earlier picnic still leads those who have a seat to it, and tells the others "Ask the rematch's host for its link.", unless it's full or has started. That goes for someone who had a seat and left, too.
+- A rematch that an older release cut off from its picnic stays that way, so that picnic can have another.
 - Nobody can host more than 20 unfinished picnics. A match counts as one.
 - The chat keeps its latest 100 lines, each of up to 300 characters. Older ones are deleted.
 - In an edge's preview, a copy that would score has a white plate and a "+1". Only a village that has been fed has a gold plate and a star.

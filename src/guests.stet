@@ -75,6 +75,18 @@ pub fn welcome(user_id: Str, id: Str, picnic: Picnic) -> Welcome {
   if why_closed(picnic) is some(reason) { :closed(reason) } else { :open }
 }
 
+// The same for someone who played at the picnic before this one, and so comes without a link.
+pub fn rematch_welcome(user_id: Str, id: Str, rematch: Picnic) -> Welcome {
+  if needs_link(user_id, rematch) { return :closed(ask_for_link) }
+  usual = welcome(user_id, id, rematch)
+  if usual is :closed(_) { :closed("The rematch is full, or has started without you.") } else { usual }
+}
+
+// A link would be of no use once the rematch is full or has started.
+fn needs_link(user_id: Str, rematch: Picnic) -> Bool {
+  rematch.has_new_link and rematch.seat_of(user_id) is none and why_closed(rematch) is none
+}
+
 pub data Invitation { title: Text, is_match: Bool, guests: List<Guest>, welcome: Welcome }
 
 export query invitation(user: User, db: State, code: Text) -> Invitation {
@@ -109,8 +121,13 @@ export mutation accept(edit db: State, edit tx: Tx, code: Text) -> Text {
   take_seat(edit db, tx, code)
 }
 
+pub fn join_rematch(edit db: State, tx: Tx, rematch: Picnic) -> Text {
+  if needs_link(tx.user_id, rematch) { fail calls.invalid(ask_for_link) }
+  take_seat(edit db, tx, rematch.invitation)
+}
+
 // Returns the picnic's id. Accepting twice, as from two tabs, takes one seat.
-pub fn take_seat(edit db: State, tx: Tx, code: Str) -> Text {
+fn take_seat(edit db: State, tx: Tx, code: Str) -> Text {
   (id, picnic) = db.invited_to(code)
   if picnic.is_removed_by(tx.user_id) {
     fail calls.invalid("You've removed that picnic from your Results.")
@@ -170,7 +187,7 @@ export mutation new_link(edit db: State, edit tx: Tx, id: Text) {
       and identical(now, Picnic {
         ..was,
         invitation: now.invitation,
-        rematch_of: none,
+        has_new_link: true,
         changed_at: tx.now,
       })
   }
@@ -183,7 +200,7 @@ export mutation new_link(edit db: State, edit tx: Tx, id: Text) {
 // From now on, it takes the new link to get a seat, even at a rematch.
 fn close_ways_in(edit picnic: Picnic, edit tx: Tx) {
   picnic.invitation = tx.new_id()
-  picnic.rematch_of = none
+  picnic.has_new_link = true
 }
 
 // During play, the computer takes over the seat, so that the others can finish.
@@ -220,6 +237,7 @@ pub fn stand_in_for(db: State, user_id: Str) -> Player {
 }
 
 const no_seats = "Every seat at this picnic is taken."
+const ask_for_link = "Ask the rematch's host for its link."
 const host_stays = "The host can't leave, but can call the picnic off."
 
 fn why_closed(picnic: Picnic) -> Text? {

@@ -22,10 +22,19 @@ export mutation create(edit db: State, edit tx: Tx, county: County, title: Title
 // The first player who asks hosts the rematch, with the same computer guests. Each of the others
 // gets a seat only when they ask too, so that nobody who has gone home holds it up.
 export mutation play_again(edit db: State, edit tx: Tx, id: Text) -> Text {
+  // If there's a rematch, that's where this leads, and a new link keeps out whoever has no seat.
+  claim every next_id: Text {
+    if succeeds and (old db).saved_picnic(next_id) is some(next) and next.rematch_of == id {
+      result == next_id
+        and db.changes_only(old db, next_id)
+        and (not next.has_new_link or next.players.has(:person((old tx).user_id)))
+    }
+  }
+
   seated = db.seated(tx.user_id, id)
   last = seated.picnic
   if last.stage is not :finished(_) { fail calls.invalid("Finish this picnic first.") }
-  if db.rematch(seated) is some((_, next)) { return guests.take_seat(edit db, tx, next.invitation) }
+  if db.rematch(seated) is some((_, next)) { return guests.join_rematch(edit db, tx, next) }
 
   var picnic = new_picnic(db, edit tx, last.title, scattered(last.county.size, tx.now.ms()))
   picnic.players.append(last.players.filter(player => guests.is_computer_guest(player)))

@@ -120,6 +120,29 @@ test "two players who ask for a rematch at once get the same one, but not before
   })
 }
 
+test "someone who asks for the rematch as its link is changed has a seat exactly if told so" {
+  play(() => {
+    (first, rematch) = rematch_for(1)
+    simulate(only: [], () => {
+      statuses = tasks.map_index(3, i => if i == 0 {
+        first.party.ann.post_call(Server.guests.new_link(rematch.party.id)).status()
+      } else {
+        first.people[i].post_call(Server.hosting.play_again(first.party.id)).status()
+      })
+
+      for i, player in first.people {
+        expected: List<Text> = match statuses[i] {
+          200 => [rematch.party.id, first.party.id]
+          400 if i > 0 => [first.party.id]
+          else => panic("it got {statuses[i]}")
+        }
+
+        expect player.send(Server.picnics.mine()).map(shown => shown.id) == expected
+      }
+    })
+  })
+}
+
 test "a rematch keeps the computer guests, but not a stand-in for someone who left" {
   play(() => {
     party = gathered()
@@ -152,7 +175,7 @@ test "a guest who is removed from a rematch can't come back by asking again" {
     (id, _) = (party.ann.send(again), party.bo.send(again))
     bo = copy party.ann.send(Server.picnics.one(id)).guests[1]
     party.ann.send(Server.guests.remove(id, calls.Seen.of(bo)))
-    expect party.bo.send(again) != id
+    expect party.bo.send(again) fails e and e.message == ask_for_link
   })
 }
 
@@ -163,7 +186,7 @@ test "after a new link, a player needs it to get into the rematch" {
     again = Server.hosting.play_again(party.id)
     id = party.ann.send(again)
     party.ann.send(Server.guests.new_link(id))
-    expect party.bo.send(again) != id
+    expect party.bo.send(again) fails e and e.message == ask_for_link
     code = party.ann.send(Server.picnics.one(id)).invitation
     expect party.bo.send(Server.guests.accept(code)) == id
   })

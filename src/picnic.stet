@@ -47,7 +47,8 @@ pub data Picnic {
   moves: List<Move> = [],
   earlier_games: List<PastGame> = [],
   seated_at_game_end: List<Player> = [],  // For between games, when someone may leave.
-  rematch_of: Text? = none,  // The players of the picnic with this id can take a seat too.
+  rematch_of: Text? = none,  // The id of the picnic before it, whose players need no link.
+  has_new_link: Bool = false,  // Once the first link has been replaced, they do.
   removed_by: List<Text> = [],  // The ids of those who have removed it from their own Results.
   changed_at: Moment,  // During play, this is when the wait for the current turn began.
 } where players.size <= max_players

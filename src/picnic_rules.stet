@@ -78,6 +78,7 @@ pub fn only_host_arranges(before: Picnic?, after: Picnic?, user_id: Str) -> Bool
   // The invitation and the link to an earlier picnic decide who else can take a seat.
   if now.title != was.title
       or now.invitation != was.invitation
+      or now.has_new_link != was.has_new_link
       or now.rematch_of != was.rematch_of {
     return false
   }
@@ -115,6 +116,12 @@ pub fn people_seat_themselves(before: Picnic?, after: Picnic?, user_id: Str) -> 
 pub fn a_rematch_stays_one(before: Picnic?, after: Picnic?) -> Bool {
   (some(was), some(now)) = (before, after) else return true
   now.rematch_of == was.rematch_of
+}
+
+// This is what keeps the earlier picnic's players out of a rematch whose link has changed.
+pub fn a_new_link_is_remembered(before: Picnic?, after: Picnic?) -> Bool {
+  (some(was), some(now)) = (before, after) else return true
+  now.has_new_link or (not was.has_new_link and now.invitation == was.invitation)
 }
 
 // During play, a seat can only go to the computer. `players_begin_each_game` covers the county of a

@@ -46,7 +46,7 @@ fn Details.new(user: User, db: State, seated: Seated) -> Details {
     final_names: picnic.games_over().map(past => guests.past_names(db, picnic, past.players)),
     my_seat: seated.seat,
     is_host: seated.is_host,
-    rematch: db.rematch(seated).map(((id, next)) => guests.welcome(user.id, id, next)),
+    rematch: db.rematch(seated).map(((id, next)) => guests.rematch_welcome(user.id, id, next)),
     changed_at: picnic.changed_at,
   }
 }

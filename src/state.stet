@@ -35,6 +35,10 @@ pub PicnicIndexes is store.Indexes<Text, Picnic> {
       @invitation.has(code) == ((old @invitation).has(code) or code == picnic.invitation)
     }
 
+    claim every id: Text {
+      @rematch_of.has(id) == ((old @rematch_of).has(id) or picnic.rematch_of == id)
+    }
+
     claim every user_id: Text, at: Moment {
       @finished.has((user_id, at))
         == ((old @finished).has((user_id, at))
@@ -192,6 +196,15 @@ pub State is saved_state.Stored {
       ),
     )
     proved require kept_rematch
+
+    kept_link = tx.keeps_rule(
+      "once its link has changed, a picnic is marked so for good",
+      picnics.all_changes(
+        before.picnics,
+        (_, was, now) => picnic_rules.a_new_link_is_remembered(was, now),
+      ),
+    )
+    proved require kept_link
 
     kept_pace = tx.keeps_rule(
       "a host who has reached the daily limit adds no picnic",

@@ -108,7 +108,8 @@ test "only the host changes the title or the ways in, at any stage" {
   was = each(gathering(), after_moves(1), finished())
   now = each(
     Picnic { ..was, title: "Bo's lunch" },
-    Picnic { ..was, invitation: "another" },
+    Picnic { ..was, invitation: "another", has_new_link: true },
+    Picnic { ..was, has_new_link: true },
   )
   expect changing("ann", was, now) == allowed
   expect changing(each("bo", "cy", ""), was, now) == hosting_rule
@@ -120,6 +121,14 @@ test "a rematch stays tied to the picnic before it, and no other picnic becomes 
   (was, now) = (Picnic { ..picnic, rematch_of: from }, Picnic { ..picnic, rematch_of: to })
   expect changing("ann", was, now) == "a rematch stays tied to the picnic before it"
   expect changing(each("bo", "cy", ""), was, now) == hosting_rule
+}
+
+test "once its link has changed, a picnic is marked so for good" {
+  (was, now) = each(
+    (gathering(), Picnic { ..gathering(), invitation: "another" }),
+    (Picnic { ..gathering(), has_new_link: true }, gathering()),
+  )
+  expect changing("ann", was, now) == "once its link has changed, a picnic is marked so for good"
 }
 
 // The test game after this many moves.

@@ -94,8 +94,8 @@ pub view Playing(picnic: Details) {
         <p class="muted">
           "{picnic.guests[picnic.game_index + 1].name} leads it, with the foods shuffled. Anyone can begin it, for everyone."
         </p>
-      } else if picnic.rematch is some(:closed(_)) {
-        <p class="muted">"The rematch is full, or has started without you."</p>
+      } else if picnic.rematch is some(:closed(reason)) {
+        <p class="muted">{reason}</p>
       } else if picnic.rematch is some(:removed) {
         <p class="muted">"You've removed the rematch from your Results."</p>
       } else {
