@@ -79,7 +79,11 @@ pub fn welcome(user_id: Str, id: Str, picnic: Picnic) -> Welcome {
 pub fn rematch_welcome(user_id: Str, id: Str, rematch: Picnic) -> Welcome {
   if needs_link(user_id, rematch) { return :closed(ask_for_link) }
   usual = welcome(user_id, id, rematch)
-  if usual is :closed(_) { :closed("The rematch is full, or has started without you.") } else { usual }
+  if usual is :closed(_) {
+    :closed("The rematch is full, or has started without you.")
+  } else {
+    usual
+  }
 }
 
 // A link would be of no use once the rematch is full or has started.

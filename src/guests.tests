@@ -501,6 +501,35 @@ test "namesakes are numbered wherever the picnic or its invitation names them" w
   })
 }
 
+test "a stray space or an invisible character doesn't get round the numbering" with test_tabs {
+  play(() => {
+    (names, expected): (List<Str>, List<Text>) = each(
+      (
+        ["Ann ", " Ann", "Ann\u{200b}", "Ann (2) ", "ann"],
+        ["Ann", "Ann (3)", "Ann (4)", "Ann (5)", "Ann (2)", "ann"],
+      ),
+      (["Mary Ann", "Mary  Ann"], ["Ann", "Mary Ann", "Mary Ann (2)"]),
+    )
+    (party, friends) = gathered_with(names)
+    for player in [party.ann] + friends { player.send(Server.talk.say(party.id, "Hello")) }
+    tab = party.ann.open_tab("/picnics/{party.id}")
+    expect tab.texts(css(".name")) == ["Ann (you)"] + expected[1..]
+    expect tab.texts(css(".lines b")) == expected
+  })
+}
+
+test "a stray space doesn't get a stand-in round the numbering" {
+  play(() => {
+    (party, bos) = gathered_with(["Bo", "Bo "])
+    party.ann.send(Server.hosting.start(party.id))
+    bos[1].send(Server.talk.say(party.id, "Goodbye"))
+    for bo in bos { bo.send(Server.guests.leave(party.id)) }
+    expect party.details().guests.map(guest => guest.name)
+      == ["Ann", "Bo's stand-in", "Bo's stand-in (2)"]
+    expect party.ann.send(Server.talk.recent(party.id)).map(line => line.speaker) == ["Bo (left)"]
+  })
+}
+
 test "computer guests and stand-ins are numbered like anyone else" {
   play(() => {
     (party, friends) = gathered_with(["Aunt Mabel", "Bo", "Bo"])
