@@ -13,7 +13,9 @@ pub data Guest { key seat: Int, user_id: Text?, name: Text, is_host: Bool, is_co
 
 pub spec fn names_differ(guests: [Guest]) -> Bool {
   every later in 0..guests.size {
-    every earlier in 0..later { guests[earlier].name != guests[later].name }
+    every earlier in 0..later {
+      namesakes.compared(guests[earlier].name) != namesakes.compared(guests[later].name)
+    }
   }
 }
 

@@ -254,7 +254,30 @@ table Alias     | text: Str {
   second_second | "Ann (2) (2)"
 }
 
-data Sitter { alias: Alias, is_computer: Bool }
+// None of these makes a name another one.
+table Blank       | text: Str {
+  space           | " "
+  tab             | "\t"
+  no_break        | "\u{a0}"
+  narrow_no_break | "\u{202f}"
+  wide            | "\u{3000}"
+  zero_width      | "\u{200b}"
+  non_joiner      | "\u{200c}"
+  joiner          | "\u{200d}"
+  word_joiner     | "\u{2060}"
+  byte_order_mark | "\u{feff}"
+}
+
+type Blanks = List<Blank> where it.size <= 3
+
+data Sitter { alias: Alias, is_computer: Bool, before: Blanks, between: Blanks, after: Blanks }
+
+fn Sitter.typed_name(self) -> Text {
+  [before, between, after] =
+    [@before, @between, @after].map(blanks => blanks.map(it => it.text).join("")) else never
+  "{before}{@alias.text.replace(" ", "{between} ")}{after}"
+}
+
 type Sitters = List<Sitter> where it.size <= 5
 
 test "each seat has its own name, or the lowest number that nobody has, in the chat too" (
@@ -265,10 +288,10 @@ test "each seat has its own name, or the lowest number that nobody has, in the c
   id = hosting.create(edit db, edit host, test_county(), "Lunch")
   var picnic = db.hosted("ann", id), given: List<Text> = ["Ann"]
   for number, sitter in sitters {
-    (user_id, name): (Text, Text) = ("{number}", sitter.alias.text)
+    (user_id, name): (Text, Text) = ("{number}", sitter.typed_name())
     db.names.put(user_id, name)
     picnic.players.push(if sitter.is_computer { :computer(name) } else { :person(user_id) })
-    given.push(name)
+    given.push(sitter.alias.text)
   }
 
   db.save_picnic(host, id, picnic)

@@ -1,4 +1,13 @@
 // Tells apart the seats that have the same name.
+import unicode
+
+// Two names are the same if this is. It ignores the invisible characters, and then white space at
+// either end, and counts any run of it inside as one space.
+pub fn compared(name: Str) -> Text {
+  unicode.words(unicode.split_where(name, is_invisible).join("")).join(" ")
+}
+
+fn is_invisible(c: Char) -> Bool { c is '\u{200b}'..='\u{200d}' | '\u{2060}' | '\u{feff}' }
 
 // The earliest keeps the name, and each later one gets a number, as in "Ann (2)".
 pub fn numbered(names: [Text]) -> List<Text> {
