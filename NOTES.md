@@ -25,7 +25,7 @@ These hold in every game of a match too.
 13. A picnic is finished as soon as its last game is over. It then keeps its true scores, and is never deleted, even if every player removes it from their Results.
 14. Nobody speaks in another's name, or at a picnic that they aren't at. No line of chat that players can read is deleted while its picnic lasts.
 15. The host has the first seat, and nobody has two. A picnic that has started has at least two players and a village.
-16. No two seats at a picnic show the same name.
+16. No two seats at a picnic show the same name. When names are compared, U+200B to U+200D, U+2060 and U+FEFF are ignored. Then so is white space at either end, and any run of it inside counts as one space, no-break spaces included.
 17. Once the link is changed, the old one shows nothing and seats nobody. Anyone who has no seat then needs the new one, even at a rematch. Whatever happens to its link, a picnic has one rematch, unless that's called off.
 18. Someone who hosted 50 or more picnics that finished in the last 24 hours can't host another, by rematch or otherwise. A finished match counts as its number of games, and a picnic that they've removed from their Results still counts. That never stops them starting or finishing one that they have, or joining someone else's.
 
@@ -74,6 +74,7 @@ These hold in every game of a match too.
 - That wait starts afresh with each turn, even if it's the same player's, and when anyone leaves or has their seat given away. Chat and restarts don't affect it. Between games it's nobody's turn.
 - Someone who leaves can no longer see that picnic, and gets no result from it. It's their stand-in's, in the others' Rivals too. In a match, their stand-in keeps their points and plays the remaining games. What they said stays, with "(left)" after their name unless they come back.
 - Of the seats that have the same name, computer guests included, the earliest keeps it. Each later one gets the lowest number, from 2, that gives a name nobody there has, as in "Ann (2)".
+- A picnic shows a name without its stray spaces, so "Ann " leaves "Ann's stand-in". Invisible characters inside a word are kept, as they may join an emoji. The account's own name stays as it was typed.
 - The numbers follow who is seated now, so they can change when someone comes or goes. Someone who has gone has none, in the chat or in their stand-in's name. Results lists rivals from many picnics, and doesn't number them.
 - Any player can pass on the invitation. Until the start, the host can change it with "New link", even when the seats are full, and everyone keeps their seat. Removing a person changes it too, but leaving doesn't.
 - A picnic that's called off is deleted with its chat and all its games, and has no result. The host can do that between games too.

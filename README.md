@@ -103,7 +103,7 @@ The page uses the starter's look, data_table, zoomable, dialog, tabs, toasts, to
 ## Accounts
 Anyone can join, with a code that's mailed to them, unless share/joining.stet says otherwise. No admin is needed to play. Staff can invite and disable members, and admins give roles, and can demote or disable each other.
 
-People may share a name, and at a picnic the later ones are numbered, as in "Ann (2)". Only identical names are: look-alike and invisible ones aren't caught. Nor is a name that copies one of the page's labels, such as "Ann (left)" or "Aunt Mabel (computer)".
+People may share a name, and at a picnic the later ones are numbered, as in "Ann (2)". When names are compared, the invisible characters U+200B to U+200D, U+2060 and U+FEFF are ignored. So is white space at either end, and any run of it inside counts as one space, no-break spaces included. Nothing more is caught: not a difference of case, a look-alike letter or any other invisible character. Nor is a name that copies one of the page's labels, such as "Ann (left)" or "Aunt Mabel (computer)".
 
 Each account has a daily limit. One that hosted 50 or more picnics that finished in the last 24 hours can't host another, but can still play those it has, and join other people's. A match counts as its number of games. Finished picnics never expire, and are kept in memory. Removing one from Results doesn't delete it, and it still counts. The limit is for each account and not for the server, so someone with many accounts can add that many for each.
 

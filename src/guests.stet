@@ -52,8 +52,8 @@ pub fn list(db: State, picnic: Picnic, sent_to: Str) -> List<Guest> {
 // What each seat is called, wherever it's shown.
 pub fn seat_names(db: State, picnic: Picnic) -> List<Text> {
   namesakes.numbered(picnic.players.map(player => match player {
-    :person(id) => account.name_of(db, id)
-    :computer(name) => name
+    :person(id) => shown_name(db, id)
+    :computer(name) => namesakes.tidied(name)
   }))
 }
 
@@ -66,7 +66,9 @@ pub fn past_names(db: State, picnic: Picnic, players: [Player]) -> List<Text> {
   }))
 }
 
-pub fn leavers_name(db: State, user_id: Str) -> Text { "{account.name_of(db, user_id)} (left)" }
+pub fn leavers_name(db: State, user_id: Str) -> Text { "{shown_name(db, user_id)} (left)" }
+
+fn shown_name(db: State, user_id: Str) -> Text { namesakes.tidied(account.name_of(db, user_id)) }
 
 // Whether the user can take up an invitation. They only learn the picnic's id once they have.
 pub type Welcome = open | seated(id: Text) | closed(reason: Text) | removed
@@ -239,7 +241,7 @@ export mutation leave(edit db: State, edit tx: Tx, id: Text) {
 }
 
 pub fn stand_in_for(db: State, user_id: Str) -> Player {
-  :computer("{account.name_of(db, user_id)}'s stand-in")
+  :computer("{shown_name(db, user_id)}'s stand-in")
 }
 
 const no_seats = "Every seat at this picnic is taken."

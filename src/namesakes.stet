@@ -7,36 +7,53 @@ pub fn compared(name: Str) -> Text {
   unicode.words(unicode.split_where(name, is_invisible).join("")).join(" ")
 }
 
+// A name as it's shown, so that nothing stray comes between it and its number or its "'s".
+// Invisible characters stay inside a word, where they may join an emoji or shape its letters.
+pub fn tidied(name: Str) -> Text {
+  unicode
+    .split_where(name, c => c.is_space())
+    .map(word => unicode.trim_where(word, is_invisible))
+    .filter(word => not word.is_empty())
+    .join(" ")
+}
+
 fn is_invisible(c: Char) -> Bool { c is '\u{200b}'..='\u{200d}' | '\u{2060}' | '\u{feff}' }
 
 // The earliest keeps the name, and each later one gets a number, as in "Ann (2)".
 pub fn numbered(names: [Text]) -> List<Text> {
   claim result.size == names.size
-  claim every seat in 0..names.size { not result[..seat].has(result[seat]) }
-  claim every seat, name in names { names[..seat].has(name) or result[seat] == name }
+  claim every seat in 0..names.size {
+    every earlier in 0..seat { compared(result[earlier]) != compared(result[seat]) }
+  }
 
-  var shown = List<Text>()
+  claim every seat, name in names {
+    result[seat] == name or any earlier in 0..seat { compared(names[earlier]) == compared(name) }
+  }
+
+  given = names.map(compared)
+  var shown = List<Text>(), taken = List<Text>()
   for seat, name in names {
-    invariant shown.size == seat
-    invariant every i in 0..seat { not shown[..i].has(shown[i]) }
+    invariant shown.size == seat and taken.size == seat
     invariant every i in 0..seat {
-      if names[..i].has(names[i]) { not names.has(shown[i]) } else { shown[i] == names[i] }
+      taken[i] == compared(shown[i]) and not taken[..i].has(taken[i])
     }
 
-    if not names[..seat].has(name) {
-      shown.push(name)
-      continue
+    invariant every i in 0..seat {
+      if given[..i].has(given[i]) { not given.has(taken[i]) } else { shown[i] == names[i] }
     }
 
-    var number = 2
-    while names.has(with_number(name, number)) or shown.has(with_number(name, number)) {
-      number += 1
+    var choice = copy name
+    if given[..seat].has(given[seat]) {
+      var number = 2
+      while given.has(compared(choice)) or taken.has(compared(choice)) {
+        choice = "{name} ({number})"
+        number += 1
+      }
     }
 
-    shown.push(with_number(name, number))
+    taken.push(compared(choice))
+    shown.push(choice)
   }
 
   shown
 }
-
-fn with_number(name: Str, number: Int) -> Text { "{name} ({number})" }
