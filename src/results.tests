@@ -88,9 +88,34 @@ test "players who are level in a match each have a win" with scenarios {
   })
 }
 
-// ## Removing a picnic
-
 pub fn pie_on_g7() -> County { small_game(2, [(6, 6, :pie)]).county }
+
+// The host sets pie on G7, all these guests leave, and their stand-ins lose. Returns its id.
+fn beat_stand_ins(host: TestClient, leavers: [TestClient]) -> Text {
+  played = matches.started_by([host] + leavers, county: pie_on_g7(), is_match: false)
+  send_move(played.party, host, :place(at(6, 6), :pie))
+  for leaver in leavers { leaver.send(Server.guests.leave(played.party.id)) }
+  played.play_games([[1] + leavers.map(_ => 0)])
+  played.party.id
+}
+
+test "two stand-ins of one name have a line each, which they share with other picnics'"
+    with scenarios, test_tabs {
+  set_time_limit(120s)
+  play(() => {
+    (zed, bos) = (joined("Zed"), [joined("Bo"), guests.namesake(each("Bo", "Bo "), "bo2")])
+    first = beat_stand_ins(zed, bos)
+    expect rivals_of(zed) == "Bo's stand-in (computer) 1 0 0 Bo's stand-in (computer) 1 0 0"
+    _ = beat_stand_ins(zed, bos[1..])
+    expect rivals_of(zed) == "Bo's stand-in (computer) 2 0 0 Bo's stand-in (computer) 1 0 0"
+    zed.send(Server.results.remove(first))
+    expect rivals_of(zed) == "Bo's stand-in (computer) 1 0 0"
+  })
+}
+
+fn rivals_of(player: TestClient) -> Text { read_results(player.open_tab("/results"))[2] }
+
+// ## Removing a picnic
 
 // The only person here is the host.
 fn alone_at(ann: TestClient, id: Text) -> Match {
