@@ -41,6 +41,13 @@ export query mine(user: User, db: State) -> Results {
     every line in result.outings { not db.has_removed(user.id, line.id) }
   }
 
+  // Nobody has met a rival more often than they've played.
+  claim if succeeds {
+    every rival in result.rivals {
+      rival.ahead + rival.level + rival.behind <= result.outings.size
+    }
+  }
+
   endings = db.own_endings(user.id)
   Results { outings: endings.map(ending => outing(ending)), rivals: rivals(db, endings) }
 }

@@ -317,8 +317,12 @@ test "neither its invitation nor the picnic before it leads back into a removed 
 
 // ## Random removals, against a diary that each person keeps and crosses out
 
-// How one picnic went for its writer. `leads` has how far they were ahead of each rival.
+// How one picnic went for its writer. `leads` has how far they were ahead of each rival, in seat
+// order.
 data Entry { id: Text, fed: Int, leads: List<(Text, Int)> }
+
+// A computer's saved name, and the name that it counts under.
+const computers: List<(Text, Text)> = [("Mo", "Mo"), (" M\u{200b}o", "Mo"), ("Jo", "Jo")]
 
 const diarists: List<Text> = ["Ann", "Bo", "Cy"]
 
@@ -337,8 +341,10 @@ test "whoever removes whatever, everyone's Results are what's left in their diar
       diaries[who].retain(entry => entry.id != id)
     } else {
       others = diarists.filter(name => name != diarists[who])[..rng.below(3)]
-      players = ([diarists[who]] + others).map(name => Player.person(name)) + [:computer("Mo")]
-      names = [diarists[who]] + others + ["Mo (computer)"]
+      bots = List.filled_by(1 + rng.below(3), _ => rng.choice(computers) else never)
+      people = [diarists[who]] + others
+      players = people.map(name => Player.person(name)) + bots.map(it => Player.computer(it.0))
+      names = people + bots.map(it => Text("{it.1} (computer)"))
       scores = List.filled_by(players.size, _ => rng.below(3))
       id = db.add_picnic(edit tx, Picnic {
         title: "Lunch",
@@ -372,14 +378,22 @@ fn expect_to_match(db: State, user_id: Str, diary: [Entry]) {
   expect record.outings.map(line => (line.id, line.fed)) == diary.map(it => (it.id, it.fed))
   expect picnics.mine(user, db).map(it => it.id) == diary[..min(3, diary.size)].map(it => it.id)
 
-  leads = diary.flat_map(entry => entry.leads)
-  expect record.rivals.map(it => it.name).sorted()
-    == Set.of(leads.map(it => it.0)).into_list().sorted()
-  for rival in record.rivals {
-    against = leads.filter(it => it.0 == rival.name).map(it => it.1)
-    expect (rival.ahead, rival.level, rival.behind)
-      == (against.count(it => it > 0), against.count(it => it == 0), against.count(it => it < 0))
+  // A name's first line has each picnic's first rival of that name, and so on. So a picnic gives
+  // a line one lead at most.
+  var line_count = 0
+  for name in Set.of(diary.flat_map(entry => entry.leads).map(it => it.0)) {
+    by_picnic = diary.map(entry => entry.leads.filter(it => it.0 == name).map(it => it.1))
+    lines = record.rivals.filter(it => it.name.replace("\u{200b}", "").trim() == name)
+    expect lines.size == by_picnic.map(leads => leads.size).max()
+    line_count += lines.size
+    for position, rival in lines {
+      against = by_picnic.filter_map(leads => leads.get(position))
+      expect (rival.ahead, rival.level, rival.behind)
+        == (against.count(it => it > 0), against.count(it => it == 0), against.count(it => it < 0))
+    }
   }
+
+  expect record.rivals.size == line_count
 }
 
 // ## Removing one through the page
