@@ -39,7 +39,7 @@ These hold in every game of a match too.
 
 ### Results
 25. Nothing leaves someone's Results unless they remove it. So removing a picnic changes nothing for its other players, even if the host does it.
-26. Someone's totals and their rivals' records come from exactly the picnics that their Results lists.
+26. Someone's totals and their rivals' records come from exactly the picnics that their Results lists. No picnic counts more than once on any line in Rivals.
 27. A picnic that someone has removed never comes back to their Results or their first screen.
 28. Only a finished picnic can be removed, by someone who has a seat at it. A match goes whole. Removing it again changes nothing, and gets no error.
 
@@ -67,6 +67,7 @@ These hold in every game of a match too.
 - Between games, a line above "Next game" says who is first in the table, with their total. It goes by the table's places and names, so games won break a tie, and a stand-in can be first.
 - A press of "Next game" that comes after someone else's gets no error.
 - Results lists a match once, with its place and its total. It counts once in Picnics, in Wins and against each rival. "Best score" is the best single game, in a match or not.
+- In Rivals, stand-ins of one name share lines across picnics. A picnic's first, in seat order, goes on the first line, and its second on the second. Their names are compared as in rule 16.
 - "Remove" in Results names the picnic and asks first. Its rematch carries on as it was.
 - Someone who has removed a picnic is told so by its invitation, and by the picnic that it's a rematch of. Neither lets them back in, and that earlier picnic has no second rematch.
 - A computer guest moves a second and a half after its turn comes.

@@ -4,6 +4,7 @@ import fields
 import server/backend { Tx, User }
 import ../share/standings { Standing }
 import ./account
+import ./namesakes
 import ./picnic { Player }
 import ./state { Ending, State }
 
@@ -49,7 +50,7 @@ export query mine(user: User, db: State) -> Results {
   }
 
   endings = db.own_endings(user.id)
-  Results { outings: endings.map(ending => outing(ending)), rivals: rivals(db, endings) }
+  Results { outings: endings.map(ending => outing(ending)), rivals: rivals(db, endings).values() }
 }
 
 // Takes a picnic out of the caller's own Results. If it's out already, they have what they asked
@@ -91,19 +92,55 @@ fn outing(ending: Ending) -> Outing {
   }
 }
 
-fn rivals(db: State, endings: [Ending]) -> List<Rival> {
-  var found = Map<Player, Rival>()
-  for ending in endings {
+// Says which line of Rivals is meant. Stand-ins may have the same name, so a picnic's first goes on
+// that name's first line, and its second on the second.
+data Line { player: Player, earlier_namesakes: Int }
+
+// The other players' seats, by line. So no line has two of them.
+fn rival_seats(ending: Ending) -> Map<Line, Int> {
+  players = ending.players.map(player => match player {
+    :person(_) => player
+    :computer(name) => Player.computer(namesakes.compared(name))
+  })
+
+  var seats = Map<Line, Int>()
+  for seat, player in players {
+    if seat == ending.seat { continue }
+    seats[Line { player, earlier_namesakes: players[..seat].count(it => it == player) }] = seat
+  }
+
+  seats
+}
+
+fn rivals(db: State, endings: [Ending]) -> Map<Line, Rival> {
+  // Each picnic counts once on each of its lines, and on no other.
+  claim every line: Line {
+    times_counted(result, line) == endings.count(ending => rival_seats(ending).has(line))
+  }
+
+  var found = Map<Line, Rival>()
+  for done, ending in endings {
+    invariant every line: Line {
+      times_counted(found, line) == endings[..done].count(it => rival_seats(it).has(line))
+    }
+
     places = standings.places(final_table(ending))
-    for seat, player in ending.players {
-      if seat == ending.seat { continue }
-      name: Text = match player {
+    seats = rival_seats(ending)
+    spec before = found
+    for line, seat in seats {
+      invariant every other: Line {
+        times_counted(found, other)
+          == times_counted(before, other)
+            + if seats.has(other) and not _rest.has(other) { 1 } else { 0 }
+      }
+
+      name: Text = match ending.players[seat] {
         :person(user_id) => account.name_of(db, user_id)
         :computer(called) => "{called} (computer)"
       }
 
       newcomer = Rival { id: found.size, name }
-      edit rival = found.get_or_insert(player, newcomer)
+      edit rival = found.get_or_insert(line, newcomer)
       lead = places[seat] - places[ending.seat]
       if lead > 0 {
         rival.ahead += 1
@@ -115,5 +152,9 @@ fn rivals(db: State, endings: [Ending]) -> List<Rival> {
     }
   }
 
-  found.values()
+  found
+}
+
+spec fn times_counted(found: Map<Line, Rival>, line: Line) -> Int {
+  if found.get(line) is some(rival) { rival.ahead + rival.level + rival.behind } else { 0 }
 }
