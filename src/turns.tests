@@ -1,5 +1,5 @@
 import tasks
-import test_tabs { BrowserTab, css, open_blank_tab }
+import test_tabs { BoundingBox, BrowserTab, css, open_blank_tab, role }
 import server/scenarios { TestClient, becomes_true, kill, start, wait }
 import ../share/county
 import ../share/game { at }
@@ -9,6 +9,8 @@ import ./hosting
 import ./main { play }
 import ./picnic { Title }
 import ./picnics { Party, gathered, test_county }
+import ./matches
+import ./results
 
 with scenarios
 
@@ -249,6 +251,40 @@ test "a square that's picked while waiting is dropped if someone else takes it" 
     play_until(party, 1)
     expect becomes_true(2s, () => bo.is_visible("Your turn to set a dish"))
     expect bo.is_disabled("Pick a square") and bo.count(css(".square")) == 5
+  })
+}
+
+// Clicks at this point of the window, which has to be on the map. It fails if anything else is
+// there.
+fn click_map_at(tab: BrowserTab, x: F64, y: F64) {
+  meadow = tab.bounding_box(css(".meadow"))
+  tab.point_at(css(".meadow"), x - meadow.x, y - meadow.y)
+  tab.pointer_down()
+  tab.pointer_up()
+}
+
+// Rests the mouse on a piece until its tip shows, and returns where that is.
+fn show_tip(tab: BrowserTab, piece: Str) -> BoundingBox {
+  tab.hover(css(piece))
+  wait(1s)
+  expect tab.texts(role(:tooltip)) == [tab.attribute(css(piece), "data-tip") else ""]
+  tab.bounding_box(role(:tooltip))
+}
+
+test "one click picks the square that's under a dish's tip" with test_tabs {
+  play(() => {
+    played = matches.started_by(
+      [joined("Ann"), joined("Bo")],
+      county: results.pie_on_g7(),
+      is_match: false,
+    )
+    send_move(played.party, played.party.ann, :place(at(6, 6), :pie))
+    bo = played.party.bo.open_tab("/picnics/{played.party.id}")
+    bo.resize(1280, 800)
+    g8 = bo.bounding_box("G8")
+    expect show_tip(bo, ".dish").overlaps(g8)
+    click_map_at(bo, g8.x + g8.width / 2.0, g8.y + g8.height / 2.0)
+    expect bo.is_visible("Set berries on G8")
   })
 }
 
