@@ -288,6 +288,44 @@ test "one click picks the square that's under a dish's tip" with test_tabs {
   })
 }
 
+test "whichever tip is showing, the pointer reaches the map through all of it" with test_tabs {
+  set_time_limit(120s)
+  play(() => {
+    party = started()
+    play_until(party, each(2, 4))  // It's time to unfold, or to set a dish.
+    tab = party.ann.open_tab("/picnics/{party.id}")
+    (width, height) = each((1280, 800), (700, 1400))
+    tab.resize(width, height)
+    wait(2s)
+
+    (screen, meadow) = (tab.bounding_box(css("main")), tab.bounding_box(css(".meadow")))
+    var tips_over_map = 0
+    for owner in tab.bounding_boxes(css("main [data-tip]")) {
+      for along in [0.05, 0.5, 0.95] {
+        (x, y) = (owner.x + owner.width / 2.0, owner.y + owner.height / 2.0)
+        tab.point_at(css("h1"), 1.0, 1.0)
+        tab.point_at(css("main"), x - screen.x, y - screen.y)
+        wait(1s)
+
+        // A flap that's drawn over a village hides its tip.
+        [tip] = tab.bounding_boxes(role(:tooltip)) else continue
+        spot = BoundingBox {
+          x: tip.x + tip.width * along,
+          y: tip.y + tip.height * along,
+          width: 1.0,
+          height: 1.0,
+        }
+
+        if not spot.overlaps(meadow) { continue }
+        tab.point_at(css(".meadow"), spot.x - meadow.x, spot.y - meadow.y)
+        tips_over_map += 1
+      }
+    }
+
+    expect tips_over_map > 3 * tab.count(css(".dish"))
+  })
+}
+
 test "a dish is set once, whatever the network does" with test_tabs {
   play(() => {
     party = started()
