@@ -84,5 +84,6 @@ These hold in every game of a match too.
 - Nobody can host more than 20 unfinished picnics. A match counts as one.
 - The chat keeps its latest 100 lines, each of up to 300 characters. Older ones are deleted.
 - In an edge's preview, a copy that would score has a white plate and a "+1". Only a village that has been fed has a gold plate and a star.
+- Dishes and villages have tips. No tip takes a click, which goes to whatever is under it.
 - On a phone, a picnic's screen shows at most two lines of its title, to leave room for the buttons.
 - The first screen shows the last three finished picnics that the player hasn't removed, and Results has all of those.

@@ -40,6 +40,9 @@ h1, h2 { overflow-wrap: anywhere }
   height: calc(var(--height) * var(--square));
 }
 
+/* A tip may lie over the map, and mustn't take a click from it. */
+.click-through { pointer-events: none }
+
 .dish::before {
   content: "";
   position: absolute;

@@ -308,7 +308,8 @@ test "whichever tip is showing, the pointer reaches the map through all of it" w
         wait(1s)
 
         // A flap that's drawn over a village hides its tip.
-        [tip] = tab.bounding_boxes(role(:tooltip)) else continue
+        if tab.count(role(:tooltip)) == 0 { continue }
+        tip = tab.bounding_box(role(:tooltip))
         spot = BoundingBox {
           x: tip.x + tip.width * along,
           y: tip.y + tip.height * along,

@@ -18,7 +18,7 @@ pub view Layout(children: view()) {
     children()
     <dialog.ConfirmDialog/>
     <toasts.ToastList/>
-    <tooltips.Tooltips/>
+    <tooltips.Tooltips popup_class="click-through"/>
   </div>
 
   // The last title wins, and the screen's may be private.
