@@ -1,6 +1,7 @@
 #!/usr/bin/env python3
 """Plays the largest game and the largest match through the built server: six people, and a village
-on every square. Then each player removes the match from their Results."""
+on every square. Then they all join a rematch whose link changes, and each removes the match from
+their Results."""
 import json
 import os
 import re
@@ -80,6 +81,7 @@ def play_game(players, picnic, game):
         free += [(2 * line - 1 - x, y) if is_sideways else (x, 2 * line - 1 - y) for x, y in free]
 
     for seen, (player, move) in enumerate(moves):
+        assert players[0].call("absences/overdue_seat", id=picnic) is None
         player.call("turns/make_move", id=picnic, moves_seen=seen, move=move, game_seen=game)
 
 
@@ -99,6 +101,12 @@ def play():
 
     lines = [(it["place"], it["fed"], it["best"]) for it in host.call("results/mine")["outings"]]
     assert lines == [(1, score * PLAYERS, score), (1, score, score)], lines
+
+    rematches = [player.call("hosting/play_again", id=picnic) for player in players]
+    host.call("guests/new_link", id=rematches[0])
+    rematches += [player.call("hosting/play_again", id=picnic) for player in players]
+    assert len(set(rematches)) == 1, rematches
+    host.call("hosting/call_off", id=rematches[0])
 
     for player in players:
         assert len(player.call("results/mine")["outings"]) == 2
