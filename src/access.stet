@@ -156,8 +156,8 @@ pub fn State.invited_to(self, code: Str) -> (Text, Picnic) {
     else fail calls.not_found("This invitation no longer works. Ask the host for a new one.")
 }
 
-// This picnic's rematch and its id, if it has one. The caller counts as invited to it, unless it has
-// a new link.
+// This picnic's rematch and its id, if it has one. The caller counts as invited to it, unless it
+// has a new link.
 pub fn State.rematch(self, seated: Seated) -> (Text, Picnic)? {
   @picnics.find(it => it.rematch_of, seated.id)
 }

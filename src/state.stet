@@ -56,7 +56,15 @@ pub PicnicIndexes is store.Indexes<Text, Picnic> {
       @hosting.add(picnic.host_id)
     }
 
-    for player in picnic.players {
+    for seat, player in picnic.players {
+      invariant every id: Text, at: Moment {
+        @finished.has((id, at))
+          == ((old @finished).has((id, at))
+            or (picnic.players[..seat].has(:person(id))
+              and picnic.is_in_results_of(id)
+              and at == picnic.changed_at))
+      }
+
       :person(user_id) = player else continue
       if not is_finished {
         @unfinished.add(user_id)
