@@ -6,6 +6,8 @@ A picnic is one game or a match. A match has a game for each seat, so everyone l
 
 Friends join by a link, and computer guests can fill any seats. The page shows where a dish's copies could land and what each edge would score, and has a chat, a replay, rematches and your record against each rival. You can remove a finished picnic from your own Results, and its other players keep it.
 
+If a guest's turn has waited ten minutes, the host can give their seat to the computer, so that the others can finish.
+
     stet run --watch    # serves it at http://127.0.0.1:8081, and prints the code that you need to join
     stet test           # add --scripts to try the built server too
     stet prove
@@ -34,10 +36,12 @@ About the game, for every county and every move:
 About saved picnics, whatever changes them:
 - A saved move is a legal one, made by the person whose turn it was. No signed-in user can move for a computer guest. Moves are never changed or taken back.
 - Only the host changes the county, the title or the invitation, chooses one game or a match, seats computer guests, removes others, starts a picnic or calls it off. Before the start, a guest can only take the next seat or give up their own.
-- A person only gets a seat by taking it themselves. Who may join a rematch is only tested.
+- A person only gets a seat by taking it themselves.
+- A rematch stays tied to the picnic before it for as long as it lasts. Once a picnic's link has changed, it's marked so for good.
 - A host who has reached the daily limit can't add a picnic. Counting their picnics towards that limit is only tested.
 - The host has the first seat, and nobody has two. A picnic that has started has at least two players and a village.
-- Once play has begun the seats and the choice of a match are fixed, except that a guest can give their own seat to the computer. The county only changes as a match's next game begins.
+- Once play has begun the seats and the choice of a match are fixed, except that a guest's seat can go to the computer. Only that guest can do that, or the host once it's that guest's turn and it has waited ten minutes. The county only changes as a match's next game begins.
+- That wait starts afresh with each turn and whenever a seat goes to the computer, and at no other time.
 - A picnic is marked finished exactly when its last game is over, with that game's scores. It then keeps them, and can't be called off.
 - Only a picnic's players speak at it. Each line is saved as its speaker's, and is never edited.
 - A chat doesn't grow past 100 lines, and never loses one of its latest 100 until the picnic is called off. Then it's all deleted.
@@ -53,7 +57,8 @@ About Results:
 - Nobody can remove one for you, and a removal is never undone. It changes nothing else about that picnic or any other, so the other players keep their results.
 - A picnic that you've removed isn't on your first screen, and no invitation lets you back in.
 - A picnic is saved as one of your Results exactly when it has finished, you have a seat and you haven't removed it. That Results then lists them all is only tested.
-- On each line, "Villages fed" is the sum of your saved scores at that picnic. The places, the four totals at the top and the rivals' records are only tested.
+- On each line, "Villages fed" is the sum of your saved scores at that picnic. The places, the four totals at the top and who beat whom are only tested.
+- No picnic counts more than once on any line in Rivals. Which line a rival goes on is only tested.
 
 About requests:
 - A move is accepted exactly when the picnic is in play, the sender's screen is at the same game and move, and the rules allow it for their seat. The move that's saved is the one that was sent, and no other picnic changes.
@@ -61,21 +66,23 @@ About requests:
 - Choosing one game or a match is accepted exactly when it's the host, before the start.
 - Hosting a picnic with a valid title and county, other than a rematch, is only refused for the daily limit or the limit on unfinished ones. Neither limit stops a start or a move.
 - The host can always start a picnic that has two players and a village, or call off an unfinished one. A guest can always leave an unfinished one, and then has no seat.
+- Giving a seat to the computer is accepted exactly when it's the host, that's the seat of the guest whose turn it is, and the turn has waited ten minutes. The host is told of a seat exactly then. The other seats, the game and every other picnic stay as they were. That the stand-in is named as a leaver's would be is only tested.
+- If a picnic has a rematch, asking to play again never starts another. If it's accepted, it leads to that rematch, and once the link has changed it's only accepted from someone who has a seat there. That it's accepted whenever it should be, and what the earlier picnic says, are only tested.
 - Removing a guest unseats no person but the one whom the host was shown, even if another has their name. That this guest does go, and that the link changes, are only tested.
 - An invitation only gives a seat at the picnic whose current link it is. Any other link shows nothing.
-- Asking for a new link is accepted exactly when it's the host, before the start. Everyone keeps their seat. If it's a rematch, it's no longer tied to the picnic before it. That the link really is a different one is only tested.
+- Asking for a new link is accepted exactly when it's the host, before the start. Everyone keeps their seat. That the link really is a different one is only tested.
 - A player who opens a picnic is sent its saved stage, each game's county and moves, the final scores so far, and their own seat. The first screen lists only picnics at which they have a seat.
-- In the guest lists of a picnic, an invitation and the first screen, no two seats have exactly the same name. Two can still look the same, as when one ends in a space. That the right name goes with each seat, each line of chat and each game that's over is only tested.
+- In the guest lists of a picnic, an invitation and the first screen, no two seats have the same name, as names are compared under Accounts, below. Two can still look the same. That the comparison ignores just what it should, and that the right name goes with each seat, each line of chat and each game that's over, are only tested.
 - Only the host is sent account ids in those lists, and only before the start. That no other reply has a player's id is only tested.
-- Someone with no seat, even an admin, is refused by each of the sixteen calls that take a picnic's id, just as if it didn't exist. So is someone who has removed it, except that they can remove it again.
+- Someone with no seat, even an admin, is refused by each of the eighteen calls that take a picnic's id, just as if it didn't exist. So is someone who has removed it, except that they can remove it again.
 
 ### Where the proofs stop
-- They trust Stet's store, and that sign-in names the right user. They end at what a query returns, so they don't cover what the page draws or sends, such as a match's table.
+- They trust Stet's store, the server's clock, and that sign-in names the right user. They end at what a query returns, so they don't cover what the page draws or sends, such as a match's table.
 - The rules about saved picnics and Results say who may make a change, and mostly not which request makes it. So nobody else can remove your result, but it isn't proved that "Remove" is the only request of yours that does.
 - They're about calls that return, and so not one that's stopped for its time or memory, or by a full server. Playing a move, replaying a game and adding a move to a picnic are also proved not to panic, but the rest of a request isn't, and nor is the computer's search.
 - They cover this build's changes. That an older picnic has sound seats and the right stage is checked, as below.
 - A starting blanket is proved to cover the county's middle square, and to have two squares for each player. Its exact shape and the counties' sizes are only tested.
-- The sixteen calls are listed by hand in src/privacy.stet, so a new one isn't covered until it's added. An export that gets a picnic by its id won't compile until it's listed in src/main.stet, which is the reminder. That proof says nothing of how long a refusal takes, or of what an invitation or the results show.
+- The eighteen calls are listed by hand in src/privacy.stet, so a new one isn't covered until it's added. An export that gets a picnic by its id won't compile until it's listed in src/main.stet, which is the reminder. That proof says nothing of how long a refusal takes, or of what an invitation or the results show.
 
 ## What's checked at run time
 - The rules about saved picnics are checked again before each change is saved.
@@ -86,7 +93,7 @@ About requests:
 - A request is refused if a village is outside its county, or a name, a title or a remark is blank or too long. No picnic is saved with more than six seats.
 
 ## What's only tested
-- The hints, how well the computer plays and that it moves on time, rematches, the limit on unfinished picnics, and the results screen.
+- The hints, how well the computer plays and that it moves on time, how a rematch is set up, the limit on unfinished picnics, and the results screen.
 - That the totals and the rivals' records come from exactly the picnics that Results lists, and that a removed picnic still counts towards the daily limit.
 - That a good invitation works and a replaced one doesn't, that a player may speak, that the host's edits are saved as sent, and that the first screen leaves no picnic out.
 - The rest of who can see what. Tests call the routes as a stranger, an admin and a fellow player, and fail if a reply depends on another picnic's moves or chat, on someone's email address, or on which account a guest has.
@@ -95,10 +102,10 @@ About requests:
 - Races, lost replies, crashes and restarts.
 - Everything that the page shows, and that the map ends the same on a slow network as on a fast one.
 
-Whole random games are also compared with a model that turns rows of cloth over, random matches with a score sheet, random removals with each person's diary, and random comings and goings with a plain guest list.
+Whole random games are also compared with a model that turns rows of cloth over, random matches with a score sheet, random removals with each person's diary, random waits with a stopwatch, random rematches with their host's notes, and random comings and goings with a plain guest list.
 
 ## Stet's page parts
-The page uses the starter's look, data_table, zoomable, dialog, tabs, toasts, tooltips, relative_time, avatar and icons. The map's arrow keys are written by hand, since widgets/list_keys moves along one axis and widgets/shortcuts is for commands. The scoreboard is a plain list and not a data_table, since it's also the map's key and stays in seat order.
+The page uses the starter's look, data_table, zoomable, dialog, tabs, toasts, tooltips, relative_time, avatar and icons. Tips let clicks through to the map, so the pointer can't rest on one. The map's arrow keys are written by hand, since widgets/list_keys moves along one axis and widgets/shortcuts is for commands. The scoreboard is a plain list and not a data_table, since it's also the map's key and stays in seat order.
 
 ## Accounts
 Anyone can join, with a code that's mailed to them, unless share/joining.stet says otherwise. No admin is needed to play. Staff can invite and disable members, and admins give roles, and can demote or disable each other.
@@ -108,7 +115,7 @@ People may share a name, and at a picnic the later ones are numbered, as in "Ann
 Each account has a daily limit. One that hosted 50 or more picnics that finished in the last 24 hours can't host another, but can still play those it has, and join other people's. A match counts as its number of games. Finished picnics never expire, and are kept in memory. Removing one from Results doesn't delete it, and it still counts. The limit is for each account and not for the server, so someone with many accounts can add that many for each.
 
 ## Putting it online
-For a hosting service, run `stet release --verify --target x86_64-linux-gnu` and then `stet deploy docker`, which adds a Dockerfile and out/backup. Ship everything in out/, and give it these settings. `stet doc DEPLOY BACKUPS` has the rest. A release from before picnics could be removed from Results won't start on what this one saves, so take a backup before you upgrade from one.
+For a hosting service, run `stet release --verify --target x86_64-linux-gnu` and then `stet deploy docker`, which adds a Dockerfile and out/backup. Ship everything in out/, and give it these settings. `stet doc DEPLOY BACKUPS` has the rest. A release from before the host could give a seat to the computer won't start on what this one saves, so take a backup before you upgrade from one.
 - HOST=0.0.0.0 serves other machines, and PORT is 8080 by default. HOSTS lists the names that people call it by, separated by commas, such as notes.example.com or a router's nas.lan or nas.fritz.box. The server refuses any other, apart from an address or a local name such as localhost.
 - STET_BEHIND_PROXY=https says that a proxy in front of it handles TLS. With no proxy, as on a local network, set it to `none`. Passwords and cookies then travel unencrypted.
 - DATA is the folder that it saves in, which has to be on a disk that lasts. After the first start, set DATA_THERE=1, so that it won't start empty if that disk is missing. Back it up with `out/backup --from FOLDER --to NEW_FOLDER`, and never with cp.
