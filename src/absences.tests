@@ -6,6 +6,8 @@ import server/scenarios { kill, start, wait }
 import ../share/county { PlayerCount }
 import ../share/game { Move, at, legal_moves }
 import ./account { joined }
+import ./helpers/counties { pie_on_g7 }
+import ./helpers/screens { table_rows }
 import ./hosting
 import ./main { play }
 import ./matches { Match }
@@ -22,7 +24,7 @@ const too_soon = "Their turn hasn't waited ten minutes, so they keep their seat.
 fn waiting_for_cy() -> Match {
   played = matches.started_by(
     ["Ann", "Bo", "Cy"].map(name => joined(name)),
-    county: results.pie_on_g7(),
+    county: pie_on_g7(),
     is_match: false,
   )
   send_move(played.party, played.people[0], :place(at(6, 6), :pie))
@@ -116,7 +118,7 @@ test "whoever asks whenever, a seat goes just when its turn has waited, and as i
   set_time_limit(120s)
   var db = state.empty_state(), rng = random.new(seed), now = Moment.epoch()
   var host = saved_state.fake_tx("0", now)
-  id = hosting.create(edit db, edit host, results.pie_on_g7(), "Match")
+  id = hosting.create(edit db, edit host, pie_on_g7(), "Match")
   for seat in 0..seats {
     var guest = saved_state.fake_tx("{seat}", now)
     db.names.put("{seat}", "Guest {seat}")
@@ -264,7 +266,7 @@ test "in a match, nobody is waited for between games, and the host's seat is nev
     with test_tabs {
   set_time_limit(120s)
   play(() => {
-    played = matches.started_match(["Ann", "Bo", "Cy"], county: results.pie_on_g7())
+    played = matches.started_match(["Ann", "Bo", "Cy"], county: pie_on_g7())
     id = played.party.id
     played.play_games([[0, 1, 0]])
     wait(1h)
@@ -278,7 +280,7 @@ test "in a match, nobody is waited for between games, and the host's seat is nev
     wait(1s + lag)
     ann.click("Give Bo's seat to the computer")
     ann.click("Give it away")
-    expect matches.table_rows(ann)[0] == "1 Bo's stand-in 1 0 1 1"
+    expect table_rows(ann)[0] == "1 Bo's stand-in 1 0 1 1"
     ann.click("Game 1")
     ann.type("Look back", "2")
     expect ann.is_visible("Bo (left) set pie on G7. Bo (left) +1.")

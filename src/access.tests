@@ -1,21 +1,22 @@
 import server/access_test { Customer }
 import server/scenarios { Reply, TestClient, anonymous, as_user, checkpoint, wait }
 import server/two_worlds
-import ./absences
-import ./account { join_with_address, joined, mailed_code, signed_in }
-import ./main { play }
-import ./people { invited }
-import ./picnic { RemarkText, Title }
-import ./picnics { Party, test_county }
 import ../share/county { Food }
 import ../share/game { at }
-import ./hosting
+import ./absences
+import ./account { join_with_address, joined, mailed_code, namesake, signed_in }
 import ./guests
+import ./helpers/counties { test_county, whole_game }
+import ./hosting
+import ./main { play }
 import ./matches
+import ./people { invited }
+import ./picnic { Title }
+import ./picnics { Party }
 import ./reset
-import ./turns
-import ./talk
 import ./results
+import ./talk
+import ./turns
 
 // This fails if a user can see or change what's another's, or use what's only for staff. It finds
 // each export by itself. What the app is meant to share is listed here.
@@ -92,7 +93,7 @@ test "neither a guest nor anyone with the link can tell which account another gu
   set_time_limit(20m)
   two_worlds.run(play, worlds => {
     (party, cy) = (picnics.gathered(), joined("cy"))
-    (one_di, other_di) = (guests.namesake("Di", "di1"), guests.namesake("Di", "di2"))
+    (one_di, other_di) = (namesake("Di", "di1"), namesake("Di", "di2"))
     code = party.details().invitation
     _ = worlds.secretly_either(
       owner: party.ann,
@@ -199,14 +200,14 @@ fn reach_second_game(host: TestClient, guest: TestClient, title: Title) {
   id = hosted_for(host, guest, title)
   host.send(Server.hosting.set_match(id, true))
   host.send(Server.hosting.start(id))
-  turns.play_until(Party { id, ann: host, bo: guest }, turns.whole_game.size)
+  turns.play_until(Party { id, ann: host, bo: guest }, whole_game.size)
   host.send(Server.matches.next_game(id, 0))
 }
 
 fn finish_and_play_again(host: TestClient, guest: TestClient, title: Title) {
   id = hosted_for(host, guest, title)
   host.send(Server.hosting.start(id))
-  turns.play_until(Party { id, ann: host, bo: guest }, turns.whole_game.size)
+  turns.play_until(Party { id, ann: host, bo: guest }, whole_game.size)
   _ = host.send(Server.hosting.play_again(id))
   guest.send(Server.results.remove(id))
 }

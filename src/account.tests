@@ -1,4 +1,5 @@
-// Scenes get their users from `joined`, `signed_in` and `join_by_form`, and from people.tests.
+// Scenes get their users from `joined`, `namesake`, `signed_in` and `join_by_form`, and from
+// people.tests.
 import test_tabs { BrowserTab, open_tab }
 import server/scenarios {
   Checkpoint, Reply, TestClient, anonymous, as_user, becomes_true, checkpoint, last_as_reply,
@@ -13,6 +14,11 @@ pub fn joined(name: Str) -> TestClient {
   since = checkpoint()
   _ = post_join(name, none)
   as_user(name).with_login(post_join(name, mailed_code(name, since)))
+}
+
+// Someone whose name may be another person's too.
+pub fn namesake(name: Str, mailbox: Str) -> TestClient {
+  as_user(mailbox).with_login(join_with_address(name, mailbox))
 }
 
 // Joins with an address that can't be guessed from the name. The reply has the session.

@@ -1,18 +1,18 @@
 import tasks
 import test_tabs { css, open_tab }
-import server/backend
 import server/saved_state
-import server/scenarios { TestClient, as_user, kill, start, wait }
+import server/scenarios { TestClient, kill, start, wait }
 import ../share/game { at }
-import ./account { join_by_form, join_with_address, joined, signed_in }
+import ./account { join_by_form, joined, namesake, signed_in }
+import ./helpers/counties { test_county }
 import ./hosting
-import ./picnic { Stage }
 import ./main { play }
-import ./picnics { Party, gathered, test_county }
+import ./people
+import ./picnic { Stage }
+import ./picnics { Party, gathered }
+import ./results
 import ./talk
 import ./turns { started }
-import ./results
-import ./people
 
 with scenarios
 
@@ -101,11 +101,6 @@ test "a host whose screen is behind doesn't remove whoever has that seat now" {
       and e.code == "changed_elsewhere"
     expect party.details().guests.map(guest => guest.name) == ["Ann", "Aunt Mabel"]
   })
-}
-
-// Someone whose name may be another person's too.
-pub fn namesake(name: Str, mailbox: Str) -> TestClient {
-  as_user(mailbox).with_login(join_with_address(name, mailbox))
 }
 
 test "the host doesn't remove a namesake who moves up while they're being asked to confirm"

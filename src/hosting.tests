@@ -1,21 +1,21 @@
 import random
 import tasks
-import test_tabs { BrowserTab, css }
-import server/backend
+import test_tabs { css }
 import server/saved_state
 import server/scenarios { TestClient, anonymous, becomes_true, consistently, kill, wait }
 import ../share/computer
 import ../share/county { CountySize }
 import ../share/game { at }
 import ../share/history
+import ./absences
 import ./account { joined }
+import ./helpers/counties { pie_on_g7, test_county }
+import ./helpers/screens { click_slowly }
 import ./main { play }
 import ./matches { Match }
-import ./picnics { Party, gathered, test_county }
-import ./turns { play_until, send_move, started }
-import ./guests
+import ./picnics { Party, gathered }
 import ./results
-import ./absences
+import ./turns { play_until, send_move, started }
 
 with scenarios
 
@@ -197,6 +197,7 @@ test "after a new link, a player needs it to get into the rematch" {
 // Ann hosts another picnic, and Bo takes a seat at it.
 fn gathered_again(earlier: Party) -> Party {
   party = Party { ..earlier, id: earlier.ann.send(Server.hosting.create(test_county(), "Again")) }
+
   _ = party.bo.send(Server.guests.accept(party.details().invitation))
   party
 }
@@ -401,11 +402,6 @@ test "Undo is no longer offered a while after the map is cleared" with test_tabs
     wait(1m)
     expect not tab.is_visible("Undo")
   })
-}
-
-fn click_slowly(tab: BrowserTab, target: Str) {
-  tab.set_network(:late_request(2s))
-  tab.click(target)
 }
 
 test "on a slow network, a second click takes the village away again" with test_tabs {
@@ -617,7 +613,7 @@ const ask_for_link = "Ask the rematch's host for its link."
 // Returns that picnic and its rematch.
 fn rematch_for(count: Int) -> (Match, Match) {
   people = ["Ann", "Bo", "Cy"].map(name => joined(name))
-  first = matches.started_by(people, county: results.pie_on_g7(), is_match: false)
+  first = matches.started_by(people, county: pie_on_g7(), is_match: false)
   first.play_games([[1, 0, 0]])
   ids = people[..count].map(player => player.send(Server.hosting.play_again(first.party.id)))
   (first, Match { party: Party { ..first.party, id: ids[0] }, people })
@@ -679,7 +675,7 @@ test "a rematch that a guest was removed from is the only one, until it's called
         expect_kept_out(cy, first, too_late, "Every seat at this picnic is taken.")
       }
       else => {
-        ann.send(Server.hosting.lay_out(id, results.pie_on_g7()))
+        ann.send(Server.hosting.lay_out(id, pie_on_g7()))
         ann.send(Server.hosting.start(id))
         expect_kept_out(cy, first, too_late, "This picnic has already started.")
         rematch.play_games([[1, 0]])

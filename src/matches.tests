@@ -1,28 +1,23 @@
 import random
 import tasks
-import test_tabs { BrowserTab, css, open_blank_tab }
-import server/backend
+import test_tabs { BrowserTab, css }
 import server/saved_state
 import server/scenarios { TestClient, kill, start, wait }
-import ../share/county { County, CountySize, Food, PlayerCount }
-import ../share/game { Game, Move, at, legal_moves, small_game }
+import ../share/county { County, Food, PlayerCount }
+import ../share/game { Game, Move, at, legal_moves }
 import ../share/history
-import ./account { joined, sign_in_by_form }
+import ./account { joined }
 import ./guests
+import ./helpers/counties { pie_map, thirty_villages }
+import ./helpers/screens { is_above_bar, open_on_phone, set_dish, table_rows }
 import ./hosting
 import ./main { play }
 import ./picnic { Title }
 import ./picnics { Details, Party }
 import ./results
-import ./state
-import ./turns { is_above_bar, refusal_of, send_move, set_dish }
+import ./turns { refusal_of, send_move }
 
 with scenarios
-
-// Its villages are on G7, H7 and I7, which are all on the folded blanket.
-pub fn pie_map() -> County {
-  small_game(2, [(6, 6, :pie), (7, 6, :pie), (8, 6, :pie)]).county
-}
 
 // `people` is in seat order.
 pub data Match { party: Party, people: List<TestClient> }
@@ -141,13 +136,6 @@ test "last place goes by this game's scores, and not by the table" {
     expect refusal_of(party, party.bo, :unfold(:east)).contains("in last place")
     send_move(party, party.ann, :unfold(:east))
   })
-}
-
-// Ten villages each of pie, cheese and salad, along the top two rows.
-pub fn thirty_villages() -> County {
-  foods: List<Food> = [:pie, :cheese, :salad]
-  squares = CountySize.small.area().squares()[..30]
-  County { size: :small, villages: Map.of(squares, square => (square, foods[square.x % 3])) }
 }
 
 test "a later game has the host's foods shuffled, and both maps outlast a restart" {
@@ -356,11 +344,6 @@ test "two friends are taken through a match, and told who has won each game and 
   })
 }
 
-pub fn table_rows(tab: BrowserTab) -> List<Text> {
-  width = tab.count(css(".match-table thead th"))
-  tab.texts(css(".match-table tbody tr > *")).chunks(width).map(cells => cells.join(" "))
-}
-
 test "the table has each game's scores, and ranks by the total and then by games won"
     with test_tabs {
   set_time_limit(120s)
@@ -446,11 +429,7 @@ test "at 390 by 800, who is first is above Next game, and both are clear of the 
     played = started_by(names.map(name => joined(name)), title: title)
     played.play_games([points])
 
-    tab = open_blank_tab()
-    tab.resize(390, 800)
-    tab.add_touch_screen()
-    tab.visit("/picnics/{played.party.id}")
-    sign_in_by_form(tab, "Ann", "a-password")
+    tab = open_on_phone("Ann", "/picnics/{played.party.id}")
     line = tab.bounding_box(css(".first-place"))
     expect line.y + line.height <= tab.bounding_box("Next game").y
     expect is_above_bar(tab, "Next game") and not tab.overflows_horizontally(css("html"))

@@ -1,25 +1,16 @@
 import tasks
 import test_tabs { BrowserTab, css }
-import server/backend
 import server/saved_state
 import server/scenarios { TestClient }
 import ../share/county { Food }
-import ../share/game { small_game }
-import ./hosting
 import ./account { joined }
+import ./helpers/counties { test_county }
+import ./hosting
 import ./main { play }
 import ./picnic { Picnic }
 import ./privacy { Request }
 import ./results
 import ./turns
-
-// A small county whose games are easy to work out by hand. With two players, the blanket starts
-// on columns 6 to 8 of rows 6 and 7, which the page calls G7 to I8.
-pub fn test_county() -> County {
-  small_game(2, [
-    (11, 6, :pie), (10, 7, :cheese), (6, 5, :pie), (11, 5, :pie), (7, 4, :salad), (9, 6, :berries),
-  ]).county
-}
 
 pub data Party { id: Text, ann: TestClient, bo: TestClient }
 
@@ -27,6 +18,7 @@ pub data Party { id: Text, ann: TestClient, bo: TestClient }
 pub fn gathered() -> Party {
   (ann, bo) = (joined("Ann"), joined("Bo"))
   party = Party { id: ann.send(Server.hosting.create(test_county(), "Sunday lunch")), ann, bo }
+
   _ = party.bo.send(Server.guests.accept(party.details().invitation))
   party
 }

@@ -1,20 +1,21 @@
 import random
 import tasks
-import test_tabs { BrowserTab, css, open_blank_tab }
-import server/backend
+import test_tabs { BrowserTab, css }
 import server/saved_state
 import server/scenarios { TestClient, kill, start, wait }
 import ../share/county { County, CountySize, Food }
-import ../share/game { at, small_game }
-import ./account { joined, sign_in_by_form, signed_in }
+import ../share/game { at }
+import ./account { joined, namesake, signed_in }
+import ./guests
+import ./helpers/counties { pie_on_g7, test_county, whole_game }
+import ./helpers/screens { open_on_phone }
 import ./hosting
 import ./main { play }
 import ./matches { Match }
 import ./picnic { Picnic, Title }
-import ./picnics { Party, test_county }
+import ./picnics { Party }
 import ./talk
-import ./turns { play_until, send_move, started, whole_game }
-import ./guests
+import ./turns { play_until, send_move, started }
 
 // Plays the test game again, with more villages that want cheese at x = 1. Bo's cheese lands there
 // at y = 8 and y = 11 in the last unfolding, so those change the result and none of the turns.
@@ -88,8 +89,6 @@ test "players who are level in a match each have a win" with scenarios {
   })
 }
 
-pub fn pie_on_g7() -> County { small_game(2, [(6, 6, :pie)]).county }
-
 // The host sets pie on G7, all these guests leave, and their stand-ins lose. Returns its id.
 fn beat_stand_ins(host: TestClient, leavers: [TestClient]) -> Text {
   played = matches.started_by([host] + leavers, county: pie_on_g7(), is_match: false)
@@ -103,7 +102,7 @@ test "two stand-ins of one name have a line each, which they share with other pi
     with scenarios, test_tabs {
   set_time_limit(120s)
   play(() => {
-    (zed, bos) = (joined("Zed"), [joined("Bo"), guests.namesake(each("Bo", "Bo "), "bo2")])
+    (zed, bos) = (joined("Zed"), [joined("Bo"), namesake(each("Bo", "Bo "), "bo2")])
     first = beat_stand_ins(zed, bos)
     expect rivals_of(zed) == "Bo's stand-in (computer) 1 0 0 Bo's stand-in (computer) 1 0 0"
     _ = beat_stand_ins(zed, bos[1..])
@@ -522,11 +521,7 @@ test "on a phone, a tap on Remove asks about that picnic, and doesn't open it"
     title = Title("W".repeat(60))
     against_mabel(three_finished().ann, title, pie_on_g7(), is_match: true)
       .play_games([[1, 0], [0, 1]])
-    tab = open_blank_tab()
-    tab.resize(390, 800)
-    tab.add_touch_screen()
-    tab.visit("/results")
-    sign_in_by_form(tab, "Ann", "a-password")
+    tab = open_on_phone("Ann", "/results")
     button = tab.bounding_box("Remove {title}")
     expect button.x + button.width < 390.0 and button.height >= 24.0
     expect not tab.overflows_horizontally(css("html"))

@@ -1,13 +1,11 @@
 // These tests break each of State's rules and invariants on purpose. The mutations never do, so
 // nothing else would notice if one were weakened or removed.
-
 import bytes
 import codec
 import server/backend
 import ../share/county { County, Food }
 import ../share/game { at, small_game }
-import ./turns { whole_game }
-import ./picnics
+import ./helpers/counties { test_county, whole_game }
 import ./results
 
 // For tests that call exports directly, with no server.
@@ -135,7 +133,7 @@ test "once its link has changed, a picnic is marked so for good" {
 fn after_moves(count: Int) -> Picnic {
   Picnic {
     ..gathering(),
-    county: picnics.test_county(),
+    county: test_county(),
     stage: :playing,
     moves: whole_game[..count].map(it => it.1),
   }
@@ -500,7 +498,7 @@ test "older picnics open as single games, with the same map, scores, turn and re
     ("mid-round", Picnic { ..after_moves(4), invitation: "other" }, [1, 2], 0),
   )
   picnic = db.seated("bo", id).picnic
-  expect picnic == saved and not picnic.is_match and picnic.county == picnics.test_county()
+  expect picnic == saved and not picnic.is_match and picnic.county == test_county()
   expect picnic.game() is some(game) and game.scores() == scores and game.seat_to_move() == to_move
 
   expect results.mine(backend.fake_user("bo"), db).outings is [line]

@@ -1,7 +1,7 @@
 import test_tabs { css }
 import server/scenarios { becomes_true, stored_rows }
 import ./account { joined, signed_in }
-import ./guests
+import ./helpers/counties { test_county }
 import ./hosting
 import ./main { play }
 import ./picnics { gathered }
@@ -29,7 +29,7 @@ test "players see what each other has said, in order" with test_tabs {
 test "a picnic shows its own latest hundred lines" {
   play(() => {
     party = gathered()
-    other = party.ann.send(Server.hosting.create(picnics.test_county(), "Tea"))
+    other = party.ann.send(Server.hosting.create(test_county(), "Tea"))
     for number in 1..=101 {
       speaker = if number % 2 == 1 { party.ann } else { party.bo }
       speaker.send(Server.talk.say(party.id, "{number}"))

@@ -1,16 +1,17 @@
 import tasks
-import test_tabs { BoundingBox, BrowserTab, css, open_blank_tab, role }
+import test_tabs { BoundingBox, BrowserTab, css, role }
 import server/scenarios { TestClient, becomes_true, kill, start, wait }
 import ../share/county
 import ../share/game { at }
-import ./account { joined, sign_in_by_form }
+import ./account { joined }
 import ./guests
+import ./helpers/counties { pie_on_g7, test_county, whole_game }
+import ./helpers/screens { is_above_bar, open_on_phone, set_dish }
 import ./hosting
 import ./main { play }
-import ./picnic { Title }
-import ./picnics { Party, gathered, test_county }
 import ./matches
-import ./results
+import ./picnic { Title }
+import ./picnics { Party, gathered }
 
 with scenarios
 
@@ -25,22 +26,6 @@ pub fn send_move(party: Party, player: TestClient, move: Move) {
   seen = party.details()
   player.send(Server.turns.make_move(party.id, seen.moves.size, move, game_seen: seen.game_index))
 }
-
-// A whole game on the test county, with the seat that makes each move. Ann wins by 3 to 2.
-pub const whole_game: List<(Int, Move)> = [
-  (0, :place(at(6, 6), :pie)),
-  (1, :place(at(7, 7), :cheese)),
-  (1, :unfold(:east)),              // Ann's pie feeds L7, and Bo's cheese feeds K8.
-  (1, :place(at(9, 6), :berries)),  // This feeds J7.
-  (0, :place(at(8, 7), :salad)),
-  (0, :unfold(:north)),  // Ann's pies feed G6 and L6. H5 gets cheese, but wanted salad.
-  (0, :place(at(6, 4), :salad)),
-  (1, :place(at(9, 4), :salad)),
-  (1, :unfold(:west)),
-  (1, :place(at(0, 4), :pie)),
-  (0, :place(at(0, 7), :pie)),
-  (1, :unfold(:south)),
-]
 
 // Plays on until this many of that game's moves have been made.
 pub fn play_until(party: Party, move_count: Int) {
@@ -166,13 +151,6 @@ test "an unfolding is saved once, even if the server crashes or its disk fails" 
 
 // ## Through the page
 
-pub fn set_dish(tab: BrowserTab, food: Str, square: Str) {
-  wait(2s)
-  tab.click(square)
-  tab.click(css("button.food-{food}"))
-  tab.click("Set {food} on {square}")
-}
-
 // The column and row that the browser really draws a piece on.
 fn drawn_at(tab: BrowserTab, piece: Str) -> (Int, Int) {
   (meadow, box) = (tab.bounding_box(css(".meadow")), tab.bounding_box(css(piece)))
@@ -273,11 +251,7 @@ fn show_tip(tab: BrowserTab, piece: Str) -> BoundingBox {
 
 test "one click picks the square that's under a dish's tip" with test_tabs {
   play(() => {
-    played = matches.started_by(
-      [joined("Ann"), joined("Bo")],
-      county: results.pie_on_g7(),
-      is_match: false,
-    )
+    played = matches.started_by([joined("Ann"), joined("Bo")], county: pie_on_g7(), is_match: false)
     send_move(played.party, played.party.ann, :place(at(6, 6), :pie))
     bo = played.party.bo.open_tab("/picnics/{played.party.id}")
     bo.resize(1280, 800)
@@ -374,11 +348,7 @@ test "on a phone, long names fit, and a square can be tapped while zoomed in" wi
     _ = joined("Bartholomew".repeat(5)).send(Server.guests.accept(party.details().invitation))
     party.ann.send(Server.hosting.start(party.id))
     send_move(party, party.ann, :place(at(7, 6), :salad))
-    bo = open_blank_tab()
-    bo.resize(360, 740)
-    bo.add_touch_screen()
-    bo.visit("/picnics/{party.id}")
-    sign_in_by_form(bo, "Bo", "a-password")
+    bo = open_on_phone("Bo", "/picnics/{party.id}", width: 360, height: 740)
     bo.click("Zoom in")
     wait(1s)
     bo.tap("H8")
@@ -405,21 +375,11 @@ test "at 390 by 800, the button that sets a dish is clear of the bottom bar" wit
     ann.send(Server.hosting.set_match(id, is_match))
     ann.send(Server.hosting.start(id))
 
-    tab = open_blank_tab()
-    tab.resize(390, 800)
-    tab.add_touch_screen()
-    tab.visit("/picnics/{id}")
-    sign_in_by_form(tab, "Ann", "a-password")
+    tab = open_on_phone("Ann", "/picnics/{id}")
     expect is_above_bar(tab, "Pick a square")
     tab.tap("M13")
     expect is_above_bar(tab, "Set berries on M13")
   })
-}
-
-// The page is at its top if all of its title shows.
-pub fn is_above_bar(tab: BrowserTab, target: Str) -> Bool {
-  (button, bar) = (tab.bounding_box(target), tab.bounding_box(css("nav")))
-  tab.bounding_box(css("h1")).y > 50.0 and bar.y > 700.0 and button.y + button.height < bar.y
 }
 
 test "a hidden tab's title says when it's your turn" with test_tabs {
