@@ -5,48 +5,45 @@ import server/saved_state
 import server/scenarios { kill, start, wait }
 import ../share/county { PlayerCount }
 import ../share/game { Move, at, legal_moves }
-import ./account { joined }
+import ./account { all_joined, ann_and, joined }
 import ./helpers/counties { pie_on_g7 }
+import ./helpers/parties { Party, gather, started_match }
 import ./helpers/screens { table_rows }
 import ./hosting
 import ./main { play }
-import ./matches { Match }
-import ./picnics { Party }
+import ./matches
+import ./picnics
 import ./results
 import ./talk
-import ./turns { send_move }
+import ./turns
 
 with scenarios
 
 const too_soon = "Their turn hasn't waited ten minutes, so they keep their seat."
 
 // Ann hosts Bo and Cy. Ann sets pie on G7, Bo sets salad on H7, and it's Cy's turn.
-fn waiting_for_cy() -> Match {
-  played = matches.started_by(
-    ["Ann", "Bo", "Cy"].map(name => joined(name)),
-    county: pie_on_g7(),
-    is_match: false,
-  )
-  send_move(played.party, played.people[0], :place(at(6, 6), :pie))
-  send_move(played.party, played.people[1], :place(at(7, 6), :salad))
-  played
+fn waiting_for_cy() -> Party {
+  party = gather(all_joined(["Ann", "Bo", "Cy"]), county: pie_on_g7()).started()
+  party.send_move(party.people[0], :place(at(6, 6), :pie))
+  party.send_move(party.people[1], :place(at(7, 6), :salad))
+  party
 }
 
-fn seat_names(played: Match) -> List<Text> { played.details().guests.map(guest => guest.name) }
+fn seat_names(party: Party) -> List<Text> { party.details().guests.map(guest => guest.name) }
 
 test "only the host gives a seat away, and only that of the guest whose turn has waited" {
   play(() => {
-    played = waiting_for_cy()
-    Party { id, ann, bo } = played.party
+    party = waiting_for_cy()
+    (id, ann, bo) = (copy party.id, party.host(), party.guest())
     wait(9m)
     expect ann.send(Server.absences.give_seat(id, 2)) fails e and e.message == too_soon
     kill()
     start([])
-    played.people[2].send(Server.talk.say(id, "Back soon"))
+    party.people[2].send(Server.talk.say(id, "Back soon"))
     wait(1m)
 
-    before = played.details()
-    for guest in played.people[1..] {
+    before = party.details()
+    for guest in party.people[1..] {
       expect guest.send(Server.absences.give_seat(id, 2)) fails e and e.kind is :forbidden
     }
 
@@ -56,9 +53,9 @@ test "only the host gives a seat away, and only that of the guest whose turn has
     }
 
     wait(1h)
-    expect played.details() == before
+    expect party.details() == before
     ann.send(Server.absences.give_seat(id, 2))
-    expect seat_names(played) == ["Ann", "Bo", "Cy's stand-in"]
+    expect seat_names(party) == ["Ann", "Bo", "Cy's stand-in"]
     expect ann.send(Server.talk.recent(id)).map(line => line.speaker) == ["Cy (left)"]
     expect ann.send(Server.absences.give_seat(id, 2)) fails e and e.message == not_their_turn
   })
@@ -66,8 +63,8 @@ test "only the host gives a seat away, and only that of the guest whose turn has
 
 test "the wait starts afresh when someone else leaves" {
   play(() => {
-    played = waiting_for_cy()
-    Party { id, ann, bo } = played.party
+    party = waiting_for_cy()
+    (id, ann, bo) = (copy party.id, party.host(), party.guest())
     wait(1h)
     bo.send(Server.guests.leave(id))
     wait(9m)
@@ -79,17 +76,17 @@ test "the wait starts afresh when someone else leaves" {
 
 test "if a guest moves as the host gives their seat away, just one of those happens" {
   play(() => {
-    played = waiting_for_cy()
-    id = played.party.id
+    party = waiting_for_cy()
+    id = party.id
     wait(10m)
     simulate(only: [], () => {
       statuses = tasks.map_index(3, i => if i == 0 {
-        played.people[2].post_call(Server.turns.make_move(id, 2, :place(at(8, 6), :salad))).status()
+        party.people[2].post_call(Server.turns.make_move(id, 2, :place(at(8, 6), :salad))).status()
       } else {
-        played.party.ann.post_call(Server.absences.give_seat(id, 2)).status()
+        party.host().post_call(Server.absences.give_seat(id, 2)).status()
       })
 
-      now = played.details()
+      now = party.details()
       expect (statuses, now.moves.size, now.guests[2].is_computer) is ([200, 400, 400], 3, false)
         | ([404, 200, 400], 2, true)
         | ([404, 400, 200], 2, true)
@@ -99,13 +96,12 @@ test "if a guest moves as the host gives their seat away, just one of those happ
 
 test "a seat is given away whole or not at all, even if the server crashes or its disk fails" {
   play(() => {
-    played = waiting_for_cy()
+    party = waiting_for_cy()
     wait(10m)
-    reply =
-      simulate(() => played.party.ann.post_call(Server.absences.give_seat(played.party.id, 2)))
-    is_given = played.details().guests[2].is_computer
+    reply = simulate(() => party.host().post_call(Server.absences.give_seat(party.id, 2)))
+    is_given = party.details().guests[2].is_computer
     expect is_given or reply.end != :status(200)
-    expect played.people[2].send(Server.picnics.mine()).is_empty() == is_given
+    expect party.people[2].send(Server.picnics.mine()).is_empty() == is_given
   })
 }
 
@@ -185,14 +181,12 @@ const lag = 2100ms
 
 fn offers(tab: BrowserTab) -> List<Text> { tab.texts(css(".give-seat")) }
 
-fn Match.open_tab(self, seat: Int) -> BrowserTab { @people[seat].open_tab("/picnics/{@party.id}") }
-
 test "the host is offered an absent guest's seat after ten minutes, and the others finish"
     with test_tabs {
   set_time_limit(120s)
   play(() => {
-    played = waiting_for_cy()
-    (ann, bo, cy) = (played.open_tab(0), played.open_tab(1), played.open_tab(2))
+    party = waiting_for_cy()
+    (ann, bo, cy) = (party.open_tab(0), party.open_tab(1), party.open_tab(2))
     wait(9m)
     expect offers(ann).is_empty()
     kill()
@@ -200,11 +194,11 @@ test "the host is offered an absent guest's seat after ten minutes, and the othe
     wait(1m + lag)
     expect offers(ann) == [give_cys_seat] and offers(bo).is_empty() and offers(cy).is_empty()
 
-    before = played.details()
+    before = party.details()
     ann.click(give_cys_seat)
     expect ann.is_visible("Give Cy's seat to the computer?")
     ann.click("Cancel")
-    expect played.details() == before
+    expect party.details() == before
 
     ann.click(give_cys_seat)
     ann.click("Give it away")
@@ -215,8 +209,8 @@ test "the host is offered an absent guest's seat after ten minutes, and the othe
     expect cy.texts(css("h1"))
       == ["This picnic has been called off, or you don't have a seat at it."]
 
-    played.play_games([[1, 0, 0]])
-    expect played.people.map(player => player.send(Server.results.mine()).outings.size) == [1, 1, 0]
+    party.play_games([[1, 0, 0]])
+    expect party.people.map(player => player.send(Server.results.mine()).outings.size) == [1, 1, 0]
   })
 }
 
@@ -224,21 +218,21 @@ test "a guest who moves while the host is being asked keeps their seat for ten m
     with test_tabs {
   set_time_limit(120s)
   play(() => {
-    played = waiting_for_cy()
+    party = waiting_for_cy()
     wait(10m)
-    ann = played.open_tab(0)
+    ann = party.open_tab(0)
     ann.click(give_cys_seat)
-    send_move(played.party, played.people[2], :place(at(8, 6), :salad))
-    due = played.details().changed_at + 10m
+    party.send_move(party.people[2], :place(at(8, 6), :salad))
+    due = party.details().changed_at + 10m
     wait(2s)
     ann.click("Give it away")
     expect ann.has_text(css("body"), too_soon) and ann.is_visible("Cy is choosing an edge")
-    expect seat_names(played) == ["Ann", "Bo", "Cy"]
+    expect seat_names(party) == ["Ann", "Bo", "Cy"]
 
     for (time, offered) in [(due - 1s, false), (due + lag, true)] {
       wait(time - Clock.now())
       expect ann.is_visible(give_cys_seat) == offered
-      expect played.party.ann.send(Server.absences.give_seat(played.party.id, 1)) fails e
+      expect party.host().send(Server.absences.give_seat(party.id, 1)) fails e
         and e.message == not_their_turn
     }
   })
@@ -247,17 +241,17 @@ test "a guest who moves while the host is being asked keeps their seat for ten m
 test "a question about one guest never gives away the seat of the next" with test_tabs {
   set_time_limit(120s)
   play(() => {
-    played = waiting_for_cy()
+    party = waiting_for_cy()
     wait(10m)
-    ann = played.open_tab(0)
+    ann = party.open_tab(0)
     ann.click(give_cys_seat)
     for move in [Move.place(at(8, 6), :salad), Move.unfold(:east)] {
-      send_move(played.party, played.people[2], move)
+      party.send_move(party.people[2], move)
     }
 
     wait(11m)
     ann.click("Give it away")
-    expect seat_names(played) == ["Ann", "Bo", "Cy"] and ann.has_text(css("body"), not_their_turn)
+    expect seat_names(party) == ["Ann", "Bo", "Cy"] and ann.has_text(css("body"), not_their_turn)
     expect offers(ann) == ["Give Bo's seat to the computer"]
   })
 }
@@ -266,15 +260,15 @@ test "in a match, nobody is waited for between games, and the host's seat is nev
     with test_tabs {
   set_time_limit(120s)
   play(() => {
-    played = matches.started_match(["Ann", "Bo", "Cy"], county: pie_on_g7())
-    id = played.party.id
-    played.play_games([[0, 1, 0]])
+    party = started_match(["Ann", "Bo", "Cy"], county: pie_on_g7())
+    id = party.id
+    party.play_games([[0, 1, 0]])
     wait(1h)
-    ann = played.open_tab(0)
+    ann = party.open_tab(0)
     expect offers(ann).is_empty()
-    expect played.party.ann.send(Server.absences.give_seat(id, each(1, 2))) fails _
+    expect party.host().send(Server.absences.give_seat(id, each(1, 2))) fails _
 
-    played.press_next(seat: 2)
+    party.press_next(seat: 2)
     wait(10m - 1s)
     expect offers(ann).is_empty()
     wait(1s + lag)
@@ -287,12 +281,12 @@ test "in a match, nobody is waited for between games, and the host's seat is nev
     ann.close()
 
     wait(2s)
-    send_move(played.party, played.people[2], :place(at(8, 7), :salad))
+    party.send_move(party.people[2], :place(at(8, 7), :salad))
     wait(1h)
-    tab = played.open_tab(0)
+    tab = party.open_tab(0)
     expect tab.is_visible("Your turn to set a dish") and offers(tab).is_empty()
-    for player in played.people { expect player.send(Server.absences.give_seat(id, 0)) fails _ }
-    expect seat_names(played) == ["Ann", "Bo's stand-in", "Cy"]
+    for player in party.people { expect player.send(Server.absences.give_seat(id, 0)) fails _ }
+    expect seat_names(party) == ["Ann", "Bo's stand-in", "Cy"]
   })
 }
 
@@ -300,11 +294,10 @@ test "on a phone, the offer fits even the longest name" with test_tabs {
   set_time_limit(120s)
   play(() => {
     name = "W".repeat(100)
-    (party, _) = guests.gathered_with([name])
-    party.ann.send(Server.hosting.start(party.id))
-    send_move(party, party.ann, :place(at(6, 6), :pie))
+    party = gather(ann_and([name])).started()
+    party.send_move(party.host(), :place(at(6, 6), :pie))
     wait(10m)
-    tab = party.ann.open_tab("/picnics/{party.id}")
+    tab = party.host().open_tab("/picnics/{party.id}")
     tab.resize(360, 740)
     expect not tab.overflows_horizontally(css(".give-seat"))
     expect not tab.overflows_horizontally(css("html"))

@@ -7,12 +7,12 @@ import ./absences
 import ./account { join_with_address, joined, mailed_code, namesake, signed_in }
 import ./guests
 import ./helpers/counties { test_county, whole_game }
+import ./helpers/parties { Party, gather, gathered, started }
 import ./hosting
 import ./main { play }
-import ./matches
 import ./people { invited }
 import ./picnic { Title }
-import ./picnics { Party }
+import ./picnics
 import ./reset
 import ./results
 import ./talk
@@ -74,9 +74,9 @@ test "playing and talking with someone doesn't give away their email address" wi
 test "neither a stranger nor an admin can tell what's played or said at a picnic" with scenarios {
   set_time_limit(20m)
   two_worlds.run(play, worlds => {
-    (party, stranger, admin) = (turns.started(), joined("mal"), signed_in("admin"))
+    (party, stranger, admin) = (started(), joined("mal"), signed_in("admin"))
     _ = worlds.secretly_either(
-      owner: party.ann,
+      owner: party.host(),
       outsiders: [stranger, admin],
       () => serve_and_say(party, :pie, "Marry me"),
       () => serve_and_say(party, :salad, "I'm off!"),
@@ -92,18 +92,18 @@ test "neither a guest nor anyone with the link can tell which account another gu
     with scenarios {
   set_time_limit(20m)
   two_worlds.run(play, worlds => {
-    (party, cy) = (picnics.gathered(), joined("cy"))
+    (party, cy) = (gathered(), joined("cy"))
     (one_di, other_di) = (namesake("Di", "di1"), namesake("Di", "di2"))
     code = party.details().invitation
     _ = worlds.secretly_either(
-      owner: party.ann,
-      outsiders: [party.bo, cy],
+      owner: party.host(),
+      outsiders: [party.guest(), cy],
       () => sit_and_say(one_di, code),
       () => sit_and_say(other_di, code),
     )
-    try_hosting(party.bo, cy)
-    try_hosting(cy, party.bo)
-    try_resetting(party.bo, "ed")
+    try_hosting(party.guest(), cy)
+    try_hosting(cy, party.guest())
+    try_resetting(party.guest(), "ed")
     try_resetting(cy, "flo")
   })
 }
@@ -113,14 +113,14 @@ fn sit_and_say(guest: TestClient, code: Text) -> Reply {
 }
 
 fn serve_and_say(party: Party, food: Food, text: RemarkText) -> Reply {
-  party.ann.send(Server.turns.make_move(party.id, 0, :place(at(6, 6), food)))
-  party.ann.post_call(Server.talk.say(party.id, text))
+  party.host().send(Server.turns.make_move(party.id, 0, :place(at(6, 6), food)))
+  party.host().post_call(Server.talk.say(party.id, text))
 }
 
 // These are the calls for which two_worlds can't make up arguments that work.
 fn try_hosting(host: TestClient, guest: TestClient) {
   finish_and_play_again(host, guest, "Sunday lunch")
-  id = hosted_for(host, guest, "Sunday lunch")
+  id = gather([host, guest]).id
   guest.send(Server.guests.leave(id))
   host.send(Server.guests.new_link(id))
   for _ in 0..2 { host.send(Server.guests.add_computer(id)) }
@@ -168,7 +168,7 @@ fn set_up_users(name: Str) -> Customer {
 
 // The user hosts a picnic at each stage, and is a guest at another.
 fn set_up_picnics(user: TestClient, friend: TestClient, name: Str) {
-  lunch = hosted_for(user, friend, "{name}'s lunch")
+  lunch = gather([user, friend], title: "{name}'s lunch").id
   user.send(Server.guests.new_link(lunch))
   user.send(Server.hosting.set_match(lunch, true))
   user.send(Server.hosting.lay_out(lunch, test_county()))
@@ -177,44 +177,33 @@ fn set_up_picnics(user: TestClient, friend: TestClient, name: Str) {
     Server.guests.remove(lunch, calls.Seen.of(user.send(Server.picnics.one(lunch)).guests[1]))
   )
 
-  tea = hosted_for(user, friend, "{name}'s tea")
+  tea = gather([user, friend], title: "{name}'s tea").id
   user.send(Server.talk.say(tea, "{name} says hello"))
   user.send(Server.hosting.start(tea))
   user.send(Server.turns.make_move(tea, 0, :place(at(6, 6), :pie)))
 
-  _ = hosted_for(friend, user, "{name}'s supper")
+  _ = gather([friend, user], title: "{name}'s supper")
   finish_and_play_again(user, friend, "{name}'s brunch")
   reach_second_game(user, friend, "{name}'s match")
   outwait(user, friend, "{name}'s elevenses")
 }
 
 fn outwait(host: TestClient, guest: TestClient, title: Title) {
-  id = hosted_for(host, guest, title)
-  host.send(Server.hosting.start(id))
-  host.send(Server.turns.make_move(id, 0, :place(at(6, 6), :pie)))
+  party = gather([host, guest], title: title).started()
+  party.play_until(1)
   wait(10m)
-  host.send(Server.absences.give_seat(id, 1))
+  host.send(Server.absences.give_seat(party.id, 1))
 }
 
 fn reach_second_game(host: TestClient, guest: TestClient, title: Title) {
-  id = hosted_for(host, guest, title)
-  host.send(Server.hosting.set_match(id, true))
-  host.send(Server.hosting.start(id))
-  turns.play_until(Party { id, ann: host, bo: guest }, whole_game.size)
-  host.send(Server.matches.next_game(id, 0))
+  party = gather([host, guest], title: title, is_match: true).started()
+  party.play_until(whole_game.size)
+  party.press_next()
 }
 
 fn finish_and_play_again(host: TestClient, guest: TestClient, title: Title) {
-  id = hosted_for(host, guest, title)
-  host.send(Server.hosting.start(id))
-  turns.play_until(Party { id, ann: host, bo: guest }, whole_game.size)
-  _ = host.send(Server.hosting.play_again(id))
-  guest.send(Server.results.remove(id))
-}
-
-fn hosted_for(host: TestClient, guest: TestClient, title: Title) -> Text {
-  id = host.send(Server.hosting.create(test_county(), title))
-  code = host.send(Server.picnics.one(id)).invitation
-  _ = guest.send(Server.guests.invitation(code))
-  guest.send(Server.guests.accept(code))
+  party = gather([host, guest], title: title).started()
+  party.play_until(whole_game.size)
+  _ = host.send(Server.hosting.play_again(party.id))
+  guest.send(Server.results.remove(party.id))
 }

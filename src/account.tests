@@ -1,5 +1,4 @@
-// Scenes get their users from `joined`, `namesake`, `signed_in` and `join_by_form`, and from
-// people.tests.
+// Scenes get their users from the helpers here, and from `invited` in people.tests.
 import test_tabs { BrowserTab, open_tab }
 import server/scenarios {
   Checkpoint, Reply, TestClient, anonymous, as_user, becomes_true, checkpoint, last_as_reply,
@@ -16,9 +15,16 @@ pub fn joined(name: Str) -> TestClient {
   as_user(name).with_login(post_join(name, mailed_code(name, since)))
 }
 
+pub fn all_joined(names: [Text]) -> List<TestClient> { names.map(name => joined(name)) }
+
 // Someone whose name may be another person's too.
 pub fn namesake(name: Str, mailbox: Str) -> TestClient {
   as_user(mailbox).with_login(join_with_address(name, mailbox))
+}
+
+// Ann, and then people with these names, which needn't differ or make an address.
+pub fn ann_and(names: [Str]) -> List<TestClient> {
+  [joined("Ann")] + List.filled_by(names.size, i => namesake(names[i], "guest{i}"))
 }
 
 // Joins with an address that can't be guessed from the name. The reply has the session.

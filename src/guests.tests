@@ -3,23 +3,24 @@ import test_tabs { css, open_tab }
 import server/saved_state
 import server/scenarios { TestClient, kill, start, wait }
 import ../share/game { at }
-import ./account { join_by_form, joined, namesake, signed_in }
+import ./account { ann_and, join_by_form, joined, namesake, signed_in }
 import ./helpers/counties { test_county }
+import ./helpers/parties { gather, gathered, started }
 import ./hosting
 import ./main { play }
 import ./people
 import ./picnic { Stage }
-import ./picnics { Party, gathered }
+import ./picnics
 import ./results
 import ./talk
-import ./turns { started }
+import ./turns
 
 with scenarios
 
 test "accepting an invitation twice takes one seat" {
   play(() => {
     party = gathered()
-    expect party.bo.send(Server.guests.accept(party.details().invitation)) == party.id
+    expect party.guest().send(Server.guests.accept(party.details().invitation)) == party.id
     expect party.details().guests.map(guest => guest.name) == ["Ann", "Bo"]
   })
 }
@@ -43,8 +44,8 @@ test "a start that races an arrival and a departure has just the players who wer
     code = party.details().invitation
     simulate(only: [], () => {
       statuses = tasks.map_index(3, i => match i {
-        0 => party.ann.post_call(Server.hosting.start(party.id)).status()
-        1 => party.bo.post_call(Server.guests.leave(party.id)).status()
+        0 => party.host().post_call(Server.hosting.start(party.id)).status()
+        1 => party.guest().post_call(Server.guests.leave(party.id)).status()
         else => cy.post_call(Server.guests.accept(code)).status()
       })
 
@@ -66,9 +67,9 @@ test "a guest who is removed can't come back by the old invitation" {
   play(() => {
     party = gathered()
     before = party.details()
-    party.ann.send(Server.guests.remove(party.id, Seen.of(before.guests[1])))
-    expect party.bo.send(Server.picnics.one(party.id)) fails e and e.kind is :not_found
-    expect party.bo.send(Server.guests.accept(before.invitation)) fails e
+    party.host().send(Server.guests.remove(party.id, Seen.of(before.guests[1])))
+    expect party.guest().send(Server.picnics.one(party.id)) fails e and e.kind is :not_found
+    expect party.guest().send(Server.guests.accept(before.invitation)) fails e
       and e.message.contains("no longer works")
   })
 }
@@ -79,7 +80,7 @@ test "someone who accepts as the link is changed has a seat exactly if they were
     code = party.details().invitation
     simulate(only: [], () => {
       statuses = tasks.map_index(2, i => if i == 0 {
-        party.ann.post_call(Server.guests.new_link(party.id)).status()
+        party.host().post_call(Server.guests.new_link(party.id)).status()
       } else {
         cy.post_call(Server.guests.accept(code)).status()
       })
@@ -95,9 +96,9 @@ test "a host whose screen is behind doesn't remove whoever has that seat now" {
   play(() => {
     party = gathered()
     bo_as_seen = Seen.of(party.details().guests[1])
-    party.ann.send(Server.guests.add_computer(party.id))
-    party.bo.send(Server.guests.leave(party.id))
-    expect party.ann.send(Server.guests.remove(party.id, bo_as_seen)) fails e
+    party.host().send(Server.guests.add_computer(party.id))
+    party.guest().send(Server.guests.leave(party.id))
+    expect party.host().send(Server.guests.remove(party.id, bo_as_seen)) fails e
       and e.code == "changed_elsewhere"
     expect party.details().guests.map(guest => guest.name) == ["Ann", "Aunt Mabel"]
   })
@@ -107,10 +108,10 @@ test "the host doesn't remove a namesake who moves up while they're being asked 
     with test_tabs {
   play(() => {
     (party, other_bo) = (gathered(), namesake("Bo", "bo2"))
-    ann = party.ann.open_tab("/picnics/{party.id}")
+    ann = party.host().open_tab("/picnics/{party.id}")
     ann.click("Remove Bo")
     _ = other_bo.send(Server.guests.accept(party.details().invitation))
-    party.bo.send(Server.guests.leave(party.id))
+    party.guest().send(Server.guests.leave(party.id))
     wait(2s)
     ann.click("Remove")
     expect other_bo.send(Server.picnics.mine()).size == 1
@@ -137,13 +138,13 @@ fn sent_to(viewer: TestClient, id: Text, code: Text) -> Text {
 test "only the host is sent another person's account id, and only before the start" {
   play(() => {
     (party, cy) = (gathered(), joined("Cy"))
-    party.ann.send(Server.talk.say(party.id, "Hello"))
+    party.host().send(Server.talk.say(party.id, "Hello"))
     people = signed_in("admin").send(Server.people.list())
     stage = each("gathering", "playing", "finished")
-    if stage != "gathering" { party.ann.send(Server.hosting.start(party.id)) }
-    if stage == "finished" { turns.play_until(party, 12) }
+    if stage != "gathering" { party.start() }
+    if stage == "finished" { party.play_until(12) }
 
-    for (name, viewer) in [("Ann", party.ann), ("Bo", party.bo), ("Cy", cy)] {
+    for (name, viewer) in [("Ann", party.host()), ("Bo", party.guest()), ("Cy", cy)] {
       sent = sent_to(viewer, party.id, party.details().invitation)
       known = people.filter(person => person.name != name and sent.contains(person.id))
       expected: List<Text> = if name == "Ann" and stage == "gathering" { ["Bo"] } else { [] }
@@ -154,12 +155,12 @@ test "only the host is sent another person's account id, and only before the sta
 
 test "the host removes just the one of two namesakes whom she was shown" with test_tabs {
   play(() => {
-    (party, bos) = gathered_with(["Bo", "Bo"])
+    party = gather(ann_and(["Bo", "Bo"]))
     (shown, seat_counts) = each(("Bo", [0, 1]), ("Bo (2)", [1, 0]))
-    ann = party.ann.open_tab("/picnics/{party.id}")
+    ann = party.host().open_tab("/picnics/{party.id}")
     ann.click("Remove {shown}")
     ann.click("Remove")
-    expect bos.map(bo => bo.send(Server.picnics.mine()).size) == seat_counts
+    expect party.people[1..].map(bo => bo.send(Server.picnics.mine()).size) == seat_counts
   })
 }
 
@@ -199,23 +200,23 @@ fn come_or_go(edit db: State, id: Text, code: Text, visitor: Namesake) {
 test "the host keeps their seat, and can't add a seventh player" {
   play(() => {
     party = gathered()
-    expect party.ann.send(Server.guests.leave(party.id)) fails e and e.message == host_stays
-    expect party.ann.send(
-      Server.guests.remove(party.id, Seen.of(party.details().guests[0]))
-    ) fails e and e.message == host_stays
-    for _ in 0..4 { party.ann.send(Server.guests.add_computer(party.id)) }
-    expect party.ann.send(Server.guests.add_computer(party.id)) fails e and e.message == no_seats
+    expect party.host().send(Server.guests.leave(party.id)) fails e and e.message == host_stays
+    expect party.host()
+        .send(Server.guests.remove(party.id, Seen.of(party.details().guests[0]))) fails e
+      and e.message == host_stays
+    for _ in 0..4 { party.host().send(Server.guests.add_computer(party.id)) }
+    expect party.host().send(Server.guests.add_computer(party.id)) fails e and e.message == no_seats
   })
 }
 
 test "the computer plays for a guest who left, even after a restart, and never for anyone else" {
   play(() => {
     party = started()
-    party.bo.send(Server.guests.leave(party.id))
+    party.guest().send(Server.guests.leave(party.id))
     expect party.details().guests[1].name == "Bo's stand-in"
-    expect party.bo.send(Server.picnics.mine()).is_empty()
+    expect party.guest().send(Server.picnics.mine()).is_empty()
 
-    party.ann.send(Server.turns.make_move(party.id, 0, :place(at(6, 6), :pie)))
+    party.host().send(Server.turns.make_move(party.id, 0, :place(at(6, 6), :pie)))
     kill()
     start([])
     wait(1h)
@@ -228,9 +229,9 @@ test "the computer plays for a guest who left, even after a restart, and never f
 test "a computer guest moves a second and a half after its turn comes" {
   play(() => {
     party = started()
-    party.bo.send(Server.guests.leave(party.id))
+    party.guest().send(Server.guests.leave(party.id))
     wait(1m)
-    party.ann.send(Server.turns.make_move(party.id, 0, :place(at(6, 6), :pie)))
+    party.host().send(Server.turns.make_move(party.id, 0, :place(at(6, 6), :pie)))
     wait(1200ms)
     expect party.details().moves.size == 1
     wait(600ms)
@@ -369,7 +370,7 @@ test "who is seated, and who can see and speak, agree with the model" (steps: St
   set_time_limit(120s)
   play(() => {
     party = gathered()
-    friends = [party.bo, joined("Cy")]
+    friends = [party.guest(), joined("Cy")]
     first_link = party.details().invitation
     var model = Model {}, old_links = List<Text>()
     for step in steps {
@@ -379,18 +380,18 @@ test "who is seated, and who can see and speak, agree with the model" (steps: St
         :use_first_link(friend) => friends[Int(friend)].post_call(Server.guests.accept(first_link))
         :leave(friend) => friends[Int(friend)].post_call(Server.guests.leave(party.id))
         :say(friend) => friends[Int(friend)].post_call(Server.talk.say(party.id, "Hello"))
-        :add_computer => party.ann.post_call(Server.guests.add_computer(party.id))
+        :add_computer => party.host().post_call(Server.guests.add_computer(party.id))
         :remove_second => {
           second = before.guests.get(1)
             else Guest { seat: 1, user_id: none, name: "Bo", is_host: false, is_computer: false }
-          party.ann.post_call(Server.guests.remove(party.id, Seen.of(second)))
+          party.host().post_call(Server.guests.remove(party.id, Seen.of(second)))
         }
-        :new_link => party.ann.post_call(Server.guests.new_link(party.id))
-        :start_play => party.ann.post_call(Server.hosting.start(party.id))
+        :new_link => party.host().post_call(Server.guests.new_link(party.id))
+        :start_play => party.host().post_call(Server.hosting.start(party.id))
         :crash => {
           kill()
           start([])
-          party.ann.post_call(Server.picnics.one(party.id))
+          party.host().post_call(Server.picnics.one(party.id))
         }
       }
 
@@ -400,7 +401,7 @@ test "who is seated, and who can see and speak, agree with the model" (steps: St
       expect now.guests.map(guest => if guest.is_computer { Text("computer") } else { guest.name })
         == model.seats
       expect (now.stage is :playing) == model.has_started
-      expect party.ann.send(Server.talk.recent(party.id)).map(line => line.speaker)
+      expect party.host().send(Server.talk.recent(party.id)).map(line => line.speaker)
         == model.speakers.map(name => if model.seats.has(name) {
           name
         } else {
@@ -416,8 +417,8 @@ test "who is seated, and who can see and speak, agree with the model" (steps: St
       if now.invitation != before.invitation { old_links.push(before.invitation) }
       expect old_links.size == model.link_changes
       for code in old_links {
-        expect party.bo.send(Server.guests.invitation(code)) fails e and e.kind is :not_found
-        expect party.bo.send(Server.guests.accept(code)) fails e and e.kind is :not_found
+        expect party.guest().send(Server.guests.invitation(code)) fails e and e.kind is :not_found
+        expect party.guest().send(Server.guests.accept(code)) fails e and e.kind is :not_found
       }
     }
   })
@@ -429,7 +430,7 @@ test "a newcomer follows a copied invitation, makes an account, sits down and le
     with test_tabs {
   play(() => {
     party = gathered()
-    ann = party.ann.open_tab("/picnics/{party.id}")
+    ann = party.host().open_tab("/picnics/{party.id}")
     ann.click("Add a computer guest")
     ann.click("Copy invitation")
     path: Text = "/invitations/{party.details().invitation}"
@@ -455,15 +456,15 @@ test "the host stops a link that has got out, and everyone keeps their seat" wit
     (party, cy, di) = (gathered(), joined("Cy"), joined("Di"))
     old_code = party.details().invitation
     _ = cy.send(Server.guests.accept(old_code))
-    party.bo.send(Server.guests.leave(party.id))
-    bo_tab = party.bo.open_tab("/invitations/{old_code}")
+    party.guest().send(Server.guests.leave(party.id))
+    bo_tab = party.guest().open_tab("/invitations/{old_code}")
     (ann_tab, cy_tab) =
-      (party.ann.open_tab("/picnics/{party.id}"), cy.open_tab("/picnics/{party.id}"))
+      (party.host().open_tab("/picnics/{party.id}"), cy.open_tab("/picnics/{party.id}"))
     ann_tab.click("New link")
 
     wait(2s)
     expect bo_tab.has_text(css("h1"), "This invitation no longer works.")
-    expect party.bo.send(Server.guests.accept(old_code)) fails e and e.kind is :not_found
+    expect party.guest().send(Server.guests.accept(old_code)) fails e and e.kind is :not_found
     new_code = party.details().invitation
     expect cy_tab.value("Invitation link").ends_with("/invitations/{new_code}")
     expect not cy_tab.is_visible("New link")
@@ -471,7 +472,7 @@ test "the host stops a link that has got out, and everyone keeps their seat" wit
     expect party.details().guests.map(guest => guest.name) == ["Ann", "Cy", "Di"]
 
     // The button stays when the seats are full, and goes at the start.
-    for _ in 0..3 { party.ann.send(Server.guests.add_computer(party.id)) }
+    for _ in 0..3 { party.host().send(Server.guests.add_computer(party.id)) }
     wait(2s)
     ann_tab.click("New link")
     expect party.details().invitation != new_code and party.details().guests.size == 6
@@ -487,30 +488,17 @@ test "an invitation that's opened too late says so" with test_tabs {
   })
 }
 
-// Ann hosts, and people with these names take the next seats.
-pub fn gathered_with(names: [Str]) -> (Party, List<TestClient>) {
-  ann = joined("Ann")
-  id = ann.send(Server.hosting.create(test_county(), "Sunday lunch"))
-  friends = List.filled_by(names.size, i => namesake(names[i], "guest{i}"))
-  party = Party { id, ann, bo: friends[0] }
-  for friend in friends {
-    _ = friend.send(Server.guests.accept(party.details().invitation))
-  }
-
-  (party, friends)
-}
-
 test "namesakes are numbered wherever the picnic or its invitation names them" with test_tabs {
   play(() => {
-    (party, _) = gathered_with(["Ann", "Ann (2)", "Ann"])
+    party = gather(ann_and(["Ann", "Ann (2)", "Ann"]))
     cy = joined("Cy").open_tab("/invitations/{party.details().invitation}")
     expect cy.texts(css(".name")) == ["Ann", "Ann (3)", "Ann (2)", "Ann (4)"]
 
-    ann = party.ann.open_tab("/picnics/{party.id}")
+    ann = party.host().open_tab("/picnics/{party.id}")
     expect ann.texts(css(".name")) == ["Ann (you)", "Ann (3)", "Ann (2)", "Ann (4)"]
     expect ann.is_visible("Remove Ann (4)")
     ann.click("Start the picnic")
-    party.ann.send(Server.turns.make_move(party.id, 0, :place(at(6, 6), :pie)))
+    party.host().send(Server.turns.make_move(party.id, 0, :place(at(6, 6), :pie)))
     wait(2s)
     expect ann.texts(css(".name")) == ["Ann (you)", "Ann (3)", "Ann (2)", "Ann (4)"]
     expect ann.is_visible("Ann (3) is setting a dish")
@@ -528,9 +516,9 @@ test "a stray space or an invisible character doesn't get round the numbering" w
       ),
       (["Mary Ann", "Mary  Ann"], ["Ann", "Mary Ann", "Mary Ann (2)"]),
     )
-    (party, friends) = gathered_with(names)
-    for player in [party.ann] + friends { player.send(Server.talk.say(party.id, "Hello")) }
-    tab = party.ann.open_tab("/picnics/{party.id}")
+    party = gather(ann_and(names))
+    for player in party.people { player.send(Server.talk.say(party.id, "Hello")) }
+    tab = party.host().open_tab("/picnics/{party.id}")
     expect tab.texts(css(".name")) == ["Ann (you)"] + expected[1..]
     expect tab.texts(css(".lines b")) == expected
   })
@@ -538,22 +526,21 @@ test "a stray space or an invisible character doesn't get round the numbering" w
 
 test "a stray space doesn't get a stand-in round the numbering" {
   play(() => {
-    (party, bos) = gathered_with(["Bo", "Bo "])
-    party.ann.send(Server.hosting.start(party.id))
+    party = gather(ann_and(["Bo", "Bo "])).started()
+    bos = party.people[1..]
     bos[1].send(Server.talk.say(party.id, "Goodbye"))
     for bo in bos { bo.send(Server.guests.leave(party.id)) }
     expect party.details().guests.map(guest => guest.name)
       == ["Ann", "Bo's stand-in", "Bo's stand-in (2)"]
-    expect party.ann.send(Server.talk.recent(party.id)).map(line => line.speaker) == ["Bo (left)"]
+    expect party.host().send(Server.talk.recent(party.id)).map(line => line.speaker)
+      == ["Bo (left)"]
   })
 }
 
 test "computer guests and stand-ins are numbered like anyone else" {
   play(() => {
-    (party, friends) = gathered_with(["Aunt Mabel", "Bo", "Bo"])
-    party.ann.send(Server.guests.add_computer(party.id))
-    party.ann.send(Server.hosting.start(party.id))
-    for bo in friends[1..] { bo.send(Server.guests.leave(party.id)) }
+    party = gather(ann_and(["Aunt Mabel", "Bo", "Bo"]), computers: 1).started()
+    for bo in party.people[2..] { bo.send(Server.guests.leave(party.id)) }
     expect party.details().guests.map(guest => guest.name)
       == ["Ann", "Aunt Mabel", "Bo's stand-in", "Bo's stand-in (2)", "Aunt Mabel (2)"]
   })
@@ -562,7 +549,7 @@ test "computer guests and stand-ins are numbered like anyone else" {
 test "a long name's number isn't cut off" with test_tabs {
   play(() => {
     long_name = "Bartholomew".repeat(9)
-    tab = gathered_with([long_name, long_name]).0.ann.open_tab("/")
+    tab = gather(ann_and([long_name, long_name])).host().open_tab("/")
     tab.resize(360, 740)
     tab.click("Sunday lunch")
     second = css(".seats li:last-child .name")

@@ -6,31 +6,29 @@ import server/scenarios { TestClient, anonymous, becomes_true, consistently, kil
 import ../share/computer
 import ../share/county { CountySize }
 import ../share/game { at }
-import ../share/history
 import ./absences
-import ./account { joined }
-import ./helpers/counties { pie_on_g7, test_county }
+import ./account { all_joined, joined }
+import ./helpers/counties { pie_map, pie_on_g7, test_county, whole_game }
+import ./helpers/parties { Party, gather, gathered, started, started_match }
 import ./helpers/screens { click_slowly }
 import ./main { play }
-import ./matches { Match }
-import ./picnics { Party, gathered }
+import ./picnics
 import ./results
-import ./turns { play_until, send_move, started }
 
 with scenarios
 
 test "the host adds, changes and removes villages, but only inside the county" {
   play(() => {
     party = gathered()
-    party.ann.send(Server.hosting.set_village(party.id, at(14, 0), :salad))
-    party.ann.send(Server.hosting.set_village(party.id, at(11, 6), :cheese))
-    party.ann.send(Server.hosting.set_village(party.id, at(10, 7), none))
+    party.host().send(Server.hosting.set_village(party.id, at(14, 0), :salad))
+    party.host().send(Server.hosting.set_village(party.id, at(11, 6), :cheese))
+    party.host().send(Server.hosting.set_village(party.id, at(10, 7), none))
     villages = party.details().county.villages
     expect villages.get(at(14, 0)) == Food.salad and villages.get(at(11, 6)) == Food.cheese
     expect villages.size == 6 and not villages.has(at(10, 7))
 
     for outside in [at(15, 0), at(0, -1), at(1 << 40, 0)] {
-      expect party.ann.send(Server.hosting.set_village(party.id, outside, :pie)) fails e
+      expect party.host().send(Server.hosting.set_village(party.id, outside, :pie)) fails e
         and e.message == "That square is outside the county."
     }
   })
@@ -41,7 +39,8 @@ test "a hand-made request can't put a village outside the county" {
     party = gathered()
     (x, status) = each((14, 200), (15, 400), (-1, 400))
     county = `{"size":"small","villages":[[{"x":X,"y":0},"pie"]]}`.replace("X", "{x}")
-    reply = party.ann.with_header("idempotency-key", "k1")
+    reply = party.host()
+      .with_header("idempotency-key", "k1")
       .post("/_calls/hosting/lay_out", "\{\"id\":\"{party.id}\",\"county\":{county}\}")
     expect reply.status() == status
     expect (party.details().county == test_county()) == (status != 200)
@@ -62,7 +61,7 @@ test "a guest, a stranger and a visitor are each refused what's for the host" {
       Server.absences.give_seat(party.id, 1),
       Server.guests.remove(party.id, calls.Seen.of(party.details().guests[1])),
     ] {
-      expect party.bo.send(call) fails e and e.message == "Only the host can do that."
+      expect party.guest().send(call) fails e and e.message == "Only the host can do that."
       expect stranger.send(call) fails e and e.kind is :not_found
       expect anonymous().send(call) fails e and e.kind is :signed_out
     }
@@ -72,8 +71,8 @@ test "a guest, a stranger and a visitor are each refused what's for the host" {
 test "a picnic that's called off is gone for everyone" {
   play(() => {
     party = gathered()
-    party.ann.send(Server.hosting.call_off(party.id))
-    expect party.bo.send(Server.picnics.mine()).is_empty()
+    party.host().send(Server.hosting.call_off(party.id))
+    expect party.guest().send(Server.picnics.mine()).is_empty()
     expect party.details() fails e and e.message.contains("called off")
   })
 }
@@ -81,10 +80,11 @@ test "a picnic that's called off is gone for everyone" {
 test "a picnic needs a second player and a village before it starts" {
   play(() => {
     party = gathered()
-    alone = party.ann.send(Server.hosting.create(test_county(), "Just me"))
-    expect party.ann.send(Server.hosting.start(alone)) fails e and e.message.contains("two players")
-    party.ann.send(Server.hosting.lay_out(party.id, County { size: :small, villages: Map() }))
-    expect party.ann.send(Server.hosting.start(party.id)) fails e
+    alone = party.host().send(Server.hosting.create(test_county(), "Just me"))
+    expect party.host().send(Server.hosting.start(alone)) fails e
+      and e.message.contains("two players")
+    party.host().send(Server.hosting.lay_out(party.id, County { size: :small, villages: Map() }))
+    expect party.host().send(Server.hosting.start(party.id)) fails e
       and e.message.contains("nobody to feed")
   })
 }
@@ -93,11 +93,11 @@ test "nobody hosts more than twenty unfinished picnics" {
   play(() => {
     party = started()
     another = Server.hosting.create(test_county(), "Another")
-    for _ in 0..19 { _ = party.ann.send(another) }
-    expect party.ann.send(another) fails e and e.message.contains("hosting 20 picnics already")
-    play_until(party, 12)
-    _ = party.ann.send(another)
-    expect party.ann.send(another) fails e and e.message.contains("hosting 20 picnics already")
+    for _ in 0..19 { _ = party.host().send(another) }
+    expect party.host().send(another) fails e and e.message.contains("hosting 20 picnics already")
+    party.play_until(12)
+    _ = party.host().send(another)
+    expect party.host().send(another) fails e and e.message.contains("hosting 20 picnics already")
   })
 }
 
@@ -105,17 +105,17 @@ test "two players who ask for a rematch at once get the same one, but not before
   play(() => {
     party = started()
     again = Server.hosting.play_again(party.id)
-    expect party.bo.send(again) fails e and e.message == "Finish this picnic first."
-    play_until(party, 12)
+    expect party.guest().send(again) fails e and e.message == "Finish this picnic first."
+    party.play_until(12)
     expect joined("Mal").send(again) fails e and e.kind is :not_found
     simulate(only: [], () => {
       ids = tasks.map_index(2, i => if i == 0 {
-        party.ann.send(again)
+        party.host().send(again)
       } else {
-        party.bo.send(again)
+        party.guest().send(again)
       })
 
-      expect ids[0] == ids[1] and party.bo.send(Server.picnics.one(ids[0])).guests.size == 2
+      expect ids[0] == ids[1] and party.guest().send(Server.picnics.one(ids[0])).guests.size == 2
     })
   })
 }
@@ -125,15 +125,15 @@ test "someone who asks for the rematch as its link is changed has a seat exactly
     (first, rematch) = rematch_for(1)
     simulate(only: [], () => {
       statuses = tasks.map_index(3, i => if i == 0 {
-        first.party.ann.post_call(Server.guests.new_link(rematch.party.id)).status()
+        first.host().post_call(Server.guests.new_link(rematch.id)).status()
       } else {
-        first.people[i].post_call(Server.hosting.play_again(first.party.id)).status()
+        first.people[i].post_call(Server.hosting.play_again(first.id)).status()
       })
 
       for i, player in first.people {
         expected: List<Text> = match statuses[i] {
-          200 => [rematch.party.id, first.party.id]
-          400 if i > 0 => [first.party.id]
+          200 => [rematch.id, first.id]
+          400 if i > 0 => [first.id]
           else => panic("it got {statuses[i]}")
         }
 
@@ -145,73 +145,58 @@ test "someone who asks for the rematch as its link is changed has a seat exactly
 
 test "a rematch keeps the computer guests, but not a stand-in for someone who left" {
   play(() => {
-    party = gathered()
-    party.ann.send(Server.guests.add_computer(party.id))
-    party.ann.send(Server.hosting.start(party.id))
-    party.bo.send(Server.guests.leave(party.id))
+    party = gather(all_joined(["Ann", "Bo"]), computers: 1).started()
+    party.guest().send(Server.guests.leave(party.id))
     loop {
-      game =
-        history.replay(test_county(), 3, 0, party.details().moves) else panic("an illegal move")
-      send_move(party, party.ann, computer.choose_move(game) else break)
+      party.send_move(party.host(), computer.choose_move(party.game()) else break)
       wait(10s)
     }
 
     rematch =
-      party.ann.send(Server.picnics.one(party.ann.send(Server.hosting.play_again(party.id))))
+      party.host().send(Server.picnics.one(party.host().send(Server.hosting.play_again(party.id))))
     expect rematch.guests.map(guest => guest.name) == ["Ann", "Aunt Mabel"]
-    record = party.ann.send(Server.results.mine())
+    record = party.host().send(Server.results.mine())
     expect record.outings.size == 1
     expect record.rivals.map(rival => rival.name)
       == ["Bo's stand-in (computer)", "Aunt Mabel (computer)"]
-    expect party.bo.send(Server.results.mine()).outings.is_empty()
+    expect party.guest().send(Server.results.mine()).outings.is_empty()
   })
 }
 
 test "a guest who is removed from a rematch can't come back by asking again" {
   play(() => {
     party = started()
-    play_until(party, 12)
+    party.play_until(12)
     again = Server.hosting.play_again(party.id)
-    (id, _) = (party.ann.send(again), party.bo.send(again))
-    bo = copy party.ann.send(Server.picnics.one(id)).guests[1]
-    party.ann.send(Server.guests.remove(id, calls.Seen.of(bo)))
-    expect party.bo.send(again) fails e and e.message == ask_for_link
+    (id, _) = (party.host().send(again), party.guest().send(again))
+    bo = party.host().send(Server.picnics.one(id)).guests[1]
+    party.host().send(Server.guests.remove(id, calls.Seen.of(bo)))
+    expect party.guest().send(again) fails e and e.message == ask_for_link
   })
 }
 
 test "after a new link, a player needs it to get into the rematch" {
   play(() => {
     party = started()
-    play_until(party, 12)
+    party.play_until(12)
     again = Server.hosting.play_again(party.id)
-    id = party.ann.send(again)
-    party.ann.send(Server.guests.new_link(id))
-    expect party.bo.send(again) fails e and e.message == ask_for_link
-    code = party.ann.send(Server.picnics.one(id)).invitation
-    expect party.bo.send(Server.guests.accept(code)) == id
+    id = party.host().send(again)
+    party.host().send(Server.guests.new_link(id))
+    expect party.guest().send(again) fails e and e.message == ask_for_link
+    code = party.host().send(Server.picnics.one(id)).invitation
+    expect party.guest().send(Server.guests.accept(code)) == id
   })
 }
 
 // ## The daily limit
 
-// Ann hosts another picnic, and Bo takes a seat at it.
-fn gathered_again(earlier: Party) -> Party {
-  party = Party { ..earlier, id: earlier.ann.send(Server.hosting.create(test_county(), "Again")) }
-
-  _ = party.bo.send(Server.guests.accept(party.details().invitation))
-  party
-}
-
-fn play_through(party: Party) {
-  party.ann.send(Server.hosting.start(party.id))
-  play_until(party, 12)
-}
+fn play_through(party: Party) { party.started().play_until(whole_game.size) }
 
 // Ann and Bo finish this many, one a minute. Returns the first.
 fn finish_many(count: Int) -> Party {
   first = gathered()
   for number in 0..count {
-    play_through(if number == 0 { first } else { gathered_again(first) })
+    play_through(if number == 0 { first } else { gather(first.people) })
     wait(1m)
   }
 
@@ -226,7 +211,7 @@ test "someone who has hosted fifty picnics in a day is told to wait, but can sti
   set_time_limit(120s)
   play(() => {
     first = finish_many(50)
-    (ann, again) = (copy first.ann, Server.hosting.play_again(first.id))
+    (ann, again) = (first.host(), Server.hosting.play_again(first.id))
     another = Server.hosting.create(test_county(), "One more")
     for call in [another, again] {
       expect ann.send(call) fails e and e.message == enough_for_today
@@ -242,7 +227,7 @@ test "someone who has hosted fifty picnics in a day is told to wait, but can sti
     expect rematch_tab.has_text(css("body"), enough_for_today)
     rematch_tab.close()
 
-    rematch = first.bo.send(again)
+    rematch = first.guest().send(again)
     expect ann.send(again) == rematch and ann.send(Server.picnics.one(rematch)).my_seat == 1
 
     kill()
@@ -259,9 +244,9 @@ test "removing picnics from Results doesn't get a host round the daily limit, or
   set_time_limit(120s)
   play(() => {
     first = finish_many(50)
-    (ann, ended_at) = (copy first.ann, first.details().changed_at)
+    (ann, ended_at) = (first.host(), first.details().changed_at)
     for line in ann.send(Server.results.mine()).outings {
-      for player in [ann, first.bo] { player.send(Server.results.remove(line.id)) }
+      for player in [ann, first.guest()] { player.send(Server.results.remove(line.id)) }
     }
 
     another = Server.hosting.create(test_county(), "One more")
@@ -276,9 +261,9 @@ test "the daily limit doesn't stop the picnics that a host already has" {
   set_time_limit(120s)
   play(() => {
     first = finish_many(49)
-    for party in [gathered_again(first), gathered_again(first)] { play_through(party) }
-    expect first.ann.send(Server.results.mine()).outings.size == 51
-    expect gathered_again(first) fails e and e.message == enough_for_today
+    for party in [gather(first.people), gather(first.people)] { play_through(party) }
+    expect first.host().send(Server.results.mine()).outings.size == 51
+    expect gather(first.people) fails e and e.message == enough_for_today
   })
 }
 
@@ -288,31 +273,31 @@ test "a finished match counts as its number of games, and one that's begun can b
     (singles, seats, can_host) = each((46, 3, true), (47, 3, false), (49, 6, false))
     first = finish_many(singles)
     others = ["Cy", "Di", "Ed", "Flo"][..seats - 2].map(name => joined(name))
-    played = matches.started_by([first.ann, first.bo] + others)
+    party = gather(first.people + others, county: pie_map(), is_match: true).started()
     another = Server.hosting.create(test_county(), "One more")
     for game in 0..seats {
       if game > 0 {
-        _ = first.ann.send(another)
-        played.press_next()
+        _ = first.host().send(another)
+        party.press_next()
       }
 
-      played.play_out(List.filled(seats, 0))
+      party.play_out(List.filled(seats, 0))
     }
 
-    expect played.details().stage is :finished(_)
-    reply = first.ann.post_call(another)
+    expect party.details().stage is :finished(_)
+    reply = first.host().post_call(another)
     expect if can_host { reply.status() == 200 } else { reply.contains(enough_for_today) }
   })
 }
 
 test "a match counts as one unfinished picnic" {
   play(() => {
-    played = matches.started_match(["Ann", "Bo", "Cy"])
-    played.play_out([0, 0, 0])
-    if each(false, true) { played.press_next() }
+    party = started_match(["Ann", "Bo", "Cy"])
+    party.play_out([0, 0, 0])
+    if each(false, true) { party.press_next() }
     another = Server.hosting.create(test_county(), "Another")
-    for _ in 0..19 { _ = played.party.ann.send(another) }
-    expect played.party.ann.send(another) fails e and e.message.contains("hosting 20 picnics")
+    for _ in 0..19 { _ = party.host().send(another) }
+    expect party.host().send(another) fails e and e.message.contains("hosting 20 picnics")
   })
 }
 
@@ -362,7 +347,7 @@ test "on a slow network, a match that's chosen just before the start is still pl
     with test_tabs {
   play(() => {
     party = gathered()
-    tab = party.ann.open_tab("/picnics/{party.id}")
+    tab = party.host().open_tab("/picnics/{party.id}")
     click_slowly(tab, "Match")
     tab.click("Start the picnic")
     wait(10s)
@@ -373,7 +358,7 @@ test "on a slow network, a match that's chosen just before the start is still pl
 test "choosing another size scatters a new county, which can be undone" with test_tabs {
   play(() => {
     party = gathered()
-    tab = party.ann.open_tab("/picnics/{party.id}")
+    tab = party.host().open_tab("/picnics/{party.id}")
     tab.click("21 × 21")
     expect tab.count(css(".village")) == 104
     tab.click("Undo")
@@ -384,7 +369,7 @@ test "choosing another size scatters a new county, which can be undone" with tes
 test "a host who tries two sizes can get back the map that they made" with test_tabs {
   play(() => {
     party = gathered()
-    tab = party.ann.open_tab("/picnics/{party.id}")
+    tab = party.host().open_tab("/picnics/{party.id}")
     tab.click("21 × 21")
     tab.click("27 × 27")
     tab.click("Undo")
@@ -396,7 +381,7 @@ test "a host who tries two sizes can get back the map that they made" with test_
 test "Undo is no longer offered a while after the map is cleared" with test_tabs {
   play(() => {
     party = gathered()
-    tab = party.ann.open_tab("/picnics/{party.id}")
+    tab = party.host().open_tab("/picnics/{party.id}")
     tab.click("Clear the map")
     expect tab.is_visible("Undo")
     wait(1m)
@@ -407,7 +392,7 @@ test "Undo is no longer offered a while after the map is cleared" with test_tabs
 test "on a slow network, a second click takes the village away again" with test_tabs {
   play(() => {
     party = gathered()
-    tab = party.ann.open_tab("/picnics/{party.id}")
+    tab = party.host().open_tab("/picnics/{party.id}")
     click_slowly(tab, "A1")
     click_slowly(tab, "A1")
     wait(10s)
@@ -418,7 +403,7 @@ test "on a slow network, a second click takes the village away again" with test_
 test "on a slow network, Undo brings back a village that was still being sent" with test_tabs {
   play(() => {
     party = gathered()
-    tab = party.ann.open_tab("/picnics/{party.id}")
+    tab = party.host().open_tab("/picnics/{party.id}")
     click_slowly(tab, "A1")
     click_slowly(tab, "Clear the map")
     expect becomes_true(10s, () => tab.is_visible("Undo"))
@@ -434,7 +419,7 @@ test "on a slow network, a village stays on the map while the next ones are bein
     with test_tabs {
   play(() => {
     party = gathered()
-    tab = party.ann.open_tab("/picnics/{party.id}")
+    tab = party.host().open_tab("/picnics/{party.id}")
     for square in ["A1", "B1"] { click_slowly(tab, square) }
     expect consistently(3s, () => tab.count(css(".village")) == 8)
     click_slowly(tab, "A1")
@@ -446,7 +431,7 @@ test "on a slow network, a village stays on the map while the next ones are bein
 test "a village that couldn't be saved comes off the map again" with test_tabs {
   play(() => {
     party = gathered()
-    tab = party.ann.open_tab("/picnics/{party.id}")
+    tab = party.host().open_tab("/picnics/{party.id}")
     tab.set_network(:offline)
     tab.click("A1")
     expect tab.count(css(".village")) == 7
@@ -463,7 +448,7 @@ test "Undo brings back the map as the host last made it or let it stand" (steps:
   set_time_limit(120s)
   play(() => {
     party = gathered()
-    tab = party.ann.open_tab("/picnics/{party.id}")
+    tab = party.host().open_tab("/picnics/{party.id}")
     var kept = test_county()
     for step in steps {
       match step {
@@ -499,14 +484,9 @@ test "whatever the host presses, the map ends as it would on a fast network" (st
   set_time_limit(120s)
   play(() => {
     fast = gathered()
-    slow = Party {
-      id: fast.bo.send(Server.hosting.create(test_county(), "Slow")),
-      ann: fast.bo,
-      bo: fast.ann,
-    }
-
+    slow = gather([fast.guest()], title: "Slow")
     (fast_tab, slow_tab) =
-      (fast.ann.open_tab("/picnics/{fast.id}"), slow.ann.open_tab("/picnics/{slow.id}"))
+      (fast.host().open_tab("/picnics/{fast.id}"), slow.host().open_tab("/picnics/{slow.id}"))
     for (step, lag) in steps {
       is_small = fast.details().county.size is :small
       target: Str = match step {
@@ -549,7 +529,7 @@ test "a guest is told when the host calls the picnic off" with test_tabs {
 test "one player starts a rematch, and the other is offered a seat" with test_tabs {
   play(() => {
     party = started()
-    play_until(party, 12)
+    party.play_until(12)
     (ann, bo) = party.open_tabs()
     bo.click("Play again")
     expect bo.texts(css(".name")) == ["Bo (you)"]
@@ -562,11 +542,11 @@ test "one player starts a rematch, and the other is offered a seat" with test_ta
 test "a player isn't asked to join a rematch that has started without them" with test_tabs {
   play(() => {
     party = started()
-    play_until(party, 12)
-    rematch = party.ann.send(Server.hosting.play_again(party.id))
-    party.ann.send(Server.guests.add_computer(rematch))
-    party.ann.send(Server.hosting.start(rematch))
-    expect not party.bo.open_tab("/picnics/{party.id}").is_visible("Join the rematch")
+    party.play_until(12)
+    rematch = party.host().send(Server.hosting.play_again(party.id))
+    party.host().send(Server.guests.add_computer(rematch))
+    party.host().send(Server.hosting.start(rematch))
+    expect not party.guest().open_tab("/picnics/{party.id}").is_visible("Join the rematch")
   })
 }
 
@@ -579,8 +559,8 @@ test "whatever becomes of a rematch, its button is offered exactly when it would
   set_time_limit(120s)
   play(() => {
     party = started()
-    play_until(party, 12)
-    (ann, bo, again) = (copy party.ann, copy party.bo, Server.hosting.play_again(party.id))
+    party.play_until(12)
+    (ann, bo, again) = (party.host(), party.guest(), Server.hosting.play_again(party.id))
     id = ann.send(again)
     ann.send(Server.guests.add_computer(id))
 
@@ -611,28 +591,28 @@ const ask_for_link = "Ask the rematch's host for its link."
 
 // Ann, Bo and Cy finish a picnic, and this many of them ask to play again, starting with Ann.
 // Returns that picnic and its rematch.
-fn rematch_for(count: Int) -> (Match, Match) {
-  people = ["Ann", "Bo", "Cy"].map(name => joined(name))
-  first = matches.started_by(people, county: pie_on_g7(), is_match: false)
+fn rematch_for(count: Int) -> (Party, Party) {
+  people = all_joined(["Ann", "Bo", "Cy"])
+  first = gather(people, county: pie_on_g7()).started()
   first.play_games([[1, 0, 0]])
-  ids = people[..count].map(player => player.send(Server.hosting.play_again(first.party.id)))
-  (first, Match { party: Party { ..first.party, id: ids[0] }, people })
+  ids = people[..count].map(player => player.send(Server.hosting.play_again(first.id)))
+  (first, Party { id: ids[0], people: people[..count] })
 }
 
-fn expect_led_to_rematch(player: TestClient, first: Match, rematch: Match) {
-  tab = player.open_tab("/picnics/{first.party.id}")
+fn expect_led_to_rematch(player: TestClient, first: Party, rematch: Party) {
+  tab = player.open_tab("/picnics/{first.id}")
   tab.click("Join the rematch")
-  expect tab.address() == "/picnics/{rematch.party.id}"
+  expect tab.address() == "/picnics/{rematch.id}"
   tab.close()
 }
 
 // The earlier picnic says this in place of its button, and asking anyway changes nothing.
-fn expect_kept_out(player: TestClient, first: Match, notice: Str, refusal: Str) {
-  tab = player.open_tab("/picnics/{first.party.id}")
+fn expect_kept_out(player: TestClient, first: Party, notice: Str, refusal: Str) {
+  tab = player.open_tab("/picnics/{first.id}")
   expect tab.is_visible(notice) and tab.count(css(".turn button")) == 0
   tab.close()
-  expect player.send(Server.hosting.play_again(first.party.id)) fails e and e.message == refusal
-  expect player.send(Server.picnics.mine()).map(shown => shown.id) == [first.party.id]
+  expect player.send(Server.hosting.play_again(first.id)) fails e and e.message == refusal
+  expect player.send(Server.picnics.mine()).map(shown => shown.id) == [first.id]
 }
 
 test "after a new link, the earlier picnic leads those with a seat to the same rematch"
@@ -640,13 +620,13 @@ test "after a new link, the earlier picnic leads those with a seat to the same r
   set_time_limit(120s)
   play(() => {
     (first, rematch) = rematch_for(2)
-    rematch.party.ann.send(Server.guests.new_link(rematch.party.id))
+    rematch.host().send(Server.guests.new_link(rematch.id))
     for player in first.people[..2] { expect_led_to_rematch(player, first, rematch) }
 
     cy = first.people[2]
     expect_kept_out(cy, first, ask_for_link, ask_for_link)
     code = rematch.details().invitation
-    expect not cy.post_call(Server.picnics.one(first.party.id)).contains(code)
+    expect not cy.post_call(Server.picnics.one(first.id)).contains(code)
     _ = cy.send(Server.guests.accept(code))
     expect_led_to_rematch(cy, first, rematch)
   })
@@ -657,7 +637,7 @@ test "a rematch that a guest was removed from is the only one, until it's called
   set_time_limit(120s)
   play(() => {
     (first, rematch) = rematch_for(3)
-    (Party { id, ann, bo }, cy) = (copy rematch.party, copy rematch.people[2])
+    (id, ann, bo, cy) = (copy rematch.id, rematch.host(), rematch.guest(), copy rematch.people[2])
     ann.send(Server.guests.remove(id, calls.Seen.of(rematch.details().guests[2])))
     expect_kept_out(cy, first, ask_for_link, ask_for_link)
     expect_led_to_rematch(bo, first, rematch)
@@ -667,7 +647,7 @@ test "a rematch that a guest was removed from is the only one, until it's called
       "call off" => {
         ann.send(Server.hosting.call_off(id))
         for player in first.people {
-          expect player.open_tab("/picnics/{first.party.id}").is_visible("Play again")
+          expect player.open_tab("/picnics/{first.id}").is_visible("Play again")
         }
       }
       "fill" => {
@@ -676,7 +656,7 @@ test "a rematch that a guest was removed from is the only one, until it's called
       }
       else => {
         ann.send(Server.hosting.lay_out(id, pie_on_g7()))
-        ann.send(Server.hosting.start(id))
+        rematch.start()
         expect_kept_out(cy, first, too_late, "This picnic has already started.")
         rematch.play_games([[1, 0]])
         bo.send(Server.results.remove(id))

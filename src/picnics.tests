@@ -1,46 +1,28 @@
 import tasks
-import test_tabs { BrowserTab, css }
+import test_tabs { css }
 import server/saved_state
-import server/scenarios { TestClient }
+import server/scenarios
 import ../share/county { Food }
 import ./account { joined }
 import ./helpers/counties { test_county }
+import ./helpers/parties { started }
 import ./hosting
 import ./main { play }
 import ./picnic { Picnic }
 import ./privacy { Request }
 import ./results
-import ./turns
-
-pub data Party { id: Text, ann: TestClient, bo: TestClient }
-
-// Ann hosts Sunday lunch, and Bo has taken the second seat.
-pub fn gathered() -> Party {
-  (ann, bo) = (joined("Ann"), joined("Bo"))
-  party = Party { id: ann.send(Server.hosting.create(test_county(), "Sunday lunch")), ann, bo }
-
-  _ = party.bo.send(Server.guests.accept(party.details().invitation))
-  party
-}
-
-pub fn Party.details(self) -> Details { @ann.send(Server.picnics.one(@id)) }
-
-// Ann's screen and Bo's.
-pub fn Party.open_tabs(self) -> (BrowserTab, BrowserTab) {
-  (@ann.open_tab("/picnics/{@id}"), @bo.open_tab("/picnics/{@id}"))
-}
 
 test "the first screen lists a player's own picnics, starting with those that wait for them"
     with scenarios, test_tabs {
   play(() => {
-    party = turns.started()
-    tab = party.ann.open_tab("/")
+    party = started()
+    tab = party.host().open_tab("/")
     tab.type("Name of the picnic", "High tea")
     tab.click("Host a picnic")
     tab.visit("/")
     expect tab.texts(css(".picnic h2")) == ["Sunday lunch", "High tea"]
     expect tab.texts(css(".picnic .status")) == ["Your turn to set a dish", "Gathering guests"]
-    expect party.bo.open_tab("/").texts(css(".picnic .status")) == ["Ann is setting a dish"]
+    expect party.guest().open_tab("/").texts(css(".picnic .status")) == ["Ann is setting a dish"]
     expect joined("Cy").open_tab("/").has_text(css("main"), "The county is hungry.")
   })
 }

@@ -8,27 +8,23 @@ import ../share/game { at }
 import ./account { joined, namesake, signed_in }
 import ./guests
 import ./helpers/counties { pie_on_g7, test_county, whole_game }
+import ./helpers/parties { Party, gather, started, started_match }
 import ./helpers/screens { open_on_phone }
 import ./hosting
 import ./main { play }
-import ./matches { Match }
 import ./picnic { Picnic, Title }
-import ./picnics { Party }
+import ./picnics
 import ./talk
-import ./turns { play_until, send_move, started }
 
 // Plays the test game again, with more villages that want cheese at x = 1. Bo's cheese lands there
 // at y = 8 and y = 11 in the last unfolding, so those change the result and none of the turns.
 fn play_another(first: Party, title: Title, cheese_rows: [Int]) {
-  id = first.ann.send(Server.hosting.create(test_county(), title))
-  party = Party { ..first, id }
+  party = gather(first.people, title: title)
   for y in cheese_rows {
-    party.ann.send(Server.hosting.set_village(id, at(1, y), :cheese))
+    party.host().send(Server.hosting.set_village(party.id, at(1, y), :cheese))
   }
 
-  _ = party.bo.send(Server.guests.accept(party.details().invitation))
-  party.ann.send(Server.hosting.start(id))
-  play_until(party, whole_game.size)
+  party.started().play_until(whole_game.size)
   wait(1m)
 }
 
@@ -36,13 +32,13 @@ test "the results add up a player's wins, ties and losses, and leave out what's 
     with scenarios, test_tabs {
   play(() => {
     party = started()
-    expect party.bo.open_tab("/results").has_text(css("main"), "Finish a picnic")
+    expect party.guest().open_tab("/results").has_text(css("main"), "Finish a picnic")
     play_another(party, "Loss", [])
     play_another(party, "Second loss", [])
     play_another(party, "Win", [8, 11])
     play_another(party, "Tie", [8])
 
-    bo = party.bo.open_tab("/results")
+    bo = party.guest().open_tab("/results")
     expect bo.texts(css(".stats dd")) == ["4", "2", "11", "4"]
     expect bo.texts(css(".outings .row-link")) == ["Tie", "Win", "Second loss", "Loss"]
     expect bo.count(css(".outings .badge")) == 0
@@ -60,14 +56,14 @@ test "the results add up a player's wins, ties and losses, and leave out what's 
 test "a match is listed once, with its place and its total, and the best score is one game's"
     with scenarios, test_tabs {
   play(() => {
-    played = matches.started_match(["Ann", "Bo", "Cy"])
-    played.play_games([[2, 1, 0], [2, 1, 0], [0, 2, 1]])
+    party = started_match(["Ann", "Bo", "Cy"])
+    party.play_games([[2, 1, 0], [2, 1, 0], [0, 2, 1]])
     (seat, stats, place, rivals): (Int, List<Text>, Text, List<Text>) = each(
       (0, ["1", "1", "4", "2"], "1 of 3", ["Bo", "1", "0", "0", "Cy", "1", "0", "0"]),
       (1, ["1", "0", "4", "2"], "2 of 3", ["Ann", "0", "0", "1", "Cy", "1", "0", "0"]),
       (2, ["1", "0", "1", "1"], "3 of 3", ["Ann", "0", "0", "1", "Bo", "0", "0", "1"]),
     )
-    tab = played.people[seat].open_tab("/results")
+    tab = party.people[seat].open_tab("/results")
     expect tab.texts(css(".stats dd")) == stats
     expect tab.texts(css(".outings .row-link")) == ["Pie day"]
     expect tab.texts(css(".outings .badge")) == ["Match"]
@@ -79,9 +75,9 @@ test "a match is listed once, with its place and its total, and the best score i
 
 test "players who are level in a match each have a win" with scenarios {
   play(() => {
-    played = matches.started_match(["Ann", "Bo"])
-    played.play_games([[1, 2], [2, 1]])
-    for player in played.people {
+    party = started_match(["Ann", "Bo"])
+    party.play_games([[1, 2], [2, 1]])
+    for player in party.people {
       record = player.send(Server.results.mine())
       expect record.outings.map(it => (it.place, it.fed, it.best)) == [(1, 3, 2)]
       expect record.rivals.map(it => (it.ahead, it.level, it.behind)) == [(0, 1, 0)]
@@ -91,11 +87,11 @@ test "players who are level in a match each have a win" with scenarios {
 
 // The host sets pie on G7, all these guests leave, and their stand-ins lose. Returns its id.
 fn beat_stand_ins(host: TestClient, leavers: [TestClient]) -> Text {
-  played = matches.started_by([host] + leavers, county: pie_on_g7(), is_match: false)
-  send_move(played.party, host, :place(at(6, 6), :pie))
-  for leaver in leavers { leaver.send(Server.guests.leave(played.party.id)) }
-  played.play_games([[1] + leavers.map(_ => 0)])
-  played.party.id
+  party = gather([host] + leavers, county: pie_on_g7()).started()
+  party.send_move(host, :place(at(6, 6), :pie))
+  for leaver in leavers { leaver.send(Server.guests.leave(party.id)) }
+  party.play_games([[1] + leavers.map(_ => 0)])
+  party.id
 }
 
 test "two stand-ins of one name have a line each, which they share with other picnics'"
@@ -116,17 +112,8 @@ fn rivals_of(player: TestClient) -> Text { read_results(player.open_tab("/result
 
 // ## Removing a picnic
 
-// The only person here is the host.
-fn alone_at(ann: TestClient, id: Text) -> Match {
-  Match { party: Party { id, ann, bo: ann }, people: [ann] }
-}
-
-fn against_mabel(ann: TestClient, title: Title, county: County, is_match: Bool = false) -> Match {
-  id = ann.send(Server.hosting.create(county, title))
-  ann.send(Server.guests.add_computer(id))
-  ann.send(Server.hosting.set_match(id, is_match))
-  ann.send(Server.hosting.start(id))
-  alone_at(ann, id)
+fn against_mabel(ann: TestClient, title: Title, county: County, is_match: Bool = false) -> Party {
+  gather([ann], title: title, county: county, computers: 1, is_match: is_match).started()
 }
 
 // Ann, and the ids of the three picnics that she has finished against Aunt Mabel.
@@ -140,9 +127,9 @@ fn three_finished() -> Week {
   monday = against_mabel(ann, "Monday", pie_on_g7())
   monday.play_games([[1, 0]])
   tuesday = against_mabel(ann, "Tuesday", pie_on_g7())
-  send_move(tuesday.party, ann, :place(at(6, 7), :salad))
+  tuesday.send_move(ann, :place(at(6, 7), :salad))
   tuesday.play_games([[0, 1]])
-  Week { ann, trial: trial.party.id, monday: monday.party.id, tuesday: tuesday.party.id }
+  Week { ann, trial: trial.id, monday: monday.id, tuesday: tuesday.id }
 }
 
 fn titles_in_results(player: TestClient) -> List<Text> {
@@ -153,7 +140,7 @@ test "an unfinished picnic can't be removed, and carries on" with scenarios {
   play(() => {
     ann = three_finished().ann
     before = ann.send(Server.results.mine())
-    gathering = alone_at(ann, ann.send(Server.hosting.create(pie_on_g7(), "Gathering")))
+    gathering = gather([ann], title: "Gathering", county: pie_on_g7())
     in_play = against_mabel(ann, "In play", pie_on_g7())
     between_games = against_mabel(ann, "Between games", pie_on_g7(), is_match: true)
     between_games.play_out([1, 0])
@@ -165,8 +152,8 @@ test "an unfinished picnic can't be removed, and carries on" with scenarios {
     }
 
     expect ann.send(Server.results.mine()) == before
-    ann.send(Server.guests.add_computer(gathering.party.id))
-    ann.send(Server.hosting.start(gathering.party.id))
+    ann.send(Server.guests.add_computer(gathering.id))
+    gathering.start()
     between_games.press_next()
     for unfinished in [gathering, in_play, between_games] { unfinished.play_out([0, 0]) }
     expect titles_in_results(ann)[..3] == ["Between games", "In play", "Gathering"]
@@ -192,9 +179,9 @@ test "a picnic that one player removes is called off for them, and as it was for
     with scenarios {
   play(() => {
     party = started()
-    (remover, other) = each((party.ann, party.bo), (party.bo, party.ann))
+    (remover, other) = each((party.host(), party.guest()), (party.guest(), party.host()))
     remover.send(Server.talk.say(party.id, "Good luck"))
-    play_until(party, whole_game.size)
+    party.play_until(whole_game.size)
     wait(1h)
     before = all_shown_to(other, party.id)
     remover.send(Server.results.remove(party.id))
@@ -222,8 +209,8 @@ test "two players who each remove a picnic twice, all at once, both lose it for 
     with scenarios {
   play(() => {
     party = started()
-    play_until(party, whole_game.size)
-    (players, call) = ([party.ann, party.bo], Server.results.remove(party.id))
+    party.play_until(whole_game.size)
+    (players, call) = ([party.host(), party.guest()], Server.results.remove(party.id))
     simulate(only: [], () => {
       expect tasks.map_index(4, i => players[i % 2].post_call(call).status())
         == [200, 200, 200, 200]
@@ -239,14 +226,14 @@ test "a removal is saved whole or not at all, even if the server crashes or its 
     with scenarios {
   play(() => {
     party = started()
-    play_until(party, whole_game.size)
-    before = all_shown_to(party.bo, party.id)
-    reply = simulate(() => party.ann.post_call(Server.results.remove(party.id)))
-    record = party.ann.send(Server.results.mine())
+    party.play_until(whole_game.size)
+    before = all_shown_to(party.guest(), party.id)
+    reply = simulate(() => party.host().post_call(Server.results.remove(party.id)))
+    record = party.host().send(Server.results.mine())
     expect record.outings.is_empty() or reply.end != :status(200)
     expect record.rivals.size == record.outings.size
-    expect party.ann.send(Server.picnics.mine()).size == record.outings.size
-    expect all_shown_to(party.bo, party.id) == before
+    expect party.host().send(Server.picnics.mine()).size == record.outings.size
+    expect all_shown_to(party.guest(), party.id) == before
   })
 }
 
@@ -256,7 +243,8 @@ test "the rematch of a removed picnic carries on, and is listed once it has fini
     Week { ann, monday, .. } = three_finished()
     tab = ann.open_tab("/picnics/{monday}")
     tab.click("Play again")
-    rematch = alone_at(ann, tab.address().strip_prefix("/picnics/") else panic("it's a picnic"))
+    id = tab.address().strip_prefix("/picnics/") else panic("it's a picnic")
+    rematch = Party { id, people: [ann] }
     before = rematch.details()
     ann.send(Server.results.remove(monday))
     expect rematch.details() == before
@@ -267,7 +255,7 @@ test "the rematch of a removed picnic carries on, and is listed once it has fini
     expect tab.has_text(css(".picnic:first-child"), "Ann and Aunt Mabel")
     tab.close()
 
-    ann.send(Server.hosting.start(before.id))
+    rematch.start()
     rematch.play_out([0, 0])
     expect titles_in_results(ann) == ["Monday", "Tuesday", "Trial"]
     expect ann.send(Server.results.mine()).outings[0].id == before.id
@@ -277,10 +265,10 @@ test "the rematch of a removed picnic carries on, and is listed once it has fini
 test "a guest can still join the rematch of a picnic that its host has removed" with scenarios {
   play(() => {
     party = started()
-    play_until(party, whole_game.size)
-    rematch = party.ann.send(Server.hosting.play_again(party.id))
-    party.ann.send(Server.results.remove(party.id))
-    expect party.bo.send(Server.hosting.play_again(party.id)) == rematch
+    party.play_until(whole_game.size)
+    rematch = party.host().send(Server.hosting.play_again(party.id))
+    party.host().send(Server.results.remove(party.id))
+    expect party.guest().send(Server.hosting.play_again(party.id)) == rematch
   })
 }
 
@@ -288,13 +276,13 @@ test "neither its invitation nor the picnic before it leads back into a removed 
     with scenarios, test_tabs {
   play(() => {
     party = started()
-    play_until(party, whole_game.size)
-    (ann, bo, again) = (copy party.ann, copy party.bo, Server.hosting.play_again(party.id))
+    party.play_until(whole_game.size)
+    (ann, bo, again) = (party.host(), party.guest(), Server.hosting.play_again(party.id))
     rematch = Party { ..party, id: ann.send(again) }
     _ = bo.send(again)
     ann.send(Server.hosting.lay_out(rematch.id, test_county()))
-    ann.send(Server.hosting.start(rematch.id))
-    play_until(rematch, whole_game.size)
+    rematch.start()
+    rematch.play_until(whole_game.size)
     code = rematch.details().invitation
     bo.send(Server.results.remove(rematch.id))
 
@@ -539,7 +527,7 @@ test "removing the only line on the last page goes back to the page before"
   play(() => {
     party = started()
     for number in 0..26 { play_another(party, "Picnic {number}", []) }
-    tab = party.bo.open_tab("/results")
+    tab = party.guest().open_tab("/results")
     tab.click("Next page")
     remove_on_page(tab, "Picnic 0")
     expect tab.count(css(".outings .row-link")) == 25 and tab.texts(css(".stats dd"))[0] == "25"

@@ -1,10 +1,10 @@
 import test_tabs { css }
 import server/scenarios { becomes_true, stored_rows }
-import ./account { joined, signed_in }
+import ./account { ann_and, joined, signed_in }
 import ./helpers/counties { test_county }
+import ./helpers/parties { gather, gathered }
 import ./hosting
 import ./main { play }
-import ./picnics { gathered }
 
 with scenarios
 
@@ -12,7 +12,7 @@ test "players see what each other has said, in order" with test_tabs {
   play(() => {
     party = gathered()
     (ann, bo) = party.open_tabs()
-    party.bo.send(Server.talk.say(party.id, "I brought cheese"))
+    party.guest().send(Server.talk.say(party.id, "I brought cheese"))
     ann.type("Say something", " ")
     ann.click("Send")
     expect ann.is_visible("Say something, in up to 300 characters.")
@@ -22,21 +22,21 @@ test "players see what each other has said, in order" with test_tabs {
       2s,
       () => bo.texts(css(".lines p")) == ["Bo: I brought cheese", "Ann: Mind the ants"],
     )
-    party.ann.send(Server.hosting.call_off(party.id))
+    party.host().send(Server.hosting.call_off(party.id))
   })
 }
 
 test "a picnic shows its own latest hundred lines" {
   play(() => {
     party = gathered()
-    other = party.ann.send(Server.hosting.create(test_county(), "Tea"))
+    other = party.host().send(Server.hosting.create(test_county(), "Tea"))
     for number in 1..=101 {
-      speaker = if number % 2 == 1 { party.ann } else { party.bo }
+      speaker = if number % 2 == 1 { party.host() } else { party.guest() }
       speaker.send(Server.talk.say(party.id, "{number}"))
     }
 
-    party.ann.send(Server.talk.say(other, "Elsewhere"))
-    lines = party.bo.send(Server.talk.recent(party.id))
+    party.host().send(Server.talk.say(other, "Elsewhere"))
+    lines = party.guest().send(Server.talk.recent(party.id))
     expect lines.map(line => line.text) == List.filled_by(100, i => Text("{i + 2}"))
   })
 }
@@ -44,16 +44,16 @@ test "a picnic shows its own latest hundred lines" {
 test "a guest can't fill the server with lines that nobody will be shown" {
   play(() => {
     party = gathered()
-    for number in 1..=120 { party.bo.send(Server.talk.say(party.id, "{number}")) }
-    expect stored_rows("remarks").size == party.ann.send(Server.talk.recent(party.id)).size
+    for number in 1..=120 { party.guest().send(Server.talk.say(party.id, "{number}")) }
+    expect stored_rows("remarks").size == party.host().send(Server.talk.recent(party.id)).size
   })
 }
 
 test "a stranger, an admin and a guest who has left can neither listen nor speak" {
   play(() => {
     party = gathered()
-    party.bo.send(Server.guests.leave(party.id))
-    for outsider in [joined("Mal"), signed_in("admin"), party.bo] {
+    party.guest().send(Server.guests.leave(party.id))
+    for outsider in [joined("Mal"), signed_in("admin"), party.guest()] {
       expect outsider.send(Server.talk.recent(party.id)) fails e and e.kind is :not_found
       expect outsider.send(Server.talk.say(party.id, "Boo")) fails e and e.kind is :not_found
     }
@@ -62,11 +62,11 @@ test "a stranger, an admin and a guest who has left can neither listen nor speak
 
 test "a guest can't pass for the host by having her name, even after leaving" with test_tabs {
   play(() => {
-    (party, _) = guests.gathered_with(["Ann"])
-    party.bo.send(Server.talk.say(party.id, "hello"))
-    tab = party.ann.open_tab("/picnics/{party.id}")
+    party = gather(ann_and(["Ann"]))
+    party.guest().send(Server.talk.say(party.id, "hello"))
+    tab = party.host().open_tab("/picnics/{party.id}")
     expect tab.texts(css(".lines p")) == ["Ann (2): hello"]
-    party.bo.send(Server.guests.leave(party.id))
+    party.guest().send(Server.guests.leave(party.id))
     expect becomes_true(2s, () => tab.texts(css(".lines p")) == ["Ann (left): hello"])
   })
 }

@@ -1,66 +1,42 @@
 import tasks
 import test_tabs { BoundingBox, BrowserTab, css, role }
-import server/scenarios { TestClient, becomes_true, kill, start, wait }
+import server/scenarios { becomes_true, kill, start, wait }
 import ../share/county
 import ../share/game { at }
-import ./account { joined }
+import ./account { all_joined, joined }
 import ./guests
-import ./helpers/counties { pie_on_g7, test_county, whole_game }
+import ./helpers/counties { pie_on_g7, test_county }
+import ./helpers/parties { gather, gathered, started }
 import ./helpers/screens { is_above_bar, open_on_phone, set_dish }
 import ./hosting
 import ./main { play }
-import ./matches
 import ./picnic { Title }
-import ./picnics { Party, gathered }
+import ./picnics
 
 with scenarios
-
-pub fn started() -> Party {
-  party = gathered()
-  party.ann.send(Server.hosting.start(party.id))
-  party
-}
-
-// Sends a move from a screen that's up to date.
-pub fn send_move(party: Party, player: TestClient, move: Move) {
-  seen = party.details()
-  player.send(Server.turns.make_move(party.id, seen.moves.size, move, game_seen: seen.game_index))
-}
-
-// Plays on until this many of that game's moves have been made.
-pub fn play_until(party: Party, move_count: Int) {
-  for (seat, move) in whole_game[party.details().moves.size..move_count] {
-    send_move(party, if seat == 0 { party.ann } else { party.bo }, move)
-  }
-}
-
-pub fn refusal_of(party: Party, player: TestClient, move: Move) -> Text {
-  send_move(party, player, move) catch e { return e.message }
-  "It was allowed."
-}
 
 test "each move that breaks a rule is refused, with the reason" {
   play(() => {
     party = gathered()
-    (ann, bo) = (copy party.ann, copy party.bo)
-    expect refusal_of(party, ann, :place(at(6, 6), :pie)) == "The picnic hasn't started yet."
-    ann.send(Server.hosting.start(party.id))
-    expect refusal_of(party, bo, :place(at(6, 6), :pie)) == "It isn't your turn to set a dish yet."
-    expect refusal_of(party, ann, :place(at(1 << 40, -9), :pie))
+    (ann, bo) = (party.host(), party.guest())
+    expect party.refusal_of(ann, :place(at(6, 6), :pie)) == "The picnic hasn't started yet."
+    party.start()
+    expect party.refusal_of(bo, :place(at(6, 6), :pie)) == "It isn't your turn to set a dish yet."
+    expect party.refusal_of(ann, :place(at(1 << 40, -9), :pie))
       == "A dish has to go on the blanket."
 
-    play_until(party, 1)
-    expect refusal_of(party, ann, :place(at(7, 6), :pie)).contains("already set your dish")
-    expect refusal_of(party, bo, :place(at(6, 6), :pie)) == "There's already a dish on that square."
-    expect refusal_of(party, bo, :unfold(:east)).contains("until everyone has set a dish")
+    party.play_until(1)
+    expect party.refusal_of(ann, :place(at(7, 6), :pie)).contains("already set your dish")
+    expect party.refusal_of(bo, :place(at(6, 6), :pie)) == "There's already a dish on that square."
+    expect party.refusal_of(bo, :unfold(:east)).contains("until everyone has set a dish")
 
-    play_until(party, 5)
-    expect refusal_of(party, bo, :unfold(:north)) == "Only the player in last place may unfold."
-    expect refusal_of(party, ann, :unfold(:east)).contains("cross the county line")
-    expect refusal_of(party, joined("Mal"), :unfold(:north)).contains("you don't have a seat")
+    party.play_until(5)
+    expect party.refusal_of(bo, :unfold(:north)) == "Only the player in last place may unfold."
+    expect party.refusal_of(ann, :unfold(:east)).contains("cross the county line")
+    expect party.refusal_of(joined("Mal"), :unfold(:north)).contains("you don't have a seat")
 
-    play_until(party, 12)
-    expect refusal_of(party, ann, :place(at(0, 8), :pie)).contains("the game is over")
+    party.play_until(12)
+    expect party.refusal_of(ann, :place(at(0, 8), :pie)).contains("the game is over")
     expect party.details().stage == :finished([3, 2])
     expect ann.send(Server.hosting.call_off(party.id)) fails e
       and e.message.contains("its result stands")
@@ -79,7 +55,7 @@ test "once play has begun, nobody can join, or change the county or the link" {
       Server.hosting.start(party.id),
       Server.guests.new_link(party.id),
     ] {
-      expect party.ann.send(call) fails e and e.message == "This picnic has already started."
+      expect party.host().send(call) fails e and e.message == "This picnic has already started."
     }
   })
 }
@@ -87,8 +63,8 @@ test "once play has begun, nobody can join, or change the county or the link" {
 test "a move from an old screen isn't played in a later round" {
   play(() => {
     party = started()
-    play_until(party, 4)
-    expect party.ann.send(Server.turns.make_move(party.id, 0, :place(at(8, 7), :pie))) fails e
+    party.play_until(4)
+    expect party.host().send(Server.turns.make_move(party.id, 0, :place(at(8, 7), :pie))) fails e
       and e.message.contains("The game has moved on")
   })
 }
@@ -98,7 +74,7 @@ test "of several moves that are sent at once, just one is played" {
     party = started()
     simulate(only: [], () => {
       replies = tasks.map_index(6, i => {
-        sender = if i < 3 { party.ann } else { party.bo }
+        sender = if i < 3 { party.host() } else { party.guest() }
         sender.post_call(Server.turns.make_move(party.id, 0, :place(at(6 + i % 3, 6), :pie)))
       })
 
@@ -112,15 +88,15 @@ test "of several moves that are sent at once, just one is played" {
 test "if the host calls it off as the last move is sent, just one of those happens" {
   play(() => {
     party = started()
-    play_until(party, 11)
+    party.play_until(11)
     simulate(only: [], () => {
       replies = tasks.map_index(2, i => if i == 0 {
-        party.ann.post_call(Server.hosting.call_off(party.id))
+        party.host().post_call(Server.hosting.call_off(party.id))
       } else {
-        party.bo.post_call(Server.turns.make_move(party.id, 11, :unfold(:south)))
+        party.guest().post_call(Server.turns.make_move(party.id, 11, :unfold(:south)))
       })
 
-      stages = party.bo.send(Server.picnics.mine()).map(picnic => picnic.stage)
+      stages = party.guest().send(Server.picnics.mine()).map(picnic => picnic.stage)
       if replies[1].status() == 200 {
         expect replies[0].contains("its result stands") and stages == [:finished([3, 2])]
       } else {
@@ -135,16 +111,16 @@ test "if the host calls it off as the last move is sent, just one of those happe
 test "an unfolding is saved once, even if the server crashes or its disk fails" {
   play(() => {
     party = started()
-    play_until(party, 2)
+    party.play_until(2)
     (bo, unfolding) = (
-      party.bo.with_header("idempotency-key", "k1"),
+      party.guest().with_header("idempotency-key", "k1"),
       Server.turns.make_move(party.id, 2, :unfold(:east)),
     )
     _ = simulate(() => bo.post_call(unfolding))
     bo.send(unfolding)
     kill()
     start([])
-    play_until(party, 12)
+    party.play_until(12)
     expect party.details().stage == :finished([3, 2])
   })
 }
@@ -194,8 +170,8 @@ test "two friends play a round, and each is offered only their own move" with te
 test "a copy that would score doesn't look like a village that's already fed" with test_tabs {
   play(() => {
     party = started()
-    play_until(party, 5)
-    ann = party.ann.open_tab("/picnics/{party.id}")
+    party.play_until(5)
+    ann = party.host().open_tab("/picnics/{party.id}")
     ann.click("Try north")
 
     // Ann's pies would feed G6 and L6, and three other villages have been fed.
@@ -226,7 +202,7 @@ test "a square that's picked while waiting is dropped if someone else takes it" 
     party = started()
     (_, bo) = party.open_tabs()
     bo.click("G7")
-    play_until(party, 1)
+    party.play_until(1)
     expect becomes_true(2s, () => bo.is_visible("Your turn to set a dish"))
     expect bo.is_disabled("Pick a square") and bo.count(css(".square")) == 5
   })
@@ -251,9 +227,9 @@ fn show_tip(tab: BrowserTab, piece: Str) -> BoundingBox {
 
 test "one click picks the square that's under a dish's tip" with test_tabs {
   play(() => {
-    played = matches.started_by([joined("Ann"), joined("Bo")], county: pie_on_g7(), is_match: false)
-    send_move(played.party, played.party.ann, :place(at(6, 6), :pie))
-    bo = played.party.bo.open_tab("/picnics/{played.party.id}")
+    party = gather(all_joined(["Ann", "Bo"]), county: pie_on_g7()).started()
+    party.send_move(party.host(), :place(at(6, 6), :pie))
+    bo = party.guest().open_tab("/picnics/{party.id}")
     bo.resize(1280, 800)
     g8 = bo.bounding_box("G8")
     expect show_tip(bo, ".dish").overlaps(g8)
@@ -266,8 +242,8 @@ test "whichever tip is showing, the pointer reaches the map through all of it" w
   set_time_limit(120s)
   play(() => {
     party = started()
-    play_until(party, each(2, 4))  // It's time to unfold, or to set a dish.
-    tab = party.ann.open_tab("/picnics/{party.id}")
+    party.play_until(each(2, 4))  // It's time to unfold, or to set a dish.
+    tab = party.host().open_tab("/picnics/{party.id}")
     (width, height) = each((1280, 800), (700, 1400))
     tab.resize(width, height)
     wait(2s)
@@ -304,7 +280,7 @@ test "whichever tip is showing, the pointer reaches the map through all of it" w
 test "a dish is set once, whatever the network does" with test_tabs {
   play(() => {
     party = started()
-    ann = party.ann.open_tab("/picnics/{party.id}")
+    ann = party.host().open_tab("/picnics/{party.id}")
     ann.set_network(each(:lost_request(1), :lost_reply(1), :repeat(5s)))
     set_dish(ann, "pie", "G7")
     wait(45s)
@@ -316,11 +292,11 @@ test "a dish is set once, whatever the network does" with test_tabs {
 test "the scoreboard marks last place during play, and then the winner" with test_tabs {
   play(() => {
     party = started()
-    play_until(party, 5)
+    party.play_until(5)
     (_, bo) = party.open_tabs()
     expect bo.texts(css(".score")) == ["1", "2"] and bo.texts(css(".seat-0 ~ .badge")) == ["Last"]
     expect bo.texts(css(".choices small"))[3] == "No room"
-    play_until(party, 12)
+    party.play_until(12)
     expect becomes_true(2s, () => bo.is_visible("Ann wins"))
     expect bo.texts(css(".score")) == ["3", "2"] and bo.is_visible("5 of 6")
     expect bo.texts(css(".seat-0 ~ .badge")) == ["Winner"] and bo.count(css(".seats .badge")) == 1
@@ -331,8 +307,8 @@ test "the scoreboard marks last place during play, and then the winner" with tes
 test "a player can look back at any move, but can't play from there" with test_tabs {
   play(() => {
     party = started()
-    play_until(party, 6)
-    ann = party.ann.open_tab("/picnics/{party.id}")
+    party.play_until(6)
+    ann = party.host().open_tab("/picnics/{party.id}")
     expect ann.is_visible("Ann unfolded north. Ann +2.") and ann.count(css(".dish")) == 12
     ann.type("Look back", "4")
     expect ann.is_visible("Bo set berries on J7. Bo +1.") and ann.count(css(".dish")) == 5
@@ -344,10 +320,8 @@ test "a player can look back at any move, but can't play from there" with test_t
 
 test "on a phone, long names fit, and a square can be tapped while zoomed in" with test_tabs {
   play(() => {
-    party = gathered()
-    _ = joined("Bartholomew".repeat(5)).send(Server.guests.accept(party.details().invitation))
-    party.ann.send(Server.hosting.start(party.id))
-    send_move(party, party.ann, :place(at(7, 6), :salad))
+    party = gather(all_joined(["Ann", "Bo", "Bartholomew".repeat(5)])).started()
+    party.send_move(party.host(), :place(at(7, 6), :salad))
     bo = open_on_phone("Bo", "/picnics/{party.id}", width: 360, height: 740)
     bo.click("Zoom in")
     wait(1s)
@@ -369,13 +343,11 @@ test "at 390 by 800, the button that sets a dish is clear of the bottom bar" wit
       ("The Much Peckton Women's Institute Midsummer Picnic and Fete", true),
       (Title("W".repeat(60)), true),
     )
-    ann = joined("Ann")
-    id = ann.send(Server.hosting.create(county.scattered(:large, 1), title))
-    ann.send(Server.guests.add_computer(id))
-    ann.send(Server.hosting.set_match(id, is_match))
-    ann.send(Server.hosting.start(id))
+    large = county.scattered(:large, 1)
+    party = gather([joined("Ann")], title: title, county: large, computers: 1, is_match: is_match)
+    party.start()
 
-    tab = open_on_phone("Ann", "/picnics/{id}")
+    tab = open_on_phone("Ann", "/picnics/{party.id}")
     expect is_above_bar(tab, "Pick a square")
     tab.tap("M13")
     expect is_above_bar(tab, "Set berries on M13")
@@ -385,11 +357,11 @@ test "at 390 by 800, the button that sets a dish is clear of the bottom bar" wit
 test "a hidden tab's title says when it's your turn" with test_tabs {
   play(() => {
     party = started()
-    bo = party.bo.open_tab("/picnics/{party.id}")
+    bo = party.guest().open_tab("/picnics/{party.id}")
     bo.hide()
     expect bo.title() == "Sunday lunch"
     wait(1m)
-    play_until(party, 1)
+    party.play_until(1)
     expect becomes_true(15s, () => bo.title() == "Your turn · Sunday lunch")
   })
 }
