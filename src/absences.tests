@@ -297,7 +297,7 @@ test "on a phone, the offer fits even the longest name" with test_tabs {
     party = gather(ann_and([name])).started()
     party.send_move(party.host(), :place(at(6, 6), :pie))
     wait(10m)
-    tab = party.host().open_tab("/picnics/{party.id}")
+    tab = party.open_tab(0)
     tab.resize(360, 740)
     expect not tab.overflows_horizontally(css(".give-seat"))
     expect not tab.overflows_horizontally(css("html"))

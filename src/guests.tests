@@ -3,7 +3,7 @@ import test_tabs { css, open_tab }
 import server/saved_state
 import server/scenarios { TestClient, kill, start, wait }
 import ../share/game { at }
-import ./account { ann_and, join_by_form, joined, namesake, signed_in }
+import ./account { all_joined, ann_and, join_by_form, joined, namesake, signed_in }
 import ./helpers/counties { test_county }
 import ./helpers/parties { gather, gathered, started }
 import ./hosting
@@ -108,7 +108,7 @@ test "the host doesn't remove a namesake who moves up while they're being asked 
     with test_tabs {
   play(() => {
     (party, other_bo) = (gathered(), namesake("Bo", "bo2"))
-    ann = party.host().open_tab("/picnics/{party.id}")
+    ann = party.open_tab(0)
     ann.click("Remove Bo")
     _ = other_bo.send(Server.guests.accept(party.details().invitation))
     party.guest().send(Server.guests.leave(party.id))
@@ -157,7 +157,7 @@ test "the host removes just the one of two namesakes whom she was shown" with te
   play(() => {
     party = gather(ann_and(["Bo", "Bo"]))
     (shown, seat_counts) = each(("Bo", [0, 1]), ("Bo (2)", [1, 0]))
-    ann = party.host().open_tab("/picnics/{party.id}")
+    ann = party.open_tab(0)
     ann.click("Remove {shown}")
     ann.click("Remove")
     expect party.people[1..].map(bo => bo.send(Server.picnics.mine()).size) == seat_counts
@@ -430,7 +430,7 @@ test "a newcomer follows a copied invitation, makes an account, sits down and le
     with test_tabs {
   play(() => {
     party = gathered()
-    ann = party.host().open_tab("/picnics/{party.id}")
+    ann = party.open_tab(0)
     ann.click("Add a computer guest")
     ann.click("Copy invitation")
     path: Text = "/invitations/{party.details().invitation}"
@@ -453,13 +453,11 @@ test "a newcomer follows a copied invitation, makes an account, sits down and le
 
 test "the host stops a link that has got out, and everyone keeps their seat" with test_tabs {
   play(() => {
-    (party, cy, di) = (gathered(), joined("Cy"), joined("Di"))
+    (party, di) = (gather(all_joined(["Ann", "Bo", "Cy"])), joined("Di"))
     old_code = party.details().invitation
-    _ = cy.send(Server.guests.accept(old_code))
     party.guest().send(Server.guests.leave(party.id))
     bo_tab = party.guest().open_tab("/invitations/{old_code}")
-    (ann_tab, cy_tab) =
-      (party.host().open_tab("/picnics/{party.id}"), cy.open_tab("/picnics/{party.id}"))
+    (ann_tab, cy_tab) = (party.open_tab(0), party.open_tab(2))
     ann_tab.click("New link")
 
     wait(2s)
@@ -494,7 +492,7 @@ test "namesakes are numbered wherever the picnic or its invitation names them" w
     cy = joined("Cy").open_tab("/invitations/{party.details().invitation}")
     expect cy.texts(css(".name")) == ["Ann", "Ann (3)", "Ann (2)", "Ann (4)"]
 
-    ann = party.host().open_tab("/picnics/{party.id}")
+    ann = party.open_tab(0)
     expect ann.texts(css(".name")) == ["Ann (you)", "Ann (3)", "Ann (2)", "Ann (4)"]
     expect ann.is_visible("Remove Ann (4)")
     ann.click("Start the picnic")
@@ -518,7 +516,7 @@ test "a stray space or an invisible character doesn't get round the numbering" w
     )
     party = gather(ann_and(names))
     for player in party.people { player.send(Server.talk.say(party.id, "Hello")) }
-    tab = party.host().open_tab("/picnics/{party.id}")
+    tab = party.open_tab(0)
     expect tab.texts(css(".name")) == ["Ann (you)"] + expected[1..]
     expect tab.texts(css(".lines b")) == expected
   })

@@ -2,7 +2,7 @@ import random
 import tasks
 import test_tabs { css }
 import server/saved_state
-import server/scenarios { TestClient, anonymous, becomes_true, consistently, kill, wait }
+import server/scenarios { anonymous, becomes_true, consistently, kill, wait }
 import ../share/computer
 import ../share/county { CountySize }
 import ../share/game { at }
@@ -222,7 +222,7 @@ test "someone who has hosted fifty picnics in a day is told to wait, but can sti
     tab.click("Host a picnic")
     expect tab.is_visible(enough_for_today)
     tab.close()
-    rematch_tab = ann.open_tab("/picnics/{first.id}")
+    rematch_tab = first.open_tab(0)
     rematch_tab.click("Play again")
     expect rematch_tab.has_text(css("body"), enough_for_today)
     rematch_tab.close()
@@ -347,7 +347,7 @@ test "on a slow network, a match that's chosen just before the start is still pl
     with test_tabs {
   play(() => {
     party = gathered()
-    tab = party.host().open_tab("/picnics/{party.id}")
+    tab = party.open_tab(0)
     click_slowly(tab, "Match")
     tab.click("Start the picnic")
     wait(10s)
@@ -358,7 +358,7 @@ test "on a slow network, a match that's chosen just before the start is still pl
 test "choosing another size scatters a new county, which can be undone" with test_tabs {
   play(() => {
     party = gathered()
-    tab = party.host().open_tab("/picnics/{party.id}")
+    tab = party.open_tab(0)
     tab.click("21 × 21")
     expect tab.count(css(".village")) == 104
     tab.click("Undo")
@@ -369,7 +369,7 @@ test "choosing another size scatters a new county, which can be undone" with tes
 test "a host who tries two sizes can get back the map that they made" with test_tabs {
   play(() => {
     party = gathered()
-    tab = party.host().open_tab("/picnics/{party.id}")
+    tab = party.open_tab(0)
     tab.click("21 × 21")
     tab.click("27 × 27")
     tab.click("Undo")
@@ -381,7 +381,7 @@ test "a host who tries two sizes can get back the map that they made" with test_
 test "Undo is no longer offered a while after the map is cleared" with test_tabs {
   play(() => {
     party = gathered()
-    tab = party.host().open_tab("/picnics/{party.id}")
+    tab = party.open_tab(0)
     tab.click("Clear the map")
     expect tab.is_visible("Undo")
     wait(1m)
@@ -392,7 +392,7 @@ test "Undo is no longer offered a while after the map is cleared" with test_tabs
 test "on a slow network, a second click takes the village away again" with test_tabs {
   play(() => {
     party = gathered()
-    tab = party.host().open_tab("/picnics/{party.id}")
+    tab = party.open_tab(0)
     click_slowly(tab, "A1")
     click_slowly(tab, "A1")
     wait(10s)
@@ -403,7 +403,7 @@ test "on a slow network, a second click takes the village away again" with test_
 test "on a slow network, Undo brings back a village that was still being sent" with test_tabs {
   play(() => {
     party = gathered()
-    tab = party.host().open_tab("/picnics/{party.id}")
+    tab = party.open_tab(0)
     click_slowly(tab, "A1")
     click_slowly(tab, "Clear the map")
     expect becomes_true(10s, () => tab.is_visible("Undo"))
@@ -419,7 +419,7 @@ test "on a slow network, a village stays on the map while the next ones are bein
     with test_tabs {
   play(() => {
     party = gathered()
-    tab = party.host().open_tab("/picnics/{party.id}")
+    tab = party.open_tab(0)
     for square in ["A1", "B1"] { click_slowly(tab, square) }
     expect consistently(3s, () => tab.count(css(".village")) == 8)
     click_slowly(tab, "A1")
@@ -431,7 +431,7 @@ test "on a slow network, a village stays on the map while the next ones are bein
 test "a village that couldn't be saved comes off the map again" with test_tabs {
   play(() => {
     party = gathered()
-    tab = party.host().open_tab("/picnics/{party.id}")
+    tab = party.open_tab(0)
     tab.set_network(:offline)
     tab.click("A1")
     expect tab.count(css(".village")) == 7
@@ -448,7 +448,7 @@ test "Undo brings back the map as the host last made it or let it stand" (steps:
   set_time_limit(120s)
   play(() => {
     party = gathered()
-    tab = party.host().open_tab("/picnics/{party.id}")
+    tab = party.open_tab(0)
     var kept = test_county()
     for step in steps {
       match step {
@@ -485,8 +485,7 @@ test "whatever the host presses, the map ends as it would on a fast network" (st
   play(() => {
     fast = gathered()
     slow = gather([fast.guest()], title: "Slow")
-    (fast_tab, slow_tab) =
-      (fast.host().open_tab("/picnics/{fast.id}"), slow.host().open_tab("/picnics/{slow.id}"))
+    (fast_tab, slow_tab) = (fast.open_tab(0), slow.open_tab(0))
     for (step, lag) in steps {
       is_small = fast.details().county.size is :small
       target: Str = match step {
@@ -546,7 +545,7 @@ test "a player isn't asked to join a rematch that has started without them" with
     rematch = party.host().send(Server.hosting.play_again(party.id))
     party.host().send(Server.guests.add_computer(rematch))
     party.host().send(Server.hosting.start(rematch))
-    expect not party.guest().open_tab("/picnics/{party.id}").is_visible("Join the rematch")
+    expect not party.open_tab(1).is_visible("Join the rematch")
   })
 }
 
@@ -580,7 +579,7 @@ test "whatever becomes of a rematch, its button is offered exactly when it would
       }
     }
 
-    is_offered = bo.open_tab("/picnics/{party.id}").count(css(".turn button")) == 1
+    is_offered = party.open_tab(1).count(css(".turn button")) == 1
     expect bo.post_call(again).status() == if is_offered { 200 } else { 400 }
   })
 }
@@ -599,16 +598,16 @@ fn rematch_for(count: Int) -> (Party, Party) {
   (first, Party { id: ids[0], people: people[..count] })
 }
 
-fn expect_led_to_rematch(player: TestClient, first: Party, rematch: Party) {
-  tab = player.open_tab("/picnics/{first.id}")
+fn expect_led_to_rematch(first: Party, seat: Int, rematch: Party) {
+  tab = first.open_tab(seat)
   tab.click("Join the rematch")
   expect tab.address() == "/picnics/{rematch.id}"
   tab.close()
 }
 
 // The earlier picnic says this in place of its button, and asking anyway changes nothing.
-fn expect_kept_out(player: TestClient, first: Party, notice: Str, refusal: Str) {
-  tab = player.open_tab("/picnics/{first.id}")
+fn expect_kept_out(first: Party, seat: Int, notice: Str, refusal: Str) {
+  (player, tab) = (copy first.people[seat], first.open_tab(seat))
   expect tab.is_visible(notice) and tab.count(css(".turn button")) == 0
   tab.close()
   expect player.send(Server.hosting.play_again(first.id)) fails e and e.message == refusal
@@ -621,14 +620,14 @@ test "after a new link, the earlier picnic leads those with a seat to the same r
   play(() => {
     (first, rematch) = rematch_for(2)
     rematch.host().send(Server.guests.new_link(rematch.id))
-    for player in first.people[..2] { expect_led_to_rematch(player, first, rematch) }
+    for seat in 0..2 { expect_led_to_rematch(first, seat, rematch) }
 
     cy = first.people[2]
-    expect_kept_out(cy, first, ask_for_link, ask_for_link)
+    expect_kept_out(first, 2, ask_for_link, ask_for_link)
     code = rematch.details().invitation
     expect not cy.post_call(Server.picnics.one(first.id)).contains(code)
     _ = cy.send(Server.guests.accept(code))
-    expect_led_to_rematch(cy, first, rematch)
+    expect_led_to_rematch(first, 2, rematch)
   })
 }
 
@@ -637,32 +636,30 @@ test "a rematch that a guest was removed from is the only one, until it's called
   set_time_limit(120s)
   play(() => {
     (first, rematch) = rematch_for(3)
-    (id, ann, bo, cy) = (copy rematch.id, rematch.host(), rematch.guest(), copy rematch.people[2])
+    (id, ann, bo) = (copy rematch.id, rematch.host(), rematch.guest())
     ann.send(Server.guests.remove(id, calls.Seen.of(rematch.details().guests[2])))
-    expect_kept_out(cy, first, ask_for_link, ask_for_link)
-    expect_led_to_rematch(bo, first, rematch)
+    expect_kept_out(first, 2, ask_for_link, ask_for_link)
+    expect_led_to_rematch(first, 1, rematch)
 
     too_late = "The rematch is full, or has started without you."
     match each("call off", "fill", "finish") {
       "call off" => {
         ann.send(Server.hosting.call_off(id))
-        for player in first.people {
-          expect player.open_tab("/picnics/{first.id}").is_visible("Play again")
-        }
+        for seat in 0..3 { expect first.open_tab(seat).is_visible("Play again") }
       }
       "fill" => {
         for _ in 0..4 { ann.send(Server.guests.add_computer(id)) }
-        expect_kept_out(cy, first, too_late, "Every seat at this picnic is taken.")
+        expect_kept_out(first, 2, too_late, "Every seat at this picnic is taken.")
       }
       else => {
         ann.send(Server.hosting.lay_out(id, pie_on_g7()))
         rematch.start()
-        expect_kept_out(cy, first, too_late, "This picnic has already started.")
+        expect_kept_out(first, 2, too_late, "This picnic has already started.")
         rematch.play_games([[1, 0]])
         bo.send(Server.results.remove(id))
         expect_kept_out(
-          bo,
           first,
+          1,
           "You've removed the rematch from your Results.",
           "You've removed that picnic from your Results.",
         )

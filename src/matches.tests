@@ -277,7 +277,7 @@ test "the table has each game's scores, and ranks by the total and then by games
   set_time_limit(120s)
   play(() => {
     party = started_match(["Ann", "Bo", "Cy"])
-    tab = party.people[2].open_tab("/picnics/{party.id}")
+    tab = party.open_tab(2)
     expect table_rows(tab) == ["1 Ann 0 0 0", "1 Bo 0 0 0", "1 Cy 0 0 0"]
     party.play_games([[2, 1, 0], [2, 1, 0]])
     wait(2s)
@@ -305,7 +305,7 @@ test "a stand-in keeps the leaver's points in the table" with test_tabs {
     party = started_match(["Ann", "Bo", "Cy"])
     party.play_out([0, 2, 1])
     party.guest().send(Server.guests.leave(party.id))
-    tab = party.host().open_tab("/picnics/{party.id}")
+    tab = party.open_tab(0)
     expect table_rows(tab) == ["1 Bo's stand-in 2 2 1", "2 Cy 1 1 0", "3 Ann 0 0 0"]
     expect tab.is_visible("Bo's stand-in is first, with 2")
   })
@@ -323,7 +323,7 @@ test "between games, every player reads who is first in the table" with test_tab
     )
     party = started_match(["Ann", "Bo", "Cy"])
     party.play_games(games)
-    tabs = party.people.map(player => player.open_tab("/picnics/{party.id}"))
+    tabs = List.filled_by(3, seat => party.open_tab(seat))
     for tab in tabs { expect tab.texts(css(".first-place")) == [line] }
 
     party.press_next()
@@ -337,7 +337,7 @@ test "games won decide who is first between level totals" with test_tabs {
   play(() => {
     party = started_match(["Ann", "Bo", "Cy", "Di"])
     party.play_games([[2, 0, 0, 0], [0, 1, 0, 0], [0, 1, 0, 0]])
-    tab = party.host().open_tab("/picnics/{party.id}")
+    tab = party.open_tab(0)
     expect tab.texts(css(".first-place")) == ["Bo is first, with 2"]
   })
 }
@@ -370,7 +370,7 @@ test "all six games of the largest match fit on a phone" with test_tabs {
   play(() => {
     party = started_match(["Ann", "Bartholomew".repeat(5), "Cy", "Di", "Ed", "Flo"])
     party.play_games(List.filled(6, [1, 1, 1, 0, 0, 0]))
-    tab = party.host().open_tab("/picnics/{party.id}")
+    tab = party.open_tab(0)
     tab.resize(390, 800)
     (card, rows) =
       (tab.bounding_box(css(".match-table")), tab.bounding_box(css(".match-table table")))
@@ -384,7 +384,7 @@ test "a press that's held up until the next game is over doesn't begin another" 
   play(() => {
     party = started_match(["Ann", "Bo", "Cy"])
     party.play_out([2, 1, 0])
-    cy = party.people[2].open_tab("/picnics/{party.id}")
+    cy = party.open_tab(2)
     cy.set_network(:late_request(8s))
     cy.click("Next game")
     party.press_next()
@@ -402,7 +402,7 @@ test "a player can look back through any game, whose moves stay with whoever mad
     party = started_match(["Ann", "Bo", "Cy"])
     party.play_games([[2, 1, 0], [0, 2, 1]])
     party.guest().send(Server.guests.leave(party.id))
-    tab = party.host().open_tab("/picnics/{party.id}")
+    tab = party.open_tab(0)
     expect tab.is_visible("Bo (left) wins game 2")
 
     party.press_next()
@@ -429,7 +429,7 @@ test "after a restart, looking back at the first game shows the host's map" with
   play(() => {
     party = started_match(["Ann", "Bo"], county: thirty_villages())
     party.play_out([0, 0])
-    tab = party.guest().open_tab("/picnics/{party.id}")
+    tab = party.open_tab(1)
     tab.type("Look back", "0")
     party.press_next()
     wait(2s)
@@ -455,7 +455,7 @@ fn shows_map(tab: BrowserTab, county: County) -> Bool {
 test "nothing that a player is sent during a game has the next one's map" with test_tabs {
   play(() => {
     party = started_match(["Ann", "Bo"], county: thirty_villages())
-    tab = party.guest().open_tab("/picnics/{party.id}")
+    tab = party.open_tab(1)
     party.play_out([0, 0])
     for path in ["/", "/results", "/picnics/{party.id}"] { tab.visit(path) }
     sent = tab.received_text()

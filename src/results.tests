@@ -210,7 +210,7 @@ test "two players who each remove a picnic twice, all at once, both lose it for 
   play(() => {
     party = started()
     party.play_until(whole_game.size)
-    (players, call) = ([party.host(), party.guest()], Server.results.remove(party.id))
+    (players, call) = (copy party.people, Server.results.remove(party.id))
     simulate(only: [], () => {
       expect tasks.map_index(4, i => players[i % 2].post_call(call).status())
         == [200, 200, 200, 200]

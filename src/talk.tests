@@ -64,7 +64,7 @@ test "a guest can't pass for the host by having her name, even after leaving" wi
   play(() => {
     party = gather(ann_and(["Ann"]))
     party.guest().send(Server.talk.say(party.id, "hello"))
-    tab = party.host().open_tab("/picnics/{party.id}")
+    tab = party.open_tab(0)
     expect tab.texts(css(".lines p")) == ["Ann (2): hello"]
     party.guest().send(Server.guests.leave(party.id))
     expect becomes_true(2s, () => tab.texts(css(".lines p")) == ["Ann (left): hello"])

@@ -171,7 +171,7 @@ test "a copy that would score doesn't look like a village that's already fed" wi
   play(() => {
     party = started()
     party.play_until(5)
-    ann = party.host().open_tab("/picnics/{party.id}")
+    ann = party.open_tab(0)
     ann.click("Try north")
 
     // Ann's pies would feed G6 and L6, and three other villages have been fed.
@@ -229,7 +229,7 @@ test "one click picks the square that's under a dish's tip" with test_tabs {
   play(() => {
     party = gather(all_joined(["Ann", "Bo"]), county: pie_on_g7()).started()
     party.send_move(party.host(), :place(at(6, 6), :pie))
-    bo = party.guest().open_tab("/picnics/{party.id}")
+    bo = party.open_tab(1)
     bo.resize(1280, 800)
     g8 = bo.bounding_box("G8")
     expect show_tip(bo, ".dish").overlaps(g8)
@@ -243,7 +243,7 @@ test "whichever tip is showing, the pointer reaches the map through all of it" w
   play(() => {
     party = started()
     party.play_until(each(2, 4))  // It's time to unfold, or to set a dish.
-    tab = party.host().open_tab("/picnics/{party.id}")
+    tab = party.open_tab(0)
     (width, height) = each((1280, 800), (700, 1400))
     tab.resize(width, height)
     wait(2s)
@@ -280,7 +280,7 @@ test "whichever tip is showing, the pointer reaches the map through all of it" w
 test "a dish is set once, whatever the network does" with test_tabs {
   play(() => {
     party = started()
-    ann = party.host().open_tab("/picnics/{party.id}")
+    ann = party.open_tab(0)
     ann.set_network(each(:lost_request(1), :lost_reply(1), :repeat(5s)))
     set_dish(ann, "pie", "G7")
     wait(45s)
@@ -308,7 +308,7 @@ test "a player can look back at any move, but can't play from there" with test_t
   play(() => {
     party = started()
     party.play_until(6)
-    ann = party.host().open_tab("/picnics/{party.id}")
+    ann = party.open_tab(0)
     expect ann.is_visible("Ann unfolded north. Ann +2.") and ann.count(css(".dish")) == 12
     ann.type("Look back", "4")
     expect ann.is_visible("Bo set berries on J7. Bo +1.") and ann.count(css(".dish")) == 5
@@ -357,7 +357,7 @@ test "at 390 by 800, the button that sets a dish is clear of the bottom bar" wit
 test "a hidden tab's title says when it's your turn" with test_tabs {
   play(() => {
     party = started()
-    bo = party.guest().open_tab("/picnics/{party.id}")
+    bo = party.open_tab(1)
     bo.hide()
     expect bo.title() == "Sunday lunch"
     wait(1m)
