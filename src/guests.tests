@@ -1,5 +1,5 @@
 import tasks
-import test_tabs { css, open_tab }
+import test_tabs { BrowserTab, css, open_tab }
 import server/saved_state
 import server/scenarios { TestClient, kill, start, wait }
 import ../share/game { at }
@@ -483,6 +483,53 @@ test "an invitation that's opened too late says so" with test_tabs {
   play(() => {
     tab = joined("Cy").open_tab("/invitations/{started().details().invitation}")
     expect tab.is_visible("This picnic has already started.") and not tab.is_visible("Take a seat")
+  })
+}
+
+test "an invitation tells a visitor to sign in, and doesn't show them the title" with test_tabs {
+  play(() => {
+    party = gather(all_joined(["Ann", "Bo"]), is_match: true)
+    tab = open_tab("/invitations/{party.details().invitation}")
+    expect tab.is_visible(
+      "You've been invited to a picnic. Sign in or create an account to take your seat."
+    )
+    expect not tab.has_text(css("body"), "Sunday lunch")
+    expect not tab.received_text().contains("Sunday lunch")
+  })
+}
+
+// The blanket's first column and row, and its width and height, as they're drawn in a small county.
+fn drawn_blanket(tab: BrowserTab) -> List<Int> {
+  (meadow, cloth) = (tab.bounding_box(css(".meadow")), tab.bounding_box(css(".cloth")))
+  [cloth.x - meadow.x, cloth.y - meadow.y, cloth.width, cloth.height].map(length => {
+    (length / meadow.width * 15.0).round().to_int() else panic("the map has no width")
+  })
+}
+
+test "computer guests come in their order, and the blanket grows with the seats" with test_tabs {
+  set_time_limit(120s)
+  play(() => {
+    tab = gather([joined("Ann")]).open_tab(0)
+    expect drawn_blanket(tab) == [6, 6, 3, 2]  // That's G7 to I8.
+
+    var names: List<Text> = ["Ann (you)"]
+    for (name, width, height) in [
+      ("Aunt Mabel", 3, 2),
+      ("The Vicar", 3, 3),
+      ("Farmer Giles", 3, 3),
+      ("Miss Pym", 4, 3),
+      ("Major Crumb", 4, 3),
+    ] {
+      tab.click("Add a computer guest")
+      names.push("{name} (computer)")
+      expect tab.texts(css(".name")) == names and drawn_blanket(tab) == [6, 6, width, height]
+    }
+
+    tab.click("Remove The Vicar")
+    vicar = names.remove(2)
+    expect tab.count(css("dialog")) == 0 and tab.texts(css(".name")) == names
+    tab.click("Add a computer guest")
+    expect tab.texts(css(".name")) == names + [vicar]
   })
 }
 

@@ -14,6 +14,7 @@ import ./helpers/screens { click_slowly }
 import ./main { play }
 import ./picnics
 import ./results
+import ./talk
 
 with scenarios
 
@@ -325,6 +326,35 @@ test "the host dots the map by clicks and keys, and a guest watches" with test_t
   })
 }
 
+test "a click changes a village's food, and a second takes the village away" with test_tabs {
+  play(() => {
+    party = gathered()
+    tab = party.open_tab(0)
+    expect tab.attribute(css("button.food-berries"), "aria-pressed") == "true"
+    tab.click("L7")
+    expect party.details().county.villages.get(at(11, 6)) == Food.berries
+    expect tab.count(css(".village")) == 6
+    expect tab.texts(css(".choices small"))
+      == ["2 villages", "1 village", "2 villages", "1 village"]
+
+    tab.click("L7")
+    expect not party.details().county.villages.has(at(11, 6))
+    expect tab.texts(css(".choices small")) == ["1 village", "1 village", "2 villages", "1 village"]
+  })
+}
+
+test "a title has up to 60 characters, however many bytes they take" with test_tabs {
+  play(() => {
+    tab = joined("Ann").open_tab("/")
+    tab.type("Name of the picnic", "é".repeat(61))
+    tab.click("Host a picnic")
+    expect tab.is_visible("Name your picnic, in up to 60 characters.") and tab.address() == "/"
+    tab.type("Name of the picnic", "é".repeat(60))
+    tab.click("Host a picnic")
+    expect tab.texts(css("h1")) == ["é".repeat(60)]
+  })
+}
+
 test "the host chooses one game or a match, and a guest and the invitation show which"
     with test_tabs {
   play(() => {
@@ -535,6 +565,26 @@ test "one player starts a rematch, and the other is offered a seat" with test_ta
     wait(2s)
     ann.click("Join the rematch")
     expect ann.texts(css(".name")) == ["Bo", "Ann (you)"]
+  })
+}
+
+test "a rematch has the title and the county's size, but new villages and an empty chat"
+    with test_tabs {
+  set_time_limit(120s)
+  play(() => {
+    one_village = County { size: :large, villages: Map.of([at(0, 0)], it => (it, Food.pie)) }
+    party = gather(all_joined(["Ann", "Bo"]), county: one_village).started()
+    party.host().send(Server.talk.say(party.id, "Good luck"))
+    party.play_out([0, 0])
+    bo = party.open_tab(1)
+    expect bo.texts(css(".lines p")) == ["Ann: Good luck"]
+    bo.click("Play again")
+
+    expect bo.address() != "/picnics/{party.id}" and bo.texts(css("h1")) == ["Sunday lunch"]
+    expect bo.texts(css(".match-note b")) == ["One game."] and bo.count(css(".lines p")) == 0
+    expect bo.attribute(css("button", text: "27 × 27"), "aria-pressed") == "true"
+    expect bo.count(css(".village")) == 176
+    expect bo.texts(css(".choices small")) == List.filled(4, Text("44 villages"))
   })
 }
 

@@ -3,9 +3,9 @@ import test_tabs { css }
 import server/saved_state
 import server/scenarios
 import ../share/county { Food }
-import ./account { joined }
+import ./account { all_joined, joined }
 import ./helpers/counties { test_county }
-import ./helpers/parties { started }
+import ./helpers/parties { gather, started }
 import ./hosting
 import ./main { play }
 import ./picnic { Picnic }
@@ -24,6 +24,14 @@ test "the first screen lists a player's own picnics, starting with those that wa
     expect tab.texts(css(".picnic .status")) == ["Your turn to set a dish", "Gathering guests"]
     expect party.guest().open_tab("/").texts(css(".picnic .status")) == ["Ann is setting a dish"]
     expect joined("Cy").open_tab("/").has_text(css("main"), "The county is hungry.")
+  })
+}
+
+test "a match that hasn't started has no game's number on its card" with scenarios, test_tabs {
+  play(() => {
+    tab = gather(all_joined(["Ann", "Bo"]), is_match: true).guest().open_tab("/")
+    expect tab.texts(css(".picnic :is(h2, .game-title, .status)"))
+      == ["Sunday lunch", "Match", "Gathering guests"]
   })
 }
 

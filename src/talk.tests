@@ -26,6 +26,19 @@ test "players see what each other has said, in order" with test_tabs {
   })
 }
 
+test "a line has up to 300 characters, however many bytes they take" with test_tabs {
+  play(() => {
+    tab = gathered().open_tab(0)
+    tab.type("Say something", "é".repeat(301))
+    tab.click("Send")
+    expect tab.is_visible("Say something, in up to 300 characters.")
+    expect tab.count(css(".lines p")) == 0
+    tab.type("Say something", "é".repeat(300))
+    tab.click("Send")
+    expect tab.texts(css(".lines p")) == ["Ann: {"é".repeat(300)}"]
+  })
+}
+
 test "a picnic shows its own latest hundred lines" {
   play(() => {
     party = gathered()

@@ -208,6 +208,20 @@ test "a square that's picked while waiting is dropped if someone else takes it" 
   })
 }
 
+test "the arrow keys skip a square that's taken, and stop at the blanket's edge" with test_tabs {
+  play(() => {
+    party = started()
+    party.send_move(party.host(), :place(at(7, 6), :pie))
+    bo = party.open_tab(1)
+    bo.click("G7")
+    for (arrow, square) in [("right", "I7"), ("down", "I8"), ("down", "I8")] {
+      bo.press(arrow)
+      bo.press("enter")
+      expect bo.texts(css(".turn .primary")) == ["Set berries on {square}"]
+    }
+  })
+}
+
 // Clicks at this point of the window, which has to be on the map. It fails if anything else is
 // there.
 fn click_map_at(tab: BrowserTab, x: F64, y: F64) {
@@ -315,6 +329,22 @@ test "a player can look back at any move, but can't play from there" with test_t
     expect ann.texts(css(".score")) == ["1", "2"] and ann.count(css(".square")) == 0
     ann.click("Back to the present")
     expect ann.texts(css(".score")) == ["3", "2"] and ann.count(css(".square")) == 12
+  })
+}
+
+test "a wrong dish's tip says what was wanted, and looking back reaches the bare blanket"
+    with test_tabs {
+  play(() => {
+    party = started()
+    party.play_until(6)
+    ann = party.open_tab(0)
+    wait(2s)  // The blanket is still opening.
+    _ = show_tip(ann, ".dish[aria-label^='H5:']")
+    expect ann.texts(role(:tooltip)) == ["H5: Bo's cheese, but Great Pickleham wanted salad"]
+
+    ann.type("Look back", "0")
+    expect ann.is_visible("The blanket was laid down.")
+    expect ann.count(css(".village")) == 6 and ann.count(css(".dish")) == 0
   })
 }
 
