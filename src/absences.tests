@@ -29,7 +29,7 @@ fn waiting_for_cy() -> Party {
   party
 }
 
-fn seat_names(party: Party) -> List<Text> { party.details().guests.map(guest => guest.name) }
+fn names_at(party: Party) -> List<Text> { party.details().guests.map(guest => guest.name) }
 
 test "only the host gives a seat away, and only that of the guest whose turn has waited" {
   play(() => {
@@ -55,7 +55,7 @@ test "only the host gives a seat away, and only that of the guest whose turn has
     wait(1h)
     expect party.details() == before
     ann.send(Server.absences.give_seat(id, 2))
-    expect seat_names(party) == ["Ann", "Bo", "Cy's stand-in"]
+    expect names_at(party) == ["Ann", "Bo", "Cy's stand-in"]
     expect ann.send(Server.talk.recent(id)).map(line => line.speaker) == ["Cy (left)"]
     expect ann.send(Server.absences.give_seat(id, 2)) fails e and e.message == not_their_turn
   })
@@ -227,7 +227,7 @@ test "a guest who moves while the host is being asked keeps their seat for ten m
     wait(2s)
     ann.click("Give it away")
     expect ann.has_text(css("body"), too_soon) and ann.is_visible("Cy is choosing an edge")
-    expect seat_names(party) == ["Ann", "Bo", "Cy"]
+    expect names_at(party) == ["Ann", "Bo", "Cy"]
 
     for (time, offered) in [(due - 1s, false), (due + lag, true)] {
       wait(time - Clock.now())
@@ -251,7 +251,7 @@ test "a question about one guest never gives away the seat of the next" with tes
 
     wait(11m)
     ann.click("Give it away")
-    expect seat_names(party) == ["Ann", "Bo", "Cy"] and ann.has_text(css("body"), not_their_turn)
+    expect names_at(party) == ["Ann", "Bo", "Cy"] and ann.has_text(css("body"), not_their_turn)
     expect offers(ann) == ["Give Bo's seat to the computer"]
   })
 }
@@ -286,7 +286,7 @@ test "in a match, nobody is waited for between games, and the host's seat is nev
     tab = party.open_tab(0)
     expect tab.is_visible("Your turn to set a dish") and offers(tab).is_empty()
     for player in party.people { expect player.send(Server.absences.give_seat(id, 0)) fails _ }
-    expect seat_names(party) == ["Ann", "Bo's stand-in", "Cy"]
+    expect names_at(party) == ["Ann", "Bo's stand-in", "Cy"]
   })
 }
 

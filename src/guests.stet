@@ -1,10 +1,10 @@
 // Who is at a picnic, and how they come and go.
 import calls { Seen }
 import server/backend { Tx, User }
-import ./account
 import ./namesakes
 import ./picnic { Picnic, Player }
 import ./picnic_rules
+import ./seat_names
 import ./state { State }
 
 // Seats and namesakes' numbers move up when someone leaves, so only `user_id` says who it is.
@@ -30,7 +30,7 @@ pub fn list(db: State, picnic: Picnic, sent_to: Str) -> List<Guest> {
   claim names_differ(result)
   claim keeps_ids_private(result, picnic, sent_to)
 
-  names = seat_names(db, picnic)
+  names = seat_names.current(db, picnic)
   List.filled_by(picnic.players.size, seat => match picnic.players[seat] {
     :person(id) => Guest {
       seat,
@@ -48,27 +48,6 @@ pub fn list(db: State, picnic: Picnic, sent_to: Str) -> List<Guest> {
     }
   })
 }
-
-// What each seat is called, wherever it's shown.
-pub fn seat_names(db: State, picnic: Picnic) -> List<Text> {
-  namesakes.numbered(picnic.players.map(player => match player {
-    :person(id) => shown_name(db, id)
-    :computer(name) => namesakes.tidied(name)
-  }))
-}
-
-// What to call the players of a game that's over. Whoever has left since still made its moves.
-pub fn past_names(db: State, picnic: Picnic, players: [Player]) -> List<Text> {
-  names = seat_names(db, picnic)
-  namesakes.numbered(List.filled_by(players.size, seat => match players[seat] {
-    :person(id) if picnic.seat_of(id) is none => leavers_name(db, id)
-    else => copy names[seat]
-  }))
-}
-
-pub fn leavers_name(db: State, user_id: Str) -> Text { "{shown_name(db, user_id)} (left)" }
-
-fn shown_name(db: State, user_id: Str) -> Text { namesakes.tidied(account.name_of(db, user_id)) }
 
 // Whether the user can take up an invitation. They only learn the picnic's id once they have.
 pub type Welcome = open | seated(id: Text) | closed(reason: Text) | removed
@@ -241,7 +220,7 @@ export mutation leave(edit db: State, edit tx: Tx, id: Text) {
 }
 
 pub fn stand_in_for(db: State, user_id: Str) -> Player {
-  :computer("{shown_name(db, user_id)}'s stand-in")
+  :computer(seat_names.of_stand_in(db, user_id))
 }
 
 const no_seats = "Every seat at this picnic is taken."

@@ -4,6 +4,7 @@ import ../share/county { County }
 import ../share/game { Move }
 import ./guests { Guest, Welcome }
 import ./picnic { Player, Stage }
+import ./seat_names
 import ./state { Seated, State }
 
 // What the page needs to replay one game of a picnic.
@@ -43,7 +44,7 @@ fn Details.new(user: User, db: State, seated: Seated) -> Details {
     game_index: picnic.game_index(),
     earlier_games: [],
     final_scores: picnic.final_scores(),
-    final_names: picnic.games_over().map(past => guests.past_names(db, picnic, past.players)),
+    final_names: picnic.games_over().map(past => seat_names.in_past_game(db, picnic, past.players)),
     my_seat: seated.seat,
     is_host: seated.is_host,
     rematch: db.rematch(seated).map(((id, next)) => guests.rematch_welcome(user.id, id, next)),

@@ -1,7 +1,7 @@
 // What the players at a picnic say to each other.
 import server/backend { Tx, User }
-import ./guests
 import ./picnic { RemarkText, max_remarks }
+import ./seat_names
 import ./state { State }
 
 // `seat` is none if the speaker has left.
@@ -10,12 +10,12 @@ pub data Line { key id: Text, speaker: Text, seat: Int?, text: Text }
 // The latest lines, starting with the oldest.
 export query recent(user: User, db: State, id: Text) -> List<Line> {
   seated = db.seated(user.id, id)
-  names = guests.seat_names(db, seated.picnic)
+  names = seat_names.current(db, seated.picnic)
   db.latest_remarks(seated, max_remarks).reversed().map(((remark_id, remark)) => {
     seat = seated.picnic.seat_of(remark.speaker_id)
     speaker: Text = match seat {
       some(at) => names[at]
-      none => guests.leavers_name(db, remark.speaker_id)
+      none => seat_names.of_leaver(db, remark.speaker_id)
     }
 
     Line { id: remark_id, speaker, seat, text: remark.text }

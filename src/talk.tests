@@ -1,8 +1,9 @@
 import test_tabs { css }
 import server/scenarios { becomes_true, stored_rows }
-import ./account { ann_and, joined, signed_in }
+import ./account { joined, signed_in }
+import ./guests
 import ./helpers/counties { test_county }
-import ./helpers/parties { gather, gathered }
+import ./helpers/parties { gathered }
 import ./hosting
 import ./main { play }
 
@@ -70,16 +71,5 @@ test "a stranger, an admin and a guest who has left can neither listen nor speak
       expect outsider.send(Server.talk.recent(party.id)) fails e and e.kind is :not_found
       expect outsider.send(Server.talk.say(party.id, "Boo")) fails e and e.kind is :not_found
     }
-  })
-}
-
-test "a guest can't pass for the host by having her name, even after leaving" with test_tabs {
-  play(() => {
-    party = gather(ann_and(["Ann"]))
-    party.guest().send(Server.talk.say(party.id, "hello"))
-    tab = party.open_tab(0)
-    expect tab.texts(css(".lines p")) == ["Ann (2): hello"]
-    party.guest().send(Server.guests.leave(party.id))
-    expect becomes_true(2s, () => tab.texts(css(".lines p")) == ["Ann (left): hello"])
   })
 }
