@@ -49,29 +49,14 @@ pub fn list(db: State, picnic: Picnic, sent_to: Str) -> List<Guest> {
   })
 }
 
-// Whether the user can take up an invitation. They only learn the picnic's id once they have.
+// Whether the user can take up an invitation or a rematch. They only learn the picnic's id once
+// they have.
 pub type Welcome = open | seated(id: Text) | closed(reason: Text) | removed
 
-pub fn welcome(user_id: Str, id: Str, picnic: Picnic) -> Welcome {
+fn welcome(user_id: Str, id: Str, picnic: Picnic) -> Welcome {
   if picnic.is_removed_by(user_id) { return :removed }
   if picnic.seat_of(user_id) is not none { return :seated(id) }
   if why_closed(picnic) is some(reason) { :closed(reason) } else { :open }
-}
-
-// The same for someone who played at the picnic before this one, and so comes without a link.
-pub fn rematch_welcome(user_id: Str, id: Str, rematch: Picnic) -> Welcome {
-  if needs_link(user_id, rematch) { return :closed(ask_for_link) }
-  usual = welcome(user_id, id, rematch)
-  if usual is :closed(_) {
-    :closed("The rematch is full, or has started without you.")
-  } else {
-    usual
-  }
-}
-
-// A link would be of no use once the rematch is full or has started.
-fn needs_link(user_id: Str, rematch: Picnic) -> Bool {
-  rematch.has_new_link and rematch.seat_of(user_id) is none and why_closed(rematch) is none
 }
 
 pub data Invitation { title: Text, is_match: Bool, guests: List<Guest>, welcome: Welcome }
@@ -98,6 +83,7 @@ export query invitation(user: User, db: State, code: Text) -> Invitation {
   }
 }
 
+// Returns the picnic's id. Accepting twice, as from two tabs, takes one seat.
 export mutation accept(edit db: State, edit tx: Tx, code: Text) -> Text {
   claim if succeeds {
     (old db).saved_picnic(result)?.invitation == code and db.may_open(tx.user_id, result)
@@ -105,21 +91,8 @@ export mutation accept(edit db: State, edit tx: Tx, code: Text) -> Text {
 
   claim if succeeds { db.changes_only(old db, result) }
 
-  take_seat(edit db, tx, code)
-}
-
-pub fn join_rematch(edit db: State, tx: Tx, rematch: Picnic) -> Text {
-  if needs_link(tx.user_id, rematch) { fail calls.invalid(ask_for_link) }
-  take_seat(edit db, tx, rematch.invitation)
-}
-
-// Returns the picnic's id. Accepting twice, as from two tabs, takes one seat.
-fn take_seat(edit db: State, tx: Tx, code: Str) -> Text {
   (id, picnic) = db.invited_to(code)
-  if picnic.is_removed_by(tx.user_id) {
-    fail calls.invalid("You've removed that picnic from your Results.")
-  }
-
+  if picnic.is_removed_by(tx.user_id) { fail calls.invalid(was_removed) }
   if picnic.seat_of(tx.user_id) is none {
     db.save_picnic(tx, id, joined_by(picnic, :person(tx.user_id)))
   }
@@ -224,16 +197,16 @@ pub fn stand_in_for(db: State, user_id: Str) -> Player {
 }
 
 const no_seats = "Every seat at this picnic is taken."
-const ask_for_link = "Ask the rematch's host for its link."
+pub const was_removed = "You've removed that picnic from your Results."
 const host_stays = "The host can't leave, but can call the picnic off."
 
-fn why_closed(picnic: Picnic) -> Text? {
+pub fn why_closed(picnic: Picnic) -> Text? {
   if picnic.stage is not :gathering { return "This picnic has already started." }
   if picnic.is_full() { return no_seats }
   none
 }
 
-fn joined_by(take picnic: Picnic, take player: Player) -> Picnic {
+pub fn joined_by(take picnic: Picnic, take player: Player) -> Picnic {
   if why_closed(picnic) is some(reason) { fail calls.invalid(reason) }
   picnic.players.push(player)
   picnic

@@ -1,11 +1,13 @@
 // What a host does.
+part rematches
+
 import calls
 import server/backend { Tx }
 import ../share/county { County, Food, min_players, scattered }
 import ../share/grid { Square }
-import ./guests
+import ./guests { Welcome }
 import ./picnic { Picnic, Title, max_hosted_per_day }
-import ./state { State }
+import ./state { Seated, State }
 
 // The first screen draws every unfinished picnic.
 const max_unfinished = 20
@@ -16,31 +18,6 @@ export mutation create(edit db: State, edit tx: Tx, county: County, title: Title
       and (old db).hosted_in_last_day(tx.user_id, tx.now) < max_hosted_per_day)
 
   picnic = new_picnic(db, edit tx, title, county)
-  db.add_picnic(edit tx, picnic)
-}
-
-// The first player who asks hosts the rematch, with the same computer guests. Each of the others
-// gets a seat only when they ask too, so that nobody who has gone home holds it up.
-export mutation play_again(edit db: State, edit tx: Tx, id: Text) -> Text {
-  // If there's a rematch, that's where this leads, and a new link keeps out whoever has no seat.
-  claim every next_id: Text {
-    if succeeds and (old db).saved_picnic(next_id) is some(next) and next.rematch_of == id {
-      result == next_id
-        and db.changes_only(old db, next_id)
-        and (not next.has_new_link or next.players.has(:person((old tx).user_id)))
-    }
-  }
-
-  seated = db.seated(tx.user_id, id)
-  last = seated.picnic
-  if last.stage is not :finished(_) { fail calls.invalid("Finish this picnic first.") }
-  if db.rematch(seated) is some((_, next)) { return guests.join_rematch(edit db, tx, next) }
-
-  var picnic = new_picnic(db, edit tx, last.title, scattered(last.county.size, tx.now.ms()))
-  picnic.players.append(last.players.filter(player => guests.is_computer_guest(player)))
-  picnic.is_match = last.is_match
-  picnic.rematch_of = id
-  prove db.hosted_in_last_day(picnic.host_id, tx.now) < max_hosted_per_day
   db.add_picnic(edit tx, picnic)
 }
 

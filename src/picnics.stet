@@ -3,6 +3,7 @@ import server/backend { User }
 import ../share/county { County }
 import ../share/game { Move }
 import ./guests { Guest, Welcome }
+import ./hosting
 import ./picnic { Player, Stage }
 import ./seat_names
 import ./state { Seated, State }
@@ -47,7 +48,7 @@ fn Details.new(user: User, db: State, seated: Seated) -> Details {
     final_names: picnic.games_over().map(past => seat_names.in_past_game(db, picnic, past.players)),
     my_seat: seated.seat,
     is_host: seated.is_host,
-    rematch: db.rematch(seated).map(((id, next)) => guests.rematch_welcome(user.id, id, next)),
+    rematch: db.rematch(seated).map(((id, next)) => hosting.rematch_welcome(user.id, id, next)),
     changed_at: picnic.changed_at,
   }
 }

@@ -6,7 +6,6 @@ import ../share/county { Food }
 import ./account { all_joined, joined }
 import ./helpers/counties { test_county }
 import ./helpers/parties { gather, started }
-import ./hosting
 import ./main { play }
 import ./picnic { Picnic }
 import ./privacy { Request }

@@ -262,46 +262,6 @@ test "the rematch of a removed picnic carries on, and is listed once it has fini
   })
 }
 
-test "a guest can still join the rematch of a picnic that its host has removed" with scenarios {
-  play(() => {
-    party = started()
-    party.play_until(whole_game.size)
-    rematch = party.host().send(Server.hosting.play_again(party.id))
-    party.host().send(Server.results.remove(party.id))
-    expect party.guest().send(Server.hosting.play_again(party.id)) == rematch
-  })
-}
-
-test "neither its invitation nor the picnic before it leads back into a removed rematch"
-    with scenarios, test_tabs {
-  play(() => {
-    party = started()
-    party.play_until(whole_game.size)
-    (ann, bo, again) = (party.host(), party.guest(), Server.hosting.play_again(party.id))
-    rematch = Party { ..party, id: ann.send(again) }
-    _ = bo.send(again)
-    ann.send(Server.hosting.lay_out(rematch.id, test_county()))
-    rematch.start()
-    rematch.play_until(whole_game.size)
-    code = rematch.details().invitation
-    bo.send(Server.results.remove(rematch.id))
-
-    tab = bo.open_tab("/invitations/{code}")
-    expect tab.is_visible("You've removed this picnic from your Results.")
-    expect not tab.is_visible("Go to your seat") and not tab.is_visible("Take a seat")
-    tab.visit("/picnics/{party.id}")
-    expect tab.is_visible("You've removed the rematch from your Results.")
-    expect tab.count(css(".turn button")) == 0
-    for call in [again, Server.guests.accept(code)] {
-      expect bo.send(call) fails e and e.message == "You've removed that picnic from your Results."
-      expect ann.send(call) == rematch.id
-    }
-
-    expect bo.send(Server.results.mine()).outings.map(line => line.id) == [party.id]
-    expect bo.send(Server.picnics.mine()).map(shown => shown.id) == [party.id]
-  })
-}
-
 // ## Random removals, against a diary that each person keeps and crosses out
 
 // How one picnic went for its writer. `leads` has how far they were ahead of each rival, in seat
