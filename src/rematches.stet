@@ -37,7 +37,6 @@ fn host_rematch(edit db: State, edit tx: Tx, seated: Seated) -> Text {
   picnic.players.append(last.players.filter(player => guests.is_computer_guest(player)))
   picnic.is_match = last.is_match
   picnic.rematch_of = seated.id
-  prove db.hosted_in_last_day(picnic.host_id, tx.now) < max_hosted_per_day
   db.add_picnic(edit tx, picnic)
 }
 
