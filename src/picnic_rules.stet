@@ -1,4 +1,6 @@
-// The rules for a saved picnic. src/state.stet asks these about every change, whatever made it.
+// The rules for a saved picnic. state.stet and state_rules.stet ask these about every change,
+// whatever made it. In a rule about a change, `before` is none for a picnic that's being added, and
+// `after` for one that's being removed.
 import ../share/county { PlayerCount, min_players }
 import ../share/history
 import ./picnic { PastGame, Picnic, Player }
@@ -65,8 +67,7 @@ pub proof fn each_seat_leads_one_game(picnic: Picnic, count: PlayerCount) {
   }
 }
 
-// ## How a picnic may change
-// `before` is none for a picnic that's being added, and `after` for one that's being removed.
+// ## Hosting and seats
 
 pub fn only_host_arranges(before: Picnic?, after: Picnic?, user_id: Str) -> Bool {
   was = before else return after is none or after?.host_id == user_id
@@ -100,30 +101,6 @@ fn only_comes_or_goes(guest: Player, before: [Player], after: [Player]) -> Bool 
   }
 }
 
-// Not even the host can seat another person, who would have a game and a result that they never
-// asked for.
-pub fn people_seat_themselves(before: Picnic?, after: Picnic?, user_id: Str) -> Bool {
-  now = after else return true
-  now.players.all(player => {
-    player is :computer(_)
-      or player == :person(user_id)
-      or (before is some(was) and was.players.has(player))
-  })
-}
-
-// A picnic's rematch is found by `rematch_of`, which no two picnics share. So as long as that never
-// changes, there's no second rematch until the first is called off.
-pub fn a_rematch_stays_one(before: Picnic?, after: Picnic?) -> Bool {
-  (some(was), some(now)) = (before, after) else return true
-  now.rematch_of == was.rematch_of
-}
-
-// This is what keeps the earlier picnic's players out of a rematch whose link has changed.
-pub fn a_new_link_is_remembered(before: Picnic?, after: Picnic?) -> Bool {
-  (some(was), some(now)) = (before, after) else return true
-  now.has_new_link or (not was.has_new_link and now.invitation == was.invitation)
-}
-
 // During play, a seat can only go to the computer. `players_begin_each_game` covers the county of a
 // new game.
 pub fn setup_is_fixed_in_play(before: Picnic?, after: Picnic?, user_id: Str, at: Moment) -> Bool {
@@ -148,6 +125,32 @@ fn may_give_up(picnic: Picnic, seat: Int, user_id: Str, at: Moment) -> Bool {
       and picnic.game()?.seat_to_move() == seat
       and at - picnic.changed_at >= 10m)
 }
+
+// Not even the host can seat another person, who would have a game and a result that they never
+// asked for.
+pub fn people_seat_themselves(before: Picnic?, after: Picnic?, user_id: Str) -> Bool {
+  now = after else return true
+  now.players.all(player => {
+    player is :computer(_)
+      or player == :person(user_id)
+      or (before is some(was) and was.players.has(player))
+  })
+}
+
+// A picnic's rematch is found by `rematch_of`, which no two picnics share. So as long as that never
+// changes, there's no second rematch until the first is called off.
+pub fn a_rematch_stays_one(before: Picnic?, after: Picnic?) -> Bool {
+  (some(was), some(now)) = (before, after) else return true
+  now.rematch_of == was.rematch_of
+}
+
+// This is what keeps the earlier picnic's players out of a rematch whose link has changed.
+pub fn a_new_link_is_remembered(before: Picnic?, after: Picnic?) -> Bool {
+  (some(was), some(now)) = (before, after) else return true
+  now.has_new_link or (not was.has_new_link and now.invitation == was.invitation)
+}
+
+// ## Play
 
 // The wait starts afresh with each turn and whenever a seat is given up, and at no other time.
 pub fn waits_are_timed_truly(before: Picnic?, after: Picnic?, at: Moment) -> Bool {
@@ -191,14 +194,7 @@ pub fn players_begin_each_game(before: Picnic?, after: Picnic?, user_id: Str) ->
       and now.county.is_rearrangement_of(was.county))
 }
 
-// The games that are over stay as they were, and one that ends is credited to whoever is seated.
-pub fn games_that_are_over_are_kept(before: Picnic?, after: Picnic?) -> Bool {
-  (some(was), some(now)) = (before, after) else return true
-  now.games_over() == was.games_over()
-    or (now.ended_game() is some(ended)
-      and ended.players == was.players
-      and now.games_over() == was.games_over() + [ended])
-}
+// ## Results
 
 pub fn results_are_true_and_kept(before: Picnic?, after: Picnic?) -> Bool {
   if before is some(was) and was.stage is :finished(_) {
@@ -207,6 +203,15 @@ pub fn results_are_true_and_kept(before: Picnic?, after: Picnic?) -> Bool {
 
   now = after else return true
   now.stage is not :finished(_) or stage_fits_game(now)
+}
+
+// The games that are over stay as they were, and one that ends is credited to whoever is seated.
+pub fn games_that_are_over_are_kept(before: Picnic?, after: Picnic?) -> Bool {
+  (some(was), some(now)) = (before, after) else return true
+  now.games_over() == was.games_over()
+    or (now.ended_game() is some(ended)
+      and ended.players == was.players
+      and now.games_over() == was.games_over() + [ended])
 }
 
 // A player adds only their own name, once the picnic has finished, and no name is ever taken off.

@@ -2,6 +2,7 @@
 // synced to a log on disk before the reply is sent.
 part access
 part computer_turns
+part state_rules
 
 import calls
 import server/jobs
@@ -105,9 +106,10 @@ pub State is saved_state.Stored {
   staff_role = Role.staff.rank()  // The lowest rank for an export that takes `Staff`.
 
   // This runs after every change, whichever mutation, job or sign-up made it. If a rule is broken,
-  // nothing is saved.
+  // nothing is saved. An account's two rules are here, and the rest are in state_rules.stet.
   fn rules(before: State, after: State, edit tx: saved_state.Tx) {
-    State { names, picnics, remarks } = after
+    // A new table won't compile until it's listed here, which is the reminder to give it rules.
+    State { names, picnics: _, remarks: _ } = after
 
     only_own_name = names.all_changes(before.names, (member_id, _, _) => member_id == tx.user_id)
     tx.guard_rule(
@@ -115,192 +117,44 @@ pub State is saved_state.Stored {
       only_own_name or tx.role >= Role.staff.rank(),
     )
 
-    kept_hosting = tx.keeps_rule(
-      "only the host arranges a picnic",
-      picnics.all_changes(
-        before.picnics,
-        (_, was, now) => picnic_rules.only_host_arranges(was, now, tx.user_id),
-      ),
-    )
-    proved require kept_hosting
-
-    kept_setup = tx.keeps_rule(
-      "the county and the seats are fixed once play has begun",
-      picnics.all_changes(
-        before.picnics,
-        (_, was, now) => picnic_rules.setup_is_fixed_in_play(was, now, tx.user_id, tx.now),
-      ),
-    )
-    proved require kept_setup
-
-    kept_waits = tx.keeps_rule(
-      "the wait starts afresh with each turn and each departure, and at no other time",
-      picnics.all_changes(
-        before.picnics,
-        (_, was, now) => picnic_rules.waits_are_timed_truly(was, now, tx.now),
-      ),
-    )
-    proved require kept_waits
-
-    kept_turns = tx.keeps_rule(
-      "each move is legal, is made by the player whose turn it is, and is never taken back",
-      picnics.all_changes(
-        before.picnics,
-        (_, was, now) => picnic_rules.moves_are_made_in_turn(was, now, tx.user_id),
-      ),
-    )
-    proved require kept_turns
-
-    kept_results = tx.keeps_rule(
-      "a finished picnic keeps its true scores",
-      picnics.all_changes(
-        before.picnics,
-        (_, was, now) => picnic_rules.results_are_true_and_kept(was, now),
-      ),
-    )
-    proved require kept_results
-
-    kept_removals = tx.keeps_rule(
-      "a player removes a finished picnic from their own Results alone, and for good",
-      picnics.all_changes(
-        before.picnics,
-        (_, was, now) => picnic_rules.players_remove_only_their_own_results(was, now, tx.user_id),
-      ),
-    )
-    proved require kept_removals
-
-    kept_order = tx.keeps_rule(
-      "a seated person begins the next game, after the last, with the host's foods shuffled",
-      picnics.all_changes(
-        before.picnics,
-        (_, was, now) => picnic_rules.players_begin_each_game(was, now, tx.user_id),
-      ),
-    )
-    proved require kept_order
-
-    kept_games = tx.keeps_rule(
-      "a game that's over keeps its map, its moves, who made them and its scores",
-      picnics.all_changes(
-        before.picnics,
-        (_, was, now) => picnic_rules.games_that_are_over_are_kept(was, now),
-      ),
-    )
-    proved require kept_games
-
-    kept_consent = tx.keeps_rule(
-      "a person only gets a seat by taking it",
-      picnics.all_changes(
-        before.picnics,
-        (_, was, now) => picnic_rules.people_seat_themselves(was, now, tx.user_id),
-      ),
-    )
-    proved require kept_consent
-
-    kept_rematch = tx.keeps_rule(
-      "a rematch stays tied to the picnic before it",
-      picnics.all_changes(
-        before.picnics,
-        (_, was, now) => picnic_rules.a_rematch_stays_one(was, now),
-      ),
-    )
-    proved require kept_rematch
-
-    kept_link = tx.keeps_rule(
-      "once its link has changed, a picnic is marked so for good",
-      picnics.all_changes(
-        before.picnics,
-        (_, was, now) => picnic_rules.a_new_link_is_remembered(was, now),
-      ),
-    )
-    proved require kept_link
-
-    kept_pace = tx.keeps_rule(
+    within_daily_limit = tx.keeps_rule(
       "a host who has reached the daily limit adds no picnic",
-      picnics.all_changes(before.picnics, (_, was, now) => {
-        (none, some(added)) = (was, now) else return true
-        before.hosted_in_last_day(added.host_id, tx.now) < max_hosted_per_day
-      }),
+      all_pass(before, after, (was, now) => adds_within_daily_limit(before, was, now, tx.now)),
     )
-    proved require kept_pace
+    proved require within_daily_limit
 
-    speaks_for_themselves = remarks.all_changes(before.remarks, (key, was, now) => {
-      stored = now else return true
-      was is none
-        and stored.read(private_rows.read_as(key.0))?.speaker_id == tx.user_id
-        and picnics.get(key.0)?.seat_of(tx.user_id) is not none
-    })
-
-    kept_talk = tx.keeps_rule(
-      "only a picnic's players speak at it, each in their own name",
-      speaks_for_themselves,
-    )
-    proved require kept_talk
-
-    kept_lines = tx.keeps_rule(
-      "while its picnic lasts, a line is only deleted from a full chat",
-      remarks.all_changes(before.remarks, (key, _, now) => {
-        now is not none or not picnics.has(key.0) or remarks.count_under(key.0) >= max_remarks
-      }),
-    )
-    proved require kept_lines
-
-    // With the rule above, a line is only deleted if it leaves a whole chat of newer ones.
-    kept_latest = tx.keeps_rule(
-      "a chat loses its oldest lines first",
-      remarks.all_changes(before.remarks, (key, _, now) => {
-        now is not none
-          or not picnics.has(key.0)
-          or remarks.all().under(key.0).limit(1).keys().all(oldest_kept => key < oldest_kept)
-      }),
-    )
-    proved require kept_latest
-
-    // A chat that was saved before there was a limit may already be over it.
-    kept_short = tx.keeps_rule(
-      "a chat doesn't grow past its limit",
-      remarks.all_changes(before.remarks, (key, _, now) => {
-        now is none
-          or remarks.count_under(key.0) <= max(max_remarks, before.remarks.count_under(key.0))
-      }),
-    )
-    proved require kept_short
-
-    kept_clearing = tx.keeps_rule(
-      "a picnic that's called off leaves no chat behind",
-      picnics.all_changes(
-        before.picnics,
-        (id, _, now) => now is not none or remarks.count_under(id) == 0,
-      ),
-    )
-    proved require kept_clearing
+    seat_rules(before, after, edit tx)
+    play_rules(before, after, edit tx)
+    results_rules(before, after, edit tx)
+    chat_rules(before, after, edit tx)
   }
 
   // This runs after every change too. A new build also runs it on all the rows, and doesn't start
   // if one fails, as when a saved game no longer replays to its result.
   fn invariants(before: State, after: State, edit checks: saved_state.Checks) {
-    kept_host = checks.keeps_rule(
+    host_is_first = checks.keeps_rule(
       "the host has the first seat",
       all_keep(before, after, picnic_rules.host_sits_first),
     )
-    proved require kept_host
+    proved require host_is_first
 
-    kept_seats = checks.keeps_rule(
+    one_seat_each = checks.keeps_rule(
       "nobody has two seats",
       all_keep(before, after, picnic_rules.nobody_sits_twice),
     )
-    proved require kept_seats
+    proved require one_seat_each
 
-    kept_enough = checks.keeps_rule(
+    enough_to_play = checks.keeps_rule(
       "a picnic that has started has two players and a village",
       all_keep(before, after, picnic_rules.has_enough_to_play),
     )
-    proved require kept_enough
+    proved require enough_to_play
 
-    kept_stage = checks.keeps_rule(
+    stage_is_true = checks.keeps_rule(
       "a picnic is in play until its last game is over, and each game has its true scores",
       all_keep(before, after, picnic_rules.games_are_true),
     )
-    proved require kept_stage
+    proved require stage_is_true
   }
 }
 

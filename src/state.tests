@@ -50,11 +50,94 @@ fn gathering() -> Picnic {
 
 fn alone() -> Picnic { Picnic { ..gathering(), players: [:person("ann")] } }
 
+// The test game after this many moves.
+fn after_moves(count: Int) -> Picnic {
+  Picnic {
+    ..gathering(),
+    county: test_county(),
+    stage: :playing,
+    moves: whole_game[..count].map(it => it.1),
+  }
+}
+
+fn finished() -> Picnic { Picnic { ..after_moves(12), stage: :finished([3, 2]) } }
+
+// The test game is over, and was the first of a match.
+fn between_games() -> Picnic {
+  Picnic { ..after_moves(11), is_match: true }.with_move(whole_game[11].1)
+}
+
+fn second_game() -> Picnic { between_games().with_next_game(1) }
+
+// ## Accounts
+
 test "only staff can set someone else's name" {
   expect verdict("ann", current => current.names.put("ann", "Ann")) == allowed
   expect verdict("bo", current => current.names.put("ann", "Ann")).starts_with("only staff")
   expect verdict("bo", Role.staff.rank(), current => current.names.put("ann", "Ann")) == allowed
 }
+
+test "a host who has reached the daily limit adds no picnic, but can finish one" {
+  var before = State {}
+  count = each(49, 50, 51)
+  for number in 0..count {
+    before.picnics.put("old {number}", Picnic { ..finished(), invitation: "{number}" })
+  }
+
+  expect verdict("ann", before: before, current => current.picnics.put("1", alone()))
+    == if count < 50 { allowed } else { "a host who has reached the daily limit adds no picnic" }
+
+  bos_own = Picnic { ..alone(), host_id: "bo", players: [:person("bo")] }
+  expect verdict("bo", before: before, current => current.picnics.put("1", bos_own)) == allowed
+
+  before.picnics.put("1", after_moves(11))
+  expect verdict("bo", before: before, current => current.picnics.put("1", finished())) == allowed
+}
+
+// A picnic last changed this many half days ago, give or take a millisecond. If that's negative,
+// the clock has been set back.
+data Past {
+  is_anns: Bool,
+  is_finished: Bool,
+  is_match: Bool,
+  is_removed: Bool,
+  half_days: HalfDays,
+  ms: Nudge,
+}
+
+type HalfDays = Int where -1 <= it <= 3
+type Nudge = Int where -1 <= it <= 1
+
+test "the daily limit counts just what the user hosted that finished in the last 24 hours" (
+  pasts: List<Past>,
+) {
+  now = Moment.epoch() + 1000h
+  var db = State {}, expected = 0
+  for number, past in pasts {
+    age = 12h * past.half_days + 1ms * past.ms
+    if past.is_anns and past.is_finished and age < 24h {
+      expected += if past.is_match { 2 } else { 1 }
+    }
+
+    // Ann plays at them all, and the other host's id begins with hers.
+    ids: List<Text> = if past.is_anns { ["ann", "anna"] } else { ["anna", "ann"] }
+    picnic = Picnic {
+      ..if past.is_finished { finished() } else { gathering() },
+      host_id: ids[0],
+      players: ids.map(id => Player.person(id)),
+      is_match: past.is_match,
+      removed_by: if past.is_finished and past.is_removed { ids } else { [] },
+      invitation: "{number}",
+      changed_at: now - age,
+    }
+
+    db.picnics.put("{number}", picnic)
+  }
+
+  expect db.hosted_in_last_day("ann", now) == expected
+}
+
+// ## Hosting and seats
 
 const hosting_rule = "only the host arranges a picnic"
 
@@ -129,18 +212,6 @@ test "once its link has changed, a picnic is marked so for good" {
   expect changing("ann", was, now) == "once its link has changed, a picnic is marked so for good"
 }
 
-// The test game after this many moves.
-fn after_moves(count: Int) -> Picnic {
-  Picnic {
-    ..gathering(),
-    county: test_county(),
-    stage: :playing,
-    moves: whole_game[..count].map(it => it.1),
-  }
-}
-
-fn finished() -> Picnic { Picnic { ..after_moves(12), stage: :finished([3, 2]) } }
-
 test "the county and the seats are fixed once play has begun" {
   was = after_moves(0)
   bo_gone = Picnic { ..was, players: [:person("ann"), :computer("Mo")] }
@@ -181,6 +252,8 @@ fn giving_away(user_id: Str, was: Picnic, seat: Int) -> Text {
   changing(user_id, was, now)
 }
 
+// ## Play
+
 test "the wait starts afresh with each turn and each departure, and at no other time" {
   (earlier, present) = (Moment.epoch() - 5m, Moment.epoch())
   bo_gone = Picnic { ..after_moves(1), players: [:person("ann"), :computer("Mo")] }
@@ -204,7 +277,8 @@ test "each move is legal, is made by the player whose turn it is, and is never t
   expect changing("bo", after_moves(2), after_moves(3)) == allowed
   expect changing(each("ann", "cy", ""), after_moves(2), after_moves(3)) == turns_rule
   expect changing(each("ann", "bo"), after_moves(2), after_moves(each(1, 4))) == turns_rule
-  expect changing("ann", none, after_moves(1)) == turns_rule
+  against_mo = Picnic { ..after_moves(1), players: [:person("ann"), :computer("Mo")] }
+  expect changing("ann", none, against_mo) == turns_rule
 
   too_soon = Picnic { ..after_moves(1), moves: after_moves(1).moves + [:unfold(:east)] }
   expect changing("bo", after_moves(1), too_soon) == turns_rule
@@ -220,6 +294,27 @@ test "only the server moves for a computer guest" {
   expect changing("", was, now) == allowed
   expect changing(each("ann", "cy"), was, now) == turns_rule
 }
+
+const next_game_rule =
+  "a seated person begins the next game, after the last, with the host's foods shuffled"
+
+test "a seated person begins the next game, after the last, with the host's foods shuffled" {
+  (was, now) = (between_games(), second_game())
+  expect changing(each("ann", "bo"), was, now) == allowed
+  expect changing(each("cy", ""), was, now) == next_game_rule
+  expect changing("ann", Picnic { ..after_moves(11), is_match: true }, now) == next_game_rule
+
+  food = now.county.villages.get(at(11, 6))
+  other_map = each(
+    now.county.with_village(at(11, 6), if food == Food.pie { Food.salad } else { Food.pie }),
+    now.county.with_village(at(11, 6), none)?.with_village(at(0, 0), food),
+    some(County { size: :large, villages: now.county.villages }),
+  )
+  expect changing("ann", was, Picnic { ..now, county: other_map else never }) == next_game_rule
+  expect changing("bo", was, now.with_move(whole_game[0].1)) == turns_rule
+}
+
+// ## Results
 
 test "a finished picnic keeps its true scores" {
   expect changing("bo", after_moves(11), finished()) == allowed
@@ -255,32 +350,6 @@ test "a player removes a finished picnic from their own Results alone, and for g
   expect changing(user_id, was, now).starts_with("a player removes a finished picnic")
 }
 
-// The test game is over, and was the first of a match.
-fn between_games() -> Picnic {
-  Picnic { ..after_moves(11), is_match: true }.with_move(whole_game[11].1)
-}
-
-fn second_game() -> Picnic { between_games().with_next_game(1) }
-
-const next_game_rule =
-  "a seated person begins the next game, after the last, with the host's foods shuffled"
-
-test "a seated person begins the next game, after the last, with the host's foods shuffled" {
-  (was, now) = (between_games(), second_game())
-  expect changing(each("ann", "bo"), was, now) == allowed
-  expect changing(each("cy", ""), was, now) == next_game_rule
-  expect changing("ann", Picnic { ..after_moves(11), is_match: true }, now) == next_game_rule
-
-  food = now.county.villages.get(at(11, 6))
-  other_map = each(
-    now.county.with_village(at(11, 6), if food == Food.pie { Food.salad } else { Food.pie }),
-    now.county.with_village(at(11, 6), none)?.with_village(at(0, 0), food),
-    some(County { size: :large, villages: now.county.villages }),
-  )
-  expect changing("ann", was, Picnic { ..now, county: other_map else never }) == next_game_rule
-  expect changing("bo", was, now.with_move(whole_game[0].1)) == turns_rule
-}
-
 test "a game that's over keeps its map, its moves, who made them and its scores" {
   rule = "a game that's over keeps its map, its moves, who made them and its scores"
   bo_gone: List<Player> = [:person("ann"), :computer("Mo")]
@@ -301,65 +370,7 @@ test "a game that's over keeps its map, its moves, who made them and its scores"
   expect changing("bo", Picnic { ..after_moves(11), is_match: true }, miscredited) == rule
 }
 
-test "a host who has reached the daily limit adds no picnic, but can finish one" {
-  var before = State {}
-  count = each(49, 50, 51)
-  for number in 0..count {
-    before.picnics.put("old {number}", Picnic { ..finished(), invitation: "{number}" })
-  }
-
-  expect verdict("ann", before: before, current => current.picnics.put("1", alone()))
-    == if count < 50 { allowed } else { "a host who has reached the daily limit adds no picnic" }
-
-  bos_own = Picnic { ..alone(), host_id: "bo", players: [:person("bo")] }
-  expect verdict("bo", before: before, current => current.picnics.put("1", bos_own)) == allowed
-
-  before.picnics.put("1", after_moves(11))
-  expect verdict("bo", before: before, current => current.picnics.put("1", finished())) == allowed
-}
-
-// A picnic last changed this many half days ago, give or take a millisecond. If that's negative,
-// the clock has been set back.
-data Past {
-  is_anns: Bool,
-  is_finished: Bool,
-  is_match: Bool,
-  is_removed: Bool,
-  half_days: HalfDays,
-  ms: Nudge,
-}
-
-type HalfDays = Int where -1 <= it <= 3
-type Nudge = Int where -1 <= it <= 1
-
-test "the daily limit counts just what the user hosted that finished in the last 24 hours" (
-  pasts: List<Past>,
-) {
-  now = Moment.epoch() + 1000h
-  var db = State {}, expected = 0
-  for number, past in pasts {
-    age = 12h * past.half_days + 1ms * past.ms
-    if past.is_anns and past.is_finished and age < 24h {
-      expected += if past.is_match { 2 } else { 1 }
-    }
-
-    // Ann plays at them all, and the other host's id begins with hers.
-    ids: List<Text> = if past.is_anns { ["ann", "anna"] } else { ["anna", "ann"] }
-    picnic = Picnic {
-      ..if past.is_finished { finished() } else { gathering() },
-      host_id: ids[0],
-      players: ids.map(id => Player.person(id)),
-      is_match: past.is_match,
-      removed_by: if past.is_finished and past.is_removed { ids } else { [] },
-      invitation: "{number}",
-      changed_at: now - age,
-    }
-
-    db.picnics.put("{number}", picnic)
-  }
-
-  expect db.hosted_in_last_day("ann", now) == expected
-}
+// ## Chat
 
 fn may_say(user_id: Str, speaker_id: Str) -> Bool {
   var before = State {}
