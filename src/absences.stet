@@ -49,16 +49,18 @@ export mutation give_seat(edit db: State, edit tx: Tx, id: Text, seat: Int) {
   }
 
   picnic.players[seat] = guests.stand_in_for(db, guest_id)
-  db.save_picnic(tx, id, picnic)
+  db.stamp_and_save(tx, id, picnic)
 }
 
 const not_their_turn = "You can only give away the seat of the guest whose turn it is."
 
-// Whether this is a guest's seat, and their turn has waited ten minutes.
+// Whether this is a guest's seat, and their turn has waited ten minutes. It shares nothing with
+// `Picnic.has_waited_long`, so that one slip can't change both.
 spec fn is_overdue(picnic: Picnic, seat: Int, now: Moment) -> Bool {
+  wait_began_at = picnic.changed_at
   picnic.stage is :playing
     and picnic.game()?.seat_to_move() == seat
     and picnic.players[seat] is :person(guest_id)
     and guest_id != picnic.host_id
-    and now - picnic.changed_at >= 10m
+    and now - wait_began_at >= 10m
 }

@@ -161,7 +161,7 @@ test "whoever asks whenever, a seat goes just when its turn has waited, and as i
           var presser = saved_state.fake_tx("0", now)
           matches.next_game(edit db, edit presser, id, picnic.game_index())
         } else {
-          db.save_picnic(tx, id, picnic.with_move(rng.choice(legal_moves(game)) else never))
+          db.stamp_and_save(tx, id, picnic.with_move(rng.choice(legal_moves(game)) else never))
         }
 
         waited = 0s
@@ -223,7 +223,8 @@ test "a guest who moves while the host is being asked keeps their seat for ten m
     ann = party.open_tab(0)
     ann.click(give_cys_seat)
     party.send_move(party.people[2], :place(at(8, 6), :salad))
-    due = party.details().changed_at + 10m
+    wait_began_at = party.details().changed_at
+    due = wait_began_at + 10m
     wait(2s)
     ann.click("Give it away")
     expect ann.has_text(css("body"), too_soon) and ann.is_visible("Cy is choosing an edge")

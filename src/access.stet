@@ -131,13 +131,13 @@ pub fn State.own_endings(self, user_id: Str) -> List<Ending> {
 
   @picnics.all_by(it => it.finished).under(user_id).reversed().map(row => {
     picnic = row.value()
-    (:finished(_), some(seat)) = (picnic.stage, picnic.seat_of(user_id))
+    (some(ended_at), some(seat)) = (picnic.finished_at(), picnic.seat_of(user_id))
       else panic("the index has only the user's finished picnics")
     if picnic.is_removed_by(user_id) { panic("the index leaves out what the user has removed") }
     Ending {
       id: row.key(),
       title: picnic.title,
-      ended_at: picnic.changed_at,
+      ended_at,
       players: picnic.players,
       is_match: picnic.is_match,
       games: picnic.final_scores(),

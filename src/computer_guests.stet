@@ -14,5 +14,5 @@ export mutation add_computer(edit db: State, edit tx: Tx, id: Text) {
   picnic = db.being_arranged(tx.user_id, id)
   name = computer_names.first_where(it => not picnic.players.has(:computer(it)))
     else fail calls.invalid(no_seats)
-  db.save_picnic(tx, id, joined_by(picnic, :computer(name)))
+  db.stamp_and_save(tx, id, joined_by(picnic, :computer(name)))
 }

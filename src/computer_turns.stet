@@ -4,6 +4,12 @@ part of state
 // This is long enough for people to see each move, and for the blanket to finish opening.
 const thinking_time = 1500ms
 
+// Returns none unless it's a computer's turn.
+fn computer_moves_at(picnic: Picnic) -> Moment? {
+  if not picnic.waits_for_computer() { return none }
+  picnic.waiting_since().map(start => start + thinking_time)
+}
+
 // Runs until the server stops. What's due is worked out from the rows, so a restart loses no turn.
 pub fn play_computer_turns() {
   jobs.when_due(database, db => db.picnics.times(it => it.computer_turn), play_computer_turn)
@@ -26,5 +32,5 @@ fn play_computer_turn(edit db: State, edit tx: saved_state.Tx, id: Str) {
     panic("the computer chose a move that's against the rules")
   }
 
-  db.save_picnic(tx, id, picnic.with_move(move))
+  db.stamp_and_save(tx, id, picnic.with_move(move))
 }

@@ -19,7 +19,7 @@ export mutation remove(edit db: State, edit tx: Tx, id: Text, seen: Seen<Guest>)
   seen.check_unchanged(guest)
   if guest.is_host { fail calls.invalid(host_stays) }
   if picnic.players.remove(seat) is :person(_) { replace_link(edit picnic, edit tx) }
-  db.save_picnic(tx, id, picnic)
+  db.stamp_and_save(tx, id, picnic)
 }
 
 // During play, the computer takes over the seat, so that the others can finish.
@@ -48,7 +48,7 @@ export mutation leave(edit db: State, edit tx: Tx, id: Text) {
   }
 
   prove if picnic_rules.nobody_sits_twice(before) { picnic_rules.nobody_sits_twice(picnic) }
-  db.save_picnic(tx, id, picnic)
+  db.stamp_and_save(tx, id, picnic)
 }
 
 pub fn stand_in_for(db: State, user_id: Str) -> Player {

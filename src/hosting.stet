@@ -55,12 +55,12 @@ export mutation set_match(edit db: State, edit tx: Tx, id: Text, is_match: Bool)
       and identical(db.saved_picnic(id), some(Picnic { ..was, is_match, changed_at: tx.now }))
   }
 
-  db.save_picnic(tx, id, Picnic { ..db.being_arranged(tx.user_id, id), is_match })
+  db.stamp_and_save(tx, id, Picnic { ..db.being_arranged(tx.user_id, id), is_match })
 }
 
 // Replaces the whole map.
 export mutation lay_out(edit db: State, edit tx: Tx, id: Text, county: County) {
-  db.save_picnic(tx, id, Picnic { ..db.being_arranged(tx.user_id, id), county })
+  db.stamp_and_save(tx, id, Picnic { ..db.being_arranged(tx.user_id, id), county })
 }
 
 // Puts a village that wants this food on the square, or clears the square if there's no food.
@@ -68,7 +68,7 @@ export mutation set_village(edit db: State, edit tx: Tx, id: Text, square: Squar
   var picnic = db.being_arranged(tx.user_id, id)
   picnic.county = picnic.county.with_village(square, wants)
     else fail calls.invalid("That square is outside the county.")
-  db.save_picnic(tx, id, picnic)
+  db.stamp_and_save(tx, id, picnic)
 }
 
 export mutation start(edit db: State, edit tx: Tx, id: Text) {
@@ -96,7 +96,7 @@ export mutation start(edit db: State, edit tx: Tx, id: Text) {
     fail calls.invalid("There's nobody to feed. Put a village on the map first.")
   }
 
-  db.save_picnic(tx, id, Picnic { ..picnic, stage: :playing })
+  db.stamp_and_save(tx, id, Picnic { ..picnic, stage: :playing })
 }
 
 export mutation call_off(edit db: State, edit tx: Tx, id: Text) {

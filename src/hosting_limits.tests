@@ -80,7 +80,8 @@ test "someone who has hosted fifty picnics in a day is told to wait, but can sti
 
     kill()
     start([])
-    wait(first.details().changed_at + 24h - 10s - Clock.now())
+    ended_at = first.details().changed_at
+    wait(ended_at + 24h - 10s - Clock.now())
     expect ann.send(another) fails e and e.message == enough_for_today
     wait(20s)
     _ = ann.send(another)

@@ -48,7 +48,7 @@ export mutation accept(edit db: State, edit tx: Tx, code: Text) -> Text {
   (id, picnic) = db.invited_to(code)
   if picnic.is_removed_by(tx.user_id) { fail calls.invalid(was_removed) }
   if picnic.seat_of(tx.user_id) is none {
-    db.save_picnic(tx, id, joined_by(picnic, :person(tx.user_id)))
+    db.stamp_and_save(tx, id, joined_by(picnic, :person(tx.user_id)))
   }
 
   id
@@ -73,7 +73,7 @@ export mutation new_link(edit db: State, edit tx: Tx, id: Text) {
 
   var picnic = db.being_arranged(tx.user_id, id)
   replace_link(edit picnic, edit tx)
-  db.save_picnic(tx, id, picnic)
+  db.stamp_and_save(tx, id, picnic)
 }
 
 // From now on, it takes the new link to get a seat, even at a rematch.

@@ -34,5 +34,5 @@ export mutation next_game(edit db: State, edit tx: Tx, id: Text, game_seen: Int)
   }
 
   // A seed from the clock would let a player work out the map in advance.
-  db.save_picnic(tx, id, picnic.with_next_game(Random.below(Int.max_value())))
+  db.stamp_and_save(tx, id, picnic.with_next_game(Random.below(Int.max_value())))
 }

@@ -50,7 +50,14 @@ pub data Picnic {
   rematch_of: Text? = none,  // The id of the picnic before it, whose players need no link.
   has_new_link: Bool = false,  // Once the first link has been replaced, they do.
   removed_by: List<Text> = [],  // The ids of those who have removed it from their own Results.
-  changed_at: Moment,  // During play, this is when the wait for the current turn began.
+
+  // When it was last saved by `State.stamp_and_save`, which the first screen shows and sorts by.
+  // Three other times are read from it, so a change that sets it moves those too:
+  // - during play, when the wait for this turn began (`waiting_since`),
+  // - and so when a computer guest moves (`computer_moves_at` in computer_turns.stet);
+  // - once it's over, when it finished, which orders Results and counts towards the daily limit
+  //   (`finished_at`).
+  changed_at: Moment,
 } where players.size <= max_players
 
 pub fn Picnic.seat_of(self, user_id: Str) -> Int? {
@@ -133,7 +140,19 @@ pub fn Picnic.awaited_guest(self) -> (Int, Text)? {
   if @players[seat] is :person(id) and id != @host_id { (seat, id) } else { none }
 }
 
-pub fn Picnic.has_waited_long(self, now: Moment) -> Bool { now - @changed_at >= patience }
+// When the wait for the current turn began, or none if it's nobody's turn.
+pub fn Picnic.waiting_since(self) -> Moment? {
+  if @stage is :playing { @changed_at } else { none }
+}
+
+pub fn Picnic.has_waited_long(self, now: Moment) -> Bool {
+  @waiting_since() is some(start) and now - start >= patience
+}
+
+// When its last game ended, or none if that hasn't happened.
+pub fn Picnic.finished_at(self) -> Moment? {
+  if @stage is :finished(_) { @changed_at } else { none }
+}
 
 pub fn Picnic.with_move(self, move: Move) -> Picnic {
   proved require @game() is some(game) and history.after(game, move) is not none

@@ -1,6 +1,9 @@
 // The rules for a saved picnic. state.stet and state_rules.stet ask these about every change,
 // whatever made it. In a rule about a change, `before` is none for a picnic that's being added, and
 // `after` for one that's being removed.
+//
+// Each rule has its own numbers, and reads `changed_at` for itself. If it used the code's ten
+// minutes or `Picnic.waiting_since`, one slip would change both.
 import ../share/county { PlayerCount, min_players }
 import ../share/history
 import ./picnic { PastGame, Picnic, Player }
@@ -119,11 +122,12 @@ pub fn setup_is_fixed_in_play(before: Picnic?, after: Picnic?, user_id: Str, at:
 // A seat is given up by whoever has it, or by the host once its turn has waited ten minutes.
 // `host_sits_first` keeps the host in theirs.
 fn may_give_up(picnic: Picnic, seat: Int, user_id: Str, at: Moment) -> Bool {
+  wait_began_at = picnic.changed_at
   picnic.players[seat] == :person(user_id)
     or (user_id == picnic.host_id
       and picnic.players[seat] is :person(_)
       and picnic.game()?.seat_to_move() == seat
-      and at - picnic.changed_at >= 10m)
+      and at - wait_began_at >= 10m)
 }
 
 // Not even the host can seat another person, who would have a game and a result that they never
@@ -156,7 +160,8 @@ pub fn a_new_link_is_remembered(before: Picnic?, after: Picnic?) -> Bool {
 pub fn waits_are_timed_truly(before: Picnic?, after: Picnic?, at: Moment) -> Bool {
   (some(was), some(now)) = (before, after) else return true
   is_same_wait = was.stage is :playing and now.moves == was.moves and now.players == was.players
-  now.stage is not :playing or now.changed_at == if is_same_wait { was.changed_at } else { at }
+  wait_began_at = if is_same_wait { was.changed_at } else { at }
+  now.stage is not :playing or now.changed_at == wait_began_at
 }
 
 // A change adds at most one move, which is legal, and is made by the player whose turn it is.
@@ -215,7 +220,7 @@ pub fn games_that_are_over_are_kept(before: Picnic?, after: Picnic?) -> Bool {
 }
 
 // A player adds only their own name, once the picnic has finished, and no name is ever taken off.
-// Nothing else changes with it, not even the time by which it's listed and counted.
+// Nothing else changes with it, not even its finishing time.
 pub fn players_remove_only_their_own_results(
   before: Picnic?,
   after: Picnic?,

@@ -28,7 +28,7 @@ pub data Details {
   my_seat: Int,
   is_host: Bool,
   rematch: Welcome?,
-  changed_at: Moment,
+  changed_at: Moment,  // For "Last change" on the first screen.
 }
 
 fn Details.new(user: User, db: State, seated: Seated) -> Details {

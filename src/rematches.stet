@@ -20,7 +20,7 @@ export mutation play_again(edit db: State, edit tx: Tx, id: Text) -> Text {
   if seated.picnic.stage is not :finished(_) { fail calls.invalid("Finish this picnic first.") }
   (rematch_id, rematch) = db.rematch(seated) else return host_rematch(edit db, edit tx, seated)
   match admission(tx.user_id, rematch) {
-    :open => db.save_picnic(tx, rematch_id, guests.joined_by(rematch, :person(tx.user_id)))
+    :open => db.stamp_and_save(tx, rematch_id, guests.joined_by(rematch, :person(tx.user_id)))
     :seated => {}
     :removed => fail calls.invalid(guests.was_removed)
     :too_late(reason) => fail calls.invalid(reason)

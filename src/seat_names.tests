@@ -97,7 +97,7 @@ test "each seat has its own name, or the lowest number that nobody has, in the c
     given.push(sitter.alias.text)
   }
 
-  db.save_picnic(host, id, picnic)
+  db.stamp_and_save(host, id, picnic)
   shown = picnics.one(backend.fake_user("ann"), db, id).guests.map(guest => guest.name)
   expect shown.size == given.size
   for seat, name in given {

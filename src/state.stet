@@ -40,6 +40,7 @@ pub PicnicIndexes is store.Indexes<Text, Picnic> {
       @rematch_of.has(id) == ((old @rematch_of).has(id) or picnic.rematch_of == id)
     }
 
+    // A picnic is in someone's Results under the time that it finished, which is its last change.
     claim every user_id: Text, at: Moment {
       @finished.has((user_id, at))
         == ((old @finished).has((user_id, at))
@@ -48,11 +49,11 @@ pub PicnicIndexes is store.Indexes<Text, Picnic> {
 
     @invitation.add_unique(picnic.invitation)
     if picnic.rematch_of is some(id) { @rematch_of.add_unique(id) }
-    if picnic.waits_for_computer() { @computer_turn.add(picnic.changed_at + thinking_time) }
+    if computer_moves_at(picnic) is some(due) { @computer_turn.add(due) }
 
-    is_finished = picnic.stage is :finished(_)
-    if is_finished {
-      for game in 0..picnic.game_count() { @hosted.add((picnic.host_id, picnic.changed_at, game)) }
+    finished_at = picnic.finished_at()
+    if finished_at is some(end) {
+      for game in 0..picnic.game_count() { @hosted.add((picnic.host_id, end, game)) }
     } else {
       @hosting.add(picnic.host_id)
     }
@@ -63,14 +64,13 @@ pub PicnicIndexes is store.Indexes<Text, Picnic> {
           == ((old @finished).has((id, at))
             or (picnic.players[..seat].has(:person(id))
               and picnic.is_in_results_of(id)
-              and at == picnic.changed_at))
+              and finished_at == at))
       }
 
       :person(user_id) = player else continue
-      if not is_finished {
-        @unfinished.add(user_id)
-      } else if not picnic.is_removed_by(user_id) {
-        @finished.add((user_id, picnic.changed_at))
+      match finished_at {
+        none => @unfinished.add(user_id)
+        some(end) => if not picnic.is_removed_by(user_id) { @finished.add((user_id, end)) }
       }
     }
   }
@@ -175,7 +175,10 @@ pub fn State.add_picnic(edit self, edit tx: saved_state.Tx, take picnic: Picnic)
   id
 }
 
-pub fn State.save_picnic(edit self, tx: saved_state.Tx, id: Str, take picnic: Picnic) {
+// Saves the picnic with `changed_at` set to now. During play that restarts the turn's wait and the
+// computer's timer, and on a finished picnic it would move its finishing time. So save a change
+// that should leave those alone as `remove_from_results` does.
+pub fn State.stamp_and_save(edit self, tx: saved_state.Tx, id: Str, take picnic: Picnic) {
   @picnics.put(id, Picnic { ..picnic, changed_at: tx.now })
 }
 
@@ -184,7 +187,8 @@ pub fn State.remove_picnic(edit self, id: Str) {
   _ = @remarks.remove_range(:under(id))
 }
 
-// This leaves `changed_at` alone, as the other players' lists and the daily limit go by it.
+// This leaves `changed_at` alone, as the other players' Results and the daily limit go by when the
+// picnic finished.
 pub fn State.remove_from_results(edit self, tx: saved_state.Tx, seated: Seated) {
   was = seated.picnic
   @picnics.put(seated.id, Picnic { ..was, removed_by: was.removed_by + [tx.user_id] })

@@ -94,8 +94,8 @@ test "a host who has reached the daily limit adds no picnic, but can finish one"
   expect verdict("bo", before: before, current => current.picnics.put("1", finished())) == allowed
 }
 
-// A picnic last changed this many half days ago, give or take a millisecond. If that's negative,
-// the clock has been set back.
+// A picnic finished, or else last changed, this many half days ago, give or take a millisecond. If
+// that's negative, the clock has been set back.
 data Past {
   is_anns: Bool,
   is_finished: Bool,

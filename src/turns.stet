@@ -50,7 +50,7 @@ export mutation make_move(
   }
 
   game.play(seated.seat, move) catch refusal { fail calls.invalid(explain(refusal)) }
-  db.save_picnic(tx, id, seated.picnic.with_move(move))
+  db.stamp_and_save(tx, id, seated.picnic.with_move(move))
 }
 
 table explain(refusal: Refusal) -> Str {
