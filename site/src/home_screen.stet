@@ -62,7 +62,7 @@ view PicnicCard(picnic: Details) {
           if picnic.stage is :gathering {
             "Match"
           } else {
-            {progress.game_title(picnic, @game.lead)}
+            {progress.game_title(picnic, picnic.game_index)}
           }
         </small>
       }

@@ -1,15 +1,13 @@
 // A picnic that has started.
-import router
 import ../../share/county { Food }
 import ../../share/game { Game, Move }
 import ../../share/grid { Edge, Square }
-import ../../src/hosting
-import ../../src/matches
 import ../../src/picnics { Details }
 import ../../src/turns
 import ./absent_guest { GiveSeatButton }
+import ./after_game { AfterGame }
 import ./county_map { ZoomableMap }
-import ./match_table { FirstPlace, MatchTable }
+import ./match_table { MatchTable }
 import ./placing { DishControls, DishHints }
 import ./progress { Bookmark }
 import ./scoreboard { Scoreboard }
@@ -17,6 +15,7 @@ import ./square_picker { SquarePicker }
 import ./timeline { Timeline }
 import ./unfolding { EdgeControls, EdgeHints }
 
+// Keeps which moment is shown and what the player has picked, and lays out the screen.
 pub view Playing(picnic: Details) {
   var food = Food.berries
   var picked_square: Square? = none
@@ -26,7 +25,7 @@ pub view Playing(picnic: Details) {
   live shown = @rewound_to else progress.present(picnic)
   live game = progress.game_at(picnic, @shown)
   live names = progress.names_in(picnic, @shown.game_index)
-  live turn = if @rewound_to is none { some(@game.turn()) } else { none }
+  live is_looking_back = @rewound_to is not none
   live is_my_turn = progress.is_my_turn(picnic, progress.current_game(picnic))
 
   // People can try things out while they wait, so another player's move may rule out their choice.
@@ -46,60 +45,41 @@ pub view Playing(picnic: Details) {
     @picked_square = none
   }
 
-  fn send(move: Move) {
-    await Server.turns.make_move(picnic.id, picnic.moves.size, move, game_seen: picnic.game_index)
-  }
-
   if @is_my_turn { <title>"Your turn · {picnic.title}"</title> }
   <ZoomableMap game={@game} names={@names}>
-    if @turn is some(:place(_)) {
-      if @square is some(square) {
-        <DishHints game={@game} square={square} food={@food} seat={picnic.my_seat}/>
-      }
-      <SquarePicker squares={@free_squares} label="Free squares" on.pick={@picked_square = value}/>
-    } else if @turn is some(:unfold(_)) {
-      <EdgeHints game={@game} chosen={@edge} on.pick={@picked_edge = value}/>
+    if not @is_looking_back {
+      <MoveHints
+        game={@game}
+        seat={picnic.my_seat}
+        free_squares={@free_squares}
+        food={@food}
+        square={@square}
+        edge={@edge}
+        on.pick_square={@picked_square = value}
+        on.pick_edge={@picked_edge = value}
+      />
     }
   </ZoomableMap>
   <div class="panel stack">
     <section class="card stack turn" class.my-turn={@is_my_turn} tabindex="-1">
-      <Headline picnic={picnic} game={@game} is_rewound={@turn is none}/>
-      if @turn is none {
+      <Headline
+        picnic={picnic}
+        game={@game}
+        game_index={@shown.game_index}
+        is_looking_back={@is_looking_back}
+      />
+      if @is_looking_back {
         <button class="primary" on.click={@rewound_to = none}>"Back to the present"</button>
-      } else if @turn is some(:place(_)) {
-        <DishControls
-          game={@game}
-          square={@square}
-          food={edit @food}
-          is_my_turn={@is_my_turn}
-          on.move={await send(value)}
-        />
-      } else if @turn is some(:unfold(_)) {
-        <EdgeControls
-          game={@game}
-          names={@names}
-          chosen={@edge}
-          is_my_turn={@is_my_turn}
-          on.pick={@picked_edge = value}
-          on.move={await send(value)}
-        />
-      } else if picnic.stage is :between_games(_) {
-        <FirstPlace picnic={picnic}/>
-        <button
-          class="primary"
-          on.click={await Server.matches.next_game(picnic.id, picnic.game_index)}
-        >
-          "Next game"
-        </button>
-        <p class="muted">
-          "{picnic.guests[picnic.game_index + 1].name} leads it, with the foods shuffled. Anyone can begin it, for everyone."
-        </p>
-      } else if picnic.rematch is some(:closed(reason)) {
-        <p class="muted">{reason}</p>
-      } else if picnic.rematch is some(:removed) {
-        <p class="muted">"You've removed the rematch from your Results."</p>
       } else {
-        <RematchButton picnic={picnic}/>
+        <Controls
+          picnic={picnic}
+          game={@game}
+          is_my_turn={@is_my_turn}
+          food={edit @food}
+          square={@square}
+          edge={@edge}
+          on.pick_edge={@picked_edge = value}
+        />
       }
       if picnic.is_host and picnic.stage is not :finished(_) { <GiveSeatButton picnic={picnic}/> }
     </section>
@@ -112,11 +92,68 @@ pub view Playing(picnic: Details) {
   </div>
 }
 
-view Headline(picnic: Details, game: Game, is_rewound: Bool) {
+// Goes over the map, and shows what the picked square or edge would do.
+view MoveHints(
+  game: Game,
+  seat: Int,
+  free_squares: [Square],
+  food: Food,
+  square: Square?,
+  edge: Edge?,
+  on.pick_square: Square,
+  on.pick_edge: Edge,
+) {
+  match game.turn() {
+    :place(_) => {
+      if square is some(source) {
+        <DishHints game={game} square={source} food={food} seat={seat}/>
+      }
+      <SquarePicker squares={free_squares} label="Free squares" on.pick={on.pick_square(value)}/>
+    }
+    :unfold(_) => <EdgeHints game={game} chosen={edge} on.pick={on.pick_edge(value)}/>
+    :over => {}
+  }
+}
+
+// What can be done now. `game` is the latest one, as it stands.
+view Controls(
+  picnic: Details,
+  game: Game,
+  is_my_turn: Bool,
+  edit food: Food,
+  square: Square?,
+  edge: Edge?,
+  on.pick_edge: Edge,
+) {
+  fn send(move: Move) {
+    await Server.turns.make_move(picnic.id, picnic.moves.size, move, game_seen: picnic.game_index)
+  }
+
+  match game.turn() {
+    :place(_) => <DishControls
+      game={game}
+      square={square}
+      food={edit @food}
+      is_my_turn={is_my_turn}
+      on.move={await send(value)}
+    />
+    :unfold(_) => <EdgeControls
+      game={game}
+      names={progress.names(picnic)}
+      chosen={edge}
+      is_my_turn={is_my_turn}
+      on.pick={on.pick_edge(value)}
+      on.move={await send(value)}
+    />
+    :over => <AfterGame picnic={picnic}/>
+  }
+}
+
+view Headline(picnic: Details, game: Game, game_index: Size, is_looking_back: Bool) {
   <hgroup role="status">
     <p>
       if picnic.is_match {
-        <b class="game-title">{progress.game_title(picnic, game.lead)}</b>" · "
+        <b class="game-title">{progress.game_title(picnic, game_index)}</b>" · "
       }
       if game.turn() is :over {
         "The blanket can't open any further"
@@ -125,19 +162,7 @@ view Headline(picnic: Details, game: Game, is_rewound: Bool) {
       }
     </p>
     <h2>
-      if is_rewound { "Looking back" } else { {progress.headline(picnic, game)} }
+      if is_looking_back { "Looking back" } else { {progress.headline(picnic, game)} }
     </h2>
   </hgroup>
-}
-
-view RematchButton(picnic: Details) {
-  <button
-    class="primary"
-    on.click={
-      id = await Server.hosting.play_again(picnic.id)
-      router.push("/picnics/{id}")
-    }
-  >
-    if picnic.rematch is none { "Play again" } else { "Join the rematch" }
-  </button>
 }
