@@ -1,18 +1,12 @@
 // Each seat's scores in a match so far, in order of place.
-import fields
 import extra/data_table
-import ../../share/standings
 import ../../src/picnics { Details }
-import ./progress
+import ./ranking
 import ./words
 
-data Line { seat: Int, place: Int, name: Text, total: Int, games_won: Int }
-
-Line is fields.Fields
-
 pub view MatchTable(picnic: Details) {
-  live games = scores_so_far(picnic)
-  live lines = ranked(picnic, @games)
+  live games = ranking.scores_so_far(picnic)
+  live lines = ranking.lines(picnic, @games)
   live table = data_table.table(@lines, line => "{line.seat}", columns(@games.size))
 
   <section class="card stack match-table">
@@ -35,30 +29,11 @@ pub view MatchTable(picnic: Details) {
 
 // The top of the table, for where the table itself may be out of view.
 pub view FirstPlace(picnic: Details) {
-  live first = ranked(picnic, scores_so_far(picnic)).filter(line => line.place == 1)
+  live first = ranking.first_placed(picnic)
 
   <p class="first-place">
     {words.first_place(@first.map(line => copy line.name), @first[0].total)}
   </p>
-}
-
-fn scores_so_far(picnic: Details) -> List<List<Int>> {
-  if picnic.stage is not :playing { return picnic.final_scores }
-  picnic.final_scores + [progress.current_game(picnic).scores()]
-}
-
-fn ranked(picnic: Details, games: [List<Int>]) -> List<Line> {
-  tally = standings.tally(picnic.guests.size, games, picnic.final_scores.size)
-  places = standings.places(tally)
-  picnic.guests
-    .map(guest => Line {
-      seat: guest.seat,
-      place: places[guest.seat],
-      name: guest.name,
-      total: tally[guest.seat].total,
-      games_won: tally[guest.seat].games_won,
-    })
-    .sorted_by(line => line.place)
 }
 
 // A game's column has its index for a field.

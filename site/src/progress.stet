@@ -2,8 +2,8 @@
 import ../../share/county { PlayerCount, min_players }
 import ../../share/game { Game, Move }
 import ../../share/history
-import ../../share/standings
 import ../../src/picnics { Details }
+import ./ranking
 import ./words
 
 pub fn names(picnic: Details) -> List<Text> { picnic.guests.map(guest => copy guest.name) }
@@ -67,18 +67,11 @@ fn outcome(picnic: Details, game: Game) -> Text {
   (winners, prize): (List<Int>, Text?) = if not picnic.is_match {
     (history.winners(game.scores()), none)
   } else if picnic.stage is :finished(_) {
-    (match_winners(picnic), "the match")
+    (ranking.first_placed(picnic).map(line => line.seat), "the match")
   } else {
     (history.winners(game.scores()), "game {picnic.game_index + 1}")
   }
 
   players = names_in(picnic, picnic.game_index)
   words.victory(winners.map(seat => copy players[seat]), prize: prize)
-}
-
-fn match_winners(picnic: Details) -> List<Int> {
-  places = standings.places(
-    standings.tally(picnic.guests.size, picnic.final_scores, picnic.final_scores.size)
-  )
-  picnic.guests.map(guest => guest.seat).filter(seat => places[seat] == 1)
 }
