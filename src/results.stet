@@ -124,35 +124,49 @@ fn rivals(db: State, endings: [Ending]) -> Map<Line, Rival> {
       times_counted(found, line) == endings[..done].count(it => rival_seats(it).has(line))
     }
 
-    places = standings.places(final_table(ending))
-    seats = rival_seats(ending)
-    spec before = found
-    for line, seat in seats {
-      invariant every other: Line {
-        times_counted(found, other)
-          == times_counted(before, other)
-            + if seats.has(other) and not _rest.has(other) { 1 } else { 0 }
-      }
-
-      name: Text = match ending.players[seat] {
-        :person(user_id) => account.name_of(db, user_id)
-        :computer(called) => "{called} (computer)"
-      }
-
-      newcomer = Rival { id: found.size, name }
-      edit rival = found.get_or_insert(line, newcomer)
-      lead = places[seat] - places[ending.seat]
-      if lead > 0 {
-        rival.ahead += 1
-      } else if lead == 0 {
-        rival.level += 1
-      } else {
-        rival.behind += 1
-      }
-    }
+    count_picnic(edit found, db, ending)
   }
 
   found
+}
+
+fn count_picnic(edit found: Map<Line, Rival>, db: State, ending: Ending) {
+  claim every line: Line {
+    times_counted(found, line)
+      == times_counted(old found, line) + if rival_seats(ending).has(line) { 1 } else { 0 }
+  }
+
+  places = standings.places(final_table(ending))
+  seats = rival_seats(ending)
+  for line, seat in seats {
+    invariant every other: Line {
+      times_counted(found, other)
+        == times_counted(old found, other)
+          + if seats.has(other) and not _rest.has(other) { 1 } else { 0 }
+    }
+
+    newcomer = Rival { id: found.size, name: rival_name(db, ending.players[seat]) }
+    edit rival = found.get_or_insert(line, newcomer)
+    rival.add_result(places[ending.seat], places[seat])
+  }
+}
+
+fn rival_name(db: State, player: Player) -> Text {
+  match player {
+    :person(user_id) => account.name_of(db, user_id)
+    :computer(name) => "{name} (computer)"
+  }
+}
+
+// Counts one picnic against this rival. The lower place is the better.
+fn Rival.add_result(edit self, own_place: Int, their_place: Int) {
+  if own_place < their_place {
+    @ahead += 1
+  } else if own_place == their_place {
+    @level += 1
+  } else {
+    @behind += 1
+  }
 }
 
 spec fn times_counted(found: Map<Line, Rival>, line: Line) -> Int {

@@ -264,9 +264,9 @@ test "the rematch of a removed picnic carries on, and is listed once it has fini
 
 // ## Random removals, against a diary that each person keeps and crosses out
 
-// How one picnic went for its writer. `leads` has how far they were ahead of each rival, in seat
-// order.
-data Entry { id: Text, fed: Int, leads: List<(Text, Int)> }
+// How one picnic went for its writer. `margins` has how far they were ahead of each rival, in
+// seat order.
+data Entry { id: Text, fed: Int, margins: List<(Text, Int)> }
 
 // A computer's saved name, and the name that it counts under.
 const computers: List<(Text, Text)> = [("Mo", "Mo"), (" M\u{200b}o", "Mo"), ("Jo", "Jo")]
@@ -306,11 +306,11 @@ test "whoever removes whatever, everyone's Results are what's left in their diar
       ids.push(id)
       for seat, name in names {
         writer = diarists.find(name) else continue
-        leads = List.filled_by(names.size, at => (copy names[at], scores[seat] - scores[at]))
+        margins = List.filled_by(names.size, at => (copy names[at], scores[seat] - scores[at]))
         diaries[writer].insert(0, Entry {
           id,
           fed: scores[seat],
-          leads: leads.filter(it => it.0 != name),
+          margins: margins.filter(it => it.0 != name),
         })
       }
     }
@@ -326,15 +326,15 @@ fn expect_to_match(db: State, user_id: Str, diary: [Entry]) {
   expect picnics.mine(user, db).map(it => it.id) == diary[..min(3, diary.size)].map(it => it.id)
 
   // A name's first line has each picnic's first rival of that name, and so on. So a picnic gives
-  // a line one lead at most.
+  // a line one margin at most.
   var line_count = 0
-  for name in Set.of(diary.flat_map(entry => entry.leads).map(it => it.0)) {
-    by_picnic = diary.map(entry => entry.leads.filter(it => it.0 == name).map(it => it.1))
+  for name in Set.of(diary.flat_map(entry => entry.margins).map(it => it.0)) {
+    by_picnic = diary.map(entry => entry.margins.filter(it => it.0 == name).map(it => it.1))
     lines = record.rivals.filter(it => it.name.replace("\u{200b}", "").trim() == name)
-    expect lines.size == by_picnic.map(leads => leads.size).max()
+    expect lines.size == by_picnic.map(margins => margins.size).max()
     line_count += lines.size
     for position, rival in lines {
-      against = by_picnic.filter_map(leads => leads.get(position))
+      against = by_picnic.filter_map(margins => margins.get(position))
       expect (rival.ahead, rival.level, rival.behind)
         == (against.count(it => it > 0), against.count(it => it == 0), against.count(it => it < 0))
     }
