@@ -42,18 +42,24 @@ pub fn numbered(names: [Text]) -> List<Text> {
       if given[..i].has(given[i]) { not given.has(taken[i]) } else { shown[i] == names[i] }
     }
 
-    var choice = copy name
-    if given[..seat].has(given[seat]) {
-      var number = 2
-      while given.has(compared(choice)) or taken.has(compared(choice)) {
-        choice = "{name} ({number})"
-        number += 1
-      }
-    }
-
+    is_repeat = given[..seat].has(given[seat])
+    choice = if is_repeat { with_lowest_free_number(name, given, taken) } else { copy name }
     taken.push(compared(choice))
     shown.push(choice)
   }
 
   shown
+}
+
+// The name with the lowest number, from 2, that's neither one that a seat was given nor one that an
+// earlier seat has taken. Both lists are of compared names.
+fn with_lowest_free_number(name: Str, given: [Text], taken: [Text]) -> Text {
+  claim not given.has(compared(result)) and not taken.has(compared(result))
+
+  var number = 2
+  loop {
+    choice: Text = "{name} ({number})"
+    if not given.has(compared(choice)) and not taken.has(compared(choice)) { return choice }
+    number += 1
+  }
 }
