@@ -142,7 +142,7 @@ fn try_resetting(outsider: TestClient, spare: Str) {
   outsider.send(Server.reset.set_password(mailed_code(spare, since), "another-password"))
 }
 
-// List what a lower role may use after `except`, so that a route that's added later is refused too.
+// What staff may use comes after `except`, so that a route that's added later is refused too.
 const only_for_admins = """
   /_calls/people/* except /_calls/people/list /_calls/people/invite /_calls/people/withdraw
   /_calls/people/set_disabled

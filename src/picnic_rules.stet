@@ -79,7 +79,7 @@ pub fn only_host_arranges(before: Picnic?, after: Picnic?, user_id: Str) -> Bool
   if was.host_id == user_id { return true }
   if now.is_match != was.is_match { return false }
 
-  // The invitation and the link to an earlier picnic decide who else can take a seat.
+  // Who else can take a seat depends on the invitation, and on which picnic this is a rematch of.
   if now.title != was.title
       or now.invitation != was.invitation
       or now.has_new_link != was.has_new_link

@@ -1,5 +1,5 @@
-// The page. Each screen is a view with an address. To add one, write it in a file of its own and
-// import that file here.
+// The page. Each screen is a view with an address, which is only served if its file is imported
+// here.
 import calls { CallError }
 import site
 import ./layout { Layout }
@@ -12,7 +12,7 @@ import ./picnic_screen
 import ./reset_screens
 import ./results_screen
 
-// The page's settings, which an ordinary app leaves as they are.
+// Stet reads the page's settings from here. This app uses the defaults.
 const config = site.Config {}
 
 // This takes a screen's place if there's no such address, or if a query that the screen awaits is
