@@ -14,6 +14,7 @@ from pathlib import Path
 
 SIDE = 27
 PLAYERS = 6
+SCORE = 32 + 16 + 8 + 4 + 2  # A player's five dishes, each doubled by every unfolding after it.
 LOG = Path("server.log")
 
 
@@ -85,36 +86,49 @@ def play_game(players, picnic, game):
         player.call("turns/make_move", id=picnic, moves_seen=seen, move=move, game_seen=game)
 
 
-def play():
-    players = [Player(f"player{seat}") for seat in range(PLAYERS)]
-    host = players[0]
-    score = 32 + 16 + 8 + 4 + 2
-    for game_count in (1, PLAYERS):
-        picnic = start(players, is_match=game_count > 1)
-        for game in range(game_count):
-            if game > 0:
-                players[game].call("matches/next_game", id=picnic, game_seen=game - 1)
-            play_game(players, picnic, game)
+def play_picnic(players, is_match):
+    picnic = start(players, is_match)
+    for game in range(PLAYERS if is_match else 1):
+        if game > 0:
+            players[game].call("matches/next_game", id=picnic, game_seen=game - 1)
+        play_game(players, picnic, game)
 
-        stage = host.call("picnics/one", id=picnic)["stage"]
-        assert stage == {"finished": [score] * PLAYERS}, stage
+    stage = players[0].call("picnics/one", id=picnic)["stage"]
+    assert stage == {"finished": [SCORE] * PLAYERS}, stage
+    return picnic
 
+
+def check_results(host):
     lines = [(it["place"], it["fed"], it["best"]) for it in host.call("results/mine")["outings"]]
-    assert lines == [(1, score * PLAYERS, score), (1, score, score)], lines
+    assert lines == [(1, SCORE * PLAYERS, SCORE), (1, SCORE, SCORE)], lines
 
+
+def check_rematch_outlasts_new_link(players, picnic):
+    host = players[0]
     rematches = [player.call("hosting/play_again", id=picnic) for player in players]
     host.call("guests/new_link", id=rematches[0])
     rematches += [player.call("hosting/play_again", id=picnic) for player in players]
     assert len(set(rematches)) == 1, rematches
     host.call("hosting/call_off", id=rematches[0])
 
+
+def check_removal_leaves_single_game(player, match):
+    assert len(player.call("results/mine")["outings"]) == 2
+    player.call("results/remove", id=match)
+    left = player.call("results/mine")
+    assert [it["fed"] for it in left["outings"]] == [SCORE], left
+    assert [it["level"] for it in left["rivals"]] == [1] * (PLAYERS - 1), left
+    assert [it["is_match"] for it in player.call("picnics/mine")] == [False]
+
+
+def main():
+    players = [Player(f"player{seat}") for seat in range(PLAYERS)]
+    play_picnic(players, is_match=False)
+    match = play_picnic(players, is_match=True)
+    check_results(players[0])
+    check_rematch_outlasts_new_link(players, match)
     for player in players:
-        assert len(player.call("results/mine")["outings"]) == 2
-        player.call("results/remove", id=picnic)
-        left = player.call("results/mine")
-        assert [it["fed"] for it in left["outings"]] == [score], left
-        assert [it["level"] for it in left["rivals"]] == [1] * (PLAYERS - 1), left
-        assert [it["is_match"] for it in player.call("picnics/mine")] == [False]
+        check_removal_leaves_single_game(player, match)
 
 
 with LOG.open("w") as log:
@@ -122,7 +136,7 @@ with LOG.open("w") as log:
     server = subprocess.Popen([os.environ["PROGRAM"]], env=settings, stdout=log, stderr=log)
 try:
     wait_for_log(r"ready (\d+)")
-    play()
+    main()
 finally:
     server.terminate()
     server.wait()
