@@ -51,14 +51,13 @@ These hold in every game of a match too.
 ## Other rules
 
 ### Setting up
-- A county is 15, 21 or 27 squares across. Scattering puts a village on about one square in four, and leaves the middle clear, but the host may put one anywhere.
+- Scattering puts a village on about one square in four, and leaves the middle clear, but the host may put one anywhere.
 - The host sees each change to the map at once, and the map ends the same on a slow network as on a fast one. A change that can't be saved is taken off again, with a notice.
 - Replacing the map can be undone for ten seconds. After several replacements in a row, Undo goes back to the map from before the first.
 - The blanket starts as 3 by 2 for two players, 3 by 3 for three or four, and 4 by 3 for five or six.
 - A new picnic is one game, unless it's a match's rematch.
 - Any player can pass on the invitation. Until the start, the host can change it with "New link", even when the seats are full, and everyone keeps their seat. Removing a person changes it too, but leaving doesn't.
 - A picnic that's called off is deleted with its chat and all its games, and has no result. The host can do that between games too.
-- Nobody can host more than 20 unfinished picnics. A match counts as one.
 
 ### Playing
 - Players set their dishes in seat order. The host leads the first round of a single game, and the lead passes on by one seat each round.
@@ -68,7 +67,6 @@ These hold in every game of a match too.
 - A computer guest moves a second and a half after its turn comes.
 - A match's later map is a fair shuffle, so it needn't differ from the earlier ones.
 - A match's table includes the points of the game in play, but a game only counts as won once it's over. It lists the seats by place, and stays in the present while a player looks back. Between games, a line above "Next game" says who is first in it, with their total, even if that's a stand-in.
-- The chat keeps its latest 100 lines, each of up to 300 characters. Older ones are deleted.
 
 ### Leaving
 - Within about two seconds of rule 10's wait being up, and with no reload, the host is offered "Give Cy's seat to the computer". It asks first, and is refused if the rule no longer allows it by then.
@@ -82,7 +80,7 @@ These hold in every game of a match too.
 
 ### Rematches
 - The first player to ask for a rematch hosts it, on a new map with the same computer guests. The others get a seat when they ask too, until it's full or has started.
-- The earlier picnic always leads those who have a seat to the rematch. Anyone whom only rule 13 keeps out is told "Ask the rematch's host for its link."
+- The earlier picnic leads those who have a seat to the rematch, whatever has happened to its link. Anyone whom only rule 13 keeps out is told "Ask the rematch's host for its link."
 
 ### Results
 - Results lists a match once, with its place and its total. It counts once in Picnics, in Wins and against each rival. "Best score" is the best single game, in a match or not.
